@@ -1,0 +1,48 @@
+// unspin COMMAND [ARGUMENT...]
+//
+// Reads the command line, runs the command on a terminal, and ends as the command did.
+import cli
+import exec
+import io
+import ./session
+
+// These are the codes of env(1) and timeout(1), so a script can tell them from the command's.
+const own_failure_code: u8 = 125
+const not_runnable_code: u8 = 126
+const not_found_code: u8 = 127
+
+// Runs a command on a terminal, and turns its spinners and progress bars into a short log.
+data Options {
+  columns: session.Columns = 120,  // how wide the command's terminal is
+  command: cli.Setting,
+  arguments: cli.Rest,
+}
+
+Options is cli.Cli {
+  columns as "-w --columns N", command as "COMMAND", arguments as "ARGUMENT"
+}
+
+fn report_failure(failure: session.Failure, program: Str) -> u8 {
+  match failure {
+    :not_started(:missing) => io.report(not_found_code, "unspin: {program}: command not found")
+    :not_started(cause) => io.report(not_runnable_code, "unspin: {program}: {cause}")
+    :not_runnable =>
+      io.report(not_runnable_code, "unspin: {program}: not a program, and has no #! line")
+    :terminal_broken => io.report(own_failure_code, "unspin: can't read the command's terminal")
+    :log_lost(e) if e.reason is :closed => 141
+    :log_lost(e) => io.report(own_failure_code, "unspin: the log is incomplete: {e}")
+  }
+}
+
+fn main() -> u8 {
+  options = cli.read<Options>("unspin") catch e { return cli.report(e) }
+  command = exec.any_program(options.command.setting(), options.arguments.texts())
+  ending = session.run(command, options.columns) catch failure {
+    return report_failure(failure, options.command.text())
+  }
+
+  match ending {
+    :exited(code) => u8(code)
+    :killed(signal) => u8(128 + signal)
+  }
+}

@@ -1,0 +1,46 @@
+// These tests run the real main on a simulated machine, with a scripted command.
+import exec { Script, ScriptStep }
+import server/scenarios { CommandResult, run_command, start_command }
+
+with scenarios
+
+// Runs a scene in which the program `build` takes these steps and then exits with `code`.
+fn with_build(steps: List<ScriptStep>, code: Int = 0, scene: fn()) {
+  scenarios.run(main, autostart: false, () => {
+    Exec.only_scripts = true
+    Exec.register("build", Script { steps, code })
+    scene()
+  })
+}
+
+test "it passes on the command's output and exit code" {
+  with_build([:stdout("one\n"), :sleep(1s), :stdout("two\n")], 3, () => {
+    expect run_command("build") == CommandResult { exit_code: 3, stdout: "one\ntwo\n" }
+  })
+}
+
+test "options after the command are the command's" {
+  with_build([], scene: () => {
+    expect run_command("-w 80 build -w 5 --help") == CommandResult {}
+    expect Exec.calls == [["build", "-w", "5", "--help"]]
+    expect Exec.start_settings[0].columns == 80
+  })
+}
+
+test "a wrong command line, or a missing command, has its own exit code" {
+  with_build([], scene: () => {
+    expect run_command("").exit_code == 2
+    expect run_command("-w 0 build").exit_code == 2
+    expect run_command("nope")
+      == CommandResult { exit_code: 127, stderr: "unspin: nope: command not found\n" }
+  })
+}
+
+test "a reader that goes away stops the command" {
+  with_build([:sleep(1s), :stdout("one\n"), :sleep(1h)], scene: () => {
+    process = start_command("build")
+    process.close_output()
+    expect process.wait_for_exit(1m) == 141
+    expect Exec.signals.has(:term)
+  })
+}

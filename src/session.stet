@@ -1,0 +1,117 @@
+// Runs the command on a pseudo-terminal, and passes on what it prints until it ends.
+import exec
+import io
+import net
+import system
+import tasks
+
+pub type Columns = Int where 1 <= it <= 65_535  // A terminal keeps its size in 16 bits.
+pub type Ending = exited(Int) | killed(Int)
+
+pub type Failure = not_started(system.FsError) | not_runnable | terminal_broken | log_lost(io.Error)
+
+const rows = 100
+const poll_interval = 100ms
+
+// Several times what Linux buffers for a terminal.
+const max_read_bytes = 1 << 20
+
+// How long to go on reading after the command has ended, if something that it left running still
+// has the terminal open.
+const linger = 500ms
+
+// How long the command gets to clean up when there's no longer a log to write to.
+const stop_grace = 2s
+
+pub fn run(command: Command, columns: Columns) -> Ending {
+  child = start(command, columns)
+  terminal = Exec.stream(child, :output) else panic("the output is a terminal")
+  relay(child, terminal) catch failure {
+    _ = exec.stop(child, :term, stop_grace)
+    fail failure
+  }
+
+  match exec.wait_for_end(child) {
+    :exited(code) => :exited(code)
+    :killed(signal) => :killed(signal)
+    :gone | :timed_out => panic("the command has ended, and nothing else waits for it")
+  }
+}
+
+fn start(command: Command, columns: Columns) -> exec.Child {
+  // Nobody types at this terminal, so a read of /dev/tty finds the end of its input at once.
+  var modes = exec.TerminalModes {}
+  modes.set([:icanon], false)
+  modes.set_character(:min, 0)
+
+  options = exec.Start {
+    input: :inherit,
+    output: :terminal,
+    error: :terminal,
+    rows,
+    columns,
+    terminal_modes: modes,
+    passes_inherited_fds: true,
+    parent_death_signal: :hup,
+    settings: [
+      exec.EnvVar { name: "TERM", value: "xterm" },
+      exec.unset("COLUMNS"),
+      exec.unset("LINES"),
+      // A terminal makes git and others start a pager, which would wait for a key forever.
+      exec.EnvVar { name: "PAGER", value: "cat" },
+      exec.EnvVar { name: "GIT_PAGER", value: "cat" },
+    ],
+  }
+
+  match exec.start(command, options) {
+    :started(child) => child
+    :not_runnable => fail Failure.not_runnable
+    :failed(cause) => fail Failure.not_started(cause)
+  }
+}
+
+fn relay(child: exec.Child, terminal: net.ConnId) {
+  var output = List<u8>()
+  while not Exec.has_ended(child) {
+    output.clear()
+    if read_for(poll_interval, terminal, edit output) is :closed {
+      // A command may close its output and run on.
+      _ = tasks.limit_waits(poll_interval, () => Exec.wait_without_reaping(child))
+    }
+
+    write_log(output)
+  }
+
+  write_log(read_remainder(terminal))
+}
+
+type Read = some_bytes | nothing | closed
+
+// Waits up to `limit` for output, and appends it.
+fn read_for(limit: Duration, terminal: net.ConnId, edit output: List<u8>) -> Read {
+  match tasks.limit_waits(limit, () => Net.read(terminal, edit output, max_read_bytes)) {
+    :ok(_) => :some_bytes
+    :timed_out | :canceled => :nothing
+    :closed => :closed
+    :malformed => fail Failure.terminal_broken
+  }
+}
+
+// Reads what the command left in the terminal. This writes nothing meanwhile, so that a slow reader
+// of the log can't use up the time.
+fn read_remainder(terminal: net.ConnId) -> List<u8> {
+  var output = List<u8>()
+  deadline = Clock.monotonic() + linger
+  while output.size < max_read_bytes {
+    // Past the deadline, it still takes whatever is already there.
+    limit = max(deadline - Clock.monotonic(), 1ms)
+    if read_for(limit, terminal, edit output) is not :some_bytes { break }
+  }
+
+  output
+}
+
+fn write_log(text: [u8]) {
+  if text.is_empty() { return }
+  io.write_stdout(text) catch e { fail Failure.log_lost(e) }
+}

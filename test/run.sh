@@ -1,0 +1,47 @@
+#!/bin/sh
+# Runs real commands under the built program, $PROGRAM. It runs in an empty folder.
+set -eu
+
+# Runs a command, saves what it prints in the files out and err, and checks its exit code.
+expect_exit() {
+  expected_code=$1
+  shift
+  code=0
+  "$@" > out 2> err || code=$?
+  if [ "$code" != "$expected_code" ]; then
+    echo "$*: expected exit code $expected_code, but got $code: $(cat err)"
+    exit 1
+  fi
+}
+
+expect_text() {
+  grep -qF -- "$2" "$1" || { echo "expected '$2' in $1, but got: $(cat "$1")"; exit 1; }
+}
+
+# Both outputs are on a terminal of the size that was asked for, and it starts no pager.
+expect_exit 0 "$PROGRAM" -w 77 sh -c 'test -t 1 && test -t 2 && stty size < /dev/tty && echo "$PAGER"'
+expect_text out '100 77'
+expect_text out 'cat'
+
+# Input reaches the command untouched, and a question on the terminal doesn't hang.
+printf 'a\003\004\r\nb' > in
+expect_exit 0 "$PROGRAM" sh -c 'cat > copy' < in
+cmp in copy
+expect_exit 1 timeout 20 "$PROGRAM" sh -c 'read answer < /dev/tty'
+
+expect_exit 3 "$PROGRAM" sh -c 'echo oops >&2; exit 3'
+expect_text out oops
+expect_exit 137 "$PROGRAM" sh -c 'kill -9 $$'
+expect_exit 127 "$PROGRAM" no-such-command
+expect_text err 'command not found'
+expect_exit 126 "$PROGRAM" ./in
+expect_exit 125 sh -c '"$PROGRAM" echo hello > /dev/full'
+expect_text err 'the log is incomplete'
+
+# A command that closes its output is still waited for.
+expect_exit 4 "$PROGRAM" sh -c 'exec >&- 2>&-; sleep 0.3; exit 4'
+
+# A process that the command leaves running is neither waited for nor killed.
+expect_exit 0 timeout 20 "$PROGRAM" sh -c 'trap "" HUP; sleep 30 & echo $! > pid'
+grep -q '^State:.*sleeping' "/proc/$(cat pid)/status"
+kill "$(cat pid)"
