@@ -1,0 +1,249 @@
+// Plays a command's actions on a screen, and reports each state of each row before it's destroyed.
+//
+// A row is painted in several steps, and only the finished picture is a frame. So the cursor's row
+// is reported when the cursor leaves it, when new text is about to be covered, or on `flush`.
+import unicode
+import ./cells { Cells }
+import ./escapes { Action, Extent }
+
+pub const height = 100
+const tab_width = 8
+
+// A row keeps its id as it scrolls, and a newer row has a higher one.
+pub type RowId = Int
+
+pub data Frame {
+  row: RowId,
+  text: Text,
+  at: Duration,
+  is_left: Bool,               // The cursor has left the row, as it does at a newline.
+  is_extension: Bool = false,  // The row's previous frame is still there, at the start of this one.
+  is_pinned: Bool = false,     // The row is below those that scroll, as a status line is.
+}
+
+pub type Event = painted(Frame) | erased(RowId) | scrolled_away(RowId)
+
+// What was last reported of a row.
+type Reported = nothing | unfinished | left
+
+type Row { id: RowId, cells: Cells = Cells.new(), reported: Reported = :nothing }
+
+// What has happened to the cursor's row since it was last reported.
+type Changes {
+  first_at: Duration,
+  last_at: Duration,
+  painted_end: Size = 0,  // the column after the last visible character that was written
+  covers_text: Bool = false,
+}
+
+pub type Screen {
+  columns: Size,
+  rows: List<Row>,
+  next_id: RowId = height,
+  row: Size = 0,
+  column: Size = 0,
+  saved: (Size, Size) = (0, 0),
+  region_top: Size = 0,
+  region_end: Size = height,
+  changes: Changes? = none,
+  events: List<Event> = [],
+}
+
+pub fn Screen.new(columns: Size) -> Screen {
+  Screen { columns, rows: List.filled_by(height, id => Row { id }) }
+}
+
+pub fn Screen.take_events(edit self) -> List<Event> { replace(edit @events, []) }
+
+// When the oldest change that hasn't been reported was made.
+pub fn Screen.unreported_since(self) -> Duration? { @changes?.first_at }
+
+pub fn Screen.apply(edit self, action: Action, now: Duration) {
+  match action {
+    :print(char) => @print(char, now)
+    :tab => @tab(now)
+    :newline => @newline(now)
+    :index => @index(now)
+    :reverse_index if @row == @region_top => @push_down(@region_top, 1, now)
+    :reverse_index => @move_to_row(@row - 1, now)
+    :up(count) => @move_to_row(@row - count, now)
+    :down(count) => @move_to_row(@row + count, now)
+    :left(count) => @move_to_column(@column - count)
+    :right(count) => @move_to_column(@column + count)
+    :to_row(row) => @move_to_row(row, now)
+    :to_column(column) => @move_to_column(column)
+    :save_cursor => @saved = (@row, @column)
+    :restore_cursor => {
+      @move_to_row(@saved.0, now)
+      @column = @saved.1
+    }
+    :erase_row(extent) => @erase_row(extent, now)
+    :erase_screen(extent) => @erase_screen(extent, now)
+    :erase_cells(count) => @erase_cells(@column, @column + count, now)
+    :insert_rows(count) => @push_down(@row, count, now)
+    :delete_rows(count) => @delete_rows(count, now)
+    :scroll_up(count) => @scroll_up(count, now)
+    :scroll_down(count) => @push_down(@region_top, count, now)
+    :set_region(top, end) => @set_region(top, min(end else height, height), now)
+    :switch_screen => {
+      @set_region(0, height, now)
+      @scroll_up(height, now)
+    }
+  }
+}
+
+// Reports the cursor's row as it is now, if it has changed.
+pub fn Screen.flush(edit self) {
+  if @changes is some(changes) { @report(false, changes.last_at) }
+}
+
+// Reports the cursor's row as one that the cursor has left, as at the end of the output.
+pub fn Screen.leave_row(edit self, now: Duration) {
+  if @changes is not none or @rows[@row].reported is :unfinished { @report(true, now) }
+}
+
+fn Screen.report(edit self, is_left: Bool, at: Duration, keeps_blank: Bool = false) {
+  covers_text = @changes.take()?.covers_text else false
+  edit row = @rows[@row]
+  text = row.cells.text()
+  if text.is_empty() and not keeps_blank {
+    if row.reported is not :nothing { @events.push(:erased(row.id)) }
+    row.reported = :nothing
+    return
+  }
+
+  is_extension = row.reported is not :nothing and not covers_text
+  is_pinned = @row >= @region_end
+  @events.push(:painted(Frame { row: row.id, text, at, is_left, is_extension, is_pinned }))
+  row.reported = if is_left { :left } else { :unfinished }
+}
+
+// Call this before changing the cursor's row from this column on.
+fn Screen.begin_change(edit self, column: Size, now: Duration) {
+  if @changes is some(changes) and column < changes.painted_end { @flush() }
+  covers_text = column < @rows[@row].cells.width() or column == 0
+  if edit @changes is some(changes) {
+    changes.last_at = now
+    changes.covers_text = changes.covers_text or covers_text
+  } else {
+    @changes = Changes { first_at: now, last_at: now, covers_text }
+  }
+}
+
+fn Screen.print(edit self, char: Char, now: Duration) {
+  width = if char <= '~' { 1 } else { unicode.char_width(char) }
+  @begin_change(@column, now)
+  if width == 0 {
+    @rows[@row].cells.add_mark(max(@column - 1, 0), char)
+    return
+  }
+
+  @rows[@row].cells.put(@column, char, width)
+  @column += width
+
+  // Spaces are how many programs erase, and a half-erased row isn't a frame.
+  if char != ' ' and edit @changes is some(changes) { changes.painted_end = @column }
+}
+
+// A tab past the end of the text is kept as a tab. Elsewhere it only moves the cursor.
+fn Screen.tab(edit self, now: Duration) {
+  width = tab_width - @column % tab_width
+  if @column >= @rows[@row].cells.width() {
+    @begin_change(@column, now)
+    @rows[@row].cells.put(@column, '\t', width)
+  }
+
+  @column += width
+}
+
+fn Screen.newline(edit self, now: Duration) {
+  if @changes is not none or @rows[@row].reported is not :left {
+    @report(true, now, keeps_blank: true)
+  }
+
+  @index(now)
+  @column = 0
+}
+
+fn Screen.index(edit self, now: Duration) {
+  if @row + 1 == @region_end { @scroll_up(1, now) } else { @move_to_row(@row + 1, now) }
+}
+
+// The cursor stops at the screen's edges.
+fn Screen.move_to_row(edit self, wanted: Int, now: Duration) {
+  row = wanted.clamp(0, height - 1)
+  if row == @row { return }
+  @leave_row(now)
+  @row = row
+}
+
+fn Screen.move_to_column(edit self, wanted: Int) {
+  @column = wanted.clamp(0, max(@columns - 1, @rows[@row].cells.width()))
+}
+
+fn Screen.erase_cells(edit self, from: Size, to: Size, now: Duration) {
+  if from >= @rows[@row].cells.width() { return }
+  @begin_change(from, now)
+  @rows[@row].cells.blank(from, to)
+}
+
+fn Screen.erase_row(edit self, extent: Extent, now: Duration) {
+  width = @rows[@row].cells.width()
+  match extent {
+    :from_cursor => @erase_cells(@column, width, now)
+    :to_cursor => @erase_cells(0, @column + 1, now)
+    :all => @erase_cells(0, width, now)
+  }
+}
+
+fn Screen.erase_screen(edit self, extent: Extent, now: Duration) {
+  @erase_row(extent, now)
+  from = if extent is :from_cursor { @row } else { 0 }
+  to = if extent is :to_cursor { @row } else { height }
+  for index in from..to {
+    if index == @row { continue }
+    edit row = @rows[index]
+    if row.reported is not :nothing { @events.push(:erased(row.id)) }
+    row = Row { id: row.id }
+  }
+}
+
+fn Screen.set_region(edit self, top: Size, end: Size, now: Duration) {
+  if top + 1 >= end { return }
+  @region_top = top
+  @region_end = end
+  @move_to_row(0, now)
+  @column = 0
+}
+
+fn Screen.scroll_up(edit self, count: Size, now: Duration) {
+  for _ in 0..min(count, height) {
+    if @replace_row(@region_top, @region_end - 1, now) is some(id) {
+      @events.push(:scrolled_away(id))
+    }
+  }
+}
+
+fn Screen.delete_rows(edit self, count: Size, now: Duration) {
+  if not (@region_top <= @row < @region_end) { return }
+  for _ in 0..min(count, height) {
+    if @replace_row(@row, @region_end - 1, now) is some(id) { @events.push(:erased(id)) }
+  }
+}
+
+// Opens blank rows at `top`, which pushes others off the bottom of the region.
+fn Screen.push_down(edit self, top: Size, count: Size, now: Duration) {
+  if not (@region_top <= top < @region_end) { return }
+  for _ in 0..min(count, height) {
+    if @replace_row(@region_end - 1, top, now) is some(id) { @events.push(:erased(id)) }
+  }
+}
+
+// Removes one row and inserts a blank one. Returns the removed row's id if it had been reported.
+fn Screen.replace_row(edit self, removed: Size, inserted: Size, now: Duration) -> RowId? {
+  @leave_row(now)
+  row = @rows.remove(removed)
+  @rows.insert(inserted, Row { id: @next_id })
+  @next_id += 1
+  if row.reported is :nothing { none } else { row.id }
+}
