@@ -13,9 +13,10 @@ fn with_build(steps: List<ScriptStep>, code: Int = 0, scene: fn()) {
   })
 }
 
-test "it passes on the command's output and exit code" {
+test "it logs the command's output, and passes on its exit code" {
   with_build([:stdout("one\n"), :sleep(1s), :stdout("two\n")], 3, () => {
-    expect run_command("build") == CommandResult { exit_code: 3, stdout: "one\ntwo\n" }
+    expect run_command("build")
+      == CommandResult { exit_code: 3, stdout: "00:00:00.0 | one\n00:00:01.0 | two\n" }
   })
 }
 

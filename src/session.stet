@@ -1,16 +1,17 @@
-// Runs the command on a pseudo-terminal, and passes on what it prints until it ends.
+// Runs the command on a pseudo-terminal, and logs what it prints until it ends.
 import exec
 import io
 import net
 import system
 import tasks
+import ./condenser { Condenser }
+import ./screen
 
 pub type Columns = Int where 1 <= it <= 65_535  // A terminal keeps its size in 16 bits.
 pub type Ending = exited(Int) | killed(Int)
 
 pub type Failure = not_started(system.FsError) | not_runnable | terminal_broken | log_lost(io.Error)
 
-const rows = 100
 const poll_interval = 100ms
 
 // Several times what Linux buffers for a terminal.
@@ -24,9 +25,10 @@ const linger = 500ms
 const stop_grace = 2s
 
 pub fn run(command: Command, columns: Columns) -> Ending {
+  started = Clock.monotonic()
   child = start(command, columns)
   terminal = Exec.stream(child, :output) else panic("the output is a terminal")
-  relay(child, terminal) catch failure {
+  relay(child, terminal, started, Condenser.new(columns)) catch failure {
     _ = exec.stop(child, :term, stop_grace)
     fail failure
   }
@@ -48,7 +50,7 @@ fn start(command: Command, columns: Columns) -> exec.Child {
     input: :inherit,
     output: :terminal,
     error: :terminal,
-    rows,
+    rows: screen.height,
     columns,
     terminal_modes: modes,
     passes_inherited_fds: true,
@@ -70,7 +72,12 @@ fn start(command: Command, columns: Columns) -> exec.Child {
   }
 }
 
-fn relay(child: exec.Child, terminal: net.ConnId) {
+fn relay(
+  child: exec.Child,
+  terminal: net.ConnId,
+  started: MonotonicTime,
+  take condenser: Condenser,
+) {
   var output = List<u8>()
   while not Exec.has_ended(child) {
     output.clear()
@@ -79,10 +86,12 @@ fn relay(child: exec.Child, terminal: net.ConnId) {
       _ = tasks.limit_waits(poll_interval, () => Exec.wait_without_reaping(child))
     }
 
-    write_log(output)
+    write_log(condenser.feed(output, Clock.monotonic() - started))
   }
 
-  write_log(read_remainder(terminal))
+  ended = Clock.monotonic() - started
+  last_text = condenser.feed(read_remainder(terminal), ended)
+  write_log(last_text + condenser.finish(ended))
 }
 
 type Read = some_bytes | nothing | closed
