@@ -1,0 +1,134 @@
+// Splits a line into the parts that mean something. All the rest is decoration, which is how any
+// spinner is recognized without a list of them.
+import unicode
+
+pub type Meaning =
+  | word
+  | number(F64?)            // with no unit. It has no value if it's like 1.2.3
+  | amount(F64, unit: F64)  // such as 3.5 MB
+  | percent(F64)
+  | timing  // a time or a rate
+  | mark    // a symbol of success or failure
+  | bar     // the filled part of a bar
+
+// `follows_slash` is also true after "of", as in "3 of 10".
+pub data Token { text: Str, meaning: Meaning, follows_slash: Bool }
+
+table is_mark(char: Char) -> Bool {
+  '✔' or '✓' or '✅' or '✖' or '✗' or '✘' or '❌' or '⚠' => true
+  else => false
+}
+
+table is_bar_cell(char: Char) -> Bool {
+  '#' or '=' or '█' or '▓' or '━' or '■' or '▰' => true
+  else => false
+}
+
+// The spinners ".oOo" and "v<^>" are drawn with letters.
+fn is_spinner_letter(word: Str) -> Bool { word is "o" | "O" | "v" }
+
+table size_unit(unit: Str) -> F64? {
+  "B" or "bytes"                               => 1.0
+  "k" or "K" or "kB" or "KB" or "KiB" or "kiB" => 1e3
+  "M" or "MB" or "MiB"                         => 1e6
+  "G" or "GB" or "GiB"                         => 1e9
+  "T" or "TB" or "TiB"                         => 1e12
+  else                                         => none
+}
+
+const time_characters = ascii_set("0123456789hms")
+
+// This accepts the rest of a compound time too, such as the "m30s" of "1m30s".
+fn is_timing_unit(unit: Str) -> Bool {
+  unit is "d" | "it" | "sec" | "min" | "second" | "seconds" | "minute" | "minutes"
+    or (unit.skip(0, time_characters) == unit.size
+      and not unit.is_empty()
+      and not unit[0].is_digit())
+}
+
+fn is_alphanumeric(char: Char) -> Bool {
+  if char <= '~' { char is 'a'..='z' | 'A'..='Z' | '0'..='9' } else { unicode.is_letter(char) }
+}
+
+fn char_at(line: Str, at: Int) -> Char? { line.bytes.decode_char(at)?.0 }
+
+// Where a run of characters ends. A joiner counts only between two that belong.
+fn end_of_run(line: Str, start: Size, joiners: Str, belongs: fn(Char) -> Bool) -> Size {
+  var at = start
+  while char_at(line, at) is some(char) {
+    is_joined = at > start
+      and joiners.bytes.has(line[at])
+      and char_at(line, at + 1) is some(next)
+      and belongs(next)
+    if not (belongs(char) or is_joined) { break }
+    at += char.utf8_size()
+  }
+
+  at
+}
+
+fn end_of_word(line: Str, start: Size) -> Size {
+  end_of_run(line, start, "._-/", char => is_alphanumeric(char))
+}
+
+pub fn split(line: Str) -> List<Token> {
+  var tokens = List<Token>(), at: Size = 0, follows_slash = false
+  while char_at(line, at) is some(char) {
+    (end, meaning) = read_token(line, at, char)
+    text = line[at..end]
+    at = end
+    if text == "/"
+        or (text == "of" and tokens.last()?.meaning is some(:number(_) | :amount(_, _))) {
+      follows_slash = true
+    } else if meaning is some(known) {
+      tokens.push(Token { text, meaning: known, follows_slash })
+      follows_slash = false
+    } else if char != ' ' {
+      follows_slash = false
+    }
+  }
+
+  tokens
+}
+
+// Returns where the token that begins with `char` ends, and its meaning unless it's decoration.
+fn read_token(line: Str, start: Size, char: Char) -> (Size, Meaning?) {
+  if char is '0'..='9' { return read_figure(line, start) }
+  if is_alphanumeric(char) {
+    end = end_of_word(line, start)
+    return (end, if is_spinner_letter(line[start..end]) { none } else { :word })
+  }
+
+  next = start + char.utf8_size()
+  if is_bar_cell(char) and char_at(line, next) == char {
+    return (end_of_run(line, start, "", other => other == char), :bar)
+  }
+
+  (next, if is_mark(char) { :mark } else { none })
+}
+
+fn read_figure(line: Str, start: Size) -> (Size, Meaning?) {
+  end = end_of_run(line, start, ".,:", char => char is '0'..='9')
+  digits = line[start..end]
+  value = digits.replace(",", "").to_float()
+  unit_start = if line.get(end) == ' ' { end + 1 } else { end }
+  unit_end = end_of_run(line, unit_start, "", char => is_alphanumeric(char))
+  unit = line[unit_start..unit_end]
+
+  if digits.has(':') and digits.count(".") <= 1 { return (end, :timing) }
+
+  if value is some(number) {
+    if line.get(unit_start) == '%' { return (unit_start + 1, :percent(number)) }
+    if size_unit(unit) is not none or is_timing_unit(unit) {
+      for per in ["/s", "/it"] {
+        if line[unit_end..].starts_with(per) { return (unit_end + per.size, :timing) }
+      }
+
+      return (unit_end, if size_unit(unit) is some(size) { :amount(number, size) } else { :timing })
+    }
+  }
+
+  // Letters straight after the digits make it a word, such as a hash.
+  if unit_start == end and not unit.is_empty() { return (end_of_word(line, end), :word) }
+  (end, :number(value))
+}
