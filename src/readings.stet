@@ -1,0 +1,117 @@
+// Works out what a line says, and whether one line is a later state of another.
+import ./tokens { Token }
+
+pub type Percent = Int where 0 <= it <= 100
+
+pub data Progress { done: F64, percent: Percent, first_token: Size }
+
+// Each Text after the first is some of the line's tokens, with a space after each. The examples are
+// for "⠋ worker 2 [==>  ] 45% a.c 3s".
+pub data Reading {
+  text: Text,
+  gist: Text,        // all but the decoration: "worker 2 == 45% a.c 3s "
+  name: Text,        // without the measurements: "worker 2 a.c "
+  words: Text,       // without any figures: "worker a.c "
+  head: Text,        // the name, as far as the progress: "worker 2 "
+  head_words: Text,  // "worker "
+  progress: Progress?,
+}
+
+pub fn read(take text: Text) -> Reading {
+  parts = tokens.split(text)
+  progress = find_percent(parts) else find_fraction(parts)
+  var gist = "", name = "", words = "", head = "", head_words = ""
+  for index, token in parts {
+    if progress?.first_token == index {
+      head = name
+      head_words = words
+    }
+
+    add_token(edit gist, token)
+    if token.meaning is :word {
+      add_token(edit name, token)
+      add_token(edit words, token)
+    } else if token.meaning is :number(_) and not is_in_fraction(parts, index) {
+      add_token(edit name, token)
+    }
+  }
+
+  Reading { text, gist, name, words, head, head_words, progress }
+}
+
+fn add_token(edit text: Text, token: Token) {
+  text.add(token.text)
+  text.push(' ')
+}
+
+fn find_percent(parts: [Token]) -> Progress? {
+  for index, token in parts {
+    if token.meaning is :percent(done) and done.to_int(0, 100) is some(percent) {
+      return Progress { done, percent, first_token: index }
+    }
+  }
+
+  none
+}
+
+fn find_fraction(parts: [Token]) -> Progress? {
+  for index in 0..parts.size {
+    if fraction_at(parts, index) is some(progress) { return progress }
+  }
+
+  none
+}
+
+fn is_in_fraction(parts: [Token], index: Size) -> Bool {
+  fraction_at(parts, index) is not none or (index > 0 and fraction_at(parts, index - 1) is not none)
+}
+
+// Reads "3/10", "1.5/3 MB" or "900kB/3MB". A date such as 1/6/2027 isn't a fraction.
+fn fraction_at(parts: [Token], index: Size) -> Progress? {
+  first = parts[index]
+  second = try parts.get(index + 1)
+  if not second.follows_slash or parts.get(index + 2)?.follows_slash == true { return none }
+  if first.follows_slash and index > 0 and parts[index - 1].meaning is :number(_) { return none }
+
+  (done, total) = match (first.meaning, second.meaning) {
+    (:number(some(a)), :number(some(b))) => (a, b)
+    (:number(some(a)), :amount(b, unit)) => (a * unit, b * unit)
+    (:amount(a, a_unit), :amount(b, b_unit)) => (a * a_unit, b * b_unit)
+    else => return none
+  }
+
+  if done > total { return none }
+  Progress { done, percent: try (done / total * 100.0).to_int(0, 100), first_token: index }
+}
+
+pub fn Reading.is_complete(self) -> Bool { @progress?.percent == 100 }
+
+// Whether the figures show that `next` is about another piece of work, however alike the words are.
+pub fn Reading.is_followed_by_new_work(self, next: Reading) -> Bool {
+  before = @progress else return false
+  after = next.progress else return false
+  if after.done < before.done {
+    // A figure may also slip back a little as an estimate improves.
+    return @is_complete() or before.percent - after.percent >= 50 or @name != next.name
+  }
+
+  @is_complete() and after.done == before.done and not next.name.starts_with(@name)
+}
+
+// How alike two lines have to be, to count as one line that was repainted.
+pub type Likeness =
+  | same_name  // only measurements and decoration differ
+  | similar    // plain numbers or trailing details differ too
+
+pub fn Reading.resembles(self, next: Reading, likeness: Likeness) -> Bool {
+  is_measured = @progress is not none
+  if is_measured != (next.progress is not none) or @is_followed_by_new_work(next) { return false }
+  if @text.is_empty() or next.text.is_empty() { return @text == next.text }
+  match likeness {
+    :same_name => @name == next.name
+    :similar if is_measured => @head_words == next.head_words
+    :similar if @words.is_empty() =>
+      next.words.is_empty() and @name.is_empty() == next.name.is_empty()
+    :similar => next.words.starts_with(@words)
+  }
+}
