@@ -1,16 +1,16 @@
 // Turns a terminal's bytes into the log. It uses no ports: its caller tells it the time, measured
 // from the command's start.
-import ./entries { Entry }
 import ./escapes { Decoder }
 import ./screen { Screen }
+import ./tracker { Tracker }
 
 // A repaint that has been under way for this long is taken to be finished.
 const settle_time = 100ms
 
-pub type Condenser { decoder: Decoder, screen: Screen }
+pub type Condenser { decoder: Decoder, screen: Screen, tracker: Tracker, last_stamp: Duration = 0s }
 
 pub fn Condenser.new(columns: Size) -> Condenser {
-  Condenser { decoder: Decoder.new(), screen: Screen.new(columns) }
+  Condenser { decoder: Decoder.new(), screen: Screen.new(columns), tracker: Tracker.new() }
 }
 
 // Takes the next bytes, and returns the text to add to the log. While the command is silent, call
@@ -18,7 +18,16 @@ pub fn Condenser.new(columns: Size) -> Condenser {
 pub fn Condenser.feed(edit self, bytes: [u8], now: Duration) -> Text {
   edit screen = @screen
   @decoder.feed(bytes, action => screen.apply(action, now))
-  if @screen.unreported_since() is some(since) and now - since >= settle_time { @screen.flush() }
+  @pass_events()
+
+  since = min(@screen.unreported_since() else now, @tracker.unresolved_since() else now)
+  if now - since >= settle_time {
+    @screen.flush()
+    @pass_events()
+    @tracker.resolve()
+  }
+
+  @tracker.tick(now)
   @take_log()
 }
 
@@ -27,18 +36,23 @@ pub fn Condenser.finish(edit self, now: Duration) -> Text {
   edit screen = @screen
   @decoder.finish(action => screen.apply(action, now))
   @screen.leave_row(now)
+  @pass_events()
+  @tracker.finish(now)
   @take_log()
+}
+
+fn Condenser.pass_events(edit self) {
+  for event in @screen.take_events() { @tracker.apply(event) }
 }
 
 fn Condenser.take_log(edit self) -> Text {
   var log = ""
-  for event in @screen.take_events() {
-    :painted(frame) = event else continue
-    Entry {
-      at: frame.at,
-      kind: if frame.is_left { :ordinary } else { :progress },
-      text: frame.text,
-    }.write(edit log)
+  var entries = @tracker.take_entries()
+  for edit entry in entries {
+    // A frame is judged a moment after it's painted, and the stamps must never run backward.
+    entry.at = max(entry.at, @last_stamp)
+    @last_stamp = entry.at
+    entry.write(edit log)
   }
 
   log

@@ -1,13 +1,15 @@
 // The lines of the log, and how they're written.
 
-pub type Kind = ordinary | progress
+pub type Kind =
+  | ordinary
+  | final(took: Duration)  // the last state of a task
 
 // `at` is the time since the command started.
 pub data Entry { at: Duration, kind: Kind, text: Text }
 
 table marker(kind: Kind) -> Str {
   :ordinary => "|"
-  :progress => "~"
+  :final(_) => "="
 }
 
 pub fn Entry.write(self, edit log: Text) {
@@ -17,6 +19,7 @@ pub fn Entry.write(self, edit log: Text) {
     log.add(@text)
   }
 
+  if @kind is :final(took) { log.add(" (took {duration(took)})") }
   log.push('\n')
 }
 
@@ -25,6 +28,16 @@ fn timestamp(at: Duration) -> Text {
   hours = (seconds / 3600).zero_pad(2)
   "{hours}:{(seconds / 60 % 60).zero_pad(2)}:{(seconds % 60).zero_pad(2)}.{at.ms() / 100 % 10}"
 }
+
+fn duration(took: Duration) -> Text {
+  seconds = took.seconds()
+  if took < 1m { return "{seconds}.{took.ms() / 100 % 10}s" }
+  if took < 1h { return "{seconds / 60}m{(seconds % 60).zero_pad(2)}s" }
+  "{seconds / 3600}h{(seconds / 60 % 60).zero_pad(2)}m{(seconds % 60).zero_pad(2)}s"
+}
+
+expect [0s, 59.99s, 1m, 1h + 62s].map(took => duration(took))
+  == ["0.0s", "59.9s", "1m00s", "1h01m02s"]
 
 expect timestamp(0s) == "00:00:00.0"
 expect timestamp(1h + 2m + 3.99s) == "01:02:03.9"

@@ -21,7 +21,7 @@ pub data Frame {
   is_pinned: Bool = false,     // The row is below those that scroll, as a status line is.
 }
 
-pub type Event = painted(Frame) | erased(RowId) | scrolled_away(RowId)
+pub type Event = painted(Frame) | erased(RowId, at: Duration) | scrolled_away(RowId, at: Duration)
 
 // What was last reported of a row.
 type Reported = nothing | unfinished | left
@@ -107,7 +107,7 @@ fn Screen.report(edit self, is_left: Bool, at: Duration, keeps_blank: Bool = fal
   edit row = @rows[@row]
   text = row.cells.text()
   if text.is_empty() and not keeps_blank {
-    if row.reported is not :nothing { @events.push(:erased(row.id)) }
+    if row.reported is not :nothing { @events.push(:erased(row.id, at)) }
     row.reported = :nothing
     return
   }
@@ -203,7 +203,7 @@ fn Screen.erase_screen(edit self, extent: Extent, now: Duration) {
   for index in from..to {
     if index == @row { continue }
     edit row = @rows[index]
-    if row.reported is not :nothing { @events.push(:erased(row.id)) }
+    if row.reported is not :nothing { @events.push(:erased(row.id, now)) }
     row = Row { id: row.id }
   }
 }
@@ -219,7 +219,7 @@ fn Screen.set_region(edit self, top: Size, end: Size, now: Duration) {
 fn Screen.scroll_up(edit self, count: Size, now: Duration) {
   for _ in 0..min(count, height) {
     if @replace_row(@region_top, @region_end - 1, now) is some(id) {
-      @events.push(:scrolled_away(id))
+      @events.push(:scrolled_away(id, now))
     }
   }
 }
@@ -227,7 +227,7 @@ fn Screen.scroll_up(edit self, count: Size, now: Duration) {
 fn Screen.delete_rows(edit self, count: Size, now: Duration) {
   if not (@region_top <= @row < @region_end) { return }
   for _ in 0..min(count, height) {
-    if @replace_row(@row, @region_end - 1, now) is some(id) { @events.push(:erased(id)) }
+    if @replace_row(@row, @region_end - 1, now) is some(id) { @events.push(:erased(id, now)) }
   }
 }
 
@@ -235,7 +235,7 @@ fn Screen.delete_rows(edit self, count: Size, now: Duration) {
 fn Screen.push_down(edit self, top: Size, count: Size, now: Duration) {
   if not (@region_top <= top < @region_end) { return }
   for _ in 0..min(count, height) {
-    if @replace_row(@region_end - 1, top, now) is some(id) { @events.push(:erased(id)) }
+    if @replace_row(@region_end - 1, top, now) is some(id) { @events.push(:erased(id, now)) }
   }
 }
 

@@ -15,8 +15,8 @@ fn events_of(pieces: [Str]) -> List<Text> {
       after = if frame.is_left { "$" } else { "" }
       "{frame.row} {before}{frame.text}{after}"
     }
-    :erased(row) => "{row} erased"
-    :scrolled_away(row) => "{row} gone"
+    :erased(row, _) => "{row} erased"
+    :scrolled_away(row, _) => "{row} gone"
   })
 }
 

@@ -1,0 +1,82 @@
+// One line of the command's output, followed through its repaints. A line that's never repainted is
+// ordinary, and any other is a task. These rules say which of its states go in the log.
+import ./entries { Entry, Kind }
+import ./readings { Likeness, Reading }
+import ./screen { Frame, RowId }
+
+// The state of a line that was last put in the log.
+data Logged { kind: Kind, gist: Text }
+
+pub type Line {
+  pub readonly row: RowId,
+  pub readonly is_left: Bool,
+  pub readonly is_pinned: Bool,
+  pub readonly is_task: Bool = false,
+  // The cursor has come back to it, so leaving it again doesn't mean that it has ended.
+  pub readonly is_revisited: Bool = false,
+  reading: Reading,
+  started_at: Duration,
+  changed_at: Duration,
+  logged: Logged? = none,
+}
+
+pub fn Line.new(frame: Frame, take reading: Reading) -> Line {
+  Line {
+    row: frame.row,
+    is_left: frame.is_left,
+    is_pinned: frame.is_pinned,
+    reading,
+    started_at: frame.at,
+    changed_at: frame.at,
+  }
+}
+
+// Whether a frame, painted after this line disappeared, is this line again.
+pub fn Line.resembles(self, frame: Frame, reading: Reading, likeness: Likeness) -> Bool {
+  // A bare spinner is like any line of symbols, such as a rule that's printed in its place.
+  if @reading.gist.is_empty()
+      and frame.is_left != @is_left
+      and frame.text.size != @reading.text.size {
+    return false
+  }
+
+  @reading.resembles(reading, likeness)
+}
+
+pub fn Line.repaint(edit self, frame: Frame, take reading: Reading) {
+  is_changed = reading.text != @reading.text
+  is_still_being_written = frame.is_extension and not @is_left
+  if is_changed and not is_still_being_written { @is_task = true }
+  if @is_left { @is_revisited = true }
+  if is_changed or not @is_revisited { @changed_at = frame.at }
+
+  @row = frame.row
+  @is_left = frame.is_left
+  @is_pinned = frame.is_pinned
+  @reading = reading
+}
+
+// The entry for an ordinary line, once the cursor has left it.
+pub fn Line.ordinary_entry(self) -> Entry? {
+  if @is_task or not @is_left or @logged is not none { return none }
+  Entry { at: @changed_at, kind: :ordinary, text: @reading.text }
+}
+
+// Whether the log would be missing this line's state, or its duration, if it ended now.
+pub fn Line.is_open(self) -> Bool {
+  logged = @logged else return true
+  match logged.kind {
+    :ordinary => @is_task
+    :final(_) => logged.gist != @reading.gist
+  }
+}
+
+// The entry for an open line that ends at this time.
+pub fn Line.final_entry(self, at: Duration) -> Entry {
+  // In a block, a finished task stays on the screen until the others are done.
+  ended_at = if @is_left { @changed_at } else { at }
+  Entry { at, kind: :final(ended_at - @started_at), text: @reading.text }
+}
+
+// Records that the line's present state has been put in the log.
+pub fn Line.mark_logged(edit self, kind: Kind) { @logged = Logged { kind, gist: @reading.gist } }

@@ -1,0 +1,188 @@
+// Decides which line each frame belongs to, and when each line has ended.
+//
+// A line isn't tied to its row, because programs print above their bars by erasing them and drawing
+// them again lower down. So a line that's erased or painted over is only *displaced*, and a frame
+// that resembles it takes it up again. Frames are matched a whole repaint at a time, so that it
+// doesn't matter in which order the rows were painted.
+import ./entries { Entry }
+import ./journal { Holder, Journal }
+import ./lines { Line }
+import ./readings { Likeness, Reading }
+import ./screen { Event, Frame, RowId }
+
+// A line that looks ended has this long to be painted again, while the log waits for it.
+const grace = 1s
+
+// Older ones end early, which keeps matching fast when thousands of tasks end each second.
+const max_displaced = 2 * screen.height
+
+data Hold { kind: entries.Kind, at: Duration }
+
+// `hold` is set while the line's final entry is on hold in the journal.
+data Tracked { id: Holder, line: Line, hold: Hold? = none }
+data Displaced { tracked: Tracked, at: Duration }
+
+pub type Tracker {
+  standing: Map<RowId, Tracked> = Map(),
+  displaced: List<Displaced> = [],  // oldest first
+  unresolved: List<Frame> = [],     // the repaint that's under way
+  journal: Journal = Journal.new(),
+  next_id: Holder = 0,
+}
+
+pub fn Tracker.new() -> Tracker { Tracker {} }
+
+pub fn Tracker.take_entries(edit self) -> List<Entry> { @journal.take_ready() }
+
+pub fn Tracker.unresolved_since(self) -> Duration? { @unresolved.first()?.at }
+
+pub fn Tracker.apply(edit self, take event: Event) {
+  match take event {
+    :painted(frame) if frame.is_extension => {
+      @resolve()
+      tracked = @standing.swap_remove(frame.row) else panic("a reported row has a line")
+      @repaint(tracked, frame, readings.read(frame.text))
+    }
+    :painted(frame) => {
+      @displace(frame.row, frame.at)
+      @unresolved.push(frame)
+      if @displaced.is_empty() { @resolve() }
+    }
+    :erased(row, at) => @displace(row, at)
+    :scrolled_away(row, at) => if @take_standing(row) is some(tracked) { @close(tracked, at) }
+  }
+}
+
+fn Tracker.take_standing(edit self, row: RowId) -> Tracked? {
+  if @unresolved.any(frame => frame.row == row) { @resolve() }
+  @standing.swap_remove(row)
+}
+
+fn Tracker.displace(edit self, row: RowId, at: Duration) {
+  if @take_standing(row) is some(tracked) { @displaced.push(Displaced { tracked, at }) }
+}
+
+// Ends the repaint that's under way, and gives each of its frames to a line.
+pub fn Tracker.resolve(edit self) {
+  frames = replace(edit @unresolved, [])
+  meanings = frames.map(frame => readings.read(frame.text))
+  var owners = List<Tracked?>.filled_by(frames.size, _ => none)
+  for likeness in Likeness.all {
+    // Bars are drawn below the ordinary lines, so the last frames have the first choice.
+    for i in reverse 0..frames.size {
+      if owners[i] is none and @find_displaced(frames[i], meanings[i], likeness) is some(index) {
+        owners[i] = @displaced.remove(index).tracked
+      }
+    }
+  }
+
+  @hold_displaced()
+  for i, frame in frames {
+    if owners[i].take() is some(tracked) {
+      @repaint(tracked, frame, meanings[i])
+    } else {
+      @place(Tracked { id: @next_id, line: Line.new(frame, meanings[i]) }, frame.at)
+      @next_id += 1
+    }
+  }
+}
+
+// Of the displaced lines that resemble the frame, finds the one from its own row, or else the
+// lowest.
+fn Tracker.find_displaced(self, frame: Frame, reading: Reading, likeness: Likeness) -> Size? {
+  var best: (Size, RowId)? = none
+  for index, displaced in reverse @displaced {
+    line = displaced.tracked.line
+    if not line.resembles(frame, reading, likeness) { continue }
+    if line.row == frame.row { return index }
+    if best is not some((_, row)) or line.row > row { best = (index, line.row) }
+  }
+
+  best?.0
+}
+
+fn Tracker.hold_displaced(edit self) {
+  var order = List.filled_by(@displaced.size, index => index)
+  order.retain(index => @displaced[index].tracked.needs_hold())
+  order.sort_by(index => @displaced[index].tracked.line.row)
+  for index in order {
+    edit displaced = @displaced[index]
+    displaced.tracked.put_on_hold(edit @journal, displaced.at)
+  }
+
+  while @displaced.size > max_displaced { @close_oldest_displaced() }
+}
+
+fn Tracker.repaint(edit self, take tracked: Tracked, frame: Frame, take reading: Reading) {
+  if tracked.hold.take() is not none { @journal.withdraw(tracked.id) }
+  tracked.line.repaint(frame, reading)
+  @place(tracked, frame.at)
+}
+
+// Puts a line that has just been painted on its row.
+fn Tracker.place(edit self, take tracked: Tracked, at: Duration) {
+  if tracked.line.ordinary_entry() is some(entry) {
+    @hold_lines_above(tracked.line.row, at)
+    tracked.line.mark_logged(entry.kind)
+    @journal.add(entry)
+  } else if tracked.line.is_left and not tracked.line.is_revisited and tracked.needs_hold() {
+    @hold_lines_above(tracked.line.row, at)
+    tracked.put_on_hold(edit @journal, at)
+  }
+
+  @standing[tracked.line.row] = tracked
+}
+
+// When the output moves on below some tasks, they have probably ended.
+fn Tracker.hold_lines_above(edit self, row: RowId, at: Duration) {
+  var rows = @standing.filter_map((other, tracked) => {
+    if other < row and not tracked.line.is_pinned and tracked.needs_hold() { other } else { none }
+  })
+
+  rows.sort()
+  for other in rows { @standing[other].put_on_hold(edit @journal, at) }
+}
+
+// Ends the lines whose grace has run out.
+pub fn Tracker.tick(edit self, now: Duration) {
+  // A displaced line may be in the repaint that's under way, so it gets until that's resolved.
+  deadline = (@unresolved_since() else now) - grace
+  if @unresolved.is_empty() { @hold_displaced() }
+  while @displaced.first() is some(oldest) and oldest.at <= deadline { @close_oldest_displaced() }
+  for _, edit tracked in @standing {
+    if tracked.hold is some(hold) and now - hold.at >= grace { tracked.confirm_hold(edit @journal) }
+  }
+}
+
+// Ends every line.
+pub fn Tracker.finish(edit self, now: Duration) {
+  @resolve()
+  while not @displaced.is_empty() { @close_oldest_displaced() }
+  for row in @standing.keys().sorted() {
+    if @take_standing(row) is some(tracked) { @close(tracked, now) }
+  }
+}
+
+fn Tracker.close_oldest_displaced(edit self) {
+  Displaced { tracked, at } = @displaced.remove(0)
+  @close(tracked, at)
+}
+
+fn Tracker.close(edit self, take tracked: Tracked, at: Duration) {
+  if tracked.needs_hold() { tracked.put_on_hold(edit @journal, at) }
+  tracked.confirm_hold(edit @journal)
+}
+
+fn Tracked.needs_hold(self) -> Bool { @hold is none and @line.is_open() }
+
+fn Tracked.put_on_hold(edit self, edit journal: Journal, at: Duration) {
+  entry = @line.final_entry(at)
+  @hold = Hold { kind: entry.kind, at }
+  journal.hold(entry, @id)
+}
+
+fn Tracked.confirm_hold(edit self, edit journal: Journal) {
+  hold = @hold.take() else return
+  journal.confirm(@id)
+  @line.mark_logged(hold.kind)
+}

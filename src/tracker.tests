@@ -1,0 +1,95 @@
+import ./playback { log_of, stamped_log, timed_log }
+
+test "a repainted line leaves its final state and its duration" {
+  expect stamped_log([("\r| Working", 500ms), ("\r/ Working", 700ms), ("\r✔ Working\nnext\n", 0s)])
+    == ["00:00:01.2 = ✔ Working (took 1.2s)", "00:00:01.2 | next"]
+}
+
+test "a final state is kept, however the line ends" {
+  ending = each("", "\n", "\r", "\r^[K", "\r       \r", "^[2J", "^[?1049l")
+  expect timed_log([("\rget 10%", 300ms), ("\rget 60%{ending}", 0s)]) == ["= get 60% (took 0.3s)"]
+}
+
+test "a line that's written in pieces is still ordinary" {
+  expect log_of(["chec", "king... ", "yes", "\r", "\n"], 500ms) == ["| checking... yes"]
+}
+
+test "a line that's reused for other work is another task" {
+  expect log_of(
+    ["\rget 0%", "\rget 100%", "\r^[Kget 0%", "\rget 70%", "\r^[Kunpack", "\rDone  \n"],
+    500ms,
+  ) == ["= get 100% (took 1.0s)", "= get 70% (took 1.0s)", "= unpack (took 0.5s)", "| Done"]
+}
+
+test "a bar stays one task while lines are printed above it" {
+  pieces: List<Text> = [
+    "Building 1/3: a\r",
+    "^[Kok\nBuilding 2/3: b\r",
+    "^[Kok\n",
+    "Building 3/3: c\r",
+    "^[KFinished\n",
+  ]
+  expect log_of(pieces, 300ms) == ["| ok", "| ok", "= Building 3/3: c (took 1.2s)", "| Finished"]
+}
+
+test "a bare spinner doesn't take the lines that are printed over it" {
+  expect log_of(["⠋", "\r^[K\{\n", "⠙", "\r^[K-----\n", "⠹", "\r^[K"], 200ms)
+    == ["| \{", "| -----", "= ⠹ (took 1.0s)"]
+}
+
+test "each line of a block is its own task, and its headings appear once" {
+  pieces: List<Text> = [
+    "Files\n\na 0%\nb 0%\n",
+    "^[4AFiles\n\na 100%\nb 30%\n",
+    "^[4AFiles\n\na 100%\nb 100%\nDone\n",
+  ]
+
+  expect log_of(pieces, 400ms) == [
+    "| Files",
+    "|",
+    "| a 0%",
+    "| b 0%",
+    "= a 100% (took 0.4s)",
+    "= b 100% (took 0.8s)",
+    "| Done",
+  ]
+}
+
+test "tasks are followed as their block moves down and shrinks" {
+  erase = each("^[J", "")
+  pieces: List<Text> = [
+    "worker 1 0%\nworker 2 0%\n",
+    "^[2A{erase}note^[K\nworker 1 50%\nworker 2 10%\n",
+    "^[2A{erase}note^[K\nworker 1 90%\nworker 2 20%\n",
+    "^[2A{erase}worker 2 95%\n^[K",
+    "^[1A{erase}worker 2 100%\n",
+  ]
+
+  expect log_of(pieces, 200ms) == [
+    "| worker 1 0%",
+    "| worker 2 0%",
+    "| note",
+    "| note",
+    "= worker 1 90% (took 0.4s)",
+    "= worker 2 100% (took 0.8s)",
+  ]
+}
+
+test "a status line at the bottom isn't ended by the lines that scroll above it" {
+  status = "^7^[100;1HProgress: "
+  expect timed_log([
+    ("^[1;99r{status}1%^8", 100ms),
+    ("{status}9%^8" + "x\n".repeat(150), 1.5s),
+    ("{status}12%^8", 0s),
+  ]).filter(line => line != "| x") == ["| Progress: 1%", "= Progress: 12% (took 1.6s)"]
+}
+
+test "a task that scrolls out of reach is logged in its place" {
+  log = log_of(["a 0%\n", "^[Aa 5%\n" + "x\n".repeat(300)], 100ms)
+  expect log == ["| a 0%", "= a 5% (took 0.1s)"] + List<Text>.filled(300, "| x")
+}
+
+test "thousands of tasks at once all leave their final states" {
+  output = List.filled_by(1000, n => "\rget f{n} 0%\rget f{n} 100%").join("")
+  expect log_of([output]) == List.filled_by(1000, n => "= get f{n} 100% (took 0.0s)")
+}
