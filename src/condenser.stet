@@ -9,8 +9,8 @@ const settle_time = 100ms
 
 pub type Condenser { decoder: Decoder, screen: Screen, tracker: Tracker, last_stamp: Duration = 0s }
 
-pub fn Condenser.new(columns: Size) -> Condenser {
-  Condenser { decoder: Decoder.new(), screen: Screen.new(columns), tracker: Tracker.new() }
+pub fn Condenser.new(columns: Size, interval: Duration) -> Condenser {
+  Condenser { decoder: Decoder.new(), screen: Screen.new(columns), tracker: Tracker.new(interval) }
 }
 
 // Takes the next bytes, and returns the text to add to the log. While the command is silent, call

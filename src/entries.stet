@@ -2,6 +2,7 @@
 
 pub type Kind =
   | ordinary
+  | progress
   | final(took: Duration)  // the last state of a task
 
 // `at` is the time since the command started.
@@ -9,6 +10,7 @@ pub data Entry { at: Duration, kind: Kind, text: Text }
 
 table marker(kind: Kind) -> Str {
   :ordinary => "|"
+  :progress => "~"
   :final(_) => "="
 }
 

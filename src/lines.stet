@@ -4,8 +4,16 @@ import ./entries { Entry, Kind }
 import ./readings { Likeness, Reading }
 import ./screen { Frame, RowId }
 
+// What lasts less than this is animation. A task also gets no progress lines closer together.
+const glance = 2s
+
+// How long a line that's only half written may wait for its end before it's shown anyway.
+const patience = 5s
+
+const milestone_percent = 25
+
 // The state of a line that was last put in the log.
-data Logged { kind: Kind, gist: Text }
+data Logged { kind: Kind, at: Duration, reading: Reading }
 
 pub type Line {
   pub readonly row: RowId,
@@ -16,6 +24,7 @@ pub type Line {
   pub readonly is_revisited: Bool = false,
   reading: Reading,
   started_at: Duration,
+  staged_at: Duration,  // when its present stage began
   changed_at: Duration,
   logged: Logged? = none,
 }
@@ -27,6 +36,7 @@ pub fn Line.new(frame: Frame, take reading: Reading) -> Line {
     is_pinned: frame.is_pinned,
     reading,
     started_at: frame.at,
+    staged_at: frame.at,
     changed_at: frame.at,
   }
 }
@@ -49,6 +59,7 @@ pub fn Line.repaint(edit self, frame: Frame, take reading: Reading) {
   if is_changed and not is_still_being_written { @is_task = true }
   if @is_left { @is_revisited = true }
   if is_changed or not @is_revisited { @changed_at = frame.at }
+  if reading.stage() != @reading.stage() { @staged_at = frame.at }
 
   @row = frame.row
   @is_left = frame.is_left
@@ -58,7 +69,7 @@ pub fn Line.repaint(edit self, frame: Frame, take reading: Reading) {
 
 // The entry for an ordinary line, once the cursor has left it.
 pub fn Line.ordinary_entry(self) -> Entry? {
-  if @is_task or not @is_left or @logged is not none { return none }
+  if @is_task or not @is_left or @logged?.reading.text == @reading.text { return none }
   Entry { at: @changed_at, kind: :ordinary, text: @reading.text }
 }
 
@@ -67,7 +78,8 @@ pub fn Line.is_open(self) -> Bool {
   logged = @logged else return true
   match logged.kind {
     :ordinary => @is_task
-    :final(_) => logged.gist != @reading.gist
+    :progress => @is_task or not @is_left
+    :final(_) => logged.reading.gist != @reading.gist
   }
 }
 
@@ -78,5 +90,49 @@ pub fn Line.final_entry(self, at: Duration) -> Entry {
   Entry { at, kind: :final(ended_at - @started_at), text: @reading.text }
 }
 
+// The entry that the line has earned by now, if any. `interval` is how often to show a change that
+// isn't a milestone.
+pub fn Line.due_entry(self, now: Duration, interval: Duration) -> Entry? {
+  if not @is_open() { return none }
+  progress = Entry { at: now, kind: :progress, text: @reading.text }
+  logged = @logged else {
+    return if now - @started_at >= (if @is_task { glance } else { patience }) {
+      progress
+    } else {
+      none
+    }
+  }
+
+  if logged.reading.gist == @reading.gist { return none }
+  if @looks_finished(logged.reading, now) { return @final_entry(now) }
+
+  waited = now - logged.at
+  is_due = waited >= interval or (waited >= glance and @has_reached_milestone(logged.reading, now))
+  if is_due { progress } else { none }
+}
+
+// A line in a block has no newline to end it. It's done when it comes to rest at 100%, or on a new
+// wording with nothing to measure.
+fn Line.looks_finished(self, logged: Reading, now: Duration) -> Bool {
+  has_concluded =
+    @reading.progress is none and @reading.stage() != logged.stage() and @changed_at == @staged_at
+  @is_left and now - @changed_at >= glance and (@reading.is_complete() or has_concluded)
+}
+
+fn Line.has_reached_milestone(self, logged: Reading, now: Duration) -> Bool {
+  if not @is_task { return false }
+  if @reading.stage() != logged.stage() and now - @staged_at >= glance { return true }
+
+  // The final entry is usually just about to show 100%.
+  if @reading.is_complete() and now - @changed_at < glance { return false }
+  milestones_passed(@reading) > milestones_passed(logged)
+}
+
+fn milestones_passed(reading: Reading) -> Int {
+  (reading.progress?.percent else 0) / milestone_percent
+}
+
 // Records that the line's present state has been put in the log.
-pub fn Line.mark_logged(edit self, kind: Kind) { @logged = Logged { kind, gist: @reading.gist } }
+pub fn Line.mark_logged(edit self, kind: Kind, at: Duration) {
+  @logged = Logged { kind, at, reading: @reading }
+}

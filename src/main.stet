@@ -11,15 +11,21 @@ const own_failure_code: u8 = 125
 const not_runnable_code: u8 = 126
 const not_found_code: u8 = 127
 
+type Interval = Duration where it > 0s, "has to be more than 0s"
+
 // Runs a command on a terminal, and turns its spinners and progress bars into a short log.
 data Options {
+  interval: Interval = 30s,        // how often to show a task that's between milestones
   columns: session.Columns = 120,  // how wide the command's terminal is
   command: cli.Setting,
   arguments: cli.Rest,
 }
 
 Options is cli.Cli {
-  columns as "-w --columns N", command as "COMMAND", arguments as "ARGUMENT"
+  interval as "-i --interval TIME",
+  columns as "-w --columns N",
+  command as "COMMAND",
+  arguments as "ARGUMENT"
 }
 
 fn report_failure(failure: session.Failure, program: Str) -> u8 {
@@ -37,7 +43,7 @@ fn report_failure(failure: session.Failure, program: Str) -> u8 {
 fn main() -> u8 {
   options = cli.read<Options>("unspin") catch e { return cli.report(e) }
   command = exec.any_program(options.command.setting(), options.arguments.texts())
-  ending = session.run(command, options.columns) catch failure {
+  ending = session.run(command, options.columns, options.interval) catch failure {
     return report_failure(failure, options.command.text())
   }
 

@@ -32,6 +32,7 @@ test "a wrong command line, or a missing command, has its own exit code" {
   with_build([], scene: () => {
     expect run_command("").exit_code == 2
     expect run_command("-w 0 build").exit_code == 2
+    expect run_command("-i 0s build").exit_code == 2
     expect run_command("nope")
       == CommandResult { exit_code: 127, stderr: "unspin: nope: command not found\n" }
   })
@@ -43,5 +44,15 @@ test "a reader that goes away stops the command" {
     process.close_output()
     expect process.wait_for_exit(1m) == 141
     expect Exec.signals.has(:term)
+  })
+}
+
+test "progress is logged while the command runs, as often as was asked" {
+  var steps = List<ScriptStep>()
+  for count in 0..60 { steps += [:stdout("\rread {count} rows"), :sleep(1s)] }
+  with_build(steps, scene: () => {
+    process = start_command("--interval 10s build")
+    expect process.wait_for_exit(35s) is none
+    expect process.stdout().count(" ~ read ") == 4
   })
 }

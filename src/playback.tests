@@ -3,7 +3,7 @@ import ./condenser { Condenser }
 
 // Each piece is printed, and then the command is silent for that long. "^" stands for ESC.
 pub fn stamped_log(pieces: [(Text, Duration)]) -> List<Text> {
-  var condenser = Condenser.new(80), log = "", now = 0s
+  var condenser = Condenser.new(80, 30s), log = "", now = 0s
   for (text, pause) in pieces {
     log += condenser.feed(text.replace("^", "\u{1b}"), now)
     end = now + pause

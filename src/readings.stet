@@ -1,9 +1,12 @@
 // Works out what a line says, and whether one line is a later state of another.
 import ./tokens { Token }
 
+// A count up to this many is of a job's steps, each of which is worth naming in the log.
+const max_steps = 20.0
+
 pub type Percent = Int where 0 <= it <= 100
 
-pub data Progress { done: F64, percent: Percent, first_token: Size }
+pub data Progress { done: F64, percent: Percent, first_token: Size, counts_steps: Bool }
 
 // Each Text after the first is some of the line's tokens, with a space after each. The examples are
 // for "⠋ worker 2 [==>  ] 45% a.c 3s".
@@ -14,13 +17,14 @@ pub data Reading {
   words: Text,       // without any figures: "worker a.c "
   head: Text,        // the name, as far as the progress: "worker 2 "
   head_words: Text,  // "worker "
+  marks: Text,       // such as "✔ "
   progress: Progress?,
 }
 
 pub fn read(take text: Text) -> Reading {
   parts = tokens.split(text)
   progress = find_percent(parts) else find_fraction(parts)
-  var gist = "", name = "", words = "", head = "", head_words = ""
+  var gist = "", name = "", words = "", head = "", head_words = "", marks = ""
   for index, token in parts {
     if progress?.first_token == index {
       head = name
@@ -31,12 +35,14 @@ pub fn read(take text: Text) -> Reading {
     if token.meaning is :word {
       add_token(edit name, token)
       add_token(edit words, token)
+    } else if token.meaning is :mark {
+      add_token(edit marks, token)
     } else if token.meaning is :number(_) and not is_in_fraction(parts, index) {
       add_token(edit name, token)
     }
   }
 
-  Reading { text, gist, name, words, head, head_words, progress }
+  Reading { text, gist, name, words, head, head_words, marks, progress }
 }
 
 fn add_token(edit text: Text, token: Token) {
@@ -47,7 +53,7 @@ fn add_token(edit text: Text, token: Token) {
 fn find_percent(parts: [Token]) -> Progress? {
   for index, token in parts {
     if token.meaning is :percent(done) and done.to_int(0, 100) is some(percent) {
-      return Progress { done, percent, first_token: index }
+      return Progress { done, percent, first_token: index, counts_steps: false }
     }
   }
 
@@ -81,7 +87,14 @@ fn fraction_at(parts: [Token], index: Size) -> Progress? {
   }
 
   if done > total { return none }
-  Progress { done, percent: try (done / total * 100.0).to_int(0, 100), first_token: index }
+  percent = try (done / total * 100.0).to_int(0, 100)
+  Progress { done, percent, first_token: index, counts_steps: total <= max_steps }
+}
+
+// What the task is doing. After a percentage or a large count, the words only name the item in
+// hand.
+pub fn Reading.stage(self) -> Text {
+  @marks + if @progress?.counts_steps == false { @head_words } else { @words }
 }
 
 pub fn Reading.is_complete(self) -> Bool { @progress?.percent == 100 }

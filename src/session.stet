@@ -24,11 +24,11 @@ const linger = 500ms
 // How long the command gets to clean up when there's no longer a log to write to.
 const stop_grace = 2s
 
-pub fn run(command: Command, columns: Columns) -> Ending {
+pub fn run(command: Command, columns: Columns, interval: Duration) -> Ending {
   started = Clock.monotonic()
   child = start(command, columns)
   terminal = Exec.stream(child, :output) else panic("the output is a terminal")
-  relay(child, terminal, started, Condenser.new(columns)) catch failure {
+  relay(child, terminal, started, Condenser.new(columns, interval)) catch failure {
     _ = exec.stop(child, :term, stop_grace)
     fail failure
   }

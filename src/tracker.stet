@@ -23,6 +23,7 @@ data Tracked { id: Holder, line: Line, hold: Hold? = none }
 data Displaced { tracked: Tracked, at: Duration }
 
 pub type Tracker {
+  interval: Duration,
   standing: Map<RowId, Tracked> = Map(),
   displaced: List<Displaced> = [],  // oldest first
   unresolved: List<Frame> = [],     // the repaint that's under way
@@ -30,7 +31,7 @@ pub type Tracker {
   next_id: Holder = 0,
 }
 
-pub fn Tracker.new() -> Tracker { Tracker {} }
+pub fn Tracker.new(interval: Duration) -> Tracker { Tracker { interval } }
 
 pub fn Tracker.take_entries(edit self) -> List<Entry> { @journal.take_ready() }
 
@@ -123,7 +124,7 @@ fn Tracker.repaint(edit self, take tracked: Tracked, frame: Frame, take reading:
 fn Tracker.place(edit self, take tracked: Tracked, at: Duration) {
   if tracked.line.ordinary_entry() is some(entry) {
     @hold_lines_above(tracked.line.row, at)
-    tracked.line.mark_logged(entry.kind)
+    tracked.line.mark_logged(entry.kind, at)
     @journal.add(entry)
   } else if tracked.line.is_left and not tracked.line.is_revisited and tracked.needs_hold() {
     @hold_lines_above(tracked.line.row, at)
@@ -135,15 +136,13 @@ fn Tracker.place(edit self, take tracked: Tracked, at: Duration) {
 
 // When the output moves on below some tasks, they have probably ended.
 fn Tracker.hold_lines_above(edit self, row: RowId, at: Duration) {
-  var rows = @standing.filter_map((other, tracked) => {
-    if other < row and not tracked.line.is_pinned and tracked.needs_hold() { other } else { none }
-  })
-
-  rows.sort()
+  rows = @rows_where(
+    tracked => tracked.line.row < row and not tracked.line.is_pinned and tracked.needs_hold()
+  )
   for other in rows { @standing[other].put_on_hold(edit @journal, at) }
 }
 
-// Ends the lines whose grace has run out.
+// Ends the lines whose grace has run out, and logs the progress that's due.
 pub fn Tracker.tick(edit self, now: Duration) {
   // A displaced line may be in the repaint that's under way, so it gets until that's resolved.
   deadline = (@unresolved_since() else now) - grace
@@ -152,6 +151,18 @@ pub fn Tracker.tick(edit self, now: Duration) {
   for _, edit tracked in @standing {
     if tracked.hold is some(hold) and now - hold.at >= grace { tracked.confirm_hold(edit @journal) }
   }
+
+  for row in @rows_where(tracked => tracked.hold is none and tracked.line.is_open()) {
+    edit line = @standing[row].line
+    entry = line.due_entry(now, @interval) else continue
+    line.mark_logged(entry.kind, now)
+    @journal.add(entry)
+  }
+}
+
+// The rows of the standing lines that pass a test, from the top down.
+fn Tracker.rows_where(self, wanted: fn(Tracked) -> Bool) -> List<RowId> {
+  @standing.filter_map((row, tracked) => if wanted(tracked) { row } else { none }).sorted()
 }
 
 // Ends every line.
@@ -184,5 +195,5 @@ fn Tracked.put_on_hold(edit self, edit journal: Journal, at: Duration) {
 fn Tracked.confirm_hold(edit self, edit journal: Journal) {
   hold = @hold.take() else return
   journal.confirm(@id)
-  @line.mark_logged(hold.kind)
+  @line.mark_logged(hold.kind, hold.at)
 }

@@ -1,0 +1,62 @@
+import ./playback { log_of, stamped_log, timed_log }
+
+// Frames that spin for this many tenths of a second, when they're played 100ms apart.
+fn spinning(text: Str, tenths: Size) -> List<Text> {
+  List.filled_by(tenths, n => "\r^[K{Char(`|/-\`[n % 4])} {text}")
+}
+
+test "a bar gets a line at each quarter" {
+  expect log_of(List.filled_by(101, n => "\rget {n}% (eta {100 - n}s)^[K"), 200ms) == [
+    "~ get 9% (eta 91s)",
+    "~ get 25% (eta 75s)",
+    "~ get 50% (eta 50s)",
+    "~ get 75% (eta 25s)",
+    "= get 100% (eta 0s) (took 20.2s)",
+  ]
+}
+
+test "a quick bar gets only its final line" {
+  expect log_of(List.filled_by(101, n => "\rget {n}%"), 10ms) == ["= get 100% (took 1.0s)"]
+}
+
+test "a counter is shown once in each interval" {
+  expect stamped_log(List.filled_by(70, n => ("\rread {n} rows", 1s))) == [
+    "00:00:02.0 ~ read 1 rows",
+    "00:00:32.0 ~ read 31 rows",
+    "00:01:02.0 ~ read 61 rows",
+    "00:01:10.0 = read 69 rows (took 1m10s)",
+  ]
+}
+
+test "a spinner earns nothing, however long it spins" {
+  expect log_of(spinning("Linking", 3000), 100ms) == ["~ | Linking", "= \\ Linking (took 5m00s)"]
+}
+
+test "a step that lasts is a milestone, and a file name after a large count isn't" {
+  steps = spinning("1/4 fetch", 32) + spinning("2/4 skip", 4) + spinning("3/4 link", 32)
+  expect log_of(steps, 100ms).size == 3
+  expect log_of(spinning("[1/9] fetch", 32) + spinning("[2/9] link", 32), 100ms)
+    == ["~ | [1/9] fetch", "~ | [2/9] link", "= \\ [2/9] link (took 6.4s)"]
+  expect log_of(spinning("[1/90] a.c", 32) + spinning("[2/90] b.c", 32), 100ms)
+    == ["~ | [1/90] a.c", "= \\ [2/90] b.c (took 6.4s)"]
+}
+
+test "a task in a block is logged when it finishes, and only then" {
+  last = each("✔ a", "a finished")
+  pieces: List<(Text, Duration)> = [
+    ("⠋ a\nb 0%\n", 1s),
+    ("^[2A⠙ a\n\n", 1s),
+    ("^[2A{last}^[K\n\n", 10s),
+    ("^[Ab 100%\n", 10s),
+  ]
+  expect stamped_log(pieces)[2..]
+    == ["00:00:04.0 = {last} (took 2.0s)", "00:00:14.0 = b 100% (took 12.0s)"]
+}
+
+test "a line that stays half written is shown, and then logged whole" {
+  expect log_of(["checking... ", "yes\n"], 4s) == ["| checking... yes"]
+  expect log_of(["checking... ", "yes\n"], 6s) == ["~ checking...", "| checking... yes"]
+  expect log_of(["waiting", "\n"], 6s) == ["~ waiting"]
+  expect timed_log([("Linking", 6s), ("\rDone   \n", 0s)])
+    == ["~ Linking", "= Linking (took 6.0s)", "| Done"]
+}
