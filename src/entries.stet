@@ -3,6 +3,7 @@
 pub type Kind =
   | ordinary
   | progress
+  | warning
   | final(took: Duration)  // the last state of a task
 
 // `at` is the time since the command started.
@@ -11,6 +12,7 @@ pub data Entry { at: Duration, kind: Kind, text: Text }
 table marker(kind: Kind) -> Str {
   :ordinary => "|"
   :progress => "~"
+  :warning  => "!"
   :final(_) => "="
 }
 

@@ -53,7 +53,14 @@ pub fn Line.resembles(self, frame: Frame, reading: Reading, likeness: Likeness) 
   @reading.resembles(reading, likeness)
 }
 
-pub fn Line.repaint(edit self, frame: Frame, take reading: Reading) {
+// Returns the entry for a warning that this frame would otherwise wipe out.
+pub fn Line.repaint(edit self, frame: Frame, take reading: Reading) -> Entry? {
+  var rescued: Entry? = none
+  if @has_unlogged_warning() and reading.warning != @reading.warning and not frame.is_extension {
+    rescued = Entry { at: @changed_at, kind: :warning, text: @reading.text }
+    @mark_logged(:warning, frame.at)
+  }
+
   is_changed = reading.text != @reading.text
   is_still_being_written = frame.is_extension and not @is_left
   if is_changed and not is_still_being_written { @is_task = true }
@@ -65,6 +72,12 @@ pub fn Line.repaint(edit self, frame: Frame, take reading: Reading) {
   @is_left = frame.is_left
   @is_pinned = frame.is_pinned
   @reading = reading
+  rescued
+}
+
+fn Line.has_unlogged_warning(self) -> Bool {
+  @reading.warning is not none
+    and (@logged is not some(logged) or logged.reading.warning != @reading.warning)
 }
 
 // The entry for an ordinary line, once the cursor has left it.
@@ -79,12 +92,17 @@ pub fn Line.is_open(self) -> Bool {
   match logged.kind {
     :ordinary => @is_task
     :progress => @is_task or not @is_left
+    :warning => @is_task or logged.reading.text != @reading.text
     :final(_) => logged.reading.gist != @reading.gist
   }
 }
 
 // The entry for an open line that ends at this time.
 pub fn Line.final_entry(self, at: Duration) -> Entry {
+  if not @is_task and @reading.warning is not none {
+    return Entry { at: @changed_at, kind: :warning, text: @reading.text }
+  }
+
   // In a block, a finished task stays on the screen until the others are done.
   ended_at = if @is_left { @changed_at } else { at }
   Entry { at, kind: :final(ended_at - @started_at), text: @reading.text }
@@ -94,7 +112,8 @@ pub fn Line.final_entry(self, at: Duration) -> Entry {
 // isn't a milestone.
 pub fn Line.due_entry(self, now: Duration, interval: Duration) -> Entry? {
   if not @is_open() { return none }
-  progress = Entry { at: now, kind: :progress, text: @reading.text }
+  kind: Kind = if @has_unlogged_warning() { :warning } else { :progress }
+  progress = Entry { at: now, kind, text: @reading.text }
   logged = @logged else {
     return if now - @started_at >= (if @is_task { glance } else { patience }) {
       progress
@@ -121,6 +140,7 @@ fn Line.looks_finished(self, logged: Reading, now: Duration) -> Bool {
 
 fn Line.has_reached_milestone(self, logged: Reading, now: Duration) -> Bool {
   if not @is_task { return false }
+  if @has_unlogged_warning() { return true }
   if @reading.stage() != logged.stage() and now - @staged_at >= glance { return true }
 
   // The final entry is usually just about to show 100%.

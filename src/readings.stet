@@ -1,5 +1,6 @@
 // Works out what a line says, and whether one line is a later state of another.
 import ./tokens { Token }
+import ./warnings
 
 // A count up to this many is of a job's steps, each of which is worth naming in the log.
 const max_steps = 20.0
@@ -19,6 +20,7 @@ pub data Reading {
   head_words: Text,  // "worker "
   marks: Text,       // such as "✔ "
   progress: Progress?,
+  warning: Text?,  // see `warnings.key`
 }
 
 pub fn read(take text: Text) -> Reading {
@@ -42,7 +44,8 @@ pub fn read(take text: Text) -> Reading {
     }
   }
 
-  Reading { text, gist, name, words, head, head_words, marks, progress }
+  warning = warnings.key(text, parts, name, words)
+  Reading { text, gist, name, words, head, head_words, marks, progress, warning }
 }
 
 fn add_token(edit text: Text, token: Token) {

@@ -116,7 +116,7 @@ fn Tracker.hold_displaced(edit self) {
 
 fn Tracker.repaint(edit self, take tracked: Tracked, frame: Frame, take reading: Reading) {
   if tracked.hold.take() is not none { @journal.withdraw(tracked.id) }
-  tracked.line.repaint(frame, reading)
+  if tracked.line.repaint(frame, reading) is some(warning) { @journal.add(warning) }
   @place(tracked, frame.at)
 }
 

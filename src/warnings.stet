@@ -1,0 +1,50 @@
+// Recognizes warnings. A false alarm costs a line in the log, and a miss may lose a warning, so
+// this errs toward the first.
+import ./tokens { Token }
+
+const alarm_words = Set<Text>.of([
+  "warn", "warning", "warnings", "err", "error", "errors", "fail", "fails", "failed", "failing",
+  "failure", "failures", "fatal", "critical", "panic", "panicked", "exception", "abort", "aborted",
+  "deprecated", "caution", "notice", "cannot", "unable", "denied", "refused", "invalid", "corrupt",
+  "mismatch", "missing", "unreachable", "timeout", "retry", "retrying", "⚠", "✖", "✗", "✘", "❌",
+])
+
+// These count even inside a word, as when a warning is printed straight after a bar's text.
+const alarm_phrases: List<Text> = [
+  "warning:", "error:", "exception:", "timed out", "not found", "could not", "couldn't", "can't",
+]
+
+// Returns none unless the line is a warning. Otherwise two lines have the same key if they give the
+// same warning, so that one which rides on a moving bar is logged once. `name` and `words` are as
+// in a Reading.
+pub fn key(line: Str, parts: [Token], name: Str, words: Str) -> Text? {
+  lower = line.lower_ascii()
+  var tallies = ""
+  for index, token in parts {
+    word = token.text.lower_ascii()
+    if not alarm_words.has(word) { continue }
+
+    // A line that begins "warning:" is a message, so every figure in it matters.
+    if index == 0 and lower.contains("{word}:") { return parts.map(part => part.text).join(" ") }
+    tally = tally_of(lower, parts, index, word) else return copy name
+    is_all_clear = tally == "0"
+      and (word.ends_with("s") or lower.contains("passed") or lower.contains("{word}=0"))
+    if not is_all_clear { tallies.add("{tally} ") }
+  }
+
+  if alarm_phrases.any(phrase => lower.contains(phrase)) { return copy name }
+  if tallies.is_empty() { none } else { "{words}{tallies}" }
+}
+
+// The count in "2 errors" or "failed=2". Such a line warns again only when that count changes.
+fn tally_of(line: Str, parts: [Token], index: Size, word: Str) -> Str? {
+  if word is not "failed" | "failures" | "errors" | "warnings" | "error" | "warning" { return none }
+  if line.contains("{word}=") or line.contains("{word}: ") {
+    after = try parts.get(index + 1)
+    is_count = after.meaning is :number(_) and word is not "error" | "warning"
+    return if is_count { after.text } else { none }
+  }
+
+  before = try parts.get(index - 1)
+  if before.meaning is :number(_) { before.text } else { none }
+}

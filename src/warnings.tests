@@ -1,0 +1,75 @@
+import ./playback { log_of, stamped_log }
+import ./readings
+
+fn key_of(line: Str) -> Text? { readings.read(line).warning }
+
+test "what counts as a warning" {
+  expect key_of(
+    each(
+      "WARN slow",
+      "a.c:3: error: x",
+      "DeprecationWarning: old",
+      "getwarning: x",
+      "⚠ slow",
+      "lookup timed out",
+      "worker 0 failed",
+      "45% (2 errors)",
+      "failed=1",
+    )
+  ) is not none
+  expect key_of(
+    each(
+      "Compiling thiserror",
+      "src/error.c",
+      "quick-error 1.2",
+      "0 errors",
+      "3 passed, 0 failed",
+      "ok=3 failed=0",
+    )
+  ) is none
+}
+
+test "a warning that a bar paints over is logged, and the bar goes on" {
+  expect stamped_log([
+    ("get 1%", 1s),
+    ("\rwarning: slow", 50ms),
+    ("\r^[Kget 2%", 500ms),
+    ("\rget 100%\n", 0s),
+  ]) == ["00:00:01.0 ! warning: slow", "00:00:01.5 = get 100% (took 1.5s)"]
+}
+
+test "a warning that rides on a bar is logged once" {
+  pieces =
+    List.filled_by(100, n => "\r^[Kget {n}%" + if 10 <= n < 20 { " (mirror failed)" } else { "" })
+  expect log_of(pieces) == ["! get 19% (mirror failed)", "= get 99% (took 0.0s)"]
+}
+
+test "warnings that differ only in a figure are each logged" {
+  (first, second) = each(
+    ("warning: disk 91% full", "warning: disk 92% full"),
+    ("a.c:3: error: x", "a.c:4: error: x"),
+    ("test 5 failed", "test 6 failed"),
+    ("retry 1", "retry 2"),
+  )
+
+  expect log_of(["{first}\r{second}\r^[K"]) == ["! {first}", "= {second} (took 0.0s)"]
+}
+
+test "a tally warns when it changes, and not with each frame" {
+  pieces = List.filled_by(90, n => "\r{n} passed, {n / 40} failed")
+  expect log_of(pieces) == ["! 79 passed, 1 failed", "= 89 passed, 2 failed (took 0.0s)"]
+}
+
+test "a warning in a block is kept" {
+  pieces: List<Text> = ["a 1%\nb 1%\n", "^[2Aa 2% error\n\n", "^[2Aa 3%^[K\n\n"]
+  expect log_of(pieces).has("! a 2% error")
+}
+
+test "a warning that stays is logged without waiting to be painted over" {
+  expect log_of(["⠋ retrying", "\r⠙ retrying", "\r⠹ retrying"], 3s)
+    == ["! ⠙ retrying", "= ⠹ retrying (took 9.0s)"]
+}
+
+test "an ordinary warning appears once, even if it comes in pieces or is erased later" {
+  expect log_of(["error: ", "no file", "\n", "^[A^[K"], 300ms) == ["| error: no file"]
+}
