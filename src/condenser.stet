@@ -35,6 +35,7 @@ pub fn Condenser.feed(edit self, bytes: [u8], now: Duration) -> Text {
 pub fn Condenser.finish(edit self, now: Duration) -> Text {
   edit screen = @screen
   @decoder.finish(action => screen.apply(action, now))
+  @screen.flush()
   @screen.leave_row(now)
   @pass_events()
   @tracker.finish(now)

@@ -12,6 +12,10 @@ const patience = 5s
 
 const milestone_percent = 25
 
+// A line that has replaced this many short-lived wordings is a *ticker*, such as one that names
+// each file in turn. From then on a new wording is only another frame of it.
+const ticker_rewordings = 3
+
 // The state of a line that was last put in the log.
 data Logged { kind: Kind, at: Duration, reading: Reading }
 
@@ -22,6 +26,7 @@ pub type Line {
   pub readonly is_task: Bool = false,
   // The cursor has come back to it, so leaving it again doesn't mean that it has ended.
   pub readonly is_revisited: Bool = false,
+  rewordings: Size,
   reading: Reading,
   started_at: Duration,
   staged_at: Duration,  // when its present stage began
@@ -29,11 +34,12 @@ pub type Line {
   logged: Logged? = none,
 }
 
-pub fn Line.new(frame: Frame, take reading: Reading) -> Line {
+pub fn Line.new(frame: Frame, take reading: Reading, rewordings: Size) -> Line {
   Line {
     row: frame.row,
     is_left: frame.is_left,
     is_pinned: frame.is_pinned,
+    rewordings,
     reading,
     started_at: frame.at,
     staged_at: frame.at,
@@ -50,8 +56,25 @@ pub fn Line.resembles(self, frame: Frame, reading: Reading, likeness: Likeness) 
     return false
   }
 
-  @reading.resembles(reading, likeness)
+  if likeness is not :reworded { return @reading.resembles(reading, likeness) }
+  is_in_block = @is_left and frame.is_left and frame.row == @row
+  if is_in_block and @reading.has_same_subject(reading) { return true }
+  @rewordings >= ticker_rewordings and @is_fleeting(frame.at) and @is_replaced_by(frame, reading)
 }
+
+// Whether a frame takes this line's place. The cursor's line stays with the cursor as it moves
+// down.
+pub fn Line.is_replaced_by(self, frame: Frame, reading: Reading) -> Bool {
+  is_in_place = frame.is_left == @is_left and (frame.row == @row or not @is_left)
+  is_in_place and @reading.resembles(reading, :reworded)
+}
+
+// The count of rewordings for a new line that replaces this one.
+pub fn Line.rewordings_after(self, now: Duration) -> Size {
+  if @is_fleeting(now) { min(@rewordings + 1, ticker_rewordings) } else { @rewordings }
+}
+
+fn Line.is_fleeting(self, now: Duration) -> Bool { now - @staged_at < glance }
 
 // Returns the entry for a warning that this frame would otherwise wipe out.
 pub fn Line.repaint(edit self, frame: Frame, take reading: Reading) -> Entry? {

@@ -15,6 +15,11 @@ test "a bar gets a line at each quarter" {
   ]
 }
 
+test "so does a bar that's never at rest" {
+  log = log_of(List.filled_by(1001, n => "\rget {n / 10}%"), 20ms)
+  expect log == ["~ get 10%", "~ get 25%", "~ get 50%", "~ get 75%", "= get 100% (took 20.0s)"]
+}
+
 test "a quick bar gets only its final line" {
   expect log_of(List.filled_by(101, n => "\rget {n}%"), 10ms) == ["= get 100% (took 1.0s)"]
 }
@@ -59,4 +64,42 @@ test "a line that stays half written is shown, and then logged whole" {
   expect log_of(["waiting", "\n"], 6s) == ["~ waiting"]
   expect timed_log([("Linking", 6s), ("\rDone   \n", 0s)])
     == ["~ Linking", "= Linking (took 6.0s)", "| Done"]
+}
+
+test "a line that names each file in turn becomes one task" {
+  expect log_of(List.filled_by(500, n => "\r^[Kf{n}.js"), 10ms) == [
+    "= f0.js (took 0.0s)",
+    "= f1.js (took 0.0s)",
+    "= f2.js (took 0.0s)",
+    "~ f203.js",
+    "= f499.js (took 4.9s)",
+  ]
+}
+
+test "so does one in a block, or with a bar, or with lines printed above it" {
+  expect log_of(List.filled_by(100, n => "^[Af{n}.js\n")).size == 5
+  expect log_of(List.filled_by(100, n => "\r^[Kf{n}.js {n}%")).size == 4
+  log = log_of(List.filled_by(100, n => "\r^[Kok\nf{n}.js"))
+  expect log.count(line => line == "| ok") == 100 and log.size == 104
+}
+
+test "a ticker keeps a warning, and a wording that lasts" {
+  names = List.filled_by(10, n => "\r^[Kf{n}.js")
+  expect log_of(names + ["\rwarning: x"] + names).has("! warning: x")
+  expect log_of(names + spinning("Linking", 30) + names, 100ms)
+    .any(line => line.starts_with("= / Linking"))
+}
+
+test "slow stages are each a task, however many there are" {
+  stages = ["Resolving", "Fetching", "Linking", "Building", "Packing"]
+  log = log_of(stages.flat_map(stage => spinning(stage, 24)), 100ms)
+  expect log.filter(line => line.starts_with("="))
+    == stages.map(stage => "= \\ {stage} (took 2.4s)")
+}
+
+test "a row of a block keeps its task while it keeps its subject" {
+  states = ["Waiting", "Downloading 1MB/9MB", "Downloading 8MB/9MB", "Verifying", "Pull complete"]
+  pieces = states.map(state => "^[2A^[2K\ra1b2: {state}\r^[2B")
+  expect log_of(["a1b2: Pulling\nc3d4: Exists\n"] + pieces + ["Done\n"], 200ms)
+    == ["| a1b2: Pulling", "| c3d4: Exists", "= a1b2: Pull complete (took 1.0s)", "| Done"]
 }

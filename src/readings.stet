@@ -118,6 +118,7 @@ pub fn Reading.is_followed_by_new_work(self, next: Reading) -> Bool {
 pub type Likeness =
   | same_name  // only measurements and decoration differ
   | similar    // plain numbers or trailing details differ too
+  | reworded   // any words differ, but the figures don't rule it out
 
 pub fn Reading.resembles(self, next: Reading, likeness: Likeness) -> Bool {
   is_measured = @progress is not none
@@ -129,5 +130,15 @@ pub fn Reading.resembles(self, next: Reading, likeness: Likeness) -> Bool {
     :similar if @words.is_empty() =>
       next.words.is_empty() and @name.is_empty() == next.name.is_empty()
     :similar => next.words.starts_with(@words)
+    :reworded => not @is_complete() and @warning is none and next.warning is none
   }
+}
+
+// Whether two lines report on one thing, as "a1b2: Waiting" and "a1b2: Pull complete" do.
+pub fn Reading.has_same_subject(self, next: Reading) -> Bool {
+  subject = @words.words().first() else return false
+  if next.words.words().first() != subject { return false }
+
+  // A bar's first word is more often a verb, and a line that takes its row may share that.
+  @progress is none or (next.progress is none and @text.contains("{subject}:"))
 }

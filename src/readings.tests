@@ -1,7 +1,9 @@
 fn percent(line: Str) -> Int? { read(line).progress?.percent }
 
 fn likeness(before: Str, after: Str) -> Likeness? {
-  Likeness.all.first_where(level => read(before).resembles(read(after), level))
+  [Likeness.same_name, Likeness.similar].first_where(
+    level => read(before).resembles(read(after), level)
+  )
 }
 
 test "the parts of a reading" {

@@ -82,10 +82,22 @@ pub fn Tracker.resolve(edit self) {
     if owners[i].take() is some(tracked) {
       @repaint(tracked, frame, meanings[i])
     } else {
-      @place(Tracked { id: @next_id, line: Line.new(frame, meanings[i]) }, frame.at)
-      @next_id += 1
+      @start_line(frame, meanings[i])
     }
   }
+}
+
+fn Tracker.start_line(edit self, frame: Frame, take reading: Reading) {
+  replaced = @displaced.last_where(other => other.tracked.line.is_replaced_by(frame, reading))
+  rewordings = if replaced is some(other) {
+    other.tracked.line.rewordings_after(frame.at)
+  } else {
+    0
+  }
+
+  id = @next_id
+  @next_id += 1
+  @place(Tracked { id, line: Line.new(frame, reading, rewordings) }, frame.at)
 }
 
 // Of the displaced lines that resemble the frame, finds the one from its own row, or else the
@@ -104,7 +116,7 @@ fn Tracker.find_displaced(self, frame: Frame, reading: Reading, likeness: Likene
 
 fn Tracker.hold_displaced(edit self) {
   var order = List.filled_by(@displaced.size, index => index)
-  order.retain(index => @displaced[index].tracked.needs_hold())
+  order.retain(index => @displaced[index].tracked.is_open())
   order.sort_by(index => @displaced[index].tracked.line.row)
   for index in order {
     edit displaced = @displaced[index]
@@ -126,18 +138,20 @@ fn Tracker.place(edit self, take tracked: Tracked, at: Duration) {
     @hold_lines_above(tracked.line.row, at)
     tracked.line.mark_logged(entry.kind, at)
     @journal.add(entry)
-  } else if tracked.line.is_left and not tracked.line.is_revisited and tracked.needs_hold() {
+  } else if tracked.line.is_left and not tracked.line.is_revisited and tracked.is_open() {
     @hold_lines_above(tracked.line.row, at)
     tracked.put_on_hold(edit @journal, at)
   }
 
+  // A line that's repainted fast is displaced at every tick, so it has to be asked here too.
+  tracked.log_if_due(edit @journal, at, @interval)
   @standing[tracked.line.row] = tracked
 }
 
 // When the output moves on below some tasks, they have probably ended.
 fn Tracker.hold_lines_above(edit self, row: RowId, at: Duration) {
   rows = @rows_where(
-    tracked => tracked.line.row < row and not tracked.line.is_pinned and tracked.needs_hold()
+    tracked => tracked.line.row < row and not tracked.line.is_pinned and tracked.is_open()
   )
   for other in rows { @standing[other].put_on_hold(edit @journal, at) }
 }
@@ -152,11 +166,8 @@ pub fn Tracker.tick(edit self, now: Duration) {
     if tracked.hold is some(hold) and now - hold.at >= grace { tracked.confirm_hold(edit @journal) }
   }
 
-  for row in @rows_where(tracked => tracked.hold is none and tracked.line.is_open()) {
-    edit line = @standing[row].line
-    entry = line.due_entry(now, @interval) else continue
-    line.mark_logged(entry.kind, now)
-    @journal.add(entry)
+  for row in @rows_where(tracked => tracked.is_open()) {
+    @standing[row].log_if_due(edit @journal, now, @interval)
   }
 }
 
@@ -180,11 +191,18 @@ fn Tracker.close_oldest_displaced(edit self) {
 }
 
 fn Tracker.close(edit self, take tracked: Tracked, at: Duration) {
-  if tracked.needs_hold() { tracked.put_on_hold(edit @journal, at) }
+  if tracked.is_open() { tracked.put_on_hold(edit @journal, at) }
   tracked.confirm_hold(edit @journal)
 }
 
-fn Tracked.needs_hold(self) -> Bool { @hold is none and @line.is_open() }
+fn Tracked.is_open(self) -> Bool { @hold is none and @line.is_open() }
+
+fn Tracked.log_if_due(edit self, edit journal: Journal, now: Duration, interval: Duration) {
+  if @hold is not none { return }
+  entry = @line.due_entry(now, interval) else return
+  @line.mark_logged(entry.kind, now)
+  journal.add(entry)
+}
 
 fn Tracked.put_on_hold(edit self, edit journal: Journal, at: Duration) {
   entry = @line.final_entry(at)
