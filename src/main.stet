@@ -4,6 +4,8 @@
 import cli
 import exec
 import io
+import sockets { Signals }
+import unix
 import ./session
 
 // These are the codes of env(1) and timeout(1), so a script can tell them from the command's.
@@ -49,6 +51,13 @@ fn main() -> u8 {
 
   match ending {
     :exited(code) => u8(code)
-    :killed(signal) => u8(128 + signal)
+    :killed(number) => {
+      // A shell only leaves its loop or script at Ctrl-C if the program ends by that signal.
+      if unix.SignalKind.of_number(number) is some(signal) and signal is :int | :term | :hup {
+        Signals.exit_with_signal(signal)
+      }
+
+      u8(128 + number)
+    }
   }
 }

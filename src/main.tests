@@ -1,5 +1,6 @@
 // These tests run the real main on a simulated machine, with a scripted command.
 import exec { Script, ScriptStep }
+import unix
 import server/scenarios { CommandResult, run_command, start_command }
 
 with scenarios
@@ -54,5 +55,17 @@ test "progress is logged while the command runs, as often as was asked" {
     process = start_command("--interval 10s build")
     expect process.wait_for_exit(35s) is none
     expect process.stdout().count(" ~ read ") == 4
+  })
+}
+
+test "a signal goes to the command, and the bar that it interrupts is kept" {
+  signal: unix.SignalKind = each(:int, :term, :hup)
+  with_build([:stdout("get 1%\rget 45%"), :sleep(1h)], scene: () => {
+    process = start_command("build")
+    expect process.wait_for_exit(1s) is none
+    process.signal(signal)
+    expect process.wait_for_exit(1s) == Int(signal.exit_code())
+    expect Exec.signals == [signal]
+    expect process.stdout().contains(" = get 45% (took 1.")
   })
 }

@@ -2,8 +2,10 @@
 import exec
 import io
 import net
+import sockets
 import system
 import tasks
+import unix
 import ./condenser { Condenser }
 import ./screen
 
@@ -21,18 +23,42 @@ const max_read_bytes = 1 << 20
 // has the terminal open.
 const linger = 500ms
 
-// How long the command gets to clean up when there's no longer a log to write to.
+// How long the command gets to clean up once the log is lost, and the log to be read after a
+// signal.
 const stop_grace = 2s
 
+// The command has a session of its own, so these only reach it if they're passed on.
+const forwarded_signals: List<unix.SignalKind> = [:int, :term, :hup, :quit, :usr1, :usr2]
+
 pub fn run(command: Command, columns: Columns, interval: Duration) -> Ending {
-  started = Clock.monotonic()
-  child = start(command, columns)
-  terminal = Exec.stream(child, :output) else panic("the output is a terminal")
-  relay(child, terminal, started, Condenser.new(columns, interval)) catch failure {
-    _ = exec.stop(child, :term, stop_grace)
-    fail failure
+  sockets.receive_signals(forwarded_signals, signals => {
+    started = Clock.monotonic()
+    child = start(command, columns)
+    terminal = Exec.stream(child, :output) else panic("the output is a terminal")
+    tasks.cancel_when(
+      () => relay(child, terminal, started, Condenser.new(columns, interval)),
+      () => forward(signals, child.id()),
+    ) catch failure {
+      _ = exec.stop(child, :term, stop_grace)
+      fail failure
+    }
+
+    ending_of(child)
+  })
+}
+
+// The command decides what a signal means, and its last words are logged like any others. Once it
+// has ended, another signal limits the wait for the log, in case its reader is stuck.
+fn forward(signals: sockets.SignalQueue, child: exec.ChildId) {
+  while signals.next() is some(signal) and not Exec.has_ended(child) {
+    // This only fails if the command has just ended, or has become another user's, as under sudo.
+    _ = Exec.signal(child, signal, group: true)
   }
 
+  _ = tasks.sleep(stop_grace)
+}
+
+fn ending_of(child: exec.Child) -> Ending {
   match exec.wait_for_end(child) {
     :exited(code) => :exited(code)
     :killed(signal) => :killed(signal)
