@@ -88,7 +88,8 @@ pub fn Line.repaint(edit self, frame: Frame, take reading: Reading) -> Entry? {
   is_still_being_written = frame.is_extension and not @is_left
   if is_changed and not is_still_being_written { @is_task = true }
   if @is_left { @is_revisited = true }
-  if is_changed or not @is_revisited { @changed_at = frame.at }
+  is_ended_now = frame.is_left and not @is_revisited and not reading.says_finished()
+  if is_changed or is_ended_now { @changed_at = frame.at }
   if reading.stage() != @reading.stage() { @staged_at = frame.at }
 
   @row = frame.row
@@ -104,9 +105,9 @@ fn Line.has_unlogged_warning(self) -> Bool {
 }
 
 // The entry for an ordinary line, once the cursor has left it.
-pub fn Line.ordinary_entry(self) -> Entry? {
+pub fn Line.ordinary_entry(self, at: Duration) -> Entry? {
   if @is_task or not @is_left or @logged?.reading.text == @reading.text { return none }
-  Entry { at: @changed_at, kind: :ordinary, text: @reading.text }
+  Entry { at, kind: :ordinary, text: @reading.text }
 }
 
 // Whether the log would be missing this line's state, or its duration, if it ended now.
@@ -127,7 +128,7 @@ pub fn Line.final_entry(self, at: Duration) -> Entry {
   }
 
   // In a block, a finished task stays on the screen until the others are done.
-  ended_at = if @is_left { @changed_at } else { at }
+  ended_at = if @is_left or @reading.says_finished() { @changed_at } else { at }
   Entry { at, kind: :final(ended_at - @started_at), text: @reading.text }
 }
 
@@ -158,7 +159,8 @@ pub fn Line.due_entry(self, now: Duration, interval: Duration) -> Entry? {
 fn Line.looks_finished(self, logged: Reading, now: Duration) -> Bool {
   has_concluded =
     @reading.progress is none and @reading.stage() != logged.stage() and @changed_at == @staged_at
-  @is_left and now - @changed_at >= glance and (@reading.is_complete() or has_concluded)
+  is_at_end = @reading.says_finished() or (@is_left and (@reading.is_complete() or has_concluded))
+  @is_task and is_at_end and now - @changed_at >= glance
 }
 
 fn Line.has_reached_milestone(self, logged: Reading, now: Duration) -> Bool {

@@ -11,7 +11,7 @@ test "a bar gets a line at each quarter" {
     "~ get 25% (eta 75s)",
     "~ get 50% (eta 50s)",
     "~ get 75% (eta 25s)",
-    "= get 100% (eta 0s) (took 20.2s)",
+    "= get 100% (eta 0s) (took 20.0s)",
   ]
 }
 
@@ -102,4 +102,10 @@ test "a row of a block keeps its task while it keeps its subject" {
   pieces = states.map(state => "^[2A^[2K\ra1b2: {state}\r^[2B")
   expect log_of(["a1b2: Pulling\nc3d4: Exists\n"] + pieces + ["Done\n"], 200ms)
     == ["| a1b2: Pulling", "| c3d4: Exists", "= a1b2: Pull complete (took 1.0s)", "| Done"]
+}
+
+test "the last row of a block is timed to its own finish, though the cursor stays on it" {
+  frames = List.filled_by(100, n => "^[A\ra {n}%\nb {min(n * 10, 100)}%")
+  expect log_of(["a 0%\n"] + frames, 100ms).filter(line => line.starts_with("= b"))
+    == ["= b 100% (took 1.0s)"]
 }

@@ -102,6 +102,15 @@ pub fn Reading.stage(self) -> Text {
 
 pub fn Reading.is_complete(self) -> Bool { @progress?.percent == 100 }
 
+// "3/3" doesn't say so, since it may be shown as the last step begins.
+pub fn Reading.says_finished(self) -> Bool {
+  if @progress is some(progress) {
+    progress.percent == 100 and not progress.counts_steps
+  } else {
+    not @marks.is_empty()
+  }
+}
+
 // Whether the figures show that `next` is about another piece of work, however alike the words are.
 pub fn Reading.is_followed_by_new_work(self, next: Reading) -> Bool {
   before = @progress else return false

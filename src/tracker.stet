@@ -134,7 +134,7 @@ fn Tracker.repaint(edit self, take tracked: Tracked, frame: Frame, take reading:
 
 // Puts a line that has just been painted on its row.
 fn Tracker.place(edit self, take tracked: Tracked, at: Duration) {
-  if tracked.line.ordinary_entry() is some(entry) {
+  if tracked.line.ordinary_entry(at) is some(entry) {
     @hold_lines_above(tracked.line.row, at)
     tracked.line.mark_logged(entry.kind, at)
     @journal.add(entry)

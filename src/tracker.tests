@@ -18,7 +18,7 @@ test "a line that's reused for other work is another task" {
   expect log_of(
     ["\rget 0%", "\rget 100%", "\r^[Kget 0%", "\rget 70%", "\r^[Kunpack", "\rDone  \n"],
     500ms,
-  ) == ["= get 100% (took 1.0s)", "= get 70% (took 1.0s)", "= unpack (took 0.5s)", "| Done"]
+  ) == ["= get 100% (took 0.5s)", "= get 70% (took 1.0s)", "= unpack (took 0.5s)", "| Done"]
 }
 
 test "a bar stays one task while lines are printed above it" {
