@@ -109,3 +109,8 @@ test "the last row of a block is timed to its own finish, though the cursor stay
   expect log_of(["a 0%\n"] + frames, 100ms).filter(line => line.starts_with("= b"))
     == ["= b 100% (took 1.0s)"]
 }
+
+test "bars that come and go at 0% aren't taken for a ticker" {
+  expect log_of(List.filled_by(10, n => "\rget f{n} 0%")).size == 10
+  expect log_of(List.filled_by(10, n => "\rget f{n} 0% {n + 1}/5000")).size == 4
+}

@@ -1,9 +1,11 @@
 // Plays scripted output through a Condenser, for the tests of the whole log.
 import ./condenser { Condenser }
 
+pub const columns = 320
+
 // Each piece is printed, and then the command is silent for that long. "^" stands for ESC.
 pub fn stamped_log(pieces: [(Text, Duration)]) -> List<Text> {
-  var condenser = Condenser.new(80, 30s), log = "", now = 0s
+  var condenser = Condenser.new(columns, 30s), log = "", now = 0s
   for (text, pause) in pieces {
     log += condenser.feed(text.replace("^", "\u{1b}"), now)
     end = now + pause

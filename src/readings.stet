@@ -20,12 +20,15 @@ pub data Reading {
   head_words: Text,  // "worker "
   marks: Text,       // such as "✔ "
   progress: Progress?,
-  warning: Text?,  // see `warnings.key`
+  is_at_zero: Bool,  // none of its figures shows any progress yet
+  warning: Text?,    // see `warnings.key`
 }
 
 pub fn read(take text: Text) -> Reading {
   parts = tokens.split(text)
-  progress = find_percent(parts) else find_fraction(parts)
+  fraction = find_fraction(parts)
+  progress = find_percent(parts) else fraction
+  is_at_zero = progress?.done == 0.0 and (fraction is none or fraction?.done == 0.0)
   var gist = "", name = "", words = "", head = "", head_words = "", marks = ""
   for index, token in parts {
     if progress?.first_token == index {
@@ -45,7 +48,7 @@ pub fn read(take text: Text) -> Reading {
   }
 
   warning = warnings.key(text, parts, name, words)
-  Reading { text, gist, name, words, head, head_words, marks, progress, warning }
+  Reading { text, gist, name, words, head, head_words, marks, progress, is_at_zero, warning }
 }
 
 fn add_token(edit text: Text, token: Token) {
@@ -139,7 +142,8 @@ pub fn Reading.resembles(self, next: Reading, likeness: Likeness) -> Bool {
     :similar if @words.is_empty() =>
       next.words.is_empty() and @name.is_empty() == next.name.is_empty()
     :similar => next.words.starts_with(@words)
-    :reworded => not @is_complete() and @warning is none and next.warning is none
+    :reworded =>
+      not @is_complete() and not next.is_at_zero and @warning is none and next.warning is none
   }
 }
 

@@ -1,0 +1,203 @@
+// Tries the spec's rules on generated output.
+import extra/tui
+import ./condenser { Condenser }
+import ./playback { timed_log }
+import ./screen
+
+table Pause | length: Duration {
+  instant   | 0s
+  frame     | 30ms
+  short     | 400ms
+  long      | 3s
+}
+
+// The text of a log line, without its marker or its duration.
+fn text_of(line: Str) -> Text { copy line[min(2, line.size)..].cut_text(" (took ").0 }
+
+// A build tool that keeps a block of bars below its ordinary lines
+
+table Message | text: Str {
+  ok          | "ok"
+  blank       | ""
+  alike       | "fetch the index"
+  number      | "test 1 passed"
+  another     | "test 2 passed"
+  warning     | "warning: unused"
+  rule        | "-----"
+}
+
+type Slot = Int where 0 <= it <= 2
+type Step = print(Message) | add_bar | advance(Slot) | remove(Slot) | warn(Slot) | redraw
+
+// The ways in which libraries get rid of the old block.
+type Style = erase_below | erase_each_row | overwrite
+
+data Bar { id: Int, percent: Int = 0, note: Text = "" }
+
+fn Bar.text(self) -> Text { "fetch pkg{@id} {@percent}%{@note}" }
+
+type Tool {
+  style: Style,
+  bars: List<Bar> = [],
+  drawn: Size = 0,
+  next_id: Int = 0,
+  messages: List<Text> = [],
+  warnings: List<Text> = [],
+}
+
+// Takes a step, and returns what it prints.
+fn Tool.take_step(edit self, step: Step) -> Text {
+  for edit bar in @bars { bar.note = "" }
+  var lines = List<Text>()
+  match step {
+    :print(message) => {
+      lines.push(message.text)
+      @messages.push(message.text)
+    }
+    :add_bar => @bars.push(Bar { id: @next_id })
+    :advance(slot) => if edit @bars.get(slot) is some(bar) {
+      bar.percent = min(bar.percent + 20, 100)
+    }
+    :remove(slot) => if slot < @bars.size { _ = @bars.remove(slot) }
+    :warn(slot) => if edit @bars.get(slot) is some(bar) {
+      bar.note = " error e{@next_id}"
+      @warnings.push(bar.text())
+    }
+    :redraw => {}
+  }
+
+  @next_id += 1
+  var output = match @style {
+    :erase_below => "^[A".repeat(@drawn) + "^[J"
+    :erase_each_row => "^[A^[2K".repeat(@drawn)
+    :overwrite => "^[A".repeat(@drawn)
+  }
+
+  for line in lines + @bars.map(bar => bar.text()) { output += "{line}^[K\r\n" }
+  @drawn = @bars.size
+  output + "^[J"
+}
+
+test "a tool's messages appear once and in order, and its bars and warnings are kept" (
+  style: Style,
+  steps: List<(Step, Pause)>,
+) {
+  var tool = Tool { style }, pieces = List<(Text, Duration)>(), last_shown = Map<Int, Text>()
+  for (step, pause) in [(Step.add_bar, Pause.frame)] + steps {
+    pieces.push((tool.take_step(step), pause.length))
+    for bar in tool.bars { last_shown[bar.id] = bar.text() }
+  }
+
+  log = timed_log(pieces)
+  expect log.filter(line => not line.contains("pkg"))
+    == tool.messages.map(text => copy "| {text}".trim())
+  texts = log.map(line => text_of(line))
+  for id, text in last_shown {
+    expect texts.last_where(line => line.contains("pkg{id} ")) == text
+  }
+
+  for warning in tool.warnings { expect texts.has(warning) }
+}
+
+// Any output at all, beside another terminal emulator
+
+table Piece   | text: Str {
+  word        | "get"
+  other_word  | "put "
+  low         | " 5%"
+  high        | " 100%"
+  wide        | "界"
+  alarm       | "error"
+  spaces      | "   "
+  newline     | "\r\n"
+  back        | "\r"
+  backspace   | "\u{8}"
+  up          | "^[A"
+  up_three    | "^[3F"
+  down        | "^[B"
+  right       | "^[4C"
+  home        | "^[H"
+  erase_right | "^[K"
+  erase_left  | "^[1K"
+  erase_row   | "^[2K"
+  erase_below | "^[J"
+  erase_cells | "^[2X"
+  save        | "^7"
+  restore     | "^8"
+  insert_row  | "\r^[L"
+  delete_row  | "\r^[M"
+}
+
+// A task that has ended isn't logged again for a change in its blanks or in a stray symbol, which
+// can't be told from a spinner's.
+fn undecorated(text: Str) -> Text { text.replace(" ", "").replace("%", "") }
+
+// Too few to reach the right edge, where the other emulator would wrap.
+type Pieces = List<(Piece, Pause)> where it.size <= 60
+
+test "whatever a real terminal is left showing is in the log" (steps: Pieces) {
+  var pane = tui.Pane.new(playback.columns, screen.height, 0)
+  for (piece, _) in steps { _ = pane.push(piece.text.replace("^", "\u{1b}")) }
+
+  log = timed_log(steps.map(((piece, pause)) => (copy piece.text, pause.length)))
+  texts = log.map(line => undecorated(text_of(line)))
+  for line in pane.frame(0).text().lines() {
+    expect line.is_blank() or texts.has(undecorated(line))
+  }
+}
+
+test "lines that are never repainted come out unchanged, however they're cut up" (
+  lines: List<(Message, u8, Pause)>,
+) {
+  var pieces = List<(Text, Duration)>()
+  for (message, cut, pause) in lines {
+    text = "{message.text}\r\n"
+    at = Int(cut) % text.size
+    pieces += [(text[..at], pause.length / 2), (text[at..], pause.length)]
+  }
+
+  expect timed_log(pieces) == lines.map(((message, _, _)) => copy "| {message.text}".trim())
+}
+
+// Spinners
+
+table Spinner | frames: Str {
+  line        | `|/-\`
+  dots        | "⠋⠙⠹⠸⠼⠴"
+  moon        | "🌑🌒🌓🌔"
+  pulse       | ".oO@*"
+  bars        | "▁▃▅▇█"
+}
+
+table Layout | frame: Str {
+  before     | "\r^[KS Working"
+  after      | "\r^[KWorking... S"
+  alone      | "\r^[KS"
+  with_bar   | "\r^[K[S] get 45%"
+  in_block   | "^[2Atitle\nS Working\n"
+  on_warning | "\r^[KS retrying"
+}
+
+test "a spinner gets two lines at most: one to show it, and one with its duration" (
+  spinner: Spinner,
+  layout: Layout,
+  pauses: List<Pause>,
+) {
+  frames = spinner.frames.char_list()
+  var pieces = List<(Text, Duration)>()
+  for n, pause in pauses {
+    pieces.push((layout.frame.replace("S", "{frames[n % frames.size]}"), pause.length * 5))
+  }
+
+  log = timed_log(pieces).filter(line => line != "| title")
+  expect log.count(line => line.starts_with("=")) <= 1
+  expect log.count(line => not line.starts_with("=")) <= 1
+}
+
+test "any bytes give a plain log, whose stamps never run backward" (pieces: List<List<u8>>) {
+  var condenser = Condenser.new(80, 1s), log = ""
+  for n, piece in pieces { log += condenser.feed(piece, 70ms * n) }
+  log += condenser.finish(70ms * pieces.size)
+  expect log.char_list().all(char => char is '\n' | '\t' | ' '..='~' | '\u{a0}'..='\u{10ffff}')
+  expect log.lines().map(line => line[..10]).is_sorted()
+}
