@@ -7,6 +7,10 @@ import ./tracker { Tracker }
 // A repaint that has been under way for this long is taken to be finished.
 const settle_time = 100ms
 
+// Settling reads the cursor's whole row. A huge line that's still arriving waits longer, or it
+// would be read again so often that the time grew with the square of its length.
+const settle_time_per_column = 1us
+
 pub type Condenser { decoder: Decoder, screen: Screen, tracker: Tracker, last_stamp: Duration = 0s }
 
 pub fn Condenser.new(columns: Size, interval: Duration) -> Condenser {
@@ -21,7 +25,7 @@ pub fn Condenser.feed(edit self, bytes: [u8], now: Duration) -> Text {
   @pass_events()
 
   since = min(@screen.unreported_since() else now, @tracker.unresolved_since() else now)
-  if now - since >= settle_time {
+  if now - since >= max(settle_time, settle_time_per_column * @screen.row_width()) {
     @screen.flush()
     @pass_events()
     @tracker.resolve()

@@ -136,22 +136,22 @@ pub fn Line.final_entry(self, at: Duration) -> Entry {
 // isn't a milestone.
 pub fn Line.due_entry(self, now: Duration, interval: Duration) -> Entry? {
   if not @is_open() { return none }
-  kind: Kind = if @has_unlogged_warning() { :warning } else { :progress }
-  progress = Entry { at: now, kind, text: @reading.text }
-  logged = @logged else {
-    return if now - @started_at >= (if @is_task { glance } else { patience }) {
-      progress
-    } else {
-      none
-    }
+  if @logged is some(logged) {
+    if logged.reading.gist == @reading.gist { return none }
+    if @looks_finished(logged.reading, now) { return @final_entry(now) }
+
+    waited = now - logged.at
+    is_milestone = waited >= glance and @has_reached_milestone(logged.reading, now)
+    if waited < interval and not is_milestone { return none }
+  } else if now - @started_at < (if @is_task { glance } else { patience }) {
+    return none
   }
 
-  if logged.reading.gist == @reading.gist { return none }
-  if @looks_finished(logged.reading, now) { return @final_entry(now) }
-
-  waited = now - logged.at
-  is_due = waited >= interval or (waited >= glance and @has_reached_milestone(logged.reading, now))
-  if is_due { progress } else { none }
+  Entry {
+    at: now,
+    kind: if @has_unlogged_warning() { :warning } else { :progress },
+    text: @reading.text,
+  }
 }
 
 // A line in a block has no newline to end it. It's done when it comes to rest at 100%, or on a new

@@ -58,6 +58,8 @@ pub fn Screen.take_events(edit self) -> List<Event> { replace(edit @events, []) 
 // When the oldest change that hasn't been reported was made.
 pub fn Screen.unreported_since(self) -> Duration? { @changes?.first_at }
 
+pub fn Screen.row_width(self) -> Size { @rows[@row].cells.width() }
+
 pub fn Screen.apply(edit self, action: Action, now: Duration) {
   match action {
     :print(char) => @print(char, now)
@@ -121,7 +123,7 @@ fn Screen.report(edit self, is_left: Bool, at: Duration, keeps_blank: Bool = fal
 // Call this before changing the cursor's row from this column on.
 fn Screen.begin_change(edit self, column: Size, now: Duration) {
   if @changes is some(changes) and column < changes.painted_end { @flush() }
-  covers_text = column < @rows[@row].cells.width() or column == 0
+  covers_text = column < @row_width() or column == 0
   if edit @changes is some(changes) {
     changes.last_at = now
     changes.covers_text = changes.covers_text or covers_text
@@ -148,7 +150,7 @@ fn Screen.print(edit self, char: Char, now: Duration) {
 // A tab past the end of the text is kept as a tab. Elsewhere it only moves the cursor.
 fn Screen.tab(edit self, now: Duration) {
   width = tab_width - @column % tab_width
-  if @column >= @rows[@row].cells.width() {
+  if @column >= @row_width() {
     @begin_change(@column, now)
     @rows[@row].cells.put(@column, '\t', width)
   }
@@ -178,17 +180,17 @@ fn Screen.move_to_row(edit self, wanted: Int, now: Duration) {
 }
 
 fn Screen.move_to_column(edit self, wanted: Int) {
-  @column = wanted.clamp(0, max(@columns - 1, @rows[@row].cells.width()))
+  @column = wanted.clamp(0, max(@columns - 1, @row_width()))
 }
 
 fn Screen.erase_cells(edit self, from: Size, to: Size, now: Duration) {
-  if from >= @rows[@row].cells.width() { return }
+  if from >= @row_width() { return }
   @begin_change(from, now)
   @rows[@row].cells.blank(from, to)
 }
 
 fn Screen.erase_row(edit self, extent: Extent, now: Duration) {
-  width = @rows[@row].cells.width()
+  width = @row_width()
   match extent {
     :from_cursor => @erase_cells(@column, width, now)
     :to_cursor => @erase_cells(0, @column + 1, now)

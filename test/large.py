@@ -1,0 +1,33 @@
+#!/usr/bin/env python3
+"""Sends large outputs through a real terminal, and checks the whole log."""
+import os
+import re
+import subprocess
+
+
+def log_of(output):
+    with open("output", "w", encoding="utf-8") as file:
+        file.write(output)
+    command = [os.environ["PROGRAM"], "cat", "output"]
+    log = subprocess.run(command, stdout=subprocess.PIPE, check=True, timeout=50).stdout.decode()
+    return [re.sub(r" \(took \S+\)$", "", line[11:]) for line in log.splitlines()]
+
+
+def without_progress(log):
+    """How many progress lines there are depends on the machine's speed, but it's never many."""
+    assert sum(line.startswith("~") for line in log) <= 10
+    return [line for line in log if not line.startswith("~")]
+
+
+lines = [f"cc -c module{n % 1000}.c" for n in range(200_000)]
+assert log_of("".join(line + "\n" for line in lines)) == ["| " + line for line in lines]
+
+frames = "".join(f"\r\x1b[K{'⠋⠙⠹'[n % 3]} get {n / 2000:.1f}%" for n in range(200_001))
+assert without_progress(log_of(frames)) == ["= ⠹ get 100.0%"]
+
+above_a_bar = "".join(f"\x1b[K{line}\nBuilding {n + 1}/200000\r" for n, line in enumerate(lines))
+expected = ["| " + line for line in lines] + ["= Building 200000/200000"]
+assert without_progress(log_of(above_a_bar)) == expected
+
+long_line = "word 12 " * 1_000_000 + "end"
+assert without_progress(log_of(long_line + "\n")) == ["| " + long_line]
