@@ -74,6 +74,9 @@ pub fn Line.rewordings_after(self, now: Duration) -> Size {
   if @is_fleeting(now) { min(@rewordings + 1, ticker_rewordings) } else { @rewordings }
 }
 
+// Whether it has been neither repainted nor logged.
+pub fn Line.is_untouched(self) -> Bool { not @is_task and @logged is none }
+
 fn Line.is_fleeting(self, now: Duration) -> Bool { now - @staged_at < glance }
 
 // Returns the entry for a warning that this frame would otherwise wipe out.

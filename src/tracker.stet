@@ -39,11 +39,7 @@ pub fn Tracker.unresolved_since(self) -> Duration? { @unresolved.first()?.at }
 
 pub fn Tracker.apply(edit self, take event: Event) {
   match take event {
-    :painted(frame) if frame.is_extension => {
-      @resolve()
-      tracked = @standing.swap_remove(frame.row) else panic("a reported row has a line")
-      @repaint(tracked, frame, readings.read(frame.text))
-    }
+    :painted(frame) if frame.is_extension => @extend(frame)
     :painted(frame) => {
       @displace(frame.row, frame.at)
       @unresolved.push(frame)
@@ -52,6 +48,23 @@ pub fn Tracker.apply(edit self, take event: Event) {
     :erased(row, at) => @displace(row, at)
     :scrolled_away(row, at) => if @take_standing(row) is some(tracked) { @close(tracked, at) }
   }
+}
+
+fn Tracker.extend(edit self, frame: Frame) {
+  @resolve()
+  tracked = @standing.swap_remove(frame.row) else panic("a reported row has a line")
+  reading = readings.read(frame.text)
+
+  // If the command paused in the middle of a frame, the first half may not have been recognized.
+  if tracked.hold is none and tracked.line.is_untouched() {
+    for likeness in Likeness.all {
+      index = @find_displaced(frame, reading, likeness) else continue
+      @repaint(@displaced.remove(index).tracked, Frame { ..frame, is_extension: false }, reading)
+      return
+    }
+  }
+
+  @repaint(tracked, frame, reading)
 }
 
 fn Tracker.take_standing(edit self, row: RowId) -> Tracked? {

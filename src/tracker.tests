@@ -93,3 +93,10 @@ test "thousands of tasks at once all leave their final states" {
   output = List.filled_by(1000, n => "\rget f{n} 0%\rget f{n} 100%").join("")
   expect log_of([output]) == List.filled_by(1000, n => "= get f{n} 100% (took 0.0s)")
 }
+
+test "a pause in the middle of a frame doesn't split its task" {
+  rest = "\r^[KBuilding 1200/2000: b\r^[KBuilding 2000/2000: c"
+  cut = each(0..rest.size)
+  expect timed_log([("Building 1100/2000: a" + rest[..cut], 300ms), (rest[cut..], 0s)])
+    == ["= Building 2000/2000: c (took 0.3s)"]
+}
