@@ -81,6 +81,17 @@ fn Line.is_fleeting(self, now: Duration) -> Bool { now - @staged_at < glance }
 
 // Returns the entry for a warning that this frame would otherwise wipe out.
 pub fn Line.repaint(edit self, frame: Frame, take reading: Reading) -> Entry? {
+  claim identical(@reading, old reading)
+
+  // A warning is still in the line afterward, or else it's been logged, now or before.
+  claim if old @reading.warning is some(warning) and not frame.is_extension {
+    @reading.warning == warning
+      or (result is some(entry) and entry.text == old @reading.text)
+      or (old @logged is some(logged) and logged.reading.warning == warning)
+  }
+
+  claim if @reading.warning == old @reading.warning { result is none }
+
   var rescued: Entry? = none
   if @has_unlogged_warning() and reading.warning != @reading.warning and not frame.is_extension {
     rescued = Entry { at: @changed_at, kind: :warning, text: @reading.text }
@@ -109,23 +120,39 @@ fn Line.has_unlogged_warning(self) -> Bool {
 
 // The entry for an ordinary line, once the cursor has left it.
 pub fn Line.ordinary_entry(self, at: Duration) -> Entry? {
+  // The line goes in the log unchanged, unless it's there already.
+  claim if result is some(entry) { entry.text == @reading.text and entry.kind is :ordinary }
+  claim if @is_left and not @is_task and result is none {
+    @logged is some(logged) and logged.reading.text == @reading.text
+  }
+
   if @is_task or not @is_left or @logged?.reading.text == @reading.text { return none }
   Entry { at, kind: :ordinary, text: @reading.text }
 }
 
 // Whether the log would be missing this line's state, or its duration, if it ended now.
 pub fn Line.is_open(self) -> Bool {
+  // A line may end in silence only if what it says is in the log, and for a task, with a duration.
+  claim if not result {
+    @logged is some(logged)
+      and logged.reading.gist == @reading.gist
+      and (not @is_task or logged.kind is :final(_))
+  }
+
   logged = @logged else return true
+  if logged.reading.gist != @reading.gist { return true }
   match logged.kind {
-    :ordinary => @is_task
+    :ordinary | :warning => @is_task
     :progress => @is_task or not @is_left
-    :warning => @is_task or logged.reading.text != @reading.text
-    :final(_) => logged.reading.gist != @reading.gist
+    :final(_) => false
   }
 }
 
 // The entry for an open line that ends at this time.
 pub fn Line.final_entry(self, at: Duration) -> Entry {
+  claim result.text == @reading.text
+  claim if @is_task { result.kind is :final(_) }
+
   if not @is_task and @reading.warning is not none {
     return Entry { at: @changed_at, kind: :warning, text: @reading.text }
   }
@@ -138,6 +165,22 @@ pub fn Line.final_entry(self, at: Duration) -> Entry {
 // The entry that the line has earned by now, if any. `interval` is how often to show a change that
 // isn't a milestone.
 pub fn Line.due_entry(self, now: Duration, interval: Duration) -> Entry? {
+  claim if result is some(entry) { entry.text == @reading.text }
+
+  // Decoration earns nothing, and any other change is shown once the interval has passed.
+  claim if @logged is some(logged) {
+    if logged.reading.gist == @reading.gist {
+      result is none
+    } else if now - logged.at >= interval {
+      result is not none
+    }
+  }
+
+  // However fast a line changes, it can't flood the log with progress.
+  claim if @logged is some(logged) and result is some(entry) and entry.kind is :progress {
+    now - logged.at >= min(interval, 2s)
+  }
+
   if not @is_open() { return none }
   if @logged is some(logged) {
     if logged.reading.gist == @reading.gist { return none }
@@ -182,5 +225,12 @@ fn milestones_passed(reading: Reading) -> Int {
 
 // Records that the line's present state has been put in the log.
 pub fn Line.mark_logged(edit self, kind: Kind, at: Duration) {
+  claim @logged is some(logged)
+    and identical(logged.reading, @reading)
+    and identical(@reading, old @reading)
+
+  // The same state isn't logged again as an ordinary line.
+  claim @ordinary_entry(at) is none
+
   @logged = Logged { kind, at, reading: @reading }
 }
