@@ -40,3 +40,80 @@ test "a count that runs on is one task, while its words change" {
   expect without_progress(timed_log(frames + [("\n", 0s)]))
     == ["= - [40/40] Building f40.o (took 12.0s)"]
 }
+
+// Any run of wordings on one row
+
+table Name | text: Str {
+  parser   | "Compiling parser"
+  codegen  | "Compiling codegen"
+  link     | "link"
+}
+
+table Pace | length: Duration {
+  blur     | 10ms
+  usual    | 100ms
+  eighth   | 125ms
+  slow     | 400ms
+  crawl    | 2.5s
+}
+
+type Motion = spins | counts
+type Frames = Int where 1 <= it <= 5
+data Wording { name: Name, motion: Motion, frames: Frames, pace: Pace }
+
+fn Wording.stay(self) -> Duration { @pace.length * @frames }
+
+fn Wording.is_step(self) -> Bool { @frames > 1 and @stay() >= 250ms }
+
+// Every frame of the wording at this index has its tag, and no other frame does.
+fn Wording.tag(self, index: Size) -> Text { "{@name.text}{index} ({index})" }
+
+fn Wording.frame(self, index: Size, turn: Size) -> Text {
+  match @motion {
+    :spins => "{spinner(turn)} {@tag(index)}"
+    :counts => "{@tag(index)} {turn}"
+  }
+}
+
+fn final_line(text: Str, took: Duration) -> Text {
+  "= {text} (took {took.seconds()}.{took.ms() / 100 % 10}s)"
+}
+
+// What's printed for a frame, which is put in place of the "@".
+table Layout  | frame: Str {
+  plain       | "\r^[K@"
+  below_lines | "\r^[Kok\n@"
+  in_halves   | "\r^[K@"
+}
+
+fn Layout.pieces(self, text: Str, pause: Duration) -> List<(Text, Duration)> {
+  output = @frame.replace("@", text)
+  if self is not :in_halves { return [(output, pause)] }
+
+  // The first half is often judged alone, because the previous frame has waited long enough.
+  half = output.size - text.size / 2
+  [(output[..half], 0s), (output[half..], pause)]
+}
+
+test "every step has one final line, with its last state and its own duration" (
+  layout: Layout,
+  files_before: Bool,
+  drawn: List<Wording>,
+) {
+  file = Wording { name: :link, motion: :spins, frames: 1, pace: :blur }
+  wordings = List.filled(if files_before { 6 } else { 0 }, file) + drawn
+  var pieces = List<(Text, Duration)>(), expected = List<Text>(), tags = List<Text>()
+  for index, wording in wordings {
+    for turn in 0..wording.frames {
+      pieces += layout.pieces(wording.frame(index, turn), wording.pace.length)
+    }
+
+    if wording.is_step() {
+      tags.push(wording.tag(index))
+      expected.push(final_line(wording.frame(index, wording.frames - 1), wording.stay()))
+    }
+  }
+
+  finals = timed_log(pieces).filter(line => line.starts_with("="))
+  expect finals.filter(line => tags.any(tag => line.contains(tag))) == expected
+}
