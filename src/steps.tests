@@ -41,12 +41,24 @@ test "a count that runs on is one task, while its words change" {
     == ["= - [40/40] Building f40.o (took 12.0s)"]
 }
 
+test "a wording that comes back isn't charged for the step in between" {
+  expect timed_log(spinning("link", 10) + spinning("check", 5) + spinning("link", 10))
+    == ["= / link (took 1.0s)", "= | check (took 0.5s)", "= / link (took 1.0s)"]
+}
+
+test "a step goes on after a warning, or a frame too brief to be seen" {
+  between = each((copy "\r^[Kwarning: slow", 500ms), (copy "\r^[K|", 1ms))
+  log = timed_log(spinning("link", 10) + [between] + spinning("link", 10))
+  expect log.count(line => line.contains("link") and line.starts_with("=")) == 1
+}
+
 // Any run of wordings on one row
 
 table Name | text: Str {
   parser   | "Compiling parser"
   codegen  | "Compiling codegen"
   link     | "link"
+  file     | "f#.c"
 }
 
 table Pace | length: Duration {
@@ -66,13 +78,24 @@ fn Wording.stay(self) -> Duration { @pace.length * @frames }
 fn Wording.is_step(self) -> Bool { @frames > 1 and @stay() >= 250ms }
 
 // Every frame of the wording at this index has its tag, and no other frame does.
-fn Wording.tag(self, index: Size) -> Text { "{@name.text}{index} ({index})" }
+fn Wording.tag(self, index: Size) -> Text { "{@name.text} (#)".replace("#", "{index}") }
 
 fn Wording.frame(self, index: Size, turn: Size) -> Text {
   match @motion {
     :spins => "{spinner(turn)} {@tag(index)}"
     :counts => "{@tag(index)} {turn}"
   }
+}
+
+// A name that's drawn twice running would be one wording, so the second is left out.
+fn row_of(files_before: Bool, drawn: [Wording]) -> List<Wording> {
+  file = Wording { name: :file, motion: :spins, frames: 1, pace: :blur }
+  var row = List.filled(if files_before { 6 } else { 0 }, file)
+  for wording in drawn {
+    if wording.name is :file or row.last()?.name != wording.name { row.push(wording) }
+  }
+
+  row
 }
 
 fn final_line(text: Str, took: Duration) -> Text {
@@ -100,8 +123,7 @@ test "every step has one final line, with its last state and its own duration" (
   files_before: Bool,
   drawn: List<Wording>,
 ) {
-  file = Wording { name: :link, motion: :spins, frames: 1, pace: :blur }
-  wordings = List.filled(if files_before { 6 } else { 0 }, file) + drawn
+  wordings = row_of(files_before, drawn)
   var pieces = List<(Text, Duration)>(), expected = List<Text>(), tags = List<Text>()
   for index, wording in wordings {
     for turn in 0..wording.frames {
