@@ -12,12 +12,19 @@ const patience = 5s
 
 const milestone_percent = 25
 
-// A line that has replaced this many short-lived wordings is a *ticker*, such as one that names
-// each file in turn. From then on a new wording is only another frame of it.
+// A wording that stays this long, and is repainted meanwhile, is a *step*: a task of its own.
+const step_time = 250ms
+
+// A line that has replaced this many fleeting wordings is a *ticker*, such as one that names each
+// file in turn. From then on a new wording is folded into it, until it turns out to be a step.
 const ticker_rewordings = 3
 
 // The state of a line that was last put in the log.
 data Logged { kind: Kind, at: Duration, reading: Reading }
+
+// What it takes to part a wording from those that it was folded into. `entry` is their final entry,
+// if the log is missing one.
+data Fold { entry: Entry? }
 
 pub type Line {
   pub readonly row: RowId,
@@ -26,22 +33,25 @@ pub type Line {
   pub readonly is_task: Bool = false,
   // The cursor has come back to it, so leaving it again doesn't mean that it has ended.
   pub readonly is_revisited: Bool = false,
-  rewordings: Size,
+  is_animated: Bool = false,  // Its present wording has been repainted.
+  rewordings: Size = 0,
+  fold: Fold? = none,
   reading: Reading,
   started_at: Duration,
+  worded_at: Duration,  // when its present wording appeared
   staged_at: Duration,  // when its present stage began
   changed_at: Duration,
   logged: Logged? = none,
 }
 
-pub fn Line.new(frame: Frame, take reading: Reading, rewordings: Size) -> Line {
+pub fn Line.new(frame: Frame, take reading: Reading) -> Line {
   Line {
     row: frame.row,
     is_left: frame.is_left,
     is_pinned: frame.is_pinned,
-    rewordings,
     reading,
     started_at: frame.at,
+    worded_at: frame.at,
     staged_at: frame.at,
     changed_at: frame.at,
   }
@@ -58,8 +68,7 @@ pub fn Line.resembles(self, frame: Frame, reading: Reading, likeness: Likeness) 
 
   if likeness is not :reworded { return @reading.resembles(reading, likeness) }
   is_in_block = @is_left and frame.is_left and frame.row == @row
-  if is_in_block and @reading.has_same_subject(reading) { return true }
-  @rewordings >= ticker_rewordings and @is_fleeting(frame.at) and @is_replaced_by(frame, reading)
+  is_in_block and @reading.has_same_subject(reading)
 }
 
 // Whether a frame takes this line's place. The cursor's line stays with the cursor as it moves
@@ -69,15 +78,57 @@ pub fn Line.is_replaced_by(self, frame: Frame, reading: Reading) -> Bool {
   is_in_place and @reading.resembles(reading, :reworded)
 }
 
-// The count of rewordings for a new line that replaces this one.
-pub fn Line.rewordings_after(self, now: Duration) -> Size {
-  if @is_fleeting(now) { min(@rewordings + 1, ticker_rewordings) } else { @rewordings }
-}
+// Whether it's still the same task if it comes back after other lines have been shown without it.
+pub fn Line.can_resume(self) -> Bool { @reading.progress is not none }
+
+// Whether it's a warning that was painted only once, which interrupts a task without ending it.
+pub fn Line.is_passing_warning(self) -> Bool { not @is_task and @reading.warning is not none }
 
 // Whether it has been neither repainted nor logged.
 pub fn Line.is_untouched(self) -> Bool { not @is_task and @logged is none }
 
-fn Line.is_fleeting(self, now: Duration) -> Bool { now - @staged_at < glance }
+// Whether a frame only adds to a wording that was folded in when it was half painted.
+pub fn Line.is_completed_by(self, frame: Frame) -> Bool {
+  @fold is not none and not @is_animated and frame.text != @reading.text
+}
+
+// Whether its present wording is a step, if it stays until this time.
+fn Line.is_step(self, until: Duration) -> Bool { @is_animated and until - @worded_at >= step_time }
+
+fn Line.is_fleeting(self, until: Duration) -> Bool {
+  not @is_step(until) and until - @staged_at < glance
+}
+
+// Makes this new line the successor of one that disappeared at `until`. Returns whether the two
+// were folded together, in which case this line now stands for both.
+pub fn Line.follow(edit self, earlier: Line, until: Duration) -> Bool {
+  is_fleeting = earlier.is_fleeting(until)
+  @rewordings = min(earlier.rewordings + if is_fleeting { 1 } else { 0 }, ticker_rewordings)
+  if not is_fleeting or earlier.rewordings < ticker_rewordings { return false }
+  if earlier.logged?.kind is some(:final(_)) { return false }
+
+  @fold = Fold { entry: if earlier.is_open() { earlier.final_entry(until) } else { none } }
+  @is_task = true
+  @is_revisited = earlier.is_left or earlier.is_revisited
+  @started_at = earlier.started_at
+  @logged = earlier.logged
+  true
+}
+
+pub fn Line.has_folded_step(self, until: Duration) -> Bool { @fold is not none and @is_step(until) }
+
+// Makes the present wording a line of its own. Returns the final entry for those before it.
+pub fn Line.unfold(edit self) -> Entry? {
+  fold = try @fold.take()
+  @is_task = @is_animated
+  @started_at = @worded_at
+  if @logged is some(logged)
+      and (logged.at < @worded_at or logged.reading.words != @reading.words) {
+    @logged = none
+  }
+
+  fold.entry
+}
 
 // Returns the entry for a warning that this frame would otherwise wipe out.
 pub fn Line.repaint(edit self, frame: Frame, take reading: Reading) -> Entry? {
@@ -100,7 +151,11 @@ pub fn Line.repaint(edit self, frame: Frame, take reading: Reading) -> Entry? {
 
   is_changed = reading.text != @reading.text
   is_still_being_written = frame.is_extension and not @is_left
-  if is_changed and not is_still_being_written { @is_task = true }
+  if is_changed and not is_still_being_written {
+    @is_task = true
+    @is_animated = true
+  }
+
   if @is_left { @is_revisited = true }
   is_ended_now = frame.is_left and not @is_revisited and not reading.says_finished()
   if is_changed or is_ended_now { @changed_at = frame.at }
@@ -233,4 +288,5 @@ pub fn Line.mark_logged(edit self, kind: Kind, at: Duration) {
   claim @ordinary_entry(at) is none
 
   @logged = Logged { kind, at, reading: @reading }
+  if kind is :final(_) { @fold = none }
 }

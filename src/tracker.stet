@@ -13,20 +13,40 @@ import ./screen { Event, Frame, RowId }
 // A line that looks ended has this long to be painted again, while the log waits for it.
 const grace = 1s
 
+// Nobody sees what's shown for less than this, such as the first pass of a frame that's painted
+// twice.
+const flicker = 10ms
+
 // Older ones end early, which keeps matching fast when thousands of tasks end each second.
 const max_displaced = 2 * screen.height
 
+// Repaints are numbered, since several can arrive at the same time.
+type Repaint = Int
+
 data Hold { kind: entries.Kind, at: Duration }
 
-// `hold` is set while the line's final entry is on hold in the journal.
-data Tracked { id: Holder, line: Line, hold: Hold? = none }
-data Displaced { tracked: Tracked, at: Duration }
+// A line as it was when it disappeared.
+data Earlier { line: Line, at: Duration }
+
+// `hold` is set while the line's final entry is on hold in the journal. `earlier` is the line that
+// this one was folded into, which is kept in case it turns out not to have been replaced.
+data Tracked {
+  id: Holder,
+  line: Line,
+  painted_in: Repaint = 0,
+  hold: Hold? = none,
+  earlier: Earlier? = none,
+}
+
+// A line is *outlived* once a later repaint, which left it out, has been painted over in its turn.
+data Displaced { tracked: Tracked, at: Duration, after: Repaint, is_outlived: Bool = false }
 
 pub type Tracker {
   interval: Duration,
   standing: Map<RowId, Tracked> = Map(),
   displaced: List<Displaced> = [],  // oldest first
   unresolved: List<Frame> = [],     // the repaint that's under way
+  last_repaint: Repaint = 0,
   journal: Journal = Journal.new(),
   next_id: Holder = 0,
 }
@@ -52,19 +72,31 @@ pub fn Tracker.apply(edit self, take event: Event) {
 
 fn Tracker.extend(edit self, frame: Frame) {
   @resolve()
-  tracked = @standing.swap_remove(frame.row) else panic("a reported row has a line")
+  var tracked = @standing.swap_remove(frame.row) else panic("a reported row has a line")
   reading = readings.read(frame.text)
 
   // If the command paused in the middle of a frame, the first half may not have been recognized.
+  if tracked.hold is none and tracked.line.is_completed_by(frame) { @restore_earlier(edit tracked) }
   if tracked.hold is none and tracked.line.is_untouched() {
     for likeness in Likeness.all {
       index = @find_displaced(frame, reading, likeness) else continue
-      @repaint(@displaced.remove(index).tracked, Frame { ..frame, is_extension: false }, reading)
+      owner = Tracked { ..@displaced.remove(index).tracked, painted_in: tracked.painted_in }
+      @repaint(owner, Frame { ..frame, is_extension: false }, reading)
       return
     }
+
+    @follow_replaced(edit tracked, frame, reading)
   }
 
   @repaint(tracked, frame, reading)
+}
+
+// Undoes a fold, so that the earlier line can be taken up again.
+fn Tracker.restore_earlier(edit self, edit tracked: Tracked) {
+  Earlier { line, at } = tracked.earlier.take() else return
+  _ = tracked.line.unfold()
+  restored = Displaced { tracked: @track(line), at, after: @last_repaint }
+  @displaced.insert(@displaced.partition_point(other => other.at <= at), restored)
 }
 
 fn Tracker.take_standing(edit self, row: RowId) -> Tracked? {
@@ -73,7 +105,14 @@ fn Tracker.take_standing(edit self, row: RowId) -> Tracked? {
 }
 
 fn Tracker.displace(edit self, row: RowId, at: Duration) {
-  if @take_standing(row) is some(tracked) { @displaced.push(Displaced { tracked, at }) }
+  tracked = @take_standing(row) else return
+  if not tracked.line.is_passing_warning() {
+    for edit other in @displaced {
+      if other.after < tracked.painted_in and at - other.at >= flicker { other.is_outlived = true }
+    }
+  }
+
+  @displaced.push(Displaced { tracked, at, after: @last_repaint })
 }
 
 // Ends the repaint that's under way, and gives each of its frames to a line.
@@ -90,27 +129,39 @@ pub fn Tracker.resolve(edit self) {
     }
   }
 
+  is_new = owners.map(owner => owner is none)
+  for i in reverse 0..frames.size {
+    if is_new[i] { owners[i] = @start_line(frames[i], meanings[i]) }
+  }
+
   @hold_displaced()
+  @last_repaint += 1
   for i, frame in frames {
-    if owners[i].take() is some(tracked) {
-      @repaint(tracked, frame, meanings[i])
-    } else {
-      @start_line(frame, meanings[i])
-    }
+    var tracked = owners[i].take() else panic("every frame has been given a line")
+    tracked.painted_in = @last_repaint
+    if is_new[i] { @place(tracked, frame.at) } else { @repaint(tracked, frame, meanings[i]) }
   }
 }
 
-fn Tracker.start_line(edit self, frame: Frame, take reading: Reading) {
-  replaced = @displaced.last_where(other => other.tracked.line.is_replaced_by(frame, reading))
-  rewordings = if replaced is some(other) {
-    other.tracked.line.rewordings_after(frame.at)
-  } else {
-    0
-  }
-
-  id = @next_id
+fn Tracker.track(edit self, take line: Line) -> Tracked {
   @next_id += 1
-  @place(Tracked { id, line: Line.new(frame, reading, rewordings) }, frame.at)
+  Tracked { id: @next_id, line }
+}
+
+fn Tracker.start_line(edit self, frame: Frame, reading: Reading) -> Tracked {
+  var tracked = @track(Line.new(frame, reading))
+  @follow_replaced(edit tracked, frame, reading)
+  tracked
+}
+
+// Makes a new line the successor of the one whose place it takes, if there is one.
+fn Tracker.follow_replaced(edit self, edit tracked: Tracked, frame: Frame, reading: Reading) {
+  index = @displaced.find_last_where(other => other.tracked.line.is_replaced_by(frame, reading))
+    else return
+  if not tracked.line.follow(@displaced[index].tracked.line, @displaced[index].at) { return }
+  var earlier = @displaced.remove(index)
+  earlier.tracked.withdraw_hold(edit @journal)
+  tracked.earlier = Earlier { line: take earlier.tracked.line, at: earlier.at }
 }
 
 // Of the displaced lines that resemble the frame, finds the one from its own row, or else the
@@ -119,6 +170,7 @@ fn Tracker.find_displaced(self, frame: Frame, reading: Reading, likeness: Likene
   var best: (Size, RowId)? = none
   for index, displaced in reverse @displaced {
     line = displaced.tracked.line
+    if displaced.is_outlived and (likeness is :reworded or not line.can_resume()) { continue }
     if not line.resembles(frame, reading, likeness) { continue }
     if line.row == frame.row { return index }
     if best is not some((_, row)) or line.row > row { best = (index, line.row) }
@@ -140,13 +192,14 @@ fn Tracker.hold_displaced(edit self) {
 }
 
 fn Tracker.repaint(edit self, take tracked: Tracked, frame: Frame, take reading: Reading) {
-  if tracked.hold.take() is not none { @journal.withdraw(tracked.id) }
+  tracked.withdraw_hold(edit @journal)
   if tracked.line.repaint(frame, reading) is some(warning) { @journal.add(warning) }
   @place(tracked, frame.at)
 }
 
 // Puts a line that has just been painted on its row.
 fn Tracker.place(edit self, take tracked: Tracked, at: Duration) {
+  tracked.unfold_step(edit @journal, at)
   if tracked.line.ordinary_entry(at) is some(entry) {
     @hold_lines_above(tracked.line.row, at)
     tracked.line.mark_logged(entry.kind, at)
@@ -176,6 +229,8 @@ pub fn Tracker.tick(edit self, now: Duration) {
   if @unresolved.is_empty() { @hold_displaced() }
   while @displaced.first() is some(oldest) and oldest.at <= deadline { @close_oldest_displaced() }
   for _, edit tracked in @standing {
+    // The frame that replaces a wording may not have been reported yet, so this looks back too.
+    if tracked.hold is none { tracked.unfold_step(edit @journal, deadline) }
     if tracked.hold is some(hold) and now - hold.at >= grace { tracked.confirm_hold(edit @journal) }
   }
 
@@ -199,7 +254,7 @@ pub fn Tracker.finish(edit self, now: Duration) {
 }
 
 fn Tracker.close_oldest_displaced(edit self) {
-  Displaced { tracked, at } = @displaced.remove(0)
+  Displaced { tracked, at, .. } = @displaced.remove(0)
   @close(tracked, at)
 }
 
@@ -217,10 +272,22 @@ fn Tracked.log_if_due(edit self, edit journal: Journal, now: Duration, interval:
   journal.add(entry)
 }
 
+// Ends a ticker, if the wording that it has shown until this time is a step.
+fn Tracked.unfold_step(edit self, edit journal: Journal, until: Duration) {
+  if not @line.has_folded_step(until) { return }
+  @earlier = none
+  if @line.unfold() is some(entry) { journal.add(entry) }
+}
+
 fn Tracked.put_on_hold(edit self, edit journal: Journal, at: Duration) {
+  @unfold_step(edit journal, at)
   entry = @line.final_entry(at)
   @hold = Hold { kind: entry.kind, at }
   journal.hold(entry, @id)
+}
+
+fn Tracked.withdraw_hold(edit self, edit journal: Journal) {
+  if @hold.take() is not none { journal.withdraw(@id) }
 }
 
 fn Tracked.confirm_hold(edit self, edit journal: Journal) {
