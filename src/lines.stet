@@ -33,7 +33,8 @@ pub type Line {
   pub readonly is_task: Bool = false,
   // The cursor has come back to it, so leaving it again doesn't mean that it has ended.
   pub readonly is_revisited: Bool = false,
-  is_animated: Bool = false,  // Its present wording has been repainted.
+  is_animated: Bool = false,   // Its present wording has been repainted.
+  has_advanced: Bool = false,  // Its percentage or count has gone up.
   rewordings: Size = 0,
   fold: Fold? = none,
   reading: Reading,
@@ -68,7 +69,16 @@ pub fn Line.resembles(self, frame: Frame, reading: Reading, likeness: Likeness) 
 
   if likeness is not :reworded { return @reading.resembles(reading, likeness) }
   is_in_block = @is_left and frame.is_left and frame.row == @row
-  is_in_block and @reading.has_same_subject(reading)
+  if is_in_block and @reading.has_same_subject(reading) { return true }
+
+  // In a block, the first rewording can't be told from an ordinary line with a figure in it.
+  (not @is_left or @rewordings > 0) and @is_replaced_by(frame, reading) and @runs_on_to(reading)
+}
+
+// Whether its percentage or count goes on in the next wording. A figure that has never moved may be
+// about something else.
+fn Line.runs_on_to(self, next: Reading) -> Bool {
+  @reading.is_advanced_by(next) or (@has_advanced and @reading.is_level_with(next))
 }
 
 // Whether a frame takes this line's place. The cursor's line stays with the cursor as it moves
@@ -103,7 +113,9 @@ fn Line.is_fleeting(self, until: Duration) -> Bool {
 // were folded together, in which case this line now stands for both.
 pub fn Line.follow(edit self, earlier: Line, until: Duration) -> Bool {
   is_fleeting = earlier.is_fleeting(until)
-  @rewordings = min(earlier.rewordings + if is_fleeting { 1 } else { 0 }, ticker_rewordings)
+  runs_on = earlier.runs_on_to(@reading)
+  @rewordings =
+    min(earlier.rewordings + if is_fleeting or runs_on { 1 } else { 0 }, ticker_rewordings)
   if not is_fleeting or earlier.rewordings < ticker_rewordings { return false }
   if earlier.logged?.kind is some(:final(_)) { return false }
 
@@ -156,6 +168,7 @@ pub fn Line.repaint(edit self, frame: Frame, take reading: Reading) -> Entry? {
     @is_animated = true
   }
 
+  if @reading.is_advanced_by(reading) { @has_advanced = true }
   if @is_left { @is_revisited = true }
   is_ended_now = frame.is_left and not @is_revisited and not reading.says_finished()
   if is_changed or is_ended_now { @changed_at = frame.at }

@@ -78,7 +78,7 @@ test "a line that names each file in turn becomes one task" {
 
 test "so does one in a block, or with a bar, or with lines printed above it" {
   expect log_of(List.filled_by(100, n => "^[Af{n}.js\n")).size == 5
-  expect log_of(List.filled_by(100, n => "\r^[Kf{n}.js {n}%")).size == 4
+  expect log_of(List.filled_by(100, n => "\r^[Kf{n}.js {n}%")) == ["= f99.js 99% (took 0.0s)"]
   log = log_of(List.filled_by(100, n => "\r^[Kok\nf{n}.js"))
   expect log.count(line => line == "| ok") == 100 and log.size == 104
 }
@@ -112,5 +112,6 @@ test "the last row of a block is timed to its own finish, though the cursor stay
 
 test "bars that come and go at 0% aren't taken for a ticker" {
   expect log_of(List.filled_by(10, n => "\rget f{n} 0%")).size == 10
-  expect log_of(List.filled_by(10, n => "\rget f{n} 0% {n + 1}/5000")).size == 4
+  expect log_of(List.filled_by(10, n => "\rget f{n} 0% {n + 1}/5000"))
+    == ["= get f9 0% 10/5000 (took 0.0s)"]
 }

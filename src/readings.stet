@@ -7,7 +7,7 @@ const max_steps = 20.0
 
 pub type Percent = Int where 0 <= it <= 100
 
-pub data Progress { done: F64, percent: Percent, first_token: Size, counts_steps: Bool }
+pub data Progress { done: F64, total: F64, percent: Percent, first_token: Size, counts_steps: Bool }
 
 // Each Text after the first is some of the line's tokens, with a space after each. The examples are
 // for "⠋ worker 2 [==>  ] 45% a.c 3s".
@@ -20,8 +20,9 @@ pub data Reading {
   head_words: Text,  // "worker "
   marks: Text,       // such as "✔ "
   progress: Progress?,
-  is_at_zero: Bool,  // none of its figures shows any progress yet
-  warning: Text?,    // see `warnings.key`
+  fraction: Progress?,  // which is the progress too, unless there's a percentage
+  is_at_zero: Bool,     // none of its figures shows any progress yet
+  warning: Text?,       // see `warnings.key`
 }
 
 pub fn read(take text: Text) -> Reading {
@@ -48,7 +49,19 @@ pub fn read(take text: Text) -> Reading {
   }
 
   warning = warnings.key(text, parts, name, words)
-  Reading { text, gist, name, words, head, head_words, marks, progress, is_at_zero, warning }
+  Reading {
+    text,
+    gist,
+    name,
+    words,
+    head,
+    head_words,
+    marks,
+    progress,
+    fraction,
+    is_at_zero,
+    warning,
+  }
 }
 
 fn add_token(edit text: Text, token: Token) {
@@ -59,7 +72,7 @@ fn add_token(edit text: Text, token: Token) {
 fn find_percent(parts: [Token]) -> Progress? {
   for index, token in parts {
     if token.meaning is :percent(done) and done.to_int(0, 100) is some(percent) {
-      return Progress { done, percent, first_token: index, counts_steps: false }
+      return Progress { done, total: 100.0, percent, first_token: index, counts_steps: false }
     }
   }
 
@@ -94,7 +107,7 @@ fn fraction_at(parts: [Token], index: Size) -> Progress? {
 
   if done > total { return none }
   percent = try (done / total * 100.0).to_int(0, 100)
-  Progress { done, percent, first_token: index, counts_steps: total <= max_steps }
+  Progress { done, total, percent, first_token: index, counts_steps: total <= max_steps }
 }
 
 // What the task is doing. After a percentage or a large count, the words only name the item in
@@ -124,6 +137,19 @@ pub fn Reading.is_followed_by_new_work(self, next: Reading) -> Bool {
   }
 
   @is_complete() and after.done == before.done and not next.name.starts_with(@name)
+}
+
+// Whether `next` is further on, by its percentage or its count of the same total.
+pub fn Reading.is_advanced_by(self, next: Reading) -> Bool {
+  is_further(@progress, next.progress) or is_further(@fraction, next.fraction)
+}
+
+fn is_further(before: Progress?, after: Progress?) -> Bool {
+  before is some(a) and after is some(b) and a.total == b.total and a.done < b.done
+}
+
+pub fn Reading.is_level_with(self, next: Reading) -> Bool {
+  @progress is some(a) and next.progress is some(b) and a.total == b.total and a.done == b.done
 }
 
 // How alike two lines have to be, to count as one line that was repainted.

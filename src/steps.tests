@@ -41,6 +41,30 @@ test "a count that runs on is one task, while its words change" {
     == ["= - [40/40] Building f40.o (took 12.0s)"]
 }
 
+test "so is any figure that runs on, wherever it stands and however long each wording stays" {
+  figure = each("[N/90]", "N%", "0% N/90")
+  (frames, took) = each((1, "4.0s"), (3, "12.0s"), (30, "2m00s"))
+  texts = List.filled_by(40, n => "Building fN.o {figure}".replace("N", "{n + 1}"))
+  expect without_progress(timed_log(texts.flat_map(text => spinning(text, frames))))
+    == ["= {spinner(frames - 1)} {texts[39]} (took {took})"]
+}
+
+test "a bar that's gone doesn't run on into one that's later drawn on its row" {
+  pieces: List<Text> = ["a 1%\n", "^[Aa 9%\n", "^[Ab 0%\n", "^[Ab 100%\n", "^[A^[Kc 20%\n"]
+  expect log_of(pieces).has("= a 9% (took 0.0s)")
+}
+
+test "a figure that stands still, starts again or has another total doesn't run on" {
+  (first, second) = each(("50%", "50%"), ("50%", "10%"), ("3/5", "4/9"), ("5/5", "5/5"))
+  expect timed_log(spinning("fetch {first}", 10) + spinning("unpack {second}", 10))
+    == ["= / fetch {first} (took 1.0s)", "= / unpack {second} (took 1.0s)"]
+}
+
+test "a percentage that has moved runs on through the wordings that share a figure" {
+  frames = List.filled_by(40, n => n).flat_map(n => spinning("f{n}.o {(n + 3) / 4 + 1}%", 3))
+  expect without_progress(timed_log(frames)) == ["= - f39.o 11% (took 12.0s)"]
+}
+
 test "a wording that comes back isn't charged for the step in between" {
   expect timed_log(spinning("link", 10) + spinning("check", 5) + spinning("link", 10))
     == ["= / link (took 1.0s)", "= | check (took 0.5s)", "= / link (took 1.0s)"]

@@ -38,8 +38,8 @@ data Tracked {
   earlier: Earlier? = none,
 }
 
-// A line is *outlived* once a later repaint, which left it out, has been painted over in its turn.
-data Displaced { tracked: Tracked, at: Duration, after: Repaint, is_outlived: Bool = false }
+// A line is *outlived* when a later repaint, which left it out, is painted over in its turn.
+data Displaced { tracked: Tracked, at: Duration, after: Repaint, outlived_at: Duration? = none }
 
 pub type Tracker {
   interval: Duration,
@@ -108,7 +108,7 @@ fn Tracker.displace(edit self, row: RowId, at: Duration) {
   tracked = @take_standing(row) else return
   if not tracked.line.is_passing_warning() {
     for edit other in @displaced {
-      if other.after < tracked.painted_in and at - other.at >= flicker { other.is_outlived = true }
+      if other.after < tracked.painted_in { other.outlived_at = at }
     }
   }
 
@@ -170,8 +170,10 @@ fn Tracker.find_displaced(self, frame: Frame, reading: Reading, likeness: Likene
   var best: (Size, RowId)? = none
   for index, displaced in reverse @displaced {
     line = displaced.tracked.line
-    if displaced.is_outlived and (likeness is :reworded or not line.can_resume()) { continue }
-    if not line.resembles(frame, reading, likeness) { continue }
+    if not (displaced.can_return(likeness) and line.resembles(frame, reading, likeness)) {
+      continue
+    }
+
     if line.row == frame.row { return index }
     if best is not some((_, row)) or line.row > row { best = (index, line.row) }
   }
@@ -261,6 +263,11 @@ fn Tracker.close_oldest_displaced(edit self) {
 fn Tracker.close(edit self, take tracked: Tracked, at: Duration) {
   if tracked.is_open() { tracked.put_on_hold(edit @journal, at) }
   tracked.confirm_hold(edit @journal)
+}
+
+fn Displaced.can_return(self, likeness: Likeness) -> Bool {
+  outlived_at = @outlived_at else return true
+  likeness is not :reworded and (outlived_at - @at < flicker or @tracked.line.can_resume())
 }
 
 fn Tracked.is_open(self) -> Bool { @hold is none and @line.is_open() }
