@@ -76,6 +76,34 @@ test "a step goes on after a warning, or a frame too brief to be seen" {
   expect log.count(line => line.contains("link") and line.starts_with("=")) == 1
 }
 
+// Blocks
+
+// Each frame lists a block's rows, which are painted with a spinner before them.
+fn block(frames: [List<Text>], pause: Duration = 100ms) -> List<(Text, Duration)> {
+  List.filled_by(frames.size, n => {
+    rows = frames[n].map(row => "^[K{spinner(n)} {row}\n").join("")
+    (if n == 0 { rows } else { "^[{frames[n - 1].size}A{rows}" }, pause)
+  })
+}
+
+fn finals(log: [Text]) -> List<Text> { log.filter(line => line.starts_with("=")) }
+
+test "a step in a block isn't charged to the next one with the same verb" {
+  frames = List<List<Text>>.filled(50, ["Compiling parser", "Testing lexer"])
+    + List<List<Text>>.filled(10, ["Compiling codegen", "Testing lexer"])
+  expect finals(timed_log(block(frames))) == [
+    "= / Compiling parser (took 5.0s)",
+    "= \\ Compiling codegen (took 0.9s)",
+    "= \\ Testing lexer (took 5.9s)",
+  ]
+}
+
+test "a row that keeps its label is one task" {
+  downloads = List.filled_by(9, n => ("^[A^[Ka1b2: Downloading {n + 1}0%\n", 100ms))
+  expect timed_log([("a1b2: Waiting\n", 500ms)] + downloads + [("^[A^[Ka1b2: Pull complete\n", 0s)])
+    == ["| a1b2: Waiting", "= a1b2: Pull complete (took 1.4s)"]
+}
+
 // Any run of wordings on one row
 
 table Name | text: Str {
@@ -160,6 +188,5 @@ test "every step has one final line, with its last state and its own duration" (
     }
   }
 
-  finals = timed_log(pieces).filter(line => line.starts_with("="))
-  expect finals.filter(line => tags.any(tag => line.contains(tag))) == expected
+  expect finals(timed_log(pieces)).filter(line => tags.any(tag => line.contains(tag))) == expected
 }
