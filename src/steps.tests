@@ -190,3 +190,44 @@ test "every step has one final line, with its last state and its own duration" (
 
   expect finals(timed_log(pieces)).filter(line => tags.any(tag => line.contains(tag))) == expected
 }
+
+// The same in each row of a block
+
+table Redraw  | start: Str {
+  overwrite   | ""
+  erase_below | "^[J"
+}
+
+// Each row has names of its own, since a wording that two rows share may be one line that moved.
+fn in_row(text: Str, row: Size) -> Text { text.replace(" (", " row{row} (") }
+
+test "so has every step in a block" (
+  redraw: Redraw,
+  pace: Pace,
+  files_before: Bool,
+  drawn: [List<Wording>; 2],
+) {
+  var rows = List<List<Text>>(), expected = List<Text>(), tags = List<Text>()
+  for row, wordings in drawn {
+    var frames = List<Text>()
+    for index, drawn_wording in row_of(files_before, wordings) {
+      wording = Wording { ..drawn_wording, pace }
+      frames += List.filled_by(wording.frames, turn => in_row(wording.frame(index, turn), row))
+      if wording.is_step() {
+        tags.push(in_row(wording.tag(index), row))
+        expected.push(final_line(frames[frames.size - 1], wording.stay()))
+      }
+    }
+
+    rows.push(frames + ["end of row{row}"])
+  }
+
+  var pieces = List<(Text, Duration)>()
+  for n in 0..max(rows[0].size, rows[1].size) {
+    if n > 0 { pieces.push(("^[2A{redraw.start}", 0s)) }
+    pieces.push((rows.map(row => "^[K{row[min(n, row.size - 1)]}\n").join(""), pace.length))
+  }
+
+  expect finals(timed_log(pieces)).filter(line => tags.any(tag => line.contains(tag))).sorted()
+    == expected.sorted()
+}
