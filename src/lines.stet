@@ -69,7 +69,9 @@ pub fn Line.resembles(self, frame: Frame, reading: Reading, likeness: Likeness) 
 
   if likeness is not :reworded { return @reading.resembles(reading, likeness) }
   is_in_block = @is_left and frame.is_left and frame.row == @row
-  if is_in_block and @reading.has_same_subject(reading) { return true }
+  if is_in_block and (@reading.has_same_label(reading) or @reading.gains_progress(reading)) {
+    return true
+  }
 
   // In a block, the first rewording can't be told from an ordinary line with a figure in it.
   (not @is_left or @rewordings > 0) and @is_replaced_by(frame, reading) and @runs_on_to(reading)
@@ -108,6 +110,17 @@ fn Line.is_step(self, until: Duration) -> Bool { @is_animated and until - @worde
 fn Line.is_fleeting(self, until: Duration) -> Bool {
   not @is_step(until) and until - @staged_at < glance
 }
+
+// Whether it was last seen at work, and not coming to an end.
+pub fn Line.is_under_way(self) -> Bool {
+  @is_animated
+    and @changed_at > @staged_at
+    and not @reading.is_complete()
+    and not @reading.says_finished()
+}
+
+// Records that a task in a block was at work until this time, though it had stopped moving.
+pub fn Line.work_until(edit self, at: Duration) { @changed_at = at }
 
 // Makes this new line the successor of one that disappeared at `until`. Returns whether the two
 // were folded together, in which case this line now stands for both.

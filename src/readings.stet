@@ -173,11 +173,22 @@ pub fn Reading.resembles(self, next: Reading, likeness: Likeness) -> Bool {
   }
 }
 
-// Whether two lines report on one thing, as "a1b2: Waiting" and "a1b2: Pull complete" do.
-pub fn Reading.has_same_subject(self, next: Reading) -> Bool {
-  subject = @words.words().first() else return false
-  if next.words.words().first() != subject { return false }
+// Whether two wordings report on one thing, as "a1b2: Waiting" and "a1b2: Pull complete" do.
+pub fn Reading.has_same_label(self, next: Reading) -> Bool {
+  label = @label() else return false
 
-  // A bar's first word is more often a verb, and a line that takes its row may share that.
-  @progress is none or (next.progress is none and @text.contains("{subject}:"))
+  // One wording whose figures start again is another piece of work.
+  next.label() == label and (@words != next.words or @progress is none or next.progress is none)
+}
+
+// The name before the first colon that ends a word. So "std::io" and "http://a" have none.
+fn Reading.label(self) -> Text? {
+  end = try "{@text} ".find_bytes(": ")
+  name = read(@text[..end]).name
+  if name.is_empty() { none } else { name }
+}
+
+// Whether `next` only adds a percentage or a count, and perhaps some words at the end.
+pub fn Reading.gains_progress(self, next: Reading) -> Bool {
+  @progress is none and not @words.is_empty() and next.words.starts_with(@words)
 }

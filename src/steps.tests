@@ -78,20 +78,24 @@ test "a step goes on after a warning, or a frame too brief to be seen" {
 
 // Blocks
 
-// Each frame lists a block's rows, which are painted with a spinner before them.
-fn block(frames: [List<Text>], pause: Duration = 100ms) -> List<(Text, Duration)> {
+// A block whose rows all spin, 100ms a frame. Each phase has a number of frames, and the rows.
+fn block(phases: [(Size, List<Text>)]) -> List<(Text, Duration)> {
+  frames = phases.flat_map(((count, rows)) => List.filled(count, rows))
   List.filled_by(frames.size, n => {
     rows = frames[n].map(row => "^[K{spinner(n)} {row}\n").join("")
-    (if n == 0 { rows } else { "^[{frames[n - 1].size}A{rows}" }, pause)
+    (if n == 0 { rows } else { "^[{frames[n - 1].size}A{rows}" }, 100ms)
   })
 }
 
 fn finals(log: [Text]) -> List<Text> { log.filter(line => line.starts_with("=")) }
 
 test "a step in a block isn't charged to the next one with the same verb" {
-  frames = List<List<Text>>.filled(50, ["Compiling parser", "Testing lexer"])
-    + List<List<Text>>.filled(10, ["Compiling codegen", "Testing lexer"])
-  expect finals(timed_log(block(frames))) == [
+  pieces = block([
+    (50, ["Compiling parser", "Testing lexer"]),
+    (10, ["Compiling codegen", "Testing lexer"]),
+  ])
+
+  expect finals(timed_log(pieces)) == [
     "= / Compiling parser (took 5.0s)",
     "= \\ Compiling codegen (took 0.9s)",
     "= \\ Testing lexer (took 5.9s)",
@@ -102,6 +106,36 @@ test "a row that keeps its label is one task" {
   downloads = List.filled_by(9, n => ("^[A^[Ka1b2: Downloading {n + 1}0%\n", 100ms))
   expect timed_log([("a1b2: Waiting\n", 500ms)] + downloads + [("^[A^[Ka1b2: Pull complete\n", 0s)])
     == ["| a1b2: Waiting", "= a1b2: Pull complete (took 1.4s)"]
+}
+
+test "a label is the name before a colon, whatever comes after it" {
+  (first, second) = each(
+    ("worker 1: fetching", "worker 1: building"),
+    ("a1b2: Downloading 90%", "a1b2: Extracting 10%"),
+    ("a1b2: Downloading 90%", "a1b2:"),
+    ("Downloading", "Downloading 10%"),
+  )
+
+  expect finals(timed_log(block([(5, [first]), (5, [second])]))) == ["= / {second} (took 0.9s)"]
+}
+
+test "other colons don't make a label, and nor does a bar that starts again keep its task" {
+  (first, second) = each(
+    ("step 1: fetching", "step 2: building"),
+    ("get http://a", "get http://b"),
+    ("test std::io", "test std::net"),
+    (":: fetching", ":: building"),
+    ("epoch: 90%", "epoch: 10%"),
+  )
+
+  expect finals(timed_log(block([(5, [first]), (5, [second])])))
+    == ["= | {first} (took 0.5s)", "= / {second} (took 0.4s)"]
+}
+
+test "a counter that rests in a block isn't charged for the wait" {
+  frames = List.filled_by(30, n => "^[2Aa: {min(n, 5)} rows\nb: {n} rows\n")
+  expect finals(log_of(frames + ["^[2A^[JDone\n"], 100ms))
+    == ["= a: 5 rows (took 0.5s)", "= b: 29 rows (took 2.9s)"]
 }
 
 // Any run of wordings on one row

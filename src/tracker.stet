@@ -118,6 +118,7 @@ fn Tracker.displace(edit self, row: RowId, at: Duration) {
 // Ends the repaint that's under way, and gives each of its frames to a line.
 pub fn Tracker.resolve(edit self) {
   frames = replace(edit @unresolved, [])
+  if frames.is_empty() { return }
   meanings = frames.map(frame => readings.read(frame.text))
   var owners = List<Tracked?>.filled_by(frames.size, _ => none)
   for likeness in Likeness.all {
@@ -130,6 +131,7 @@ pub fn Tracker.resolve(edit self) {
   }
 
   is_new = owners.map(owner => owner is none)
+  if is_new.find_last_where(new => new) is some(last) { @time_replaced_tasks(frames[last].row) }
   for i in reverse 0..frames.size {
     if is_new[i] { owners[i] = @start_line(frames[i], meanings[i]) }
   }
@@ -140,6 +142,19 @@ pub fn Tracker.resolve(edit self) {
     var tracked = owners[i].take() else panic("every frame has been given a line")
     tracked.painted_in = @last_repaint
     if is_new[i] { @place(tracked, frame.at) } else { @repaint(tracked, frame, meanings[i]) }
+  }
+}
+
+// A task in a block is timed to its last change, since it may have rested there, finished. But if
+// the block goes on, with new lines as far down as `bottom`, it was at work until it was replaced.
+fn Tracker.time_replaced_tasks(edit self, bottom: RowId) {
+  last = @last_repaint
+  if @displaced.any(gone => gone.after == last and gone.tracked.line.row > bottom) { return }
+  for edit gone in @displaced {
+    if gone.after == last and gone.tracked.line.is_left and gone.tracked.line.is_under_way() {
+      gone.tracked.withdraw_hold(edit @journal)
+      gone.tracked.line.work_until(gone.at)
+    }
   }
 }
 
@@ -216,12 +231,17 @@ fn Tracker.place(edit self, take tracked: Tracked, at: Duration) {
   @standing[tracked.line.row] = tracked
 }
 
-// When the output moves on below some tasks, they have probably ended.
+// When the output moves on below some tasks, they have probably ended. But when a row of their
+// block only changes its wording, those that are under way haven't.
 fn Tracker.hold_lines_above(edit self, row: RowId, at: Duration) {
+  is_rewording = @displaced.any(gone => gone.tracked.line.is_left and gone.tracked.line.row == row)
   rows = @rows_where(
     tracked => tracked.line.row < row and not tracked.line.is_pinned and tracked.is_open()
   )
-  for other in rows { @standing[other].put_on_hold(edit @journal, at) }
+  for other in rows {
+    edit tracked = @standing[other]
+    if not (is_rewording and tracked.line.is_under_way()) { tracked.put_on_hold(edit @journal, at) }
+  }
 }
 
 // Ends the lines whose grace has run out, and logs the progress that's due.
