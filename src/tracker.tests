@@ -100,3 +100,30 @@ test "a pause in the middle of a frame doesn't split its task" {
   expect timed_log([("Building 1100/2000: a" + rest[..cut], 300ms), (rest[cut..], 0s)])
     == ["= Building 2000/2000: c (took 0.3s)"]
 }
+
+test "a warning that's printed once isn't taken for one that was painted over" {
+  (first, second) = each(
+    ("warning: slow mirror", "warning: unused x"),
+    ("warning: slow mirror", "warning: slow mirror"),
+    ("warning: disk 91% full", "warning: disk 92% full"),
+  )
+
+  expect timed_log([
+    ("get 10%\n{first}\n", 500ms),
+    ("^[2A^[Jget 20%\n", 200ms),
+    ("^[A^[Jok\n{second}\nget 30%\n", 500ms),
+    ("^[A^[Jget 100%\n", 0s),
+  ]) == ["| get 10%", "| {first}", "| ok", "| {second}", "= get 100% (took 1.2s)"]
+}
+
+test "nor for one whose row it takes" {
+  level = each("warning", "error[E1]", "npm WARN x", "DeprecationWarning", "note", "INFO")
+  expect log_of(["{level}: slow mirror\n", "^[A^[K{level}: unused x\n"], 200ms)
+    == ["| {level}: slow mirror", "| {level}: unused x"]
+}
+
+test "a line that's printed in place of a ticker in a block is ordinary" {
+  files = List.filled_by(9, n => "^[A^[Kf{n}.js\n")
+  expect log_of(files + ["^[A^[KDone\n", "next\n"], 100ms).last_items(3)
+    == ["= f8.js (took 0.6s)", "| Done", "| next"]
+}
