@@ -235,33 +235,98 @@ table Redraw  | start: Str {
 // Each row has names of its own, since a wording that two rows share may be one line that moved.
 fn in_row(text: Str, row: Size) -> Text { text.replace(" (", " row{row} (") }
 
-test "so has every step in a block" (
-  redraw: Redraw,
-  pace: Pace,
-  files_before: Bool,
-  drawn: [List<Wording>; 2],
-) {
-  var rows = List<List<Text>>(), expected = List<Text>(), tags = List<Text>()
+// The frames of each row, and the tag and the final line of each step.
+data Block { rows: List<List<Text>> = [], tags: List<Text> = [], finals: List<Text> = [] }
+
+fn Block.new(pace: Pace, files_before: Bool, drawn: [List<Wording>]) -> Block {
+  var made = Block {}
   for row, wordings in drawn {
     var frames = List<Text>()
     for index, drawn_wording in row_of(files_before, wordings) {
       wording = Wording { ..drawn_wording, pace }
       frames += List.filled_by(wording.frames, turn => in_row(wording.frame(index, turn), row))
       if wording.is_step() {
-        tags.push(in_row(wording.tag(index), row))
-        expected.push(final_line(frames[frames.size - 1], wording.stay()))
+        made.tags.push(in_row(wording.tag(index), row))
+        made.finals.push(final_line(frames[frames.size - 1], wording.stay()))
       }
     }
 
-    rows.push(frames + ["end of row{row}"])
+    made.rows.push(frames + ["end of row{row}"])
   }
 
+  made
+}
+
+fn Block.length(self) -> Size { max(@rows[0].size, @rows[1].size) }
+
+fn Block.frame(self, n: Size) -> Text {
+  @rows.map(row => "^[K{row[min(n, row.size - 1)]}\n").join("")
+}
+
+fn Block.expect_steps_in(self, log: [Text]) {
+  expect finals(log).filter(line => @tags.any(tag => line.contains(tag))).sorted()
+    == @finals.sorted()
+}
+
+test "so has every step in a block" (
+  redraw: Redraw,
+  pace: Pace,
+  files_before: Bool,
+  drawn: [List<Wording>; 2],
+) {
+  shown = Block(pace, files_before, drawn)
   var pieces = List<(Text, Duration)>()
-  for n in 0..max(rows[0].size, rows[1].size) {
+  for n in 0..shown.length() {
     if n > 0 { pieces.push(("^[2A{redraw.start}", 0s)) }
-    pieces.push((rows.map(row => "^[K{row[min(n, row.size - 1)]}\n").join(""), pace.length))
+    pieces.push((shown.frame(n), pace.length))
   }
 
-  expect finals(timed_log(pieces)).filter(line => tags.any(tag => line.contains(tag))).sorted()
-    == expected.sorted()
+  shown.expect_steps_in(timed_log(pieces))
+}
+
+// Ordinary lines around such a block
+
+table Message | text: Str {
+  plain       | "said"
+  same_verb   | "Compiling said"
+  measured    | "said 80%"
+  note        | "note: said"
+  warning     | "warning: said"
+}
+
+// What's printed with a frame. A line above the block stays, and the next frame wipes out the
+// warning below it.
+type Extra = nothing | above(Message) | warning_below
+
+test "a line that's printed once appears once, in order, as an ordinary line" (
+  pace: Pace,
+  files_before: Bool,
+  drawn: [List<Wording>; 2],
+  extras: List<Extra>,
+) {
+  shown = Block(pace, files_before, drawn)
+  var pieces = List<(Text, Duration)>(), expected = List<Text>(), height = 0
+  for n in 0..shown.length() {
+    var output = shown.frame(n)
+    erase = "^[A".repeat(height) + "^[J"
+    height = 2
+    match extras.get(n) else :nothing {
+      :nothing => {}
+      :above(message) => {
+        expected.push(message.text.replace("said", "said{n}"))
+        output = "{expected[expected.size - 1]}\n{output}"
+      }
+      :warning_below => {
+        expected.push("warning: said{n}")
+        output += "warning: said{n}\n"
+        height = 3
+      }
+    }
+
+    pieces.push((erase + output, pace.length))
+  }
+
+  log = timed_log(pieces)
+  expect log.filter(line => line.contains("said")) == expected.map(text => "| {text}")
+  shown.expect_steps_in(log)
 }
