@@ -4,7 +4,8 @@ import ./entries { Entry, Kind }
 import ./readings { Likeness, Reading }
 import ./screen { Frame, RowId }
 
-// What lasts less than this is animation. A task also gets no progress lines closer together.
+// What lasts less than this is animation, unless it's a step. A task also gets no progress lines
+// closer together.
 const glance = 2s
 
 // How long a line that's only half written may wait for its end before it's shown anyway.
@@ -24,7 +25,7 @@ data Logged { kind: Kind, at: Duration, reading: Reading }
 
 // What it takes to part a wording from those that it was folded into. `entry` is their final entry,
 // if the log is missing one.
-data Fold { entry: Entry? }
+data Fold { entry: Entry?, is_in_block: Bool }
 
 pub type Line {
   pub readonly row: RowId,
@@ -35,6 +36,7 @@ pub type Line {
   pub readonly is_revisited: Bool = false,
   is_animated: Bool = false,   // Its present wording has been repainted.
   has_advanced: Bool = false,  // Its percentage or count has gone up.
+  has_run_on: Bool = false,    // It took over its percentage or count from another wording.
   rewordings: Size = 0,
   fold: Fold? = none,
   reading: Reading,
@@ -42,6 +44,7 @@ pub type Line {
   worded_at: Duration,  // when its present wording appeared
   staged_at: Duration,  // when its present stage began
   changed_at: Duration,
+  pace: Duration = 0s,  // the time between its last two changes
   logged: Logged? = none,
 }
 
@@ -68,13 +71,15 @@ pub fn Line.resembles(self, frame: Frame, reading: Reading, likeness: Likeness) 
   }
 
   if likeness is not :reworded { return @reading.resembles(reading, likeness) }
-  is_in_block = @is_left and frame.is_left and frame.row == @row
-  if is_in_block and (@reading.has_same_label(reading) or @reading.gains_progress(reading)) {
+  if not @has_place_of(frame) { return false }
+  if @is_left and (@reading.has_same_label(reading) or @reading.gains_progress(reading)) {
     return true
   }
 
-  // In a block, the first rewording can't be told from an ordinary line with a figure in it.
-  (not @is_left or @rewordings > 0) and @is_replaced_by(frame, reading) and @runs_on_to(reading)
+  // In a block, the first rewording may be an ordinary line with a figure in it, so it's only
+  // folded.
+  is_animation = not @is_left or @has_run_on or @fold is not none
+  is_animation and @is_replaced_by(frame, reading) and @runs_on_to(reading)
 }
 
 // Whether its percentage or count goes on in the next wording. A figure that has never moved may be
@@ -83,15 +88,19 @@ fn Line.runs_on_to(self, next: Reading) -> Bool {
   @reading.is_advanced_by(next) or (@has_advanced and @reading.is_level_with(next))
 }
 
-// Whether a frame takes this line's place. The cursor's line stays with the cursor as it moves
-// down.
+// The cursor's line stays with the cursor, and a block moves down as lines are printed above it.
+fn Line.has_place_of(self, frame: Frame) -> Bool {
+  is_pushed_down = frame.row > @row and not frame.is_pinned
+  frame.is_left == @is_left and (frame.row == @row or is_pushed_down or not @is_left)
+}
+
+// Whether a frame could be the next wording of this line.
 pub fn Line.is_replaced_by(self, frame: Frame, reading: Reading) -> Bool {
-  is_in_place = frame.is_left == @is_left and (frame.row == @row or not @is_left)
-  is_in_place and @reading.resembles(reading, :reworded)
+  @has_place_of(frame) and @reading.resembles(reading, :reworded)
 }
 
 // Whether it's still the same task if it comes back after other lines have been shown without it.
-pub fn Line.can_resume(self) -> Bool { @reading.progress is not none }
+pub fn Line.can_resume(self) -> Bool { @reading.progress is not none and not @is_passing_warning() }
 
 // Whether it's a warning that was painted only once, which interrupts a task without ending it.
 pub fn Line.is_passing_warning(self) -> Bool { not @is_task and @reading.warning is not none }
@@ -103,6 +112,9 @@ pub fn Line.is_untouched(self) -> Bool { not @is_task and @logged is none }
 pub fn Line.is_completed_by(self, frame: Frame) -> Bool {
   @fold is not none and not @is_animated and frame.text != @reading.text
 }
+
+// Whether it's folded in a block, and has been painted only once. If it stays so, it's ordinary.
+pub fn Line.may_be_ordinary(self) -> Bool { @fold?.is_in_block == true and not @is_animated }
 
 // Whether its present wording is a step, if it stays until this time.
 fn Line.is_step(self, until: Duration) -> Bool { @is_animated and until - @worded_at >= step_time }
@@ -119,28 +131,51 @@ pub fn Line.is_under_way(self) -> Bool {
     and not @reading.says_finished()
 }
 
+// How long it may go unchanged and still be an animation.
+pub fn Line.longest_rest(self) -> Duration {
+  if @may_be_ordinary() { return glance }
+  if @is_revisited and @is_under_way() { min(@pace * 2, patience) } else { 0s }
+}
+
 // Records that a task in a block was at work until this time, though it had stopped moving.
 pub fn Line.work_until(edit self, at: Duration) { @changed_at = at }
 
-// Makes this new line the successor of one that disappeared at `until`. Returns whether the two
-// were folded together, in which case this line now stands for both.
-pub fn Line.follow(edit self, earlier: Line, until: Duration) -> Bool {
+// Makes this new line the successor of one that disappeared at `until`. Returns whether it should
+// be folded into that one.
+pub fn Line.follow(edit self, earlier: Line, until: Duration, is_outlived: Bool) -> Bool {
   is_fleeting = earlier.is_fleeting(until)
-  runs_on = earlier.runs_on_to(@reading)
-  @rewordings =
-    min(earlier.rewordings + if is_fleeting or runs_on { 1 } else { 0 }, ticker_rewordings)
-  if not is_fleeting or earlier.rewordings < ticker_rewordings { return false }
-  if earlier.logged?.kind is some(:final(_)) { return false }
+  @rewordings = min(earlier.rewordings + if is_fleeting { 1 } else { 0 }, ticker_rewordings)
+  @has_run_on = not is_outlived and earlier.runs_on_to(@reading)
+  @has_advanced = @has_run_on
 
-  @fold = Fold { entry: if earlier.is_open() { earlier.final_entry(until) } else { none } }
+  // A block logs a wording as it appears and not as it ends, so there this one is counted too.
+  count = if earlier.is_left { @rewordings } else { earlier.rewordings }
+  is_ticker = is_fleeting and count == ticker_rewordings
+  (is_ticker or @has_run_on) and earlier.logged?.kind is not some(:final(_))
+}
+
+// Makes this new line stand for the earlier one too.
+pub fn Line.fold_into(edit self, earlier: Line, until: Duration) {
+  entry = if earlier.is_open() { earlier.final_entry(until) } else { none }
+  @fold = Fold { entry, is_in_block: earlier.is_left }
   @is_task = true
   @is_revisited = earlier.is_left or earlier.is_revisited
   @started_at = earlier.started_at
   @logged = earlier.logged
-  true
 }
 
-pub fn Line.has_folded_step(self, until: Duration) -> Bool { @fold is not none and @is_step(until) }
+// Whether its figure came from an earlier wording, and it has since been repainted like a bar.
+pub fn Line.is_running_on(self) -> Bool { @has_run_on and @is_animated }
+
+pub fn Line.has_folded_step(self, until: Duration) -> Bool {
+  @fold is not none and not @has_run_on and @is_step(until)
+}
+
+// The entry for a finished line that would be ordinary if it were unfolded.
+pub fn Line.unfolded_entry(self) -> Entry? {
+  if not (@is_left and @may_be_ordinary()) { return none }
+  Entry { at: @worded_at, kind: :ordinary, text: @reading.text }
+}
 
 // Makes the present wording a line of its own. Returns the final entry for those before it.
 pub fn Line.unfold(edit self) -> Entry? {
@@ -184,6 +219,7 @@ pub fn Line.repaint(edit self, frame: Frame, take reading: Reading) -> Entry? {
   if @reading.is_advanced_by(reading) { @has_advanced = true }
   if @is_left { @is_revisited = true }
   is_ended_now = frame.is_left and not @is_revisited and not reading.says_finished()
+  if is_changed { @pace = frame.at - @changed_at }
   if is_changed or is_ended_now { @changed_at = frame.at }
   if reading.stage() != @reading.stage() { @staged_at = frame.at }
 

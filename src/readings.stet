@@ -181,11 +181,13 @@ pub fn Reading.has_same_label(self, next: Reading) -> Bool {
   next.label() == label and (@words != next.words or @progress is none or next.progress is none)
 }
 
-// The name before the first colon that ends a word. So "std::io" and "http://a" have none.
+// The name before the first colon that ends a word. So "std::io" and "http://a" have none. Nor
+// does a message, such as "warning: x", since the next one is about something else.
 fn Reading.label(self) -> Text? {
   end = try "{@text} ".find_bytes(": ")
-  name = read(@text[..end]).name
-  if name.is_empty() { none } else { name }
+  label = read(@text[..end + 1])
+  is_level = label.warning is not none or warnings.is_calm_level(label.words.trim())
+  if label.name.is_empty() or is_level { none } else { label.name }
 }
 
 // Whether `next` only adds a percentage or a count, and perhaps some words at the end.

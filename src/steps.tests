@@ -225,6 +225,18 @@ test "every step has one final line, with its last state and its own duration" (
   expect finals(timed_log(pieces)).filter(line => tags.any(tag => line.contains(tag))) == expected
 }
 
+test "a step is kept whole when its ticker's progress falls due in the middle of a frame" {
+  files = List.filled_by(20, n => (copy "\r^[Kf{n}.c", 100ms))
+  step: List<(Text, Duration)> = [
+    ("\r^[K| linking", 50ms),
+    ("\r^[K/ linking", 50ms),
+    ("\r^[K- lin", 300ms),
+    ("king", 100ms),
+  ]
+
+  expect timed_log(files + step).last() == "= - linking (took 0.5s)"
+}
+
 // The same in each row of a block
 
 table Redraw  | start: Str {

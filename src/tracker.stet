@@ -26,10 +26,11 @@ type Repaint = Int
 data Hold { kind: entries.Kind, at: Duration }
 
 // A line as it was when it disappeared.
-data Earlier { line: Line, at: Duration }
+data Earlier { id: Holder, line: Line, hold: Hold?, at: Duration }
 
-// `hold` is set while the line's final entry is on hold in the journal. `earlier` is the line that
-// this one was folded into, which is kept in case it turns out not to have been replaced.
+// `hold` is set while the line has an entry on hold in the journal: its final one, or an ordinary
+// one if it's folded. `earlier` is the line that it was folded into, which is kept in case that
+// turns out not to have been replaced.
 data Tracked {
   id: Holder,
   line: Line,
@@ -76,8 +77,8 @@ fn Tracker.extend(edit self, frame: Frame) {
   reading = readings.read(frame.text)
 
   // If the command paused in the middle of a frame, the first half may not have been recognized.
-  if tracked.hold is none and tracked.line.is_completed_by(frame) { @restore_earlier(edit tracked) }
-  if tracked.hold is none and tracked.line.is_untouched() {
+  if tracked.hold is none and (tracked.line.is_untouched() or tracked.line.is_completed_by(frame)) {
+    @restore_earlier(edit tracked)
     for likeness in Likeness.all {
       index = @find_displaced(frame, reading, likeness) else continue
       owner = Tracked { ..@displaced.remove(index).tracked, painted_in: tracked.painted_in }
@@ -93,9 +94,9 @@ fn Tracker.extend(edit self, frame: Frame) {
 
 // Undoes a fold, so that the earlier line can be taken up again.
 fn Tracker.restore_earlier(edit self, edit tracked: Tracked) {
-  Earlier { line, at } = tracked.earlier.take() else return
-  _ = tracked.line.unfold()
-  restored = Displaced { tracked: @track(line), at, after: @last_repaint }
+  Earlier { id, line, hold, at } = tracked.earlier.take() else return
+  _ = tracked.line.unfold()  // The earlier line will make its own final entry.
+  restored = Displaced { tracked: Tracked { id, line, hold }, at, after: @last_repaint }
   @displaced.insert(@displaced.partition_point(other => other.at <= at), restored)
 }
 
@@ -118,7 +119,8 @@ fn Tracker.displace(edit self, row: RowId, at: Duration) {
 // Ends the repaint that's under way, and gives each of its frames to a line.
 pub fn Tracker.resolve(edit self) {
   frames = replace(edit @unresolved, [])
-  if frames.is_empty() { return }
+  top = frames.first() else return
+  @notice_line_above(top.row)
   meanings = frames.map(frame => readings.read(frame.text))
   var owners = List<Tracked?>.filled_by(frames.size, _ => none)
   for likeness in Likeness.all {
@@ -145,11 +147,30 @@ pub fn Tracker.resolve(edit self) {
   }
 }
 
+// If the output goes on to a fresh row, a line just above it wasn't a ticker's next wording. It was
+// printed over the ticker, which may now be drawn again.
+fn Tracker.notice_line_above(edit self, row: RowId) {
+  if @standing.get(row - 1)?.is_held_as_ordinary() != true or not @is_fresh(row) { return }
+  var tracked = @standing.swap_remove(row - 1) else panic("it has just been found")
+  @restore_earlier(edit tracked)
+  tracked.confirm_hold(edit @journal)
+  @standing[row - 1] = tracked
+}
+
+fn Tracker.is_fresh(self, row: RowId) -> Bool {
+  @displaced.all(gone => gone.tracked.line.row != row)
+}
+
 // A task in a block is timed to its last change, since it may have rested there, finished. But if
 // the block goes on, with new lines as far down as `bottom`, it was at work until it was replaced.
 fn Tracker.time_replaced_tasks(edit self, bottom: RowId) {
   last = @last_repaint
-  if @displaced.any(gone => gone.after == last and gone.tracked.line.row > bottom) { return }
+  if @displaced.any(
+    gone => gone.after == last and gone.tracked.line.is_task and gone.tracked.line.row > bottom
+  ) {
+    return
+  }
+
   for edit gone in @displaced {
     if gone.after == last and gone.tracked.line.is_left and gone.tracked.line.is_under_way() {
       gone.tracked.withdraw_hold(edit @journal)
@@ -158,39 +179,52 @@ fn Tracker.time_replaced_tasks(edit self, bottom: RowId) {
   }
 }
 
-fn Tracker.track(edit self, take line: Line) -> Tracked {
-  @next_id += 1
-  Tracked { id: @next_id, line }
-}
-
 fn Tracker.start_line(edit self, frame: Frame, reading: Reading) -> Tracked {
-  var tracked = @track(Line.new(frame, reading))
+  var tracked = Tracked { id: @next_id, line: Line.new(frame, reading) }
+  @next_id += 1
   @follow_replaced(edit tracked, frame, reading)
   tracked
 }
 
 // Makes a new line the successor of the one whose place it takes, if there is one.
 fn Tracker.follow_replaced(edit self, edit tracked: Tracked, frame: Frame, reading: Reading) {
-  index = @displaced.find_last_where(other => other.tracked.line.is_replaced_by(frame, reading))
-    else return
-  if not tracked.line.follow(@displaced[index].tracked.line, @displaced[index].at) { return }
-  var earlier = @displaced.remove(index)
-  earlier.tracked.withdraw_hold(edit @journal)
-  tracked.earlier = Earlier { line: take earlier.tracked.line, at: earlier.at }
+  index = @find_replaced(
+    frame,
+    gone => frame.at - gone.at < grace and gone.tracked.line.is_replaced_by(frame, reading),
+  ) else return
+  replaced = @displaced[index]
+  if tracked.line.follow(replaced.tracked.line, replaced.at, replaced.outlived_at is not none) {
+    Displaced { tracked: earlier, at, .. } = @displaced.remove(index)
+    tracked.fold_into(earlier, at, edit @journal, @interval)
+  }
 }
 
-// Of the displaced lines that resemble the frame, finds the one from its own row, or else the
-// lowest.
 fn Tracker.find_displaced(self, frame: Frame, reading: Reading, likeness: Likeness) -> Size? {
+  if likeness is :reworded {
+    return @find_replaced(frame, gone => gone.can_return_as(frame, reading, likeness))
+  }
+
+  @find_nearest(frame, gone => gone.can_return_as(frame, reading, likeness))
+}
+
+// A new wording in a block replaces a line from its own row, if there was one.
+fn Tracker.find_replaced(self, frame: Frame, wanted: fn(Displaced) -> Bool) -> Size? {
+  is_tied_to_row = frame.is_left and not @is_fresh(frame.row)
+  @find_nearest(
+    frame,
+    gone => (not is_tied_to_row or gone.tracked.line.row == frame.row) and wanted(gone),
+  )
+}
+
+// Of the displaced lines that pass a test, finds the one from the frame's own row, or else the
+// lowest.
+fn Tracker.find_nearest(self, frame: Frame, wanted: fn(Displaced) -> Bool) -> Size? {
   var best: (Size, RowId)? = none
   for index, displaced in reverse @displaced {
-    line = displaced.tracked.line
-    if not (displaced.can_return(likeness) and line.resembles(frame, reading, likeness)) {
-      continue
-    }
-
-    if line.row == frame.row { return index }
-    if best is not some((_, row)) or line.row > row { best = (index, line.row) }
+    if not wanted(displaced) { continue }
+    row = displaced.tracked.line.row
+    if row == frame.row { return index }
+    if best is not some((_, best_row)) or row > best_row { best = (index, row) }
   }
 
   best?.0
@@ -209,15 +243,22 @@ fn Tracker.hold_displaced(edit self) {
 }
 
 fn Tracker.repaint(edit self, take tracked: Tracked, frame: Frame, take reading: Reading) {
-  tracked.withdraw_hold(edit @journal)
   if tracked.line.repaint(frame, reading) is some(warning) { @journal.add(warning) }
+
+  // An ordinary line keeps its place in the log when it's drawn again.
+  if not (tracked.is_held_as_ordinary() and tracked.line.may_be_ordinary()) {
+    tracked.withdraw_hold(edit @journal)
+  }
+
   @place(tracked, frame.at)
 }
 
 // Puts a line that has just been painted on its row.
 fn Tracker.place(edit self, take tracked: Tracked, at: Duration) {
-  tracked.unfold_step(edit @journal, at)
-  if tracked.line.ordinary_entry(at) is some(entry) {
+  tracked.review_fold(edit @journal, at)
+  if tracked.line.unfolded_entry() is some(entry) {
+    if tracked.hold is none { tracked.hold_entry(edit @journal, entry, at) }
+  } else if tracked.line.ordinary_entry(at) is some(entry) {
     @hold_lines_above(tracked.line.row, at)
     tracked.line.mark_logged(entry.kind, at)
     @journal.add(entry)
@@ -252,8 +293,10 @@ pub fn Tracker.tick(edit self, now: Duration) {
   while @displaced.first() is some(oldest) and oldest.at <= deadline { @close_oldest_displaced() }
   for _, edit tracked in @standing {
     // The frame that replaces a wording may not have been reported yet, so this looks back too.
-    if tracked.hold is none { tracked.unfold_step(edit @journal, deadline) }
-    if tracked.hold is some(hold) and now - hold.at >= grace { tracked.confirm_hold(edit @journal) }
+    if tracked.hold is none { tracked.review_fold(edit @journal, deadline) }
+    if tracked.hold is some(hold) and now - hold.at >= max(grace, tracked.line.longest_rest()) {
+      tracked.confirm_hold(edit @journal)
+    }
   }
 
   for row in @rows_where(tracked => tracked.is_open()) {
@@ -285,9 +328,13 @@ fn Tracker.close(edit self, take tracked: Tracked, at: Duration) {
   tracked.confirm_hold(edit @journal)
 }
 
-fn Displaced.can_return(self, likeness: Likeness) -> Bool {
-  outlived_at = @outlived_at else return true
-  likeness is not :reworded and (outlived_at - @at < flicker or @tracked.line.can_resume())
+fn Displaced.can_return_as(self, frame: Frame, reading: Reading, likeness: Likeness) -> Bool {
+  if @outlived_at is some(outlived_at) {
+    has_ended = outlived_at - @at >= flicker and not @tracked.line.can_resume()
+    if has_ended or likeness is :reworded { return false }
+  }
+
+  @tracked.line.resembles(frame, reading, likeness)
 }
 
 fn Tracked.is_open(self) -> Bool { @hold is none and @line.is_open() }
@@ -299,16 +346,60 @@ fn Tracked.log_if_due(edit self, edit journal: Journal, now: Duration, interval:
   journal.add(entry)
 }
 
-// Ends a ticker, if the wording that it has shown until this time is a step.
-fn Tracked.unfold_step(edit self, edit journal: Journal, until: Duration) {
-  if not @line.has_folded_step(until) { return }
-  @earlier = none
-  if @line.unfold() is some(entry) { journal.add(entry) }
+// Folds a new line into one that disappeared at `until`.
+fn Tracked.fold_into(
+  edit self,
+  take earlier: Tracked,
+  until: Duration,
+  edit journal: Journal,
+  interval: Duration,
+) {
+  earlier.drop_earlier(edit journal)
+  if not earlier.line.is_left or earlier.is_held_as_ordinary() {
+    earlier.withdraw_hold(edit journal)
+  }
+
+  // In a block the new line may be ordinary. So it's the earlier one that shows the progress, and
+  // that keeps a place in the log in case it has ended.
+  if earlier.line.is_left {
+    earlier.log_if_due(edit journal, until, interval)
+    if earlier.is_open() { earlier.put_on_hold(edit journal, until) }
+  }
+
+  @line.fold_into(earlier.line, until)
+  Tracked { id, line, hold, .. } = take earlier
+  @earlier = Earlier { id, line, hold, at: until }
 }
 
+// Leaves the earlier line folded for good.
+fn Tracked.drop_earlier(edit self, edit journal: Journal) {
+  if @earlier.take() is some(earlier) and earlier.hold is not none { journal.withdraw(earlier.id) }
+}
+
+// Ends the earlier line, and goes on as a line of its own.
+fn Tracked.unfold(edit self, edit journal: Journal) {
+  entry = @line.unfold()
+  if @earlier.take() is some(earlier) and earlier.hold is not none {
+    journal.confirm(earlier.id)
+  } else if take entry is some(final) {
+    journal.add(final)
+  }
+}
+
+// Settles a fold, if the wording that has been shown until this time says how.
+fn Tracked.review_fold(edit self, edit journal: Journal, until: Duration) {
+  if @line.has_folded_step(until) { @unfold(edit journal) }
+  if @line.is_running_on() { @drop_earlier(edit journal) }
+}
+
+fn Tracked.is_held_as_ordinary(self) -> Bool { @hold?.kind is some(:ordinary) }
+
 fn Tracked.put_on_hold(edit self, edit journal: Journal, at: Duration) {
-  @unfold_step(edit journal, at)
-  entry = @line.final_entry(at)
+  @review_fold(edit journal, at)
+  @hold_entry(edit journal, @line.final_entry(at), at)
+}
+
+fn Tracked.hold_entry(edit self, edit journal: Journal, take entry: Entry, at: Duration) {
   @hold = Hold { kind: entry.kind, at }
   journal.hold(entry, @id)
 }
@@ -319,6 +410,7 @@ fn Tracked.withdraw_hold(edit self, edit journal: Journal) {
 
 fn Tracked.confirm_hold(edit self, edit journal: Journal) {
   hold = @hold.take() else return
+  if hold.kind is :ordinary { @unfold(edit journal) } else { @drop_earlier(edit journal) }
   journal.confirm(@id)
   @line.mark_logged(hold.kind, hold.at)
 }

@@ -127,3 +127,30 @@ test "a line that's printed in place of a ticker in a block is ordinary" {
   expect log_of(files + ["^[A^[KDone\n", "next\n"], 100ms).last_items(3)
     == ["= f8.js (took 0.6s)", "| Done", "| next"]
 }
+
+test "so is one that's printed in place of a bar, though its figure is higher" {
+  bar: List<Text> = ["get 10%\n", "^[Aget 30%\n", "^[A^[Kcoverage 80%\n"]
+  expect log_of(bar, 200ms) == ["| get 10%", "= get 30% (took 0.4s)", "| coverage 80%"]
+  expect log_of(bar + ["get 100%\n"], 200ms)
+    == ["| get 10%", "| coverage 80%", "= get 100% (took 0.6s)"]
+}
+
+test "a ticker in a block stays short while lines are printed above it" {
+  pause = each(0s, 150ms)
+  pieces =
+    List.filled_by(100, n => n).flat_map(n => [(copy "^[A^[Jok\n", pause), ("f{n}.js\n", 50ms)])
+  log = timed_log([("start\n", 0s)] + pieces + [("^[A^[JDone\n", 0s)])
+  expect log.count(line => line == "| ok") == 100 and log.last() == "| Done"
+  expect log.count(line => line.contains(".js")) <= 5
+  expect log.any(line => line.starts_with("= f99.js"))
+}
+
+test "a row of a block is one task while its count runs on" {
+  (frames, took) = each((1, "3.9s"), (3, "11.9s"))
+  pieces = List.filled_by(40 * frames, n => {
+    "^[A^[K{if n % 2 == 0 { "|" } else { "/" }} f{n / frames}.o {n / frames + 1}/90\n"
+  })
+
+  expect log_of(pieces, 100ms).filter(line => not line.starts_with("~"))
+    == ["| | f0.o 1/90", "= / f39.o 40/90 (took {took})"]
+}

@@ -14,6 +14,11 @@ const alarm_phrases: List<Text> = [
   "warning:", "error:", "exception:", "timed out", "not found", "could not", "couldn't", "can't",
 ]
 
+// These begin a message as "warning:" does, though they raise no alarm.
+const calm_levels = Set<Text>.of(["note", "info", "hint", "help", "tip", "debug", "trace"])
+
+pub fn is_calm_level(word: Str) -> Bool { calm_levels.has(word.lower_ascii()) }
+
 // Returns none unless the line is a warning. Otherwise two lines have the same key if they give the
 // same warning, so that one which rides on a moving bar is logged once. `name` and `words` are as
 // in a Reading.
