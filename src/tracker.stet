@@ -5,6 +5,7 @@
 // that resembles it takes it up again. Frames are matched a whole repaint at a time, so that it
 // doesn't matter in which order the rows were painted.
 import ./entries { Entry }
+import ./holds { Earlier, Repaint, Tracked }
 import ./journal { Holder, Journal }
 import ./lines { Line }
 import ./readings { Likeness, Reading }
@@ -19,25 +20,6 @@ const flicker = 10ms
 
 // Older ones end early, which keeps matching fast when thousands of tasks end each second.
 const max_displaced = 2 * screen.height
-
-// Repaints are numbered, since several can arrive at the same time.
-type Repaint = Int
-
-data Hold { kind: entries.Kind, at: Duration }
-
-// A line as it was when it disappeared.
-data Earlier { id: Holder, line: Line, hold: Hold?, at: Duration }
-
-// `hold` is set while the line has an entry on hold in the journal: its final one, or an ordinary
-// one if it's folded. `earlier` is the line that it was folded into, which is kept in case that
-// turns out not to have been replaced.
-data Tracked {
-  id: Holder,
-  line: Line,
-  painted_in: Repaint = 0,
-  hold: Hold? = none,
-  earlier: Earlier? = none,
-}
 
 // A line is *outlived* when a later repaint, which left it out, is painted over in its turn.
 data Displaced { tracked: Tracked, at: Duration, after: Repaint, outlived_at: Duration? = none }
@@ -335,82 +317,4 @@ fn Displaced.can_return_as(self, frame: Frame, reading: Reading, likeness: Liken
   }
 
   @tracked.line.resembles(frame, reading, likeness)
-}
-
-fn Tracked.is_open(self) -> Bool { @hold is none and @line.is_open() }
-
-fn Tracked.log_if_due(edit self, edit journal: Journal, now: Duration, interval: Duration) {
-  if @hold is not none { return }
-  entry = @line.due_entry(now, interval) else return
-  @line.mark_logged(entry.kind, now)
-  journal.add(entry)
-}
-
-// Folds a new line into one that disappeared at `until`.
-fn Tracked.fold_into(
-  edit self,
-  take earlier: Tracked,
-  until: Duration,
-  edit journal: Journal,
-  interval: Duration,
-) {
-  earlier.drop_earlier(edit journal)
-  if not earlier.line.is_left or earlier.is_held_as_ordinary() {
-    earlier.withdraw_hold(edit journal)
-  }
-
-  // In a block the new line may be ordinary. So it's the earlier one that shows the progress, and
-  // that keeps a place in the log in case it has ended.
-  if earlier.line.is_left {
-    earlier.log_if_due(edit journal, until, interval)
-    if earlier.is_open() { earlier.put_on_hold(edit journal, until) }
-  }
-
-  @line.fold_into(earlier.line, until)
-  Tracked { id, line, hold, .. } = take earlier
-  @earlier = Earlier { id, line, hold, at: until }
-}
-
-// Leaves the earlier line folded for good.
-fn Tracked.drop_earlier(edit self, edit journal: Journal) {
-  if @earlier.take() is some(earlier) and earlier.hold is not none { journal.withdraw(earlier.id) }
-}
-
-// Ends the earlier line, and goes on as a line of its own.
-fn Tracked.unfold(edit self, edit journal: Journal) {
-  entry = @line.unfold()
-  if @earlier.take() is some(earlier) and earlier.hold is not none {
-    journal.confirm(earlier.id)
-  } else if take entry is some(final) {
-    journal.add(final)
-  }
-}
-
-// Settles a fold, if the wording that has been shown until this time says how.
-fn Tracked.review_fold(edit self, edit journal: Journal, until: Duration) {
-  if @line.has_folded_step(until) { @unfold(edit journal) }
-  if @line.is_running_on() { @drop_earlier(edit journal) }
-}
-
-fn Tracked.is_held_as_ordinary(self) -> Bool { @hold?.kind is some(:ordinary) }
-
-fn Tracked.put_on_hold(edit self, edit journal: Journal, at: Duration) {
-  @review_fold(edit journal, at)
-  @hold_entry(edit journal, @line.final_entry(at), at)
-}
-
-fn Tracked.hold_entry(edit self, edit journal: Journal, take entry: Entry, at: Duration) {
-  @hold = Hold { kind: entry.kind, at }
-  journal.hold(entry, @id)
-}
-
-fn Tracked.withdraw_hold(edit self, edit journal: Journal) {
-  if @hold.take() is not none { journal.withdraw(@id) }
-}
-
-fn Tracked.confirm_hold(edit self, edit journal: Journal) {
-  hold = @hold.take() else return
-  if hold.kind is :ordinary { @unfold(edit journal) } else { @drop_earlier(edit journal) }
-  journal.confirm(@id)
-  @line.mark_logged(hold.kind, hold.at)
 }
