@@ -132,6 +132,23 @@ test "other colons don't make a label, and nor does a bar that starts again keep
     == ["= | {first} (took 0.5s)", "= / {second} (took 0.4s)"]
 }
 
+test "two rows that go through the same step each keep their own time" {
+  (before, together, after) = (each(3..6), each(3..6), each(3..6))
+  rows = each((0, 1), (1, 0))
+  phases: List<(Size, List<Text>)> = [
+    (before, ["fetch", "wait"]),
+    (together, ["fetch", "fetch"]),
+    (after, ["build", "fetch"]),
+    (1, ["build", "pack"]),
+  ]
+
+  log = timed_log(block(phases.map(((count, texts)) => (count, [texts[rows.0], texts[rows.1]]))))
+  expect finals(log).filter(line => line.contains("fetch")) == [
+    final_line("{spinner(before + together - 1)} fetch", 100ms * (before + together)),
+    final_line("{spinner(before + together + after - 1)} fetch", 100ms * (together + after)),
+  ]
+}
+
 test "a counter that rests in a block isn't charged for the wait" {
   frames = List.filled_by(30, n => "^[2Aa: {min(n, 5)} rows\nb: {n} rows\n")
   expect finals(log_of(frames + ["^[2A^[JDone\n"], 100ms))
