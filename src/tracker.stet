@@ -104,16 +104,7 @@ pub fn Tracker.resolve(edit self) {
   top = frames.first() else return
   @notice_line_above(top.row)
   meanings = frames.map(frame => readings.read(frame.text))
-  var owners = List<Tracked?>.filled_by(frames.size, _ => none)
-  for likeness in Likeness.all {
-    // Bars are drawn below the ordinary lines, so the last frames have the first choice.
-    for i in reverse 0..frames.size {
-      if owners[i] is none and @find_displaced(frames[i], meanings[i], likeness) is some(index) {
-        owners[i] = @displaced.remove(index).tracked
-      }
-    }
-  }
-
+  var owners = @take_owners(frames, meanings)
   is_new = owners.map(owner => owner is none)
   if is_new.find_last_where(new => new) is some(last) { @time_replaced_tasks(frames[last].row) }
   for i in reverse 0..frames.size {
@@ -127,6 +118,29 @@ pub fn Tracker.resolve(edit self) {
     tracked.painted_in = @last_repaint
     if is_new[i] { @place(tracked, frame.at) } else { @repaint(tracked, frame, meanings[i]) }
   }
+}
+
+// Takes the displaced line that each frame of a repaint continues, if there is one.
+fn Tracker.take_owners(edit self, frames: [Frame], meanings: [Reading]) -> List<Tracked?> {
+  var owners = List<Tracked?>.filled_by(frames.size, _ => none)
+
+  // Unless the block has grown, a line that's drawn on its own row again hasn't been pushed down.
+  keeps_rows = frames.size > 1 and not @is_fresh(frames[frames.size - 1].row)
+  for likeness in Likeness.all {
+    for is_own_row_only in [true, false] {
+      if is_own_row_only and not keeps_rows { continue }
+
+      // Bars are drawn below the ordinary lines, so the last frames have the first choice.
+      for i in reverse 0..frames.size {
+        if owners[i] is not none { continue }
+        index = @find_displaced(frames[i], meanings[i], likeness) else continue
+        if is_own_row_only and @displaced[index].tracked.line.row != frames[i].row { continue }
+        owners[i] = @displaced.remove(index).tracked
+      }
+    }
+  }
+
+  owners
 }
 
 // If the output goes on to a fresh row, a line just above it wasn't a ticker's next wording. It was
