@@ -19,7 +19,7 @@ pub data Tracked {
   line: Line,
   painted_in: Repaint = 0,
   hold: Hold? = none,
-  earlier: Earlier? = none,
+  earlier: Box<Earlier>? = none,  // boxed, since most lines have none and all get moved
 }
 
 pub fn Tracked.is_open(self) -> Bool { @hold is none and @line.is_open() }
@@ -53,7 +53,7 @@ pub fn Tracked.fold_into(
 
   @line.fold_into(earlier.line, until)
   Tracked { id, line, hold, .. } = take earlier
-  @earlier = Earlier { id, line, hold, at: until }
+  @earlier = Box.of(Earlier { id, line, hold, at: until })
 }
 
 // Leaves the earlier line folded for good.

@@ -102,8 +102,12 @@ pub fn Line.is_replaced_by(self, frame: Frame, reading: Reading) -> Bool {
 // Whether it's still the same task if it comes back after other lines have been shown without it.
 pub fn Line.can_resume(self) -> Bool { @reading.progress is not none and not @is_passing_warning() }
 
-// Whether it's a warning that was painted only once, which interrupts a task without ending it.
-pub fn Line.is_passing_warning(self) -> Bool { not @is_task and @reading.warning is not none }
+// A passing warning interrupts a task without ending it, but does end a warning that was printed.
+pub fn Line.can_outlive(self, other: Line) -> Bool {
+  not @is_passing_warning() or (other.is_left and other.is_passing_warning())
+}
+
+fn Line.is_passing_warning(self) -> Bool { not @is_task and @reading.warning is not none }
 
 // Whether it has been neither repainted nor logged.
 pub fn Line.is_untouched(self) -> Bool { not @is_task and @logged is none }

@@ -89,9 +89,9 @@ fn Tracker.take_standing(edit self, row: RowId) -> Tracked? {
 
 fn Tracker.displace(edit self, row: RowId, at: Duration) {
   tracked = @take_standing(row) else return
-  if not tracked.line.is_passing_warning() {
-    for edit other in @displaced {
-      if other.after < tracked.painted_in { other.outlived_at = at }
+  for edit other in @displaced {
+    if other.after < tracked.painted_in and tracked.line.can_outlive(other.tracked.line) {
+      other.outlived_at = at
     }
   }
 

@@ -122,6 +122,11 @@ test "nor for one whose row it takes" {
     == ["| {level}: slow mirror", "| {level}: unused x"]
 }
 
+test "nor for the one before that" {
+  texts = ["warning: slow mirror", "warning: unused x", "warning: slow mirror"]
+  expect log_of(texts.map(text => "^[A^[K{text}\n"), 200ms) == texts.map(text => "| {text}")
+}
+
 test "a line that's printed in place of a ticker in a block is ordinary" {
   files = List.filled_by(9, n => "^[A^[Kf{n}.js\n")
   expect log_of(files + ["^[A^[KDone\n", "next\n"], 100ms).last_items(3)
