@@ -147,6 +147,11 @@ pub fn Line.work_until(edit self, at: Duration) { @changed_at = at }
 // Makes this new line the successor of one that disappeared at `until`. Returns whether it should
 // be folded into that one.
 pub fn Line.follow(edit self, earlier: Line, until: Duration, is_outlived: Bool) -> Bool {
+  // A step isn't folded into the next wording, unless its figure runs on.
+  claim if result and earlier.is_animated and until - earlier.worded_at >= 250ms {
+    earlier.runs_on_to(@reading)
+  }
+
   is_fleeting = earlier.is_fleeting(until)
   @rewordings = min(earlier.rewordings + if is_fleeting { 1 } else { 0 }, ticker_rewordings)
   @has_run_on = not is_outlived and earlier.runs_on_to(@reading)
@@ -160,6 +165,10 @@ pub fn Line.follow(edit self, earlier: Line, until: Duration, is_outlived: Bool)
 
 // Makes this new line stand for the earlier one too.
 pub fn Line.fold_into(edit self, earlier: Line, until: Duration) {
+  // The earlier line's last state can still be logged, and this one's own start isn't forgotten.
+  claim if earlier.is_open() { @fold?.entry?.text == earlier.reading.text }
+  claim @worded_at == old @worded_at
+
   entry = if earlier.is_open() { earlier.final_entry(until) } else { none }
   @fold = Fold { entry, is_in_block: earlier.is_left }
   @is_task = true
@@ -183,6 +192,9 @@ pub fn Line.unfolded_entry(self) -> Entry? {
 
 // Makes the present wording a line of its own. Returns the final entry for those before it.
 pub fn Line.unfold(edit self) -> Entry? {
+  // It's charged none of their time.
+  claim if old @fold is some(fold) { @started_at == old @worded_at and result == fold.entry }
+
   fold = try @fold.take()
   @is_task = @is_animated
   @started_at = @worded_at
