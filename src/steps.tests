@@ -359,3 +359,29 @@ test "a line that's printed once appears once, in order, as an ordinary line" (
   expect log.filter(line => line.contains("said")) == expected.map(text => "| {text}")
   shown.expect_steps_in(log)
 }
+
+// A fold keeps entries on hold, and one that was never settled would stop the log for good.
+table Stroke  | text: Str {
+  file        | "\r^[Kf#.c"
+  block_file  | "^[A^[Kf#.c\n"
+  block_files | "^[2A^[Jf#.c\ng#.c\n"
+  running_on  | "^[A^[Kf#.c #/999\n"
+  label       | "^[A^[Ka1b2: f#\n"
+  count       | "^[A^[Klink #\n"
+  same        | "^[A^[Klink\n"
+  unfinished  | "^[A^[Kf#.c"
+  more        | " #"
+  warning     | "^[A^[Kwarning: #\n"
+  newline     | "\n"
+  erase       | "^[A^[J"
+}
+
+test "the log goes on after any mix of wordings" (strokes: List<(Stroke, Pace)>) {
+  pieces = List.filled_by(strokes.size, n => {
+    (strokes[n].0.text.replace("#", "{n}"), strokes[n].1.length)
+  })
+
+  log = timed_log(pieces + [("\n^[Jthe end\n", 10s), ("later\n", 0s)])
+  expect log.count(line => line == "| the end") == 1
+  expect log.count(line => line == "| later") == 1
+}
