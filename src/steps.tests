@@ -54,6 +54,17 @@ test "a bar that's gone doesn't run on into one that's later drawn on its row" {
   expect log_of(pieces).has("= a 9% (took 0.0s)")
 }
 
+test "nor into one that moves up to its row" {
+  pieces: List<Text> = [
+    "a 0%\nb 0%\n",
+    "^[2Aa 9%\nb 100% error\n",
+    "^[2A^[Jb 100%\n",
+    "^[Ab 100% done\n",
+  ]
+
+  expect log_of(pieces).has("= a 9% (took 0.0s)")
+}
+
 test "a figure that stands still, starts again or has another total doesn't run on" {
   (first, second) = each(("50%", "50%"), ("50%", "10%"), ("3/5", "4/9"), ("5/5", "5/5"))
   expect timed_log(spinning("fetch {first}", 10) + spinning("unpack {second}", 10))
