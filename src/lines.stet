@@ -88,6 +88,10 @@ fn Line.runs_on_to(self, next: Reading) -> Bool {
   @reading.is_advanced_by(next) or (@has_advanced and @reading.is_level_with(next))
 }
 
+pub fn Line.has_head_of(self, next: Reading) -> Bool {
+  not next.head_words.is_empty() and @reading.head_words == next.head_words
+}
+
 // The cursor's line stays with the cursor, and a block moves down as lines are printed above it.
 fn Line.has_place_of(self, frame: Frame) -> Bool {
   is_pushed_down = frame.row > @row and not frame.is_pinned
@@ -146,7 +150,7 @@ pub fn Line.work_until(edit self, at: Duration) { @changed_at = at }
 
 // Makes this new line the successor of one that disappeared at `until`. Returns whether it should
 // be folded into that one.
-pub fn Line.follow(edit self, earlier: Line, until: Duration, is_outlived: Bool) -> Bool {
+pub fn Line.follow(edit self, earlier: Line, until: Duration, may_run_on: Bool) -> Bool {
   // A step isn't folded into the next wording, unless its figure runs on.
   claim if result and earlier.is_animated and until - earlier.worded_at >= 250ms {
     earlier.runs_on_to(@reading)
@@ -154,7 +158,7 @@ pub fn Line.follow(edit self, earlier: Line, until: Duration, is_outlived: Bool)
 
   is_fleeting = earlier.is_fleeting(until)
   @rewordings = min(earlier.rewordings + if is_fleeting { 1 } else { 0 }, ticker_rewordings)
-  @has_run_on = not is_outlived and earlier.runs_on_to(@reading)
+  @has_run_on = may_run_on and earlier.runs_on_to(@reading)
   @has_advanced = @has_run_on
 
   // A block logs a wording as it appears and not as it ends, so there this one is counted too.

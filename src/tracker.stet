@@ -189,7 +189,11 @@ fn Tracker.follow_replaced(edit self, edit tracked: Tracked, frame: Frame, readi
     gone => frame.at - gone.at < grace and gone.tracked.line.is_replaced_by(frame, reading),
   ) else return
   replaced = @displaced[index]
-  if tracked.line.follow(replaced.tracked.line, replaced.at, replaced.outlived_at is not none) {
+
+  // A frame that begins like a displaced bar belongs with that one, and not with the one it covers.
+  may_run_on = replaced.outlived_at is none
+    and not @displaced.any(gone => gone.tracked.line.has_head_of(reading))
+  if tracked.line.follow(replaced.tracked.line, replaced.at, may_run_on) {
     Displaced { tracked: earlier, at, .. } = @displaced.remove(index)
     tracked.fold_into(earlier, at, edit @journal, @interval)
   }
