@@ -1,22 +1,22 @@
 # Notes
 
 ## Open questions
-- **What is a warning?** The spec doesn't say. Here it's a line with one of the English words or
-  phrases in src/warnings.stet. Any other message that's painted over is kept as a line's final
-  state, unless it's taken for a passing frame of the task that it's on.
-- **May a spinner earn the line with its duration?** In a block, a task's first frame looks like an
-  ordinary line and is logged as one. If only its spinner then turns, it still gets a final line,
-  since the spec asks for each task's duration. Further turns add nothing.
-- **When is a repainted line a new task?** When its words change, or its figures start again. But a
-  row that has had three short-lived wordings, such as file names, is one task from then on, so only
-  the last of its later wordings counts as a final state, along with any that lasts 2 seconds.
-- **Which clock stamps the log?** Here it's the time since the command started.
+- **Does a figure run on when the words before it change?** Here it does, so "Building f7.o [7/40]"
+  is one task. The cost is that "get a.zip 40%" followed on its row by "get b.zip 60%" is one too.
+- **What is like "warning:"?** Here it's any label that reads as a warning, and note, info, hint,
+  help, tip, debug and trace.
+- **How long may a step in a block stand still?** When a new line is printed below it, the log has
+  to guess whether it has ended. It waits a second, or twice the time between the step's frames up to
+  5 seconds. A step that moves again after that has had its final line too early.
 
 ## Rules that must always hold
-1. Every ordinary line appears exactly once, in order.
-2. Every progress line's final state is kept, with how long its task took.
+1. Every ordinary line appears exactly once, in order. A line that's printed once and never
+   repainted is logged as an ordinary line.
+2. Every progress line's final state is kept, with how long its task took. Every step, by the rule
+   in README.md, has exactly one final line, with its last state and its own duration.
 3. A warning that is later painted over still reaches the log.
-4. A change in the spinner character alone never earns a new line.
+4. A change in the spinner character alone never earns a new line. A spinner's final line is
+   earned by its task.
 5. The log is plain text, and comes while the command is still running.
 6. The wrapper ends as the command did, so a failed build still fails.
 
@@ -25,7 +25,17 @@
   comes back later than that gets a second final line.
 - A line that's half written for 5 seconds is shown as progress. It's logged again when it's
   finished, unless nothing was added.
-- A row of a block that keeps its first word, as in "a1b2: Waiting" and "a1b2: Done", keeps its task.
+- A wording that comes back after another has been shown is a new task, unless it has a percentage
+  or a count. A passing warning doesn't end it, and nor does anything shown for under 10 ms.
+- A row's first three brief wordings each get a line before the rest are folded, and so does one
+  that lasts 2 seconds.
+- A line that takes the place of folded wordings in a block waits up to 2 seconds to be logged. On
+  the cursor's row, one whose newline comes later may be logged as their final state.
+- A label's colon has a space or the line's end after it, so "std::io" and "http://a" have none.
+- A row of a block keeps its task when it gains a percentage or a count. One whose figures start
+  again under the same words is a new task, even with a label.
+- A task in a block is timed until a new wording replaces it. If it has finished, or is only removed
+  or left behind, it's timed to its last change.
 - A warning that only changes in a percentage, a size, a fraction or a time is logged once, unless
   the line begins with the warning word and a colon. A tally such as "2 failed" is logged for each count.
 - Lines read as a terminal would show them, so short text over longer text keeps the old tail.

@@ -31,8 +31,33 @@ The stamp is the time since the command started. The mark after it says what the
 | `!` | A warning that was part of the animation, and not an ordinary line |
 | `=` | A task's final state, and how long it took |
 
-Each bar in a block of several is its own task, and stays so when lines are printed above it.
+Each bar in a block of several is its own task, and stays so when lines are printed above it. In a
+block, a task's first frame looks like an ordinary line, and is usually logged as one too.
 
+Warnings are recognized by their words: the English ones in src/warnings.stet, such as "warning",
+"failed" and "timed out". A message without one may be lost if it's painted over.
+
+## Steps
+**A wording that stays for a quarter of a second or more, and is repainted in that time (its spinner
+turns or a figure moves), is a task of its own.** It gets one final line with its last state and its
+own duration, on the cursor's row and in a block alike, however many wordings came before it and
+whatever word the next one begins with.
+
+These still count as one task:
+- a line whose percentage or count of a total runs on while its words change, as in
+  "[7/40] Building f7.o";
+- a row of a block that keeps its label before a colon, as in "a1b2: Waiting" and
+  "a1b2: Pull complete". "warning:" and its like aren't labels;
+- a line that only gains a mark or words at its end, as in "⠋ Linking" and "✔ Linking".
+
+Wordings that are briefer, or are painted only once, can't be told from animation, and may be folded
+together into one final line. So a line that names thousands of files in turn takes a few lines of
+the log. Their time is never added to a step.
+
+A wording that leaves one row of a block just as another row takes it up counts as one line that
+moved.
+
+## Running it
 Options go before the command:
 
     -i, --interval TIME  how often to show a task that's between milestones (30s)
@@ -55,11 +80,15 @@ These are about one line at a time (src/lines.stet), and the queue of entries (s
   something else, it earns an entry once the interval has passed.
 - A `~` line comes at least 2 seconds after the same task's previous entry, or the interval if that's
   shorter.
+- A wording that has been repainted and has stayed a quarter of a second isn't chosen for folding
+  into the next one, unless its figure runs on. One that's parted from those before it is timed from
+  its own start, and gives back their final entry. When to part it is only tested.
 - Entries leave the queue once each and in order. Only one that was on hold can be withdrawn.
 
 ## What's only tested
 Everything that feeds those rules and acts on their answers: decoding the terminal, deciding which
 line a frame belongs to and when a line has ended, recognizing spinners, figures and warnings, the
 durations, and running the command. So the spec's promises are tested, and not proved, from end to
-end. src/rules.tests tries them on generated output, and beside another terminal emulator. The
-scripts in test/ use real terminals, real signals and large outputs.
+end. src/rules.tests tries them on generated output, and beside another terminal emulator, and
+src/steps.tests tries the rule for steps on generated output. The scripts in test/ use real terminals, real
+signals and large outputs.
