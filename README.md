@@ -90,5 +90,5 @@ Everything that feeds those rules and acts on their answers: decoding the termin
 line a frame belongs to and when a line has ended, recognizing spinners, figures and warnings, the
 durations, and running the command. So the spec's promises are tested, and not proved, from end to
 end. src/rules.tests tries them on generated output, and beside another terminal emulator, and
-src/steps.tests tries the rule for steps on generated output. The scripts in test/ use real terminals, real
-signals and large outputs.
+src/steps.tests tries the rule for steps on generated output. The scripts in test/ use real
+terminals, real signals and large outputs.

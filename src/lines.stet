@@ -88,6 +88,7 @@ fn Line.runs_on_to(self, next: Reading) -> Bool {
   @reading.is_advanced_by(next) or (@has_advanced and @reading.is_level_with(next))
 }
 
+// Whether both have the same words before their percentage or count.
 pub fn Line.has_head_of(self, next: Reading) -> Bool {
   not next.head_words.is_empty() and @reading.head_words == next.head_words
 }

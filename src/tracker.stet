@@ -21,7 +21,8 @@ const flicker = 10ms
 // Older ones end early, which keeps matching fast when thousands of tasks end each second.
 const max_displaced = 2 * screen.height
 
-// A line is *outlived* when a later repaint, which left it out, is painted over in its turn.
+// `after` is the last repaint before it disappeared. It's *outlived* when a later one, which left
+// it out, is painted over in its turn.
 data Displaced { tracked: Tracked, at: Duration, after: Repaint, outlived_at: Duration? = none }
 
 pub type Tracker {
@@ -153,6 +154,7 @@ fn Tracker.notice_line_above(edit self, row: RowId) {
   @standing[row - 1] = tracked
 }
 
+// Whether no line has just disappeared from this row.
 fn Tracker.is_fresh(self, row: RowId) -> Bool {
   @displaced.all(gone => gone.tracked.line.row != row)
 }
