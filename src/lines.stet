@@ -114,6 +114,8 @@ pub fn Line.can_outlive(self, other: Line) -> Bool {
 
 fn Line.is_passing_warning(self) -> Bool { not @is_task and @reading.warning is not none }
 
+pub fn Line.shows(self, text: Str) -> Bool { @reading.text == text }
+
 // Whether it has been neither repainted nor logged.
 pub fn Line.is_untouched(self) -> Bool { not @is_task and @logged is none }
 

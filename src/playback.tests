@@ -1,10 +1,13 @@
 // Plays scripted output through a Condenser, for the tests of the whole log.
+import extra/tui
 import ./condenser { Condenser }
+import ./screen
 
-pub const columns = 320
+const columns = 320
 
-// Each piece is printed, and then the command is silent for that long. "^" stands for ESC.
-pub fn stamped_log(pieces: [(Text, Duration)]) -> List<Text> {
+// Each piece is printed, and then the command is silent for that long. "^" stands for ESC. Returns
+// what's logged while the command runs, and what's logged once it has ended.
+fn play(pieces: [(Text, Duration)]) -> (Text, Text) {
   var condenser = Condenser.new(columns, 30s), log = "", now = 0s
   for (text, pause) in pieces {
     log += condenser.feed(text.replace("^", "\u{1b}"), now)
@@ -17,8 +20,12 @@ pub fn stamped_log(pieces: [(Text, Duration)]) -> List<Text> {
     now = end
   }
 
-  log += condenser.finish(now)
-  log.lines().map(line => copy line)
+  (log, condenser.finish(now))
+}
+
+pub fn stamped_log(pieces: [(Text, Duration)]) -> List<Text> {
+  (live, rest) = play(pieces)
+  (live + rest).lines().map(line => copy line)
 }
 
 // The log without its timestamps.
@@ -29,4 +36,19 @@ pub fn timed_log(pieces: [(Text, Duration)]) -> List<Text> {
 // The same, with one pause after every piece.
 pub fn log_of(pieces: [Text], pause: Duration = 0s) -> List<Text> {
   timed_log(pieces.map(piece => (piece, pause)))
+}
+
+// The part of `timed_log` that's written before the command ends.
+pub fn live_log(pieces: [(Text, Duration)]) -> List<Text> {
+  play(pieces).0.lines().map(line => copy line[11..])
+}
+
+// The text of a line of `timed_log`, without its marker or its duration.
+pub fn text_of(line: Str) -> Text { copy line[min(2, line.size)..].cut_text(" (took ").0 }
+
+// The rows that another terminal emulator is left showing, apart from blank ones.
+pub fn left_on_terminal(pieces: [(Text, Duration)]) -> List<Text> {
+  var pane = tui.Pane.new(columns, screen.height, 0)
+  for (text, _) in pieces { _ = pane.push(text.replace("^", "\u{1b}")) }
+  pane.frame(0).text().lines().filter(row => not row.is_blank()).map(row => copy row.trim_end())
 }

@@ -1,8 +1,6 @@
 // Tries the spec's rules on generated output.
-import extra/tui
 import ./condenser { Condenser }
-import ./playback { timed_log }
-import ./screen
+import ./playback { left_on_terminal, text_of, timed_log }
 
 table Pause | length: Duration {
   instant   | 0s
@@ -10,9 +8,6 @@ table Pause | length: Duration {
   short     | 400ms
   long      | 3s
 }
-
-// The text of a log line, without its marker or its duration.
-fn text_of(line: Str) -> Text { copy line[min(2, line.size)..].cut_text(" (took ").0 }
 
 // A build tool that keeps a block of bars below its ordinary lines
 
@@ -136,14 +131,9 @@ fn undecorated(text: Str) -> Text { text.replace(" ", "").replace("%", "") }
 type Pieces = List<(Piece, Pause)> where it.size <= 60
 
 test "whatever a real terminal is left showing is in the log" (steps: Pieces) {
-  var pane = tui.Pane.new(playback.columns, screen.height, 0)
-  for (piece, _) in steps { _ = pane.push(piece.text.replace("^", "\u{1b}")) }
-
-  log = timed_log(steps.map(((piece, pause)) => (copy piece.text, pause.length)))
-  texts = log.map(line => undecorated(text_of(line)))
-  for line in pane.frame(0).text().lines() {
-    expect line.is_blank() or texts.has(undecorated(line))
-  }
+  pieces = steps.map(((piece, pause)) => (copy piece.text, pause.length))
+  texts = timed_log(pieces).map(line => undecorated(text_of(line)))
+  for line in left_on_terminal(pieces) { expect texts.has(undecorated(line)) }
 }
 
 test "lines that are never repainted come out unchanged, however they're cut up" (

@@ -245,12 +245,11 @@ fn Tracker.hold_displaced(edit self) {
 }
 
 fn Tracker.repaint(edit self, take tracked: Tracked, frame: Frame, take reading: Reading) {
+  is_redrawn = tracked.line.shows(frame.text)
   if tracked.line.repaint(frame, reading) is some(warning) { @journal.add(warning) }
 
   // An ordinary line keeps its place in the log when it's drawn again.
-  if not (tracked.is_held_as_ordinary() and tracked.line.may_be_ordinary()) {
-    tracked.withdraw_hold(edit @journal)
-  }
+  if not (is_redrawn and tracked.is_held_as_ordinary()) { tracked.withdraw_hold(edit @journal) }
 
   @place(tracked, frame.at)
 }

@@ -140,6 +140,12 @@ test "so is one that's printed in place of a bar, though its figure is higher" {
     == ["| get 10%", "| coverage 80%", "= get 100% (took 0.6s)"]
 }
 
+test "what's added to a line that took a ticker's place isn't lost" {
+  files = List.filled_by(9, n => "^[A^[Kf{n}.js\n")
+  expect log_of(files + ["^[A^[Klink\n", "^[Alink", " failed\n"], 200ms).last_items(2)
+    == ["= f8.js (took 1.2s)", "| link failed"]
+}
+
 test "a ticker in a block stays short while lines are printed above it" {
   pause = each(0s, 150ms)
   pieces =

@@ -1,0 +1,92 @@
+// Tries the spec's rules on any mix of tickers, bars, warnings and ordinary lines. That's where
+// wordings are folded and entries are held, so it's where one could be lost.
+import ./playback { left_on_terminal, live_log, text_of, timed_log }
+
+// How a stroke makes room for its words.
+table Move  | text: Str {
+  stay      | ""
+  same_row  | "\r^[K"
+  up        | "\r^[A^[K"
+  up_two    | "\r^[2A^[K"
+  clear_one | "\r^[A^[J"
+  clear_two | "\r^[2A^[J"
+}
+
+// "#" stands for the stroke's index, so only one stroke says "w7" or "said7".
+table Words        | text: Str {
+  nothing          | ""
+  file             | "f#.c"
+  running_on       | "f#.c #/999"
+  label            | "a1b2: f#"
+  count            | "link #"
+  same             | "link"
+  more             | " more#"
+  bar              | "get #%"
+  full_bar         | "get 100%"
+  message          | "said#"
+  measured_message | "said# 80%"
+  warning          | " warning: w# "
+  labeled_warning  | " a1b2: w# failed "
+  bar_warning      | " get #% w# failed "
+  step_warning     | " link w# failed "
+}
+
+table Pause | length: Duration {
+  instant   | 0s
+  frame     | 30ms
+  short     | 400ms
+  long      | 3s
+}
+
+data Stroke { move: Move, words: Words, ends_line: Bool, pause: Pause }
+
+// Where six file names are shown first, so that the next wording there is folded.
+table Ticker | frame: Str {
+  nowhere    | ""
+  on_row     | "\r^[Kg#.c"
+  in_block   | "^[A^[Kg#.c\r\n"
+}
+
+// The strokes are too few to reach the right edge, where the other emulator would wrap.
+data Mix { ticker: Ticker, strokes: List<Stroke> } where strokes.size <= 15
+
+fn Mix.pieces(self) -> List<(Text, Duration)> {
+  var pieces: List<(Text, Duration)> = [("\r\n\r\n\r\n", 0s)]
+  for n in 0..6 { pieces.push((@ticker.frame.replace("#", "{n}"), 10ms)) }
+  for n, stroke in @strokes {
+    ending = if stroke.ends_line { "\r\n" } else { "" }
+    words = stroke.words.text.replace("#", "{n}")
+    pieces.push(("{stroke.move.text}{words}{ending}", stroke.pause.length))
+  }
+
+  pieces
+}
+
+test "every warning in a mix reaches the log" (mix: Mix) {
+  log = timed_log(mix.pieces())
+  for n, stroke in mix.strokes {
+    if stroke.words.text.contains("w#") { expect log.any(line => line.words().has("w{n}")) }
+  }
+}
+
+test "whatever a mix leaves showing is in the log" (mix: Mix) {
+  texts = timed_log(mix.pieces()).map(line => text_of(line))
+  for line in left_on_terminal(mix.pieces()) { expect texts.has(line) }
+}
+
+test "a message that a mix never paints over is logged once, in order, as ordinary" (mix: Mix) {
+  shown = left_on_terminal(mix.pieces())
+  var messages = List<Text>()
+  for n, stroke in mix.strokes {
+    text = stroke.words.text.replace("#", "{n}")
+    is_whole_line = stroke.move is not :stay and stroke.ends_line
+    if text.starts_with("said") and is_whole_line and shown.has(text) { messages.push(text) }
+  }
+
+  expect timed_log(mix.pieces()).filter(line => messages.has(text_of(line)))
+    == messages.map(text => "| {text}")
+}
+
+test "a line after any mix is logged within 5 seconds, while the command still runs" (mix: Mix) {
+  expect live_log(mix.pieces() + [("\n^[Jthe end\n", 5.1s)]).has("| the end")
+}
