@@ -34,6 +34,8 @@
 - A label's colon has a space or the line's end after it, so "std::io" and "http://a" have none.
 - A row of a block keeps its task when it gains a percentage or a count. One whose figures start
   again under the same words is a new task, even with a label.
+- A bar at 100% is a new task when any of its words are replaced, as in "100% a.zip" and
+  "100% b.zip". It isn't when it only gains words, or loses a warning, at its end.
 - A task in a block is timed until a new wording replaces it. If it has finished, or is only removed
   or left behind, it's timed to its last change.
 - A warning that only changes in a percentage, a size, a fraction or a time is logged once, unless
@@ -43,6 +45,8 @@
 - Standard output and standard error share the terminal, so both are in the log.
 - The terminal has 100 rows, and answers no queries. A read of /dev/tty finds the end of its input,
   so a password prompt fails instead of hanging.
+- A row that scrolls off the terminal has ended. So the top of a block of 100 rows or more is logged
+  each time that it's drawn.
 - The command gets TERM=xterm, PAGER=cat and GIT_PAGER=cat. It doesn't get COLUMNS, LINES or
   variables that begin with STET_.
 - SIGINT, SIGTERM, SIGHUP, SIGQUIT, SIGUSR1 and SIGUSR2 go to the command's process group. Ctrl-Z

@@ -44,7 +44,8 @@ pub type Line {
   worded_at: Duration,  // when its present wording appeared
   staged_at: Duration,  // when its present stage began
   changed_at: Duration,
-  pace: Duration = 0s,  // the time between its last two changes
+  pace: Duration = 0s,            // the time between its last two changes
+  replaced_at: Duration? = none,  // when it seemed to be replaced, unless it has come back since
   logged: Logged? = none,
 }
 
@@ -149,7 +150,7 @@ pub fn Line.longest_rest(self) -> Duration {
 }
 
 // Records that a task in a block was at work until this time, though it had stopped moving.
-pub fn Line.work_until(edit self, at: Duration) { @changed_at = at }
+pub fn Line.work_until(edit self, at: Duration) { @replaced_at = at }
 
 // Makes this new line the successor of one that disappeared at `until`. Returns whether it should
 // be folded into that one.
@@ -246,6 +247,7 @@ pub fn Line.repaint(edit self, frame: Frame, take reading: Reading) -> Entry? {
   if is_changed or is_ended_now { @changed_at = frame.at }
   if reading.stage() != @reading.stage() { @staged_at = frame.at }
 
+  @replaced_at = none
   @row = frame.row
   @is_left = frame.is_left
   @is_pinned = frame.is_pinned
@@ -298,7 +300,7 @@ pub fn Line.final_entry(self, at: Duration) -> Entry {
   }
 
   // In a block, a finished task stays on the screen until the others are done.
-  ended_at = if @is_left or @reading.says_finished() { @changed_at } else { at }
+  ended_at = if @is_left or @reading.says_finished() { @replaced_at else @changed_at } else { at }
   Entry { at, kind: :final(ended_at - @started_at), text: @reading.text }
 }
 

@@ -1,6 +1,6 @@
 // Tries the spec's rules on any mix of tickers, bars, warnings and ordinary lines. That's where
 // wordings are folded and entries are held, so it's where one could be lost.
-import ./playback { left_on_terminal, live_log, text_of, timed_log }
+import ./playback { Pause, left_on_terminal, live_log, text_of, timed_log }
 
 // How a stroke makes room for its words.
 table Move  | text: Str {
@@ -29,13 +29,6 @@ table Words        | text: Str {
   labeled_warning  | " a1b2: w# failed "
   bar_warning      | " get #% w# failed "
   step_warning     | " link w# failed "
-}
-
-table Pause | length: Duration {
-  instant   | 0s
-  frame     | 30ms
-  short     | 400ms
-  long      | 3s
 }
 
 data Stroke { move: Move, words: Words, ends_line: Bool, pause: Pause }

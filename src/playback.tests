@@ -5,6 +5,24 @@ import ./screen
 
 const columns = 320
 
+pub table Pause | length: Duration {
+  instant       | 0s
+  frame         | 30ms
+  short         | 400ms
+  long          | 3s
+}
+
+// Ordinary lines, some of which look like each other, a bar or a warning.
+pub table Message | text: Str {
+  ok              | "ok"
+  blank           | ""
+  alike           | "fetch the index"
+  number          | "test 1 passed"
+  another         | "test 2 passed"
+  warning         | "warning: unused"
+  rule            | "-----"
+}
+
 // Each piece is printed, and then the command is silent for that long. "^" stands for ESC. Returns
 // what's logged while the command runs, and what's logged once it has ended.
 fn play(pieces: [(Text, Duration)]) -> (Text, Text) {
@@ -51,4 +69,11 @@ pub fn left_on_terminal(pieces: [(Text, Duration)]) -> List<Text> {
   var pane = tui.Pane.new(columns, screen.height, 0)
   for (text, _) in pieces { _ = pane.push(text.replace("^", "\u{1b}")) }
   pane.frame(0).text().lines().filter(row => not row.is_blank()).map(row => copy row.trim_end())
+}
+
+// The line of `timed_log` for a task that took less than an hour.
+pub fn final_line(text: Str, took: Duration) -> Text {
+  seconds = took.seconds()
+  if seconds < 60 { return "= {text} (took {seconds}.{took.ms() / 100 % 10}s)" }
+  "= {text} (took {seconds / 60}m{(seconds % 60).zero_pad(2)}s)"
 }

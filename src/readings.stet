@@ -136,7 +136,9 @@ pub fn Reading.is_followed_by_new_work(self, next: Reading) -> Bool {
     return @is_complete() or before.percent - after.percent >= 50 or @name != next.name
   }
 
-  @is_complete() and after.done == before.done and not next.name.starts_with(@name)
+  drops_warning = @warning is not none and next.warning is none and @name.starts_with(next.name)
+  is_renamed = not next.name.starts_with(@name) and not drops_warning
+  @is_complete() and after.done == before.done and is_renamed
 }
 
 // Whether `next` is further on, by its percentage or its count of the same total.

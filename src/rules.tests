@@ -1,98 +1,6 @@
 // Tries the spec's rules on generated output.
 import ./condenser { Condenser }
-import ./playback { left_on_terminal, text_of, timed_log }
-
-table Pause | length: Duration {
-  instant   | 0s
-  frame     | 30ms
-  short     | 400ms
-  long      | 3s
-}
-
-// A build tool that keeps a block of bars below its ordinary lines
-
-table Message | text: Str {
-  ok          | "ok"
-  blank       | ""
-  alike       | "fetch the index"
-  number      | "test 1 passed"
-  another     | "test 2 passed"
-  warning     | "warning: unused"
-  rule        | "-----"
-}
-
-type Slot = Int where 0 <= it <= 2
-type Step = print(Message) | add_bar | advance(Slot) | remove(Slot) | warn(Slot) | redraw
-
-// The ways in which libraries get rid of the old block.
-type Style = erase_below | erase_each_row | overwrite
-
-data Bar { id: Int, percent: Int = 0, note: Text = "" }
-
-fn Bar.text(self) -> Text { "fetch pkg{@id} {@percent}%{@note}" }
-
-type Tool {
-  style: Style,
-  bars: List<Bar> = [],
-  drawn: Size = 0,
-  next_id: Int = 0,
-  messages: List<Text> = [],
-  warnings: List<Text> = [],
-}
-
-// Takes a step, and returns what it prints.
-fn Tool.take_step(edit self, step: Step) -> Text {
-  for edit bar in @bars { bar.note = "" }
-  var lines = List<Text>()
-  match step {
-    :print(message) => {
-      lines.push(message.text)
-      @messages.push(message.text)
-    }
-    :add_bar => @bars.push(Bar { id: @next_id })
-    :advance(slot) => if edit @bars.get(slot) is some(bar) {
-      bar.percent = min(bar.percent + 20, 100)
-    }
-    :remove(slot) => if slot < @bars.size { _ = @bars.remove(slot) }
-    :warn(slot) => if edit @bars.get(slot) is some(bar) {
-      bar.note = " error e{@next_id}"
-      @warnings.push(bar.text())
-    }
-    :redraw => {}
-  }
-
-  @next_id += 1
-  var output = match @style {
-    :erase_below => "^[A".repeat(@drawn) + "^[J"
-    :erase_each_row => "^[A^[2K".repeat(@drawn)
-    :overwrite => "^[A".repeat(@drawn)
-  }
-
-  for line in lines + @bars.map(bar => bar.text()) { output += "{line}^[K\r\n" }
-  @drawn = @bars.size
-  output + "^[J"
-}
-
-test "a tool's messages appear once and in order, and its bars and warnings are kept" (
-  style: Style,
-  steps: List<(Step, Pause)>,
-) {
-  var tool = Tool { style }, pieces = List<(Text, Duration)>(), last_shown = Map<Int, Text>()
-  for (step, pause) in [(Step.add_bar, Pause.frame)] + steps {
-    pieces.push((tool.take_step(step), pause.length))
-    for bar in tool.bars { last_shown[bar.id] = bar.text() }
-  }
-
-  log = timed_log(pieces)
-  expect log.filter(line => not line.contains("pkg"))
-    == tool.messages.map(text => copy "| {text}".trim())
-  texts = log.map(line => text_of(line))
-  for id, text in last_shown {
-    expect texts.last_where(line => line.contains("pkg{id} ")) == text
-  }
-
-  for warning in tool.warnings { expect texts.has(warning) }
-}
+import ./playback { Message, Pause, left_on_terminal, text_of, timed_log }
 
 // Any output at all, beside another terminal emulator
 

@@ -1,5 +1,5 @@
 // Tries the rule that makes a wording a step: it stays for a quarter of a second, and is repainted.
-import ./playback { log_of, timed_log }
+import ./playback { final_line, log_of, timed_log }
 
 fn spinner(turn: Size) -> Char { Char(`|/-\`[turn % 4]) }
 
@@ -63,6 +63,18 @@ test "nor into one that moves up to its row" {
   ]
 
   expect log_of(pieces).has("= a 9% (took 0.0s)")
+}
+
+test "nor into one that's added below the bars that were below it" {
+  message = each("", "ok\n")
+  pieces: List<Text> = [
+    "a 0%\nb 0%\n",
+    "^[2Aa 20%\nb 0%\n",
+    "^[2A^[J{message}b 0%\nc 30%\n",
+    "^[2Ab 0%\nc 40%\n",
+  ]
+
+  expect finals(log_of(pieces, 200ms)) == ["= a 20% (took 0.4s)", "= c 40% (took 0.2s)"]
 }
 
 test "a figure that stands still, starts again or has another total doesn't run on" {
@@ -166,6 +178,12 @@ test "a counter that rests in a block isn't charged for the wait" {
     == ["= a: 5 rows (took 0.5s)", "= b: 29 rows (took 2.9s)"]
 }
 
+test "nor for the time until a warning covers it, if it then comes back" {
+  frames: List<Text> = ["a: 1 rows", "a: 5 rows", "a: 5 rows", "warning: slow", "a: 5 rows"]
+  expect finals(log_of(frames.map(frame => "^[A^[K{frame}\n"), 500ms))
+    == ["= a: 5 rows (took 0.5s)"]
+}
+
 // Any run of wordings on one row
 
 table Name | text: Str {
@@ -210,10 +228,6 @@ fn row_of(files_before: Bool, drawn: [Wording]) -> List<Wording> {
   }
 
   row
-}
-
-fn final_line(text: Str, took: Duration) -> Text {
-  "= {text} (took {took.seconds()}.{took.ms() / 100 % 10}s)"
 }
 
 // What's printed for a frame, which is put in place of the "@".

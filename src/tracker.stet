@@ -23,7 +23,13 @@ const max_displaced = 2 * screen.height
 
 // `after` is the last repaint before it disappeared. It's *outlived* when a later one, which left
 // it out, is painted over in its turn.
-data Displaced { tracked: Tracked, at: Duration, after: Repaint, outlived_at: Duration? = none }
+data Displaced {
+  tracked: Tracked,
+  at: Duration,
+  after: Repaint,
+  outlived_at: Duration? = none,
+  next_row: RowId? = none,  // where the lines that were below it have been drawn again
+}
 
 pub type Tracker {
   interval: Duration,
@@ -106,6 +112,10 @@ pub fn Tracker.resolve(edit self) {
   @notice_line_above(top.row)
   meanings = frames.map(frame => readings.read(frame.text))
   var owners = @take_owners(frames, meanings)
+  for i, owner in owners {
+    if owner is some(tracked) { @notice_move(tracked.line.row, frames[i].row) }
+  }
+
   is_new = owners.map(owner => owner is none)
   if is_new.find_last_where(new => new) is some(last) { @time_replaced_tasks(frames[last].row) }
   for i in reverse 0..frames.size {
@@ -142,6 +152,12 @@ fn Tracker.take_owners(edit self, frames: [Frame], meanings: [Reading]) -> List<
   }
 
   owners
+}
+
+fn Tracker.notice_move(edit self, from: RowId, to: RowId) {
+  for edit gone in @displaced {
+    if gone.tracked.line.row < from { gone.next_row = min(gone.next_row else to, to) }
+  }
 }
 
 // If the output goes on to a fresh row, a line just above it wasn't a ticker's next wording. It was
@@ -193,7 +209,9 @@ fn Tracker.follow_replaced(edit self, edit tracked: Tracked, frame: Frame, readi
   replaced = @displaced[index]
 
   // A frame that begins like a displaced bar belongs with that one, and not with the one it covers.
+  // And a bar keeps its place in its block, so one that's added below the others is a new one.
   may_run_on = replaced.outlived_at is none
+    and (replaced.next_row is not some(row) or frame.row < row)
     and not @displaced.any(gone => gone.tracked.line.has_head_of(reading))
   if tracked.line.follow(replaced.tracked.line, replaced.at, may_run_on) {
     Displaced { tracked: earlier, at, .. } = @displaced.remove(index)

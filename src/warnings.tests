@@ -44,6 +44,11 @@ test "a warning that rides on a bar is logged once" {
   expect log_of(pieces) == ["! get 19% (mirror failed)", "= get 99% (took 0.0s)"]
 }
 
+test "a finished bar is still the same task once its warning has gone" {
+  expect log_of(["get 10%", "\rget 100% (mirror failed)", "\r^[Kget 100%\n"], 200ms)
+    == ["! get 100% (mirror failed)", "= get 100% (took 0.4s)"]
+}
+
 test "warnings that differ only in a figure are each logged" {
   (first, second) = each(
     ("warning: disk 91% full", "warning: disk 92% full"),
