@@ -8,6 +8,9 @@
 - **How long may a step in a block stand still?** When a new line is printed below it, the log has
   to guess whether it has ended. It waits a second, or twice the time between the step's frames up to
   5 seconds. A step that moves again after that has had its final line too early.
+- **What is a spinner character?** Here it's any symbol but a mark such as ✔, or a lone o, O or v.
+  Other letters, as in "dqpb", read as words. So does a spinner that joins a word with no space, as in
+  "get-45%" or "Workingo". Such a line is folded like one that names files, and takes a few lines.
 
 ## Rules that must always hold
 1. Every ordinary line appears exactly once, in order. A line that's printed once and never

@@ -219,16 +219,16 @@ pub fn Line.repaint(edit self, frame: Frame, take reading: Reading) -> Entry? {
   claim identical(@reading, old reading)
 
   // A warning is still in the line afterward, or else it's been logged, now or before.
-  claim if old @reading.warning is some(warning) and not frame.is_extension {
-    @reading.warning == warning
+  claim if old @reading.warning is not none and not frame.is_extension {
+    @reading.warns_as(old @reading)
       or (result is some(entry) and entry.text == old @reading.text)
-      or (old @logged is some(logged) and logged.reading.warning == warning)
+      or (old @logged is some(logged) and logged.reading.warns_as(old @reading))
   }
 
   claim if @reading.warning == old @reading.warning { result is none }
 
   var rescued: Entry? = none
-  if @has_unlogged_warning() and reading.warning != @reading.warning and not frame.is_extension {
+  if @has_unlogged_warning() and not reading.warns_as(@reading) and not frame.is_extension {
     rescued = Entry { at: @changed_at, kind: :warning, text: @reading.text }
     @mark_logged(:warning, frame.at)
   }
@@ -257,7 +257,7 @@ pub fn Line.repaint(edit self, frame: Frame, take reading: Reading) -> Entry? {
 
 fn Line.has_unlogged_warning(self) -> Bool {
   @reading.warning is not none
-    and (@logged is not some(logged) or logged.reading.warning != @reading.warning)
+    and (@logged is not some(logged) or not logged.reading.warns_as(@reading))
 }
 
 // The entry for an ordinary line, once the cursor has left it.

@@ -95,8 +95,9 @@ fn is_in_fraction(parts: [Token], index: Size) -> Bool {
 fn fraction_at(parts: [Token], index: Size) -> Progress? {
   first = parts[index]
   second = try parts.get(index + 1)
-  if not second.follows_slash or parts.get(index + 2)?.follows_slash == true { return none }
-  if first.follows_slash and index > 0 and parts[index - 1].meaning is :number(_) { return none }
+  if not second.follows_slash or parts.get(index + 2)?.is_attached == true { return none }
+  is_total = first.is_attached or (first.follows_slash and not second.is_attached)
+  if is_total and index > 0 and parts[index - 1].meaning is :number(_) { return none }
 
   (done, total) = match (first.meaning, second.meaning) {
     (:number(some(a)), :number(some(b))) => (a, b)
@@ -154,6 +155,13 @@ pub fn Reading.is_level_with(self, next: Reading) -> Bool {
   @progress is some(a) and next.progress is some(b) and a.total == b.total and a.done == b.done
 }
 
+// Whether both are warnings, and the same one.
+pub fn Reading.warns_as(self, other: Reading) -> Bool {
+  @warning is not none
+    and other.warning is not none
+    and (@warning == other.warning or @gist == other.gist)
+}
+
 // How alike two lines have to be, to count as one line that was repainted.
 pub type Likeness =
   | same_name  // only measurements and decoration differ
@@ -161,9 +169,13 @@ pub type Likeness =
   | reworded   // any words differ, but the figures don't rule it out
 
 pub fn Reading.resembles(self, next: Reading, likeness: Likeness) -> Bool {
+  if @text.is_empty() or next.text.is_empty() { return @text == next.text }
+
+  // This comes first, since a spinner's slash can make two figures look like a count.
+  if likeness is :same_name and @gist == next.gist { return true }
+
   is_measured = @progress is not none
   if is_measured != (next.progress is not none) or @is_followed_by_new_work(next) { return false }
-  if @text.is_empty() or next.text.is_empty() { return @text == next.text }
   match likeness {
     :same_name => @name == next.name
     :similar if is_measured => @head_words == next.head_words

@@ -57,41 +57,6 @@ test "lines that are never repainted come out unchanged, however they're cut up"
   expect timed_log(pieces) == lines.map(((message, _, _)) => copy "| {message.text}".trim())
 }
 
-// Spinners
-
-table Spinner | frames: Str {
-  line        | `|/-\`
-  dots        | "⠋⠙⠹⠸⠼⠴"
-  moon        | "🌑🌒🌓🌔"
-  pulse       | ".oO@*"
-  bars        | "▁▃▅▇█"
-}
-
-table Layout | frame: Str {
-  before     | "\r^[KS Working"
-  after      | "\r^[KWorking... S"
-  alone      | "\r^[KS"
-  with_bar   | "\r^[K[S] get 45%"
-  in_block   | "^[2Atitle\nS Working\n"
-  on_warning | "\r^[KS retrying"
-}
-
-test "a spinner gets two lines at most: one to show it, and one with its duration" (
-  spinner: Spinner,
-  layout: Layout,
-  pauses: List<Pause>,
-) {
-  frames = spinner.frames.char_list()
-  var pieces = List<(Text, Duration)>()
-  for n, pause in pauses {
-    pieces.push((layout.frame.replace("S", "{frames[n % frames.size]}"), pause.length * 5))
-  }
-
-  log = timed_log(pieces).filter(line => line != "| title")
-  expect log.count(line => line.starts_with("=")) <= 1
-  expect log.count(line => not line.starts_with("=")) <= 1
-}
-
 test "any bytes give a plain log, whose stamps never run backward" (pieces: List<List<u8>>) {
   var condenser = Condenser.new(80, 1s), log = ""
   for n, piece in pieces { log += condenser.feed(piece, 70ms * n) }

@@ -11,8 +11,9 @@ pub type Meaning =
   | mark    // a symbol of success or failure
   | bar     // the filled part of a bar
 
-// `follows_slash` is also true after "of", as in "3 of 10".
-pub data Token { text: Str, meaning: Meaning, follows_slash: Bool }
+// `follows_slash` is also true after "of", as in "3 of 10". `is_attached` means that nothing but
+// the slash parts it from the token before, so that slash isn't a spinner.
+pub data Token { text: Str, meaning: Meaning, follows_slash: Bool, is_attached: Bool }
 
 table is_mark(char: Char) -> Bool {
   '✔' or '✓' or '✅' or '✖' or '✗' or '✘' or '❌' or '⚠' => true
@@ -72,20 +73,23 @@ fn end_of_word(line: Str, start: Size) -> Size {
 }
 
 pub fn split(line: Str) -> List<Token> {
-  var tokens = List<Token>(), at: Size = 0, follows_slash = false
+  var tokens = List<Token>(), at: Size = 0, last_end: Size = 0, follows_slash = false
   while char_at(line, at) is some(char) {
     (end, meaning) = read_token(line, at, char)
     text = line[at..end]
-    at = end
     if text == "/"
         or (text == "of" and tokens.last()?.meaning is some(:number(_) | :amount(_, _))) {
       follows_slash = true
     } else if meaning is some(known) {
-      tokens.push(Token { text, meaning: known, follows_slash })
+      is_attached = follows_slash and at == last_end + 1
+      tokens.push(Token { text, meaning: known, follows_slash, is_attached })
+      last_end = end
       follows_slash = false
     } else if char != ' ' {
       follows_slash = false
     }
+
+    at = end
   }
 
   tokens
