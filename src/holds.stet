@@ -2,33 +2,67 @@
 import ./entries { Entry, Kind }
 import ./journal { Holder, Journal }
 import ./lines { Line }
+import ./readings { Reading }
+import ./screen { Frame }
 
 // Repaints are numbered, since several can arrive at the same time.
 pub type Repaint = Int
 
-pub data Hold { kind: Kind, at: Duration }
+data Hold { kind: Kind, at: Duration }
 
 // A line as it was when it disappeared.
-pub data Earlier { id: Holder, line: Line, hold: Hold?, at: Duration }
+data Earlier { id: Holder, line: Line, hold: Hold?, at: Duration }
 
 // `hold` is set while the line has an entry on hold in the journal: its final one, or an ordinary
 // one if it's folded. `earlier` is the line that it was folded into, which is kept in case that
 // turns out not to have been replaced.
-pub data Tracked {
+pub type Tracked {
   id: Holder,
-  line: Line,
-  painted_in: Repaint = 0,
+  pub readonly line: Line,
+  pub painted_in: Repaint = 0,
   hold: Hold? = none,
   earlier: Box<Earlier>? = none,  // boxed, since most lines have none and all get moved
 }
 
+pub fn Tracked.new(id: Holder, take line: Line) -> Tracked { Tracked { id, line } }
+
+pub fn Tracked.held_since(self) -> Duration? { @hold?.at }
+
 pub fn Tracked.is_open(self) -> Bool { @hold is none and @line.is_open() }
+
+// Whether it may be only the first half of this frame, and not a line of its own.
+pub fn Tracked.may_be_half_of(self, frame: Frame) -> Bool {
+  @hold is none and (@line.is_untouched() or @line.is_completed_by(frame))
+}
+
+pub fn Tracked.repaint(edit self, edit journal: Journal, frame: Frame, take reading: Reading) {
+  is_redrawn = @line.shows(frame.text)
+  if @line.repaint(frame, reading) is some(warning) { journal.add(warning) }
+
+  // An ordinary line keeps its place in the log when it's drawn again.
+  if not (is_redrawn and @is_held_as_ordinary()) { @withdraw_hold(edit journal) }
+}
+
+// An entry that's on hold would have the wrong duration, so this withdraws it.
+pub fn Tracked.work_until(edit self, edit journal: Journal, at: Duration) {
+  @withdraw_hold(edit journal)
+  @line.work_until(at)
+}
+
+pub fn Tracked.log(edit self, edit journal: Journal, take entry: Entry, at: Duration) {
+  @line.mark_logged(entry.kind, at)
+  journal.add(entry)
+}
 
 pub fn Tracked.log_if_due(edit self, edit journal: Journal, now: Duration, interval: Duration) {
   if @hold is not none { return }
   entry = @line.due_entry(now, interval) else return
-  @line.mark_logged(entry.kind, now)
-  journal.add(entry)
+  @log(edit journal, entry, now)
+}
+
+// See `Line.follow`.
+pub fn Tracked.follow(edit self, earlier: Tracked, until: Duration, may_run_on: Bool) -> Bool {
+  @line.follow(earlier.line, until, may_run_on)
 }
 
 // Folds a new line into one that disappeared at `until`.
@@ -61,6 +95,13 @@ fn Tracked.drop_earlier(edit self, edit journal: Journal) {
   if @earlier.take() is some(earlier) and earlier.hold is not none { journal.withdraw(earlier.id) }
 }
 
+// Undoes a fold. Returns the earlier line, and when it disappeared.
+pub fn Tracked.take_earlier(edit self) -> (Tracked, Duration)? {
+  Earlier { id, line, hold, at } = @earlier.take() else return none
+  _ = @line.unfold()  // The earlier line will make its own final entry.
+  (Tracked { id, line, hold }, at)
+}
+
 // Ends the earlier line, and goes on as a line of its own.
 fn Tracked.unfold(edit self, edit journal: Journal) {
   entry = @line.unfold()
@@ -89,7 +130,7 @@ pub fn Tracked.hold_entry(edit self, edit journal: Journal, take entry: Entry, a
   journal.hold(entry, @id)
 }
 
-pub fn Tracked.withdraw_hold(edit self, edit journal: Journal) {
+fn Tracked.withdraw_hold(edit self, edit journal: Journal) {
   if @hold.take() is not none { journal.withdraw(@id) }
 }
 
@@ -98,4 +139,10 @@ pub fn Tracked.confirm_hold(edit self, edit journal: Journal) {
   if hold.kind is :ordinary { @unfold(edit journal) } else { @drop_earlier(edit journal) }
   journal.confirm(@id)
   @line.mark_logged(hold.kind, hold.at)
+}
+
+// Ends a line that disappeared at this time.
+pub fn Tracked.close(take self, edit journal: Journal, at: Duration) {
+  if @is_open() { @put_on_hold(edit journal, at) }
+  @confirm_hold(edit journal)
 }

@@ -5,7 +5,7 @@
 // that resembles it takes it up again. Frames are matched a whole repaint at a time, so that it
 // doesn't matter in which order the rows were painted.
 import ./entries { Entry }
-import ./holds { Earlier, Repaint, Tracked }
+import ./holds { Repaint, Tracked }
 import ./journal { Holder, Journal }
 import ./lines { Line }
 import ./readings { Likeness, Reading }
@@ -56,7 +56,9 @@ pub fn Tracker.apply(edit self, take event: Event) {
       if @displaced.is_empty() { @resolve() }
     }
     :erased(row, at) => @displace(row, at)
-    :scrolled_away(row, at) => if @take_standing(row) is some(tracked) { @close(tracked, at) }
+    :scrolled_away(row, at) => if @take_standing(row) is some(tracked) {
+      tracked.close(edit @journal, at)
+    }
   }
 }
 
@@ -66,11 +68,12 @@ fn Tracker.extend(edit self, frame: Frame) {
   reading = readings.read(frame.text)
 
   // If the command paused in the middle of a frame, the first half may not have been recognized.
-  if tracked.hold is none and (tracked.line.is_untouched() or tracked.line.is_completed_by(frame)) {
+  if tracked.may_be_half_of(frame) {
     @restore_earlier(edit tracked)
     for likeness in Likeness.all {
       index = @find_displaced(frame, reading, likeness) else continue
-      owner = Tracked { ..@displaced.remove(index).tracked, painted_in: tracked.painted_in }
+      var owner = @displaced.remove(index).tracked
+      owner.painted_in = tracked.painted_in
       @repaint(owner, Frame { ..frame, is_extension: false }, reading)
       return
     }
@@ -83,9 +86,8 @@ fn Tracker.extend(edit self, frame: Frame) {
 
 // Undoes a fold, so that the earlier line can be taken up again.
 fn Tracker.restore_earlier(edit self, edit tracked: Tracked) {
-  Earlier { id, line, hold, at } = tracked.earlier.take() else return
-  _ = tracked.line.unfold()  // The earlier line will make its own final entry.
-  restored = Displaced { tracked: Tracked { id, line, hold }, at, after: @last_repaint }
+  (earlier, at) = tracked.take_earlier() else return
+  restored = Displaced { tracked: earlier, at, after: @last_repaint }
   @displaced.insert(@displaced.partition_point(other => other.at <= at), restored)
 }
 
@@ -187,14 +189,13 @@ fn Tracker.time_replaced_tasks(edit self, bottom: RowId) {
 
   for edit gone in @displaced {
     if gone.after == last and gone.tracked.line.is_left and gone.tracked.line.is_under_way() {
-      gone.tracked.withdraw_hold(edit @journal)
-      gone.tracked.line.work_until(gone.at)
+      gone.tracked.work_until(edit @journal, gone.at)
     }
   }
 }
 
 fn Tracker.start_line(edit self, frame: Frame, reading: Reading) -> Tracked {
-  var tracked = Tracked { id: @next_id, line: Line.new(frame, reading) }
+  var tracked = Tracked.new(@next_id, Line.new(frame, reading))
   @next_id += 1
   @follow_replaced(edit tracked, frame, reading)
   tracked
@@ -213,7 +214,7 @@ fn Tracker.follow_replaced(edit self, edit tracked: Tracked, frame: Frame, readi
   may_run_on = replaced.outlived_at is none
     and (replaced.next_row is not some(row) or frame.row < row)
     and not @displaced.any(gone => gone.tracked.line.has_head_of(reading))
-  if tracked.line.follow(replaced.tracked.line, replaced.at, may_run_on) {
+  if tracked.follow(replaced.tracked, replaced.at, may_run_on) {
     Displaced { tracked: earlier, at, .. } = @displaced.remove(index)
     tracked.fold_into(earlier, at, edit @journal, @interval)
   }
@@ -263,12 +264,7 @@ fn Tracker.hold_displaced(edit self) {
 }
 
 fn Tracker.repaint(edit self, take tracked: Tracked, frame: Frame, take reading: Reading) {
-  is_redrawn = tracked.line.shows(frame.text)
-  if tracked.line.repaint(frame, reading) is some(warning) { @journal.add(warning) }
-
-  // An ordinary line keeps its place in the log when it's drawn again.
-  if not (is_redrawn and tracked.is_held_as_ordinary()) { tracked.withdraw_hold(edit @journal) }
-
+  tracked.repaint(edit @journal, frame, reading)
   @place(tracked, frame.at)
 }
 
@@ -276,11 +272,10 @@ fn Tracker.repaint(edit self, take tracked: Tracked, frame: Frame, take reading:
 fn Tracker.place(edit self, take tracked: Tracked, at: Duration) {
   tracked.review_fold(edit @journal, at)
   if tracked.line.unfolded_entry() is some(entry) {
-    if tracked.hold is none { tracked.hold_entry(edit @journal, entry, at) }
+    if tracked.held_since() is none { tracked.hold_entry(edit @journal, entry, at) }
   } else if tracked.line.ordinary_entry(at) is some(entry) {
     @hold_lines_above(tracked.line.row, at)
-    tracked.line.mark_logged(entry.kind, at)
-    @journal.add(entry)
+    tracked.log(edit @journal, entry, at)
   } else if tracked.line.is_left and not tracked.line.is_revisited and tracked.is_open() {
     @hold_lines_above(tracked.line.row, at)
     tracked.put_on_hold(edit @journal, at)
@@ -312,8 +307,9 @@ pub fn Tracker.tick(edit self, now: Duration) {
   while @displaced.first() is some(oldest) and oldest.at <= deadline { @close_oldest_displaced() }
   for _, edit tracked in @standing {
     // The frame that replaces a wording may not have been reported yet, so this looks back too.
-    if tracked.hold is none { tracked.review_fold(edit @journal, deadline) }
-    if tracked.hold is some(hold) and now - hold.at >= max(grace, tracked.line.longest_rest()) {
+    if tracked.held_since() is none { tracked.review_fold(edit @journal, deadline) }
+    if tracked.held_since() is some(since)
+        and now - since >= max(grace, tracked.line.longest_rest()) {
       tracked.confirm_hold(edit @journal)
     }
   }
@@ -333,18 +329,13 @@ pub fn Tracker.finish(edit self, now: Duration) {
   @resolve()
   while not @displaced.is_empty() { @close_oldest_displaced() }
   for row in @standing.keys().sorted() {
-    if @take_standing(row) is some(tracked) { @close(tracked, now) }
+    if @take_standing(row) is some(tracked) { tracked.close(edit @journal, now) }
   }
 }
 
 fn Tracker.close_oldest_displaced(edit self) {
   Displaced { tracked, at, .. } = @displaced.remove(0)
-  @close(tracked, at)
-}
-
-fn Tracker.close(edit self, take tracked: Tracked, at: Duration) {
-  if tracked.is_open() { tracked.put_on_hold(edit @journal, at) }
-  tracked.confirm_hold(edit @journal)
+  tracked.close(edit @journal, at)
 }
 
 fn Displaced.can_return_as(self, frame: Frame, reading: Reading, likeness: Likeness) -> Bool {
