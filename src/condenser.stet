@@ -1,5 +1,6 @@
 // Turns a terminal's bytes into the log. It uses no ports: its caller tells it the time, measured
 // from the command's start.
+import ./entries { Entry }
 import ./escapes { Decoder }
 import ./screen { Screen }
 import ./tracker { Tracker }
@@ -32,31 +33,31 @@ pub fn Condenser.feed(edit self, bytes: [u8], now: Duration) -> Text {
   }
 
   @tracker.tick(now)
-  @take_log()
+  write_all(@tracker.take_entries(), edit @last_stamp)
 }
 
 // Returns the rest of the log, once the command has ended.
-pub fn Condenser.finish(edit self, now: Duration) -> Text {
+pub fn Condenser.finish(take self, now: Duration) -> Text {
   edit screen = @screen
   @decoder.finish(action => screen.apply(action, now))
   @screen.flush()
   @screen.leave_row(now)
   @pass_events()
-  @tracker.finish(now)
-  @take_log()
+  var last_stamp = @last_stamp
+  Condenser { tracker, .. } = take self
+  write_all(tracker.finish(now), edit last_stamp)
 }
 
 fn Condenser.pass_events(edit self) {
   for event in @screen.take_events() { @tracker.apply(event) }
 }
 
-fn Condenser.take_log(edit self) -> Text {
+fn write_all(take entries: List<Entry>, edit last_stamp: Duration) -> Text {
   var log = ""
-  var entries = @tracker.take_entries()
   for edit entry in entries {
     // A frame is judged a moment after it's painted, and the stamps must never run backward.
-    entry.at = max(entry.at, @last_stamp)
-    @last_stamp = entry.at
+    entry.at = max(entry.at, last_stamp)
+    last_stamp = entry.at
     entry.write(edit log)
   }
 

@@ -1,6 +1,6 @@
 // Keeps a line and its entries in the journal in step, as the line ends, comes back or is folded.
-import ./entries { Entry, Kind }
-import ./journal { Holder, Journal }
+import ./entries { Entry }
+import ./journal { Hold, Journal }
 import ./lines { Line }
 import ./readings { Reading }
 import ./screen { Frame }
@@ -8,25 +8,24 @@ import ./screen { Frame }
 // Repaints are numbered, since several can arrive at the same time.
 pub type Repaint = Int
 
-data Hold { kind: Kind, at: Duration }
-
 // A line as it was when it disappeared.
-data Earlier { id: Holder, line: Line, hold: Hold?, at: Duration }
+data Earlier { line: Line, hold: Hold?, at: Duration }
 
 // `hold` is set while the line has an entry on hold in the journal: its final one, or an ordinary
 // one if it's folded. `earlier` is the line that it was folded into, which is kept in case that
 // turns out not to have been replaced.
-pub type Tracked {
-  id: Holder,
+//
+// A line can't be dropped. It ends by `close`, by `discard`, or by being folded into another.
+pub unique type Tracked {
   pub readonly line: Line,
   pub painted_in: Repaint = 0,
   hold: Hold? = none,
   earlier: Box<Earlier>? = none,  // boxed, since most lines have none and all get moved
-}
+} must finish
 
-pub fn Tracked.new(id: Holder, take line: Line) -> Tracked { Tracked { id, line } }
+pub fn Tracked.new(take line: Line) -> Tracked { Tracked { line } }
 
-pub fn Tracked.held_since(self) -> Duration? { @hold?.at }
+pub fn Tracked.held_since(self) -> Duration? { @hold?.since }
 
 pub fn Tracked.is_open(self) -> Bool { @hold is none and @line.is_open() }
 
@@ -50,6 +49,7 @@ pub fn Tracked.work_until(edit self, edit journal: Journal, at: Duration) {
 }
 
 pub fn Tracked.log(edit self, edit journal: Journal, take entry: Entry, at: Duration) {
+  if entry.kind is :final(_) { @drop_earlier(edit journal) }
   @line.mark_logged(entry.kind, at)
   journal.add(entry)
 }
@@ -86,27 +86,35 @@ pub fn Tracked.fold_into(
   }
 
   @line.fold_into(earlier.line, until)
-  Tracked { id, line, hold, .. } = take earlier
-  @earlier = Box.of(Earlier { id, line, hold, at: until })
+  (line, hold) = earlier.into_parts()
+  if replace(edit @earlier, Box.of(Earlier { line, hold, at: until })) is not none {
+    panic("a line is folded into one other at most")
+  }
 }
 
 // Leaves the earlier line folded for good.
 fn Tracked.drop_earlier(edit self, edit journal: Journal) {
-  if @earlier.take() is some(earlier) and earlier.hold is not none { journal.withdraw(earlier.id) }
+  if @take_earlier_hold() is some(hold) { journal.withdraw(hold) }
+}
+
+// Forgets the earlier line, and returns the entry that it had on hold.
+fn Tracked.take_earlier_hold(edit self) -> Hold? {
+  Earlier { hold, .. } = @earlier.take() else return none
+  hold
 }
 
 // Undoes a fold. Returns the earlier line, and when it disappeared.
 pub fn Tracked.take_earlier(edit self) -> (Tracked, Duration)? {
-  Earlier { id, line, hold, at } = @earlier.take() else return none
+  Earlier { line, hold, at } = @earlier.take() else return none
   _ = @line.unfold()  // The earlier line will make its own final entry.
-  (Tracked { id, line, hold }, at)
+  (Tracked { line, hold }, at)
 }
 
 // Ends the earlier line, and goes on as a line of its own.
 fn Tracked.unfold(edit self, edit journal: Journal) {
   entry = @line.unfold()
-  if @earlier.take() is some(earlier) and earlier.hold is not none {
-    journal.confirm(earlier.id)
+  if @take_earlier_hold() is some(hold) {
+    journal.confirm(hold)
   } else if take entry is some(final) {
     journal.add(final)
   }
@@ -118,7 +126,7 @@ pub fn Tracked.review_fold(edit self, edit journal: Journal, until: Duration) {
   if @line.is_running_on() { @drop_earlier(edit journal) }
 }
 
-pub fn Tracked.is_held_as_ordinary(self) -> Bool { @hold?.kind is some(:ordinary) }
+pub fn Tracked.is_held_as_ordinary(self) -> Bool { @hold?.entry.kind is some(:ordinary) }
 
 pub fn Tracked.put_on_hold(edit self, edit journal: Journal, at: Duration) {
   @review_fold(edit journal, at)
@@ -126,23 +134,39 @@ pub fn Tracked.put_on_hold(edit self, edit journal: Journal, at: Duration) {
 }
 
 pub fn Tracked.hold_entry(edit self, edit journal: Journal, take entry: Entry, at: Duration) {
-  @hold = Hold { kind: entry.kind, at }
-  journal.hold(entry, @id)
+  if replace(edit @hold, journal.hold(entry, at)) is not none {
+    panic("a line has one hold at most")
+  }
 }
 
 fn Tracked.withdraw_hold(edit self, edit journal: Journal) {
-  if @hold.take() is not none { journal.withdraw(@id) }
+  if @hold.take() is some(hold) { journal.withdraw(hold) }
 }
 
 pub fn Tracked.confirm_hold(edit self, edit journal: Journal) {
   hold = @hold.take() else return
-  if hold.kind is :ordinary { @unfold(edit journal) } else { @drop_earlier(edit journal) }
-  journal.confirm(@id)
-  @line.mark_logged(hold.kind, hold.at)
+  (kind, since) = (hold.entry.kind, hold.since)
+  if kind is :ordinary { @unfold(edit journal) } else { @drop_earlier(edit journal) }
+  journal.confirm(hold)
+  @line.mark_logged(kind, since)
 }
 
 // Ends a line that disappeared at this time.
 pub fn Tracked.close(take self, edit journal: Journal, at: Duration) {
   if @is_open() { @put_on_hold(edit journal, at) }
   @confirm_hold(edit journal)
+  @drop_earlier(edit journal)
+  @discard()
+}
+
+// Ends a line without another entry.
+pub fn Tracked.discard(take self) {
+  (_, hold) = @into_parts()
+  if hold is not none { panic("the line's hold has been settled") }
+}
+
+fn Tracked.into_parts(take self) -> (Line, Hold?) {
+  Tracked { line, hold, earlier, .. } = take self
+  if earlier is not none { panic("the line's fold has been settled") }
+  (line, hold)
 }

@@ -5,60 +5,85 @@
 // way.
 import ./entries { Entry }
 
-// Identifies the line that an entry is held for.
-pub type Holder = Int
+// Ties a hold to its place in the queue.
+type Ticket = Int
 
-data Slot { entry: Entry, holder: Holder? }
+// An entry that has a place kept for it. One that was forgotten would stop the log for good, so
+// code that neither confirms nor withdraws it doesn't compile.
+pub unique type Hold {
+  ticket: Ticket,
+  pub readonly entry: Entry,
+  pub readonly since: Duration,
+} must finish
 
-pub type Journal { slots: List<Slot> = [] }
+type Slot = ready(Entry) | held(Ticket)
+
+pub type Journal { slots: List<Slot> = [], next_ticket: Ticket = 0 }
 
 pub fn Journal.new() -> Journal { Journal {} }
 
 pub fn Journal.add(edit self, take entry: Entry) {
-  claim @slots == old @slots + [Slot { entry: old entry, holder: none }]
+  claim @slots == old @slots + [Slot.ready(old entry)]
 
-  @slots.push(Slot { entry, holder: none })
+  @slots.push(:ready(entry))
 }
 
-pub fn Journal.hold(edit self, take entry: Entry, holder: Holder) {
-  claim @slots == old @slots + [Slot { entry: old entry, holder }]
+pub fn Journal.hold(edit self, take entry: Entry, since: Duration) -> Hold {
+  claim result.entry == old entry and @slots == old @slots + [Slot.held(result.ticket)]
 
-  @slots.push(Slot { entry, holder })
+  // No two holds get the same ticket.
+  claim old @next_ticket <= result.ticket < @next_ticket
+
+  ticket = @next_ticket
+  @next_ticket += 1
+  @slots.push(:held(ticket))
+  Hold { ticket, entry, since }
 }
 
-pub fn Journal.confirm(edit self, holder: Holder) {
-  // It keeps every entry in its place.
-  claim @slots.size == old @slots.size
-  claim every i in 0..@slots.size { @slots[i].entry == (old @slots)[i].entry }
-
-  index = @find_held(holder)
-  @slots[index].holder = none
-}
-
-pub fn Journal.withdraw(edit self, holder: Holder) {
-  // It removes one entry that was held for this line, and nothing else.
+pub fn Journal.confirm(edit self, take hold: Hold) {
+  // The entry goes in the place that was kept for it, and every other stays in its own.
   claim any i in 0..old @slots.size {
-    (old @slots)[i].holder == holder and @slots == (old @slots)[..i] + (old @slots)[i + 1..]
+    (old @slots)[i] == :held(old hold.ticket)
+      and @slots == (old @slots).with_item_at(i, :ready(old hold.entry))
   }
 
-  _ = @slots.remove(@find_held(holder))
+  Hold { ticket, entry, .. } = take hold
+  index = @find_held(ticket)
+  @slots[index] = :ready(entry)
 }
 
-fn Journal.find_held(self, holder: Holder) -> Size {
-  @slots.find_last_where(slot => slot.holder == holder) else panic("the line has an entry on hold")
+pub fn Journal.withdraw(edit self, take hold: Hold) {
+  // It removes the place that was kept for this entry, and nothing else.
+  claim any i in 0..old @slots.size {
+    (old @slots)[i] == :held(old hold.ticket)
+      and @slots == (old @slots)[..i] + (old @slots)[i + 1..]
+  }
+
+  Hold { ticket, .. } = take hold
+  _ = @slots.remove(@find_held(ticket))
+}
+
+fn Journal.find_held(self, ticket: Ticket) -> Size {
+  @slots.find_last_where(slot => slot == :held(ticket)) else panic("the hold is from this journal")
 }
 
 // Removes and returns the entries before the first that's on hold.
 pub fn Journal.take_ready(edit self) -> List<Entry> {
   // Each entry either comes out or stays, never both, and in the order in which they went in.
   claim result.size <= old @slots.size and @slots == (old @slots)[result.size..]
-  claim every i in 0..result.size { (old @slots)[i] == Slot { entry: result[i], holder: none } }
+  claim every i in 0..result.size { (old @slots)[i] == :ready(result[i]) }
 
   // Only a hold keeps an entry waiting.
-  claim @slots.is_empty() or @slots[0].holder is not none
+  claim @slots.is_empty() or @slots[0] is :held(_)
 
-  count = @slots.find_where(slot => slot.holder is not none) else @slots.size
-  ready = @slots[..count].map(slot => slot.entry)
-  @slots.remove_range(0, count)
+  var ready = List<Entry>()
+  for index, slot in @slots {
+    invariant ready.size == index and every i in 0..index { @slots[i] == :ready(ready[i]) }
+
+    :ready(entry) = slot else break
+    ready.push(entry)
+  }
+
+  @slots.remove_range(0, ready.size)
   ready
 }

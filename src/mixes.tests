@@ -23,6 +23,7 @@ table Words        | text: Str {
   more             | " more#"
   bar              | "get #%"
   full_bar         | "get 100%"
+  mark             | " ✔ done"
   message          | "said#"
   measured_message | "said# 80%"
   warning          | " warning: w# "

@@ -104,6 +104,22 @@ fn relay(
   started: MonotonicTime,
   take condenser: Condenser,
 ) {
+  ended = relay_until_end(child, terminal, started, edit condenser) catch failure {
+    // The failure says that the log is cut short.
+    _ = condenser.finish(Clock.monotonic() - started)
+    fail failure
+  }
+
+  write_log(condenser.finish(ended))
+}
+
+// Returns how long the command ran.
+fn relay_until_end(
+  child: exec.Child,
+  terminal: net.ConnId,
+  started: MonotonicTime,
+  edit condenser: Condenser,
+) -> Duration {
   var output = List<u8>()
   while not Exec.has_ended(child) {
     output.clear()
@@ -116,8 +132,8 @@ fn relay(
   }
 
   ended = Clock.monotonic() - started
-  last_text = condenser.feed(read_remainder(terminal), ended)
-  write_log(last_text + condenser.finish(ended))
+  write_log(condenser.feed(read_remainder(terminal), ended))
+  ended
 }
 
 type Read = some_bytes | nothing | closed

@@ -6,7 +6,7 @@
 // doesn't matter in which order the rows were painted.
 import ./entries { Entry }
 import ./holds { Repaint, Tracked }
-import ./journal { Holder, Journal }
+import ./journal { Journal }
 import ./lines { Line }
 import ./readings { Likeness, Reading }
 import ./screen { Event, Frame, RowId }
@@ -38,7 +38,6 @@ pub type Tracker {
   unresolved: List<Frame> = [],     // the repaint that's under way
   last_repaint: Repaint = 0,
   journal: Journal = Journal.new(),
-  next_id: Holder = 0,
 }
 
 pub fn Tracker.new(interval: Duration) -> Tracker { Tracker { interval } }
@@ -74,6 +73,7 @@ fn Tracker.extend(edit self, frame: Frame) {
       index = @find_displaced(frame, reading, likeness) else continue
       var owner = @displaced.remove(index).tracked
       owner.painted_in = tracked.painted_in
+      tracked.discard()
       @repaint(owner, Frame { ..frame, is_extension: false }, reading)
       return
     }
@@ -114,28 +114,36 @@ pub fn Tracker.resolve(edit self) {
   @notice_line_above(top.row)
   meanings = frames.map(frame => readings.read(frame.text))
   var owners = @take_owners(frames, meanings)
+  var is_new = List<Bool>()
   for i, owner in owners {
+    is_new.push(owner is none)
     if owner is some(tracked) { @notice_move(tracked.line.row, frames[i].row) }
   }
 
-  is_new = owners.map(owner => owner is none)
   if is_new.find_last_where(new => new) is some(last) { @time_replaced_tasks(frames[last].row) }
   for i in reverse 0..frames.size {
-    if is_new[i] { owners[i] = @start_line(frames[i], meanings[i]) }
+    if is_new[i] { assign(edit owners[i], @start_line(frames[i], meanings[i])) }
   }
 
   @hold_displaced()
   @last_repaint += 1
-  for i, frame in frames {
-    var tracked = owners[i].take() else panic("every frame has been given a line")
+  for i, owner in take owners {
+    frame = frames[i]
+    var tracked = take owner else panic("every frame has been given a line")
     tracked.painted_in = @last_repaint
     if is_new[i] { @place(tracked, frame.at) } else { @repaint(tracked, frame, meanings[i]) }
   }
 }
 
+fn assign(edit owner: Tracked?, take tracked: Tracked) {
+  if replace(edit owner, tracked) is not none { panic("a frame has one line") }
+}
+
 // Takes the displaced line that each frame of a repaint continues, if there is one.
 fn Tracker.take_owners(edit self, frames: [Frame], meanings: [Reading]) -> List<Tracked?> {
-  var owners = List<Tracked?>.filled_by(frames.size, _ => none)
+  var owners = List<Tracked?>()
+  owners.reserve(frames.size)
+  for _ in frames { owners.push(none) }
 
   // Unless the block has grown, a line that's drawn on its own row again hasn't been pushed down.
   keeps_rows = frames.size > 1 and not @is_fresh(frames[frames.size - 1].row)
@@ -148,7 +156,7 @@ fn Tracker.take_owners(edit self, frames: [Frame], meanings: [Reading]) -> List<
         if owners[i] is not none { continue }
         index = @find_displaced(frames[i], meanings[i], likeness) else continue
         if is_own_row_only and @displaced[index].tracked.line.row != frames[i].row { continue }
-        owners[i] = @displaced.remove(index).tracked
+        assign(edit owners[i], @displaced.remove(index).tracked)
       }
     }
   }
@@ -169,7 +177,7 @@ fn Tracker.notice_line_above(edit self, row: RowId) {
   var tracked = @standing.swap_remove(row - 1) else panic("it has just been found")
   @restore_earlier(edit tracked)
   tracked.confirm_hold(edit @journal)
-  @standing[row - 1] = tracked
+  @stand(tracked)
 }
 
 // Whether no line has just disappeared from this row.
@@ -195,8 +203,7 @@ fn Tracker.time_replaced_tasks(edit self, bottom: RowId) {
 }
 
 fn Tracker.start_line(edit self, frame: Frame, reading: Reading) -> Tracked {
-  var tracked = Tracked.new(@next_id, Line.new(frame, reading))
-  @next_id += 1
+  var tracked = Tracked.new(Line.new(frame, reading))
   @follow_replaced(edit tracked, frame, reading)
   tracked
 }
@@ -283,7 +290,12 @@ fn Tracker.place(edit self, take tracked: Tracked, at: Duration) {
 
   // A line that's repainted fast is displaced at every tick, so it has to be asked here too.
   tracked.log_if_due(edit @journal, at, @interval)
-  @standing[tracked.line.row] = tracked
+  @stand(tracked)
+}
+
+fn Tracker.stand(edit self, take tracked: Tracked) {
+  row = tracked.line.row
+  if @standing.put(row, tracked) is not none { panic("a row is cleared before it's painted") }
 }
 
 // When the output moves on below some tasks, they have probably ended. But when a row of their
@@ -324,13 +336,19 @@ fn Tracker.rows_where(self, wanted: fn(Tracked) -> Bool) -> List<RowId> {
   @standing.filter_map((row, tracked) => if wanted(tracked) { row } else { none }).sorted()
 }
 
-// Ends every line.
-pub fn Tracker.finish(edit self, now: Duration) {
+// Ends every line, and returns the rest of the entries.
+pub fn Tracker.finish(take self, now: Duration) -> List<Entry> {
   @resolve()
   while not @displaced.is_empty() { @close_oldest_displaced() }
-  for row in @standing.keys().sorted() {
+  for row in @rows_where(_ => true) {
     if @take_standing(row) is some(tracked) { tracked.close(edit @journal, now) }
   }
+
+  rest = @take_entries()
+  Tracker { standing, displaced, .. } = take self
+  for _, _line in take standing { panic("every row has been closed") }
+  for _line in take displaced { panic("every displaced line has been closed") }
+  rest
 }
 
 fn Tracker.close_oldest_displaced(edit self) {

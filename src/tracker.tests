@@ -1,4 +1,4 @@
-import ./playback { log_of, stamped_log, timed_log }
+import ./playback { live_log, log_of, stamped_log, timed_log }
 
 test "a repainted line leaves its final state and its duration" {
   expect stamped_log([("\r| Working", 500ms), ("\r/ Working", 700ms), ("\r✔ Working\nnext\n", 0s)])
@@ -144,6 +144,17 @@ test "what's added to a line that took a ticker's place isn't lost" {
   files = List.filled_by(9, n => "^[A^[Kf{n}.js\n")
   expect log_of(files + ["^[A^[Klink\n", "^[Alink", " failed\n"], 200ms).last_items(2)
     == ["= f8.js (took 1.2s)", "| link failed"]
+}
+
+test "a folded line that finishes while it stands doesn't hold up the log" {
+  files = List.filled_by(9, n => (copy "^[A^[Kf{n}.js\n", 100ms))
+  rest: List<(Text, Duration)> = [
+    ("^[A^[Klink\n", 200ms),
+    ("^[Alink", 200ms),
+    (" ✔", 3s),
+    ("\nnext\n", 2s),
+  ]
+  expect live_log(files + rest).last() == "| next"
 }
 
 test "a ticker in a block stays short while lines are printed above it" {
