@@ -1,7 +1,7 @@
 // One line of the command's output, followed through its repaints. A line that's never repainted is
 // ordinary, and any other is a task. These rules say which of its states go in the log.
 import ./entries { Entry, Kind }
-import ./readings { Likeness, Reading }
+import ./readings { Likeness, Progress, Reading }
 import ./screen { Frame, RowId }
 
 // What lasts less than this is animation, unless it's a step. A task also gets no progress lines
@@ -50,6 +50,11 @@ pub type Line {
 }
 
 pub fn Line.new(frame: Frame, take reading: Reading) -> Line {
+  claim result.started_at == frame.at
+    and result.worded_at == frame.at
+    and result.changed_at == frame.at
+  claim result.logged is none and not result.is_task and not result.has_advanced
+
   Line {
     row: frame.row,
     is_left: frame.is_left,
@@ -64,6 +69,10 @@ pub fn Line.new(frame: Frame, take reading: Reading) -> Line {
 
 // Whether a frame, painted after this line disappeared, is this line again.
 pub fn Line.resembles(self, frame: Frame, reading: Reading, likeness: Likeness) -> Bool {
+  claim if likeness is :same_name and @reading.gist == reading.gist and reading.gist != "" {
+    result or @reading.text == "" or reading.text == ""
+  }
+
   // A bare spinner is like any line of symbols, such as a rule that's printed in its place.
   if @reading.gist.is_empty()
       and frame.is_left != @is_left
@@ -86,7 +95,23 @@ pub fn Line.resembles(self, frame: Frame, reading: Reading, likeness: Likeness) 
 // Whether its percentage or count goes on in the next wording. A figure that has never moved may be
 // about something else.
 fn Line.runs_on_to(self, next: Reading) -> Bool {
+  claim result == @figure_goes_on_in(next)
+
   @reading.is_advanced_by(next) or (@has_advanced and @reading.is_level_with(next))
+}
+
+// The rule for `runs_on_to`: both wordings have a figure of the same total, and it's higher in the
+// next. It may be level, if it has gone up before.
+spec fn Line.figure_goes_on_in(self, next: Reading) -> Bool {
+  goes_on(@reading.progress, next.progress, @has_advanced)
+    or goes_on(@reading.fraction, next.fraction, false)
+}
+
+spec fn goes_on(from: Progress?, to: Progress?, may_be_level: Bool) -> Bool {
+  before = from else return false
+  after = to else return false
+  before.total == after.total
+    and (before.done < after.done or (may_be_level and before.done == after.done))
 }
 
 // Whether both have the same words before their percentage or count.
@@ -157,7 +182,15 @@ pub fn Line.work_until(edit self, at: Duration) { @replaced_at = at }
 pub fn Line.follow(edit self, earlier: Line, until: Duration, may_run_on: Bool) -> Bool {
   // A step isn't folded into the next wording, unless its figure runs on.
   claim if result and earlier.is_animated and until - earlier.worded_at >= 250ms {
-    earlier.runs_on_to(@reading)
+    earlier.figure_goes_on_in(@reading)
+  }
+
+  // So a step is never lost to a wording that has no percentage or count.
+  claim if earlier.is_animated
+      and until - earlier.worded_at >= 250ms
+      and @reading.progress is none
+      and @reading.fraction is none {
+    not result
   }
 
   is_fleeting = earlier.is_fleeting(until)
@@ -227,6 +260,19 @@ pub fn Line.repaint(edit self, frame: Frame, take reading: Reading) -> Entry? {
 
   claim if @reading.warning == old @reading.warning { result is none }
 
+  // A turn of its spinner doesn't log a warning, either.
+  claim if @reading.gist == old @reading.gist and @reading.warning is not none { result is none }
+
+  // Its start stays, and a change is timed by its frame. Drawing a resting row again adds no time.
+  claim @started_at == old @started_at and @worded_at == old @worded_at and @replaced_at is none
+  claim if @reading.text != old @reading.text { @changed_at == frame.at }
+  claim if @reading.text == old @reading.text and old @is_left { @changed_at == old @changed_at }
+
+  // A line becomes a task when it changes, unless it's still being written.
+  claim @is_task
+    == (old @is_task
+      or (@reading.text != old @reading.text and (old @is_left or not frame.is_extension)))
+
   var rescued: Entry? = none
   if @has_unlogged_warning() and not reading.warns_as(@reading) and not frame.is_extension {
     rescued = Entry { at: @changed_at, kind: :warning, text: @reading.text }
@@ -294,6 +340,18 @@ pub fn Line.is_open(self) -> Bool {
 pub fn Line.final_entry(self, at: Duration) -> Entry {
   claim result.text == @reading.text
   claim if @is_task { result.kind is :final(_) }
+
+  // A task is timed from its start until it ends. But one that says it's finished, or that the
+  // cursor has left, is timed to its last change, unless it was at work until it was replaced.
+  claim if result.kind is :final(took) {
+    if not @is_left and not @reading.says_finished() {
+      took == at - @started_at
+    } else if @replaced_at is some(replaced_at) {
+      took == replaced_at - @started_at
+    } else {
+      took == @changed_at - @started_at
+    }
+  }
 
   if not @is_task and @reading.warning is not none {
     return Entry { at: @changed_at, kind: :warning, text: @reading.text }

@@ -169,6 +169,14 @@ pub type Likeness =
   | reworded   // any words differ, but the figures don't rule it out
 
 pub fn Reading.resembles(self, next: Reading, likeness: Likeness) -> Bool {
+  // Two frames that say the same thing always match, and a warning is never just another wording.
+  claim if likeness is :same_name and @gist == next.gist and @text != "" and next.text != "" {
+    result
+  }
+
+  claim if likeness is :reworded and result { @warning is none and next.warning is none }
+
+  if likeness is :reworded and (@warning is not none or next.warning is not none) { return false }
   if @text.is_empty() or next.text.is_empty() { return @text == next.text }
 
   // This comes first, since a spinner's slash can make two figures look like a count.
@@ -182,8 +190,7 @@ pub fn Reading.resembles(self, next: Reading, likeness: Likeness) -> Bool {
     :similar if @words.is_empty() =>
       next.words.is_empty() and @name.is_empty() == next.name.is_empty()
     :similar => next.words.starts_with(@words)
-    :reworded =>
-      not @is_complete() and not next.is_at_zero and @warning is none and next.warning is none
+    :reworded => not @is_complete() and not next.is_at_zero
   }
 }
 
