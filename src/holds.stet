@@ -1,5 +1,5 @@
 // Keeps a line and its entries in the journal in step, as the line ends, comes back or is folded.
-import ./entries { Entry }
+import ./entries { Entry, Kind }
 import ./journal { Hold, Journal }
 import ./lines { Line }
 import ./readings { Reading }
@@ -9,19 +9,26 @@ import ./screen { Frame }
 pub type Repaint = Int
 
 // A line as it was when it disappeared.
-data Earlier { line: Line, hold: Hold?, at: Duration }
+type Earlier { line: Line, hold: Hold?, at: Duration }
+  claim if @hold is some(hold) { stands_for(hold.entry, @line) }
 
 // `hold` is set while the line has an entry on hold in the journal: its final one, or an ordinary
 // one if it's folded. `earlier` is the line that it was folded into, which is kept in case that
 // turns out not to have been replaced.
 //
-// A line can't be dropped. It ends by `close`, by `discard`, or by being folded into another.
+// A line can't be dropped. It ends by `close`, by `yield_to`, or by being folded into another.
 pub unique type Tracked {
   pub readonly line: Line,
   pub painted_in: Repaint = 0,
   hold: Hold? = none,
   earlier: Box<Earlier>? = none,  // boxed, since most lines have none and all get moved
 } must finish
+  claim if @hold is some(hold) { stands_for(hold.entry, @line) }
+
+// An entry that's on hold is never out of date, and a task's is never just a warning.
+pub spec fn stands_for(entry: Entry, line: Line) -> Bool {
+  entry.text == line.reading.text and (entry.kind is :ordinary | :final(_) or not line.is_task)
+}
 
 pub fn Tracked.new(take line: Line) -> Tracked { Tracked { line } }
 
@@ -35,11 +42,15 @@ pub fn Tracked.may_be_half_of(self, frame: Frame) -> Bool {
 }
 
 pub fn Tracked.repaint(edit self, edit journal: Journal, frame: Frame, take reading: Reading) {
-  is_redrawn = @line.shows(frame.text)
-  if @line.repaint(frame, reading) is some(warning) { journal.add(warning) }
+  // A warning that this wipes out goes in the log, unless it's there already.
+  claim if (old @line).has_unlogged_warning() and not frame.is_extension {
+    @line.reading.warns_as(old @line.reading) or journal.has(:warning, old @line.reading.text)
+  }
 
   // An ordinary line keeps its place in the log when it's drawn again.
+  is_redrawn = reading.text == @line.reading.text
   if not (is_redrawn and @is_held_as_ordinary()) { @withdraw_hold(edit journal) }
+  if @line.repaint(frame, reading) is some(warning) { journal.add(warning) }
 }
 
 // An entry that's on hold would have the wrong duration, so this withdraws it.
@@ -49,9 +60,12 @@ pub fn Tracked.work_until(edit self, edit journal: Journal, at: Duration) {
 }
 
 pub fn Tracked.log(edit self, edit journal: Journal, take entry: Entry, at: Duration) {
-  if entry.kind is :final(_) { @drop_earlier(edit journal) }
-  @line.mark_logged(entry.kind, at)
+  proved require entry.text == @line.reading.text
+
+  kind = entry.kind
+  if kind is :final(_) { @drop_earlier(edit journal) }
   journal.add(entry)
+  @line.mark_logged(kind, at, proof_only(journal))
 }
 
 pub fn Tracked.log_if_due(edit self, edit journal: Journal, now: Duration, interval: Duration) {
@@ -73,6 +87,8 @@ pub fn Tracked.fold_into(
   edit journal: Journal,
   interval: Duration,
 ) {
+  proved require @held_since() is none
+
   earlier.drop_earlier(edit journal)
   if not earlier.line.is_left or earlier.is_held_as_ordinary() {
     earlier.withdraw_hold(edit journal)
@@ -129,11 +145,15 @@ pub fn Tracked.review_fold(edit self, edit journal: Journal, until: Duration) {
 pub fn Tracked.is_held_as_ordinary(self) -> Bool { @hold?.entry.kind is some(:ordinary) }
 
 pub fn Tracked.put_on_hold(edit self, edit journal: Journal, at: Duration) {
+  require @held_since() is none
+
   @review_fold(edit journal, at)
   @hold_entry(edit journal, @line.final_entry(at), at)
 }
 
 pub fn Tracked.hold_entry(edit self, edit journal: Journal, take entry: Entry, at: Duration) {
+  proved require @held_since() is none and stands_for(entry, @line)
+
   if replace(edit @hold, journal.hold(entry, at)) is not none {
     panic("a line has one hold at most")
   }
@@ -144,28 +164,52 @@ fn Tracked.withdraw_hold(edit self, edit journal: Journal) {
 }
 
 pub fn Tracked.confirm_hold(edit self, edit journal: Journal) {
+  claim @held_since() is none
+  claim if old @hold is some(held) { journal.has(held.entry.kind, @line.reading.text) }
+
   hold = @hold.take() else return
   (kind, since) = (hold.entry.kind, hold.since)
   if kind is :ordinary { @unfold(edit journal) } else { @drop_earlier(edit journal) }
   journal.confirm(hold)
-  @line.mark_logged(kind, since)
+  @line.mark_logged(kind, since, proof_only(journal))
 }
 
 // Ends a line that disappeared at this time.
 pub fn Tracked.close(take self, edit journal: Journal, at: Duration) {
+  // If the log is missing its last state, that's logged. A task's entry has a duration.
+  claim if (old @line).is_open() {
+    any kind: Kind {
+      journal.has(kind, old @line.reading.text)
+        and (kind is :final(_) or not old @line.is_task or (old self).is_held_as_ordinary())
+    }
+  }
+
   if @is_open() { @put_on_hold(edit journal, at) }
   @confirm_hold(edit journal)
   @drop_earlier(edit journal)
   @discard()
 }
 
-// Ends a line without another entry.
-pub fn Tracked.discard(take self) {
+// Ends a line with no entry, since it was only the first half of this frame.
+pub fn Tracked.yield_to(take self, frame: Frame) {
+  proved require frame.is_extension and not @line.is_animated and @is_settled()
+
+  @discard()
+}
+
+// Whether it has nothing on hold, for itself or for an earlier line.
+pub spec fn Tracked.is_settled(self) -> Bool { @hold is none and @earlier is none }
+
+fn Tracked.discard(take self) {
+  proved require @is_settled()
+
   (_, hold) = @into_parts()
   if hold is not none { panic("the line's hold has been settled") }
 }
 
 fn Tracked.into_parts(take self) -> (Line, Hold?) {
+  proved require @earlier is none
+
   Tracked { line, hold, earlier, .. } = take self
   if earlier is not none { panic("the line's fold has been settled") }
   (line, hold)

@@ -3,7 +3,7 @@
 // When a progress line disappears, it may have ended or it may be about to be redrawn. Its final
 // entry is put on hold, and later entries wait behind it, so that the log stays in order either
 // way.
-import ./entries { Entry }
+import ./entries { Entry, Kind }
 
 // Ties a hold to its place in the queue.
 type Ticket = Int
@@ -22,8 +22,22 @@ pub type Journal { slots: List<Slot> = [], next_ticket: Ticket = 0 }
 
 pub fn Journal.new() -> Journal { Journal {} }
 
+// Whether such an entry is queued for good. Only `take_ready` removes one that is.
+pub spec fn Journal.has(self, kind: Kind, text: Str) -> Bool {
+  any slot in @slots {
+    slot is :ready(entry) and entry.kind == kind and entry.text == text
+  }
+}
+
+pub spec fn Journal.keeps_all_of(self, before: Journal) -> Bool {
+  every kind: Kind, text: Text {
+    if before.has(kind, text) { @has(kind, text) }
+  }
+}
+
 pub fn Journal.add(edit self, take entry: Entry) {
   claim @slots == old @slots + [Slot.ready(old entry)]
+  claim @has(old entry.kind, old entry.text) and @keeps_all_of(old self)
 
   @slots.push(:ready(entry))
 }
@@ -47,6 +61,8 @@ pub fn Journal.confirm(edit self, take hold: Hold) {
       and @slots == (old @slots).with_item_at(i, :ready(old hold.entry))
   }
 
+  claim @has(old hold.entry.kind, old hold.entry.text) and @keeps_all_of(old self)
+
   Hold { ticket, entry, .. } = take hold
   index = @find_held(ticket)
   @slots[index] = :ready(entry)
@@ -58,6 +74,8 @@ pub fn Journal.withdraw(edit self, take hold: Hold) {
     (old @slots)[i] == :held(old hold.ticket)
       and @slots == (old @slots)[..i] + (old @slots)[i + 1..]
   }
+
+  claim @keeps_all_of(old self)
 
   Hold { ticket, .. } = take hold
   _ = @slots.remove(@find_held(ticket))

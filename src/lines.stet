@@ -1,6 +1,7 @@
 // One line of the command's output, followed through its repaints. A line that's never repainted is
 // ordinary, and any other is a task. These rules say which of its states go in the log.
 import ./entries { Entry, Kind }
+import ./journal { Journal }
 import ./readings { Likeness, Progress, Reading }
 import ./screen { Frame, RowId }
 
@@ -34,12 +35,12 @@ pub type Line {
   pub readonly is_task: Bool = false,
   // The cursor has come back to it, so leaving it again doesn't mean that it has ended.
   pub readonly is_revisited: Bool = false,
-  is_animated: Bool = false,   // Its present wording has been repainted.
+  pub readonly is_animated: Bool = false,  // Its present wording has been repainted.
   has_advanced: Bool = false,  // Its percentage or count has gone up.
-  has_run_on: Bool = false,    // It took over its percentage or count from another wording.
+  has_run_on: Bool = false,  // It took over its percentage or count from another wording.
   rewordings: Size = 0,
   fold: Fold? = none,
-  reading: Reading,
+  pub readonly reading: Reading,
   started_at: Duration,
   worded_at: Duration,  // when its present wording appeared
   staged_at: Duration,  // when its present stage began
@@ -48,6 +49,7 @@ pub type Line {
   replaced_at: Duration? = none,  // when it seemed to be replaced, unless it has come back since
   logged: Logged? = none,
 }
+  claim if @is_animated { @is_task }
 
 pub fn Line.new(frame: Frame, take reading: Reading) -> Line {
   claim result.started_at == frame.at
@@ -139,8 +141,6 @@ pub fn Line.can_outlive(self, other: Line) -> Bool {
 }
 
 fn Line.is_passing_warning(self) -> Bool { not @is_task and @reading.warning is not none }
-
-pub fn Line.shows(self, text: Str) -> Bool { @reading.text == text }
 
 // Whether it has been neither repainted nor logged.
 pub fn Line.is_untouched(self) -> Bool { not @is_task and @logged is none }
@@ -276,7 +276,7 @@ pub fn Line.repaint(edit self, frame: Frame, take reading: Reading) -> Entry? {
   var rescued: Entry? = none
   if @has_unlogged_warning() and not reading.warns_as(@reading) and not frame.is_extension {
     rescued = Entry { at: @changed_at, kind: :warning, text: @reading.text }
-    @mark_logged(:warning, frame.at)
+    @logged = Logged { kind: :warning, at: frame.at, reading: @reading }
   }
 
   is_changed = reading.text != @reading.text
@@ -301,7 +301,7 @@ pub fn Line.repaint(edit self, frame: Frame, take reading: Reading) -> Entry? {
   rescued
 }
 
-fn Line.has_unlogged_warning(self) -> Bool {
+pub fn Line.has_unlogged_warning(self) -> Bool {
   @reading.warning is not none
     and (@logged is not some(logged) or not logged.reading.warns_as(@reading))
 }
@@ -424,7 +424,9 @@ fn milestones_passed(reading: Reading) -> Int {
 }
 
 // Records that the line's present state has been put in the log.
-pub fn Line.mark_logged(edit self, kind: Kind, at: Duration) {
+pub fn Line.mark_logged(edit self, kind: Kind, at: Duration, journal: ProofOnly<Journal>) {
+  proved require journal.has(kind, @reading.text)
+
   claim @logged is some(logged)
     and identical(logged.reading, @reading)
     and identical(@reading, old @reading)

@@ -62,6 +62,8 @@ pub fn Tracker.apply(edit self, take event: Event) {
 }
 
 fn Tracker.extend(edit self, frame: Frame) {
+  require frame.is_extension
+
   @resolve()
   var tracked = @standing.swap_remove(frame.row) else panic("a reported row has a line")
   reading = readings.read(frame.text)
@@ -73,7 +75,7 @@ fn Tracker.extend(edit self, frame: Frame) {
       index = @find_displaced(frame, reading, likeness) else continue
       var owner = @displaced.remove(index).tracked
       owner.painted_in = tracked.painted_in
-      tracked.discard()
+      tracked.yield_to(frame)
       @repaint(owner, Frame { ..frame, is_extension: false }, reading)
       return
     }
@@ -210,6 +212,8 @@ fn Tracker.start_line(edit self, frame: Frame, reading: Reading) -> Tracked {
 
 // Makes a new line the successor of the one whose place it takes, if there is one.
 fn Tracker.follow_replaced(edit self, edit tracked: Tracked, frame: Frame, reading: Reading) {
+  proved require tracked.held_since() is none
+
   index = @find_replaced(
     frame,
     gone => frame.at - gone.at < grace and gone.tracked.line.is_replaced_by(frame, reading),
