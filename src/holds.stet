@@ -10,6 +10,7 @@ pub type Repaint = Int
 
 // A line as it was when it disappeared.
 type Earlier { line: Line, hold: Hold?, at: Duration }
+  claim @line.is_logged_if_ordinary()
   claim if @hold is some(hold) { stands_for(hold.entry, @line) }
 
 // `hold` is set while the line has an entry on hold in the journal: its final one, or an ordinary
@@ -88,6 +89,10 @@ pub fn Tracked.fold_into(
   interval: Duration,
 ) {
   proved require @held_since() is none
+  proved require earlier.line.may_be_folded(@line.reading, until)
+
+  // A line that's printed in the place of a block's row is still taken to be ordinary.
+  claim if old earlier.line.is_left and not @line.is_animated { @line.may_be_ordinary() }
 
   earlier.drop_earlier(edit journal)
   if not earlier.line.is_left or earlier.is_held_as_ordinary() {

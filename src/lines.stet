@@ -49,7 +49,7 @@ pub type Line {
   replaced_at: Duration? = none,  // when it seemed to be replaced, unless it has come back since
   logged: Logged? = none,
 }
-  claim if @is_animated { @is_task }
+  claim if @is_animated or @fold is not none { @is_task }
 
 pub fn Line.new(frame: Frame, take reading: Reading) -> Line {
   claim result.started_at == frame.at
@@ -202,6 +202,18 @@ pub fn Line.follow(edit self, earlier: Line, until: Duration, may_run_on: Bool) 
   count = if earlier.is_left { @rewordings } else { earlier.rewordings }
   is_ticker = is_fleeting and count == ticker_rewordings
   (is_ticker or @has_run_on) and earlier.logged?.kind is not some(:final(_))
+}
+
+// Whether it may be folded into the next wording, which can leave it with no entry of its own.
+pub spec fn Line.may_be_folded(self, next: Reading, until: Duration) -> Bool {
+  is_step = @is_animated and until - @worded_at >= 250ms
+  @reading.warning is none
+    and @is_logged_if_ordinary()
+    and (not is_step or @figure_goes_on_in(next))
+}
+
+pub spec fn Line.is_logged_if_ordinary(self) -> Bool {
+  @is_task or not @is_left or (@logged is some(logged) and logged.reading.text == @reading.text)
 }
 
 // Makes this new line stand for the earlier one too.

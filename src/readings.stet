@@ -26,6 +26,8 @@ pub data Reading {
 }
 
 pub fn read(take text: Text) -> Reading {
+  claim result.text == old text
+
   parts = tokens.split(text)
   fraction = find_fraction(parts)
   progress = find_percent(parts) else fraction

@@ -23,13 +23,14 @@ const max_displaced = 2 * screen.height
 
 // `after` is the last repaint before it disappeared. It's *outlived* when a later one, which left
 // it out, is painted over in its turn.
-data Displaced {
+type Displaced {
   tracked: Tracked,
   at: Duration,
   after: Repaint,
   outlived_at: Duration? = none,
   next_row: RowId? = none,  // where the lines that were below it have been drawn again
 }
+  claim @tracked.line.is_logged_if_ordinary()
 
 pub type Tracker {
   interval: Duration,
@@ -39,6 +40,8 @@ pub type Tracker {
   last_repaint: Repaint = 0,
   journal: Journal = Journal.new(),
 }
+  // An ordinary line is logged as soon as it's given its row, so nothing later can lose it.
+  claim every _, tracked in @standing { tracked.line.is_logged_if_ordinary() }
 
 pub fn Tracker.new(interval: Duration) -> Tracker { Tracker { interval } }
 
@@ -298,6 +301,8 @@ fn Tracker.place(edit self, take tracked: Tracked, at: Duration) {
 }
 
 fn Tracker.stand(edit self, take tracked: Tracked) {
+  proved require tracked.line.is_logged_if_ordinary()
+
   row = tracked.line.row
   if @standing.put(row, tracked) is not none { panic("a row is cleared before it's painted") }
 }
