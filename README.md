@@ -69,26 +69,58 @@ if the log couldn't be written, 126 if the command can't be run, 127 if it isn't
 the log's reader has gone. NOTES.md has the finer rules.
 
 ## What's proved
-These are about one line at a time (src/lines.stet), and the queue of entries (src/journal.stet).
-"What a line says" is its words and figures, without decoration such as a spinner.
-- A finished ordinary line is given an entry with its exact text, unless it has one, and once that's
-  recorded it isn't given another.
-- A line is let go without a final entry only if what it says is already recorded as logged, and for
-  a task, with a duration. A final entry has the line's last text.
-- When a line is painted over, its warning is still in it, or is given an entry, or already had one.
+The proofs begin once a frame has been read and given to a line, and end where an entry leaves the
+queue to be written. "What a line says" is its words and figures, without decoration such as a
+spinner.
+
+**Ordinary lines**
+- An ordinary line is queued with its exact text as soon as it's given its row, and isn't given a
+  second ordinary entry for that text. So it's never folded away before it's logged. That leaves out
+  a line that's itself folded into the wordings before it, which is only tested.
+
+**Final states**
+- Closing a line queues its last text, with a duration if it's a task, unless the log already has
+  that. No line is recorded as logged without its entry, and an entry on hold always has its line's
+  present text.
+- The compiler refuses code that drops a line, or that neither confirms nor withdraws an entry on
+  hold. A line that isn't closed is folded, or gives way to a longer frame before it's ever repainted.
+- A duration runs from the task's start to its end. If the task says it's finished, or the cursor has
+  left it, it runs to its last change, or until it was replaced. Which of those two is only tested.
+- A step isn't folded into the next wording, unless both have a figure of the same total that goes
+  up, or stays level after going up. One that's parted from those before it is timed from its own
+  start, and gives back their final entry. When to part it is only tested.
+
+**Warnings**
+- When a line is painted over, its warning is still in it, or is queued, or already was.
+- A wording with a warning is never folded away.
+
+**Spinners and progress**
+- A frame that says the same as a line counts as a match for it, unless they say nothing at all.
 - While a line says the same as when it was last logged, it earns no progress line. If it says
   something else, it earns an entry once the interval has passed.
 - A `~` line comes at least 2 seconds after the same task's previous entry, or the interval if that's
   shorter.
-- A wording that has been repainted and has stayed a quarter of a second isn't chosen for folding
-  into the next one, unless its figure runs on. One that's parted from those before it is timed from
-  its own start, and gives back their final entry. When to part it is only tested.
-- Entries leave the queue once each and in order. Only one that was on hold can be withdrawn.
+
+**The queue**
+- Entries leave once each and in order. Only a hold keeps them waiting, and only one that was on hold
+  can be withdrawn.
+
+## What's checked at run time
+That a row has one line, that a line has one hold and one fold at most, and that no line is left once
+the command has ended. If a bug broke one of those, unspin would panic, and not lose a line silently.
 
 ## What's only tested
-Everything that feeds those rules and acts on their answers: decoding the terminal, deciding which
-line a frame belongs to and when a line has ended, recognizing spinners, figures and warnings, the
-durations, and running the command. So the spec's promises are tested, and not proved, from end to
-end. src/rules.tests tries them on generated output, and beside another terminal emulator, and
-src/steps.tests tries the rule for steps on generated output. The scripts in test/ use real
-terminals, real signals and large outputs.
+Decoding the terminal, working out what a line says, recognizing figures and warnings, choosing among
+the lines that a frame matches, deciding when to close a line and whether to confirm or withdraw a
+hold, writing the entries, and running the command. So the spec's promises are tested, and not
+proved, from end to end. These tests in src/ generate their output:
+
+| File | What it checks |
+|-|-|
+| bars.tests | A tool's block of bars: their marks, durations and final lines, and its messages and warnings |
+| mixes.tests | Any mix of tickers, bars and messages: nothing is lost, and the log doesn't stall |
+| spinners.tests | A spinner doesn't change what a line says or earn a line, and a word or a figure does change it |
+| steps.tests | The rule for steps |
+| rules.tests | Any cursor moves, beside another terminal emulator, and any bytes |
+
+The scripts in test/ use real terminals, real signals and large outputs.
