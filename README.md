@@ -69,9 +69,9 @@ if the log couldn't be written, 126 if the command can't be run, 127 if it isn't
 the log's reader has gone. NOTES.md has the finer rules.
 
 ## What's proved
-The proofs begin once a frame has been read and given to a line, and end where an entry leaves the
-queue to be written. "What a line says" is its words and figures, without decoration such as a
-spinner.
+Most of the proofs begin once a frame has been read and given to a line, and all end where an entry
+leaves the queue to be written. "What a line says" is its words and figures, without decoration such
+as a spinner.
 
 **Ordinary lines**
 - An ordinary line is queued with its exact text as soon as it's given its row, and isn't given a
@@ -80,8 +80,8 @@ spinner.
 
 **Final states**
 - Closing a line queues its last text, with a duration if it's a task, unless the log already has
-  that. No line is recorded as logged without its entry, and an entry on hold always has its line's
-  present text.
+  what it says, and its duration. No line is recorded as logged without its entry, and an entry on
+  hold always has its line's present text.
 - The compiler refuses code that drops a line, or that neither confirms nor withdraws an entry on
   hold. A line that isn't closed is folded, or gives way to a longer frame before it's ever repainted.
 - A duration runs from the task's start to its end. If the task says it's finished, or the cursor has
@@ -95,6 +95,10 @@ spinner.
 - A wording with a warning is never folded away.
 
 **Spinners and progress**
+- What a line says is all of its tokens, in order. Where a token would begin, an ASCII spinner's
+  symbol, such as `|/-\`, is dropped and takes nothing with it. A figure or an ASCII word there is
+  never taken for decoration, but for a lone o, O or v. That whole frames then say the same, or
+  don't, is only tested.
 - A frame that says the same as a line counts as a match for it, unless they say nothing at all.
 - While a line says the same as when it was last logged, it earns no progress line. If it says
   something else, it earns an entry once the interval has passed.

@@ -28,12 +28,17 @@ pub data Reading {
 pub fn read(take text: Text) -> Reading {
   claim result.text == old text
 
+  // What a line says is all of its tokens, in order, and nothing else.
+  claim result.gist.bytes == spelled_out(tokens.split(old text))
+
   parts = tokens.split(text)
   fraction = find_fraction(parts)
   progress = find_percent(parts) else fraction
   is_at_zero = progress?.done == 0.0 and (fraction is none or fraction?.done == 0.0)
   var gist = "", name = "", words = "", head = "", head_words = "", marks = ""
   for index, token in parts {
+    invariant gist.bytes == spelled_out(parts[..index])
+
     if progress?.first_token == index {
       head = name
       head_words = words
@@ -65,6 +70,8 @@ pub fn read(take text: Text) -> Reading {
     warning,
   }
 }
+
+spec fn spelled_out(parts: [Token]) -> [u8] { parts.flat_map(token => token.text.bytes + [' ']) }
 
 fn add_token(edit text: Text, token: Token) {
   text.add(token.text)

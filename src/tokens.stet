@@ -97,6 +97,17 @@ pub fn split(line: Str) -> List<Token> {
 
 // Returns where the token that begins with `char` ends, and its meaning unless it's decoration.
 fn read_token(line: Str, start: Size, char: Char) -> (Size, Meaning?) {
+  // A common spinner's character is decoration, and takes nothing else with it.
+  claim if char is '|' | '/' | '-' | '\\' | '.' | '*' | '+' | '@' | '<' | '>' | '^' {
+    result.1 is none and result.0 == start + 1
+  }
+
+  // A figure never is, and nor is a word, but for the three letters that spinners use.
+  claim if char is '0'..='9' { result.1 is not none }
+  claim if char is 'a'..='z' | 'A'..='Z' and result.1 is none {
+    line[start..result.0] is "o" | "O" | "v"
+  }
+
   if char is '0'..='9' { return read_figure(line, start) }
   if is_alphanumeric(char) {
     end = end_of_word(line, start)
