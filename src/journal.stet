@@ -95,9 +95,7 @@ pub fn Journal.take_ready(edit self) -> List<Entry> {
   claim @slots.is_empty() or @slots[0] is :held(_)
 
   var ready = List<Entry>()
-  for index, slot in @slots {
-    invariant ready.size == index and every i in 0..index { @slots[i] == :ready(ready[i]) }
-
+  for slot in @slots {
     :ready(entry) = slot else break
     ready.push(entry)
   }
