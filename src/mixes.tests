@@ -59,7 +59,7 @@ fn Mix.pieces(self) -> List<(Text, Duration)> {
 test "every warning in a mix reaches the log" (mix: Mix) {
   log = timed_log(mix.pieces())
   for n, stroke in mix.strokes {
-    if stroke.words.text.contains("w#") { expect log.any(line => line.words().has("w{n}")) }
+    if stroke.words.text.contains("w#") { expect log.any(line => "{line} ".contains("w{n} ")) }
   }
 }
 

@@ -49,6 +49,10 @@ test "a finished bar is still the same task once its warning has gone" {
     == ["! get 100% (mirror failed)", "= get 100% (took 0.4s)"]
 }
 
+test "a warning that's left as the tail of a shorter frame is logged there, once" {
+  expect log_of([" get 1% mirror failed", "\rget 100%"]) == ["= get 100%mirror failed (took 0.0s)"]
+}
+
 test "warnings that differ only in a figure are each logged" {
   (first, second) = each(
     ("warning: disk 91% full", "warning: disk 92% full"),
