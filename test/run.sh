@@ -45,3 +45,8 @@ expect_exit 4 "$PROGRAM" sh -c 'exec >&- 2>&-; sleep 0.3; exit 4'
 expect_exit 0 timeout 20 "$PROGRAM" sh -c 'trap "" HUP; sleep 30 & echo $! > pid'
 grep -q '^State:.*sleeping' "/proc/$(cat pid)/status"
 kill "$(cat pid)"
+
+# Nor is one that never stops printing.
+chatter='import os, time
+while True: os.write(1, b"."); time.sleep(0.0001)'
+expect_exit 0 timeout -s KILL 10 "$PROGRAM" sh -c 'trap "" HUP; python3 -c "$1" 2>&- & sleep 0.5' sh "$chatter"
