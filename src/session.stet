@@ -23,6 +23,9 @@ const max_read_bytes = 1 << 20
 // has the terminal open.
 const linger = 500ms
 
+// Enough to empty the terminal once that time is up, at 4 KB a read.
+const max_late_reads = 64
+
 // How long the command gets to clean up once the log is lost, and the log to be read after a
 // signal.
 const stop_grace = 2s
@@ -153,10 +156,12 @@ fn read_for(limit: Duration, terminal: net.ConnId, edit output: List<u8>) -> Rea
 fn read_remainder(terminal: net.ConnId) -> List<u8> {
   var output = List<u8>()
   deadline = Clock.monotonic() + linger
-  while output.size < max_read_bytes {
+  var late_reads = 0
+  while output.size < max_read_bytes and late_reads < max_late_reads {
     // Past the deadline, it still takes whatever is already there.
-    limit = max(deadline - Clock.monotonic(), 1ms)
-    if read_for(limit, terminal, edit output) is not :some_bytes { break }
+    time_left = deadline - Clock.monotonic()
+    if time_left <= 1ms { late_reads += 1 }
+    if read_for(max(time_left, 1ms), terminal, edit output) is not :some_bytes { break }
   }
 
   output
