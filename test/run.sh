@@ -50,3 +50,8 @@ kill "$(cat pid)"
 chatter='import os, time
 while True: os.write(1, b"."); time.sleep(0.0001)'
 expect_exit 0 timeout -s KILL 10 "$PROGRAM" sh -c 'trap "" HUP; python3 -c "$1" 2>&- & sleep 0.5' sh "$chatter"
+
+# A script that prints through tee loses nothing when it ends first.
+expect_exit 0 "$PROGRAM" bash -c 'exec > >(tee copy); seq 20000; echo last'
+expect_text out '| last'
+expect_text copy last
