@@ -55,4 +55,6 @@
 - SIGINT, SIGTERM, SIGHUP, SIGQUIT, SIGUSR1 and SIGUSR2 go to the command's process group. Ctrl-Z
   stops only the wrapper.
 - If the log can't be written, the command gets SIGTERM, and is killed 2 seconds later.
-- What the command leaves running is logged for half a second more, and isn't waited for.
+- What the command leaves running is logged for half a second more, or up to 1 MB. It isn't waited
+  for or killed, but its later writes to the terminal fail.
+- The command's parent is a second copy of unspin, which `ps` shows as `exe`. So /proc has to be there.

@@ -6,6 +6,8 @@ import exec
 import io
 import sockets { Signals }
 import unix
+import ./children { Ending, Failure }
+import ./leader
 import ./session
 
 // These are the codes of env(1) and timeout(1), so a script can tell them from the command's.
@@ -30,24 +32,32 @@ Options is cli.Cli {
   arguments as "ARGUMENT"
 }
 
-fn report_failure(failure: session.Failure, program: Str) -> u8 {
+fn report_failure(failure: Failure, program: Str) -> u8 {
   match failure {
     :not_started(:missing) => io.report(not_found_code, "unspin: {program}: command not found")
     :not_started(cause) => io.report(not_runnable_code, "unspin: {program}: {cause}")
     :not_runnable =>
       io.report(not_runnable_code, "unspin: {program}: not a program, and has no #! line")
+    :no_leader => io.report(own_failure_code, "unspin: can't start /proc/self/exe")
     :terminal_broken => io.report(own_failure_code, "unspin: can't read the command's terminal")
     :log_lost(e) if e.reason is :closed => 141
     :log_lost(e) => io.report(own_failure_code, "unspin: the log is incomplete: {e}")
   }
 }
 
+fn run(options: Options) -> Ending {
+  arguments = options.arguments.texts()
+  if leader.is_this_process() {
+    return leader.run(exec.any_program(options.command.setting(), arguments))
+  }
+
+  itself = exec.any_program("/proc/self/exe", ["--", options.command.text()] + arguments)
+  session.run(itself, options.columns, options.interval)
+}
+
 fn main() -> u8 {
   options = cli.read<Options>("unspin") catch e { return cli.report(e) }
-  command = exec.any_program(options.command.setting(), options.arguments.texts())
-  ending = session.run(command, options.columns, options.interval) catch failure {
-    return report_failure(failure, options.command.text())
-  }
+  ending = run(options) catch failure { return report_failure(failure, options.command.text()) }
 
   match ending {
     :exited(code) => u8(code)

@@ -5,11 +5,12 @@ import server/scenarios { CommandResult, run_command, start_command }
 
 with scenarios
 
-// Runs a scene in which the program `build` takes these steps and then exits with `code`.
+// Runs a scene in which the program `build` takes these steps and then exits with `code`. The
+// script plays the leader too, so the real one is tried by the scripts in test/.
 fn with_build(steps: List<ScriptStep>, code: Int = 0, scene: fn()) {
   scenarios.run(main, autostart: false, () => {
     Exec.only_scripts = true
-    Exec.register("build", Script { steps, code })
+    Exec.register("/proc/self/exe", Script { steps, code }, ["--", "build"])
     scene()
   })
 }
@@ -24,7 +25,7 @@ test "it logs the command's output, and passes on its exit code" {
 test "options after the command are the command's" {
   with_build([], scene: () => {
     expect run_command("-w 80 build -w 5 --help") == CommandResult {}
-    expect Exec.calls == [["build", "-w", "5", "--help"]]
+    expect Exec.calls == [["/proc/self/exe", "--", "build", "-w", "5", "--help"]]
     expect Exec.start_settings[0].columns == 80
   })
 }
@@ -34,8 +35,15 @@ test "a wrong command line, or a missing command, has its own exit code" {
     expect run_command("").exit_code == 2
     expect run_command("-w 0 build").exit_code == 2
     expect run_command("-i 0s build").exit_code == 2
-    expect run_command("nope")
-      == CommandResult { exit_code: 127, stderr: "unspin: nope: command not found\n" }
+    leading = run_command("UNSPIN_IS_LEADER=1 nope", has_terminal: true)
+    expect leading == CommandResult { exit_code: 127, stderr: "unspin: nope: command not found\n" }
+  })
+}
+
+test "the command isn't blamed if unspin can't start its own copy" {
+  with_build([], scene: () => {
+    expect run_command("unscripted")
+      == CommandResult { exit_code: 125, stderr: "unspin: can't start /proc/self/exe\n" }
   })
 }
 

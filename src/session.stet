@@ -3,16 +3,13 @@ import exec
 import io
 import net
 import sockets
-import system
 import tasks
-import unix
+import ./children { Ending, Failure }
 import ./condenser { Condenser }
+import ./leader
 import ./screen
 
 pub type Columns = Int where 1 <= it <= 65_535  // A terminal keeps its size in 16 bits.
-pub type Ending = exited(Int) | killed(Int)
-
-pub type Failure = not_started(system.FsError) | not_runnable | terminal_broken | log_lost(io.Error)
 
 const poll_interval = 100ms
 
@@ -26,47 +23,22 @@ const linger = 500ms
 // Enough to empty the terminal once that time is up, at 4 KB a read.
 const max_late_reads = 64
 
-// How long the command gets to clean up once the log is lost, and the log to be read after a
-// signal.
-const stop_grace = 2s
-
-// The command has a session of its own, so these only reach it if they're passed on.
-const forwarded_signals: List<unix.SignalKind> = [:int, :term, :hup, :quit, :usr1, :usr2]
-
+// `command` starts the leader, which runs the user's command and stands in for it here.
 pub fn run(command: Command, columns: Columns, interval: Duration) -> Ending {
-  sockets.receive_signals(forwarded_signals, signals => {
+  sockets.receive_signals(children.forwarded_signals, signals => {
     started = Clock.monotonic()
     child = start(command, columns)
     terminal = Exec.stream(child, :output) else panic("the output is a terminal")
     tasks.cancel_when(
       () => relay(child, terminal, started, Condenser.new(columns, interval)),
-      () => forward(signals, child.id()),
+      () => children.forward(signals, child.id()),
     ) catch failure {
-      _ = exec.stop(child, :term, stop_grace)
+      _ = exec.stop(child, :term, children.stop_grace)
       fail failure
     }
 
-    ending_of(child)
+    children.ending_of(child)
   })
-}
-
-// The command decides what a signal means, and its last words are logged like any others. Once it
-// has ended, another signal limits the wait for the log, in case its reader is stuck.
-fn forward(signals: sockets.SignalQueue, child: exec.ChildId) {
-  while signals.next() is some(signal) and not Exec.has_ended(child) {
-    // This only fails if the command has just ended, or has become another user's, as under sudo.
-    _ = Exec.signal(child, signal, group: true)
-  }
-
-  _ = tasks.sleep(stop_grace)
-}
-
-fn ending_of(child: exec.Child) -> Ending {
-  match exec.wait_for_end(child) {
-    :exited(code) => :exited(code)
-    :killed(signal) => :killed(signal)
-    :gone | :timed_out => panic("the command has ended, and nothing else waits for it")
-  }
 }
 
 fn start(command: Command, columns: Columns) -> exec.Child {
@@ -78,13 +50,14 @@ fn start(command: Command, columns: Columns) -> exec.Child {
   options = exec.Start {
     input: :inherit,
     output: :terminal,
-    error: :terminal,
+    error: :inherit,  // for the leader's own messages
     rows: screen.height,
     columns,
     terminal_modes: modes,
     passes_inherited_fds: true,
     parent_death_signal: :hup,
     settings: [
+      leader.marker(),
       exec.EnvVar { name: "TERM", value: "xterm" },
       exec.unset("COLUMNS"),
       exec.unset("LINES"),
@@ -94,11 +67,7 @@ fn start(command: Command, columns: Columns) -> exec.Child {
     ],
   }
 
-  match exec.start(command, options) {
-    :started(child) => child
-    :not_runnable => fail Failure.not_runnable
-    :failed(cause) => fail Failure.not_started(cause)
-  }
+  children.start(command, options) catch _ { fail Failure.no_leader }
 }
 
 fn relay(

@@ -23,6 +23,13 @@ expect_exit 0 "$PROGRAM" -w 77 sh -c 'test -t 1 && test -t 2 && stty size < /dev
 expect_text out '100 77'
 expect_text out 'cat'
 
+# The command is in the foreground, or git and others would hide their progress. It may be unspin.
+expect_exit 0 "$PROGRAM" python3 -c 'import os; assert os.tcgetpgrp(1) == os.getpgrp()'
+expect_exit 0 timeout 20 "$PROGRAM" stty -F /dev/tty -echo
+expect_exit 0 "$PROGRAM" "$PROGRAM" printf '[%s]\n' -- -w
+expect_text out '| 00:00:'
+expect_text out '[--]'
+
 # Input reaches the command untouched, and a question on the terminal doesn't hang.
 printf 'a\003\004\r\nb' > in
 expect_exit 0 "$PROGRAM" sh -c 'cat > copy' < in
@@ -35,6 +42,9 @@ expect_exit 137 "$PROGRAM" sh -c 'kill -9 $$'
 expect_exit 127 "$PROGRAM" no-such-command
 expect_text err 'command not found'
 expect_exit 126 "$PROGRAM" ./in
+chmod +x in
+expect_exit 126 "$PROGRAM" ./in
+expect_text err 'has no #! line'
 expect_exit 125 sh -c '"$PROGRAM" echo hello > /dev/full'
 expect_text err 'the log is incomplete'
 
@@ -42,7 +52,7 @@ expect_text err 'the log is incomplete'
 expect_exit 4 "$PROGRAM" sh -c 'exec >&- 2>&-; sleep 0.3; exit 4'
 
 # A process that the command leaves running is neither waited for nor killed.
-expect_exit 0 timeout 20 "$PROGRAM" sh -c 'trap "" HUP; sleep 30 & echo $! > pid'
+expect_exit 0 timeout 20 "$PROGRAM" sh -c 'sleep 30 & echo $! > pid'
 grep -q '^State:.*sleeping' "/proc/$(cat pid)/status"
 kill "$(cat pid)"
 

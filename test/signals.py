@@ -54,6 +54,13 @@ process.stdout.close()
 assert process.wait(10) == 141
 wait_until_gone(pid)
 
+# That holds even if it ignores the request to stop.
+process = start("trap '' TERM HUP; echo $$; while :; do echo y; sleep 0.1; done")
+pid = int(next_entry(process)[2:])
+process.stdout.close()
+assert process.wait(10) == 141
+wait_until_gone(pid)
+
 # If nobody reads the log, one signal still ends the command, and a second ends the wrapper.
 process = start("echo $$; exec yes")
 pid = int(next_entry(process)[2:])

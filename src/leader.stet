@@ -1,0 +1,45 @@
+// Leads the terminal's session, so that the command doesn't.
+//
+// When a session's leader ends, Linux hangs up on the terminal's foreground group. That would kill
+// all that the command left running, such as a tee that still has its last lines. So a second copy
+// of this program does what a shell does: it runs the command as a job, and takes the terminal back
+// before it ends. It also passes on signals, and main makes it end as the command did.
+import exec
+import sockets
+import tasks
+import ./children { Ending, Failure }
+
+// Tells a copy of this program that it's the leader.
+pub fn marker() -> exec.EnvVar { exec.EnvVar { name: "UNSPIN_IS_LEADER", value: "1" } }
+
+pub fn is_this_process() -> Bool { Env.get("UNSPIN_IS_LEADER") is not none }
+
+pub fn run(command: Command) -> Ending {
+  :ok(terminal) = Exec.open_stream("/dev/tty", :both) else fail Failure.terminal_broken
+  options = exec.Start {
+    input: :inherit,
+    output: :inherit,
+    error: :same_as_output,
+    group: :new_group,
+    passes_inherited_fds: true,
+    settings: [exec.unset("UNSPIN_IS_LEADER")],
+  }
+
+  sockets.receive_signals(children.forwarded_signals, signals => {
+    child = children.start(command, options)
+
+    // These only fail if the command has already ended. It has been stopped if it used the terminal
+    // before it was given it.
+    _ = Exec.set_foreground(terminal, child)
+    _ = Exec.signal(child, :cont, group: true)
+
+    tasks.cancel_when(
+      () => { _ = Exec.wait_without_reaping(child) },
+      () => children.forward(signals, child.id()),
+    )
+
+    // This only fails if the terminal has been closed.
+    _ = Exec.reclaim_foreground(terminal)
+    children.ending_of(child)
+  })
+}
