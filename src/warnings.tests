@@ -64,6 +64,16 @@ test "warnings that differ only in a figure are each logged" {
   expect log_of(["{first}\r{second}\r^[K"]) == ["! {first}", "= {second} (took 0.0s)"]
 }
 
+test "so are warnings that differ only in a place, a quoted symbol or a numbered label" {
+  (first, second) = each(
+    ("a.c:3:5: warning: unused x", "a.c:9:7: warning: unused x"),
+    ("error: expected ';'", "error: expected ')'"),
+    ("shard 1: 2 failed", "shard 2: 2 failed"),
+  )
+
+  expect log_of(["{first}\r^[K{second}\r^[K"], 200ms).any(line => line.contains(first))
+}
+
 test "a tally warns when it changes, and not with each frame" {
   pieces = List.filled_by(90, n => "\r{n} passed, {n / 40} failed")
   expect log_of(pieces) == ["! 79 passed, 1 failed", "= 89 passed, 2 failed (took 0.0s)"]
