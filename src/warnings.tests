@@ -1,4 +1,4 @@
-import ./playback { log_of, stamped_log }
+import ./playback { Pause, log_of, stamped_log, text_of }
 import ./readings
 
 fn key_of(line: Str) -> Text? { readings.read(line).warning }
@@ -91,4 +91,70 @@ test "a warning that stays is logged without waiting to be painted over" {
 
 test "an ordinary warning appears once, even if it comes in pieces or is erased later" {
   expect log_of(["error: ", "no file", "\n", "^[A^[K"], 300ms) == ["| error: no file"]
+}
+
+// Any two warnings about different things
+
+type Figure = Int where 0 <= it <= 120
+type Symbol = Int where 0 <= it <= 30
+
+table Quotes | opening: Str | closing: Str {
+  single     | "'"          | "'"
+  double     | "\""         | "\""
+  backticks  | "`"          | "`"
+  gnu        | "`"          | "'"
+  curly      | "‘"          | "’"
+}
+
+// What a warning is about.
+type Subject =
+  | name(Figure)
+  | numbered(Figure)
+  | line(Figure)
+  | place(Figure, Figure)
+  | quoted(Quotes, Symbol)
+
+fn Subject.text(self) -> Text {
+  match self {
+    :name(n) => "pkg{n}"
+    :numbered(n) => "shard {n}"
+    :line(n) => "Makefile:{n}"
+    :place(line, column) => "src/a.c:{line}:{column}"
+    :quoted(quotes, n) => {
+      "{quotes.opening}{Char(`!#$%&()*+,-./:;<=>?@[\]_{|}~oOv`[n])}{quotes.closing}"
+    }
+  }
+}
+
+// Another subject of the same form.
+fn Subject.next(self) -> Subject {
+  match self {
+    :name(n) => :name((n + 1) % 121)
+    :numbered(n) => :numbered((n + 1) % 121)
+    :line(n) => :line((n + 1) % 121)
+    :place(line, column) => :place(line, (column + 1) % 121)
+    :quoted(quotes, n) => :quoted(quotes, (n + 1) % 31)
+  }
+}
+
+table Wording | text: Str {
+  level_first | "warning: bad #"
+  level_later | "#: warning: unused"
+  bracketed   | "[WARN] at #"
+  phrase      | "# not found"
+  tally       | "#: 2 failed"
+  on_bar      | "get 45% (error in #)"
+}
+
+test "a warning isn't lost to one about something else" (
+  wording: Wording,
+  subject: Subject,
+  is_in_block: Bool,
+  pause: Pause,
+) {
+  texts = [subject, subject.next()].map(about => wording.text.replace("#", about.text()))
+  frames = ["get 1%"] + texts + ["get 100%"]
+  pieces = frames.map(text => if is_in_block { "^[A^[K{text}\n" } else { "\r^[K{text}" })
+  logged = log_of(pieces, pause.length).map(line => text_of(line))
+  for text in texts { expect logged.has(text) }
 }
