@@ -13,7 +13,13 @@ pub type Meaning =
 
 // `follows_slash` is also true after "of", as in "3 of 10". `is_attached` means that nothing but
 // the slash parts it from the token before, so that slash isn't a spinner.
-pub data Token { text: Str, meaning: Meaning, follows_slash: Bool, is_attached: Bool }
+pub data Token {
+  text: Str,
+  meaning: Meaning,
+  follows_slash: Bool,
+  is_attached: Bool,
+  precedes_colon: Bool,
+}
 
 table is_mark(char: Char) -> Bool {
   '✔' or '✓' or '✅' or '✖' or '✗' or '✘' or '❌' or '⚠' => true
@@ -22,6 +28,11 @@ table is_mark(char: Char) -> Bool {
 
 table is_bar_cell(char: Char) -> Bool {
   '#' or '=' or '█' or '▓' or '━' or '■' or '▰' => true
+  else => false
+}
+
+table is_quote(char: Char) -> Bool {
+  '\'' or '"' or '`' or '‘' or '’' or '“' or '”' => true
   else => false
 }
 
@@ -82,7 +93,13 @@ pub fn split(line: Str) -> List<Token> {
       follows_slash = true
     } else if meaning is some(known) {
       is_attached = follows_slash and at == last_end + 1
-      tokens.push(Token { text, meaning: known, follows_slash, is_attached })
+      precedes_colon = line.get(end) == ':'
+      var token = Token { text, meaning: known, follows_slash, is_attached, precedes_colon }
+      if at == last_end + 1 and tokens.last() is some(file) and token.is_place_in(file) {
+        token.meaning = :number(none)
+      }
+
+      tokens.push(token)
       last_end = end
       follows_slash = false
     } else if char != ' ' {
@@ -93,6 +110,11 @@ pub fn split(line: Str) -> List<Token> {
   }
 
   tokens
+}
+
+// Whether what looks like a time is a line and a column, as in "a.c:3:15" or "Makefile:3:15:".
+fn Token.is_place_in(self, file: Token) -> Bool {
+  @meaning is :timing and file.precedes_colon and (@precedes_colon or file.text.has('.'))
 }
 
 // Returns where the token that begins with `char` ends, and its meaning unless it's decoration.
@@ -115,11 +137,25 @@ fn read_token(line: Str, start: Size, char: Char) -> (Size, Meaning?) {
   }
 
   next = start + char.utf8_size()
+  if is_quote(char) and end_of_quoted_symbol(line, next) is some(end) { return (end, :word) }
   if is_bar_cell(char) and char_at(line, next) == char {
     return (end_of_run(line, start, "", other => other == char), :bar)
   }
 
   (next, if is_mark(char) { :mark } else { none })
+}
+
+// A symbol in quotes, as in "expected ';'", is no spinner. Returns where its closing quote ends.
+fn end_of_quoted_symbol(line: Str, start: Size) -> Size? {
+  end = end_of_run(line, start, "", char => char != ' ' and not is_quote(char))
+  symbol = line[start..end]
+  closing = try char_at(line, end)
+  is_symbol = is_spinner_letter(symbol) or not symbol.char_list().any(char => is_alphanumeric(char))
+  if is_quote(closing) and is_symbol and not symbol.is_empty() {
+    end + closing.utf8_size()
+  } else {
+    none
+  }
 }
 
 fn read_figure(line: Str, start: Size) -> (Size, Meaning?) {

@@ -38,7 +38,11 @@ pub fn key(line: Str, parts: [Token], name: Str, words: Str) -> Text? {
   }
 
   if alarm_phrases.any(phrase => lower.contains(phrase)) { return copy name }
-  if tallies.is_empty() { none } else { "{words}{tallies}" }
+  if tallies.is_empty() { return none }
+
+  // Other numbers are taken for counts that move, but the 2 in "shard 2: 1 failed" is a name.
+  labels = parts.filter(part => part.precedes_colon and part.meaning is :number(_))
+  "{words}{tallies}{labels.map(label => label.text).join(" ")}"
 }
 
 // The count in "2 errors" or "failed=2". Such a line warns again only when that count changes.
