@@ -53,6 +53,12 @@ test "a warning that's left as the tail of a shorter frame is logged there, once
   expect log_of([" get 1% mirror failed", "\rget 100%"]) == ["= get 100%mirror failed (took 0.0s)"]
 }
 
+test "a warning is kept though its word runs into the bar that it was painted on" {
+  bar = "\rdownloading package"
+  expect log_of(["{bar} 3%", "{bar} 4%", "\rmirror failed", "{bar} 5%"], 50ms)
+    == ["! mirror failedackage 4%", "= downloading package 5% (took 0.2s)"]
+}
+
 test "warnings that differ only in a figure are each logged" {
   (first, second) = each(
     ("warning: disk 91% full", "warning: disk 92% full"),
