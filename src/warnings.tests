@@ -164,3 +164,41 @@ test "a warning isn't lost to one about something else" (
   logged = log_of(pieces, pause.length).map(line => text_of(line))
   for text in texts { expect logged.has(text) }
 }
+
+// Any warning that's painted with no erasure and no space around it
+
+table Alarm | text: Str {
+  last_word | "zq failed"
+  first     | "WARN zq"
+  alone     | "zq.c: retrying"
+}
+
+table Backdrop | frame: Str {
+  bar          | "downloading-package #%"
+  bar_first    | "#% downloading"
+  ticker       | "src/generated/f#.c"
+  spinner      | "| Resolving-dependencies"
+}
+
+// What's written, a piece at a time. "@" is the warning, and "*" is the task's frame.
+table Collision | writes: Str {
+  over_frame    | "\r@"
+  after_frame   | "@"
+  before_frame  | "\r^[K@,*"
+  between       | "@,*,*"
+}
+
+test "a warning is kept, whatever it runs into" (
+  alarm: Alarm,
+  backdrop: Backdrop,
+  collision: Collision,
+  pause: Pause,
+) {
+  if pause is :instant { return }  // Then nothing shows where one write ends.
+  frames = List.filled_by(12, n => backdrop.frame.replace("#", "{n + 1}"))
+  writes =
+    collision.writes.split(',').map(text => text.replace("@", alarm.text).replace("*", frames[8]))
+  painted = frames.map(frame => "\r^[K{frame}")
+  log = log_of(painted[..8] + writes + painted[9..], pause.length)
+  expect log.any(line => line.contains(alarm.text))
+}
