@@ -3,57 +3,79 @@
 // Stands in each column after the first of a wide character or a tab.
 const filler: Char = '\u{0}'
 
+// `is_seam` means that it wasn't written along with the character before it.
+data Cell { char: Char, is_seam: Bool = false }
+
+const blank_cell = Cell { char: ' ' }
+const filler_cell = Cell { char: filler }
+
 pub type Cells {
-  chars: List<Char> = [],
+  cells: List<Cell> = [],
   marks: Map<Int, Text> = Map(),  // accents and other characters of no width, by their column
 }
 
 pub fn Cells.new() -> Cells { Cells {} }
 
-pub fn Cells.width(self) -> Size { @chars.size }
+pub fn Cells.width(self) -> Size { @cells.size }
 
-pub fn Cells.put(edit self, column: Size, char: Char, width: Size) {
+pub fn Cells.put(edit self, column: Size, char: Char, width: Size, is_seam: Bool = false) {
   require width >= 1
 
-  if column >= @chars.size {
-    @chars.grow_to(column, ' ')
-    @chars.push(char)
-    @chars.grow_to(column + width, filler)
+  if column >= @cells.size {
+    @cells.grow_to(column, blank_cell)
+    @cells.push(Cell { char, is_seam })
+    @cells.grow_to(column + width, filler_cell)
     return
   }
 
   @blank(column, column + width)
-  @chars.grow_to(column + width, ' ')
-  @chars[column] = char
-  for covered in column + 1..column + width { @chars[covered] = filler }
+  @cells.grow_to(column + width, blank_cell)
+  @cells[column] = Cell { char, is_seam }
+  for covered in column + 1..column + width { @cells[covered] = filler_cell }
+  if edit @cells.get(column + width) is some(next) { next.is_seam = true }
 }
 
 // Attaches a character of no width to the one in this column.
 pub fn Cells.add_mark(edit self, column: Size, mark: Char) {
-  @chars.grow_to(column + 1, ' ')
+  @cells.grow_to(column + 1, blank_cell)
   @marks.get_or_insert(column, "").push_char(mark)
 }
 
 // Blanks these columns, along with the rest of any wide character that they cut.
 pub fn Cells.blank(edit self, from: Size, to: Size) {
-  if from >= @chars.size { return }
-  var start = from, end = min(to, @chars.size)
-  while start > 0 and @chars[start] == filler { start -= 1 }
-  while end < @chars.size and @chars[end] == filler { end += 1 }
+  if from >= @cells.size { return }
+  var start = from, end = min(to, @cells.size)
+  while start > 0 and @cells[start].char == filler { start -= 1 }
+  while end < @cells.size and @cells[end].char == filler { end += 1 }
 
   for column in start..end {
-    @chars[column] = ' '
+    @cells[column] = blank_cell
     if not @marks.is_empty() { _ = @marks.swap_remove(column) }
   }
 
-  if end == @chars.size { @chars.truncate(start) }
+  if end == @cells.size { @cells.truncate(start) }
 }
 
 // What the row shows, without the blanks at its end.
-pub fn Cells.text(self) -> Text {
+pub fn Cells.text(self) -> Text { @text_with("") }
+
+// The same with a space at each seam, if one runs two pieces of text together.
+pub fn Cells.parted_text(self) -> Text? {
+  for column in 1..@cells.size {
+    cell = @cells[column]
+    if cell.is_seam and cell.char != ' ' and @cells[column - 1].char != ' ' {
+      return @text_with(" ")
+    }
+  }
+
+  none
+}
+
+fn Cells.text_with(self, seam: Str) -> Text {
   var text = ""
-  for column, char in @chars {
-    if char != filler { text.push_char(char) }
+  for column, cell in @cells {
+    if cell.is_seam { text.add(seam) }
+    if cell.char != filler { text.push_char(cell.char) }
     if not @marks.is_empty() and @marks.get(column) is some(marks) { text.add(marks) }
   }
 

@@ -1,4 +1,5 @@
 // Works out what a line says, and whether one line is a later state of another.
+import ./screen { Frame }
 import ./tokens { Token }
 import ./warnings
 
@@ -69,6 +70,18 @@ pub fn read(take text: Text) -> Reading {
     is_at_zero,
     warning,
   }
+}
+
+// A warning's word may have run into the text around it, as in "mirror failedackage 4%".
+pub fn read_frame(frame: Frame) -> Reading {
+  claim result.text == frame.text
+
+  var reading = read(frame.text)
+  if reading.warning is none and frame.parted_text is some(parted) {
+    reading.warning = read(parted).warning
+  }
+
+  reading
 }
 
 spec fn spelled_out(parts: [Token]) -> [u8] { parts.flat_map(token => token.text.bytes + [' ']) }

@@ -15,6 +15,7 @@ pub type RowId = Int
 pub data Frame {
   row: RowId,
   text: Text,
+  parted_text: Text? = none,  // with spaces where separate writes have run together, if any have
   at: Duration,
   is_left: Bool,               // The cursor has left the row, as it does at a newline.
   is_extension: Bool = false,  // The row's previous frame is still there, at the start of this one.
@@ -116,7 +117,9 @@ fn Screen.report(edit self, is_left: Bool, at: Duration, keeps_blank: Bool = fal
 
   is_extension = row.reported is not :nothing and not covers_text
   is_pinned = @row >= @region_end
-  @events.push(:painted(Frame { row: row.id, text, at, is_left, is_extension, is_pinned }))
+  parted_text = row.cells.parted_text()
+  frame = Frame { row: row.id, text, parted_text, at, is_left, is_extension, is_pinned }
+  @events.push(:painted(frame))
   row.reported = if is_left { :left } else { :unfinished }
 }
 
@@ -134,13 +137,14 @@ fn Screen.begin_change(edit self, column: Size, now: Duration) {
 
 fn Screen.print(edit self, char: Char, now: Duration) {
   width = if char <= '~' { 1 } else { unicode.char_width(char) }
+  is_seam = @changes is not some(so_far) or so_far.last_at != now or so_far.painted_end != @column
   @begin_change(@column, now)
   if width == 0 {
     @rows[@row].cells.add_mark(max(@column - 1, 0), char)
     return
   }
 
-  @rows[@row].cells.put(@column, char, width)
+  @rows[@row].cells.put(@column, char, width, is_seam)
   @column += width
 
   // Spaces are how many programs erase, and a half-erased row isn't a frame.

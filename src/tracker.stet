@@ -69,7 +69,7 @@ fn Tracker.extend(edit self, frame: Frame) {
 
   @resolve()
   var tracked = @standing.swap_remove(frame.row) else panic("a reported row has a line")
-  reading = readings.read(frame.text)
+  reading = readings.read_frame(frame)
 
   // If the command paused in the middle of a frame, the first half may not have been recognized.
   if tracked.may_be_half_of(frame) {
@@ -117,7 +117,7 @@ pub fn Tracker.resolve(edit self) {
   frames = replace(edit @unresolved, [])
   top = frames.first() else return
   @notice_line_above(top.row)
-  meanings = frames.map(frame => readings.read(frame.text))
+  meanings = frames.map(frame => readings.read_frame(frame))
   var owners = @take_owners(frames, meanings)
   var is_new = List<Bool>()
   for i, owner in owners {
