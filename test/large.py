@@ -36,3 +36,6 @@ for frame in ["\r\x1b[K{}", "\x1b[A\x1b[K{}\n"]:
     files = "".join(frame.format(f"reading f{n}.py") for n in range(100_000))
     log = without_progress(log_of(files))
     assert len(log) <= 5 and log[-1].endswith("reading f99999.py"), log
+
+tallies = "a 0 errors " * 500_000 + "end"
+assert without_progress(log_of(tallies + "\n")) == ["| " + tallies]
