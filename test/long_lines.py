@@ -1,0 +1,32 @@
+#!/usr/bin/env python3
+"""Checks that a line's time grows with its length, and no faster, whatever it's made of."""
+import os
+import resource
+import subprocess
+
+PIECES = [
+    "word ", "a.b-c/", "12 ", "1.2,3:", "3/10 ", "45% ", "1.5 MB/s ", "a.c:3:15 ", "a: ", "⠋", "==> ",
+    "界", "e\u0301", "'", "';", "error ", "0 errors ", "2 failed ", "failed=0 ", "errors: 1 ", "\tx",
+]
+
+
+def cpu_seconds():
+    usage = resource.getrusage(resource.RUSAGE_CHILDREN)
+    return usage.ru_utime + usage.ru_stime
+
+
+def seconds_for(piece, count):
+    line = piece * count + "end"
+    with open("output", "w", encoding="utf-8") as file:
+        file.write(line + "\n")
+    before = cpu_seconds()
+    command = [os.environ["PROGRAM"], "cat", "output"]
+    log = subprocess.run(command, stdout=subprocess.PIPE, check=True, timeout=50).stdout.decode()
+    assert log.endswith(f" | {line}\n"), piece
+    return cpu_seconds() - before
+
+
+# 16 times the length would take 256 times as long, if the time grew with its square.
+for piece in PIECES:
+    short, long = seconds_for(piece, 10_000), seconds_for(piece, 160_000)
+    assert long < 64 * short + 1, (piece, short, long)
