@@ -18,7 +18,7 @@ pub data Token {
   meaning: Meaning,
   follows_slash: Bool,
   is_attached: Bool,
-  precedes_colon: Bool,
+  next_byte: u8?,
 }
 
 table is_mark(char: Char) -> Bool {
@@ -93,8 +93,8 @@ pub fn split(line: Str) -> List<Token> {
       follows_slash = true
     } else if meaning is some(known) {
       is_attached = follows_slash and at == last_end + 1
-      precedes_colon = line.get(end) == ':'
-      var token = Token { text, meaning: known, follows_slash, is_attached, precedes_colon }
+      next_byte = line.get(end)
+      var token = Token { text, meaning: known, follows_slash, is_attached, next_byte }
       if at == last_end + 1 and tokens.last() is some(file) and token.is_place_in(file) {
         token.meaning = :number(none)
       }
@@ -114,7 +114,7 @@ pub fn split(line: Str) -> List<Token> {
 
 // Whether what looks like a time is a line and a column, as in "a.c:3:15" or "Makefile:3:15:".
 fn Token.is_place_in(self, file: Token) -> Bool {
-  @meaning is :timing and file.precedes_colon and (@precedes_colon or file.text.has('.'))
+  @meaning is :timing and file.next_byte == ':' and (@next_byte == ':' or file.text.has('.'))
 }
 
 // Returns where the token that begins with `char` ends, and its meaning unless it's decoration.

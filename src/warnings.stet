@@ -24,6 +24,7 @@ pub fn is_calm_level(word: Str) -> Bool { calm_levels.has(word.lower_ascii()) }
 // in a Reading.
 pub fn key(line: Str, parts: [Token], name: Str, words: Str) -> Text? {
   lower = line.lower_ascii()
+  is_test_summary = lower.contains("passed")
   var tallies = ""
   for index, token in parts {
     word = token.text.lower_ascii()
@@ -31,9 +32,9 @@ pub fn key(line: Str, parts: [Token], name: Str, words: Str) -> Text? {
 
     // A line that begins "warning:" is a message, so every figure in it matters.
     if index == 0 and lower.contains("{word}:") { return parts.map(part => part.text).join(" ") }
-    tally = tally_of(lower, parts, index, word) else return copy name
-    is_all_clear = tally == "0"
-      and (word.ends_with("s") or lower.contains("passed") or lower.contains("{word}=0"))
+    tally = tally_of(parts, index, word) else return copy name
+    is_all_clear =
+      tally == "0" and (word.ends_with("s") or is_test_summary or token.next_byte == '=')
     if not is_all_clear { tallies.add("{tally} ") }
   }
 
@@ -41,14 +42,14 @@ pub fn key(line: Str, parts: [Token], name: Str, words: Str) -> Text? {
   if tallies.is_empty() { return none }
 
   // Other numbers are taken for counts that move, but the 2 in "shard 2: 1 failed" is a name.
-  labels = parts.filter(part => part.precedes_colon and part.meaning is :number(_))
+  labels = parts.filter(part => part.next_byte == ':' and part.meaning is :number(_))
   "{words}{tallies}{labels.map(label => label.text).join(" ")}"
 }
 
 // The count in "2 errors" or "failed=2". Such a line warns again only when that count changes.
-fn tally_of(line: Str, parts: [Token], index: Size, word: Str) -> Str? {
+fn tally_of(parts: [Token], index: Size, word: Str) -> Str? {
   if word is not "failed" | "failures" | "errors" | "warnings" | "error" | "warning" { return none }
-  if line.contains("{word}=") or line.contains("{word}: ") {
+  if parts[index].next_byte is some('=' | ':') {
     after = try parts.get(index + 1)
     is_count = after.meaning is :number(_) and word is not "error" | "warning"
     return if is_count { after.text } else { none }
