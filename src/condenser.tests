@@ -8,3 +8,9 @@ test "ordinary lines are stamped, and lose only their colors" {
 test "a command that prints nothing has an empty log" {
   expect log_of(["", "^[?25l\r^[K^[?25h"], 10s) == []
 }
+
+test "characters that are deleted, inserted or repeated read as they do on a terminal" {
+  expect log_of(["get 100%", "\r^[8Pok\n"]) == ["= get 100% (took 0.0s)", "| ok"]
+  expect log_of(["get 9%", "\r^[4C^[@10\n"]) == ["= get 10% (took 0.0s)"]
+  expect log_of(["10^[5b bytes\n"]) == ["| 1000000 bytes"]
+}
