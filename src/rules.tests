@@ -25,6 +25,9 @@ table Piece   | text: Str {
   erase_row   | "^[2K"
   erase_below | "^[J"
   erase_cells | "^[2X"
+  delete_two  | "^[2P"
+  insert_two  | "^[2@"
+  repeated    | "x^[3b"
   save        | "^7"
   restore     | "^8"
   insert_row  | "\r^[L"
