@@ -56,6 +56,28 @@ pub fn Cells.blank(edit self, from: Size, to: Size) {
   if end == @cells.size { @cells.truncate(start) }
 }
 
+// Pushes the text from this column on to the right.
+pub fn Cells.insert_blanks(edit self, column: Size, count: Size) {
+  if @cells.get(column)?.char == filler { @blank(column, column + 1) }
+  if column >= @cells.size { return }
+  rest = @cells.split_off(column)
+  @cells.grow_by(count, blank_cell)
+  @cells.append(rest)
+  @move_marks(column, count)
+}
+
+// Closes a gap that `blank` has made, unless it was at the end.
+pub fn Cells.remove_blanks(edit self, column: Size, count: Size) {
+  if column + count > @cells.size { return }
+  @cells.remove_range(column, column + count)
+  @move_marks(column, -count)
+}
+
+fn Cells.move_marks(edit self, from: Size, distance: Int) {
+  @marks =
+    Map.of_pairs(@marks.map((at, marks) => (if at < from { at } else { at + distance }, marks)))
+}
+
 // What the row shows, without the blanks at its end.
 pub fn Cells.text(self) -> Text { @text_with("") }
 
@@ -99,4 +121,15 @@ test "an accent goes with its letter" {
   expect cells.text() == "  e\u{301}x"
   cells.put(2, 'a', 1)
   expect cells.text() == "  ax"
+}
+
+test "and stays with it as the row is shifted" {
+  var cells = Cells.new()
+  cells.put(0, '界', 2)
+  cells.put(2, 'e', 1)
+  cells.add_mark(2, '\u{301}')
+  cells.insert_blanks(1, 2)
+  expect cells.text() == "    e\u{301}"
+  cells.remove_blanks(0, 3)
+  expect cells.text() == " e\u{301}"
 }

@@ -9,6 +9,7 @@ pub type Extent = from_cursor | to_cursor | all
 // Rows and columns count from 0.
 pub type Action =
   | print(Char)
+  | repeat(Count)  // the last character that was printed
   | tab
   | newline
   | index          // down a row, scrolling at the bottom
@@ -24,6 +25,8 @@ pub type Action =
   | erase_row(Extent)
   | erase_screen(Extent)
   | erase_cells(Count)
+  | insert_cells(Count)
+  | delete_cells(Count)
   | insert_rows(Count)
   | delete_rows(Count)
   | scroll_up(Count)
@@ -185,6 +188,9 @@ fn Sequence.perform(self, command: u8, act: fn(Action)) {
     'J' => if extent(@first) is some(part) { act(:erase_screen(part)) }
     'K' => if extent(@first) is some(part) { act(:erase_row(part)) }
     'X' => act(:erase_cells(count))
+    '@' => act(:insert_cells(count))
+    'P' => act(:delete_cells(count))
+    'b' => act(:repeat(count))
     'L' => act(:insert_rows(count))
     'M' => act(:delete_rows(count))
     'S' => act(:scroll_up(count))

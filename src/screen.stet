@@ -43,6 +43,7 @@ pub type Screen {
   next_id: RowId = height,
   row: Size = 0,
   column: Size = 0,
+  last_char: Char? = none,
   saved: (Size, Size) = (0, 0),
   region_top: Size = 0,
   region_end: Size = height,
@@ -64,6 +65,9 @@ pub fn Screen.row_width(self) -> Size { @rows[@row].cells.width() }
 pub fn Screen.apply(edit self, action: Action, now: Duration) {
   match action {
     :print(char) => @print(char, now)
+    :repeat(count) => if @last_char is some(char) {
+      for _ in 0..count { @print(char, now) }
+    }
     :tab => @tab(now)
     :newline => @newline(now)
     :index => @index(now)
@@ -83,6 +87,8 @@ pub fn Screen.apply(edit self, action: Action, now: Duration) {
     :erase_row(extent) => @erase_row(extent, now)
     :erase_screen(extent) => @erase_screen(extent, now)
     :erase_cells(count) => @erase_cells(@column, @column + count, now)
+    :insert_cells(count) => @insert_cells(min(count, @columns), now)
+    :delete_cells(count) => @delete_cells(count, now)
     :insert_rows(count) => @push_down(@row, count, now)
     :delete_rows(count) => @delete_rows(count, now)
     :scroll_up(count) => @scroll_up(count, now)
@@ -146,6 +152,7 @@ fn Screen.print(edit self, char: Char, now: Duration) {
 
   @rows[@row].cells.put(@column, char, width, is_seam)
   @column += width
+  @last_char = char
 
   // Spaces are how many programs erase, and a half-erased row isn't a frame.
   if char != ' ' and edit @changes is some(changes) { changes.painted_end = @column }
@@ -191,6 +198,17 @@ fn Screen.erase_cells(edit self, from: Size, to: Size, now: Duration) {
   if from >= @row_width() { return }
   @begin_change(from, now)
   @rows[@row].cells.blank(from, to)
+}
+
+fn Screen.insert_cells(edit self, count: Size, now: Duration) {
+  if @column >= @row_width() { return }
+  @begin_change(@column, now)
+  @rows[@row].cells.insert_blanks(@column, count)
+}
+
+fn Screen.delete_cells(edit self, count: Size, now: Duration) {
+  @erase_cells(@column, @column + count, now)
+  @rows[@row].cells.remove_blanks(@column, count)
 }
 
 fn Screen.erase_row(edit self, extent: Extent, now: Duration) {
