@@ -25,8 +25,8 @@ pub table Message | text: Str {
 
 // Each piece is printed, and then the command is silent for that long. "^" stands for ESC. Returns
 // what's logged while the command runs, and what's logged once it has ended.
-fn play(pieces: [(Text, Duration)]) -> (Text, Text) {
-  var condenser = Condenser.new(columns, 30s), log = "", now = 0s
+fn play(pieces: [(Text, Duration)], width: Size = columns) -> (Text, Text) {
+  var condenser = Condenser.new(width, 30s), log = "", now = 0s
   for (text, pause) in pieces {
     log += condenser.feed(text.replace("^", "\u{1b}"), now)
     end = now + pause
@@ -41,14 +41,14 @@ fn play(pieces: [(Text, Duration)]) -> (Text, Text) {
   (log, condenser.finish(now))
 }
 
-pub fn stamped_log(pieces: [(Text, Duration)]) -> List<Text> {
-  (live, rest) = play(pieces)
+pub fn stamped_log(pieces: [(Text, Duration)], width: Size = columns) -> List<Text> {
+  (live, rest) = play(pieces, width)
   (live + rest).lines().map(line => copy line)
 }
 
 // The log without its timestamps.
-pub fn timed_log(pieces: [(Text, Duration)]) -> List<Text> {
-  stamped_log(pieces).map(line => copy line[11..])
+pub fn timed_log(pieces: [(Text, Duration)], width: Size = columns) -> List<Text> {
+  stamped_log(pieces, width).map(line => copy line[11..])
 }
 
 // The same, with one pause after every piece.
