@@ -44,7 +44,12 @@
 - A warning that only changes in a percentage, a size, a fraction or a time is logged once, unless
   the line begins with the warning word and a colon. A tally such as "2 failed" is logged for each count.
 - Lines read as a terminal would show them, so short text over longer text keeps the old tail.
-- Lines never wrap, tabs are kept, trailing blanks are dropped, and bytes that aren't UTF-8 become �.
+- Tabs are kept, trailing blanks are dropped, and bytes that aren't UTF-8 become �.
+- A line that's wider than the terminal is logged whole, and a carriage return goes to its very start.
+  But a move up or down counts its wrapped rows, as a terminal does. So a block that's drawn with no
+  regard to the width needs a larger --columns.
+- Lines that are padded to the edge in place of a newline are logged a row at a time. If the last
+  of them does end in a newline, they're logged as one line.
 - Standard output and standard error share the terminal, so both are in the log.
 - The terminal has 100 rows, and answers no queries. A read of /dev/tty finds the end of its input,
   so a password prompt fails instead of hanging.

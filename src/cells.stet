@@ -78,6 +78,20 @@ fn Cells.move_marks(edit self, from: Size, distance: Int) {
     Map.of_pairs(@marks.map((at, marks) => (if at < from { at } else { at + distance }, marks)))
 }
 
+// Whether spaces lead up to this column, and more of them than there are between words.
+pub fn Cells.is_padded_to(self, end: Size) -> Bool {
+  @cells.get(end - 1)?.char == ' ' and @cells.get(end - 2)?.char == ' '
+}
+
+// Removes and returns the cells from this column on.
+pub fn Cells.split_off(edit self, column: Size) -> Cells {
+  var rest = Cells { cells: @cells.split_off(column), marks: @marks }
+  @marks.retain((at, _) => at < column)
+  rest.marks.retain((at, _) => at >= column)
+  rest.move_marks(column, -column)
+  rest
+}
+
 // What the row shows, without the blanks at its end.
 pub fn Cells.text(self) -> Text { @text_with("") }
 

@@ -32,6 +32,7 @@ pub type Action =
   | scroll_up(Count)
   | scroll_down(Count)
   | set_region(top: Count, end: Count?)  // the rows that scroll
+  | set_wrapping(Bool)
   | switch_screen
 
 type State =
@@ -162,6 +163,7 @@ fn Sequence.add_digit(edit self, digit: u8) {
 fn Sequence.perform(self, command: u8, act: fn(Action)) {
   if @is_private {
     if command is 'h' | 'l' and @first is 47 | 1047 | 1049 { act(:switch_screen) }
+    if command is 'h' | 'l' and @first == 7 { act(:set_wrapping(command == 'h')) }
     return
   }
 

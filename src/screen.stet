@@ -2,6 +2,9 @@
 //
 // A row is painted in several steps, and only the finished picture is a frame. So the cursor's row
 // is reported when the cursor leaves it, when new text is about to be covered, or on `flush`.
+//
+// A line that's wider than the terminal stays in one row, so that it's logged whole. But the cursor
+// takes a step for each time that it would have wrapped, since programs count those as they move.
 import unicode
 import ./cells { Cells }
 import ./escapes { Action, Extent }
@@ -27,7 +30,12 @@ pub type Event = painted(Frame) | erased(RowId, at: Duration) | scrolled_away(Ro
 // What was last reported of a row.
 type Reported = nothing | unfinished | left
 
-type Row { id: RowId, cells: Cells = Cells.new(), reported: Reported = :nothing }
+type Row {
+  id: RowId,
+  cells: Cells = Cells.new(),
+  reported: Reported = :nothing,
+  wraps: Size = 0,  // how often it wrapped when it was last painted
+}
 
 // What has happened to the cursor's row since it was last reported.
 type Changes {
@@ -43,8 +51,10 @@ pub type Screen {
   next_id: RowId = height,
   row: Size = 0,
   column: Size = 0,
+  depth: Size = 0,  // how many of its row's wraps are above the cursor
+  is_wrapping: Bool = true,
   last_char: Char? = none,
-  saved: (Size, Size) = (0, 0),
+  saved: (Size, Size, Size) = (0, 0, 0),
   region_top: Size = 0,
   region_end: Size = height,
   changes: Changes? = none,
@@ -63,6 +73,7 @@ pub fn Screen.unreported_since(self) -> Duration? { @changes?.first_at }
 pub fn Screen.row_width(self) -> Size { @rows[@row].cells.width() }
 
 pub fn Screen.apply(edit self, action: Action, now: Duration) {
+  if action is not :print(_) | :repeat(_) | :tab | :newline { @part_padded_row() }
   match action {
     :print(char) => @print(char, now)
     :repeat(count) => if @last_char is some(char) {
@@ -71,18 +82,19 @@ pub fn Screen.apply(edit self, action: Action, now: Duration) {
     :tab => @tab(now)
     :newline => @newline(now)
     :index => @index(now)
-    :reverse_index if @row == @region_top => @push_down(@region_top, 1, now)
-    :reverse_index => @move_to_row(@row - 1, now)
-    :up(count) => @move_to_row(@row - count, now)
-    :down(count) => @move_to_row(@row + count, now)
+    :reverse_index if @row == @region_top and @depth == 0 => @push_down(@region_top, 1, now)
+    :reverse_index => @move_up(1, now)
+    :up(count) => @move_up(count, now)
+    :down(count) => @move_down(count, now)
     :left(count) => @move_to_column(@column - count)
     :right(count) => @move_to_column(@column + count)
     :to_row(row) => @move_to_row(row, now)
     :to_column(column) => @move_to_column(column)
-    :save_cursor => @saved = (@row, @column)
+    :save_cursor => @saved = (@row, @column, @depth)
     :restore_cursor => {
       @move_to_row(@saved.0, now)
       @column = @saved.1
+      @depth = @saved.2
     }
     :erase_row(extent) => @erase_row(extent, now)
     :erase_screen(extent) => @erase_screen(extent, now)
@@ -94,6 +106,7 @@ pub fn Screen.apply(edit self, action: Action, now: Duration) {
     :scroll_up(count) => @scroll_up(count, now)
     :scroll_down(count) => @push_down(@region_top, count, now)
     :set_region(top, end) => @set_region(top, min(end else height, height), now)
+    :set_wrapping(is_on) => @is_wrapping = is_on
     :switch_screen => {
       @set_region(0, height, now)
       @scroll_up(height, now)
@@ -103,6 +116,7 @@ pub fn Screen.apply(edit self, action: Action, now: Duration) {
 
 // Reports the cursor's row as it is now, if it has changed.
 pub fn Screen.flush(edit self) {
+  @part_padded_row()
   if @changes is some(changes) { @report(false, changes.last_at) }
 }
 
@@ -153,6 +167,8 @@ fn Screen.print(edit self, char: Char, now: Duration) {
   @rows[@row].cells.put(@column, char, width, is_seam)
   @column += width
   @last_char = char
+  @depth = if @column > @columns and @is_wrapping { (@column - 1) / @columns } else { 0 }
+  @rows[@row].wraps = @depth
 
   // Spaces are how many programs erase, and a half-erased row isn't a frame.
   if char != ' ' and edit @changes is some(changes) { changes.painted_end = @column }
@@ -169,8 +185,31 @@ fn Screen.tab(edit self, now: Duration) {
   @column += width
 }
 
+// Some programs pad each line to the edge and let it wrap, in place of a newline. That shows when
+// they stop there, and then each wrap begins a row of its own.
+fn Screen.part_padded_row(edit self) {
+  if @depth == 0 or @depth >= height or @column != (@depth + 1) * @columns { return }
+  at = @changes?.last_at else return
+  edit cells = @rows[@row].cells
+  if cells.width() != @column { return }
+  if not (any edge in 1..=@depth + 1 { cells.is_padded_to(edge * @columns) }) { return }
+
+  while @row_width() > @columns {
+    rest = @rows[@row].cells.split_off(@columns)
+    @depth = 0
+    @newline(at)
+    @begin_change(0, at)
+    @rows[@row].cells = rest
+  }
+
+  @rows[@row].wraps = 0
+  @column = @columns
+  if edit @changes is some(changes) { changes.painted_end = @columns }
+}
+
 fn Screen.newline(edit self, now: Duration) {
   if @changes is not none or @rows[@row].reported is not :left {
+    @rows[@row].wraps = @depth
     @report(true, now, keeps_blank: true)
   }
 
@@ -179,12 +218,40 @@ fn Screen.newline(edit self, now: Duration) {
 }
 
 fn Screen.index(edit self, now: Duration) {
-  if @row + 1 == @region_end { @scroll_up(1, now) } else { @move_to_row(@row + 1, now) }
+  if @row + 1 == @region_end and @depth >= @rows[@row].wraps {
+    @scroll_up(1, now)
+    @depth = 0
+  } else {
+    @move_down(1, now)
+  }
+}
+
+fn Screen.move_up(edit self, count: Size, now: Duration) {
+  var row = @row, depth = @depth - count
+  while depth < 0 and row > 0 {
+    row -= 1
+    depth += @rows[row].wraps + 1
+  }
+
+  @move_to_row(row, now)
+  @depth = max(depth, 0)
+}
+
+fn Screen.move_down(edit self, count: Size, now: Duration) {
+  var row = @row, depth = @depth + count
+  while depth > @rows[row].wraps and row < height - 1 {
+    depth -= @rows[row].wraps + 1
+    row += 1
+  }
+
+  @move_to_row(row, now)
+  @depth = min(depth, @rows[row].wraps)
 }
 
 // The cursor stops at the screen's edges.
 fn Screen.move_to_row(edit self, wanted: Int, now: Duration) {
   row = wanted.clamp(0, height - 1)
+  @depth = 0
   if row == @row { return }
   @leave_row(now)
   @row = row
