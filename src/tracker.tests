@@ -14,6 +14,10 @@ test "a line that's written in pieces is still ordinary" {
   expect log_of(["chec", "king... ", "yes", "\r", "\n"], 500ms) == ["| checking... yes"]
 }
 
+test "so is one that's written on a row that was left blank for it" {
+  expect log_of(["\n^[A", "^[2Cone\n"], 200ms) == ["|", "|   one"]
+}
+
 test "a line that's reused for other work is another task" {
   expect log_of(
     ["\rget 0%", "\rget 100%", "\r^[Kget 0%", "\rget 70%", "\r^[Kunpack", "\rDone  \n"],
