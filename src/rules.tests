@@ -60,6 +60,29 @@ test "lines that are never repainted come out unchanged, however they're cut up"
   expect timed_log(pieces) == lines.map(((message, _, _)) => copy "| {message.text}".trim())
 }
 
+table Indent | output: Str {
+  nothing    | ""
+  spaces     | "  "
+  tab        | "\t"
+  move       | "^[2C"
+  column     | "^[3G"
+}
+
+test "so do lines that fill blank rows, however those and the lines are indented" (
+  lines: [(Indent, Indent, Pause); 3],
+) {
+  blanks = lines.map(((blank, _, _)) => "{blank.output}\n").join("")
+  var pieces: List<(Text, Duration)> = [("{blanks}^[3A", 0s)], expected = List<Text>()
+  for n, line in lines {
+    (_, indent, pause) = line
+    pieces.push(("{indent.output}said{n}\n", pause.length))
+    expected.push("|said{n}")
+  }
+
+  log = timed_log(pieces).map(line => line.replace(" ", "").replace("\t", ""))
+  expect log == List<Text>.filled(3, "|") + expected
+}
+
 test "any bytes give a plain log, whose stamps never run backward" (pieces: List<List<u8>>) {
   var condenser = Condenser.new(80, 1s), log = ""
   for n, piece in pieces { log += condenser.feed(piece, 70ms * n) }
