@@ -34,7 +34,8 @@ type Row {
   id: RowId,
   cells: Cells = Cells.new(),
   reported: Reported = :nothing,
-  wraps: Size = 0,  // how often it wrapped when it was last painted
+  was_blank: Bool = false,  // when it was last reported
+  wraps: Size = 0,          // how often it wrapped when it was last painted
 }
 
 // What has happened to the cursor's row since it was last reported.
@@ -135,7 +136,8 @@ fn Screen.report(edit self, is_left: Bool, at: Duration, keeps_blank: Bool = fal
     return
   }
 
-  is_extension = row.reported is not :nothing and not covers_text
+  is_extension = row.reported is not :nothing and not covers_text and not row.was_blank
+  row.was_blank = text.is_empty()
   is_pinned = @row >= @region_end
   parted_text = row.cells.parted_text()
   frame = Frame { row: row.id, text, parted_text, at, is_left, is_extension, is_pinned }
