@@ -25,6 +25,11 @@ test "a line that's reused for other work is another task" {
   ) == ["= get 100% (took 0.5s)", "= get 70% (took 1.0s)", "= unpack (took 0.5s)", "| Done"]
 }
 
+test "so is a bar that starts again before it's half way" {
+  expect log_of(["\rget 20%", "\rget 40%", "\r^[Kget 0%", "\rget 100%\n"], 200ms)
+    == ["= get 40% (took 0.4s)", "= get 100% (took 0.2s)"]
+}
+
 test "a bar stays one task while lines are printed above it" {
   pieces: List<Text> = [
     "Building 1/3: a\r",
