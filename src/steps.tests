@@ -1,5 +1,5 @@
 // Tries the rule that makes a wording a step: it stays for a quarter of a second, and is repainted.
-import ./playback { final_line, log_of, timed_log }
+import ./playback { final_line, log_of, text_of, timed_log }
 
 fn spinner(turn: Size) -> Char { Char(`|/-\`[turn % 4]) }
 
@@ -81,6 +81,14 @@ test "a figure that stands still, starts again or has another total doesn't run 
   (first, second) = each(("50%", "50%"), ("50%", "10%"), ("3/5", "4/9"), ("5/5", "5/5"))
   expect timed_log(spinning("fetch {first}", 10) + spinning("unpack {second}", 10))
     == ["= / fetch {first} (took 1.0s)", "= / unpack {second} (took 1.0s)"]
+}
+
+test "a bar that goes back to zero keeps its final state, wherever it had got to" {
+  (figure, reached) = (each("N%", "N/100", "N MB/100 MB", "N% (N/100)"), each(2..=100))
+  (name, frame) = (each("get", "a1b2:"), each("\r^[K@", "^[A^[K@\n"))
+  texts = [1, reached, 0, 100].map(n => "{name} {figure.replace("N", "{n}")}")
+  log = log_of(copy texts.map(text => frame.replace("@", text)), 200ms)
+  expect finals(log).map(line => text_of(line)) == [texts[1], texts[3]]
 }
 
 test "a percentage that has moved runs on through the wordings that share a figure" {
