@@ -156,7 +156,8 @@ pub fn Reading.is_followed_by_new_work(self, next: Reading) -> Bool {
   after = next.progress else return false
   if after.done < before.done {
     // A figure may also slip back a little as an estimate improves.
-    return @is_complete() or before.percent - after.percent >= 50 or @name != next.name
+    is_big_drop = next.is_at_zero or before.percent - after.percent >= 50
+    return @is_complete() or is_big_drop or @name != next.name
   }
 
   drops_warning = @warning is not none and next.warning is none and @name.starts_with(next.name)
