@@ -1,4 +1,4 @@
-import ./playback { log_of, stamped_log }
+import ./playback { log_of, stamped_log, timed_log }
 
 test "ordinary lines are stamped, and lose only their colors" {
   expect stamped_log([("^[1;32mok^[m\r\nok\r\n", 61.5s), ("\r\n\tlast", 0s)])
@@ -13,4 +13,10 @@ test "characters that are deleted, inserted or repeated read as they do on a ter
   expect log_of(["get 100%", "\r^[8Pok\n"]) == ["= get 100% (took 0.0s)", "| ok"]
   expect log_of(["get 9%", "\r^[4C^[@10\n"]) == ["= get 10% (took 0.0s)"]
   expect log_of(["10^[5b bytes\n"]) == ["| 1000000 bytes"]
+}
+
+test "a bar that's rubbed out a character at a time isn't logged half gone" {
+  rubbing = List<(Text, Duration)>.filled(8, ("\u{8} \u{8}", 2ms))
+  expect timed_log([("get 10%", 200ms), ("\rget 100%", 95ms)] + rubbing + [("done\n", 0s)])
+    == ["= get 100% (took 0.2s)", "| done"]
 }
