@@ -8,6 +8,10 @@ import ./tracker { Tracker }
 // A repaint that has been under way for this long is taken to be finished.
 const settle_time = 100ms
 
+// It gets longer while bytes are still coming, since they may be half of the next frame. By then a
+// frame that's being animated has been ended by the next, or by a silence.
+const busy_settle_time = 3 * settle_time
+
 // Settling reads the cursor's whole row. A huge line that's still arriving waits longer, or it
 // would be read again so often that the time grew with the square of its length.
 const settle_time_per_column = 1us
@@ -26,7 +30,8 @@ pub fn Condenser.feed(edit self, bytes: [u8], now: Duration) -> Text {
   @pass_events()
 
   since = min(@screen.unreported_since() else now, @tracker.unresolved_since() else now)
-  if now - since >= max(settle_time, settle_time_per_column * @screen.row_width()) {
+  wait = if bytes.is_empty() { settle_time } else { busy_settle_time }
+  if now - since >= max(wait, settle_time_per_column * @screen.row_width()) {
     @screen.flush()
     @pass_events()
     @tracker.resolve()

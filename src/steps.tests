@@ -249,7 +249,6 @@ fn Layout.pieces(self, text: Str, pause: Duration) -> List<(Text, Duration)> {
   output = @frame.replace("@", text)
   if self is not :in_halves { return [(output, pause)] }
 
-  // The first half is often judged alone, because the previous frame has waited long enough.
   half = output.size - text.size / 2
   [(output[..half], 0s), (output[half..], pause)]
 }
