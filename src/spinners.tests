@@ -92,6 +92,11 @@ test "a count beside a spinner is one task, and isn't taken for a date" {
     == ["= {frames[11]} (took 1.2s)"]
 }
 
+test "a spinner may stand between a word and its percentage with no space" {
+  frames = List.filled_by(8, n => (copy "\rget{Char(`|/-\`[n % 4])}45%", 100ms))
+  expect timed_log(frames) == ["= get\\45% (took 0.8s)"]
+}
+
 table Layout | frame: Str {
   before     | "\r^[KS Working"
   after      | "\r^[KWorking... S"
