@@ -53,6 +53,16 @@ test "frames that differ only in a spinner say the same" (wording: Wording, spin
   }
 }
 
+// A dot or a letter there can't be told from part of the word, so this leaves out two spinners.
+test "so do those where it touches a word and a percentage" {
+  word = each(Part.word, :letter, :foreign, :path, :label, :alarm)
+  figure = each("0%", "45%", "4.5%", "100%")
+  for turn in each(Spinner.line, :dots, :moon, :bars).frames.chars {
+    expect gist("{word.text}{turn}{figure}") == gist("{word.text} {figure}")
+    expect gist("{figure}{turn}{word.text}") == gist("{figure} {word.text}")
+  }
+}
+
 test "frames that differ in a word or a figure don't" (wording: Wording) {
   gists = Part.all.map(part => gist(wording.around(part.text))) + [gist(wording.around("|"))]
   expect Set.of(gists).size == gists.size
