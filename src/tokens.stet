@@ -80,7 +80,12 @@ fn end_of_run(line: Str, start: Size, joiners: Str, belongs: fn(Char) -> Bool) -
 }
 
 fn end_of_word(line: Str, start: Size) -> Size {
-  end_of_run(line, start, "._-/", char => is_alphanumeric(char))
+  end = end_of_run(line, start, "._-/", char => is_alphanumeric(char))
+  if line.get(end) != '%' or line.get(end + 1)?.is_digit() == true { return end }
+
+  // In "get-45%" the dash is a spinner's, but not in a URL's "part-1%20b".
+  last = line[start..end].bytes.find_last_where(byte => not (byte.is_digit() or byte == '.'))
+  if last is some(at) and line[start + at] is '-' | '/' { start + at } else { end }
 }
 
 pub fn split(line: Str) -> List<Token> {

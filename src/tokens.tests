@@ -6,6 +6,7 @@ test "paths, hashes and names stay whole" {
   expect texts("⠋ [ok] src/error.c, quick-error 3fa9c: größe...")
     == "ok|src/error.c|quick-error|3fa9c|größe"
   expect meanings("3fa9c x12") == [:word, :word]
+  expect texts("part-1%20b") == "part-1|20b"
 }
 
 test "figures" {
