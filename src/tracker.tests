@@ -166,6 +166,12 @@ test "a folded line that finishes while it stands doesn't hold up the log" {
   expect live_log(files + rest).last() == "| next"
 }
 
+test "nor does one that's drawn again and left half written" {
+  files = List.filled_by(9, n => (copy "^[A^[Kf{n}.js\n", 100ms))
+  rest: List<(Text, Duration)> = [("^[A^[Klink\n", 200ms), ("^[Alink", 200ms), (" more", 40s)]
+  expect live_log(files + rest).last_items(2) == ["= f8.js (took 0.6s)", "~ link more"]
+}
+
 test "a ticker in a block stays short while lines are printed above it" {
   pause = each(0s, 150ms)
   pieces =
