@@ -84,3 +84,24 @@ test "a message that a mix never paints over is logged once, in order, as ordina
 test "a line after any mix is logged within 5 seconds, while the command still runs" (mix: Mix) {
   expect live_log(mix.pieces() + [("\n^[Jthe end\n", 5.1s)]).has("| the end")
 }
+
+fn expect_logged_at_rest(mix: Mix) {
+  texts = live_log(mix.pieces() + [("", 32s)]).map(line => text_of(line))
+  for line in left_on_terminal(mix.pieces()) { expect texts.has(line) }
+}
+
+test "whatever a mix leaves showing is logged while the command rests" (mix: Mix) {
+  expect_logged_at_rest(mix)
+}
+
+// A drawn mix seldom paints the same words twice running.
+test "so is whatever three strokes leave of one wording" {
+  strokes = List.filled_by(3, _ => Stroke {
+    move: each(Move.stay, :up),
+    words: each(Words.same, :more),
+    ends_line: each(false, true),
+    pause: :short,
+  })
+
+  expect_logged_at_rest(Mix { ticker: each(Ticker.all), strokes })
+}
