@@ -147,6 +147,13 @@ pub fn Tracked.review_fold(edit self, edit journal: Journal, until: Duration) {
   if @line.is_running_on() { @drop_earlier(edit journal) }
 }
 
+// The same for a line that's standing still. If it's on hold, confirming that settles the fold.
+pub fn Tracked.review_fold_at_rest(edit self, edit journal: Journal, until: Duration) {
+  if @hold is not none { return }
+  if @line.has_outstayed_fold(until) { @unfold(edit journal) }
+  @review_fold(edit journal, until)
+}
+
 pub fn Tracked.is_held_as_ordinary(self) -> Bool { @hold?.entry.kind is some(:ordinary) }
 
 pub fn Tracked.put_on_hold(edit self, edit journal: Journal, at: Duration) {

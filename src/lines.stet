@@ -237,6 +237,11 @@ pub fn Line.has_folded_step(self, until: Duration) -> Bool {
   @fold is not none and not @has_run_on and @is_step(until)
 }
 
+// Whether it's folded in a block, but has been half written for too long to be part of a ticker.
+pub fn Line.has_outstayed_fold(self, until: Duration) -> Bool {
+  @may_be_ordinary() and not @is_left and until - @worded_at >= glance
+}
+
 // The entry for a finished line that would be ordinary if it were unfolded.
 pub fn Line.unfolded_entry(self) -> Entry? {
   if not (@is_left and @may_be_ordinary()) { return none }

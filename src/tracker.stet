@@ -328,7 +328,7 @@ pub fn Tracker.tick(edit self, now: Duration) {
   while @displaced.first() is some(oldest) and oldest.at <= deadline { @close_oldest_displaced() }
   for _, edit tracked in @standing {
     // The frame that replaces a wording may not have been reported yet, so this looks back too.
-    if tracked.held_since() is none { tracked.review_fold(edit @journal, deadline) }
+    tracked.review_fold_at_rest(edit @journal, deadline)
     if tracked.held_since() is some(since)
         and now - since >= max(grace, tracked.line.longest_rest()) {
       tracked.confirm_hold(edit @journal)
