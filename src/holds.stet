@@ -43,6 +43,8 @@ pub fn Tracked.may_be_half_of(self, frame: Frame) -> Bool {
 }
 
 pub fn Tracked.repaint(edit self, edit journal: Journal, frame: Frame, take reading: Reading) {
+  claim identical(@line.reading, old reading)
+
   // A warning that this wipes out goes in the log, unless it's there already.
   claim if (old @line).has_unlogged_warning() and not frame.is_extension {
     @line.reading.warns_as(old @line.reading) or journal.has(:warning, old @line.reading.text)
@@ -62,6 +64,10 @@ pub fn Tracked.work_until(edit self, edit journal: Journal, at: Duration) {
 
 pub fn Tracked.log(edit self, edit journal: Journal, take entry: Entry, at: Duration) {
   proved require entry.text == @line.reading.text
+
+  // An ordinary line gets one entry of its own, even if the line before it was the same.
+  proved require if entry.kind is :ordinary { @line.ordinary_entry(at) is not none }
+  claim if old entry.kind is :ordinary { journal.adds_only(old journal, old entry) }
 
   kind = entry.kind
   if kind is :final(_) { @drop_earlier(edit journal) }

@@ -35,8 +35,13 @@ pub spec fn Journal.keeps_all_of(self, before: Journal) -> Bool {
   }
 }
 
+// Unlike `has`, this isn't met by an earlier entry with the same text.
+pub spec fn Journal.adds_only(self, before: Journal, entry: Entry) -> Bool {
+  @slots == before.slots + [Slot.ready(entry)]
+}
+
 pub fn Journal.add(edit self, take entry: Entry) {
-  claim @slots == old @slots + [Slot.ready(old entry)]
+  claim @adds_only(old self, old entry)
   claim @has(old entry.kind, old entry.text) and @keeps_all_of(old self)
 
   @slots.push(:ready(entry))

@@ -74,7 +74,8 @@ pub fn read(take text: Text) -> Reading {
 
 // A warning's word may have run into the text around it, as in "mirror failedackage 4%".
 pub fn read_frame(frame: Frame) -> Reading {
-  claim result.text == frame.text
+  claim result.text == frame.text and result.gist == read(frame.text).gist
+  claim if read(frame.text).warning is not none { result.warning is not none }
 
   var reading = read(frame.text)
   if reading.warning is none and frame.parted_text is some(parted) {
@@ -180,6 +181,10 @@ pub fn Reading.is_level_with(self, next: Reading) -> Bool {
 
 // Whether both are warnings, and the same one.
 pub fn Reading.warns_as(self, other: Reading) -> Bool {
+  // The claims that keep a warning rest on this, so it mustn't say yes too easily.
+  claim if result { @warning is not none and other.warning is not none }
+  claim if @warning != other.warning and @gist != other.gist { not result }
+
   @warning is not none
     and other.warning is not none
     and (@warning == other.warning or @gist == other.gist)
