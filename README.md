@@ -35,7 +35,9 @@ Each bar in a block of several is its own task, and stays so when lines are prin
 block, a task's first frame looks like an ordinary line, and is usually logged as one too.
 
 Warnings are recognized by their words: the English ones in src/warnings.stet, such as "warning",
-"failed" and "timed out". A message without one may be lost if it's painted over.
+"failed" and "timed out". A message without one may be lost if it's painted over. A task whose own
+wording has one, as in "Resolving missing files: 7", gets a `!` line whenever its words or a plain
+number change.
 
 ## Steps
 **A wording that stays for a quarter of a second or more, and is repainted in that time (its spinner
@@ -65,8 +67,8 @@ Options go before the command:
 
 Standard input goes straight to the command, and signals such as Ctrl-C are passed on. The exit code
 is the command's, or 128 plus the signal that killed it. unspin's own are 2 for a wrong option, 125
-if the log couldn't be written, 126 if the command can't be run, 127 if it isn't found, and 141 if
-the log's reader has gone. NOTES.md has the finer rules.
+if the log couldn't be written or the terminal couldn't be set up, 126 if the command can't be run,
+127 if it isn't found, and 141 if the log's reader has gone. NOTES.md has the finer rules.
 
 ## What's proved
 Most of the proofs begin once a frame has been read and given to a line, and all end where an entry
@@ -91,7 +93,9 @@ as a spinner.
   start, and gives back their final entry. When to part it is only tested.
 
 **Warnings**
-- When a line is painted over, its warning is still in it, or is queued, or already was.
+- When a line is painted over, its warning is still in it, or is queued, or already was. Two warnings
+  count as one only if they say the same or have the same key. Working out those keys is only tested,
+  and so is a line that's added to and not painted over.
 - A wording with a warning is never folded away.
 
 **Spinners and progress**
@@ -125,6 +129,9 @@ proved, from end to end. These tests in src/ generate their output:
 | mixes.tests | Any mix of tickers, bars and messages: nothing is lost, and the log doesn't stall |
 | spinners.tests | A spinner doesn't change what a line says or earn a line, and a word or a figure does change it |
 | steps.tests | The rule for steps |
+| warnings.tests | A warning isn't lost to one about something else, or to the text that it runs into |
+| wraps.tests | A tool that counts on its long lines wrapping |
+| condenser.tests | A frame that comes in many small writes |
 | rules.tests | Any cursor moves, beside another terminal emulator, and any bytes |
 
-The scripts in test/ use real terminals, real signals and large outputs.
+The scripts in test/ use real terminals, real signals, leftover processes and large outputs.
