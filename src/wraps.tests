@@ -18,6 +18,12 @@ test "nor are lines that are padded to the edge in place of a newline" {
     == ["| said0", "| said1", "| said2", "| said3", "= get 4% (took 0.8s)"]
 }
 
+test "a table's wide line stays whole, wherever its gaps and its end fall" {
+  line = "a".pad_end(each(2..45)) + "b".repeat(each(1..45))
+  ending = each("\n", "\r\n", "^[K\r\n")
+  expect timed_log([(line + ending, 200ms)], 20) == ["| {line}"]
+}
+
 // Any such tool, which keeps a block of bars below its messages
 
 const width = 20
