@@ -74,7 +74,6 @@ pub fn Screen.unreported_since(self) -> Duration? { @changes?.first_at }
 pub fn Screen.row_width(self) -> Size { @rows[@row].cells.width() }
 
 pub fn Screen.apply(edit self, action: Action, now: Duration) {
-  if action is not :print(_) | :repeat(_) | :tab | :newline { @part_padded_row() }
   match action {
     :print(char) => @print(char, now)
     :repeat(count) => if @last_char is some(char) {
@@ -188,14 +187,14 @@ fn Screen.tab(edit self, now: Duration) {
 }
 
 // Some programs pad each line to the edge and let it wrap, in place of a newline. That shows when
-// they stop there, and then each wrap begins a row of its own.
+// they stop there or go back over it, and then each wrap begins a row of its own.
 fn Screen.part_padded_row(edit self) {
-  if @depth == 0 or @depth >= height or @column != (@depth + 1) * @columns { return }
+  if @depth == 0 or @depth >= height or @row_width() != (@depth + 1) * @columns { return }
   at = @changes?.last_at else return
-  edit cells = @rows[@row].cells
-  if cells.width() != @column { return }
+  cells = @rows[@row].cells
   if not (any edge in 1..=@depth + 1 { cells.is_padded_to(edge * @columns) }) { return }
 
+  column = max(@column - @depth * @columns, 0)
   while @row_width() > @columns {
     rest = @rows[@row].cells.split_off(@columns)
     @depth = 0
@@ -205,7 +204,7 @@ fn Screen.part_padded_row(edit self) {
   }
 
   @rows[@row].wraps = 0
-  @column = @columns
+  @column = column
   if edit @changes is some(changes) { changes.painted_end = @columns }
 }
 
@@ -229,6 +228,7 @@ fn Screen.index(edit self, now: Duration) {
 }
 
 fn Screen.move_up(edit self, count: Size, now: Duration) {
+  @part_padded_row()
   var row = @row, depth = @depth - count
   while depth < 0 and row > 0 {
     row -= 1
