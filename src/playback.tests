@@ -77,3 +77,12 @@ pub fn final_line(text: Str, took: Duration) -> Text {
   if seconds < 60 { return "= {text} (took {seconds}.{took.ms() / 100 % 10}s)" }
   "= {text} (took {seconds / 60}m{(seconds % 60).zero_pad(2)}s)"
 }
+
+// The log of frames that each erase the cursor's row. A newline follows the last.
+pub fn log_of_frames(frames: [Text], pause: Duration) -> List<Text> {
+  timed_log(frames.map(frame => (copy "\r^[K{frame}", pause)) + [("\n", 0s)])
+}
+
+pub fn with_mark(log: [Text], mark: Str) -> List<Text> {
+  log.filter(line => line.starts_with(mark))
+}
