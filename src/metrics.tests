@@ -1,5 +1,5 @@
 // Tries the rule that makes a metric on a bar a measurement, whatever the metric is called.
-import ./playback { final_line, log_of_frames, text_of, with_mark }
+import ./playback { Pause, final_line, log_of, log_of_frames, text_of, with_mark }
 
 // For the frames of a bar that runs for 4 seconds.
 fn expect_short_log(frames: [Text]) {
@@ -50,4 +50,144 @@ test "other numbers still tell warnings apart" {
   log = log_of_frames(warnings + ["done"], 50ms)
   expect log.map(line => text_of(line)) == warnings + ["done"]
   expect log.last() == "| done"
+}
+
+// Any metric on any bar
+
+// "#" is the progress, which ends at 100, and "@" is the metric.
+table Bar      | frame: Str {
+  percent      | "train #% [@]"
+  count        | "#/100 - @ - 3ms/step"
+  spelled      | "batch # of 100, @, done soon"
+  sizes        | "# MB/100 MB @"
+  metric_leads | "@ #%"
+  with_others  | "#% acc=0.#1 @ val_error: 1.#"
+  with_warning | "#% @ (mirror failed)"
+  with_tally   | "#% 2 failed @"
+}
+
+table Name | text: Str {
+  error    | "error="
+  plural   | "errors="
+  spaced   | "train error: "
+  compound | "mean_absolute_error: "
+  calm     | "loss="
+  numbered | "top5: "
+  letter   | "v="
+  greek    | "ε="
+}
+
+table Notation | text: Str {
+  decimal      | "0.#"
+  large        | "#,000.25"
+  no_zero      | ".#"
+  negative     | "-#.5"
+  positive     | "+#.0"
+  small        | "8.#e-05"
+  huge         | "#e+12"
+  bare_point   | "#.e-3"
+  unsigned     | "#E5"
+}
+
+table Place | frame: Str {
+  on_row    | "\r^[K@"
+  in_block  | "^[A^[K@\n"
+}
+
+fn Place.log(self, frames: [Text], pause: Duration) -> List<Text> {
+  log_of(copy frames.map(text => @frame.replace("@", text)), pause)
+}
+
+type Value = Int where 0 <= it <= 999
+
+data Run { bar: Bar, name: Name, notation: Notation, values: [Value; 12] }
+
+// The bar rests for three frames at each figure, even at 100, while its metric goes on moving.
+fn Run.frames(self) -> List<Text> {
+  List.filled_by(12, n => {
+    metric = @name.text + @notation.text.replace("#", "{@values[n]}")
+    @bar.frame.replace("#", "{(n / 3 + 1) * 25}").replace("@", metric)
+  })
+}
+
+test "a moving metric earns one warning line at most, and doesn't end its task" (
+  run: Run,
+  place: Place,
+) {
+  frames = run.frames()
+  log = place.log(frames, each(20ms, 400ms))
+  expect with_mark(log, "!").size <= 1
+  expect with_mark(log, "=").map(line => text_of(line)) == [frames[11]]
+}
+
+test "the task is timed from its first frame" (run: Run) {
+  frames = run.frames()
+  if frames[10] == frames[11] { return }  // A finished bar is timed to its last change.
+  expect log_of_frames(frames, 100ms).last() == final_line(frames[11], 1.1s)
+}
+
+type Turn = Int where 0 <= it <= 10
+
+test "a warning that passes over a moving metric is logged once" (
+  run: Run,
+  turn: Turn,
+  place: Place,
+  pause: Pause,
+) {
+  var frames = run.frames()
+  frames[turn] += each(" warning: loss is NaN", " timeout", " (retry 2)")
+  expect place.log(frames, pause.length).count(line => text_of(line) == frames[turn]) == 1
+}
+
+// Warnings with a number that the rule leaves out, at the "#".
+table Lookalike   | text: Str {
+  whole           | "45% failed code=#"
+  full_stop       | "45% failed code=#."
+  thousands       | "45% failed bytes=#,000"
+  dotted          | "45% unreachable: 10.0.0.#"
+  version         | "45% failed version=1.#-rc1"
+  file            | "45% missing: 1.#.tar"
+  hash            | "45% failed commit=3e#abc"
+  no_name         | "45% libfoo 1.# is deprecated"
+  after_place     | "45% a.c:3: 1.# is deprecated"
+  after_count     | "4/9: 1.# is deprecated"
+  pinned          | "45% libfoo==1.# is deprecated"
+  unspaced        | "45% failed libfoo:1.#"
+  padded          | "45% failed drift= 1.#"
+  no_bar          | "failed drift=0.#"
+  no_bar_exponent | "2 failed drift=#e-05"
+  message         | "error: 0.# at 45%"
+  phrase_message  | "timed out: 4/9 after=0.#"
+  marked_message  | "⚠ Warning: 4/9 drift=0.#"
+}
+
+test "any other number tells two warnings apart" {
+  (lookalike, place) = (each(Lookalike.all), each(Place.all))
+  texts = [1, 2, 3].map(n => lookalike.text.replace("#", "{n}"))
+  logged = place.log(texts + ["done"], each(Pause.all).length).map(line => text_of(line))
+  for text in texts { expect logged.has(text) }
+}
+
+test "rows that differ only in a metric keep their own final lines when one of them goes" {
+  pieces: List<Text> = [
+    "lr=0.1 10%\nlr=0.2 10%\n",
+    "^[2Alr=0.1 40%\nlr=0.2 50%\n",
+    "^[2A^[Jlr=0.2 60%\n",
+    "^[Alr=0.2 100%\n",
+  ]
+
+  expect with_mark(log_of(pieces, 200ms), "=")
+    == ["= lr=0.1 40% (took 0.2s)", "= lr=0.2 100% (took 0.6s)"]
+}
+
+test "rows with moving metrics keep their names when one of them goes" {
+  pieces: List<Text> = [
+    "fold 1 10% error=0.9\nfold 2 10% error=0.8\n",
+    "^[2Afold 1 40% error=0.7\nfold 2 50% error=0.6\n",
+    "^[2A^[Jfold 2 60% error=0.5\n",
+    "^[Afold 2 100% error=0.4\n",
+  ]
+
+  expect log_of(pieces, 200ms)[2..]
+    == ["= fold 1 40% error=0.7 (took 0.2s)", "= fold 2 100% error=0.4 (took 0.6s)"]
 }
