@@ -393,6 +393,11 @@ pub fn Line.due_entry(self, now: Duration, interval: Duration) -> Entry? {
     }
   }
 
+  // A warning that's in the log earns no second warning line, whatever else moves on its line.
+  claim if @logged is some(logged) and logged.reading.warning == @reading.warning {
+    result?.kind is not some(:warning)
+  }
+
   // However fast a line changes, it can't flood the log with progress.
   claim if @logged is some(logged) and result is some(entry) and entry.kind is :progress {
     now - logged.at >= min(interval, 2s)

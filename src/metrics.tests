@@ -63,6 +63,7 @@ table Bar      | frame: Str {
   metric_leads | "@ #%"
   with_others  | "#% acc=0.#1 @ val_error: 1.#"
   with_warning | "#% @ (mirror failed)"
+  error_leads  | "error=0.# #/100 @ val_error: 1.#"
   with_tally   | "#% 2 failed @"
 }
 
@@ -73,6 +74,7 @@ table Name | text: Str {
   compound | "mean_absolute_error: "
   calm     | "loss="
   numbered | "top5: "
+  ranked   | "acc@1="
   letter   | "v="
   greek    | "ε="
 }
@@ -123,7 +125,7 @@ test "a moving metric earns one warning line at most, and doesn't end its task" 
 test "the task is timed from its first frame" (run: Run) {
   frames = run.frames()
   if frames[10] == frames[11] { return }  // A finished bar is timed to its last change.
-  expect log_of_frames(frames, 100ms).last() == final_line(frames[11], 1.1s)
+  expect log_of_frames(frames, 200ms).last() == final_line(frames[11], 2.2s)
 }
 
 type Turn = Int where 0 <= it <= 10
@@ -136,7 +138,18 @@ test "a warning that passes over a moving metric is logged once" (
 ) {
   var frames = run.frames()
   frames[turn] += each(" warning: loss is NaN", " timeout", " (retry 2)")
-  expect place.log(frames, pause.length).count(line => text_of(line) == frames[turn]) == 1
+  log = place.log(frames, pause.length)
+  shown = log.filter(line => text_of(line) == frames[turn])
+  if pause is :long and turn >= 9 {
+    // A bar that rests at 100% gets a final line there too.
+    expect not shown.is_empty() and shown.size - with_mark(shown, "=").size <= 1
+  } else {
+    expect shown.size == 1
+  }
+
+  if pause is not :long {
+    expect with_mark(log, "=").map(line => text_of(line)) == [frames[11]]
+  }
 }
 
 // Warnings with a number that the rule leaves out, at the "#".

@@ -20,6 +20,7 @@ pub data Reading {
   head: Text,        // the name, as far as the progress: "worker 2 "
   head_words: Text,  // "worker "
   marks: Text,       // such as "✔ "
+  metrics: Text,     // such as "0.5 ", if it went on "loss=0.5". They're measurements too
   progress: Progress?,
   fraction: Progress?,  // which is the progress too, unless there's a percentage
   is_at_zero: Bool,     // none of its figures shows any progress yet
@@ -32,31 +33,41 @@ pub fn read(take text: Text) -> Reading {
   // What a line says is all of its tokens, in order, and nothing else.
   claim result.gist.bytes == spelled_out(tokens.split(old text))
 
-  parts = tokens.split(text)
+  var parts = tokens.split(text)
   fraction = find_fraction(parts)
   progress = find_percent(parts) else fraction
   is_at_zero = progress?.done == 0.0 and (fraction is none or fraction?.done == 0.0)
-  var gist = "", name = "", words = "", head = "", head_words = "", marks = ""
+  var gist = ""
   for index, token in parts {
     invariant gist.bytes == spelled_out(parts[..index])
 
+    add_token(edit gist, token)
+  }
+
+  if fraction is not none or parts.any(token => token.meaning is :percent(_)) {
+    mark_metrics(edit parts)
+  }
+
+  var name = "", words = "", head = "", head_words = "", marks = "", metrics = ""
+  for index, token in parts {
     if progress?.first_token == index {
       head = name
       head_words = words
     }
 
-    add_token(edit gist, token)
     if token.meaning is :word {
       add_token(edit name, token)
       add_token(edit words, token)
     } else if token.meaning is :mark {
       add_token(edit marks, token)
+    } else if token.meaning is :metric {
+      add_token(edit metrics, token)
     } else if token.meaning is :number(_) and not is_in_fraction(parts, index) {
       add_token(edit name, token)
     }
   }
 
-  warning = warnings.key(text, parts, name, words)
+  warning = warnings.key(text, parts, name, words, metrics)
   Reading {
     text,
     gist,
@@ -65,6 +76,7 @@ pub fn read(take text: Text) -> Reading {
     head,
     head_words,
     marks,
+    metrics,
     progress,
     fraction,
     is_at_zero,
@@ -90,6 +102,15 @@ spec fn spelled_out(parts: [Token]) -> [u8] { parts.flat_map(token => token.text
 fn add_token(edit text: Text, token: Token) {
   text.add(token.text)
   text.push(' ')
+}
+
+// The 1.5 in "get: 1.5/3 MB" stays a part of its count.
+fn mark_metrics(edit parts: [Token]) {
+  for index in 0..parts.size {
+    if parts[index].may_be_metric and not is_in_fraction(parts, index) {
+      parts[index].meaning = :metric
+    }
+  }
 }
 
 fn find_percent(parts: [Token]) -> Progress? {
@@ -161,7 +182,9 @@ pub fn Reading.is_followed_by_new_work(self, next: Reading) -> Bool {
     return @is_complete() or is_big_drop or @name != next.name
   }
 
-  drops_warning = @warning is not none and next.warning is none and @name.starts_with(next.name)
+  // A bar with a metric such as "error=0.5" still reads as a warning once a real one has gone.
+  may_be_calm = next.warning is none or not next.metrics.is_empty()
+  drops_warning = @warning is not none and may_be_calm and @name.starts_with(next.name)
   is_renamed = not next.name.starts_with(@name) and not drops_warning
   @is_complete() and after.done == before.done and is_renamed
 }

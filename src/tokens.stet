@@ -8,16 +8,19 @@ pub type Meaning =
   | amount(F64, unit: F64)  // such as 3.5 MB
   | percent(F64)
   | timing  // a time or a rate
+  | metric  // such as the 0.5 of "45% loss=0.5". It takes the whole line to tell
   | mark    // a symbol of success or failure
   | bar     // the filled part of a bar
 
 // `follows_slash` is also true after "of", as in "3 of 10". `is_attached` means that nothing but
-// the slash parts it from the token before, so that slash isn't a spinner.
+// the slash parts it from the token before, so that slash isn't a spinner. `may_be_metric` means
+// that it's a metric if its line has a percentage or a count.
 pub data Token {
   text: Str,
   meaning: Meaning,
   follows_slash: Bool,
   is_attached: Bool,
+  may_be_metric: Bool,
   next_byte: u8?,
 }
 
@@ -47,6 +50,9 @@ table size_unit(unit: Str) -> F64? {
   "T" or "TB" or "TiB"                         => 1e12
   else                                         => none
 }
+
+const name_characters =
+  ascii_set_where(c => c is 'a'..='z' | 'A'..='Z' | '0'..='9' | '.' | '_' | '-' | '/' | '@')
 
 const time_characters = ascii_set("0123456789hms")
 
@@ -90,8 +96,10 @@ fn end_of_word(line: Str, start: Size) -> Size {
 
 pub fn split(line: Str) -> List<Token> {
   var tokens = List<Token>(), at: Size = 0, last_end: Size = 0, follows_slash = false
+  var metric_end: Size = 0  // A metric such as "1e+05" is more than one token.
   while char_at(line, at) is some(char) {
     (end, meaning) = read_token(line, at, char)
+    if char is '0'..='9' and end_of_metric(line, at) is some(found) { metric_end = found }
     text = line[at..end]
     if text == "/"
         or (text == "of" and tokens.last()?.meaning is some(:number(_) | :amount(_, _))) {
@@ -99,7 +107,16 @@ pub fn split(line: Str) -> List<Token> {
     } else if meaning is some(known) {
       is_attached = follows_slash and at == last_end + 1
       next_byte = line.get(end)
-      var token = Token { text, meaning: known, follows_slash, is_attached, next_byte }
+      may_be_metric = end <= metric_end and known is :number(_) | :word
+      var token = Token {
+        text,
+        meaning: known,
+        follows_slash,
+        is_attached,
+        may_be_metric,
+        next_byte,
+      }
+
       if at == last_end + 1 and tokens.last() is some(file) and token.is_place_in(file) {
         token.meaning = :number(none)
       }
@@ -164,7 +181,7 @@ fn end_of_quoted_symbol(line: Str, start: Size) -> Size? {
 }
 
 fn read_figure(line: Str, start: Size) -> (Size, Meaning?) {
-  end = end_of_run(line, start, ".,:", char => char is '0'..='9')
+  end = end_of_digits(line, start)
   digits = line[start..end]
   value = digits.replace(",", "").to_float()
   unit_start = if line.get(end) == ' ' { end + 1 } else { end }
@@ -187,4 +204,45 @@ fn read_figure(line: Str, start: Size) -> (Size, Meaning?) {
   // Letters straight after the digits make it a word, such as a hash.
   if unit_start == end and not unit.is_empty() { return (end_of_word(line, end), :word) }
   (end, :number(value))
+}
+
+// Where a number ends, if it has one decimal point or an exponent, and follows "name=" or "name: ".
+// `start` is its first digit.
+fn end_of_metric(line: Str, start: Size) -> Size? {
+  before = before_number(line, start)
+  if not ends_with_name(try (before.strip_suffix("=") else before.strip_suffix(": "))) {
+    return none
+  }
+
+  digits_end = end_of_digits(line, start)
+  end = end_of_exponent(line, digits_end) else digits_end
+  points = line[before.size..end].count(".")
+  if points > 1 or (points == 0 and end == digits_end) { return none }
+
+  // It may only be the start of something else, such as "1.2-rc1" or the hash "3e4abc".
+  if line.get(end) == '/' or end_of_word(line, end - 1) == end { end } else { none }
+}
+
+// What comes before a number's sign, or before its point if it's like ".5".
+fn before_number(line: Str, first_digit: Size) -> Str {
+  before = line[..first_digit].trim_suffix(".")
+  before.strip_suffix("-") else before.trim_suffix("+")
+}
+
+// A name has a letter in it, as "top5" and "acc@1" do, and the line number in "a.c:3" doesn't.
+fn ends_with_name(text: Str) -> Bool {
+  gap = text.bytes.find_last_where(byte => byte < 0x80 and not name_characters.has(byte))
+  text[(gap else -1) + 1..].chars.any(char => unicode.is_letter(char))
+}
+
+fn end_of_digits(line: Str, start: Size) -> Size {
+  end_of_run(line, start, ".,:", char => char is '0'..='9')
+}
+
+// Reads "e-05" or "E5", or the ".e-05" of "1.e-05".
+fn end_of_exponent(line: Str, start: Size) -> Size? {
+  letter = if line.get(start) == '.' { start + 1 } else { start }
+  if line.get(letter) is not some('e' | 'E') { return none }
+  first_digit = if line.get(letter + 1) is some('+' | '-') { letter + 2 } else { letter + 1 }
+  if line.get(first_digit)?.is_digit() == true { end_of_digits(line, first_digit) } else { none }
 }

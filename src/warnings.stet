@@ -20,9 +20,22 @@ const calm_levels = Set<Text>.of(["note", "info", "hint", "help", "tip", "debug"
 pub fn is_calm_level(word: Str) -> Bool { calm_levels.has(word.lower_ascii()) }
 
 // Returns none unless the line is a warning. Otherwise two lines have the same key if they give the
-// same warning, so that one which rides on a moving bar is logged once. `name` and `words` are as
-// in a Reading.
-pub fn key(line: Str, parts: [Token], name: Str, words: Str) -> Text? {
+// same warning, so that one which rides on a moving bar is logged once. `name`, `words` and
+// `metrics` are as in a Reading.
+pub fn key(line: Str, parts: [Token], name: Str, words: Str, metrics: Str) -> Text? {
+  key = try key_of_wording(line, parts, name, words)
+  if not metrics.is_empty() and begins_with_alarm_label(parts) { key + metrics } else { key }
+}
+
+// As "error: 0.5", "timed out: a" and "⚠ Warning: a" do, but not "val_error: 0.5".
+fn begins_with_alarm_label(parts: [Token]) -> Bool {
+  last = parts.find_where(part => part.next_byte == ':') else return false
+  unmarked = parts[..last + 1].filter(part => part.meaning is not :mark)
+  label = unmarked.map(part => part.text).join(" ").lower_ascii()
+  alarm_words.has(label) or alarm_phrases.has(label)
+}
+
+fn key_of_wording(line: Str, parts: [Token], name: Str, words: Str) -> Text? {
   lower = line.lower_ascii()
   is_test_summary = lower.contains("passed")
   var tallies = ""
@@ -31,7 +44,7 @@ pub fn key(line: Str, parts: [Token], name: Str, words: Str) -> Text? {
     if not alarm_words.has(word) { continue }
 
     // A line that begins "warning:" is a message, so every figure in it matters.
-    if index == 0 and lower.contains("{word}:") { return parts.map(part => part.text).join(" ") }
+    if index == 0 and token.next_byte == ':' { return parts.map(part => part.text).join(" ") }
     tally = tally_of(parts, index, word) else return copy name
     is_all_clear =
       tally == "0" and (word.ends_with("s") or is_test_summary or token.next_byte == '=')
