@@ -1,5 +1,5 @@
 // Tries the rule that a number with a unit, after "=", counts as the bare number would.
-import ./playback { final_line, log_of_frames, with_mark }
+import ./playback { Pause, final_line, log_of, log_of_frames, text_of, with_mark }
 
 // For ten frames that stay for half a second each.
 fn expect_one_task(frames: [Text]) {
@@ -25,4 +25,102 @@ test "a hash is still a word" {
 
   expect with_mark(log_of_frames(frames, 100ms), "=")
     == [final_line(frames[9], 1s), final_line(frames[19], 1s)]
+}
+
+// Any unit on any line
+
+// "#" is the frame's number, and "@" is the figure.
+table Wording      | frame: Str {
+  alone            | "speed=@"
+  counter          | "frame=# speed=@ q=28.0"
+  padded           | "frame=# speed=   @, eta 0:0#"
+  bar              | "encode #0% speed=@"
+  finished         | "encode 100% speed=@"
+  bar_with_warning | "#/20 error=@"
+  warning          | "upload failed code=@"
+  tally            | "2 failed speed=@"
+}
+
+table Notation | text: Str {
+  whole        | "#"
+  decimal      | "1.#"
+  negative     | "-#.5"
+  thousands    | "#,000"
+}
+
+table Unit         | text: Str {
+  times            | "x"
+  bits             | "kbits/s"
+  frames           | "fps"
+  tokens           | "tok/s"
+  capitals         | "MHz"
+  foreign          | "µs"
+  like_a_time      | "msg"
+  like_an_exponent | "ev/s"
+}
+
+table Place | frame: Str {
+  on_row    | "\r^[K@"
+  in_block  | "^[A^[K@\n"
+}
+
+type Value = Int where 1 <= it <= 99
+
+test "the log is the same as with the bare number" (
+  wording: Wording,
+  notation: Notation,
+  unit: Unit,
+  place: Place,
+  pause: Pause,
+  values: [Value; 9],
+) {
+  bare = logged_with("", wording, notation, place, pause, values)
+  log = logged_with(unit.text, wording, notation, place, pause, values)
+  expect log.map(line => line.replace(unit.text, "")) == bare
+}
+
+fn logged_with(
+  unit: Str,
+  wording: Wording,
+  notation: Notation,
+  place: Place,
+  pause: Pause,
+  values: [Value],
+) -> List<Text> {
+  pieces = List.filled_by(values.size, n => {
+    figure = notation.text.replace("#", "{values[n]}") + unit
+    place.frame.replace("@", wording.frame.replace("#", "{n + 1}").replace("@", figure))
+  })
+
+  log_of(pieces, pause.length)
+}
+
+test "a speed may grow until it has an exponent" {
+  speeds = [
+    "990", "993", "996", "999", "1e+03", "1.01e+03", "1.02e+03", "1.1e+03", "2e+03", "3e+03",
+  ]
+  expect_one_task(speeds.map(speed => "size=9kB speed={speed}x"))
+}
+
+test "anything else with letters in it is still a word, and begins a new task" {
+  wording = each(
+    "commit=#fa9bc",
+    "commit=#e4abc",
+    "id=x#",
+    "out=#p.mp4",
+    "pass=#nd-try",
+    "model #x",
+    "model: #x",
+    "=== #th run",
+  )
+  frames = List.filled_by(10, n => "{Char(`|/-\`[n % 4])} {wording.replace("#", "{n / 5 + 4}")}")
+  expect with_mark(log_of_frames(frames, 100ms), "=")
+    == [final_line(frames[4], 500ms), final_line(frames[9], 500ms)]
+}
+
+test "a warning that runs into a number isn't lost as its unit" {
+  wording = each("45% error=0.#", "45% error=0.#x", "45% 2 failed n=#", "2 failed n=#")
+  var frames = List.filled_by(9, n => wording.replace("#", "{n + 1}"))
+  frames[4] += each("timeout", "WARN", "retrying")
+  expect log_of_frames(frames, each(Pause.all).length).any(line => text_of(line) == frames[4])
 }
