@@ -4,7 +4,7 @@ import unicode
 
 pub type Meaning =
   | word
-  | number(F64?)            // with no unit. It has no value if it's like 1.2.3
+  | number(F64?)            // with no known unit. It has no value if it's like 1.2.3
   | amount(F64, unit: F64)  // such as 3.5 MB
   | percent(F64)
   | timing  // a time or a rate
@@ -134,6 +134,19 @@ pub fn split(line: Str) -> List<Token> {
   tokens
 }
 
+// The letters at the end of a plain number or a metric, such as the "x" of "1.1x".
+pub fn Token.unit(self) -> Str {
+  if @meaning is not :number(_) | :metric { return "" }
+  last = @text.bytes.find_last_where(byte => byte.is_digit()) else return ""
+  @text[last + 1..]
+}
+
+// "0xff" reads as a 0 with a unit, but it's no zero.
+pub fn Token.is_zero(self) -> Bool {
+  unit = @unit()
+  @text == "0{unit}" and not (unit.starts_with("x") and unit.size > 1)
+}
+
 // Whether what looks like a time is a line and a column, as in "a.c:3:15" or "Makefile:3:15:".
 fn Token.is_place_in(self, file: Token) -> Bool {
   @meaning is :timing and file.next_byte == ':' and (@next_byte == ':' or file.text.has('.'))
@@ -201,9 +214,30 @@ fn read_figure(line: Str, start: Size) -> (Size, Meaning?) {
     }
   }
 
-  // Letters straight after the digits make it a word, such as a hash.
-  if unit_start == end and not unit.is_empty() { return (end_of_word(line, end), :word) }
-  (end, :number(value))
+  if unit_start != end or unit.is_empty() { return (end, :number(value)) }
+
+  // Other letters straight after the digits are a unit, or else make it a word, such as a hash.
+  with_unit = end_of_unit(line, start) else return (end_of_word(line, end), :word)
+  (with_unit, :number(if end_of_exponent(line, end) is none { value } else { none }))
+}
+
+// Where a number's unit ends, if it's like "= 1.1x" or "=411kbits/s". `start` is its first digit.
+fn end_of_unit(line: Str, start: Size) -> Size? {
+  before = before_number(line, start).trim_end()
+  if not before.ends_with("=") or before.ends_with("==") { return none }
+
+  // Only its sign tells the exponent in "1e+03x" from a part of a hash.
+  digits_end = end_of_digits(line, start)
+  is_signed = line.get(digits_end + 1) is some('+' | '-')
+  unit_start = if is_signed {
+    end_of_exponent(line, digits_end) else digits_end
+  } else {
+    digits_end
+  }
+
+  end = end_of_word(line, unit_start)
+  unit = line[unit_start..end].trim_suffix("/s")
+  if not unit.is_empty() and unit.chars.all(char => unicode.is_letter(char)) { end } else { none }
 }
 
 // Where a number ends, if it has one decimal point or an exponent, and follows "name=" or "name: ".
@@ -219,8 +253,9 @@ fn end_of_metric(line: Str, start: Size) -> Size? {
   points = line[before.size..end].count(".")
   if points > 1 or (points == 0 and end == digits_end) { return none }
 
-  // It may only be the start of something else, such as "1.2-rc1" or the hash "3e4abc".
-  if line.get(end) == '/' or end_of_word(line, end - 1) == end { end } else { none }
+  // It may go on as a unit, or else as something that's no number, such as "1.2-rc1" or "3e4abc".
+  is_bare = line.get(end) == '/' or end_of_word(line, end - 1) == end
+  if is_bare { end } else { end_of_unit(line, start) }
 }
 
 // What comes before a number's sign, or before its point if it's like ".5".

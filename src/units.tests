@@ -95,6 +95,12 @@ fn logged_with(
   log_of(pieces, pause.length)
 }
 
+test "a tally of none is no warning, whatever its unit, and a code in hexadecimal still is" {
+  (tally, warnings) = each(("0", 0), ("0x", 0), ("0pkts/s", 0), ("2pkts", 1), ("0xff", 1))
+  frames = List.filled_by(9, n => "sent={n} errors={tally}")
+  expect with_mark(log_of_frames(frames, 500ms), "!").size == warnings
+}
+
 test "a speed may grow until it has an exponent" {
   speeds = [
     "990", "993", "996", "999", "1e+03", "1.01e+03", "1.02e+03", "1.1e+03", "2e+03", "3e+03",

@@ -23,8 +23,16 @@ pub fn is_calm_level(word: Str) -> Bool { calm_levels.has(word.lower_ascii()) }
 // same warning, so that one which rides on a moving bar is logged once. `name`, `words` and
 // `metrics` are as in a Reading.
 pub fn key(line: Str, parts: [Token], name: Str, words: Str, metrics: Str) -> Text? {
-  key = try key_of_wording(line, parts, name, words)
-  if not metrics.is_empty() and begins_with_alarm_label(parts) { key + metrics } else { key }
+  var key = try key_of_wording(line, parts, name, words)
+  if not metrics.is_empty() and begins_with_alarm_label(parts) { key.add(metrics) }
+
+  // A warning that runs into a number, as in "loss=0.5timeout", reads as its unit.
+  for part in parts {
+    unit = part.unit().lower_ascii()
+    if not unit.is_empty() and alarm_words.any(word => unit.contains(word)) { key.add(unit) }
+  }
+
+  key
 }
 
 // As "error: 0.5", "timed out: a" and "⚠ Warning: a" do, but not "val_error: 0.5".
@@ -47,8 +55,8 @@ fn key_of_wording(line: Str, parts: [Token], name: Str, words: Str) -> Text? {
     if index == 0 and token.next_byte == ':' { return parts.map(part => part.text).join(" ") }
     tally = tally_of(parts, index, word) else return copy name
     is_all_clear =
-      tally == "0" and (word.ends_with("s") or is_test_summary or token.next_byte == '=')
-    if not is_all_clear { tallies.add("{tally} ") }
+      tally.is_zero() and (word.ends_with("s") or is_test_summary or token.next_byte == '=')
+    if not is_all_clear { tallies.add("{tally.text} ") }
   }
 
   if alarm_phrases.any(phrase => lower.contains(phrase)) { return copy name }
@@ -60,14 +68,14 @@ fn key_of_wording(line: Str, parts: [Token], name: Str, words: Str) -> Text? {
 }
 
 // The count in "2 errors" or "failed=2". Such a line warns again only when that count changes.
-fn tally_of(parts: [Token], index: Size, word: Str) -> Str? {
+fn tally_of(parts: [Token], index: Size, word: Str) -> Token? {
   if word is not "failed" | "failures" | "errors" | "warnings" | "error" | "warning" { return none }
   if parts[index].next_byte is some('=' | ':') {
     after = try parts.get(index + 1)
     is_count = after.meaning is :number(_) and word is not "error" | "warning"
-    return if is_count { after.text } else { none }
+    return if is_count { after } else { none }
   }
 
   before = try parts.get(index - 1)
-  if before.meaning is :number(_) { before.text } else { none }
+  if before.meaning is :number(_) { before } else { none }
 }
