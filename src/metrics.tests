@@ -193,6 +193,18 @@ test "rows that differ only in a metric keep their own final lines when one of t
     == ["= lr=0.1 40% (took 0.2s)", "= lr=0.2 100% (took 0.6s)"]
 }
 
+test "and when another is added below them" {
+  pieces: List<Text> = [
+    "lr=0.1 10%\nlr=0.2 10%\n",
+    "^[2Alr=0.1 20%\nlr=0.2 30%\n",
+    "^[2Alr=0.1 30%\nlr=0.2 40%\nlr=0.3 5%\n",
+    "^[3Alr=0.1 40%\nlr=0.2 50%\nlr=0.3 9%\n",
+  ]
+
+  expect with_mark(log_of(pieces, 200ms), "=")
+    == ["= lr=0.1 40% (took 0.6s)", "= lr=0.2 50% (took 0.6s)", "= lr=0.3 9% (took 0.2s)"]
+}
+
 test "rows with moving metrics keep their names when one of them goes" {
   pieces: List<Text> = [
     "fold 1 10% error=0.9\nfold 2 10% error=0.8\n",
