@@ -215,9 +215,10 @@ pub fn Reading.warns_as(self, other: Reading) -> Bool {
 
 // How alike two lines have to be, to count as one line that was repainted.
 pub type Likeness =
-  | same_name  // only measurements and decoration differ
-  | similar    // plain numbers or trailing details differ too
-  | reworded   // any words differ, but the figures don't rule it out
+  | same_name   // only decoration and measurements differ, and no metric does
+  | remeasured  // metrics differ too. They may be all that tells two rows apart, as "lr=0.1" does
+  | similar     // plain numbers or trailing details differ too
+  | reworded    // any words differ, but the figures don't rule it out
 
 pub fn Reading.resembles(self, next: Reading, likeness: Likeness) -> Bool {
   // Two frames that say the same thing always match, and a warning is never just another wording.
@@ -236,7 +237,8 @@ pub fn Reading.resembles(self, next: Reading, likeness: Likeness) -> Bool {
   is_measured = @progress is not none
   if is_measured != (next.progress is not none) or @is_followed_by_new_work(next) { return false }
   match likeness {
-    :same_name => @name == next.name
+    :same_name => @name == next.name and @metrics == next.metrics
+    :remeasured => @name == next.name
     :similar if is_measured => @head_words == next.head_words
     :similar if @words.is_empty() =>
       next.words.is_empty() and @name.is_empty() == next.name.is_empty()

@@ -1,7 +1,7 @@
 fn percent(line: Str) -> Int? { read(line).progress?.percent }
 
 fn likeness(before: Str, after: Str) -> Likeness? {
-  [Likeness.same_name, Likeness.similar].first_where(
+  [Likeness.same_name, Likeness.remeasured, Likeness.similar].first_where(
     level => read(before).resembles(read(after), level)
   )
 }
@@ -26,6 +26,7 @@ test "a repainted line is like its earlier self" {
   expect likeness("| Working.", "✔ Working...") == :same_name
   expect likeness("get 9% (9/100) 1MB/s", "get 10% (10/100) 900kB/s") == :same_name
   expect likeness("get 46%", "get 45%") == :same_name
+  expect likeness("9% loss=0.5", "10% loss=4e-01") == :remeasured
   expect likeness("read 10 rows", "read 20 rows") == :similar
   expect likeness("[3/9] Compiling a.c", "[4/9] Linking b") == :similar
   expect likeness("Receiving: 100% (3/3)", "Receiving: 100% (3/3), done.") == :similar

@@ -235,18 +235,9 @@ fn Tracker.follow_replaced(edit self, edit tracked: Tracked, frame: Frame, readi
 }
 
 fn Tracker.find_displaced(self, frame: Frame, reading: Reading, likeness: Likeness) -> Size? {
+  if likeness is :remeasured and reading.metrics.is_empty() { return none }  // This saves a search.
   if likeness is :reworded {
     return @find_replaced(frame, gone => gone.can_return_as(frame, reading, likeness))
-  }
-
-  // What reads as a metric may be all that tells two rows apart, as in "lr=0.1" and "lr=0.2".
-  if likeness is :same_name and not reading.metrics.is_empty() {
-    unmoved = @find_nearest(
-      frame,
-      gone => gone.tracked.line.reading.metrics == reading.metrics
-        and gone.can_return_as(frame, reading, likeness),
-    )
-    if unmoved is not none { return unmoved }
   }
 
   @find_nearest(frame, gone => gone.can_return_as(frame, reading, likeness))
