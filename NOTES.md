@@ -1,35 +1,24 @@
 # Notes
 
 ## Open questions
-- **Does a figure run on when the words before it change?** Here it does, so "Building f7.o [7/40]"
-  is one task. The cost is that "get a.zip 40%" followed on its row by "get b.zip 60%" is one too.
-- **What is like "warning:"?** Here it's any label that reads as a warning, and note, info, hint,
-  help, tip, debug and trace.
-- **How long may a step in a block stand still?** When a new line is printed below it, the log has
-  to guess whether it has ended. It waits a second, or twice the time between the step's frames up to
-  5 seconds. A step that moves again after that has had its final line too early.
-- **What is a spinner character?** Here it's any symbol but a mark such as ✔ or one in quotes, or a
-  lone o, O or v. Other letters, as in "dqpb" or "Workingo", read as words, and "[==  ]" as a bar.
-  Such a spinner earns up to three more lines, and one in each interval. And a bar of other symbols,
-  such as "[***  ]", reads as a spinner, so it has no second final line if it moves after its first.
-  Taking every letter for a spinner would make "drive C" and "drive D" one task.
-- **Should a message with no warning word be kept when it's painted over?** Here it may be folded
-  away, as "disk is nearly full" is among file names. Keeping each one would log every file name.
-- **Should a task with a warning word be logged at every change?** Here it is, since "retry 1" and
-  "retry 2" may be two warnings. So "Resolving missing files: 7" or "1 failed; testing t7.py" fills
-  the log. A limit on their rate would keep it short, but could lose a warning.
-- **Does a plain number begin a new task?** Here it doesn't, since it may be a counter or a gauge. So
-  "⠋ Migrating shard 1" and "⠋ Migrating shard 2" are one task, and so are "8000 rows" and "0 rows".
-  Only the last state is kept.
+- **Is a bare exponent a figure on a line with no percentage or count?** Neither the rule for metrics
+  nor the one for units covers "step=100 lr=8.99e-05", so here it's a word, and such a row is logged
+  as several tasks while it moves. As a figure, it would make "⠋ lr=1e-3" and "⠋ lr=1e-4" one task.
+- **May a plain number move on once a bar is at 100%?** Here that's a new task, so "100% part 1" and
+  "100% part 2" each keep a final line. The cost is that "100% frame=900" and "100% frame=901" do too.
 
 ## Rules that must always hold
 1. Every ordinary line appears exactly once, in order. A line that's printed once and never
    repainted is logged as an ordinary line.
 2. Every progress line's final state is kept, with how long its task took. Every step, by the rule
-   in README.md, has exactly one final line, with its last state and its own duration.
-3. A warning that is later painted over still reaches the log.
+   in README.md, has exactly one final line, with its last state and its own duration. A line
+   whose figures only move on is one task, with one final line and its whole duration. README.md's
+   "Limits" and "Units" say where two tasks read as one, and where a final line comes early.
+3. A warning that is later painted over still reaches the log, also when it appears on a bar with a
+   moving metric. A metric's movement alone never earns a second `!` line. README.md's "Metrics" and
+   "Limits" say what counts as a metric and as a warning.
 4. A change in the spinner character alone never earns a new line. A spinner's final line is
-   earned by its task.
+   earned by its task. README.md's "Limits" says what reads as a spinner.
 5. The log is plain text, and comes while the command is still running.
 6. The wrapper ends as the command did, so a failed build still fails.
 
@@ -48,15 +37,22 @@
 - A row of a block keeps its task when it gains a percentage or a count.
 - A percentage or a count that starts again under the same words is a new task, even with a label.
   That's when it drops to zero, from 100%, or by 50 points.
-- A bar at 100% is a new task when any of its words are replaced, as in "100% a.zip" and
-  "100% b.zip". It isn't when it only gains words, or loses a warning, at its end.
+- A bar at 100% is a new task when any of its words or plain numbers are replaced, as in
+  "100% a.zip" and "100% b.zip". It isn't when a metric moves, or when it only gains words, or loses
+  a warning, at its end.
 - A task in a block is timed until a new wording replaces it. If it has finished, or is only removed
   or left behind, it's timed to its last change.
-- A warning that only changes in a percentage, a size, a fraction or a time is logged once, unless
-  the line begins with the warning word and a colon. A place such as "a.c:3:15" isn't a time.
+- Percentages, sizes, fractions and times are measurements on any line. A place such as "a.c:3:15"
+  isn't a time.
+- A metric's name has a letter in it, so there's no metric in "a.c:3: 1.2" or "libfoo==1.2". Nor is
+  there in "version=1.2-rc1". Any percentage will do for the rule, even 250%.
+- A line that begins with a phrase or a mark, as "timed out:" and "⚠ warning:" do, is logged at each
+  change of a metric too. One that begins "val_error:" or "ValueError:" isn't.
+- Rows of a block that differ only in a metric that stands still, such as "lr=0.1", are told apart.
 - A tally such as "2 failed" is logged for each count, but not as the line's other numbers change,
   unless a colon follows one, as in "shard 2: 1 failed".
 - A warning's word is found where it runs into other text, unless both arrive at the same instant.
+  On a line that already warns, one that reads as a unit, as in "error=0.5timeout", is a new warning.
 - A line that replaces a spinner and begins with all of its words, as "Compiling a" does "⠋ Compiling",
   is its final state, unless the spinner is drawn again at once.
 - Lines read as a terminal would show them, so short text over longer text keeps the old tail.

@@ -35,9 +35,7 @@ Each bar in a block of several is its own task, and stays so when lines are prin
 block, a task's first frame looks like an ordinary line, and is usually logged as one too.
 
 Warnings are recognized by their words: the English ones in src/warnings.stet, such as "warning",
-"failed" and "timed out". A message without one may be lost if it's painted over. A task whose own
-wording has one, as in "Resolving missing files: 7", gets a `!` line whenever its words or a plain
-number change.
+"failed" and "timed out".
 
 ## Steps
 **A wording that stays for a quarter of a second or more, and is repainted in that time (its spinner
@@ -58,6 +56,54 @@ the log. Their time is never added to a step.
 
 A wording that leaves one row of a block just as another row takes it up counts as one line that
 moved.
+
+## Metrics
+**On a line that has a percentage or a count of a total, a number with one decimal point or an
+exponent, and perhaps a sign, that follows "name=" or "name: " is a measurement. A warning that only
+changes in measurements is logged once, unless the line begins with the warning word and a colon.**
+
+So "train 7/200 error=0.893" gets one `!` line while its metric moves, and so do bars with
+"mean_absolute_error: 0.6991" or "err=8.99e-05". A real warning that appears on such a bar gets its
+own line, and the bar may get one more `!` line after it.
+
+- Whole numbers ("code=403"), dotted ones (10.0.0.1) and numbers anywhere else ("libfoo 1.2") still
+  tell two warnings apart. So a metric called "error" is logged at every change if its line has no
+  percentage or count, if it's a whole number, if it's spaced another way, as in "error= 0.5", or if
+  the line begins "error: ".
+- Whatever has a measurement's form is taken for one. Of "[3/9] failed version=1.2" and
+  "[4/9] failed version=1.3", only the last may be logged. And "lr=0.1 40%" followed on its row by
+  "lr=0.2 60%" is one task.
+
+## Units
+**After "=", with or without spaces, a number that ends in a unit of letters, and perhaps "/s",
+counts as the bare number would.** So an encode is one task while "speed=1.11x" or
+"bitrate= 411.4kbits/s" moves. Sizes and times, such as "256kB" and "3s", keep their meaning.
+
+- "3fa9bc" has a digit among its letters, so it's still a word, and a new one is a new wording. But
+  a hash such as "commit=3fabcd" reads as a number with a unit, and doesn't begin a new task.
+- Other forms are still words: "speed 1.11x", "speed: 1.11x", "rate=9img/sec", and anything after
+  "==". So is a bare number with an exponent, as in "lr=1e-05", unless it's a measurement.
+
+## Limits
+The output can't always tell one thing from another, and these are settled as follows.
+
+- A figure runs on when the words before it change. So "get a.zip 40%" and then "get b.zip 60%" are
+  one task, and only the second has a final line.
+- A plain number doesn't begin a new task. So "⠋ Migrating shard 1" and "⠋ Migrating shard 2" are one
+  task, and so is a counter that starts again. Only the last state is kept.
+- A step that rests in a block while a line is printed below it may get its final line early, and a
+  second one later. The log waits a second for it, or twice the time between its frames, up to 5
+  seconds.
+- The labels that are like "warning:" are any that reads as a warning, and note, info, hint, help,
+  tip, debug and trace. They begin a message, so two lines that share one aren't one task for that.
+- A message with no warning word, such as "disk is nearly full", may be lost when it's painted over.
+- Apart from measurements, a task with a warning word, such as "Resolving missing files: 7", is
+  logged at every change of its words or a plain number. A long log is better than a lost warning.
+- A spinner is any symbol but a mark such as ✔ or one in quotes, or a lone o, O or v. One that's made
+  of other letters, as in "dqpb" or "Workingo", reads as words. It earns up to three more lines, and
+  one in each interval.
+- A bar such as "[***  ]" reads as a spinner, unlike "[===  ]" or "[###  ]". So its movement alone
+  earns no line.
 
 ## Running it
 Options go before the command:
@@ -97,6 +143,9 @@ as a spinner.
   count as one only if they say the same or have the same key. Working out those keys is only tested,
   and so is a line that's added to and not painted over.
 - A wording with a warning is never folded away.
+- While a line has the same warning key as when it was last logged, no `!` line falls due for it, and
+  a frame with the same key as the one before logs no warning. That a moving metric leaves the key
+  the same is only tested.
 
 **Spinners and progress**
 - What a line says is all of its tokens, in order. Where a token would begin, an ASCII spinner's
@@ -118,17 +167,19 @@ That a row has one line, that a line has one hold and one fold at most, and that
 the command has ended. If a bug broke one of those, unspin would panic, and not lose a line silently.
 
 ## What's only tested
-Decoding the terminal, working out what a line says, recognizing figures and warnings, choosing among
-the lines that a frame matches, deciding when to close a line and whether to confirm or withdraw a
-hold, writing the entries, and running the command. So the spec's promises are tested, and not
-proved, from end to end. These tests in src/ generate their output:
+Decoding the terminal, working out what a line says, recognizing figures, metrics, units and
+warnings, choosing among the lines that a frame matches, deciding when to close a line and whether to
+confirm or withdraw a hold, writing the entries, and running the command. So the spec's promises are
+tested, and not proved, from end to end. These tests in src/ generate their output:
 
 | File | What it checks |
 |-|-|
 | bars.tests | A tool's block of bars: their marks, durations and final lines, and its messages and warnings |
+| metrics.tests | The rule for metrics: any metric on any bar is one task with one `!` line at most, and a warning on it is kept |
 | mixes.tests | Any mix of tickers, bars and messages: nothing is lost, and the log doesn't stall |
 | spinners.tests | A spinner doesn't change what a line says or earn a line, and a word or a figure does change it |
 | steps.tests | The rule for steps |
+| units.tests | The rule for units: the log is the same as with the bare number |
 | warnings.tests | A warning isn't lost to one about something else, or to the text that it runs into |
 | wraps.tests | A tool that counts on its long lines wrapping |
 | condenser.tests | A frame that comes in many small writes |
