@@ -1,11 +1,13 @@
 # Notes
 
 ## Open questions
-- **Is a bare exponent a figure on a line with no percentage or count?** Neither the rule for metrics
-  nor the one for units covers "step=100 lr=8.99e-05", so here it's a word, and such a row is logged
-  as several tasks while it moves. As a figure, it would make "⠋ lr=1e-3" and "⠋ lr=1e-4" one task.
+- **Is a bare exponent a figure on a line with no percentage or count?** Neither the rule for
+  metrics nor the one for units covers "step=100 lr=8.99e-05", so here it's a word, and such a row
+  is logged as several tasks while it moves. As a figure, it would make "⠋ lr=1e-3" and "⠋ lr=1e-4"
+  one task.
 - **May a plain number move on once a bar is at 100%?** Here that's a new task, so "100% part 1" and
-  "100% part 2" each keep a final line. The cost is that "100% frame=900" and "100% frame=901" do too.
+  "100% part 2" each keep a final line. The cost is that "100% frame=900" and "100% frame=901" do
+  too.
 
 ## Rules that must always hold
 1. Every ordinary line appears exactly once, in order. A line that's printed once and never
@@ -52,7 +54,8 @@
 - A tally such as "2 failed" is logged for each count, but not as the line's other numbers change,
   unless a colon follows one, as in "shard 2: 1 failed".
 - A warning's word is found where it runs into other text, unless both arrive at the same instant.
-  On a line that already warns, one that reads as a unit, as in "error=0.5timeout", is a new warning.
+  On a line that already warns, one that reads as a unit, as in "error=0.5timeout", is a new
+  warning.
 - A line that replaces a spinner and begins with all of its words, as "Compiling a" does "⠋ Compiling",
   is its final state, unless the spinner is drawn again at once.
 - Lines read as a terminal would show them, so short text over longer text keeps the old tail.

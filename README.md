@@ -71,8 +71,8 @@ own line, and the bar may get one more `!` line after it.
   percentage or count, if it's a whole number, if it's spaced another way, as in "error= 0.5", or if
   the line begins "error: ".
 - Whatever has a measurement's form is taken for one. Of "[3/9] failed version=1.2" and
-  "[4/9] failed version=1.3", only the last may be logged. And "lr=0.1 40%" followed on its row by
-  "lr=0.2 60%" is one task.
+  "[4/9] failed version=1.3", one may be left out of the log. And "lr=0.1 40%" followed on its row
+  by "lr=0.2 60%" is one task.
 
 ## Units
 **After "=", with or without spaces, a number that ends in a unit of letters, and perhaps "/s",
@@ -89,8 +89,8 @@ The output can't always tell one thing from another, and these are settled as fo
 
 - A figure runs on when the words before it change. So "get a.zip 40%" and then "get b.zip 60%" are
   one task, and only the second has a final line.
-- A plain number doesn't begin a new task. So "⠋ Migrating shard 1" and "⠋ Migrating shard 2" are one
-  task, and so is a counter that starts again. Only the last state is kept.
+- A plain number doesn't begin a new task. So "⠋ Migrating shard 1" and "⠋ Migrating shard 2" are
+  one task, and so is a counter that starts again. Only the last state is kept.
 - A step that rests in a block while a line is printed below it may get its final line early, and a
   second one later. The log waits a second for it, or twice the time between its frames, up to 5
   seconds.
@@ -99,9 +99,9 @@ The output can't always tell one thing from another, and these are settled as fo
 - A message with no warning word, such as "disk is nearly full", may be lost when it's painted over.
 - Apart from measurements, a task with a warning word, such as "Resolving missing files: 7", is
   logged at every change of its words or a plain number. A long log is better than a lost warning.
-- A spinner is any symbol but a mark such as ✔ or one in quotes, or a lone o, O or v. One that's made
-  of other letters, as in "dqpb" or "Workingo", reads as words. It earns up to three more lines, and
-  one in each interval.
+- A spinner is any symbol but a mark such as ✔ or one in quotes, or a lone o, O or v. One that's
+  made of other letters, as in "dqpb" or "Workingo", reads as words. It earns up to three more
+  lines, and one in each interval.
 - A bar such as "[***  ]" reads as a spinner, unlike "[===  ]" or "[###  ]". So its movement alone
   earns no line.
 
@@ -143,9 +143,9 @@ as a spinner.
   count as one only if they say the same or have the same key. Working out those keys is only tested,
   and so is a line that's added to and not painted over.
 - A wording with a warning is never folded away.
-- While a line has the same warning key as when it was last logged, no `!` line falls due for it, and
-  a frame with the same key as the one before logs no warning. That a moving metric leaves the key
-  the same is only tested.
+- While a line has the same warning key as when it was last logged, no `!` line falls due for it,
+  and a frame with the same key as the one before logs no warning. That a moving metric leaves the
+  key the same is only tested.
 
 **Spinners and progress**
 - What a line says is all of its tokens, in order. Where a token would begin, an ASCII spinner's
@@ -168,9 +168,9 @@ the command has ended. If a bug broke one of those, unspin would panic, and not 
 
 ## What's only tested
 Decoding the terminal, working out what a line says, recognizing figures, metrics, units and
-warnings, choosing among the lines that a frame matches, deciding when to close a line and whether to
-confirm or withdraw a hold, writing the entries, and running the command. So the spec's promises are
-tested, and not proved, from end to end. These tests in src/ generate their output:
+warnings, choosing among the lines that a frame matches, deciding when to close a line and whether
+to confirm or withdraw a hold, writing the entries, and running the command. So the spec's promises
+are tested, and not proved, from end to end. These tests in src/ generate their output:
 
 | File | What it checks |
 |-|-|
