@@ -1,13 +1,7 @@
 # Notes
 
 ## Open questions
-- **Is a bare exponent a figure on a line with no percentage or count?** Neither the rule for
-  metrics nor the one for units covers "step=100 lr=8.99e-05", so here it's a word, and such a row
-  is logged as several tasks while it moves. As a figure, it would make "⠋ lr=1e-3" and "⠋ lr=1e-4"
-  one task.
-- **May a plain number move on once a bar is at 100%?** Here that's a new task, so "100% part 1" and
-  "100% part 2" each keep a final line. The cost is that "100% frame=900" and "100% frame=901" do
-  too.
+None.
 
 ## Rules that must always hold
 1. Every ordinary line appears exactly once, in order. A line that's printed once and never
@@ -22,7 +16,12 @@
 4. A change in the spinner character alone never earns a new line. A spinner's final line is
    earned by its task. README.md's "Limits" says what reads as a spinner.
 5. The log is plain text, and comes while the command is still running.
-6. The wrapper ends as the command did, so a failed build still fails.
+6. The wrapper ends as the command did, so a failed build still fails. But if it stops the command
+   for idleness, it exits with 124.
+7. A command that keeps advancing is never stopped, however slowly the log is read.
+8. A command that's stopped for idleness always fails, and its log loses no ordinary line, final
+   state or warning.
+9. Heartbeats come whether or not a spinner turns, and add, remove or reorder no other line.
 
 ## Other rules
 - When a task seems to end, the log waits up to a second to see whether it's drawn again. One that
@@ -76,6 +75,10 @@
 - SIGINT, SIGTERM, SIGHUP, SIGQUIT, SIGUSR1 and SIGUSR2 go to the command's process group. Ctrl-Z
   stops only the wrapper.
 - If the log can't be written, the command gets SIGTERM, and is killed 2 seconds later.
+- The log's quiet is measured from its last stamp. A heartbeat that has waited behind a held line is
+  left out if that line turns out to have broken the quiet.
+- A suspended command gets SIGCONT after the stall limit's SIGTERM, so that it can clean up.
+  Heartbeats go on until it has ended.
 - What the command leaves running is logged for half a second more, or up to 1 MB. It isn't waited
   for or killed, but its later writes to the terminal fail.
 - The command's parent is a second copy of unspin, which `ps` shows as `exe`. So /proc has to be there.

@@ -91,6 +91,10 @@ The output can't always tell one thing from another, and these are settled as fo
   one task, and only the second has a final line.
 - A plain number doesn't begin a new task. So "⠋ Migrating shard 1" and "⠋ Migrating shard 2" are
   one task, and so is a counter that starts again. Only the last state is kept.
+- At 100%, though, a plain number that changes does begin a new task. So "100% part 1" and
+  "100% part 2" each keep a final line, and so do "100% frame=900" and "100% frame=901".
+- A bare exponent on a line with no percentage or count is a word. So "step=100 lr=8.99e-05" is
+  logged as several tasks while it moves.
 - A step that rests in a block while a line is printed below it may get its final line early, and a
   second one later. The log waits a second for it, or twice the time between its frames, up to 5
   seconds.
