@@ -1,4 +1,5 @@
 // Keeps a line and its entries in the journal in step, as the line ends, comes back or is folded.
+import ./advances { Appearance }
 import ./entries { Entry, Kind }
 import ./journal { Hold, Journal }
 import ./lines { Line }
@@ -15,12 +16,13 @@ type Earlier { line: Line, hold: Hold?, at: Duration }
 
 // `hold` is set while the line has an entry on hold in the journal: its final one, or an ordinary
 // one if it's folded. `earlier` is the line that it was folded into, which is kept in case that
-// turns out not to have been replaced.
+// turns out not to have been replaced. `appearance` is only kept if idle time is wanted.
 //
 // A line can't be dropped. It ends by `close`, by `yield_to`, or by being folded into another.
 pub unique type Tracked {
   pub readonly line: Line,
   pub painted_in: Repaint = 0,
+  pub appearance: Appearance? = none,
   hold: Hold? = none,
   earlier: Box<Earlier>? = none,  // boxed, since most lines have none and all get moved
 } must finish
@@ -40,6 +42,13 @@ pub fn Tracked.is_open(self) -> Bool { @hold is none and @line.is_open() }
 // Whether it may be only the first half of this frame, and not a line of its own.
 pub fn Tracked.may_be_half_of(self, frame: Frame) -> Bool {
   @hold is none and (@line.is_untouched() or @line.is_completed_by(frame))
+}
+
+// Whether painting this frame in its place would be an advance.
+pub fn Tracked.is_advanced_by(self, frame: Frame, next: Appearance) -> Bool {
+  shown = @appearance else return true
+  ends_ordinary_line = frame.is_left and @line.is_half_written()
+  ends_ordinary_line or shown.is_advanced_by(next, frame.is_extension)
 }
 
 pub fn Tracked.repaint(edit self, edit journal: Journal, frame: Frame, take reading: Reading) {

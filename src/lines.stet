@@ -145,6 +145,9 @@ fn Line.is_passing_warning(self) -> Bool { not @is_task and @reading.warning is 
 // Whether it has been neither repainted nor logged.
 pub fn Line.is_untouched(self) -> Bool { not @is_task and @logged is none }
 
+// Whether it's the start of an ordinary line that hasn't been ended yet.
+pub fn Line.is_half_written(self) -> Bool { not @is_task and not @is_left and not @is_revisited }
+
 // Whether a frame only adds to a wording that was folded in when it was half painted.
 pub fn Line.is_completed_by(self, frame: Frame) -> Bool {
   @fold is not none and not @is_animated and frame.text != @reading.text

@@ -4,6 +4,9 @@
 // them again lower down. So a line that's erased or painted over is only *displaced*, and a frame
 // that resembles it takes it up again. Frames are matched a whole repaint at a time, so that it
 // doesn't matter in which order the rows were painted.
+part activity
+
+import ./advances { Appearance }
 import ./entries { Entry }
 import ./holds { Repaint, Tracked }
 import ./journal { Journal }
@@ -34,6 +37,8 @@ type Displaced {
 
 pub type Tracker {
   interval: Duration,
+  notices_advances: Bool,
+  pub readonly advanced_at: Duration = 0s,
   standing: Map<RowId, Tracked> = Map(),
   displaced: List<Displaced> = [],  // oldest first
   unresolved: List<Frame> = [],     // the repaint that's under way
@@ -43,7 +48,10 @@ pub type Tracker {
   // An ordinary line is logged as soon as it's given its row, so nothing later can lose it.
   claim every _, tracked in @standing { tracked.line.is_logged_if_ordinary() }
 
-pub fn Tracker.new(interval: Duration) -> Tracker { Tracker { interval } }
+// Noticing advances takes a second reading of each frame, so it's only done if it's asked for.
+pub fn Tracker.new(interval: Duration, notices_advances: Bool = false) -> Tracker {
+  Tracker { interval, notices_advances }
+}
 
 pub fn Tracker.take_entries(edit self) -> List<Entry> { @journal.take_ready() }
 
@@ -104,9 +112,11 @@ fn Tracker.take_standing(edit self, row: RowId) -> Tracked? {
 fn Tracker.displace(edit self, row: RowId, at: Duration) {
   tracked = @take_standing(row) else return
   for edit other in @displaced {
-    if other.after < tracked.painted_in and tracked.line.can_outlive(other.tracked.line) {
-      other.outlived_at = at
-    }
+    if other.after >= tracked.painted_in { continue }
+    if tracked.line.can_outlive(other.tracked.line) { other.outlived_at = at }
+
+    // Something else has been seen without it, so if it comes back, that's an advance.
+    if at - other.at >= flicker { other.tracked.appearance = none }
   }
 
   @displaced.push(Displaced { tracked, at, after: @last_repaint })
@@ -209,6 +219,7 @@ fn Tracker.time_replaced_tasks(edit self, bottom: RowId) {
 
 fn Tracker.start_line(edit self, frame: Frame, reading: Reading) -> Tracked {
   var tracked = Tracked.new(Line.new(frame, reading))
+  if @notices_advances { @notice_new_line(edit tracked, frame) }
   @follow_replaced(edit tracked, frame, reading)
   tracked
 }
@@ -279,6 +290,7 @@ fn Tracker.hold_displaced(edit self) {
 }
 
 fn Tracker.repaint(edit self, take tracked: Tracked, frame: Frame, take reading: Reading) {
+  if @notices_advances { @notice_frame(edit tracked, frame) }
   tracked.repaint(edit @journal, frame, reading)
   @place(tracked, frame.at)
 }
