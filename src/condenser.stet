@@ -4,6 +4,7 @@ import ./entries { Entry }
 import ./escapes { Decoder }
 import ./screen { Screen }
 import ./tracker { Tracker }
+import ./watch { Limits }
 
 // A repaint that has been under way for this long is taken to be finished.
 const settle_time = 100ms
@@ -16,10 +17,18 @@ const busy_settle_time = 3 * settle_time
 // would be read again so often that the time grew with the square of its length.
 const settle_time_per_column = 1us
 
-pub type Condenser { decoder: Decoder, screen: Screen, tracker: Tracker, last_stamp: Duration = 0s }
+pub type Condenser {
+  decoder: Decoder,
+  screen: Screen,
+  tracker: Tracker,
+  limits: Limits,
+  last_stamp: Duration = 0s,
+  checked_at: Duration = 0s,
+}
 
-pub fn Condenser.new(columns: Size, interval: Duration) -> Condenser {
-  Condenser { decoder: Decoder.new(), screen: Screen.new(columns), tracker: Tracker.new(interval) }
+pub fn Condenser.new(columns: Size, interval: Duration, limits: Limits = Limits {}) -> Condenser {
+  tracker = Tracker.new(interval, notices_advances: limits.is_any_set())
+  Condenser { decoder: Decoder.new(), screen: Screen.new(columns), tracker, limits }
 }
 
 // Takes the next bytes, and returns the text to add to the log. While the command is silent, call
@@ -38,7 +47,30 @@ pub fn Condenser.feed(edit self, bytes: [u8], now: Duration) -> Text {
   }
 
   @tracker.tick(now)
-  write_all(@tracker.take_entries(), edit @last_stamp)
+  write_all(@tracker.take_entries(), edit @last_stamp, @limits)
+}
+
+// When to call `check`, unless more output puts that off.
+pub fn Condenser.next_check(self) -> Duration? {
+  due = try @limits.heartbeat_due(@last_stamp)
+
+  // While the log is held back, nobody knows which heartbeats it will need. So they're queued
+  // often, and `write_all` keeps those that are due.
+  wanted = if due > @checked_at { due } else { @checked_at + settle_time }
+
+  // A check reads the cursor's row as settling does, so it too waits longer for a huge line.
+  columns = if @screen.unreported_since() is none { 0 } else { @screen.row_width() }
+  max(wanted, @checked_at + settle_time_per_column * columns)
+}
+
+// Returns the heartbeat, if one is due and needn't wait its turn. Call it while the command runs.
+pub fn Condenser.check(edit self, now: Duration) -> Text {
+  @checked_at = now
+  if @limits.wants_heartbeat(@last_stamp, now) {
+    @tracker.announce(watch.heartbeat(now, now - @tracker.last_advance(@screen.unreported())))
+  }
+
+  write_all(@tracker.take_entries(), edit @last_stamp, @limits)
 }
 
 // Returns the rest of the log, once the command has ended.
@@ -49,17 +81,19 @@ pub fn Condenser.finish(take self, now: Duration) -> Text {
   @screen.leave_row(now)
   @pass_events()
   var last_stamp = @last_stamp
-  Condenser { tracker, .. } = take self
-  write_all(tracker.finish(now), edit last_stamp)
+  Condenser { tracker, limits, .. } = take self
+  write_all(tracker.finish(now), edit last_stamp, limits)
 }
 
 fn Condenser.pass_events(edit self) {
   for event in @screen.take_events() { @tracker.apply(event) }
 }
 
-fn write_all(take entries: List<Entry>, edit last_stamp: Duration) -> Text {
+fn write_all(take entries: List<Entry>, edit last_stamp: Duration, limits: Limits) -> Text {
   var log = ""
   for edit entry in entries {
+    if entry.kind is :heartbeat and not limits.wants_heartbeat(last_stamp, entry.at) { continue }
+
     // A frame is judged a moment after it's painted, and the stamps must never run backward.
     entry.at = max(entry.at, last_stamp)
     last_stamp = entry.at

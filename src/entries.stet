@@ -5,15 +5,17 @@ pub type Kind =
   | progress
   | warning
   | final(took: Duration)  // the last state of a task
+  | heartbeat
 
 // `at` is the time since the command started.
 pub data Entry { at: Duration, kind: Kind, text: Text }
 
 table marker(kind: Kind) -> Str {
-  :ordinary => "|"
-  :progress => "~"
-  :warning  => "!"
-  :final(_) => "="
+  :ordinary  => "|"
+  :progress  => "~"
+  :warning   => "!"
+  :final(_)  => "="
+  :heartbeat => "*"
 }
 
 pub fn Entry.write(self, edit log: Text) {
@@ -33,7 +35,7 @@ fn timestamp(at: Duration) -> Text {
   "{hours}:{(seconds / 60 % 60).zero_pad(2)}:{(seconds % 60).zero_pad(2)}.{at.ms() / 100 % 10}"
 }
 
-fn duration(took: Duration) -> Text {
+pub fn duration(took: Duration) -> Text {
   seconds = took.seconds()
   if took < 1m { return "{seconds}.{took.ms() / 100 % 10}s" }
   if took < 1h { return "{seconds / 60}m{(seconds % 60).zero_pad(2)}s" }

@@ -9,6 +9,7 @@ import unix
 import ./children { Ending, Failure }
 import ./leader
 import ./session
+import ./watch { Limits }
 
 // These are the codes of env(1) and timeout(1), so a script can tell them from the command's.
 const own_failure_code: u8 = 125
@@ -21,6 +22,7 @@ type Interval = Duration where it > 0s, "has to be more than 0s"
 data Options {
   interval: Interval = 30s,        // how often to show a task that's between milestones
   columns: session.Columns = 120,  // how wide the command's terminal is
+  heartbeat: Interval?,            // log a line whenever the log has been quiet this long
   command: cli.Setting,
   arguments: cli.Rest,
 }
@@ -28,6 +30,7 @@ data Options {
 Options is cli.Cli {
   interval as "-i --interval TIME",
   columns as "-w --columns N",
+  heartbeat as "--heartbeat TIME",
   command as "COMMAND",
   arguments as "ARGUMENT"
 }
@@ -52,7 +55,7 @@ fn run(options: Options) -> Ending {
   }
 
   itself = exec.any_program("/proc/self/exe", ["--", options.command.text()] + arguments)
-  session.run(itself, options.columns, options.interval)
+  session.run(itself, options.columns, options.interval, Limits { heartbeat: options.heartbeat })
 }
 
 fn main() -> u8 {

@@ -35,6 +35,9 @@ test "a wrong command line, or a missing command, has its own exit code" {
     expect run_command("").exit_code == 2
     expect run_command("-w 0 build").exit_code == 2
     expect run_command("-i 0s build").exit_code == 2
+    expect run_command("--heartbeat 0s build").exit_code == 2
+    expect run_command("--heartbeat 90 build").exit_code == 2
+    expect Exec.calls == []
     leading = run_command("UNSPIN_IS_LEADER=1 nope", has_terminal: true)
     expect leading == CommandResult { exit_code: 127, stderr: "unspin: nope: command not found\n" }
   })
@@ -76,4 +79,29 @@ test "a signal goes to the command, and the bar that it interrupts is kept" {
     expect Exec.signals == [signal]
     expect process.stdout().contains(" = get 45% (took 1.")
   })
+}
+
+fn expect_log(options: Str, steps: List<ScriptStep>, exit_code: Int, lines: List<Text>) {
+  with_build(steps, scene: () => {
+    stdout = lines.map(line => "{line}\n").join("")
+    expect run_command("{options} build") == CommandResult { exit_code, stdout }
+  })
+}
+
+test "a silent command gets heartbeats" {
+  expect_log("--heartbeat 2s", [:stdout("start\n"), :sleep(5s), :stdout("end\n")], 0, [
+    "00:00:00.0 | start",
+    "00:00:02.0 * still running (idle for 2.0s)",
+    "00:00:04.0 * still running (idle for 4.0s)",
+    "00:00:05.0 | end",
+  ])
+}
+
+test "they're timed from the start, and don't drift with the polls" {
+  expect_log("--heartbeat 1.25s", [:sleep(5.5s)], 0, [
+    "00:00:01.2 * still running (idle for 1.2s)",
+    "00:00:02.5 * still running (idle for 2.5s)",
+    "00:00:03.7 * still running (idle for 3.7s)",
+    "00:00:05.0 * still running (idle for 5.0s)",
+  ])
 }

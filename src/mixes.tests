@@ -1,6 +1,7 @@
 // Tries the spec's rules on any mix of tickers, bars, warnings and ordinary lines. That's where
 // wordings are folded and entries are held, so it's where one could be lost.
-import ./playback { Pause, left_on_terminal, live_log, text_of, timed_log }
+import ./playback { Pause, left_on_terminal, live_log, text_of, timed_log, watched_log }
+import ./watch { Limits }
 
 // How a stroke makes room for its words.
 table Move  | text: Str {
@@ -104,4 +105,24 @@ test "so is whatever three strokes leave of one wording" {
   })
 
   expect_logged_at_rest(Mix { ticker: each(Ticker.all), strokes })
+}
+
+type Tenths = Int where 1 <= it <= 40
+
+test "heartbeats add, remove and reorder no other line of a mix" (mix: Mix, tenths: Tenths) {
+  log = watched_log(mix.pieces(), Limits { heartbeat: 100ms * tenths }).map(line => copy line[5..])
+  expect log.filter(line => not line.starts_with("*")) == timed_log(mix.pieces())
+}
+
+test "a mix's log is never quiet for longer than the heartbeat's time, and has none sooner" (
+  mix: Mix,
+  tenths: Tenths,
+) {
+  var last = 0
+  for line in watched_log(mix.pieces(), Limits { heartbeat: 100ms * tenths }) {
+    stamp = line[..4].replace(".", "").to_int() else panic("a stamp is a number")
+    expect stamp - last <= tenths + 1
+    if line[5] == '*' { expect stamp - last >= tenths }
+    last = stamp
+  }
 }

@@ -2,6 +2,7 @@
 import extra/tui
 import ./condenser { Condenser }
 import ./screen
+import ./watch { Limits }
 
 const columns = 320
 
@@ -25,20 +26,36 @@ pub table Message | text: Str {
 
 // Each piece is printed, and then the command is silent for that long. "^" stands for ESC. Returns
 // what's logged while the command runs, and what's logged once it has ended.
-fn play(pieces: [(Text, Duration)], width: Size = columns) -> (Text, Text) {
-  var condenser = Condenser.new(width, 30s), log = "", now = 0s
+fn play(
+  pieces: [(Text, Duration)],
+  width: Size = columns,
+  limits: Limits = Limits {},
+) -> (Text, Text) {
+  var condenser = Condenser.new(width, 30s, limits), log = "", now = 0s
   for (text, pause) in pieces {
     log += condenser.feed(text.replace("^", "\u{1b}"), now)
+    log += check_if_due(edit condenser, now)
     end = now + pause
     while now + 100ms < end {
       now += 100ms
       log += condenser.feed([], now)
+      log += check_if_due(edit condenser, now)
     }
 
     now = end
   }
 
   (log, condenser.finish(now))
+}
+
+fn check_if_due(edit condenser: Condenser, now: Duration) -> Text {
+  if condenser.next_check() is some(due) and now >= due { condenser.check(now) } else { "" }
+}
+
+// The log with these limits, and with only the seconds of its timestamps.
+pub fn watched_log(pieces: [(Text, Duration)], limits: Limits) -> List<Text> {
+  (live, rest) = play(pieces, limits: limits)
+  (live + rest).lines().map(line => copy line[6..])
 }
 
 pub fn stamped_log(pieces: [(Text, Duration)], width: Size = columns) -> List<Text> {

@@ -120,6 +120,14 @@ pub fn Screen.flush(edit self) {
   if @changes is some(changes) { @report(false, changes.last_at) }
 }
 
+// What `flush` would report, without reporting it.
+pub fn Screen.unreported(self) -> List<Event> {
+  if @changes is none { return [] }
+  var preview = copy self
+  preview.flush()
+  preview.take_events()
+}
+
 // Reports the cursor's row as one that the cursor has left, as at the end of the output.
 pub fn Screen.leave_row(edit self, now: Duration) {
   if @changes is not none or @rows[@row].reported is :unfinished { @report(true, now) }

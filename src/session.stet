@@ -8,6 +8,7 @@ import ./children { Ending, Failure }
 import ./condenser { Condenser }
 import ./leader
 import ./screen
+import ./watch { Limits }
 
 pub type Columns = Int where 1 <= it <= 65_535  // A terminal keeps its size in 16 bits.
 
@@ -24,13 +25,13 @@ const linger = 500ms
 const max_late_reads = 64
 
 // `command` starts the leader, which runs the user's command and stands in for it here.
-pub fn run(command: Command, columns: Columns, interval: Duration) -> Ending {
+pub fn run(command: Command, columns: Columns, interval: Duration, limits: Limits) -> Ending {
   sockets.receive_signals(children.forwarded_signals, signals => {
     started = Clock.monotonic()
     child = start(command, columns)
     terminal = Exec.stream(child, :output) else panic("the output is a terminal")
     tasks.cancel_when(
-      () => relay(child, terminal, started, Condenser.new(columns, interval)),
+      () => relay(child, terminal, started, Condenser.new(columns, interval, limits)),
       () => children.forward(signals, child.id()),
     ) catch failure {
       _ = exec.stop(child, :term, children.stop_grace)
@@ -92,15 +93,26 @@ fn relay_until_end(
   started: MonotonicTime,
   edit condenser: Condenser,
 ) -> Duration {
-  var output = List<u8>()
+  var output = List<u8>(), next_poll = poll_interval
   while not Exec.has_ended(child) {
     output.clear()
-    if read_for(poll_interval, terminal, edit output) is :closed {
+    wake_at = min(next_poll, condenser.next_check() else next_poll)
+    wait = max(wake_at - (Clock.monotonic() - started), 1ms)
+    if read_for(wait, terminal, edit output) is :closed {
       // A command may close its output and run on.
-      _ = tasks.limit_waits(poll_interval, () => Exec.wait_without_reaping(child))
+      _ = tasks.limit_waits(wait, () => Exec.wait_without_reaping(child))
     }
 
-    write_log(condenser.feed(output, Clock.monotonic() - started))
+    // Waking early for a check mustn't pass for a silence, which would end the frame under way.
+    now = Clock.monotonic() - started
+    is_fed = not output.is_empty() or now >= next_poll
+    var log = if is_fed { condenser.feed(output, now) } else { "" }
+    if condenser.next_check() is some(due) and now >= due and not Exec.has_ended(child) {
+      log += condenser.check(now)
+    }
+
+    write_log(log)
+    if is_fed { next_poll = Clock.monotonic() - started + poll_interval }
   }
 
   ended = Clock.monotonic() - started
