@@ -1,4 +1,4 @@
-// Follows when the command last advanced.
+// Follows when the command last advanced, and what it's in the middle of.
 //
 // A frame is given to its line a moment after it's painted, and hurrying that could change the log.
 // So what's asked here takes the screen's unreported events, and only looks ahead.
@@ -37,6 +37,50 @@ pub fn Tracker.last_advance(self, unreported: [Event]) -> Duration {
   }
 
   last
+}
+
+// How each unfinished line reads now. One that seems to have ended after `doubtful_since` may only
+// be between two frames, so it's included.
+pub fn Tracker.unfinished_rows(
+  self,
+  unreported: [Event],
+  doubtful_since: Duration,
+) -> Map<RowId, Text> {
+  frames = @waiting_frames(unreported)
+  var texts = Map<RowId, Text>()
+  for gone in @displaced {
+    // Any frames that are waiting stand for these.
+    if frames.is_empty() and gone.tracked.held_stamp() is some(at) and at > doubtful_since {
+      texts[gone.tracked.line.row] = gone.tracked.line.reading.text
+    }
+  }
+
+  for row, tracked in @standing {
+    has_ended = tracked.held_stamp() is some(at) and at <= doubtful_since
+    is_named = tracked.line.is_unfinished() and not has_ended
+    texts[row] = if is_named { tracked.line.reading.text } else { "" }
+  }
+
+  for frame in frames {
+    texts[frame.row] = if @looks_unfinished(frame, frames) { frame.text } else { "" }
+  }
+
+  texts.retain((_, text) => not text.is_empty())
+  texts
+}
+
+fn Tracker.looks_unfinished(self, frame: Frame, waiting: [Frame]) -> Bool {
+  if @find_redrawn(frame, waiting) is some(line) {
+    return line.is_unfinished() or (not line.is_task and line.reading.text != frame.text)
+  }
+
+  // Once the cursor has left it, a new line is ordinary, unless it's a ticker's next wording.
+  reading = readings.read_frame(frame)
+  not frame.is_left
+    or Likeness.all.any(likeness => @find_displaced(frame, reading, likeness) is not none)
+    or @displaced.any(
+      gone => gone.tracked.line.row == frame.row and gone.tracked.line.may_be_ordinary()
+    )
 }
 
 fn Tracker.waiting_frames(self, unreported: [Event]) -> List<Frame> {

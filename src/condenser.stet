@@ -2,7 +2,7 @@
 // from the command's start.
 import ./entries { Entry }
 import ./escapes { Decoder }
-import ./screen { Screen }
+import ./screen { Event, Screen }
 import ./tracker { Tracker }
 import ./watch { Limits }
 
@@ -66,11 +66,20 @@ pub fn Condenser.next_check(self) -> Duration? {
 // Returns the heartbeat, if one is due and needn't wait its turn. Call it while the command runs.
 pub fn Condenser.check(edit self, now: Duration) -> Text {
   @checked_at = now
-  if @limits.wants_heartbeat(@last_stamp, now) {
-    @tracker.announce(watch.heartbeat(now, now - @tracker.last_advance(@screen.unreported())))
+  unreported = @screen.unreported()
+  idle = now - @tracker.last_advance(unreported)
+  if @limits.heartbeat is some(quiet) and @limits.wants_heartbeat(@last_stamp, now) {
+    // If a line has really ended within that time, this heartbeat won't be needed.
+    @tracker.announce(watch.heartbeat(now, idle, @unfinished_lines(unreported, now - quiet)))
   }
 
   write_all(@tracker.take_entries(), edit @last_stamp, @limits)
+}
+
+// From top to bottom.
+fn Condenser.unfinished_lines(self, unreported: [Event], doubtful_since: Duration) -> List<Text> {
+  var texts = @tracker.unfinished_rows(unreported, doubtful_since)
+  @screen.row_ids().filter_map(row => texts.swap_remove(row))
 }
 
 // Returns the rest of the log, once the command has ended.
@@ -92,6 +101,7 @@ fn Condenser.pass_events(edit self) {
 fn write_all(take entries: List<Entry>, edit last_stamp: Duration, limits: Limits) -> Text {
   var log = ""
   for edit entry in entries {
+    // A heartbeat only goes in if the lines before it have left the log quiet.
     if entry.kind is :heartbeat and not limits.wants_heartbeat(last_stamp, entry.at) { continue }
 
     // A frame is judged a moment after it's painted, and the stamps must never run backward.

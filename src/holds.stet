@@ -37,6 +37,8 @@ pub fn Tracked.new(take line: Line) -> Tracked { Tracked { line } }
 
 pub fn Tracked.held_since(self) -> Duration? { @hold?.since }
 
+pub fn Tracked.held_stamp(self) -> Duration? { @hold?.entry.at }
+
 pub fn Tracked.is_open(self) -> Bool { @hold is none and @line.is_open() }
 
 // Whether it may be only the first half of this frame, and not a line of its own.

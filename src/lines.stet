@@ -148,6 +148,9 @@ pub fn Line.is_untouched(self) -> Bool { not @is_task and @logged is none }
 // Whether it's the start of an ordinary line that hasn't been ended yet.
 pub fn Line.is_half_written(self) -> Bool { not @is_task and not @is_left and not @is_revisited }
 
+// Whether it's a task that has no final line yet, or is half written.
+pub fn Line.is_unfinished(self) -> Bool { @is_open() or @is_half_written() }
+
 // Whether a frame only adds to a wording that was folded in when it was half painted.
 pub fn Line.is_completed_by(self, frame: Frame) -> Bool {
   @fold is not none and not @is_animated and frame.text != @reading.text

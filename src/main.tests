@@ -105,3 +105,32 @@ test "they're timed from the start, and don't drift with the polls" {
     "00:00:05.0 * still running (idle for 5.0s)",
   ])
 }
+
+// Prints each piece, and then pauses.
+fn paced(pieces: [Text], pause: Duration) -> List<ScriptStep> {
+  pieces.flat_map(piece => [ScriptStep.stdout(piece.replace("^", "\u{1b}")), :sleep(pause)])
+}
+
+fn spinner(turn: Size) -> Char { "⠋⠙⠹⠸⠼".char_list()[turn % 5] }
+
+// The first frame comes an instant after the start, so some of these times round down a tenth.
+test "a spinner gets heartbeats, which don't put off its progress line" {
+  frames = List.filled_by(45, n => copy "\r^[K{spinner(n)} Linking")
+  expect_log("--heartbeat 1.5s", paced(frames, 100ms) + [:stdout("\n")], 0, [
+    "00:00:01.5 * still running (idle for 1.4s): ⠼ Linking",
+    "00:00:02.1 ~ ⠋ Linking",
+    "00:00:03.6 * still running (idle for 3.5s): ⠋ Linking",
+    "00:00:04.5 = ⠼ Linking (took 4.4s)",
+  ])
+}
+
+test "a heartbeat names three unfinished tasks, and counts the rest" {
+  first: List<Text> = ["a 0%\nb 0%\nc 0%\nd 0%\ne 0%\n"]
+  again = List<Text>.filled(69, "^[5A^[Ka 100%\n^[Kb 40%\n^[Kc 40%\n^[Kd 40%\n^[Ke 40%\n")
+  with_build(paced(first + again, 100ms), scene: () => {
+    var expected = run_command("build").stdout.lines().map(line => copy line)
+    expected.push("00:00:05.1 * still running (idle for 5.0s): b 40%; c 40%; d 40% (+1 more)")
+    expected.sort_by(line => line[..10])
+    expect run_command("--heartbeat 3s build").stdout.lines() == expected.map(line => line[..])
+  })
+}

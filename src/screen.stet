@@ -73,6 +73,9 @@ pub fn Screen.unreported_since(self) -> Duration? { @changes?.first_at }
 
 pub fn Screen.row_width(self) -> Size { @rows[@row].cells.width() }
 
+// From top to bottom.
+pub fn Screen.row_ids(self) -> List<RowId> { @rows.map(row => row.id) }
+
 pub fn Screen.apply(edit self, action: Action, now: Duration) {
   match action {
     :print(char) => @print(char, now)

@@ -1,6 +1,8 @@
 // The rules for a quiet log: when a heartbeat is due, and what it says.
 import ./entries { Entry }
 
+const max_named = 3
+
 // Each is off unless it's given.
 pub data Limits { heartbeat: Duration? = none }
 
@@ -13,6 +15,13 @@ pub fn Limits.wants_heartbeat(self, last_stamp: Duration, now: Duration) -> Bool
   @heartbeat_due(last_stamp) is some(due) and now >= due
 }
 
-pub fn heartbeat(at: Duration, idle: Duration) -> Entry {
-  Entry { at, kind: :heartbeat, text: "still running (idle for {entries.duration(idle)})" }
+pub fn heartbeat(at: Duration, idle: Duration, tasks: [Text]) -> Entry {
+  Entry { at, kind: :heartbeat, text: "still running {describe(idle, tasks)}" }
+}
+
+fn describe(idle: Duration, tasks: [Text]) -> Text {
+  var text = "(idle for {entries.duration(idle)})"
+  if not tasks.is_empty() { text.add(": {tasks.first_items(max_named).join("; ")}") }
+  if tasks.size > max_named { text.add(" (+{tasks.size - max_named} more)") }
+  text
 }

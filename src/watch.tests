@@ -3,9 +3,9 @@ import ./playback { watched_log }
 test "a heartbeat gives the time since the last advance, even one that has only just come" {
   pieces: List<(Text, Duration)> = [("1 rows", 1s), ("\r2 rows", 1s), ("\r^[K", 0.5s)]
   expect watched_log(pieces, Limits { heartbeat: 0.5s })[..3] == [
-    "00.5 * still running (idle for 0.5s)",
-    "01.0 * still running (idle for 0.0s)",
-    "01.5 * still running (idle for 0.5s)",
+    "00.5 * still running (idle for 0.5s): 1 rows",
+    "01.0 * still running (idle for 0.0s): 2 rows",
+    "01.5 * still running (idle for 0.5s): 2 rows",
   ]
 }
 
@@ -13,4 +13,59 @@ test "a heartbeat is left out if the line that it waited behind broke the quiet"
   pieces: List<(Text, Duration)> = [("a 1%\ra 2%", 0.9s), ("\n", 1.5s)]
   expect watched_log(pieces, Limits { heartbeat: 1s })
     == ["00.9 = a 2% (took 0.9s)", "01.9 * still running (idle for 1.9s)"]
+}
+
+// What each heartbeat names.
+fn named(pieces: [(Text, Duration)], heartbeat: Duration) -> List<Text> {
+  log = watched_log(pieces, Limits { heartbeat })
+  log.filter(line => line[5] == '*').map(line => copy line.cut(')').1 else "")
+}
+
+test "a task that has its final line isn't named, and nor is an ordinary line" {
+  expect named([("title\na 1%\ra 2%", 0.1s), (each("\n", "\r^[K"), 1.6s)], 0.5s) == ["", "", ""]
+}
+
+test "a half-written line is named, even once it has been shown as progress" {
+  expect named([("ok\nContinue? ", 10s)], 4s) == [": Continue?", ": Continue?"]
+}
+
+test "a task is named between its erasure and its next frame" {
+  pieces: List<(Text, Duration)> = [("a 1%\ra 2%", 0.8s), ("\r^[K", 0.4s), ("a 2%", 0.3s)]
+  expect named(pieces, 1s) == [": a 2%"]
+}
+
+test "a status line that's pinned to the bottom is named last" {
+  scrolled = "^[1;99r{"\n".repeat(120)}"
+  pieces: List<(Text, Duration)> = [
+    ("{scrolled}a 1%^7^[100;1Hall 1%^8", 0.1s),
+    ("\ra 2%^7^[100;1Hall 2%^8", 0.1s),
+    ("\ra 3%^7^[100;1Hall 3%^8", 1.3s),
+  ]
+
+  expect named(pieces, 1.4s) == [": a 3%; all 3%"]
+}
+
+test "a ticker is named by its present wording" {
+  frame = each("\r^[Kf#.c", "^[A^[Kf#.c\n")
+  pieces = List.filled_by(19, n => (frame.replace("#", "{n}"), 100ms))
+  expect named(pieces, 1.2s).map(text => text[..4]) == [": f1"]
+}
+
+// How a block of two bars is drawn again.
+table Redraw    | output: Str {
+  over          | "^[2A^[Ka #%\n^[Kb #%\n"
+  erased_first  | "^[2A^[Ja #%\nb #%\n"
+  deleted_first | "^[2A^[2Ma #%\nb #%\n"
+  on_last_row   | "\r^[A^[Ja #%\nb #%"
+}
+
+test "a heartbeat names bars as they read at that moment" {
+  redraw = each(Redraw.all)
+  pace = each(20ms, 100ms, 300ms)
+  last = each(1, 100)
+  pieces = List.filled_by(1.8s / pace, n => (redraw.output.replace("#", "{min(n, last)}"), pace))
+
+  // A last row with no newline is logged when the next frame begins, and the quiet begins then.
+  figure = min(1.2s / pace + if redraw is :on_last_row { 1 } else { 0 }, last)
+  expect named(pieces, 1.2s) == [": a {figure}%; b {figure}%"]
 }
