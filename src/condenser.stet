@@ -3,6 +3,7 @@
 import ./entries { Entry }
 import ./escapes { Decoder }
 import ./screen { Event, Screen }
+import ./stopwatch { Stopwatch }
 import ./tracker { Tracker }
 import ./watch { Limits }
 
@@ -22,6 +23,7 @@ pub type Condenser {
   screen: Screen,
   tracker: Tracker,
   limits: Limits,
+  stopwatch: Stopwatch = Stopwatch.new(),
   last_stamp: Duration = 0s,
   checked_at: Duration = 0s,
 }
@@ -50,6 +52,13 @@ pub fn Condenser.feed(edit self, bytes: [u8], now: Duration) -> Text {
   write_all(@tracker.take_entries(), edit @last_stamp, @limits)
 }
 
+// Records time that isn't idle time, since unspin wasn't watching. Call it before `feed`.
+pub fn Condenser.leave_out(edit self, away: Duration, now: Duration) {
+  if away <= 0s or not @limits.is_any_set() { return }
+  @stopwatch.forget_before(@tracker.advanced_at)
+  @stopwatch.leave_out(away, now)
+}
+
 // When to call `check`, unless more output puts that off.
 pub fn Condenser.next_check(self) -> Duration? {
   due = try @limits.heartbeat_due(@last_stamp)
@@ -67,13 +76,18 @@ pub fn Condenser.next_check(self) -> Duration? {
 pub fn Condenser.check(edit self, now: Duration) -> Text {
   @checked_at = now
   unreported = @screen.unreported()
-  idle = now - @tracker.last_advance(unreported)
+  idle = @idle_time(unreported, now)
   if @limits.heartbeat is some(quiet) and @limits.wants_heartbeat(@last_stamp, now) {
     // If a line has really ended within that time, this heartbeat won't be needed.
     @tracker.announce(watch.heartbeat(now, idle, @unfinished_lines(unreported, now - quiet)))
   }
 
   write_all(@tracker.take_entries(), edit @last_stamp, @limits)
+}
+
+fn Condenser.idle_time(self, unreported: [Event], now: Duration) -> Duration {
+  start = @tracker.last_advance(unreported)
+  now - start - @stopwatch.away_since(start)
 }
 
 // From top to bottom.

@@ -14,6 +14,13 @@ pub type Columns = Int where 1 <= it <= 65_535  // A terminal keeps its size in 
 
 const poll_interval = 100ms
 
+// A turn of the relay's loop that takes longer than this, apart from writing, shows that unspin was
+// suspended. Unlike SIGCONT, that also catches a frozen container.
+const longest_turn = 2 * poll_interval
+
+// A write that's quicker than this hasn't waited for the log's reader.
+const quick_write = 10ms
+
 // Several times what Linux buffers for a terminal.
 const max_read_bytes = 1 << 20
 
@@ -93,7 +100,7 @@ fn relay_until_end(
   started: MonotonicTime,
   edit condenser: Condenser,
 ) -> Duration {
-  var output = List<u8>(), next_poll = poll_interval
+  var output = List<u8>(), next_poll = poll_interval, last_turn = 0s, writing = 0s
   while not Exec.has_ended(child) {
     output.clear()
     wake_at = min(next_poll, condenser.next_check() else next_poll)
@@ -103,15 +110,18 @@ fn relay_until_end(
       _ = tasks.limit_waits(wait, () => Exec.wait_without_reaping(child))
     }
 
-    // Waking early for a check mustn't pass for a silence, which would end the frame under way.
     now = Clock.monotonic() - started
+    condenser.leave_out(time_away(now - last_turn, writing), now)
+    last_turn = now
+
+    // Waking early for a check mustn't pass for a silence, which would end the frame under way.
     is_fed = not output.is_empty() or now >= next_poll
     var log = if is_fed { condenser.feed(output, now) } else { "" }
     if condenser.next_check() is some(due) and now >= due and not Exec.has_ended(child) {
       log += condenser.check(now)
     }
 
-    write_log(log)
+    writing = time_writing(log)
     if is_fed { next_poll = Clock.monotonic() - started + poll_interval }
   }
 
@@ -119,6 +129,16 @@ fn relay_until_end(
   write_log(condenser.feed(read_remainder(terminal), ended))
   ended
 }
+
+// How much of a turn of that loop was spent suspended, or waiting for the log's reader.
+fn time_away(turn: Duration, writing: Duration) -> Duration {
+  if turn - writing > longest_turn { return turn }
+  if writing < quick_write { 0s } else { writing }
+}
+
+expect time_away(101ms, 1ms) == 0s
+expect time_away(3.1s, 3s) == 3s
+expect time_away(3.1s, 1ms) == 3.1s
 
 type Read = some_bytes | nothing | closed
 
@@ -151,4 +171,12 @@ fn read_remainder(terminal: net.ConnId) -> List<u8> {
 fn write_log(text: [u8]) {
   if text.is_empty() { return }
   io.write_stdout(text) catch e { fail Failure.log_lost(e) }
+}
+
+// Writes to the log, and returns how long that took.
+fn time_writing(text: [u8]) -> Duration {
+  if text.is_empty() { return 0s }
+  began = Clock.monotonic()
+  write_log(text)
+  Clock.monotonic() - began
 }

@@ -1,3 +1,4 @@
+import ./condenser { Condenser }
 import ./playback { watched_log }
 
 test "a heartbeat gives the time since the last advance, even one that has only just come" {
@@ -13,6 +14,18 @@ test "a heartbeat is left out if the line that it waited behind broke the quiet"
   pieces: List<(Text, Duration)> = [("a 1%\ra 2%", 0.9s), ("\n", 1.5s)]
   expect watched_log(pieces, Limits { heartbeat: 1s })
     == ["00.9 = a 2% (took 0.9s)", "01.9 * still running (idle for 1.9s)"]
+}
+
+test "time away isn't idle time, even after an advance that hadn't been recognized yet" {
+  var condenser = Condenser.new(80, 30s, Limits { heartbeat: 10s })
+  condenser.leave_out(1s, 1s)
+  _ = condenser.feed("half", 2s)
+  condenser.leave_out(5s, 8s)
+  expect condenser.check(10s) == "00:00:10.0 * still running (idle for 3.0s): half\n"
+  _ = condenser.feed([], 10s)
+  condenser.leave_out(2s, 20s)
+  expect condenser.check(20s) == "00:00:20.0 * still running (idle for 11.0s): half\n"
+  _ = condenser.finish(20s)
 }
 
 // What each heartbeat names.
