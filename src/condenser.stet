@@ -26,6 +26,7 @@ pub type Condenser {
   stopwatch: Stopwatch = Stopwatch.new(),
   last_stamp: Duration = 0s,
   checked_at: Duration = 0s,
+  pub readonly is_stopping: Bool = false,  // The stall limit has been reached.
 }
 
 pub fn Condenser.new(columns: Size, interval: Duration, limits: Limits = Limits {}) -> Condenser {
@@ -42,11 +43,7 @@ pub fn Condenser.feed(edit self, bytes: [u8], now: Duration) -> Text {
 
   since = min(@screen.unreported_since() else now, @tracker.unresolved_since() else now)
   wait = if bytes.is_empty() { settle_time } else { busy_settle_time }
-  if now - since >= max(wait, settle_time_per_column * @screen.row_width()) {
-    @screen.flush()
-    @pass_events()
-    @tracker.resolve()
-  }
+  if now - since >= max(wait, settle_time_per_column * @screen.row_width()) { @settle() }
 
   @tracker.tick(now)
   write_all(@tracker.take_entries(), edit @last_stamp, @limits)
@@ -61,10 +58,10 @@ pub fn Condenser.leave_out(edit self, away: Duration, now: Duration) {
 
 // When to call `check`, unless more output puts that off.
 pub fn Condenser.next_check(self) -> Duration? {
-  due = try @limits.heartbeat_due(@last_stamp)
+  due = try earlier(@limits.heartbeat_due(@last_stamp), @stall_due())
 
   // While the log is held back, nobody knows which heartbeats it will need. So they're queued
-  // often, and `write_all` keeps those that are due.
+  // often, and `write_all` keeps those that are due. The stall limit waits likewise for a frame.
   wanted = if due > @checked_at { due } else { @checked_at + settle_time }
 
   // A check reads the cursor's row as settling does, so it too waits longer for a huge line.
@@ -72,17 +69,46 @@ pub fn Condenser.next_check(self) -> Duration? {
   max(wanted, @checked_at + settle_time_per_column * columns)
 }
 
-// Returns the heartbeat, if one is due and needn't wait its turn. Call it while the command runs.
+fn earlier(a: Duration?, b: Duration?) -> Duration? {
+  if a is some(first) and b is some(second) { min(first, second) } else { a else b }
+}
+
+// When the stall limit will be reached, unless there's an advance or more time away.
+fn Condenser.stall_due(self) -> Duration? {
+  if @is_stopping { return none }
+  start = @tracker.advanced_at
+  start + @stopwatch.away_since(start) + (try @limits.stall)
+}
+
+// Applies the limits, and returns the text to add to the log. Only call it while the command runs.
 pub fn Condenser.check(edit self, now: Duration) -> Text {
   @checked_at = now
-  unreported = @screen.unreported()
-  idle = @idle_time(unreported, now)
-  if @limits.heartbeat is some(quiet) and @limits.wants_heartbeat(@last_stamp, now) {
-    // If a line has really ended within that time, this heartbeat won't be needed.
-    @tracker.announce(watch.heartbeat(now, idle, @unfinished_lines(unreported, now - quiet)))
-  }
-
+  if @stall_due() is some(due) and now >= due { @stop_if_idle(now) }
+  @beat_if_quiet(now)
   write_all(@tracker.take_entries(), edit @last_stamp, @limits)
+}
+
+fn Condenser.stop_if_idle(edit self, now: Duration) {
+  unreported = @screen.unreported()
+  if not @limits.is_stalled(@idle_time(unreported, now)) { return }
+  tasks = @unfinished_lines(unreported, now - settle_time)
+
+  // So far the latest frames only look like no advance. That isn't enough to stop a command on.
+  @settle()
+  idle = @idle_time([], now)
+  if not @limits.is_stalled(idle) { return }
+  @tracker.announce(watch.stopping(now, idle, tasks))
+  @is_stopping = true
+}
+
+fn Condenser.beat_if_quiet(edit self, now: Duration) {
+  quiet = @limits.heartbeat else return
+  if not @limits.wants_heartbeat(@last_stamp, now) { return }
+  unreported = @screen.unreported()
+
+  // If a line has really ended within that time, this heartbeat won't be needed.
+  tasks = @unfinished_lines(unreported, now - quiet)
+  @tracker.announce(watch.heartbeat(now, @idle_time(unreported, now), tasks))
 }
 
 fn Condenser.idle_time(self, unreported: [Event], now: Duration) -> Duration {
@@ -106,6 +132,13 @@ pub fn Condenser.finish(take self, now: Duration) -> Text {
   var last_stamp = @last_stamp
   Condenser { tracker, limits, .. } = take self
   write_all(tracker.finish(now), edit last_stamp, limits)
+}
+
+// Takes the repaint that's under way to be finished.
+fn Condenser.settle(edit self) {
+  @screen.flush()
+  @pass_events()
+  @tracker.resolve()
 }
 
 fn Condenser.pass_events(edit self) {

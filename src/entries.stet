@@ -6,6 +6,7 @@ pub type Kind =
   | warning
   | final(took: Duration)  // the last state of a task
   | heartbeat
+  | stopping  // the stall limit has been reached
 
 // `at` is the time since the command started.
 pub data Entry { at: Duration, kind: Kind, text: Text }
@@ -16,6 +17,7 @@ table marker(kind: Kind) -> Str {
   :warning   => "!"
   :final(_)  => "="
   :heartbeat => "*"
+  :stopping  => "*"
 }
 
 pub fn Entry.write(self, edit log: Text) {

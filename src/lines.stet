@@ -356,7 +356,7 @@ pub fn Line.is_open(self) -> Bool {
     :ordinary | :warning => @is_task
     :progress => @is_task or not @is_left
     :final(_) => false
-    :heartbeat => true  // That's unspin's own line.
+    :heartbeat | :stopping => true  // Those are unspin's own lines.
   }
 }
 

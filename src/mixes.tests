@@ -126,3 +126,20 @@ test "a mix's log is never quiet for longer than the heartbeat's time, and has n
     last = stamp
   }
 }
+
+test "the stall limit loses nothing of a mix" (mix: Mix, tenths: Tenths) {
+  log = watched_log(mix.pieces() + [("", 5s)], Limits { stall: 100ms * tenths })
+  expect log.count(line => line[5..].starts_with("* stopping")) == 1
+  texts = log.map(line => text_of(line[5..]))
+  for line in left_on_terminal(mix.pieces()) { expect texts.has(line) }
+  for n, stroke in mix.strokes {
+    if stroke.words.text.contains("w#") { expect log.any(line => "{line} ".contains("w{n} ")) }
+  }
+}
+
+test "a mix isn't stopped while each stroke shows new words in time" (mix: Mix) {
+  var pieces = mix.pieces()
+  for n, edit piece in pieces { piece = (piece.0 + " said{n} ", min(piece.1, 400ms)) }
+  expect watched_log(pieces, Limits { stall: 401ms }).map(line => copy line[5..])
+    == timed_log(pieces)
+}

@@ -115,8 +115,8 @@ fn Tracker.displace(edit self, row: RowId, at: Duration) {
     if other.after >= tracked.painted_in { continue }
     if tracked.line.can_outlive(other.tracked.line) { other.outlived_at = at }
 
-    // Something else has been seen without it, so if it comes back, that's an advance.
-    if at - other.at >= flicker { other.tracked.appearance = none }
+    // Something else has taken its row, or been seen without it. So its return is an advance.
+    if other.tracked.line.row == row or at - other.at >= flicker { other.tracked.appearance = none }
   }
 
   @displaced.push(Displaced { tracked, at, after: @last_repaint })

@@ -82,3 +82,84 @@ test "a heartbeat names bars as they read at that moment" {
   figure = min(1.2s / pace + if redraw is :on_last_row { 1 } else { 0 }, last)
   expect named(pieces, 1.2s) == [": a {figure}%; b {figure}%"]
 }
+
+fn stops(pieces: [(Text, Duration)], stall: Duration) -> List<Text> {
+  watched_log(pieces, Limits { stall }).filter(line => line[5] == '*')
+}
+
+// The states of something that moves without advancing.
+table Restless | text: Str {
+  nothing      | ""
+  spinner      | "⠋|⠙|⠹"
+  clock        | "ETA 9s|ETA 10s|ETA 1m 5s"
+  rate         | "1.2 MB/s|987.5 kB/s|0 B/s"
+  other_rate   | "120 rows/s|9 rows/s|1.5k rows/s"
+}
+
+// "@" stands for the percentage, and "#" for what's restless.
+table Layout    | frame: Str {
+  on_row        | "\r^[Kget @ #"
+  rubbed_out    | "\r                              \rget @ #"
+  painted_twice | "\r^[K- get @ #\r+"
+  in_block      | "^[2A^[Ktitle #\n^[Kget @\n"
+  erased_block  | "^[3A^[Jtitle\n\nget @ #\n"
+  deleted_block | "^[2A^[2Mget @\nput @ #\n"
+  whole_screen  | "^[H^[2Jget @\n#\nput @\n"
+}
+
+type Millis = Int where 15 <= it <= 900
+
+// The frames count up from 1%, and then stay at `last`.
+fn frames_of(
+  layout: Layout,
+  restless: Restless,
+  pace: Millis,
+  last: Int,
+) -> List<(Text, Duration)> {
+  states = restless.text.split('|').list()
+  List.filled_by(4 + 2000 / pace, n => {
+    frame = layout.frame.replace("@", "{min(n + 1, last)}%")
+    (frame.replace("#", states[n % states.size]), 1ms * pace)
+  })
+}
+
+test "a display that's stuck is stopped on time, whatever moves in it" (
+  layout: Layout,
+  restless: Restless,
+  pace: Millis,
+) {
+  [line] = stops(frames_of(layout, restless, pace, 4), 1s) else panic("it's stopped once")
+  late = (line[..4].replace(".", "").to_int() else panic("it's stamped")) * 100 - (3 * pace + 1000)
+  expect -100 < late <= 100
+  expect line.contains(" * stopping (idle for 1.") and line.contains("get 4%")
+}
+
+test "one that advances just in time never is, and its log is unchanged" (
+  layout: Layout,
+  restless: Restless,
+  pace: Millis,
+) {
+  frames = frames_of(layout, restless, pace, 1000)
+  expect watched_log(frames, Limits { stall: 1ms * pace + 1us }) == watched_log(frames, Limits {})
+}
+
+test "nor is one whose wordings take turns too fast to see" {
+  expect stops(List.filled(1500, (copy "\r^[Kreading\r^[Kwriting", 1ms)), 5ms) == []
+}
+
+test "an advance that only looks like a line drawn again is in time too" {
+  pieces: List<(Text, Duration)> = [("ok\n", 0.95s), ("^[A^[Jok\nok\n", 0.05s), ("", 0.5s)]
+  expect stops(pieces, 1s) == []
+}
+
+test "a late advance doesn't call it off, or earn a second line" {
+  expect stops([("a\n", 1.5s), ("b\n", 3s)], 1s) == ["01.0 * stopping (idle for 1.0s)"]
+}
+
+test "the stall limit's line does for a heartbeat that's due with it" {
+  expect watched_log([("", 3.5s)], Limits { heartbeat: 1s, stall: 2s }) == [
+    "01.0 * still running (idle for 1.0s)",
+    "02.0 * stopping (idle for 2.0s)",
+    "03.0 * still running (idle for 3.0s)",
+  ]
+}
