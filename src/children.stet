@@ -6,7 +6,8 @@ import system
 import tasks
 import unix
 
-pub type Ending = exited(Int) | killed(Int)
+// `stalled` means that it was stopped for idleness, however it then ended.
+pub type Ending = exited(Int) | killed(Int) | stalled
 
 pub type Failure =
   | not_started(system.FsError)
@@ -15,8 +16,8 @@ pub type Failure =
   | terminal_broken
   | log_lost(io.Error)
 
-// How long the command gets to clean up once the log is lost, and the log to be read after a
-// signal.
+// How long the command gets to clean up once it has stalled or the log is lost, and the log to be
+// read after a signal.
 pub const stop_grace = 2s
 
 // The command has a session of its own, so these only reach it if they're passed on.

@@ -7,12 +7,24 @@
 import exec
 import sockets
 import tasks
+import unix
 import ./children { Ending, Failure }
+
+// Asks the leader to stop the command. It isn't one of the signals that are passed on.
+const stop_request: unix.SignalKind = :rt0
 
 // Tells a copy of this program that it's the leader.
 pub fn marker() -> exec.EnvVar { exec.EnvVar { name: "UNSPIN_IS_LEADER", value: "1" } }
 
 pub fn is_this_process() -> Bool { Env.get("UNSPIN_IS_LEADER") is not none }
+
+// Has the leader stop the command. It keeps the time for that itself, so a stuck log can't delay
+// it.
+pub fn ask_to_stop(leader: exec.Child) {
+  // These only fail if it has just ended. It may have been suspended along with the command.
+  _ = Exec.signal(leader, stop_request, group: false)
+  _ = Exec.signal(leader, :cont, group: false)
+}
 
 pub fn run(command: Command) -> Ending {
   :ok(terminal) = Exec.open_stream("/dev/tty", :both) else fail Failure.terminal_broken
@@ -26,20 +38,37 @@ pub fn run(command: Command) -> Ending {
   }
 
   sockets.receive_signals(children.forwarded_signals, signals => {
-    child = children.start(command, options)
+    sockets.receive_signals([stop_request], requests => {
+      child = children.start(command, options)
 
-    // These only fail if the command has already ended. It has been stopped if it used the terminal
-    // before it was given it.
-    _ = Exec.set_foreground(terminal, child)
-    _ = Exec.signal(child, :cont, group: true)
+      // These only fail if the command has already ended. It has been stopped if it used the
+      // terminal before it was given it.
+      _ = Exec.set_foreground(terminal, child)
+      _ = Exec.signal(child, :cont, group: true)
 
-    tasks.cancel_when(
-      () => { _ = Exec.wait_without_reaping(child) },
-      () => children.forward(signals, child.id()),
-    )
+      _ = tasks.race(
+        () => { _ = Exec.wait_without_reaping(child) },
+        () => children.forward(signals, child.id()),
+        () => stop_when_asked(requests, child.id()),
+      )
 
-    // This only fails if the terminal has been closed.
-    _ = Exec.reclaim_foreground(terminal)
-    children.ending_of(child)
+      // This only fails if the terminal has been closed.
+      _ = Exec.reclaim_foreground(terminal)
+      children.ending_of(child)
+    })
   })
+}
+
+// This is canceled when the command ends. Unlike `exec.stop`, it then spares the rest of the group.
+fn stop_when_asked(requests: sockets.SignalQueue, child: exec.ChildId) {
+  if requests.next() is none { return }
+
+  // These fail as a signal that's passed on does. A suspended command needs SIGCONT to clean up.
+  _ = Exec.signal(child, :term, group: true)
+  _ = Exec.signal(child, :cont, group: true)
+  if tasks.sleep(children.stop_grace) is :woke and not Exec.has_ended(child) {
+    _ = Exec.signal(child, :kill, group: true)
+  }
+
+  _ = tasks.sleep(forever)
 }

@@ -1,6 +1,7 @@
 // unspin COMMAND [ARGUMENT...]
 //
-// Reads the command line, runs the command on a terminal, and ends as the command did.
+// Reads the command line, runs the command on a terminal, and ends as the command did, unless it
+// stalled.
 import cli
 import exec
 import io
@@ -12,6 +13,7 @@ import ./session
 import ./watch { Limits }
 
 // These are the codes of env(1) and timeout(1), so a script can tell them from the command's.
+const stalled_code: u8 = 124
 const own_failure_code: u8 = 125
 const not_runnable_code: u8 = 126
 const not_found_code: u8 = 127
@@ -23,6 +25,7 @@ data Options {
   interval: Interval = 30s,        // how often to show a task that's between milestones
   columns: session.Columns = 120,  // how wide the command's terminal is
   heartbeat: Interval?,            // log a line whenever the log has been quiet this long
+  stall: Interval?,                // stop the command once it has been idle this long
   command: cli.Setting,
   arguments: cli.Rest,
 }
@@ -31,6 +34,7 @@ Options is cli.Cli {
   interval as "-i --interval TIME",
   columns as "-w --columns N",
   heartbeat as "--heartbeat TIME",
+  stall as "--stall TIME",
   command as "COMMAND",
   arguments as "ARGUMENT"
 }
@@ -55,7 +59,8 @@ fn run(options: Options) -> Ending {
   }
 
   itself = exec.any_program("/proc/self/exe", ["--", options.command.text()] + arguments)
-  session.run(itself, options.columns, options.interval, Limits { heartbeat: options.heartbeat })
+  limits = Limits { heartbeat: options.heartbeat, stall: options.stall }
+  session.run(itself, options.columns, options.interval, limits)
 }
 
 fn main() -> u8 {
@@ -64,6 +69,7 @@ fn main() -> u8 {
 
   match ending {
     :exited(code) => u8(code)
+    :stalled => stalled_code
     :killed(number) => {
       // A shell only leaves its loop or script at Ctrl-C if the program ends by that signal.
       if unix.SignalKind.of_number(number) is some(signal) and signal is :int | :term | :hup {

@@ -37,6 +37,8 @@ test "a wrong command line, or a missing command, has its own exit code" {
     expect run_command("-i 0s build").exit_code == 2
     expect run_command("--heartbeat 0s build").exit_code == 2
     expect run_command("--heartbeat 90 build").exit_code == 2
+    expect run_command("--stall 0s build").exit_code == 2
+    expect run_command("--stall 90 build").exit_code == 2
     expect Exec.calls == []
     leading = run_command("UNSPIN_IS_LEADER=1 nope", has_terminal: true)
     expect leading == CommandResult { exit_code: 127, stderr: "unspin: nope: command not found\n" }
@@ -133,4 +135,43 @@ test "a heartbeat names three unfinished tasks, and counts the rest" {
     expected.sort_by(line => line[..10])
     expect run_command("--heartbeat 3s build").stdout.lines() == expected.map(line => line[..])
   })
+}
+
+// One more frame comes just after the limit is reached, and is the final state.
+test "a download that's stuck is stopped, though its spinner, clock and rate move" {
+  frames = List.filled_by(100, n => {
+    copy "\r^[K{spinner(n)} get {min(n * 10, 40)}% 0:00:0{n / 10} {3500 / (n + 1)}.5 kB/s"
+  })
+
+  expect_log("--stall 2s", paced(frames, 100ms), 124, [
+    "00:00:02.1 ~ ⠋ get 40% 0:00:02 166.5 kB/s",
+    "00:00:02.4 * stopping (idle for 2.0s): ⠸ get 40% 0:00:02 145.5 kB/s",
+    "00:00:02.4 = ⠼ get 40% 0:00:02 140.5 kB/s (took 2.4s)",
+  ])
+}
+
+test "dots, a counter and repeated lines each keep a command going, and it keeps its code" {
+  dots = List<Text>.filled(6, ".") + ["\n"]
+  counter = List.filled_by(6, n => copy "\r^[K{n + 1} rows") + ["\n"]
+  with_build(paced(dots + counter + List<Text>.filled(6, "ok\n"), 400ms), 3, () => {
+    unwatched = run_command("build")
+    expect unwatched.exit_code == 3
+    expect run_command("--stall 1s build") == unwatched
+    expect Exec.signals == []
+  })
+}
+
+test "a question that nobody answers is named, and then logged" {
+  expect_log("--stall 1s", [:stdout("Continue? [y/N] "), :sleep(1h)], 124, [
+    "00:00:01.0 * stopping (idle for 1.0s): Continue? [y/N]",
+    "00:00:01.0 | Continue? [y/N]",
+  ])
+}
+
+test "a command that ends just before the limit keeps its code" {
+  expect_log("--stall 1s", [:sleep(0.99s)], 0, [])
+}
+
+test "a limit may be longer than any command runs" {
+  expect_log("--stall 300000000h --heartbeat 300000000h", [:sleep(1m)], 0, [])
 }

@@ -37,7 +37,7 @@ pub fn run(command: Command, columns: Columns, interval: Duration, limits: Limit
     started = Clock.monotonic()
     child = start(command, columns)
     terminal = Exec.stream(child, :output) else panic("the output is a terminal")
-    tasks.cancel_when(
+    has_stalled = tasks.cancel_when(
       () => relay(child, terminal, started, Condenser.new(columns, interval, limits)),
       () => children.forward(signals, child.id()),
     ) catch failure {
@@ -45,7 +45,8 @@ pub fn run(command: Command, columns: Columns, interval: Duration, limits: Limit
       fail failure
     }
 
-    children.ending_of(child)
+    ending = children.ending_of(child)
+    if has_stalled { :stalled } else { ending }
   })
 }
 
@@ -78,19 +79,22 @@ fn start(command: Command, columns: Columns) -> exec.Child {
   children.start(command, options) catch _ { fail Failure.no_leader }
 }
 
+// Returns whether the command was stopped for idleness.
 fn relay(
   child: exec.Child,
   terminal: net.ConnId,
   started: MonotonicTime,
   take condenser: Condenser,
-) {
+) -> Bool {
   ended = relay_until_end(child, terminal, started, edit condenser) catch failure {
     // The failure says that the log is cut short.
     _ = condenser.finish(Clock.monotonic() - started)
     fail failure
   }
 
+  has_stalled = condenser.is_stopping
   write_log(condenser.finish(ended))
+  has_stalled
 }
 
 // Returns how long the command ran.
@@ -118,7 +122,7 @@ fn relay_until_end(
     is_fed = not output.is_empty() or now >= next_poll
     var log = if is_fed { condenser.feed(output, now) } else { "" }
     if condenser.next_check() is some(due) and now >= due and not Exec.has_ended(child) {
-      log += condenser.check(now)
+      log += check_limits(child, edit condenser, now)
     }
 
     writing = time_writing(log)
@@ -130,7 +134,15 @@ fn relay_until_end(
   ended
 }
 
-// How much of a turn of that loop was spent suspended, or waiting for the log's reader.
+// Stops the command if it has just stalled. Returns the text to add to the log.
+fn check_limits(child: exec.Child, edit condenser: Condenser, now: Duration) -> Text {
+  was_stopping = condenser.is_stopping
+  log = condenser.check(now)
+  if condenser.is_stopping and not was_stopping { leader.ask_to_stop(child) }
+  log
+}
+
+// How much of a turn of the relay's loop was spent suspended, or waiting for the log's reader.
 fn time_away(turn: Duration, writing: Duration) -> Duration {
   if turn - writing > longest_turn { return turn }
   if writing < quick_write { 0s } else { writing }
