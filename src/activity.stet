@@ -30,6 +30,9 @@ fn Tracker.notice_frame(edit self, edit tracked: Tracked, frame: Frame) {
 
 // When the command last advanced, if each frame that's waiting is what it seems.
 pub fn Tracker.last_advance(self, unreported: [Event]) -> Duration {
+  claim result >= @advanced_at
+  claim if unreported.is_empty() and @unresolved_since() is none { result == @advanced_at }
+
   frames = @waiting_frames(unreported)
   var last = @advanced_at
   for frame in frames {
@@ -102,3 +105,10 @@ fn Tracker.find_redrawn(self, frame: Frame, waiting: [Frame]) -> read Line? {
 
 // Queues a line of unspin's own.
 pub fn Tracker.announce(edit self, take entry: Entry) { @journal.add(entry) }
+
+// Whether it's as it was before, but for one more entry at most.
+pub spec fn Tracker.only_queues_after(self, before: Tracker) -> Bool {
+  identical(self, Tracker { ..before, journal: @journal })
+    and (identical(@journal, before.journal)
+      or any entry: Entry { @journal.adds_only(before.journal, entry) })
+}

@@ -82,13 +82,30 @@ fn Condenser.stall_due(self) -> Duration? {
 
 // Applies the limits, and returns the text to add to the log. Only call it while the command runs.
 pub fn Condenser.check(edit self, now: Duration) -> Text {
+  claim if @is_stopping and not old @is_stopping { @has_surely_stalled(now) }
+
+  // Nothing calls that off.
+  claim if old @is_stopping { @is_stopping }
+
   @checked_at = now
   if @stall_due() is some(due) and now >= due { @stop_if_idle(now) }
   @beat_if_quiet(now)
   write_all(@tracker.take_entries(), edit @last_stamp, @limits)
 }
 
+// Whether a stall limit was given and has been reached, with every frame judged, so that no advance
+// is still waiting to be noticed.
+spec fn Condenser.has_surely_stalled(self, now: Duration) -> Bool {
+  start = @tracker.advanced_at
+  @limits.stall is some(limit)
+    and now - start - @stopwatch.away_since(start) >= limit
+    and @screen.unreported_since() is none
+    and @tracker.unresolved_since() is none
+}
+
 fn Condenser.stop_if_idle(edit self, now: Duration) {
+  claim if @is_stopping and not old @is_stopping { @has_surely_stalled(now) }
+
   unreported = @screen.unreported()
   if not @limits.is_stalled(@idle_time(unreported, now)) { return }
   tasks = @unfinished_lines(unreported, now - settle_time)
@@ -102,6 +119,10 @@ fn Condenser.stop_if_idle(edit self, now: Duration) {
 }
 
 fn Condenser.beat_if_quiet(edit self, now: Duration) {
+  // A heartbeat changes nothing but the queue, so it's no advance and puts off no other line.
+  claim identical(self, Condenser { ..old self, tracker: @tracker })
+  claim @tracker.only_queues_after(old @tracker)
+
   quiet = @limits.heartbeat else return
   if not @limits.wants_heartbeat(@last_stamp, now) { return }
   unreported = @screen.unreported()
@@ -136,6 +157,8 @@ pub fn Condenser.finish(take self, now: Duration) -> Text {
 
 // Takes the repaint that's under way to be finished.
 fn Condenser.settle(edit self) {
+  claim @screen.unreported_since() is none and @tracker.unresolved_since() is none
+
   @screen.flush()
   @pass_events()
   @tracker.resolve()

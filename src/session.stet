@@ -136,6 +136,10 @@ fn relay_until_end(
 
 // Stops the command if it has just stalled. Returns the text to add to the log.
 fn check_limits(child: exec.Child, edit condenser: Condenser, now: Duration) -> Text {
+  claim if not condenser.is_stopping or old condenser.is_stopping {
+    leader.ask_to_stop never called
+  }
+
   was_stopping = condenser.is_stopping
   log = condenser.check(now)
   if condenser.is_stopping and not was_stopping { leader.ask_to_stop(child) }

@@ -6,11 +6,21 @@
 data Absence { at: Duration, earlier_total: Duration }
 
 pub type Stopwatch { absences: List<Absence> = [], total: Duration = 0s }
+  claim @total >= 0s and every absence in @absences { 0s <= absence.earlier_total <= @total }
 
 pub fn Stopwatch.new() -> Stopwatch { Stopwatch {} }
 
 // Records that this much of the time since the last reading of the clock was spent away.
 pub fn Stopwatch.leave_out(edit self, away: Duration, now: Duration) {
+  proved require away >= 0s
+
+  // It adds just that much to the time away since any earlier start, in any run of under 31 years.
+  claim every start: Duration {
+    if start < now and @total < forever {
+      @away_since(start) == (old self).away_since(start) + away
+    }
+  }
+
   @absences.push(Absence { at: now, earlier_total: @total })
   @total += away
 }
@@ -21,6 +31,10 @@ pub fn Stopwatch.away_since(self, start: Duration) -> Duration {
 
 // Call this when nothing will be timed from before `start` again.
 pub fn Stopwatch.forget_before(edit self, start: Duration) {
+  claim every later: Duration {
+    if later >= start { @away_since(later) == (old self).away_since(later) }
+  }
+
   @absences.remove_range(0, @absences.find_where(absence => absence.at > start) else @absences.size)
 }
 

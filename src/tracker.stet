@@ -124,6 +124,8 @@ fn Tracker.displace(edit self, row: RowId, at: Duration) {
 
 // Ends the repaint that's under way, and gives each of its frames to a line.
 pub fn Tracker.resolve(edit self) {
+  claim @unresolved_since() is none
+
   frames = replace(edit @unresolved, [])
   top = frames.first() else return
   @notice_line_above(top.row)
