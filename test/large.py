@@ -5,10 +5,10 @@ import re
 import subprocess
 
 
-def log_of(output):
+def log_of(output, *options):
     with open("output", "w", encoding="utf-8") as file:
         file.write(output)
-    command = [os.environ["PROGRAM"], "cat", "output"]
+    command = [os.environ["PROGRAM"], *options, "cat", "output"]
     log = subprocess.run(command, stdout=subprocess.PIPE, check=True, timeout=50).stdout.decode()
     return [re.sub(r" \(took \S+\)$", "", line[11:]) for line in log.splitlines()]
 
@@ -31,6 +31,10 @@ assert without_progress(log_of(above_a_bar)) == expected
 
 long_line = "word 12 " * 1_000_000 + "end"
 assert without_progress(log_of(long_line + "\n")) == ["| " + long_line]
+
+# A command that keeps advancing isn't stopped while unspin works through its output.
+assert without_progress(log_of(above_a_bar, "--stall", "1s")) == expected
+assert without_progress(log_of(long_line + "\n", "--stall", "1s")) == ["| " + long_line]
 
 for frame in ["\r\x1b[K{}", "\x1b[A\x1b[K{}\n"]:
     files = "".join(frame.format(f"reading f{n}.py") for n in range(100_000))
