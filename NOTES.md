@@ -78,7 +78,13 @@ None.
 - The log's quiet is measured from its last stamp. A heartbeat that has waited behind a held line is
   left out if that line turns out to have broken the quiet.
 - A suspended command gets SIGCONT after the stall limit's SIGTERM, so that it can clean up.
-  Heartbeats go on until it has ended.
+  Heartbeats go on until it has ended. If it ends within the 2 seconds, the rest of its group gets
+  no SIGKILL. If the log then can't be written, the exit code is 125 or 141, and not 124.
+- A suspension of unspin that's shorter than 0.2 seconds, or a wait for the reader that's shorter
+  than 10 ms, may count as idle time. Any longer delay in unspin itself is taken for a suspension.
+- For idleness, "120it" is a count, and a figure with a unit such as "rows/s", "Mbps", "fps" or
+  "hours" is a rate or a time. A row that's repainted with more dots has been added to. A row's
+  length leaves out its blanks, and starts afresh when a new line takes its place.
 - What the command leaves running is logged for half a second more, or up to 1 MB. It isn't waited
   for or killed, but its later writes to the terminal fail.
 - The command's parent is a second copy of unspin, which `ps` shows as `exe`. So /proc has to be there.

@@ -30,6 +30,7 @@ The stamp is the time since the command started. The mark after it says what the
 | `~` | A task's progress: after its first 2 seconds, at each quarter, at a new stage, or else once in each interval if it has changed |
 | `!` | A warning that was part of the animation, and not an ordinary line |
 | `=` | A task's final state, and how long it took |
+| `*` | A line of unspin's own, from `--heartbeat` or `--stall` |
 
 Each bar in a block of several is its own task, and stays so when lines are printed above it. In a
 block, a task's first frame looks like an ordinary line, and is usually logged as one too.
@@ -84,6 +85,46 @@ counts as the bare number would.** So an encode is one task while "speed=1.11x" 
 - Other forms are still words: "speed 1.11x", "speed: 1.11x", "rate=9img/sec", and anything after
   "==". So is a bare number with an exponent, as in "lr=1e-05", unless it's a measurement.
 
+## Quiet and hung commands
+Both of these options are off unless they're given, and they work together.
+
+**`--heartbeat TIME` logs a line whenever the log has been quiet that long,** so that a build
+service doesn't kill a long, healthy step:
+
+    00:05:02.0 * still running (idle for 5m02s): ⠼ Linking
+
+It names the tasks that have no final line yet, and any half-written line, from top to bottom. After
+three, the rest are counted, as in "(+2 more)". It may wait its turn for a few seconds, behind lines
+that the log is holding back.
+
+**`--stall TIME` stops the command once it has been idle that long:**
+
+    00:10:31.4 * stopping (idle for 10m00s): get 40%
+
+The command's process group gets SIGTERM, and SIGKILL 2 seconds later if the command hasn't ended.
+That goes for a suspended command too, and a late advance doesn't call it off. What it prints
+meanwhile is logged, and open tasks get their final lines. unspin then exits with 124, whatever the
+command's own code.
+
+**Idle time** runs from the command's last advance, or else from its start. These are advances:
+- a new ordinary line, even one that's blank or repeats the last;
+- a new line of the display, or a change in a line's words, figures, marks or filled bar, whether or
+  not it's logged;
+- a row that's added to, and so becomes longer than it has ever been, as with a test runner's dots.
+
+These aren't: a spinner turning, a row or a block drawn again as it was, and a change only in times
+or rates, such as "0:00:12", "ETA 3s", "1.2 MB/s" or "120 rows/s". Time that unspin spends
+suspended, or waiting for the log's reader, isn't idle time.
+
+The output can't always tell work from a hang:
+- A healthy step that shows only a spinner, or nothing, is idle. So set the limit above the longest
+  such step.
+- A loop that prints "retrying" isn't idle, and is never stopped. Nor is one whose spinner reads as
+  words or as a filled bar, or whose row shows other words between its frames.
+- Whatever has the form of a time is taken for one, so a step in which only "time=00:01:07" or "5m"
+  moves is idle. A rate with no unit after it, as in "fps=30" or "speed=1.11x", is a figure.
+- A row that's erased for over a second is a new line when it's drawn again.
+
 ## Limits
 The output can't always tell one thing from another, and these are settled as follows.
 
@@ -114,11 +155,16 @@ Options go before the command:
 
     -i, --interval TIME  how often to show a task that's between milestones (30s)
     -w, --columns N      how wide the command's terminal is (120)
+    --heartbeat TIME     log a line whenever the log has been quiet this long
+    --stall TIME         stop the command once it has been idle this long
+
+TIME is more than zero, and has a unit, as in 1.5s or 10m.
 
 Standard input goes straight to the command, and signals such as Ctrl-C are passed on. The exit code
-is the command's, or 128 plus the signal that killed it. unspin's own are 2 for a wrong option, 125
-if the log couldn't be written or the terminal couldn't be set up, 126 if the command can't be run,
-127 if it isn't found, and 141 if the log's reader has gone. NOTES.md has the finer rules.
+is the command's, or 128 plus the signal that killed it. unspin's own are 2 for a wrong option, 124
+if it stopped the command for idleness, 125 if the log couldn't be written or the terminal couldn't
+be set up, 126 if the command can't be run, 127 if it isn't found, and 141 if the log's reader has
+gone. NOTES.md has the finer rules.
 
 ## What's proved
 Most of the proofs begin once a frame has been read and given to a line, and all end where an entry
@@ -162,6 +208,14 @@ as a spinner.
 - A `~` line comes at least 2 seconds after the same task's previous entry, or the interval if that's
   shorter.
 
+**Heartbeats and the stall limit**
+- A command is only judged to have stalled if a stall limit was given, no frame is still waiting to
+  be judged, and that much time has passed since the last advance that was noticed, not counting
+  time that was recorded as spent away. Noticing advances and time away is only tested, and so are
+  that an idle command does get stopped, its signals and the exit code.
+- Making a heartbeat adds one entry to the queue at most, and changes no line, screen row or idle
+  time. When it comes, what it names and that the written log is otherwise the same are only tested.
+
 **The queue**
 - Entries leave once each and in order. Only a hold keeps them waiting, and only one that was on hold
   can be withdrawn.
@@ -180,13 +234,15 @@ are tested, and not proved, from end to end. These tests in src/ generate their 
 |-|-|
 | bars.tests | A tool's block of bars: their marks, durations and final lines, and its messages and warnings |
 | metrics.tests | The rule for metrics: any metric on any bar is one task with one `!` line at most, and a warning on it is kept |
-| mixes.tests | Any mix of tickers, bars and messages: nothing is lost, and the log doesn't stall |
+| mixes.tests | Any mix of tickers, bars and messages: nothing is lost, and the log doesn't stall. Heartbeats come on time and change no other line, and the stall limit loses none |
 | spinners.tests | A spinner doesn't change what a line says or earn a line, and a word or a figure does change it |
 | steps.tests | The rule for steps |
 | units.tests | The rule for units: the log is the same as with the bare number |
 | warnings.tests | A warning isn't lost to one about something else, or to the text that it runs into |
+| watch.tests | A stuck display is stopped on time, whatever moves in it, and one that advances just in time isn't |
 | wraps.tests | A tool that counts on its long lines wrapping |
 | condenser.tests | A frame that comes in many small writes |
 | rules.tests | Any cursor moves, beside another terminal emulator, and any bytes |
 
-The scripts in test/ use real terminals, real signals, leftover processes and large outputs.
+The scripts in test/ use real terminals, real signals, slow readers, leftover processes and large
+outputs.
