@@ -22,12 +22,17 @@ None.
 8. A command that's stopped for idleness always fails, and its log loses no ordinary line, final
    state or warning.
 9. Heartbeats come whether or not a spinner turns, and add, remove or reorder no other line.
+10. With --no-progress, no line of the log has the mark `~`. The other rules still hold, so no
+    ordinary line, final state or warning goes missing with the `~` lines.
 
 ## Other rules
 - When a task seems to end, the log waits up to a second to see whether it's drawn again. One that
   comes back later than that gets a second final line.
 - A line that's half written for 5 seconds is shown as progress. It's logged again when it's
-  finished, unless nothing was added.
+  finished, unless nothing was added. With --no-progress it's only logged when it's finished,
+  whether or not anything was added.
+- With --no-progress, `!` and `=` lines come when they would without it, so --interval still says
+  how soon a warning that stays on show may be logged.
 - A wording that comes back after another has been shown is a new task, unless it has a percentage
   or a count. A passing warning doesn't end it, and nor does anything shown for under 10 ms.
 - A row's first three brief wordings each get a line before the rest are folded, and so does one
@@ -75,8 +80,8 @@ None.
 - SIGINT, SIGTERM, SIGHUP, SIGQUIT, SIGUSR1 and SIGUSR2 go to the command's process group. Ctrl-Z
   stops only the wrapper.
 - If the log can't be written, the command gets SIGTERM, and is killed 2 seconds later.
-- The log's quiet is measured from its last stamp. A heartbeat that has waited behind a held line is
-  left out if that line turns out to have broken the quiet.
+- The log's quiet is measured from the stamp of the last line that was written. A heartbeat that has
+  waited behind a held line is left out if that line turns out to have broken the quiet.
 - A suspended command gets SIGCONT after the stall limit's SIGTERM, so that it can clean up.
   Heartbeats go on until it has ended. If it ends within the 2 seconds, the rest of its group gets
   no SIGKILL. If the log then can't be written, the exit code is 125 or 141, and not 124.
