@@ -23,15 +23,21 @@ pub type Condenser {
   screen: Screen,
   tracker: Tracker,
   limits: Limits,
+  shows_progress: Bool,
   stopwatch: Stopwatch = Stopwatch.new(),
   last_stamp: Duration = 0s,
   checked_at: Duration = 0s,
   pub readonly is_stopping: Bool = false,  // The stall limit has been reached.
 }
 
-pub fn Condenser.new(columns: Size, interval: Duration, limits: Limits = Limits {}) -> Condenser {
+pub fn Condenser.new(
+  columns: Size,
+  interval: Duration,
+  limits: Limits = Limits {},
+  shows_progress: Bool = true,
+) -> Condenser {
   tracker = Tracker.new(interval, notices_advances: limits.is_any_set())
-  Condenser { decoder: Decoder.new(), screen: Screen.new(columns), tracker, limits }
+  Condenser { decoder: Decoder.new(), screen: Screen.new(columns), tracker, limits, shows_progress }
 }
 
 // Takes the next bytes, and returns the text to add to the log. While the command is silent, call
@@ -46,7 +52,7 @@ pub fn Condenser.feed(edit self, bytes: [u8], now: Duration) -> Text {
   if now - since >= max(wait, settle_time_per_column * @screen.row_width()) { @settle() }
 
   @tracker.tick(now)
-  write_all(@tracker.take_entries(), edit @last_stamp, @limits)
+  write_all(@tracker.take_entries(), edit @last_stamp, @limits, @shows_progress)
 }
 
 // Records time that isn't idle time, since unspin wasn't watching. Call it before `feed`.
@@ -90,7 +96,7 @@ pub fn Condenser.check(edit self, now: Duration) -> Text {
   @checked_at = now
   if @stall_due() is some(due) and now >= due { @stop_if_idle(now) }
   @beat_if_quiet(now)
-  write_all(@tracker.take_entries(), edit @last_stamp, @limits)
+  write_all(@tracker.take_entries(), edit @last_stamp, @limits, @shows_progress)
 }
 
 // Whether a stall limit was given and has been reached, with every frame judged, so that no advance
@@ -151,8 +157,8 @@ pub fn Condenser.finish(take self, now: Duration) -> Text {
   @screen.leave_row(now)
   @pass_events()
   var last_stamp = @last_stamp
-  Condenser { tracker, limits, .. } = take self
-  write_all(tracker.finish(now), edit last_stamp, limits)
+  Condenser { tracker, limits, shows_progress, .. } = take self
+  write_all(tracker.finish(now), edit last_stamp, limits, shows_progress)
 }
 
 // Takes the repaint that's under way to be finished.
@@ -168,9 +174,17 @@ fn Condenser.pass_events(edit self) {
   for event in @screen.take_events() { @tracker.apply(event) }
 }
 
-fn write_all(take entries: List<Entry>, edit last_stamp: Duration, limits: Limits) -> Text {
+fn write_all(
+  take ready: List<Entry>,
+  edit last_stamp: Duration,
+  limits: Limits,
+  shows_progress: Bool,
+) -> Text {
   var log = ""
-  for edit entry in entries {
+  for edit entry in ready {
+    // Progress is only left out here, at the end, so that every other line comes as it would have.
+    if not entries.is_written(entry.kind, shows_progress) { continue }
+
     // A heartbeat only goes in if the lines before it have left the log quiet.
     if entry.kind is :heartbeat and not limits.wants_heartbeat(last_stamp, entry.at) { continue }
 

@@ -3,6 +3,7 @@
 pub type Kind =
   | ordinary
   | progress
+  | repeat  // an ordinary line that a progress entry has already shown whole
   | warning
   | final(took: Duration)  // the last state of a task
   | heartbeat
@@ -14,10 +15,18 @@ pub data Entry { at: Duration, kind: Kind, text: Text }
 table marker(kind: Kind) -> Str {
   :ordinary  => "|"
   :progress  => "~"
+  :repeat    => "|"
   :warning   => "!"
   :final(_)  => "="
   :heartbeat => "*"
   :stopping  => "*"
+}
+
+// Whether such an entry goes in the log. A line that has both of these entries gets just one.
+pub table is_written(kind: Kind, shows_progress: Bool) -> Bool {
+  :progress | false => false
+  :repeat   | true  => false
+  _         | _     => true
 }
 
 pub fn Entry.write(self, edit log: Text) {

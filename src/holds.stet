@@ -92,6 +92,11 @@ pub fn Tracked.log_if_due(edit self, edit journal: Journal, now: Duration, inter
   @log(edit journal, entry, now)
 }
 
+// See `Line.repeat`.
+pub fn Tracked.repeat_if_due(edit self, edit journal: Journal, at: Duration) {
+  if @line.repeat(at) is some(entry) { journal.add(entry) }
+}
+
 // See `Line.follow`.
 pub fn Tracked.follow(edit self, earlier: Tracked, until: Duration, may_run_on: Bool) -> Bool {
   @line.follow(earlier.line, until, may_run_on)

@@ -341,6 +341,16 @@ pub fn Line.ordinary_entry(self, at: Duration) -> Entry? {
   Entry { at, kind: :ordinary, text: @reading.text }
 }
 
+// Returns an entry for a finished ordinary line that has only been shown as progress, since the log
+// may leave that out. What the line earns later, and when, stays the same.
+pub fn Line.repeat(edit self, at: Duration) -> Entry? {
+  if @is_task or not @is_left { return none }
+  edit logged = @logged else return none
+  if logged.kind is not :progress or logged.reading.text != @reading.text { return none }
+  logged.kind = :repeat
+  Entry { at, kind: :repeat, text: @reading.text }
+}
+
 // Whether the log would be missing this line's state, or its duration, if it ended now.
 pub fn Line.is_open(self) -> Bool {
   // A line may end in silence only if what it says is in the log, and for a task, with a duration.
@@ -354,7 +364,7 @@ pub fn Line.is_open(self) -> Bool {
   if logged.reading.gist != @reading.gist { return true }
   match logged.kind {
     :ordinary | :warning => @is_task
-    :progress => @is_task or not @is_left
+    :progress | :repeat => @is_task or not @is_left
     :final(_) => false
     :heartbeat | :stopping => true  // Those are unspin's own lines.
   }

@@ -1,4 +1,5 @@
-import ./playback { log_of, stamped_log, timed_log }
+import ./playback { log_of, stamped_log, timed_log, watched_log }
+import ./watch { Limits }
 
 // Frames that spin for this many tenths of a second, when they're played 100ms apart.
 fn spinning(text: Str, tenths: Size) -> List<Text> {
@@ -64,6 +65,24 @@ test "a line that stays half written is shown, and then logged whole" {
   expect log_of(["waiting", "\n"], 6s) == ["~ waiting"]
   expect timed_log([("Linking", 6s), ("\rDone   \n", 0s)])
     == ["~ Linking", "= Linking (took 6.0s)", "| Done"]
+}
+
+fn without_progress(pieces: [(Text, Duration)]) -> List<Text> {
+  watched_log(pieces, Limits {}, shows_progress: false)
+}
+
+test "with progress left out, it's logged once it's finished, even if nothing was added" {
+  expect without_progress([("checking... ", 6s), ("yes\n", 0s)]) == ["06.0 | checking... yes"]
+  expect without_progress([("waiting", 6s), ("\nnext\n", 0s)]) == ["06.0 | waiting", "06.0 | next"]
+  expect without_progress([("waiting", 6s)]) == ["06.0 | waiting"]
+  expect without_progress([("waiting", 6s), ("\n", 1s), ("^[Awaiting\n", 1s)]) == ["06.0 | waiting"]
+  expect without_progress([("waiting", 6s), ("\r^[K", 2s)]) == ["06.0 = waiting (took 6.0s)"]
+}
+
+test "with progress left out, a task in a block is still logged when it finishes" {
+  frames = List.filled_by(100, n => (copy "^[2Aa {min(n * 4, 100)}%\nb {n}%\n", 100ms))
+  expect without_progress(frames)
+    == ["00.0 | a 0%", "00.0 | b 0%", "04.5 = a 100% (took 2.5s)", "10.0 = b 99% (took 9.9s)"]
 }
 
 test "a line that names each file in turn becomes one task" {

@@ -1,6 +1,6 @@
 // Tries the spec's rules on any mix of tickers, bars, warnings and ordinary lines. That's where
 // wordings are folded and entries are held, so it's where one could be lost.
-import ./playback { Pause, left_on_terminal, live_log, text_of, timed_log, watched_log }
+import ./playback { Pause, left_on_terminal, live_log, play, text_of, timed_log, watched_log }
 import ./watch { Limits }
 
 // How a stroke makes room for its words.
@@ -119,7 +119,7 @@ test "a mix's log is never quiet for longer than the heartbeat's time, and has n
   tenths: Tenths,
 ) {
   var last = 0
-  for line in watched_log(mix.pieces(), Limits { heartbeat: 100ms * tenths }) {
+  for line in watched_log(mix.pieces(), Limits { heartbeat: 100ms * tenths }, each(true, false)) {
     stamp = line[..4].replace(".", "").to_int() else panic("a stamp is a number")
     expect stamp - last <= tenths + 1
     if line[5] == '*' { expect stamp - last >= tenths }
@@ -142,4 +142,55 @@ test "a mix isn't stopped while each stroke shows new words in time" (mix: Mix) 
   for n, edit piece in pieces { piece = (piece.0 + " said{n} ", min(piece.1, 400ms)) }
   expect watched_log(pieces, Limits { stall: 401ms }).map(line => copy line[5..])
     == timed_log(pieces)
+}
+
+// With progress left out
+
+// Its pauses may be doubled or tripled, so that a half-written line can outlast the log's patience.
+data SlowMix { mix: Mix, slowdown: Slowdown, interval: Pause } where interval is not :instant
+
+type Slowdown = Int where 1 <= it <= 3
+
+fn SlowMix.pieces(self) -> List<(Text, Duration)> {
+  @mix.pieces().map(((text, pause)) => (text, pause * @slowdown))
+}
+
+// What's logged while the command runs, and once it has ended, without the timestamps.
+fn SlowMix.logs(self, shows_progress: Bool, limits: Limits = Limits {}) -> List<List<Text>> {
+  (live, rest) =
+    play(@pieces(), limits: limits, shows_progress: shows_progress, interval: @interval.length)
+  [live, rest].map(log => log.lines().map(line => copy line[11..]))
+}
+
+test "leaving progress out changes no other line, but may log a finished one in its place" (
+  slow: SlowMix,
+  stall: Pause?,
+) {
+  limits = Limits { stall: stall.map(pause => pause.length + 1ms) }
+  (full, short) = (slow.logs(true, limits), slow.logs(false, limits))
+  var unclaimed = List<Text>()  // `~` lines that no ordinary line has stood in for yet
+  for part in 0..2 {
+    var rest = copy full[part]
+    for line in short[part] {
+      expect not line.starts_with("~")
+      while rest.first()?.starts_with("~") == true { unclaimed.push(text_of(rest.remove(0))) }
+      if rest.first() == line {
+        _ = rest.remove(0)
+      } else {
+        expect line.starts_with("|")
+        _ = unclaimed.remove(unclaimed.find(text_of(line)) else panic("a `~` line had this text"))
+      }
+    }
+
+    expect rest.all(line => line.starts_with("~"))
+    unclaimed += rest.map(line => text_of(line))
+  }
+}
+
+test "nor does it lose a warning, or whatever a mix leaves showing" (slow: SlowMix) {
+  log = slow.logs(false).flat_map(part => part)
+  for line in left_on_terminal(slow.pieces()) { expect log.any(logged => text_of(logged) == line) }
+  for n, stroke in slow.mix.strokes {
+    if stroke.words.text.contains("w#") { expect log.any(line => "{line} ".contains("w{n} ")) }
+  }
 }

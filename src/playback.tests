@@ -26,12 +26,14 @@ pub table Message | text: Str {
 
 // Each piece is printed, and then the command is silent for that long. "^" stands for ESC. Returns
 // what's logged while the command runs, and what's logged once it has ended.
-fn play(
+pub fn play(
   pieces: [(Text, Duration)],
   width: Size = columns,
   limits: Limits = Limits {},
+  shows_progress: Bool = true,
+  interval: Duration = 30s,
 ) -> (Text, Text) {
-  var condenser = Condenser.new(width, 30s, limits), log = "", now = 0s
+  var condenser = Condenser.new(width, interval, limits, shows_progress), log = "", now = 0s
   for (text, pause) in pieces {
     log += condenser.feed(text.replace("^", "\u{1b}"), now)
     log += check_if_due(edit condenser, now)
@@ -53,8 +55,12 @@ fn check_if_due(edit condenser: Condenser, now: Duration) -> Text {
 }
 
 // The log with these limits, and with only the seconds of its timestamps.
-pub fn watched_log(pieces: [(Text, Duration)], limits: Limits) -> List<Text> {
-  (live, rest) = play(pieces, limits: limits)
+pub fn watched_log(
+  pieces: [(Text, Duration)],
+  limits: Limits,
+  shows_progress: Bool = true,
+) -> List<Text> {
+  (live, rest) = play(pieces, limits: limits, shows_progress: shows_progress)
   (live + rest).lines().map(line => copy line[6..])
 }
 

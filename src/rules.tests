@@ -1,6 +1,7 @@
 // Tries the spec's rules on generated output.
 import ./condenser { Condenser }
-import ./playback { Message, Pause, left_on_terminal, text_of, timed_log }
+import ./playback { Message, Pause, left_on_terminal, text_of, timed_log, watched_log }
+import ./watch { Limits }
 
 // Any output at all, beside another terminal emulator
 
@@ -58,6 +59,21 @@ test "lines that are never repainted come out unchanged, however they're cut up"
   }
 
   expect timed_log(pieces) == lines.map(((message, _, _)) => copy "| {message.text}".trim())
+}
+
+test "with progress left out, they do however long they stay half written" (
+  lines: [(Message, u8, Pause); 5],
+) {
+  // A warning that stays half written is a `!` line, with or without progress.
+  calm = lines.filter(((message, _, _)) => message is not :warning)
+  var pieces = List<(Text, Duration)>()
+  for (message, cut, pause) in calm {
+    at = min(Int(cut), message.text.size)
+    pieces += [(message.text[..at], pause.length * 2), ("{message.text[at..]}\r\n", 0s)]
+  }
+
+  expect watched_log(pieces, Limits {}, shows_progress: false).map(line => copy line[5..])
+    == calm.map(((message, _, _)) => copy "| {message.text}".trim())
 }
 
 table Indent | output: Str {
