@@ -24,6 +24,7 @@ type Interval = Duration where it > 0s, "has to be more than 0s"
 data Options {
   interval: Interval = 30s,        // how often to show a task that's between milestones
   columns: session.Columns = 120,  // how wide the command's terminal is
+  no_progress: Bool,               // leave out the ~ lines
   heartbeat: Interval?,            // log a line whenever the log has been quiet this long
   stall: Interval?,                // stop the command once it has been idle this long
   command: cli.Setting,
@@ -60,7 +61,13 @@ fn run(options: Options) -> Ending {
 
   itself = exec.any_program("/proc/self/exe", ["--", options.command.text()] + arguments)
   limits = Limits { heartbeat: options.heartbeat, stall: options.stall }
-  session.run(itself, options.columns, options.interval, limits)
+  session.run(
+    itself,
+    options.columns,
+    options.interval,
+    limits,
+    shows_progress: not options.no_progress,
+  )
 }
 
 fn main() -> u8 {

@@ -39,6 +39,7 @@ test "a wrong command line, or a missing command, has its own exit code" {
     expect run_command("--heartbeat 90 build").exit_code == 2
     expect run_command("--stall 0s build").exit_code == 2
     expect run_command("--stall 90 build").exit_code == 2
+    expect run_command("--no-progress=yes build").exit_code == 2
     expect Exec.calls == []
     leading = run_command("UNSPIN_IS_LEADER=1 nope", has_terminal: true)
     expect leading == CommandResult { exit_code: 127, stderr: "unspin: nope: command not found\n" }
@@ -174,4 +175,71 @@ test "a command that ends just before the limit keeps its code" {
 
 test "a limit may be longer than any command runs" {
   expect_log("--stall 300000000h --heartbeat 300000000h", [:sleep(1m)], 0, [])
+}
+
+// Frames that each erase the row. "#" counts from 1 to `last`.
+fn counting(text: Str, last: Size, pause: Duration) -> List<ScriptStep> {
+  paced(List.filled_by(last, n => copy "\r^[K{text.replace("#", "{n + 1}")}"), pause)
+}
+
+// Here too the first frame comes an instant after the start, so some durations round down a tenth.
+test "--no-progress leaves a bar only its final line" {
+  bar = counting("fetching #%", 100, 60ms)
+  expect_log("--no-progress", [ScriptStep.stdout("start\n")] + bar + [:stdout("\ndone\n")], 0, [
+    "00:00:00.0 | start",
+    "00:00:06.0 = fetching 100% (took 5.9s)",
+    "00:00:06.0 | done",
+  ])
+}
+
+test "an interval brings no progress line back, and the exit code is still the command's" {
+  with_build(counting("# rows", 30, 100ms) + [:stdout("\n")], 3, () => {
+    expect run_command("--no-progress -i 0.5s build")
+      == CommandResult { exit_code: 3, stdout: "00:00:03.0 = 30 rows (took 2.9s)\n" }
+  })
+}
+
+test "with --no-progress, each bar of a block has its own duration, and the log is still live" {
+  frames = List.filled_by(50, n => copy "^[2A^[Ka {min(n * 4 + 4, 100)}%\n^[Kb {n * 2 + 2}%\n")
+  with_build(paced([copy "a 0%\nb 0%\n"] + frames, 100ms), scene: () => {
+    process = start_command("--no-progress build")
+    expect process.wait_for_exit(4.9s) is none
+    live = "00:00:00.0 | a 0%\n00:00:00.0 | b 0%\n00:00:04.5 = a 100% (took 2.4s)\n"
+    expect process.stdout() == live
+    expect process.wait_for_exit(1s) == 0
+    expect process.stdout() == "{live}00:00:05.1 = b 100% (took 4.9s)\n"
+  })
+}
+
+test "a progress line that's left out doesn't put off a heartbeat" {
+  frames = List.filled_by(40, n => copy "\r^[K{spinner(n)} Linking")
+  expect_log("--no-progress --heartbeat 1.5s", paced(frames, 100ms) + [:stdout("\n")], 0, [
+    "00:00:01.5 * still running (idle for 1.4s): ⠼ Linking",
+    "00:00:03.0 * still running (idle for 2.9s): ⠼ Linking",
+    "00:00:04.0 = ⠼ Linking (took 3.9s)",
+  ])
+}
+
+test "a bar that moves unseen is advancing, until it stops" {
+  expect_log("--no-progress --stall 1s", counting("get #%", 40, 100ms) + [:sleep(1h)], 124, [
+    "00:00:04.9 * stopping (idle for 1.0s): get 40%",
+    "00:00:04.9 = get 40% (took 4.9s)",
+  ])
+}
+
+test "--no-progress keeps an ordinary line that begins with a tilde" {
+  expect_log("--no-progress", [:stdout("~ 50% off\n")], 0, ["00:00:00.0 | ~ 50% off"])
+}
+
+test "--no-progress after the command is the command's" {
+  with_build(counting("# rows", 30, 100ms), scene: () => {
+    expect run_command("build --no-progress").stdout.contains(" ~ ")
+    expect Exec.calls == [["/proc/self/exe", "--", "build", "--no-progress"]]
+  })
+}
+
+test "--help gives --no-progress" {
+  with_build([], scene: () => {
+    expect run_command("--help").stdout.contains("\n  --no-progress        leave out the ~ lines\n")
+  })
 }

@@ -32,13 +32,24 @@ const linger = 500ms
 const max_late_reads = 64
 
 // `command` starts the leader, which runs the user's command and stands in for it here.
-pub fn run(command: Command, columns: Columns, interval: Duration, limits: Limits) -> Ending {
+pub fn run(
+  command: Command,
+  columns: Columns,
+  interval: Duration,
+  limits: Limits,
+  shows_progress: Bool,
+) -> Ending {
   sockets.receive_signals(children.forwarded_signals, signals => {
     started = Clock.monotonic()
     child = start(command, columns)
     terminal = Exec.stream(child, :output) else panic("the output is a terminal")
     has_stalled = tasks.cancel_when(
-      () => relay(child, terminal, started, Condenser.new(columns, interval, limits)),
+      () => relay(
+        child,
+        terminal,
+        started,
+        Condenser.new(columns, interval, limits, shows_progress),
+      ),
       () => children.forward(signals, child.id()),
     ) catch failure {
       _ = exec.stop(child, :term, children.stop_grace)

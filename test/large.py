@@ -36,6 +36,11 @@ assert without_progress(log_of(long_line + "\n")) == ["| " + long_line]
 assert without_progress(log_of(above_a_bar, "--stall", "1s")) == expected
 assert without_progress(log_of(long_line + "\n", "--stall", "1s")) == ["| " + long_line]
 
+# --no-progress leaves out every progress line, however short the interval.
+assert log_of(frames, "--no-progress", "-i", "1ms") == ["= ⠹ get 100.0%"]
+assert log_of(above_a_bar, "--no-progress", "-i", "1ms") == expected
+assert log_of(long_line + "\n", "--no-progress", "-i", "1ms") == ["| " + long_line]
+
 for frame in ["\r\x1b[K{}", "\x1b[A\x1b[K{}\n"]:
     files = "".join(frame.format(f"reading f{n}.py") for n in range(100_000))
     log = without_progress(log_of(files))
