@@ -180,6 +180,8 @@ fn write_all(
   limits: Limits,
   shows_progress: Bool,
 ) -> Text {
+  claim before Entry.write(entry, _) { entries.is_written(entry.kind, shows_progress) }
+
   var log = ""
   for edit entry in ready {
     // Progress is only left out here, at the end, so that every other line comes as it would have.

@@ -29,6 +29,12 @@ pub table is_written(kind: Kind, shows_progress: Bool) -> Bool {
   _         | _     => true
 }
 
+// Without progress, an entry is left out just if it has that mark. With it, just if it's a repeat.
+claim every kind: Kind {
+  is_written(kind, false) == (marker(kind) != "~")
+    and is_written(kind, true) == (kind is not :repeat)
+}
+
 pub fn Entry.write(self, edit log: Text) {
   log.add("{timestamp(@at)} {marker(@kind)}")
   if not @text.is_empty() {

@@ -28,9 +28,12 @@ pub unique type Tracked {
 } must finish
   claim if @hold is some(hold) { stands_for(hold.entry, @line) }
 
-// An entry that's on hold is never out of date, and a task's is never just a warning.
+// An entry that's on hold is never out of date or mere progress, and a task's is never just a
+// warning.
 pub spec fn stands_for(entry: Entry, line: Line) -> Bool {
-  entry.text == line.reading.text and (entry.kind is :ordinary | :final(_) or not line.is_task)
+  entry.text == line.reading.text
+    and entry.kind is not :progress
+    and (entry.kind is :ordinary | :final(_) or not line.is_task)
 }
 
 pub fn Tracked.new(take line: Line) -> Tracked { Tracked { line } }
@@ -87,13 +90,18 @@ pub fn Tracked.log(edit self, edit journal: Journal, take entry: Entry, at: Dura
 }
 
 pub fn Tracked.log_if_due(edit self, edit journal: Journal, now: Duration, interval: Duration) {
-  if @hold is not none { return }
-  entry = @line.due_entry(now, interval) else return
-  @log(edit journal, entry, now)
+  if @hold is none and @line.due_entry(now, interval) is some(entry) {
+    @log(edit journal, entry, now)
+  }
+
+  @repeat_if_due(edit journal, now)
 }
 
 // See `Line.repeat`.
-pub fn Tracked.repeat_if_due(edit self, edit journal: Journal, at: Duration) {
+fn Tracked.repeat_if_due(edit self, edit journal: Journal, at: Duration) {
+  claim identical(@line, old @line)
+    or journal.adds_only(old journal, Entry { at, kind: :repeat, text: @line.reading.text })
+
   if @line.repeat(at) is some(entry) { journal.add(entry) }
 }
 

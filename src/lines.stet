@@ -218,8 +218,13 @@ pub spec fn Line.may_be_folded(self, next: Reading, until: Duration) -> Bool {
     and (not is_step or @figure_goes_on_in(next))
 }
 
+// A progress entry isn't enough, since the log may leave it out.
 pub spec fn Line.is_logged_if_ordinary(self) -> Bool {
-  @is_task or not @is_left or (@logged is some(logged) and logged.reading.text == @reading.text)
+  @is_task
+    or not @is_left
+    or (@logged is some(logged)
+      and logged.reading.text == @reading.text
+      and logged.kind is not :progress)
 }
 
 // Makes this new line stand for the earlier one too.
@@ -344,6 +349,14 @@ pub fn Line.ordinary_entry(self, at: Duration) -> Entry? {
 // Returns an entry for a finished ordinary line that has only been shown as progress, since the log
 // may leave that out. What the line earns later, and when, stays the same.
 pub fn Line.repeat(edit self, at: Duration) -> Entry? {
+  claim if result is some(entry) {
+    entry == Entry { at, kind: :repeat, text: @reading.text }
+      and old @logged?.kind is some(:progress)
+  }
+
+  // It's only recorded as repeated along with that entry, and so it isn't repeated twice.
+  claim if result is none { identical(self, old self) } else { @logged?.kind is some(:repeat) }
+
   if @is_task or not @is_left { return none }
   edit logged = @logged else return none
   if logged.kind is not :progress or logged.reading.text != @reading.text { return none }
@@ -413,6 +426,11 @@ pub fn Line.due_entry(self, now: Duration, interval: Duration) -> Entry? {
   // A warning that's in the log earns no second warning line, whatever else moves on its line.
   claim if @logged is some(logged) and logged.reading.warning == @reading.warning {
     result?.kind is not some(:warning)
+  }
+
+  // A progress line is never the first to show a warning.
+  claim if result?.kind is some(:progress) and @reading.warning is not none {
+    @logged is some(logged) and logged.reading.warns_as(@reading)
   }
 
   // However fast a line changes, it can't flood the log with progress.

@@ -310,8 +310,6 @@ fn Tracker.place(edit self, take tracked: Tracked, at: Duration) {
     tracked.put_on_hold(edit @journal, at)
   }
 
-  tracked.repeat_if_due(edit @journal, at)
-
   // A line that's repainted fast is displaced at every tick, so it has to be asked here too.
   tracked.log_if_due(edit @journal, at, @interval)
   @stand(tracked)
