@@ -38,6 +38,15 @@ block, a task's first frame looks like an ordinary line, and is usually logged a
 Warnings are recognized by their words: the English ones in src/warnings.stet, such as "warning",
 "failed" and "timed out".
 
+## Leaving progress out
+**`--no-progress` leaves out every `~` line,** for a log that's read once the job is over. The `!`
+and `=` lines are the same as without it, and still come while the command runs. `--interval` brings
+no `~` line back.
+
+A half-written line, such as a question, isn't shown while it waits. It's logged as an ordinary line
+once it's finished. With `--heartbeat`, the log's quiet runs from the last line that was really
+logged. A bar that moves unseen is still advancing, and `*` lines still name it.
+
 ## Steps
 **A wording that stays for a quarter of a second or more, and is repainted in that time (its spinner
 turns or a figure moves), is a task of its own.** It gets one final line with its last state and its
@@ -155,6 +164,7 @@ Options go before the command:
 
     -i, --interval TIME  how often to show a task that's between milestones (30s)
     -w, --columns N      how wide the command's terminal is (120)
+    --no-progress        leave out the ~ lines
     --heartbeat TIME     log a line whenever the log has been quiet this long
     --stall TIME         stop the command once it has been idle this long
 
@@ -167,7 +177,7 @@ be set up, 126 if the command can't be run, 127 if it isn't found, and 141 if th
 gone. NOTES.md has the finer rules.
 
 ## What's proved
-Most of the proofs begin once a frame has been read and given to a line, and all end where an entry
+Most of the proofs begin once a frame has been read and given to a line, and end where an entry
 leaves the queue to be written. "What a line says" is its words and figures, without decoration such
 as a spinner.
 
@@ -208,6 +218,13 @@ as a spinner.
 - A `~` line comes at least 2 seconds after the same task's previous entry, or the interval if that's
   shorter.
 
+**Leaving progress out**
+- When progress is left out, no entry with the mark `~` is written, and the rule for leaving it out
+  takes no other entry. That the option turns this on, and that the rest of the log is the same, are
+  only tested.
+- A finished ordinary line never has only a `~` entry, apart from a folded one, as above. A `~`
+  entry only shows a warning that the line's previous entry showed too.
+
 **Heartbeats and the stall limit**
 - A command is only judged to have stalled if a stall limit was given, no frame is still waiting to
   be judged, and that much time has passed since the last advance that was noticed, not counting
@@ -234,7 +251,7 @@ are tested, and not proved, from end to end. These tests in src/ generate their 
 |-|-|
 | bars.tests | A tool's block of bars: their marks, durations and final lines, and its messages and warnings |
 | metrics.tests | The rule for metrics: any metric on any bar is one task with one `!` line at most, and a warning on it is kept |
-| mixes.tests | Any mix of tickers, bars and messages: nothing is lost, and the log doesn't stall. Heartbeats come on time and change no other line, and the stall limit loses none |
+| mixes.tests | Any mix of tickers, bars and messages: nothing is lost, and the log doesn't stall. Heartbeats come on time and change no other line, and the stall limit loses none. Leaving progress out loses and changes no other line |
 | spinners.tests | A spinner doesn't change what a line says or earn a line, and a word or a figure does change it |
 | steps.tests | The rule for steps |
 | units.tests | The rule for units: the log is the same as with the bare number |
