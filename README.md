@@ -177,42 +177,50 @@ be set up, 126 if the command can't be run, 127 if it isn't found, and 141 if th
 gone. NOTES.md has the finer rules.
 
 ## What's proved
-Most of the proofs begin once a frame has been read and given to a line, and end where an entry
-leaves the queue to be written. "What a line says" is its words and figures, without decoration such
-as a spinner.
+unspin reads each frame, gives it to a line that it's following, and queues that line's entries for
+the log. Most of the proofs cover only the last of those jobs. **Whether a frame is a new line or a
+repaint of an earlier one is only tested.** A wrong guess there can lose an ordinary line, a final
+state or a duration, with all the rules below still true.
+
+"What a line says" is its words and figures, without decoration such as a spinner. A wording is
+"folded" when it shares the next one's final line, as under "Steps". An entry is "on hold" while
+unspin waits to see whether its line is drawn again.
 
 **Ordinary lines**
-- An ordinary line is queued with its exact text as soon as it's given its row, and isn't given a
-  second ordinary entry for that text. So it's never folded away before it's logged. That leaves out
-  a line that's itself folded into the wordings before it, which is only tested.
+- A line that's taken for ordinary is queued once, with its exact text, before anything can fold it
+  away. That's only tested for a line that's printed in the place of folded wordings.
 
 **Final states**
-- Closing a line queues its last text, with a duration if it's a task, unless the log already has
-  what it says, and its duration. No line is recorded as logged without its entry, and an entry on
-  hold always has its line's present text.
-- The compiler refuses code that drops a line, or that neither confirms nor withdraws an entry on
-  hold. A line that isn't closed is folded, or gives way to a longer frame before it's ever repainted.
+- When a line is judged to have ended, its last text is queued, with a duration if it's a task,
+  unless the log already has what it says and its duration.
+- No line is recorded as logged without its entry, and an entry on hold always has its line's present
+  text.
+- The compiler refuses code that forgets a line, or an entry on hold. A line can only end as above,
+  be folded, or turn out to be the first half of a longer frame.
 - A duration runs from the task's start to its end. If the task says it's finished, or the cursor has
-  left it, it runs to its last change, or until it was replaced. Which of those two is only tested.
+  left it, it runs to its last change, or until it was replaced. Which of those two is only tested,
+  and so is that folded wordings are timed from the first of them.
 - A step isn't folded into the next wording, unless both have a figure of the same total that goes
-  up, or stays level after going up. One that's parted from those before it is timed from its own
-  start, and gives back their final entry. When to part it is only tested.
+  up, or stays level after going up.
+- When a wording is parted from those that were folded before it, it's timed from its own start, and
+  their final entry is given back. When to part it, and that this entry is logged, are only tested.
 
 **Warnings**
-- When a line is painted over, its warning is still in it, or is queued, or already was. Two warnings
-  count as one only if they say the same or have the same key. Working out those keys is only tested,
-  and so is a line that's added to and not painted over.
+- When a line is painted over, its warning is still in it, or is queued, or already was. That's only
+  tested for a line that's added to and not painted over.
 - A wording with a warning is never folded away.
-- While a line has the same warning key as when it was last logged, no `!` line falls due for it,
-  and a frame with the same key as the one before logs no warning. That a moving metric leaves the
-  key the same is only tested.
+- While a line shows the same warning as in its last entry, its repaints earn no `!` line, whatever
+  else moves there.
+
+Which lines are warnings, and which two are the same warning, are only tested. Two that differ only
+in their figures may count as the same, and then one of them may be lost.
 
 **Spinners and progress**
-- What a line says is all of its tokens, in order. Where a token would begin, an ASCII spinner's
-  symbol, such as `|/-\`, is dropped and takes nothing with it. A figure or an ASCII word there is
-  never taken for decoration, but for a lone o, O or v. That whole frames then say the same, or
-  don't, is only tested.
-- A frame that says the same as a line counts as a match for it, unless they say nothing at all.
+- An ASCII spinner's symbol, such as `|/-\`, is read as decoration, unless it's inside a word, a
+  figure or quotes. A figure or an ASCII word never is, but for a lone o, O or v. That's proved for
+  one piece of a line at a time. That two whole frames then say the same, or don't, is only tested.
+- A frame that says the same as a line always resembles it, unless they say nothing at all. That it's
+  then given to that line is only tested.
 - While a line says the same as when it was last logged, it earns no progress line. If it says
   something else, it earns an entry once the interval has passed.
 - A `~` line comes at least 2 seconds after the same task's previous entry, or the interval if that's
@@ -222,20 +230,22 @@ as a spinner.
 - When progress is left out, no entry with the mark `~` is written, and the rule for leaving it out
   takes no other entry. That the option turns this on, and that the rest of the log is the same, are
   only tested.
-- A finished ordinary line never has only a `~` entry, apart from a folded one, as above. A `~`
-  entry only shows a warning that the line's previous entry showed too.
+- A finished ordinary line never has only a `~` entry, apart from one in the place of folded
+  wordings, as above. A `~` entry is never the first to show a warning.
 
 **Heartbeats and the stall limit**
-- A command is only judged to have stalled if a stall limit was given, no frame is still waiting to
-  be judged, and that much time has passed since the last advance that was noticed, not counting
-  time that was recorded as spent away. Noticing advances and time away is only tested, and so are
-  that an idle command does get stopped, its signals and the exit code.
+- A command is only judged to have stalled if a stall limit was given, every frame has been looked
+  at, and that much idle time has passed since the last advance that was noticed.
 - Making a heartbeat adds one entry to the queue at most, and changes no line, screen row or idle
   time. When it comes, what it names and that the written log is otherwise the same are only tested.
 
+Noticing advances, and time that unspin spends suspended or waiting, is only tested. So it isn't
+proved that a working command is never stopped. Nor is it proved that an idle one is, or with which
+signals and exit code.
+
 **The queue**
-- Entries leave once each and in order. Only a hold keeps them waiting, and only one that was on hold
-  can be withdrawn.
+- Entries leave once each and in order. They only wait behind one that's on hold, and only one that's
+  on hold can be taken back.
 
 ## What's checked at run time
 That a row has one line, that a line has one hold and one fold at most, and that no line is left once
@@ -243,9 +253,9 @@ the command has ended. If a bug broke one of those, unspin would panic, and not 
 
 ## What's only tested
 Decoding the terminal, working out what a line says, recognizing figures, metrics, units and
-warnings, choosing among the lines that a frame matches, deciding when to close a line and whether
-to confirm or withdraw a hold, writing the entries, and running the command. So the spec's promises
-are tested, and not proved, from end to end. These tests in src/ generate their output:
+warnings, deciding which line a frame belongs to, when a line has ended and whether an entry on hold
+is kept, writing the entries, and running the command. So the spec's promises are tested, and not
+proved, from end to end. These tests in src/ generate their output:
 
 | File | What it checks |
 |-|-|
