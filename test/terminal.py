@@ -1,8 +1,11 @@
 #!/usr/bin/env python3
 """Checks that no process waits for typing at the command's terminal, or is suspended for using it."""
+import itertools
 import os
 import subprocess
+import sys
 import time
+from concurrent.futures import ThreadPoolExecutor
 
 
 def run(*command):
@@ -22,3 +25,88 @@ def log_of_quick_script(script):
 assert log_of_quick_script('timeout 10 sh -c "read x </dev/tty"; echo after')[-1] == "| after"
 assert log_of_quick_script("stty sane </dev/tty; read x </dev/tty; echo after")[-1] == "| after"
 assert log_of_quick_script("timeout 10 stty -echo <&1; echo $?") == ["| 0"]
+
+# Any process, with any modes, and any way to reach the terminal
+
+# Sets the modes, and then reads to the end in several processes at once. A supervisor, as a shell
+# is, says whether each ended or was suspended.
+READERS = """
+import os, sys, termios, time
+place, modes, route = sys.argv[1:]
+
+def reach():
+    if route.isdigit():
+        return int(route)
+    return os.open(os.ttyname(1) if route == "by name" else route, os.O_RDWR)
+
+def set_modes(terminal):
+    found = termios.tcgetattr(terminal)
+    found[3] &= ~termios.ICANON
+    if modes.startswith("lines"):
+        found[3] |= termios.ICANON | termios.TOSTOP
+    for which, value in {
+        "lines": {},
+        "lines with no EOF key": {termios.VEOF: 0},
+        "lines with Ctrl-D to interrupt": {termios.VINTR: 4},
+        "keys": {termios.VMIN: 1},
+        "many keys": {termios.VMIN: 200},
+        "slow keys": {termios.VMIN: 0, termios.VTIME: 200},
+    }[modes].items():
+        found[6][which] = bytes([value])
+    termios.tcsetattr(terminal, termios.TCSANOW, found)
+
+def read_to_end():
+    if place.endswith("group"):
+        os.setpgid(0, 0)
+    if modes != "as given":
+        set_modes(1)
+    try:
+        terminal = reach()
+        data = b"".join(iter(lambda: os.read(terminal, 999), b""))
+    except OSError:
+        return
+    # README.md allows NULs before the end, but only for a terminal that's opened again for keys.
+    assert not (data.strip(b"\\0") if "keys" in modes and not route.isdigit() else data), data
+
+def start(work):
+    pid = os.fork()
+    if pid == 0:
+        work()
+        os._exit(0)
+    return pid
+
+def expect_end(pid):
+    status = os.waitpid(pid, os.WUNTRACED)[1]
+    if os.WIFSTOPPED(status):
+        os.kill(pid, 9)
+    assert status == 0, status
+
+def supervise():
+    if place.startswith("new session"):
+        os.setsid()
+        os.open(os.ttyname(1), os.O_RDWR)  # This would take a terminal that had no session.
+    for pid in [start(read_to_end) for _ in range(3)]:
+        expect_end(pid)
+
+expect_end(start(supervise))
+assert os.isatty(1) and os.isatty(2)
+time.sleep(0.1)  # for any echo to reach the log
+print("ended")
+"""
+
+PLACES = ["in place", "new group", "new session", "new session and group"]
+MODES = [
+    "as given", "lines", "lines with no EOF key", "lines with Ctrl-D to interrupt", "keys",
+    "many keys", "slow keys",
+]
+ROUTES = ["/dev/tty", "1", "2", "/dev/stderr", "by name"]
+
+
+def outcome(case):
+    return case, run(sys.executable, "-S", "-c", READERS, *case)
+
+
+with ThreadPoolExecutor(8) as pool:
+    outcomes = list(pool.map(outcome, itertools.product(PLACES, MODES, ROUTES)))
+wrong = [(case, found) for case, found in outcomes if found != (0, ["| ended"])]
+assert not wrong, (f"{len(wrong)} of {len(outcomes)} went wrong", wrong[0])
