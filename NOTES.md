@@ -24,6 +24,8 @@ None.
 9. Heartbeats come whether or not a spinner turns, and add, remove or reorder no other line.
 10. With --no-progress, no line of the log has the mark `~`. The other rules still hold, so no
     ordinary line, final state or warning goes missing with the `~` lines.
+11. No process of the command waits for typing at unspin's terminal, or is suspended for using it.
+    README.md's "The terminal" has the limits.
 
 ## Other rules
 - When a task seems to end, the log waits up to a second to see whether it's drawn again. One that
@@ -70,8 +72,8 @@ None.
 - Lines that are padded to the edge in place of a newline are logged a row at a time. If the last
   of them does end in a newline, they're logged as one line.
 - Standard output and standard error share the terminal, so both are in the log.
-- The terminal has 100 rows, and answers no queries. A read of /dev/tty finds the end of its input,
-  so a password prompt fails instead of hanging.
+- The terminal has 100 rows, and answers no queries. Its echo is off. unspin puts back its line mode
+  and its control characters within 0.1 seconds of a change, and leaves its output modes alone.
 - Insert mode, tab stops and the line-drawing character set are ignored.
 - A row that scrolls off the terminal has ended. So the top of a block of 100 rows or more is logged
   each time that it's drawn.
@@ -92,4 +94,5 @@ None.
   length leaves out its blanks, and starts afresh when a new line takes its place.
 - What the command leaves running is logged for half a second more, or up to 1 MB. It isn't waited
   for or killed, but its later writes to the terminal fail.
-- The command's parent is a second copy of unspin, which `ps` shows as `exe`. So /proc has to be there.
+- Two more copies of unspin stand between it and the command, and `ps` shows them as `exe`. So /proc
+  has to be there.

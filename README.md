@@ -134,6 +134,21 @@ The output can't always tell work from a hang:
   moves is idle. A rate with no unit after it, as in "fps=30" or "speed=1.11x", is a figure.
 - A row that's erased for over a second is a new line when it's drawn again.
 
+## The terminal
+**No process waits for typing at the command's terminal, or is suspended for using it,** in any
+process group and with any modes. A read ends with an error, or with the end of input within 0.1
+seconds. So a password prompt fails, or reads standard input.
+
+- Standard output and standard error are a terminal, but **/dev/tty can't be opened, so what's
+  written there isn't logged.** Linux would suspend a process that used it under `timeout`. For the
+  same reason the terminal has no foreground group, and a program that asks for one, as scp does,
+  may hide its progress.
+- A process that opens the terminal again, as /dev/stderr, and reads it a key at a time, may get
+  NULs or a Ctrl-D before the end. It may even go on waiting, if another process changes the modes
+  just as its read begins.
+- A pager that's called by name shows only its first page. `less` then fails, and `more` tries its
+  read again for ever.
+
 ## Limits
 The output can't always tell one thing from another, and these are settled as follows.
 

@@ -1,17 +1,16 @@
-// Leads the terminal's session, so that the command doesn't.
+// Leads the command's session, which has no controlling terminal, so that the command doesn't.
 //
-// When a session's leader ends, Linux hangs up on the terminal's foreground group. That would kill
-// all that the command left running, such as a tee that still has its last lines. So a second copy
-// of this program does what a shell does: it runs the command as a job, and takes the terminal back
-// before it ends. It also passes on signals, and main makes it end as the command did.
+// A session's leader can't change its process group, and is tied to the first terminal that it
+// opens. So a copy of this program does what a shell does, and runs the command as a job. It also
+// passes on signals, and main makes it end as the command did.
 import exec
 import sockets
 import tasks
 import unix
-import ./children { Ending, Failure }
+import ./children { Ending }
 
 // Asks the leader to stop the command. It isn't one of the signals that are passed on.
-const stop_request: unix.SignalKind = :rt0
+pub const stop_request: unix.SignalKind = :rt0
 
 // Tells a copy of this program that it's the leader.
 pub fn marker() -> exec.EnvVar { exec.EnvVar { name: "UNSPIN_IS_LEADER", value: "1" } }
@@ -19,15 +18,14 @@ pub fn marker() -> exec.EnvVar { exec.EnvVar { name: "UNSPIN_IS_LEADER", value: 
 pub fn is_this_process() -> Bool { Env.get("UNSPIN_IS_LEADER") is not none }
 
 // Has the leader stop the command. It keeps the time for that itself, so a stuck log can't delay
-// it.
-pub fn ask_to_stop(leader: exec.Child) {
+// it. Asking the keeper does as well.
+pub fn ask_to_stop(leader: exec.ChildId) {
   // These only fail if it has just ended. It may have been suspended along with the command.
   _ = Exec.signal(leader, stop_request, group: false)
   _ = Exec.signal(leader, :cont, group: false)
 }
 
 pub fn run(command: Command) -> Ending {
-  :ok(terminal) = Exec.open_stream("/dev/tty", :both) else fail Failure.terminal_broken
   options = exec.Start {
     input: :inherit,
     output: :inherit,
@@ -40,20 +38,12 @@ pub fn run(command: Command) -> Ending {
   sockets.receive_signals(children.forwarded_signals, signals => {
     sockets.receive_signals([stop_request], requests => {
       child = children.start(command, options)
-
-      // These only fail if the command has already ended. It has been stopped if it used the
-      // terminal before it was given it.
-      _ = Exec.set_foreground(terminal, child)
-      _ = Exec.signal(child, :cont, group: true)
-
       _ = tasks.race(
         () => { _ = Exec.wait_without_reaping(child) },
         () => children.forward(signals, child.id()),
         () => stop_when_asked(requests, child.id()),
       )
 
-      // This only fails if the terminal has been closed.
-      _ = Exec.reclaim_foreground(terminal)
       children.ending_of(child)
     })
   })

@@ -8,6 +8,7 @@ import io
 import sockets { Signals }
 import unix
 import ./children { Ending, Failure }
+import ./keeper
 import ./leader
 import ./session
 import ./watch { Limits }
@@ -60,6 +61,8 @@ fn run(options: Options) -> Ending {
   }
 
   itself = exec.any_program("/proc/self/exe", ["--", options.command.text()] + arguments)
+  if keeper.is_this_process() { return keeper.run(itself) }
+
   limits = Limits { heartbeat: options.heartbeat, stall: options.stall }
   session.run(
     itself,

@@ -6,7 +6,7 @@ import server/scenarios { CommandResult, run_command, start_command }
 with scenarios
 
 // Runs a scene in which the program `build` takes these steps and then exits with `code`. The
-// script plays the leader too, so the real one is tried by the scripts in test/.
+// script plays the keeper and the leader too, so the real ones are tried by the scripts in test/.
 fn with_build(steps: List<ScriptStep>, code: Int = 0, scene: fn()) {
   scenarios.run(main, autostart: false, () => {
     Exec.only_scripts = true

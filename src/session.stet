@@ -6,6 +6,8 @@ import sockets
 import tasks
 import ./children { Ending, Failure }
 import ./condenser { Condenser }
+import ./keeper
+import ./keyboard
 import ./leader
 import ./screen
 import ./watch { Limits }
@@ -31,7 +33,7 @@ const linger = 500ms
 // Enough to empty the terminal once that time is up, at 4 KB a read.
 const max_late_reads = 64
 
-// `command` starts the leader, which runs the user's command and stands in for it here.
+// `command` starts the keeper, which stands in here for the user's command.
 pub fn run(
   command: Command,
   columns: Columns,
@@ -50,7 +52,12 @@ pub fn run(
         started,
         Condenser.new(columns, interval, limits, shows_progress),
       ),
-      () => children.forward(signals, child.id()),
+      () => {
+        _ = tasks.race(
+          () => children.forward(signals, child.id()),
+          () => keyboard.end_reads(terminal),
+        )
+      },
     ) catch failure {
       _ = exec.stop(child, :term, children.stop_grace)
       fail failure
@@ -62,22 +69,17 @@ pub fn run(
 }
 
 fn start(command: Command, columns: Columns) -> exec.Child {
-  // Nobody types at this terminal, so a read of /dev/tty finds the end of its input at once.
-  var modes = exec.TerminalModes {}
-  modes.set([:icanon], false)
-  modes.set_character(:min, 0)
-
   options = exec.Start {
     input: :inherit,
     output: :terminal,
-    error: :inherit,  // for the leader's own messages
+    error: :inherit,  // for the keeper's and the leader's own messages
     rows: screen.height,
     columns,
-    terminal_modes: modes,
+    terminal_modes: keyboard.initial_modes(),
     passes_inherited_fds: true,
     parent_death_signal: :hup,
     settings: [
-      leader.marker(),
+      keeper.marker(),
       exec.EnvVar { name: "TERM", value: "xterm" },
       exec.unset("COLUMNS"),
       exec.unset("LINES"),
@@ -153,7 +155,7 @@ fn check_limits(child: exec.Child, edit condenser: Condenser, now: Duration) -> 
 
   was_stopping = condenser.is_stopping
   log = condenser.check(now)
-  if condenser.is_stopping and not was_stopping { leader.ask_to_stop(child) }
+  if condenser.is_stopping and not was_stopping { leader.ask_to_stop(child.id()) }
   log
 }
 

@@ -19,13 +19,22 @@ expect_text() {
 }
 
 # Both outputs are on a terminal of the size that was asked for, and it starts no pager.
-expect_exit 0 "$PROGRAM" -w 77 sh -c 'test -t 1 && test -t 2 && stty size < /dev/tty && echo "$PAGER"'
+expect_exit 0 "$PROGRAM" -w 77 sh -c 'test -t 1 && test -t 2 && stty size <&1 && echo "$PAGER"'
 expect_text out '100 77'
 expect_text out 'cat'
 
-# The command is in the foreground, or git and others would hide their progress. It may be unspin.
-expect_exit 0 "$PROGRAM" python3 -c 'import os; assert os.tcgetpgrp(1) == os.getpgrp()'
-expect_exit 0 timeout 20 "$PROGRAM" stty -F /dev/tty -echo
+# The command isn't in the background, where git and others would hide their progress. Its terminal
+# has no job control, and it doesn't lead a session.
+expect_exit 1 "$PROGRAM" python3 -c 'import os; os.tcgetpgrp(1)'
+expect_text out 'Inappropriate ioctl'
+expect_exit 0 "$PROGRAM" python3 -c 'import os; os.setpgrp()'
+
+# It can open its terminal again, though not as /dev/tty.
+expect_exit 0 timeout 20 "$PROGRAM" stty -F /dev/stdout -echo
+expect_exit 0 "$PROGRAM" sh -c 'echo again > /dev/stderr'
+expect_text out '| again'
+
+# It may be unspin.
 expect_exit 0 "$PROGRAM" "$PROGRAM" printf '[%s]\n' -- -w
 expect_text out '| 00:00:'
 expect_text out '[--]'
@@ -38,7 +47,8 @@ test "$(cut -c 12- out)" = '| --no-progress'
 printf 'a\003\004\r\nb' > in
 expect_exit 0 "$PROGRAM" sh -c 'cat > copy' < in
 cmp in copy
-expect_exit 1 timeout 20 "$PROGRAM" sh -c 'read answer < /dev/tty'
+expect_exit 1 timeout 20 "$PROGRAM" bash -c 'read answer < /dev/tty'
+expect_exit 1 timeout 20 "$PROGRAM" bash -c 'read -s -n1 answer < /dev/stderr'
 
 expect_exit 3 "$PROGRAM" sh -c 'echo oops >&2; exit 3'
 expect_text out oops

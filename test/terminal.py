@@ -26,13 +26,16 @@ assert log_of_quick_script('timeout 10 sh -c "read x </dev/tty"; echo after')[-1
 assert log_of_quick_script("stty sane </dev/tty; read x </dev/tty; echo after")[-1] == "| after"
 assert log_of_quick_script("timeout 10 stty -echo <&1; echo $?") == ["| 0"]
 
+# What unspin types to end a read isn't echoed.
+assert log_of_quick_script("stty echo -icanon min 9 <&1; sleep 0.2; echo after") == ["| after"]
+
 # Any process, with any modes, and any way to reach the terminal
 
 # Sets the modes, and then reads to the end in several processes at once. A supervisor, as a shell
 # is, says whether each ended or was suspended.
 READERS = """
-import os, sys, termios, time
-place, modes, route = sys.argv[1:]
+import os, select, sys, termios, time
+place, modes, route, way = sys.argv[1:]
 
 def reach():
     if route.isdigit():
@@ -50,6 +53,7 @@ def set_modes(terminal):
         "lines with Ctrl-D to interrupt": {termios.VINTR: 4},
         "keys": {termios.VMIN: 1},
         "many keys": {termios.VMIN: 200},
+        "no keys": {termios.VMIN: 0},
         "slow keys": {termios.VMIN: 0, termios.VTIME: 200},
     }[modes].items():
         found[6][which] = bytes([value])
@@ -62,11 +66,13 @@ def read_to_end():
         set_modes(1)
     try:
         terminal = reach()
+        if way == "when ready":
+            select.select([terminal], [], [])
         data = b"".join(iter(lambda: os.read(terminal, 999), b""))
     except OSError:
         return
-    # README.md allows NULs before the end, but only for a terminal that's opened again for keys.
-    assert not (data.strip(b"\\0") if "keys" in modes and not route.isdigit() else data), data
+    # README.md allows these before the end, but only for a terminal that's opened again for keys.
+    assert not (data.strip(b"\\0\\4") if "keys" in modes and not route.isdigit() else data), data
 
 def start(work):
     pid = os.fork()
@@ -97,9 +103,10 @@ print("ended")
 PLACES = ["in place", "new group", "new session", "new session and group"]
 MODES = [
     "as given", "lines", "lines with no EOF key", "lines with Ctrl-D to interrupt", "keys",
-    "many keys", "slow keys",
+    "many keys", "no keys", "slow keys",
 ]
 ROUTES = ["/dev/tty", "1", "2", "/dev/stderr", "by name"]
+WAYS = ["at once", "when ready"]
 
 
 def outcome(case):
@@ -107,6 +114,6 @@ def outcome(case):
 
 
 with ThreadPoolExecutor(8) as pool:
-    outcomes = list(pool.map(outcome, itertools.product(PLACES, MODES, ROUTES)))
+    outcomes = list(pool.map(outcome, itertools.product(PLACES, MODES, ROUTES, WAYS)))
 wrong = [(case, found) for case, found in outcomes if found != (0, ["| ended"])]
 assert not wrong, (f"{len(wrong)} of {len(outcomes)} went wrong", wrong[0])
