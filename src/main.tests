@@ -243,3 +243,18 @@ test "--help gives --no-progress" {
     expect run_command("--help").stdout.contains("\n  --no-progress        leave out the ~ lines\n")
   })
 }
+
+test "a rising count isn't stopped for a word that looks like units of time" {
+  text = each("Uploaded # s3 objects", "Sent # sms", "Converted # h5 files", "Checked # ssh hosts")
+  expect_log("--no-progress --stall 1s", counting(text, 30, 100ms) + [:stdout("\n")], 0, [
+    "00:00:03.0 = {text.replace("#", "30")} (took 2.9s)",
+  ])
+}
+
+test "a rising time is" {
+  text = each("waiting # s", "waiting # ms", "elapsed 1h2m#s")
+  with_build(counting(text, 30, 100ms), scene: () => {
+    stopped = run_command("--stall 1s build")
+    expect stopped.exit_code == 124 and stopped.stdout.starts_with("00:00:01.0 * stopping")
+  })
+}
