@@ -71,3 +71,26 @@ test "a row that grows is an advance, until it only grows back" {
 test "no text is an advance on itself" (text: Text, is_extension: Bool) {
   expect advances([text, text], is_extension) == [false]
 }
+
+// Any word that's put together from the units of time
+
+const time_units: List<Text> = ["h", "m", "s", "ms", "d", "sec", "min", "second"]
+
+test "a count is an advance before any word but a unit of time" {
+  tail = each("", "h", "m", "s", "ms", "3", "264", "3s", ".264", "-bus", "_s")
+  word = each(time_units) + each("", "h", "m", "s", "5") + tail
+  line = each("Sent # @", "⠋ # @ files 0:00:12").replace("@", word)
+  expect advances([line.replace("#", "9"), line.replace("#", "10")]) == [not time_units.has(word)]
+}
+
+test "so is one that's written against such a word" {
+  word = each("sms", "ssh", "mm", "hh", "s3", "sm", "s3h", "m5m", "ms3s")
+  expect advances(["Sent 8{word}", "Sent 9{word}"]) == [true]
+}
+
+test "a time is no advance, whichever units it's written in" {
+  time = each("", "#h") + each("", "#m") + each("", "#s", "0#.5s") + each("", "#ms")
+  line = each("@", "⠋ took @.", "[@<@]", "@/step").replace("@", time)
+  expect advances([line.replace("#", "1"), line.replace("#", "2")]) == [false]
+  expect advances(["1h29", "1h30", "1m05"]) == [false, false]
+}
