@@ -130,8 +130,9 @@ The output can't always tell work from a hang:
   such step.
 - A loop that prints "retrying" isn't idle, and is never stopped. Nor is one whose spinner reads as
   words or as a filled bar, or whose row shows other words between its frames.
-- Whatever has the form of a time is taken for one, so a step in which only "time=00:01:07" or "5m"
-  moves is idle. A rate with no unit after it, as in "fps=30" or "speed=1.11x", is a figure.
+- Whatever has the form of a time is taken for one, so a step in which only "time=00:01:07", "5m" or
+  "5 h/w" moves is idle. The number in "5 s3 objects", "5 sms" or "5 h.264 files" is a figure, and so
+  is a rate with no unit after it, as in "fps=30" or "speed=1.11x".
 - A row that's erased for over a second is a new line when it's drawn again.
 
 ## The terminal

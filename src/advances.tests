@@ -74,7 +74,9 @@ test "no text is an advance on itself" (text: Text, is_extension: Bool) {
 
 // Any word that's put together from the units of time
 
-const time_units: List<Text> = ["h", "m", "s", "ms", "d", "sec", "min", "second"]
+const time_units: List<Text> = [
+  "h", "m", "s", "ms", "d", "sec", "secs", "min", "mins", "second", "seconds",
+]
 
 test "a count is an advance before any word but a unit of time" {
   tail = each("", "h", "m", "s", "ms", "3", "264", "3s", ".264", "-bus", "_s")

@@ -54,14 +54,25 @@ table size_unit(unit: Str) -> F64? {
 const name_characters =
   ascii_set_where(c => c is 'a'..='z' | 'A'..='Z' | '0'..='9' | '.' | '_' | '-' | '/' | '@')
 
-const time_characters = ascii_set("0123456789hms")
+const digit_characters = ascii_set("0123456789")
 
-// This accepts the rest of a compound time too, such as the "m30s" of "1m30s".
 fn is_timing_unit(unit: Str) -> Bool {
-  unit is "d" | "it" | "sec" | "min" | "second" | "seconds" | "minute" | "minutes"
-    or (unit.skip(0, time_characters) == unit.size
-      and not unit.is_empty()
-      and not unit[0].is_digit())
+  unit is "d" | "h" | "m" | "s" | "ms" | "it"
+    or unit is "sec" | "min" | "second" | "seconds" | "minute" | "minutes"
+}
+
+// Whether it's the rest of a time such as "1m30s" or "1h30", whose units get smaller.
+fn ends_compound_time(text: Str) -> Bool {
+  var rest = text
+  for unit in ["h", "m", "s", "ms"] {
+    after = rest.strip_prefix(unit) else continue
+    if after.is_empty() { return true }
+    if not after[0].is_digit() { continue }
+    rest = after[after.skip(0, digit_characters)..]
+    if rest.is_empty() { return unit is "h" | "m" }
+  }
+
+  false
 }
 
 fn is_alphanumeric(char: Char) -> Bool {
@@ -205,7 +216,16 @@ fn read_figure(line: Str, start: Size) -> (Size, Meaning?) {
 
   if value is some(number) {
     if line.get(unit_start) == '%' { return (unit_start + 1, :percent(number)) }
-    if size_unit(unit) is not none or is_timing_unit(unit) {
+
+    // After a space, the unit has to be a whole word, unlike the "h" of "h5" or "h.264".
+    is_timing = if unit_start == end {
+      is_timing_unit(unit) or ends_compound_time(unit)
+    } else {
+      is_timing_unit(unit)
+        and end_of_run(line, unit_start, "._-", char => is_alphanumeric(char)) == unit_end
+    }
+
+    if size_unit(unit) is not none or is_timing {
       for per in ["/s", "/it"] {
         if line[unit_end..].starts_with(per) { return (unit_end + per.size, :timing) }
       }
