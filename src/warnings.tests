@@ -1,4 +1,4 @@
-import ./playback { Pause, log_of, stamped_log, text_of }
+import ./playback { Pause, log_of, log_of_frames, stamped_log, text_of, with_mark }
 import ./readings
 
 fn key_of(line: Str) -> Text? { readings.read(line).warning }
@@ -201,4 +201,31 @@ test "a warning is kept, whatever it runs into" (
   painted = frames.map(frame => "\r^[K{frame}")
   log = log_of(painted[..8] + writes + painted[9..], pause.length)
   expect log.any(line => line.contains(alarm.text))
+}
+
+// A number after a tally
+
+test "warnings with a tally that name different hosts, pages or versions are each logged" {
+  wording = each(
+    "attempt 1 failed for 10.0.0.#",
+    "HTTP 500 error on page #",
+    "download failed: 404 for libfoo 1.#",
+  )
+
+  texts = [1, 2, 3].map(n => wording.replace("#", "{n}"))
+  expect log_of_frames(texts + ["done"], 500ms)
+    == ["! {texts[0]}", "! {texts[1]}", "= {texts[2]} (took 1.5s)", "| done"]
+}
+
+test "a tally isn't logged again as a count or a time beside it moves" {
+  (wording, most) = each(
+    ("# passed, 2 failed", 1),
+    ("2 failed, test #", 1),
+    ("failed=2 ok=#", 1),
+    ("2 failed in #s", 1),
+    ("0 errors in # files", 0),
+  )
+
+  log = log_of_frames(List.filled_by(100, n => wording.replace("#", "{n + 1}")), 10ms)
+  expect with_mark(log, "=").size == 1 and with_mark(log, "!").size <= most
 }
