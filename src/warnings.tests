@@ -229,3 +229,59 @@ test "a tally isn't logged again as a count or a time beside it moves" {
   log = log_of_frames(List.filled_by(100, n => wording.replace("#", "{n + 1}")), 10ms)
   expect with_mark(log, "=").size == 1 and with_mark(log, "!").size <= most
 }
+
+table Tally     | text: Str            | is_zero: Bool {
+  count_first   | "2 failed"           | false
+  code          | "500 error"          | false
+  plural        | "3 Warnings"         | false
+  after_colon   | "failed: 404"        | false
+  after_equals  | "errors=2"           | false
+  second_tally  | "1 failed, 2 errors" | false
+  all_clear     | "0 errors"           | true
+  numbered_zero | "worker 0 failed"    | true
+  zero_last     | "1 failed, 0 errors" | true
+}
+
+// What stands between the tally and the number.
+table Link   | text: Str             | is_words: Bool {
+  one_word   | " for "               | true
+  words      | " on  page "          | true
+  of_word    | " of module "         | true
+  file       | " in src/a-1.c line " | true
+  apostrophe | " on Bob's page "     | true
+  nothing    | " "                   | false
+  comma      | ", test "             | false
+  late_comma | " so far, test "      | false
+  bracket    | " on page ("          | false
+  name       | " ok="                | false
+  number     | " of kind 7 page "    | false
+  mark       | " ✔ page "            | false
+}
+
+table Number | text: Str    | is_measurement: Bool {
+  whole      | "#"          | false
+  negative   | "-#"         | false
+  version    | "1.#"        | false
+  host       | "10.0.0.#"   | false
+  port       | "10.0.0.1:#" | false
+  count      | "# files"    | false
+  percent    | "#%"         | true
+  size       | "# MB"       | true
+  fraction   | "#/9"        | true
+  spelled    | "# of 9"     | true
+  time       | "#s"         | true
+  long_time  | "# hours"    | true
+  rate       | "# rows/s"   | true
+}
+
+test "a number tells two tallies apart just if words alone lead to it, and it's no measurement" {
+  (tally, link, number) = (each(Tally.all), each(Link.all), each(Number.all))
+  wording = each("", "get #0% ") + tally.text + link.text + number.text
+  texts = [1, 2, 3].map(n => wording.replace("#", "{n}"))
+  log = log_of_frames(texts, 300ms)
+  if link.is_words and not tally.is_zero and not number.is_measurement {
+    expect log.map(line => text_of(line)) == texts
+  } else {
+    expect log.size == 1
+  }
+}
