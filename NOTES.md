@@ -11,8 +11,8 @@ None.
    whose figures only move on is one task, with one final line and its whole duration. README.md's
    "Limits" and "Units" say where two tasks read as one, and where a final line comes early.
 3. A warning that is later painted over still reaches the log, also when it appears on a bar with a
-   moving metric. A metric's movement alone never earns a second `!` line. README.md's "Metrics" and
-   "Limits" say what counts as a metric and as a warning.
+   moving metric. A metric's movement alone never earns a second `!` line. README.md's "Metrics",
+   "Tallies" and "Limits" say what counts as a metric and as a warning.
 4. A change in the spinner character alone never earns a new line. A spinner's final line is
    earned by its task. README.md's "Limits" says what reads as a spinner.
 5. The log is plain text, and comes while the command is still running.
@@ -57,8 +57,8 @@ None.
 - A line that begins with a phrase or a mark, as "timed out:" and "⚠ warning:" do, is logged at each
   change of a metric too. One that begins "val_error:" or "ValueError:" isn't.
 - Rows of a block that differ only in a metric that stands still, such as "lr=0.1", are told apart.
-- A tally such as "2 failed" is logged for each count, but not as the line's other numbers change,
-  unless a colon follows one, as in "shard 2: 1 failed".
+- A tally such as "2 failed" is logged for each count. Besides the number that README.md's "Tallies"
+  gives, one with a colon after it tells two apart, as in "shard 2: 1 failed".
 - A warning's word is found where it runs into other text, unless both arrive at the same instant.
   On a line that already warns, one that reads as a unit, as in "error=0.5timeout", is a new
   warning.

@@ -55,7 +55,7 @@ const figure_characters = ascii_set("0123456789.,")
 
 // Whether this token and the next are like "120 rows/s" or "120/s". In "frame 120 fps=30" and
 // "step 120 tok/s 30", the unit names the figure after it.
-fn has_timing_unit(parts: [Token], index: Int) -> Bool {
+pub fn has_timing_unit(parts: [Token], index: Int) -> Bool {
   figure = parts.get(index) else return false
   unit = parts.get(index + 1) else return false
   if figure.meaning is not :number(some(_)) | :amount(_, _) or unit.meaning is not :word {

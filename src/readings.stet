@@ -131,7 +131,7 @@ fn find_fraction(parts: [Token]) -> Progress? {
   none
 }
 
-fn is_in_fraction(parts: [Token], index: Size) -> Bool {
+pub fn is_in_fraction(parts: [Token], index: Size) -> Bool {
   fraction_at(parts, index) is not none or (index > 0 and fraction_at(parts, index - 1) is not none)
 }
 

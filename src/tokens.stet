@@ -17,6 +17,7 @@ pub type Meaning =
 // that it's a metric if its line has a percentage or a count.
 pub data Token {
   text: Str,
+  gap: Str,  // what stands between it and the token before
   meaning: Meaning,
   follows_slash: Bool,
   is_attached: Bool,
@@ -121,6 +122,7 @@ pub fn split(line: Str) -> List<Token> {
       may_be_metric = end <= metric_end and known is :number(_) | :word
       var token = Token {
         text,
+        gap: line[last_end..at],
         meaning: known,
         follows_slash,
         is_attached,

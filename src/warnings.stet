@@ -1,5 +1,7 @@
 // Recognizes warnings. A false alarm costs a line in the log, and a miss may lose a warning, so
 // this errs toward the first.
+import ./advances
+import ./readings
 import ./tokens { Token }
 
 const alarm_words = Set<Text>.of([
@@ -53,10 +55,14 @@ fn key_of_wording(line: Str, parts: [Token], name: Str, words: Str) -> Text? {
 
     // A line that begins "warning:" is a message, so every figure in it matters.
     if index == 0 and token.next_byte == ':' { return parts.map(part => part.text).join(" ") }
-    tally = tally_of(parts, index, word) else return copy name
+    count = find_tally(parts, index, word) else return copy name
+    tally = parts[count]
     is_all_clear =
       tally.is_zero() and (word.ends_with("s") or is_test_summary or token.next_byte == '=')
     if not is_all_clear { tallies.add("{tally.text} ") }
+    if not tally.is_zero() and subject_of(parts, max(index, count)) is some(subject) {
+      tallies.add("({subject}) ")
+    }
   }
 
   if alarm_phrases.any(phrase => lower.contains(phrase)) { return copy name }
@@ -67,15 +73,34 @@ fn key_of_wording(line: Str, parts: [Token], name: Str, words: Str) -> Text? {
   "{words}{tallies}{labels.map(label => label.text).join(" ")}"
 }
 
-// The count in "2 errors" or "failed=2". Such a line warns again only when that count changes.
-fn tally_of(parts: [Token], index: Size, word: Str) -> Token? {
+// Finds the count in "2 errors" or "failed=2". Such a line doesn't warn again as other counts move.
+fn find_tally(parts: [Token], index: Size, word: Str) -> Size? {
   if word is not "failed" | "failures" | "errors" | "warnings" | "error" | "warning" { return none }
   if parts[index].next_byte is some('=' | ':') {
     after = try parts.get(index + 1)
     is_count = after.meaning is :number(_) and word is not "error" | "warning"
-    return if is_count { after } else { none }
+    return if is_count { index + 1 } else { none }
   }
 
   before = try parts.get(index - 1)
-  if before.meaning is :number(_) { before } else { none }
+  if before.meaning is :number(_) { index - 1 } else { none }
+}
+
+// The number that words alone lead to from a tally's last token, as in "1 failed on page 3", unless
+// it's a measurement.
+fn subject_of(parts: [Token], last: Size) -> Str? {
+  var index = last + 1
+  while parts.get(index) is some(part) and is_next_word(part) { index += 1 }
+  number = try parts.get(index)
+  is_subject = index > last + 1
+    and number.meaning is :number(_)
+    and number.gap.trim_start() is "" | "-" | "+"
+    and not readings.is_in_fraction(parts, index)
+    and not advances.has_timing_unit(parts, index)
+  if is_subject { number.text } else { none }
+}
+
+// An "of" after a number is no token, and an apostrophe splits its word in two.
+fn is_next_word(part: Token) -> Bool {
+  part.meaning is :word and (part.gap.trim() is "" | "of" or part.gap is "'" | "’")
 }

@@ -234,7 +234,7 @@ table Tally     | text: Str            | is_zero: Bool {
   count_first   | "2 failed"           | false
   code          | "500 error"          | false
   plural        | "3 Warnings"         | false
-  after_colon   | "failed: 404"        | false
+  after_colon   | "get failed: 404"    | false
   after_equals  | "errors=2"           | false
   second_tally  | "1 failed, 2 errors" | false
   all_clear     | "0 errors"           | true

@@ -7,7 +7,7 @@ import subprocess
 PIECES = [
     "word ", "a.b-c/", "12 ", "1.2,3:", "3/10 ", "45% ", "1.5 MB/s ", "a.c:3:15 ", "a: ", "⠋", "==> ",
     "界", "e\u0301", "'", "';", "error ", "0 errors ", "2 failed ", "failed=0 ", "errors: 1 ", "\tx",
-    "1% error=0.5 ", "a: -1e-5/", "a=1.1x", "a=  1e+3kbits/s ", "1% err=2a ",
+    "1% error=0.5 ", "a: -1e-5/", "a=1.1x", "a=  1e+3kbits/s ", "1% err=2a ", "1 failed on page ",
 ]
 
 
