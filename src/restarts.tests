@@ -1,5 +1,5 @@
 // Tries the rules for when a figure that falls begins a new task.
-import ./playback { final_line, log_of_frames }
+import ./playback { final_line, log_of, log_of_frames, text_of, with_mark }
 
 fn without_progress(log: [Text]) -> List<Text> { log.filter(line => not line.starts_with("~")) }
 
@@ -20,4 +20,98 @@ test "one that falls as its words change is another" {
   second = List.filled_by(7, n => "get b.zip {40 + n * 10}%")
   expect log_of_frames(first + second, 100ms)
     == ["= get a.zip 60% (took 0.7s)", "= get b.zip 100% (took 0.7s)"]
+}
+
+// "#" is the frame's number, "&" is half of that, "$" is 0, 1 or 2 in turn, and "@" is the
+// percentage.
+table Gauge     | frame: Str {
+  alone         | "cpu @%"
+  counter       | "# files, cpu @%"
+  counter_last  | "cpu @% after # files"
+  named         | "worker 1: # files, cpu @%"
+  two_figures   | "# files, load $, cpu @%"
+  metric        | "step # acc @% loss=0.#"
+  item_last     | "[#/900] hits @% f#.o"
+  item_first    | "[#/900] f#.o hits @%"
+  resting_count | "[&/900] f#.o hits @%"
+}
+
+fn Gauge.frames(self, percents: [Int]) -> List<Text> {
+  List.filled_by(percents.size, n => {
+    numbered = @frame.replace("#", "{n + 1}").replace("&", "{(n + 3) / 2}")
+    numbered.replace("$", "{n % 3}").replace("@", "{percents[n]}")
+  })
+}
+
+table Place     | frame: Str {
+  on_row        | "\r^[K@"
+  below_lines   | "\r^[Kok\n@"
+  in_block      | "^[2A^[Ktitle\n^[K@\n"
+  last_in_block | "\r^[A^[Ktitle\n^[K@"
+}
+
+fn Place.log(self, frames: [Text], pause: Duration) -> List<Text> {
+  pieces = frames.map(text => @frame.replace("@", text))
+  without_progress(log_of(pieces, pause)).filter(line => line is not "| ok" | "| title")
+}
+
+type Offset = Int where 0 <= it <= 49
+type Floor = Int where 1 <= it <= 50
+
+test "however it wobbles within 49 points, its line is one task" (
+  gauge: Gauge,
+  place: Place,
+  floor: Floor,
+  offsets: [Offset; 12],
+) {
+  percents = offsets.map(offset => floor + offset) + [floor, floor + 1]
+  frames = gauge.frames(percents)
+  log = place.log(frames, 100ms)
+  if place is :in_block | :last_in_block {
+    expect log.map(line => text_of(line)) == [frames[0], frames[frames.size - 1]]
+  } else {
+    expect log == [final_line(frames[frames.size - 1], 100ms * frames.size)]
+  }
+}
+
+type Percent = Int where 0 <= it <= 100
+
+test "a fall begins a new task just if it's to zero, from 100% or by 50 points" (
+  from: Percent,
+  to: Percent,
+) {
+  gauge = each(Gauge.counter, Gauge.counter_last, Gauge.metric, Gauge.item_last)
+  if to >= from or from == 1 { return }
+  frames = gauge.frames([1, 1, from, to, to + 1])
+  starts_again = to == 0 or from == 100 or from - to >= 50
+  expect Place.on_row.log(frames, 100ms).map(line => text_of(line))
+    == if starts_again { [frames[2], frames[4]] } else { [frames[4]] }
+}
+
+test "a count that has never moved doesn't join two wordings" {
+  frames: List<Text> = ["[1/3] a 50%", "[1/3] a 60%", "[1/3] b 40%", "[1/3] b 50%"]
+  expect log_of_frames(frames, 200ms) == ["= [1/3] a 60% (took 0.4s)", "= [1/3] b 50% (took 0.4s)"]
+}
+
+test "a row of a block that takes another's place is another task" {
+  wording = each("worker # @%", "worker #: @0 files, cpu @%", "[@/90] worker # cpu @%")
+  (up, ending) = each(("^[2A", "\n"), ("\r^[A", ""))
+  (message, order) = (each("", "ok\n"), each([2, 3], [3, 2]))
+
+  // Worker 3 takes over from worker 1, less far on.
+  pictures = [[1, 2], [1, 2], order, order]
+  percents = [[50, 60, 0, 0], [40, 45, 50, 55], [0, 0, 30, 35]]
+  var pieces = List<Text>(), last_states = List.filled(3, copy "")
+  for n, workers in pictures {
+    for worker in workers {
+      percent = percents[worker - 1][n]
+      last_states[worker - 1] = wording.replace("#", "{worker}").replace("@", "{percent}")
+    }
+
+    rows = workers.map(worker => last_states[worker - 1]).join("\n")
+    pieces.push("{up}^[J{if n == 2 { message } else { "" }}{rows}{ending}")
+  }
+
+  expect with_mark(log_of(pieces, 200ms), "=").map(line => text_of(line)).sorted()
+    == last_states.sorted()
 }
