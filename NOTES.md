@@ -9,7 +9,8 @@ None.
 2. Every progress line's final state is kept, with how long its task took. Every step, by the rule
    in README.md, has exactly one final line, with its last state and its own duration. A line
    whose figures only move on is one task, with one final line and its whole duration. README.md's
-   "Limits" and "Units" say where two tasks read as one, and where a final line comes early.
+   "Figures that fall", "Limits" and "Units" say where two tasks read as one, or one as two, and where
+   a final line comes early.
 3. A warning that is later painted over still reaches the log, also when it appears on a bar with a
    moving metric. A metric's movement alone never earns a second `!` line. README.md's "Metrics",
    "Tallies" and "Limits" say what counts as a metric and as a warning.
@@ -44,7 +45,9 @@ None.
 - A label's colon has a space or the line's end after it, so "std::io" and "http://a" have none.
 - A row of a block keeps its task when it gains a percentage or a count.
 - A percentage or a count that starts again under the same words is a new task, even with a label.
-  That's when it drops to zero, from 100%, or by 50 points.
+  That's when it drops to zero, from 100%, or by 50 points. But a percentage that drops to zero
+  beside a count that doesn't is only a new task if a word or a plain number changes too.
+- A count that stands still has run on if it has gone up earlier in its task.
 - A bar at 100% is a new task when any of its words or plain numbers are replaced, as in
   "100% a.zip" and "100% b.zip". It isn't when a metric moves, or when it only gains words, or loses
   a warning, at its end.

@@ -67,6 +67,16 @@ the log. Their time is never added to a step.
 A wording that leaves one row of a block just as another row takes it up counts as one line that
 moved.
 
+## Figures that fall
+**While a line's words stay the same, or its count of a total runs on, a falling percentage begins a
+new task only when it drops to zero, from 100%, or by 50 points.** So "120 files, cpu 93%" and
+"[7/300] cache hits 93% f7.o" are each one task while that figure wobbles. "get a.zip 60%" and then
+"get b.zip 40%" are two, and on the cursor's row "part 1 60%" and then "part 2 40%" are one.
+
+In a block, a number or a word that has never changed in its task is taken to name the row. So
+"worker 1 60%" and then "worker 3 40%" are two tasks, unless the first was drawn only once, on the
+same row. A count that first moves just as the percentage falls may begin a new task there too.
+
 ## Metrics
 **On a line that has a percentage or a count of a total, a number with one decimal point or an
 exponent, and perhaps a sign, that follows "name=" or "name: " is a measurement. A warning that only
@@ -290,6 +300,7 @@ proved, from end to end. These tests in src/ generate their output:
 | bars.tests | A tool's block of bars: their marks, durations and final lines, and its messages and warnings |
 | metrics.tests | The rule for metrics: any metric on any bar is one task with one `!` line at most, and a warning on it is kept |
 | mixes.tests | Any mix of tickers, bars and messages: nothing is lost, and the log doesn't stall. Heartbeats come on time and change no other line, and the stall limit loses none. Leaving progress out loses and changes no other line |
+| restarts.tests | The rules for figures that fall |
 | spinners.tests | A spinner doesn't change what a line says or earn a line, and a word or a figure does change it |
 | steps.tests | The rule for steps |
 | units.tests | The rule for units: the log is the same as with the bare number |

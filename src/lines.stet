@@ -28,6 +28,17 @@ data Logged { kind: Kind, at: Duration, reading: Reading }
 // if the log is missing one.
 data Fold { entry: Entry?, is_in_block: Bool }
 
+// What has moved in a task so far: whether its count has gone up, and which parts of its name have
+// changed while it was a bar in a block. The other parts tell it from the block's other rows.
+data Motion { has_counted: Bool = false, parts: Set<Int> = Set() }
+
+fn Motion.add(edit self, before: Reading, after: Reading, is_in_block: Bool) {
+  if before.is_counted_on_by(after) { @has_counted = true }
+  if is_in_block and before.progress is not none and before.name != after.name {
+    @parts.extend(before.renamed_parts(after))
+  }
+}
+
 pub type Line {
   pub readonly row: RowId,
   pub readonly is_left: Bool,
@@ -36,7 +47,8 @@ pub type Line {
   // The cursor has come back to it, so leaving it again doesn't mean that it has ended.
   pub readonly is_revisited: Bool = false,
   pub readonly is_animated: Bool = false,  // Its present wording has been repainted.
-  has_advanced: Bool = false,  // Its percentage or count has gone up.
+  has_advanced: Bool = false,              // Its percentage or count has gone up.
+  motion: Motion = Motion {},
   has_run_on: Bool = false,  // It took over its percentage or count from another wording.
   rewordings: Size = 0,
   fold: Fold? = none,
@@ -82,6 +94,7 @@ pub fn Line.resembles(self, frame: Frame, reading: Reading, likeness: Likeness) 
     return false
   }
 
+  if likeness is :similar and @is_parted_by_fall(frame, reading) { return false }
   if likeness is not :reworded { return @reading.resembles(reading, likeness) }
   if not @has_place_of(frame) { return false }
   if @is_left and (@reading.has_same_label(reading) or @reading.gains_progress(reading)) {
@@ -94,19 +107,38 @@ pub fn Line.resembles(self, frame: Frame, reading: Reading, likeness: Likeness) 
   is_animation and @is_replaced_by(frame, reading) and @runs_on_to(reading)
 }
 
+// Whether a fall that may be a wobble is another task after all, by how this line has moved so far.
+fn Line.is_parted_by_fall(self, frame: Frame, next: Reading) -> Bool {
+  if not @reading.may_wobble_to(next) { return false }
+  if @reading.words != next.words and not @motion.has_counted and @reading.has_count_of(next) {
+    return true
+  }
+
+  // Until it has been drawn again, nothing but its row tells "2 files" from "worker 2".
+  if not @is_left and not @is_revisited { return false }
+  if not @is_task and not @is_revisited and frame.row == @row { return false }
+  @reading.renamed_parts(next).any(part => not @motion.parts.has(part))
+}
+
 // Whether its percentage or count goes on in the next wording. A figure that has never moved may be
 // about something else.
 fn Line.runs_on_to(self, next: Reading) -> Bool {
   claim result == @figure_goes_on_in(next)
 
-  @reading.is_advanced_by(next) or (@has_advanced and @reading.is_level_with(next))
+  @reading.is_advanced_by(next)
+    or (@has_advanced and @reading.is_level_with(next))
+    or (@motion.has_counted and @reading.has_count_of(next) and @reading.may_wobble_to(next))
 }
 
 // The rule for `runs_on_to`: both wordings have a figure of the same total, and it's higher in the
 // next. It may be level, if it has gone up before.
 spec fn Line.figure_goes_on_in(self, next: Reading) -> Bool {
   goes_on(@reading.progress, next.progress, @has_advanced)
-    or goes_on(@reading.fraction, next.fraction, false)
+    or goes_on(
+      @reading.fraction,
+      next.fraction,
+      @motion.has_counted and @reading.may_wobble_to(next),
+    )
 }
 
 spec fn goes_on(from: Progress?, to: Progress?, may_be_level: Bool) -> Bool {
@@ -129,7 +161,9 @@ fn Line.has_place_of(self, frame: Frame) -> Bool {
 
 // Whether a frame could be the next wording of this line.
 pub fn Line.is_replaced_by(self, frame: Frame, reading: Reading) -> Bool {
-  @has_place_of(frame) and @reading.resembles(reading, :reworded)
+  @has_place_of(frame)
+    and @reading.resembles(reading, :reworded)
+    and not @is_parted_by_fall(frame, reading)
 }
 
 // Whether it's still the same task if it comes back after other lines have been shown without it.
@@ -203,6 +237,10 @@ pub fn Line.follow(edit self, earlier: Line, until: Duration, may_run_on: Bool) 
   @rewordings = min(earlier.rewordings + if is_fleeting { 1 } else { 0 }, ticker_rewordings)
   @has_run_on = may_run_on and earlier.runs_on_to(@reading)
   @has_advanced = @has_run_on
+  if @has_run_on {
+    @motion = earlier.motion
+    @motion.add(earlier.reading, @reading, earlier.is_left or earlier.is_revisited)
+  }
 
   // A block logs a wording as it appears and not as it ends, so there this one is counted too.
   count = if earlier.is_left { @rewordings } else { earlier.rewordings }
@@ -316,6 +354,7 @@ pub fn Line.repaint(edit self, frame: Frame, take reading: Reading) -> Entry? {
 
   if @reading.is_advanced_by(reading) { @has_advanced = true }
   if @is_left { @is_revisited = true }
+  @motion.add(@reading, reading, @is_revisited)
   is_ended_now = frame.is_left and not @is_revisited and not reading.says_finished()
   if is_changed { @pace = frame.at - @changed_at }
   if is_changed or is_ended_now { @changed_at = frame.at }

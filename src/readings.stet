@@ -179,7 +179,7 @@ pub fn Reading.is_followed_by_new_work(self, next: Reading) -> Bool {
   if after.done < before.done {
     // A figure may also slip back a little as an estimate improves.
     is_big_drop = next.is_at_zero or before.percent - after.percent >= 50
-    return @is_complete() or is_big_drop or @name != next.name
+    return @is_complete() or is_big_drop or (@name != next.name and not @may_wobble_to(next))
   }
 
   // A bar with a metric such as "error=0.5" still reads as a warning once a real one has gone.
@@ -189,17 +189,45 @@ pub fn Reading.is_followed_by_new_work(self, next: Reading) -> Bool {
   @is_complete() and after.done == before.done and is_renamed
 }
 
+// Whether its percentage falls short of zero, as a load or a hit rate does, while its words stay
+// the same or its count doesn't go back.
+pub fn Reading.may_wobble_to(self, next: Reading) -> Bool {
+  before = @percentage() else return false
+  after = next.percentage() else return false
+  0.0 < after.done < before.done
+    and (@words == next.words or @is_counted_on_by(next) or @has_count_of(next))
+}
+
+fn Reading.percentage(self) -> Progress? {
+  if @progress?.first_token == @fraction?.first_token { none } else { @progress }
+}
+
+// The positions at which two names differ.
+pub fn Reading.renamed_parts(self, next: Reading) -> List<Int> {
+  (before, after) = (@name.words().list(), next.name.words().list())
+  positions = List.filled_by(max(before.size, after.size), index => index)
+  positions.filter(index => before.get(index) != after.get(index))
+}
+
 // Whether `next` is further on, by its percentage or its count of the same total.
 pub fn Reading.is_advanced_by(self, next: Reading) -> Bool {
-  is_further(@progress, next.progress) or is_further(@fraction, next.fraction)
+  is_further(@progress, next.progress) or @is_counted_on_by(next)
+}
+
+pub fn Reading.is_counted_on_by(self, next: Reading) -> Bool {
+  is_further(@fraction, next.fraction)
 }
 
 fn is_further(before: Progress?, after: Progress?) -> Bool {
   before is some(a) and after is some(b) and a.total == b.total and a.done < b.done
 }
 
-pub fn Reading.is_level_with(self, next: Reading) -> Bool {
-  @progress is some(a) and next.progress is some(b) and a.total == b.total and a.done == b.done
+pub fn Reading.is_level_with(self, next: Reading) -> Bool { is_level(@progress, next.progress) }
+
+pub fn Reading.has_count_of(self, next: Reading) -> Bool { is_level(@fraction, next.fraction) }
+
+fn is_level(before: Progress?, after: Progress?) -> Bool {
+  before is some(a) and after is some(b) and a.total == b.total and a.done == b.done
 }
 
 // Whether both are warnings, and the same one.
@@ -260,8 +288,8 @@ pub fn Reading.has_same_label(self, next: Reading) -> Bool {
 fn Reading.label(self) -> Text? {
   end = try "{@text} ".find_bytes(": ")
   label = read(@text[..end + 1])
-  is_level = label.warning is not none or warnings.is_calm_level(label.words.trim())
-  if label.name.is_empty() or is_level { none } else { label.name }
+  is_message = label.warning is not none or warnings.is_calm_level(label.words.trim())
+  if label.name.is_empty() or is_message { none } else { label.name }
 }
 
 // Whether `next` only adds a percentage or a count, and perhaps some words at the end.
