@@ -1,5 +1,5 @@
 // Tries the rules for when a figure that falls begins a new task.
-import ./playback { final_line, log_of, log_of_frames, text_of, with_mark }
+import ./playback { final_line, log_of, log_of_frames, text_of, timed_log, with_mark }
 
 fn without_progress(log: [Text]) -> List<Text> { log.filter(line => not line.starts_with("~")) }
 
@@ -114,4 +114,26 @@ test "a row of a block that takes another's place is another task" {
 
   expect with_mark(log_of(pieces, 200ms), "=").map(line => text_of(line)).sorted()
     == last_states.sorted()
+}
+
+// A count that falls
+
+test "each of three bars with two counts has its own duration" {
+  (first, ending) = (each(0, 1), each("\n", ""))
+  var pieces = List<(Text, Duration)>()
+  for epoch in 1..=3 {
+    for batch in first..=50 {
+      pieces.push(("\r^[KEpoch {epoch}/3: batch {batch}/50", 20ms))
+    }
+
+    pieces.push((ending, 0s))
+  }
+
+  expect without_progress(timed_log(pieces))
+    == [1, 2, 3].map(epoch => "= Epoch {epoch}/3: batch 50/50 (took 1.0s)")
+}
+
+test "a second count that only wobbles begins no task" {
+  frames = List.filled_by(300, n => "[{n + 1}/300] jobs {[7, 6, 8][n % 3]}/8")
+  expect without_progress(log_of_frames(frames, 10ms)) == ["= [300/300] jobs 8/8 (took 3.0s)"]
 }
