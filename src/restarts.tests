@@ -137,3 +137,57 @@ test "a second count that only wobbles begins no task" {
   frames = List.filled_by(300, n => "[{n + 1}/300] jobs {[7, 6, 8][n % 3]}/8")
   expect without_progress(log_of_frames(frames, 10ms)) == ["= [300/300] jobs 8/8 (took 3.0s)"]
 }
+
+// "#" is the round, of three, "@" is the count that falls, and "$" is 0, 1 or 2 in turn.
+table Counts    | frame: Str {
+  alone         | "batch @"
+  second        | "Epoch #/3: batch @"
+  first         | "batch @ in epoch #/3"
+  third         | "fold 1/5 epoch #/3 batch @"
+  after_percent | "#0% batch @"
+  spelled       | "file # of 3, part @"
+  metric        | "Epoch #/3: batch @ loss=0.$"
+  plain_number  | "Epoch #/3: batch @ loss 0.$"
+  item          | "Epoch #/3: batch @ f$.png"
+}
+
+type Total = Int where 4 <= it <= 60
+
+// Each bar is drawn at a few of its counts, as a tool does that limits its frames.
+test "whichever count drops to 0 or 1 from half its total or more, a new task begins" (
+  counts: Counts,
+  total: Total,
+  percents: [Percent; 3],
+  starts_at_one: Bool,
+  has_own_row: Bool,
+) {
+  unit = each("", " MB")
+  var pieces = List<(Text, Duration)>(), expected = List<Text>()
+  for round, percent in percents {
+    last = max(total * percent / 100, (total + 1) / 2)
+    shown = [if starts_at_one { 1 } else { 0 }, 1, max(last / 3, 1), last]
+    frames = List.filled_by(4, n => {
+      numbered = counts.frame.replace("#", "{round + 1}").replace("$", "{(shown[n] + round) % 3}")
+      numbered.replace("@", "{shown[n]}/{total}{unit}")
+    })
+
+    // The next bar follows at once.
+    pieces += frames.map(text => (copy "\r^[K{text}", 200ms))
+    pieces[pieces.size - 1].1 = 0s
+    if has_own_row { pieces.push(("\n", 0s)) }
+    expected.push(final_line(frames[3], 600ms))
+  }
+
+  expect without_progress(timed_log(pieces)) == expected
+}
+
+test "no other fall of a second count does" {
+  (from, to) = (each(0..=8), each(0..=8))
+  frames = List.filled_by(4, n => "[{n + 1}/300] jobs {if n < 2 { from } else { to }}/8")
+  expect log_of_frames(frames, 200ms).size == if from >= 4 and to <= 1 { 2 } else { 1 }
+}
+
+test "nor does a size that only seems to fall as its unit changes" {
+  frames = ["1010 KiB", "1020 KiB", "1.0 MiB", "1.1 MiB"].map(size => "[1/3] {size}/1.5 MiB")
+  expect log_of_frames(frames, 200ms) == [final_line(frames[3], 800ms)]
+}
