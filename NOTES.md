@@ -44,13 +44,16 @@ None.
   the cursor's row, one whose newline comes later may be logged as their final state.
 - A label's colon has a space or the line's end after it, so "std::io" and "http://a" have none.
 - A row of a block keeps its task when it gains a percentage or a count.
-- A percentage or a count that starts again under the same words is a new task, even with a label.
+- A line's first percentage, or else its first count, is a new task when it starts again under the
+  same words, even with a label.
   That's when it drops to zero, from 100%, or by 50 points. But a percentage that drops to zero
   beside a count that doesn't is only a new task if a word or a plain number changes too.
 - A count that stands still has run on if it has gone up earlier in its task.
 - A bar at 100% is a new task when any of its words or plain numbers are replaced, as in
   "100% a.zip" and "100% b.zip". It isn't when a metric moves, or when it only gains words, or loses
-  a warning, at its end.
+  a warning, at its end. Nor is "Epoch 3/3" while another of its counts goes up.
+- Two frames' counts are paired from the left. A size, as in "0.4/9.5 MB", drops to 0 or 1 when the
+  figure that's shown is 1 or less, and the size has at least halved.
 - A task in a block is timed until a new wording replaces it. If it has finished, or is only removed
   or left behind, it's timed to its last change.
 - Percentages, sizes, fractions and times are measurements on any line. A place such as "a.c:3:15"

@@ -77,6 +77,10 @@ In a block, a number or a word that has never changed in its task is taken to na
 "worker 1 60%" and then "worker 3 40%" are two tasks, unless the first was drawn only once, on the
 same row. A count that first moves just as the percentage falls may begin a new task there too.
 
+**Whichever of a line's counts drops to 0 or 1 from half its total or more, a new task begins,** on
+the same row or the next. So each epoch of "Epoch 1/3: batch 50/50" gets its own final line and
+duration, while "[7/300] jobs 6/8" is one task as long as its jobs don't fall that far.
+
 ## Metrics
 **On a line that has a percentage or a count of a total, a number with one decimal point or an
 exponent, and perhaps a sign, that follows "name=" or "name: " is a measurement. A warning that only

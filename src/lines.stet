@@ -135,8 +135,8 @@ fn Line.runs_on_to(self, next: Reading) -> Bool {
 spec fn Line.figure_goes_on_in(self, next: Reading) -> Bool {
   goes_on(@reading.progress, next.progress, @has_advanced)
     or goes_on(
-      @reading.fraction,
-      next.fraction,
+      @reading.fraction(),
+      next.fraction(),
       @motion.has_counted and @reading.may_wobble_to(next),
     )
 }
@@ -168,6 +168,13 @@ pub fn Line.is_replaced_by(self, frame: Frame, reading: Reading) -> Bool {
 
 // Whether it's still the same task if it comes back after other lines have been shown without it.
 pub fn Line.can_resume(self) -> Bool { @reading.progress is not none and not @is_passing_warning() }
+
+// Whether the next line on its row is the same bar, starting again.
+pub fn Line.is_succeeded_by(self, next: Line) -> Bool {
+  next.row == @row
+    and next.reading.head == @reading.head
+    and @reading.is_counted_again_by(next.reading)
+}
 
 // A passing warning interrupts a task without ending it, but does end a warning that was printed.
 pub fn Line.can_outlive(self, other: Line) -> Bool {
@@ -229,7 +236,7 @@ pub fn Line.follow(edit self, earlier: Line, until: Duration, may_run_on: Bool) 
   claim if earlier.is_animated
       and until - earlier.worded_at >= 250ms
       and @reading.progress is none
-      and @reading.fraction is none {
+      and @reading.fraction() is none {
     not result
   }
 

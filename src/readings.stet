@@ -8,7 +8,15 @@ const max_steps = 20.0
 
 pub type Percent = Int where 0 <= it <= 100
 
-pub data Progress { done: F64, total: F64, percent: Percent, first_token: Size, counts_steps: Bool }
+// `figure` is `done` as it's written, without its unit.
+pub data Progress {
+  done: F64,
+  figure: F64,
+  total: F64,
+  percent: Percent,
+  first_token: Size,
+  counts_steps: Bool,
+}
 
 // Each Text after the first is some of the line's tokens, with a space after each. The examples are
 // for "⠋ worker 2 [==>  ] 45% a.c 3s".
@@ -22,9 +30,9 @@ pub data Reading {
   marks: Text,       // such as "✔ "
   metrics: Text,     // such as "0.5 ", if it went on "loss=0.5". They're measurements too
   progress: Progress?,
-  fraction: Progress?,  // which is the progress too, unless there's a percentage
-  is_at_zero: Bool,     // none of its figures shows any progress yet
-  warning: Text?,       // see `warnings.key`
+  counts: List<Progress>,  // The first is the progress too, unless there's a percentage.
+  is_at_zero: Bool,        // none of its figures shows any progress yet
+  warning: Text?,          // see `warnings.key`
 }
 
 pub fn read(take text: Text) -> Reading {
@@ -34,7 +42,8 @@ pub fn read(take text: Text) -> Reading {
   claim result.gist.bytes == spelled_out(tokens.split(old text))
 
   var parts = tokens.split(text)
-  fraction = find_fraction(parts)
+  counts = find_counts(parts)
+  fraction: Progress? = counts.first()
   progress = find_percent(parts) else fraction
   is_at_zero = progress?.done == 0.0 and (fraction is none or fraction?.done == 0.0)
   var gist = ""
@@ -78,7 +87,7 @@ pub fn read(take text: Text) -> Reading {
     marks,
     metrics,
     progress,
-    fraction,
+    counts,
     is_at_zero,
     warning,
   }
@@ -116,19 +125,27 @@ fn mark_metrics(edit parts: [Token]) {
 fn find_percent(parts: [Token]) -> Progress? {
   for index, token in parts {
     if token.meaning is :percent(done) and done.to_int(0, 100) is some(percent) {
-      return Progress { done, total: 100.0, percent, first_token: index, counts_steps: false }
+      return Progress {
+        done,
+        figure: done,
+        total: 100.0,
+        percent,
+        first_token: index,
+        counts_steps: false,
+      }
     }
   }
 
   none
 }
 
-fn find_fraction(parts: [Token]) -> Progress? {
+fn find_counts(parts: [Token]) -> List<Progress> {
+  var counts = List<Progress>()
   for index in 0..parts.size {
-    if fraction_at(parts, index) is some(progress) { return progress }
+    if fraction_at(parts, index) is some(count) { counts.push(count) }
   }
 
-  none
+  counts
 }
 
 pub fn is_in_fraction(parts: [Token], index: Size) -> Bool {
@@ -143,17 +160,19 @@ fn fraction_at(parts: [Token], index: Size) -> Progress? {
   is_total = first.is_attached or (first.follows_slash and not second.is_attached)
   if is_total and index > 0 and parts[index - 1].meaning is :number(_) { return none }
 
-  (done, total) = match (first.meaning, second.meaning) {
-    (:number(some(a)), :number(some(b))) => (a, b)
-    (:number(some(a)), :amount(b, unit)) => (a * unit, b * unit)
-    (:amount(a, a_unit), :amount(b, b_unit)) => (a * a_unit, b * b_unit)
+  (figure, done, total) = match (first.meaning, second.meaning) {
+    (:number(some(a)), :number(some(b))) => (a, a, b)
+    (:number(some(a)), :amount(b, unit)) => (a, a * unit, b * unit)
+    (:amount(a, a_unit), :amount(b, b_unit)) => (a, a * a_unit, b * b_unit)
     else => return none
   }
 
   if done > total { return none }
   percent = try (done / total * 100.0).to_int(0, 100)
-  Progress { done, total, percent, first_token: index, counts_steps: total <= max_steps }
+  Progress { done, figure, total, percent, first_token: index, counts_steps: total <= max_steps }
 }
+
+pub fn Reading.fraction(self) -> Progress? { @counts.first() }
 
 // What the task is doing. After a percentage or a large count, the words only name the item in
 // hand.
@@ -176,6 +195,7 @@ pub fn Reading.says_finished(self) -> Bool {
 pub fn Reading.is_followed_by_new_work(self, next: Reading) -> Bool {
   before = @progress else return false
   after = next.progress else return false
+  if @is_counted_again_by(next) { return true }
   if after.done < before.done {
     // A figure may also slip back a little as an estimate improves.
     is_big_drop = next.is_at_zero or before.percent - after.percent >= 50
@@ -186,7 +206,31 @@ pub fn Reading.is_followed_by_new_work(self, next: Reading) -> Bool {
   may_be_calm = next.warning is none or not next.metrics.is_empty()
   drops_warning = @warning is not none and may_be_calm and @name.starts_with(next.name)
   is_renamed = not next.name.starts_with(@name) and not drops_warning
-  @is_complete() and after.done == before.done and is_renamed
+
+  // The last epoch shows "3/3" all the while that its batches run.
+  is_under_way = @percentage() is none and @has_any_count_below(next)
+  @is_complete() and after.done == before.done and is_renamed and not is_under_way
+}
+
+// Whether any of its counts drops to 0 or 1 from half its total or more.
+pub fn Reading.is_counted_again_by(self, next: Reading) -> Bool {
+  @has_counts_where(next, (before, after) => {
+    // The last part leaves out a change of unit, as from 1020 KiB to 1.0 MiB.
+    before.done * 2.0 >= before.total and after.figure <= 1.0 and after.done * 2.0 <= before.done
+  })
+}
+
+pub fn Reading.has_any_count_below(self, next: Reading) -> Bool {
+  @has_counts_where(next, (before, after) => is_further(before, after))
+}
+
+// Whether one of its counts, and the one in that place in `next`, pass a test.
+fn Reading.has_counts_where(self, next: Reading, wanted: fn(Progress, Progress) -> Bool) -> Bool {
+  for index, before in @counts {
+    if next.counts.get(index) is some(after) and wanted(before, after) { return true }
+  }
+
+  false
 }
 
 // Whether its percentage falls short of zero, as a load or a hit rate does, while its words stay
@@ -199,7 +243,7 @@ pub fn Reading.may_wobble_to(self, next: Reading) -> Bool {
 }
 
 fn Reading.percentage(self) -> Progress? {
-  if @progress?.first_token == @fraction?.first_token { none } else { @progress }
+  if @progress?.first_token == @fraction()?.first_token { none } else { @progress }
 }
 
 // The positions at which two names differ.
@@ -215,7 +259,7 @@ pub fn Reading.is_advanced_by(self, next: Reading) -> Bool {
 }
 
 pub fn Reading.is_counted_on_by(self, next: Reading) -> Bool {
-  is_further(@fraction, next.fraction)
+  is_further(@fraction(), next.fraction())
 }
 
 fn is_further(before: Progress?, after: Progress?) -> Bool {
@@ -224,7 +268,7 @@ fn is_further(before: Progress?, after: Progress?) -> Bool {
 
 pub fn Reading.is_level_with(self, next: Reading) -> Bool { is_level(@progress, next.progress) }
 
-pub fn Reading.has_count_of(self, next: Reading) -> Bool { is_level(@fraction, next.fraction) }
+pub fn Reading.has_count_of(self, next: Reading) -> Bool { is_level(@fraction(), next.fraction()) }
 
 fn is_level(before: Progress?, after: Progress?) -> Bool {
   before is some(a) and after is some(b) and a.total == b.total and a.done == b.done

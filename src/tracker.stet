@@ -31,6 +31,8 @@ type Displaced {
   at: Duration,
   after: Repaint,
   outlived_at: Duration? = none,
+  // It was outlived by its own next bar, whose frames may look like it.
+  is_succeeded: Bool = false,
   next_row: RowId? = none,  // where the lines that were below it have been drawn again
 }
   claim @tracked.line.is_logged_if_ordinary()
@@ -113,7 +115,10 @@ fn Tracker.displace(edit self, row: RowId, at: Duration) {
   tracked = @take_standing(row) else return
   for edit other in @displaced {
     if other.after >= tracked.painted_in { continue }
-    if tracked.line.can_outlive(other.tracked.line) { other.outlived_at = at }
+    if tracked.line.can_outlive(other.tracked.line) {
+      other.outlived_at = at
+      if other.tracked.line.is_succeeded_by(tracked.line) { other.is_succeeded = true }
+    }
 
     // Something else has taken its row, or been seen without it. So its return is an advance.
     if other.tracked.line.row == row or at - other.at >= flicker { other.tracked.appearance = none }
@@ -173,12 +178,23 @@ fn Tracker.take_owners(edit self, frames: [Frame], meanings: [Reading]) -> List<
         if owners[i] is not none { continue }
         index = @find_displaced(frames[i], meanings[i], likeness) else continue
         if is_own_row_only and @displaced[index].tracked.line.row != frames[i].row { continue }
+        if starts_again_below(@displaced[index].tracked.line, frames, meanings, i) { continue }
         assign(edit owners[i], @displaced.remove(index).tracked)
       }
     }
   }
 
   owners
+}
+
+// Whether the cursor's line ends on its own row in this repaint, and the frame at `index` is the
+// next bar. Only its last frame may show that it got half way.
+fn starts_again_below(line: Line, frames: [Frame], meanings: [Reading], index: Size) -> Bool {
+  if line.is_left or line.is_revisited or frames[index].row == line.row { return false }
+  last = frames.find_where(frame => frame.row == line.row) else return false
+  line.reading.has_any_count_below(meanings[last])
+    and line.resembles(frames[last], meanings[last], :similar)
+    and meanings[last].is_counted_again_by(meanings[index])
 }
 
 fn Tracker.notice_move(edit self, from: RowId, to: RowId) {
@@ -383,7 +399,7 @@ fn Tracker.close_oldest_displaced(edit self) {
 fn Displaced.can_return_as(self, frame: Frame, reading: Reading, likeness: Likeness) -> Bool {
   if @outlived_at is some(outlived_at) {
     has_ended = outlived_at - @at >= flicker and not @tracked.line.can_resume()
-    if has_ended or likeness is :reworded { return false }
+    if has_ended or @is_succeeded or likeness is :reworded { return false }
   }
 
   @tracked.line.resembles(frame, reading, likeness)
