@@ -248,9 +248,13 @@ fn Reading.percentage(self) -> Progress? {
 
 // The positions at which two names differ.
 pub fn Reading.renamed_parts(self, next: Reading) -> List<Int> {
-  (before, after) = (@name.words().list(), next.name.words().list())
-  positions = List.filled_by(max(before.size, after.size), index => index)
-  positions.filter(index => before.get(index) != after.get(index))
+  var before = @name.words(), after = next.name.words(), positions = List<Int>(), position = 0
+  loop {
+    (old_part, new_part) = (before.next(), after.next())
+    if old_part is none and new_part is none { return positions }
+    if old_part != new_part { positions.push(position) }
+    position += 1
+  }
 }
 
 // Whether `next` is further on, by its percentage or its count of the same total.

@@ -274,6 +274,8 @@ fn Tracker.find_displaced(self, frame: Frame, reading: Reading, likeness: Likene
 
 // A new wording in a block replaces a line from its own row, if there was one.
 fn Tracker.find_replaced(self, frame: Frame, wanted: fn(Displaced) -> Bool) -> Size? {
+  claim if result is some(index) { index < @displaced.size and wanted(@displaced[index]) }
+
   is_tied_to_row = frame.is_left and not @is_fresh(frame.row)
   @find_nearest(
     frame,
@@ -284,8 +286,12 @@ fn Tracker.find_replaced(self, frame: Frame, wanted: fn(Displaced) -> Bool) -> S
 // Of the displaced lines that pass a test, finds the one from the frame's own row, or else the
 // lowest.
 fn Tracker.find_nearest(self, frame: Frame, wanted: fn(Displaced) -> Bool) -> Size? {
+  claim if result is some(index) { index < @displaced.size and wanted(@displaced[index]) }
+
   var best: (Size, RowId)? = none
   for index, displaced in reverse @displaced {
+    invariant if best is some((found, _)) { found < @displaced.size and wanted(@displaced[found]) }
+
     if not wanted(displaced) { continue }
     row = displaced.tracked.line.row
     if row == frame.row { return index }
