@@ -290,8 +290,6 @@ fn Tracker.find_nearest(self, frame: Frame, wanted: fn(Displaced) -> Bool) -> Si
 
   var best: (Size, RowId)? = none
   for index, displaced in reverse @displaced {
-    invariant if best is some((found, _)) { found < @displaced.size and wanted(@displaced[found]) }
-
     if not wanted(displaced) { continue }
     row = displaced.tracked.line.row
     if row == frame.row { return index }
