@@ -1,11 +1,13 @@
 # Notes
 
 ## Open questions
-None.
+- In a block, is "worker 3 40%" on the row of "worker 1 60%" a new row, or a percentage that wobbles?
+  It has the form of "step 3 acc 40%" after "step 1 acc 60%". unspin goes by whether that number has
+  moved before, as README.md's "Figures that fall" says.
 
 ## Rules that must always hold
 1. Every ordinary line appears exactly once, in order. A line that's printed once and never
-   repainted is logged as an ordinary line.
+   repainted is logged as an ordinary line. README.md's "Limits" has the exceptions.
 2. Every progress line's final state is kept, with how long its task took. Every step, by the rule
    in README.md, has exactly one final line, with its last state and its own duration. A line
    whose figures only move on is one task, with one final line and its whole duration. README.md's
@@ -19,7 +21,8 @@ None.
 5. The log is plain text, and comes while the command is still running.
 6. The wrapper ends as the command did, so a failed build still fails. But if it stops the command
    for idleness, it exits with 124.
-7. A command that keeps advancing is never stopped, however slowly the log is read.
+7. A command that keeps advancing is never stopped, however slowly the log is read. README.md's
+   "Quiet and hung commands" says what counts as an advance.
 8. A command that's stopped for idleness always fails, and its log loses no ordinary line, final
    state or warning.
 9. Heartbeats come whether or not a spinner turns, and add, remove or reorder no other line.

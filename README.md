@@ -44,8 +44,9 @@ and `=` lines are the same as without it, and still come while the command runs.
 no `~` line back.
 
 A half-written line, such as a question, isn't shown while it waits. It's logged as an ordinary line
-once it's finished. With `--heartbeat`, the log's quiet runs from the last line that was really
-logged. A bar that moves unseen is still advancing, and `*` lines still name it.
+once it's finished. But one with a warning word is logged as `!` after 5 seconds instead. With
+`--heartbeat`, the log's quiet runs from the last line that was really logged. A bar that moves
+unseen is still advancing, and `*` lines still name it.
 
 ## Steps
 **A wording that stays for a quarter of a second or more, and is repainted in that time (its spinner
@@ -159,6 +160,10 @@ The output can't always tell work from a hang:
 - Whatever has the form of a time is taken for one, so a step in which only "time=00:01:07", "5m" or
   "5 h/w" moves is idle. The number in "5 s3 objects", "5 sms" or "5 h.264 files" is a figure, and so
   is a rate with no unit after it, as in "fps=30" or "speed=1.11x".
+- A bar that fills with ▇, ▒ or * reads as a spinner, and "offset 3:70" as a time. A step in which
+  only those move is idle.
+- `--stall` may miss a stuck download under curl's default meter, whose speeds have no units and
+  keep changing. It does catch one under `curl -#`.
 - A row that's erased for over a second is a new line when it's drawn again.
 
 ## The terminal
@@ -192,14 +197,32 @@ The output can't always tell one thing from another, and these are settled as fo
   seconds.
 - The labels that are like "warning:" are any that reads as a warning, and note, info, hint, help,
   tip, debug and trace. They begin a message, so two lines that share one aren't one task for that.
-- A message with no warning word, such as "disk is nearly full", may be lost when it's painted over.
-- Apart from measurements, a task with a warning word, such as "Resolving missing files: 7", is
-  logged at every change of its words or a plain number. A long log is better than a lost warning.
+- A message with no warning word, such as "disk is nearly full" or "ECONNREFUSED db", may be lost
+  when it's painted over. So may a warning that differs from the next only in a measurement, as
+  "part 3/9 failed" and "[WARN] disk at 91%" can.
+- Apart from measurements and tallies, a task with a warning word, such as "Resolving missing files:
+  7", is logged at every change of its words or a plain number. So is "ok: 7, failed: 0, test_7". A
+  long log is better than a lost warning.
 - A spinner is any symbol but a mark such as ✔ or one in quotes, or a lone o, O or v. One that's
   made of other letters, as in "dqpb" or "Workingo", reads as words. It earns up to three more
   lines, and one in each interval.
 - A bar such as "[***  ]" reads as a spinner, unlike "[===  ]" or "[###  ]". So its movement alone
   earns no line.
+- Lines after `clear` are taken for a repaint, so one that's like a line before it may be left out.
+- Rows that differ only in plain numbers or marks, each begun as the last one ends, may be logged as
+  ordinary lines, with all their time given to the last.
+- A countdown from "100/100" is split where it leaves 100 and where it reaches 1 or 0. A bar that's
+  drawn again at 100% with another "19.5batch/s" is logged twice.
+
+These are known faults:
+- Ordinary lines with a percentage or a count may be logged late, out of order and as tasks, if the
+  bars below them are only drawn again a moment later.
+- Text that's made bold or underlined by overstriking, as man's is, is logged as tasks, a letter at
+  a time.
+- A bar with a decimal comma, as in "57,5%", may be split in two, with a false final line.
+- So is a bar that runs past 100% or its total, or seems to, as at "1020 KiB/1.0 MiB".
+- A row of tens of thousands of dots with a spinner at its end takes minutes, and holds the command
+  up.
 
 ## Running it
 Options go before the command:
@@ -301,6 +324,7 @@ proved, from end to end. These tests in src/ generate their output:
 
 | File | What it checks |
 |-|-|
+| advances.tests | A count is an advance before any word that only looks like units of time, and a real time isn't |
 | bars.tests | A tool's block of bars: their marks, durations and final lines, and its messages and warnings |
 | metrics.tests | The rule for metrics: any metric on any bar is one task with one `!` line at most, and a warning on it is kept |
 | mixes.tests | Any mix of tickers, bars and messages: nothing is lost, and the log doesn't stall. Heartbeats come on time and change no other line, and the stall limit loses none. Leaving progress out loses and changes no other line |
@@ -308,11 +332,11 @@ proved, from end to end. These tests in src/ generate their output:
 | spinners.tests | A spinner doesn't change what a line says or earn a line, and a word or a figure does change it |
 | steps.tests | The rule for steps |
 | units.tests | The rule for units: the log is the same as with the bare number |
-| warnings.tests | A warning isn't lost to one about something else, or to the text that it runs into |
+| warnings.tests | A warning isn't lost to one about something else, or to the text that it runs into. The rule for tallies |
 | watch.tests | A stuck display is stopped on time, whatever moves in it, and one that advances just in time isn't |
 | wraps.tests | A tool that counts on its long lines wrapping |
 | condenser.tests | A frame that comes in many small writes |
 | rules.tests | Any cursor moves, beside another terminal emulator, and any bytes |
 
 The scripts in test/ use real terminals, real signals, slow readers, leftover processes and large
-outputs.
+outputs. terminal.py reads the terminal and sets its modes, from any process group and by any route.
