@@ -77,6 +77,7 @@ new task only when it drops to zero, from 100%, or by 50 points.** So "120 files
 In a block, a number or a word that has never changed in its task is taken to name the row. So
 "worker 1 60%" and then "worker 3 40%" are two tasks, unless the first was drawn only once, on the
 same row. A count that first moves just as the percentage falls may begin a new task there too.
+The same goes for a frame that comes with its newline, since it may be an ordinary line.
 
 **Whichever of a line's counts drops to 0 or 1 from half its total or more, a new task begins,** on
 the same row or the next. So each epoch of "Epoch 1/3: batch 50/50" gets its own final line and

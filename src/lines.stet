@@ -29,12 +29,12 @@ data Logged { kind: Kind, at: Duration, reading: Reading }
 data Fold { entry: Entry?, is_in_block: Bool }
 
 // What has moved in a task so far: whether its count has gone up, and which parts of its name have
-// changed while it was a bar in a block. The other parts tell it from the block's other rows.
+// changed beside its progress. The other parts tell it from other lines with the same words.
 data Motion { has_counted: Bool = false, parts: Set<Int> = Set() }
 
-fn Motion.add(edit self, before: Reading, after: Reading, is_in_block: Bool) {
+fn Motion.add(edit self, before: Reading, after: Reading) {
   if before.is_counted_on_by(after) { @has_counted = true }
-  if is_in_block and before.progress is not none and before.name != after.name {
+  if before.progress is not none and before.name != after.name {
     @parts.extend(before.renamed_parts(after))
   }
 }
@@ -114,9 +114,11 @@ fn Line.is_parted_by_fall(self, frame: Frame, next: Reading) -> Bool {
     return true
   }
 
-  // Until it has been drawn again, nothing but its row tells "2 files" from "worker 2".
-  if not @is_left and not @is_revisited { return false }
-  if not @is_task and not @is_revisited and frame.row == @row { return false }
+  // What stays on the cursor's row can't be another row of a block, or an ordinary line.
+  if not @is_left and not @is_revisited and not frame.is_left { return false }
+
+  // Until a block is drawn again, nothing but the row tells "2 files" from "worker 2".
+  if @is_left and not @is_task and not @is_revisited and frame.row == @row { return false }
   @reading.renamed_parts(next).any(part => not @motion.parts.has(part))
 }
 
@@ -246,7 +248,7 @@ pub fn Line.follow(edit self, earlier: Line, until: Duration, may_run_on: Bool) 
   @has_advanced = @has_run_on
   if @has_run_on {
     @motion = earlier.motion
-    @motion.add(earlier.reading, @reading, earlier.is_left or earlier.is_revisited)
+    @motion.add(earlier.reading, @reading)
   }
 
   // A block logs a wording as it appears and not as it ends, so there this one is counted too.
@@ -361,7 +363,7 @@ pub fn Line.repaint(edit self, frame: Frame, take reading: Reading) -> Entry? {
 
   if @reading.is_advanced_by(reading) { @has_advanced = true }
   if @is_left { @is_revisited = true }
-  @motion.add(@reading, reading, @is_revisited)
+  @motion.add(@reading, reading)
   is_ended_now = frame.is_left and not @is_revisited and not reading.says_finished()
   if is_changed { @pace = frame.at - @changed_at }
   if is_changed or is_ended_now { @changed_at = frame.at }

@@ -233,8 +233,8 @@ fn Reading.has_counts_where(self, next: Reading, wanted: fn(Progress, Progress) 
   false
 }
 
-// Whether its percentage falls short of zero, as a load or a hit rate does, while its words stay
-// the same or its count doesn't go back.
+// Whether its percentage falls, but not to zero, while its words stay the same or its count doesn't
+// go back. A load or a hit rate does that.
 pub fn Reading.may_wobble_to(self, next: Reading) -> Bool {
   before = @percentage() else return false
   after = next.percentage() else return false

@@ -93,6 +93,13 @@ test "a count that has never moved doesn't join two wordings" {
   expect log_of_frames(frames, 200ms) == ["= [1/3] a 60% (took 0.4s)", "= [1/3] b 50% (took 0.4s)"]
 }
 
+test "a line that's printed over a bar isn't its wobble, though a bar's last frame may be" {
+  expect log_of(["\rshard 5 70%", "\rshard 5 80%", "\rshard 2 60%\n", "", "shard 5 90%\n"], 200ms)
+    == ["| shard 2 60%", "= shard 5 90% (took 0.8s)"]
+  expect log_of(["\r1 files 97%", "\r2 files 94%", "\r3 files 91%\n"], 200ms)
+    == ["= 3 files 91% (took 0.4s)"]
+}
+
 test "a row of a block that takes another's place is another task" {
   wording = each("worker # @%", "worker #: @0 files, cpu @%", "[@/90] worker # cpu @%")
   (up, ending) = each(("^[2A", "\n"), ("\r^[A", ""))

@@ -1,5 +1,5 @@
 #!/usr/bin/env python3
-"""Checks that no process waits for typing at the command's terminal, or is suspended for using it."""
+"""Checks that no process waits for typing at its terminal, or is suspended for using it."""
 import itertools
 import os
 import subprocess
