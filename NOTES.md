@@ -1,9 +1,9 @@
 # Notes
 
 ## Open questions
-- In a block, is "worker 3 40%" on the row of "worker 1 60%" a new row, or a percentage that wobbles?
-  It has the form of "step 3 acc 40%" after "step 1 acc 60%". unspin goes by whether that number has
-  moved before, as README.md's "Figures that fall" says.
+- In a block, is "worker 3 40%" on the row of "worker 1 60%" a new row, or a percentage that
+  wobbles? It has the form of "step 3 acc 40%" after "step 1 acc 60%". unspin goes by whether that
+  number has moved before, as README.md's "Figures that fall" says.
 
 ## Rules that must always hold
 1. Every ordinary line appears exactly once, in order. A line that's printed once and never
@@ -11,8 +11,8 @@
 2. Every progress line's final state is kept, with how long its task took. Every step, by the rule
    in README.md, has exactly one final line, with its last state and its own duration. A line
    whose figures only move on is one task, with one final line and its whole duration. README.md's
-   "Figures that fall", "Limits" and "Units" say where two tasks read as one, or one as two, and where
-   a final line comes early.
+   "Figures that fall", "Limits" and "Units" say where two tasks read as one, or one as two, and
+   where a final line comes early.
 3. A warning that is later painted over still reaches the log, also when it appears on a bar with a
    moving metric. A metric's movement alone never earns a second `!` line. README.md's "Metrics",
    "Tallies" and "Limits" say what counts as a metric and as a warning.

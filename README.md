@@ -93,20 +93,21 @@ So "train 7/200 error=0.893" gets one `!` line while its metric moves, and so do
 own line, and the bar may get one more `!` line after it.
 
 - Whole numbers ("code=403"), dotted ones (10.0.0.1) and numbers anywhere else ("libfoo 1.2") still
-  tell two warnings apart, but see "Tallies". So a metric called "error" is logged at every change if its line has no
-  percentage or count, if it's a whole number, if it's spaced another way, as in "error= 0.5", or if
-  the line begins "error: ".
+  tell two warnings apart, but see "Tallies". So a metric called "error" is logged at every change
+  if its line has no percentage or count, if it's a whole number, if it's spaced another way, as in
+  "error= 0.5", or if the line begins "error: ".
 - Whatever has a measurement's form is taken for one. Of "[3/9] failed version=1.2" and
   "[4/9] failed version=1.3", one may be left out of the log. And "lr=0.1 40%" followed on its row
   by "lr=0.2 60%" is one task.
 
 ## Tallies
 A tally, such as "2 failed" or "errors=2", isn't logged again as the counts around it move. **But a
-number that follows a tally, with one or more words and nothing else between them, tells two warnings
-apart, unless it's a measurement or the tally is zero.** That holds on a moving bar too.
+number that follows a tally, with one or more words and nothing else between them, tells two
+warnings apart, unless it's a measurement or the tally is zero.** That holds on a moving bar too.
 
 So "attempt 1 failed for 10.0.0.1" and the same for 10.0.0.2 are both logged, and so are two pages'
-"HTTP 500 error on page 3". "2 failed, test 7", "failed=2 ok=7" and "2 failed in 7s" are logged once.
+"HTTP 500 error on page 3". "2 failed, test 7", "failed=2 ok=7" and "2 failed in 7s" are logged
+once.
 
 - A moving count in that place, as in "2 errors in 40 files", may be logged at each change.
 - A number anywhere else is taken for a count. Of "job 7 step 1 failed" and the same for job 8, or
@@ -159,8 +160,8 @@ The output can't always tell work from a hang:
 - A loop that prints "retrying" isn't idle, and is never stopped. Nor is one whose spinner reads as
   words or as a filled bar, or whose row shows other words between its frames.
 - Whatever has the form of a time is taken for one, so a step in which only "time=00:01:07", "5m" or
-  "5 h/w" moves is idle. The number in "5 s3 objects", "5 sms" or "5 h.264 files" is a figure, and so
-  is a rate with no unit after it, as in "fps=30" or "speed=1.11x".
+  "5 h/w" moves is idle. The number in "5 s3 objects", "5 sms" or "5 h.264 files" is a figure, and
+  so is a rate with no unit after it, as in "fps=30" or "speed=1.11x".
 - A bar that fills with ▇, ▒ or * reads as a spinner, and "offset 3:70" as a time. A step in which
   only those move is idle.
 - `--stall` may miss a stuck download under curl's default meter, whose speeds have no units and
