@@ -58,7 +58,8 @@
 - Two frames' counts are paired from the left. A size, as in "0.4/9.5 MB", drops to 0 or 1 when the
   figure that's shown is 1 or less, and the size has at least halved.
 - A task in a block is timed until a new wording replaces it. If it has finished, or is only removed
-  or left behind, it's timed to its last change.
+  or left behind, it's timed to its last change. But a new line on its row within 0.3 seconds of its
+  removal may count as replacing it.
 - Percentages, sizes, fractions and times are measurements on any line. A place such as "a.c:3:15"
   isn't a time.
 - A metric's name has a letter in it, so there's no metric in "a.c:3: 1.2" or "libfoo==1.2". Nor is

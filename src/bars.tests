@@ -144,8 +144,8 @@ fn Tool.possible_ends(self, last: State) -> List<Duration> {
     if not (next.has_new_line and 0s <= gap < 1s) { continue }
     ends.push(last.until)
 
-    // A row that's erased and painted again within two polls may be seen as one repaint.
-    if gap < 200ms { ends.push(next.from) }
+    // While bytes keep coming, a row that's erased and painted again this soon is one repaint.
+    if gap < 300ms { ends.push(next.from) }
   }
 
   ends
@@ -204,6 +204,13 @@ test "a tool's bar has one final line with its duration, and others only where i
 
     expect rest == []
   }
+}
+
+test "a bar that's removed while bytes keep coming is only charged for a gap of under 0.3 seconds" {
+  (redraws, took) = each((6, 0.2s), (9, 0s))
+  var tool = Tool { style: :overwrite }
+  steps = [Step.advance(0), :remove(0)] + List.filled(redraws, Step.redraw) + [Step.add_bar]
+  expect tool.run(steps.map(step => (step, Pause.frame)))[1] == final_line("fetch pkg0 20%", took)
 }
 
 test "the top of a block that's taller than the terminal is new each time that it's drawn" {
