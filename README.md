@@ -38,15 +38,18 @@ block, a task's first frame looks like an ordinary line, and is usually logged a
 Warnings are recognized by their words: the English ones in src/warnings.stet, such as "warning",
 "failed" and "timed out".
 
-## Leaving progress out
-**`--no-progress` leaves out every `~` line,** for a log that's read once the job is over. The `!`
-and `=` lines are the same as without it, and still come while the command runs. `--interval` brings
-no `~` line back.
+## Half-written lines
+A line that stays half written for 5 seconds, such as a question, is shown as progress. It's logged
+again when it's finished, unless nothing was added. One with a warning word is shown as `!`.
 
-A half-written line, such as a question, isn't shown while it waits. It's logged as an ordinary line
-once it's finished. But one with a warning word is logged as `!` after 5 seconds instead. With
-`--heartbeat`, the log's quiet runs from the last line that was really logged. A bar that moves
-unseen is still advancing, and `*` lines still name it.
+## Leaving progress out
+**`--no-progress` leaves out every `~` line.** The `!` and `=` lines still come while the command
+runs, just when they would without it. So `--interval` brings no `~` line back, but it still says
+how soon a warning that stays on show may be logged.
+
+A half-written line with no warning word then isn't shown while it waits. It's logged as an ordinary
+line once it's finished, whether or not anything was added. A bar that moves unseen is still
+advancing, and `*` lines still name it.
 
 ## Steps
 **A wording that stays for a quarter of a second or more, and is repainted in that time (its spinner
@@ -54,39 +57,72 @@ turns or a figure moves), is a task of its own.** It gets one final line with it
 own duration, on the cursor's row and in a block alike, however many wordings came before it and
 whatever word the next one begins with.
 
-These still count as one task:
-- a line whose percentage or count of a total runs on while its words change, as in
-  "[7/40] Building f7.o";
-- a row of a block that keeps its label before a colon, as in "a1b2: Waiting" and
-  "a1b2: Pull complete". "warning:" and its like aren't labels;
-- a line that only gains a mark or words at its end, as in "⠋ Linking" and "✔ Linking".
+Several wordings still count as one task in these cases:
+- The line's percentage or count runs on while its words change, as in "[7/40] Building f7.o". A
+  figure that stands still has run on if it has gone up earlier in its task. The words before the
+  figure may change too. So "get a.zip 40%" and then "get b.zip 60%" are one task, and only the
+  second has a final line.
+- A row of a block keeps its label before a colon, as in "a1b2: Waiting" and "a1b2: Pull complete".
+  The colon has a space or the line's end after it, so "std::io" and "http://a" have no label. What
+  begins a message isn't a label either. That's anything that reads as a warning, and note, info,
+  hint, help, tip, debug and trace.
+- A row of a block gains a percentage or a count.
+- A line only gains a mark or words at its end, as in "⠋ Linking" and "✔ Linking".
 
 Wordings that are briefer, or are painted only once, can't be told from animation, and may be folded
-together into one final line. So a line that names thousands of files in turn takes a few lines of
-the log. Their time is never added to a step.
+together into one final line. A row's first three brief wordings each get a line before the rest are
+folded, and so does one that lasts 2 seconds. So a line that names thousands of files in turn takes
+a few lines of the log. Their time is never added to a step.
 
 A wording that leaves one row of a block just as another row takes it up counts as one line that
 moved.
 
 ## Figures that fall
-**While a line's words stay the same, or its count of a total runs on, a falling percentage begins a
-new task only when it drops to zero, from 100%, or by 50 points.** So "120 files, cpu 93%" and
-"[7/300] cache hits 93% f7.o" are each one task while that figure wobbles. "get a.zip 60%" and then
-"get b.zip 40%" are two, and on the cursor's row "part 1 60%" and then "part 2 40%" are one.
+A line's progress is its first percentage, or else its first count. **A new task begins when that
+drops to zero, from 100%, or by 50 points,** even on a row that keeps its label and its words. But a
+percentage that drops to zero beside a count that doesn't is a smaller fall, unless it's also from
+100% or by 50 points.
 
-In a block, a number or a word that has never changed in its task is taken to name the row. So
-"worker 1 60%" and then "worker 3 40%" are two tasks, unless the first was drawn only once, on the
-same row. A count that first moves just as the percentage falls may begin a new task there too.
+**A smaller fall begins a new task only if a word or a plain number changes with it, and it isn't a
+wobble.** So "3/9 files, this one 40%" and then "4/9 files, this one 0%" are one task.
+"3/9 a.zip 40%" and then "4/9 b.zip 0%" are two, and so are "get a.zip 60%" and then
+"get b.zip 40%".
+
+A percentage wobbles if it stays above zero while its line's words stay the same, or its count runs
+on. So "120 files, cpu 93%" and "[7/300] cache hits 93% f7.o" are each one task while that figure
+wobbles, and on the cursor's row "part 1 60%" and then "part 2 40%" are one.
+
+In a block, though, a number or a word that has never changed in its task is taken to name the row.
+So "worker 1 60%" and then "worker 3 40%" are two tasks, unless the first was drawn only once, on
+the same row. A count that first moves just as the percentage falls may begin a new task there too.
 The same goes for a frame that comes with its newline, since it may be an ordinary line.
 
 **Whichever of a line's counts drops to 0 or 1 from half its total or more, a new task begins,** on
 the same row or the next. So each epoch of "Epoch 1/3: batch 50/50" gets its own final line and
-duration, while "[7/300] jobs 6/8" is one task as long as its jobs don't fall that far.
+duration, while "[7/300] jobs 6/8" is one task as long as its jobs don't fall that far. Two frames'
+counts are paired from the left. A size, as in "0.4/9.5 MB", drops to 0 or 1 when the figure that's
+shown is 1 or less, and the size has at least halved.
+
+A countdown from "100/100" is therefore split where it leaves 100, and where it reaches 1 or 0.
+
+## Bars at 100%
+**A bar at 100% is a new task when any of its words or plain numbers are replaced.** So "100% a.zip"
+and "100% b.zip" each keep a final line, and so do "100% frame=900" and "100% frame=901". A bar
+that's drawn again at 100% with another "19.5batch/s" is logged twice.
+
+It stays one task when a metric moves, or when it only gains words, or loses a warning, at its end.
+So does "Epoch 3/3" while another of its counts goes up.
 
 ## Metrics
-**On a line that has a percentage or a count of a total, a number with one decimal point or an
-exponent, and perhaps a sign, that follows "name=" or "name: " is a measurement. A warning that only
-changes in measurements is logged once, unless the line begins with the warning word and a colon.**
+**A warning that only changes in measurements is logged once, unless the line begins with the
+warning word and a colon.** That word may be a phrase or follow a mark, as in "timed out:" and
+"⚠ warning:", but "val_error:" and "ValueError:" don't count.
+
+Percentages, sizes, counts and times are measurements on any line. A place such as "a.c:3:15" isn't
+a time. **On a line that has a percentage or a count, a metric is a measurement too.** Any
+percentage will do, even 250%. A metric is a number with one decimal point or an exponent, and
+perhaps a sign, that follows "name=" or "name: ". The name has a letter in it, so there's no metric
+in "a.c:3: 1.2" or "libfoo==1.2". Nor is there in "version=1.2-rc1".
 
 So "train 7/200 error=0.893" gets one `!` line while its metric moves, and so do bars with
 "mean_absolute_error: 0.6991" or "err=8.99e-05". A real warning that appears on such a bar gets its
@@ -101,9 +137,10 @@ own line, and the bar may get one more `!` line after it.
   by "lr=0.2 60%" is one task.
 
 ## Tallies
-A tally, such as "2 failed" or "errors=2", isn't logged again as the counts around it move. **But a
-number that follows a tally, with one or more words and nothing else between them, tells two
-warnings apart, unless it's a measurement or the tally is zero.** That holds on a moving bar too.
+A tally, such as "2 failed" or "errors=2", is logged each time that it changes, and not as the
+numbers around it move. **But a number that follows a tally, with one or more words and nothing else
+between them, tells two warnings apart, unless it's a measurement or the tally is zero.** That holds
+on a moving bar too. A number with a colon after it also tells two apart, as in "shard 2: 1 failed".
 
 So "attempt 1 failed for 10.0.0.1" and the same for 10.0.0.2 are both logged, and so are two pages'
 "HTTP 500 error on page 3". "2 failed, test 7", "failed=2 ok=7" and "2 failed in 7s" are logged
@@ -132,27 +169,35 @@ service doesn't kill a long, healthy step:
     00:05:02.0 * still running (idle for 5m02s): ⠼ Linking
 
 It names the tasks that have no final line yet, and any half-written line, from top to bottom. After
-three, the rest are counted, as in "(+2 more)". It may wait its turn for a few seconds, behind lines
-that the log is holding back.
+three, the rest are counted, as in "(+2 more)". The quiet is measured from the stamp of the last
+line that was really written. A heartbeat may wait its turn for a few seconds, behind a line that
+the log is holding back, and is left out if that line turns out to have broken the quiet.
 
 **`--stall TIME` stops the command once it has been idle that long:**
 
     00:10:31.4 * stopping (idle for 10m00s): get 40%
 
 The command's process group gets SIGTERM, and SIGKILL 2 seconds later if the command hasn't ended.
-That goes for a suspended command too, and a late advance doesn't call it off. What it prints
-meanwhile is logged, and open tasks get their final lines. unspin then exits with 124, whatever the
-command's own code.
+If it has, the rest of its group is spared. A suspended command also gets SIGCONT, so that it can
+clean up. A late advance doesn't call the stop off. What the command prints meanwhile is logged,
+heartbeats go on, and open tasks get their final lines. unspin then exits with 124, whatever the
+command's own code, or with 125 or 141 if the log can't be written.
 
 **Idle time** runs from the command's last advance, or else from its start. These are advances:
 - a new ordinary line, even one that's blank or repeats the last;
 - a new line of the display, or a change in a line's words, figures, marks or filled bar, whether or
   not it's logged;
-- a row that's added to, and so becomes longer than it has ever been, as with a test runner's dots.
+- a row that's added to, or repainted with more dots, and so becomes longer than it has ever been,
+  as with a test runner's dots. Its length leaves out its blanks, and starts afresh when a new line
+  takes its place.
 
 These aren't: a spinner turning, a row or a block drawn again as it was, and a change only in times
-or rates, such as "0:00:12", "ETA 3s", "1.2 MB/s" or "120 rows/s". Time that unspin spends
-suspended, or waiting for the log's reader, isn't idle time.
+or rates, such as "0:00:12", "ETA 3s" or "1.2 MB/s". Idle time knows more of those than the rest of
+the log does, such as a figure with "rows/s", "Mbps", "fps" or "hours". But here "120it" is a count.
+
+Time that unspin spends suspended, or waiting for the log's reader, isn't idle time. A suspension
+that's shorter than 0.2 seconds, or a wait that's shorter than 10 ms, may still count. Any longer
+delay in unspin itself is taken for a suspension.
 
 The output can't always tell work from a hang:
 - A healthy step that shows only a spinner, or nothing, is idle. So set the limit above the longest
@@ -173,10 +218,10 @@ The output can't always tell work from a hang:
 process group and with any modes. A read ends with an error, or with the end of input within 0.1
 seconds. So a password prompt fails, or reads standard input.
 
-- Standard output and standard error are a terminal, but **/dev/tty can't be opened, so what's
-  written there isn't logged.** Linux would suspend a process that used it under `timeout`. For the
-  same reason the terminal has no foreground group, and a program that asks for one, as scp does,
-  may hide its progress.
+- Standard output and standard error share the terminal, so both are in the log. But **/dev/tty
+  can't be opened, so what's written there isn't logged.** Linux would suspend a process that used
+  it under `timeout`. For the same reason the terminal has no foreground group, and a program that
+  asks for one, as scp does, may hide its progress.
 - A process that opens the terminal again, as /dev/stderr, and reads it a key at a time, may get
   NULs or a Ctrl-D before the end. It may even go on waiting, if another process changes the modes
   just as its read begins.
@@ -186,19 +231,15 @@ seconds. So a password prompt fails, or reads standard input.
 ## Limits
 The output can't always tell one thing from another, and these are settled as follows.
 
-- A figure runs on when the words before it change. So "get a.zip 40%" and then "get b.zip 60%" are
-  one task, and only the second has a final line.
-- A plain number doesn't begin a new task. So "⠋ Migrating shard 1" and "⠋ Migrating shard 2" are
-  one task, and so is a counter that starts again. Only the last state is kept.
-- At 100%, though, a plain number that changes does begin a new task. So "100% part 1" and
-  "100% part 2" each keep a final line, and so do "100% frame=900" and "100% frame=901".
+- Below 100%, a plain number alone doesn't begin a new task. So "⠋ Migrating shard 1" and
+  "⠋ Migrating shard 2" are one task, and so is a counter that starts again. Only the last state is
+  kept.
 - A bare exponent on a line with no percentage or count is a word. So "step=100 lr=8.99e-05" is
   logged as several tasks while it moves.
-- A step that rests in a block while a line is printed below it may get its final line early, and a
-  second one later. The log waits a second for it, or twice the time between its frames, up to 5
-  seconds.
-- The labels that are like "warning:" are any that reads as a warning, and note, info, hint, help,
-  tip, debug and trace. They begin a message, so two lines that share one aren't one task for that.
+- When a task seems to end, the log waits up to a second to see whether it's drawn again. One that
+  comes back later than that gets a second final line. That can also happen to a step that rests in
+  a block while a line is printed below it. For such a step the log waits a second, or twice the
+  time between its frames, up to 5 seconds.
 - A message with no warning word, such as "disk is nearly full" or "ECONNREFUSED db", may be lost
   when it's painted over. So may a warning that differs from the next only in a measurement, as
   "part 3/9 failed" and "[WARN] disk at 91%" can.
@@ -213,8 +254,6 @@ The output can't always tell one thing from another, and these are settled as fo
 - Lines after `clear` are taken for a repaint, so one that's like a line before it may be left out.
 - Rows that differ only in plain numbers or marks, each begun as the last one ends, may be logged as
   ordinary lines, with all their time given to the last.
-- A countdown from "100/100" is split where it leaves 100 and where it reaches 1 or 0. A bar that's
-  drawn again at 100% with another "19.5batch/s" is logged twice.
 
 These are known faults:
 - Ordinary lines with a percentage or a count may be logged late, out of order and as tasks, if the
@@ -237,11 +276,13 @@ Options go before the command:
 
 TIME is more than zero, and has a unit, as in 1.5s or 10m.
 
-Standard input goes straight to the command, and signals such as Ctrl-C are passed on. The exit code
-is the command's, or 128 plus the signal that killed it. unspin's own are 2 for a wrong option, 124
-if it stopped the command for idleness, 125 if the log couldn't be written or the terminal couldn't
-be set up, 126 if the command can't be run, 127 if it isn't found, and 141 if the log's reader has
-gone. NOTES.md has the finer rules.
+Standard input goes straight to the command. SIGINT (Ctrl-C), SIGTERM, SIGHUP, SIGQUIT, SIGUSR1 and
+SIGUSR2 are passed on to its process group. Ctrl-Z stops only unspin.
+
+The exit code is the command's, or 128 plus the signal that killed it. unspin's own are 2 for a
+wrong option, 124 if it stopped the command for idleness, 125 if the log couldn't be written or the
+terminal couldn't be set up, 126 if the command can't be run, 127 if it isn't found, and 141 if the
+log's reader has gone. NOTES.md has the finer rules.
 
 ## What's proved
 unspin reads each frame, gives it to a line that it's following, and queues that line's entries for
@@ -260,13 +301,13 @@ unspin waits to see whether its line is drawn again.
 **Final states**
 - When a line is judged to have ended, its last text is queued, with a duration if it's a task,
   unless the log already has what it says and its duration.
-- No line is recorded as logged without its entry, and an entry on hold always has its line's present
-  text.
+- No line is recorded as logged without its entry, and an entry on hold always has its line's
+  present text.
 - The compiler refuses code that forgets a line, or an entry on hold. A line can only end as above,
   be folded, or turn out to be the first half of a longer frame.
-- A duration runs from the task's start to its end. If the task says it's finished, or the cursor has
-  left it, it runs to its last change, or until it was replaced. Which of those two is only tested,
-  and so is that folded wordings are timed from the first of them.
+- A duration runs from the task's start to its end. If the task says it's finished, or the cursor
+  has left it, it runs to its last change, or until it was replaced. Which of those two is only
+  tested, and so is that folded wordings are timed from the first of them.
 - A step isn't folded into the next wording, unless both have a figure of the same total that goes
   up, or stays level after going up.
 - When a wording is parted from those that were folded before it, it's timed from its own start, and
@@ -286,12 +327,12 @@ in their figures may count as the same, and then one of them may be lost.
 - An ASCII spinner's symbol, such as `|/-\`, is read as decoration, unless it's inside a word, a
   figure or quotes. A figure or an ASCII word never is, but for a lone o, O or v. That's proved for
   one piece of a line at a time. That two whole frames then say the same, or don't, is only tested.
-- A frame that says the same as a line always resembles it, unless they say nothing at all. That it's
-  then given to that line is only tested.
+- A frame that says the same as a line always resembles it, unless they say nothing at all. That
+  it's then given to that line is only tested.
 - While a line says the same as when it was last logged, it earns no progress line. If it says
   something else, it earns an entry once the interval has passed.
-- A `~` line comes at least 2 seconds after the same task's previous entry, or the interval if that's
-  shorter.
+- A `~` line comes at least 2 seconds after the same task's previous entry, or the interval if
+  that's shorter.
 
 **Leaving progress out**
 - When progress is left out, no entry with the mark `~` is written, and the rule for leaving it out
@@ -311,12 +352,13 @@ proved that a working command is never stopped. Nor is it proved that an idle on
 signals and exit code.
 
 **The queue**
-- Entries leave once each and in order. They only wait behind one that's on hold, and only one that's
-  on hold can be taken back.
+- Entries leave once each and in order. They only wait behind one that's on hold, and only one
+  that's on hold can be taken back.
 
 ## What's checked at run time
-That a row has one line, that a line has one hold and one fold at most, and that no line is left once
-the command has ended. If a bug broke one of those, unspin would panic, and not lose a line silently.
+That a row has one line, that a line has one hold and one fold at most, and that no line is left
+once the command has ended. If a bug broke one of those, unspin would panic, and not lose a line
+silently.
 
 ## What's only tested
 Decoding the terminal, working out what a line says, recognizing figures, metrics, units and

@@ -160,7 +160,7 @@ fn may_run_on(earlier: [List<State>], later: [List<State>]) -> Bool {
   })
 }
 
-// Whether the words after a bar's 100% are replaced, which by NOTES.md makes it another task.
+// Whether the words after a bar's 100% are replaced, which by README.md makes it another task.
 fn is_renamed(states: [State]) -> Bool {
   any n in 1..states.size {
     states[n - 1].text.contains("100% ") and states[n].text.contains("100% ")
