@@ -1,5 +1,6 @@
 // Tries the rules on a generated build tool, which keeps a block of bars below its ordinary lines.
-import ./playback { Message, Pause, final_line, log_of, text_of, timed_log }
+import ./logs { final_line, text_of }
+import ./playback { Message, Pause, log_of, timed_log }
 import ./screen
 
 type Slot = Int where 0 <= it <= 2

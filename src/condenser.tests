@@ -1,4 +1,5 @@
-import ./playback { log_of, stamped_log, text_of, timed_log }
+import ./logs { text_of }
+import ./playback { log_of, stamped_log, timed_log }
 
 test "ordinary lines are stamped, and lose only their colors" {
   expect stamped_log([("^[1;32mok^[m\r\nok\r\n", 61.5s), ("\r\n\tlast", 0s)])

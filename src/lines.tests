@@ -1,5 +1,5 @@
-import ./playback { log_of, stamped_log, timed_log, watched_log }
-import ./watch { Limits }
+import ./logs { with_mark }
+import ./playback { log_of, no_progress_log, stamped_log, timed_log }
 
 // Frames that spin for this many tenths of a second, when they're played 100ms apart.
 fn spinning(text: Str, tenths: Size) -> List<Text> {
@@ -67,21 +67,17 @@ test "a line that stays half written is shown, and then logged whole" {
     == ["~ Linking", "= Linking (took 6.0s)", "| Done"]
 }
 
-fn without_progress(pieces: [(Text, Duration)]) -> List<Text> {
-  watched_log(pieces, Limits {}, shows_progress: false)
-}
-
 test "with progress left out, it's logged once it's finished, even if nothing was added" {
-  expect without_progress([("checking... ", 6s), ("yes\n", 0s)]) == ["06.0 | checking... yes"]
-  expect without_progress([("waiting", 6s), ("\nnext\n", 0s)]) == ["06.0 | waiting", "06.0 | next"]
-  expect without_progress([("waiting", 6s)]) == ["06.0 | waiting"]
-  expect without_progress([("waiting", 6s), ("\n", 1s), ("^[Awaiting\n", 1s)]) == ["06.0 | waiting"]
-  expect without_progress([("waiting", 6s), ("\r^[K", 2s)]) == ["06.0 = waiting (took 6.0s)"]
+  expect no_progress_log([("checking... ", 6s), ("yes\n", 0s)]) == ["06.0 | checking... yes"]
+  expect no_progress_log([("waiting", 6s), ("\nnext\n", 0s)]) == ["06.0 | waiting", "06.0 | next"]
+  expect no_progress_log([("waiting", 6s)]) == ["06.0 | waiting"]
+  expect no_progress_log([("waiting", 6s), ("\n", 1s), ("^[Awaiting\n", 1s)]) == ["06.0 | waiting"]
+  expect no_progress_log([("waiting", 6s), ("\r^[K", 2s)]) == ["06.0 = waiting (took 6.0s)"]
 }
 
 test "with progress left out, a task in a block is still logged when it finishes" {
   frames = List.filled_by(100, n => (copy "^[2Aa {min(n * 4, 100)}%\nb {n}%\n", 100ms))
-  expect without_progress(frames)
+  expect no_progress_log(frames)
     == ["00.0 | a 0%", "00.0 | b 0%", "04.5 = a 100% (took 2.5s)", "10.0 = b 99% (took 9.9s)"]
 }
 
@@ -112,8 +108,7 @@ test "a ticker keeps a warning, and a wording that lasts" {
 test "slow stages are each a task, however many there are" {
   stages = ["Resolving", "Fetching", "Linking", "Building", "Packing"]
   log = log_of(stages.flat_map(stage => spinning(stage, 24)), 100ms)
-  expect log.filter(line => line.starts_with("="))
-    == stages.map(stage => "= \\ {stage} (took 2.4s)")
+  expect with_mark(log, "=") == stages.map(stage => "= \\ {stage} (took 2.4s)")
 }
 
 test "a row of a block keeps its task while it keeps its subject" {

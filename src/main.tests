@@ -2,6 +2,7 @@
 import exec { Script, ScriptStep }
 import unix
 import server/scenarios { CommandResult, run_command, start_command }
+import ./logs { stamp_of }
 
 with scenarios
 
@@ -133,7 +134,7 @@ test "a heartbeat names three unfinished tasks, and counts the rest" {
   with_build(paced(first + again, 100ms), scene: () => {
     var expected = run_command("build").stdout.lines().map(line => copy line)
     expected.push("00:00:05.1 * still running (idle for 5.0s): b 40%; c 40%; d 40% (+1 more)")
-    expected.sort_by(line => line[..10])
+    expected.sort_by(line => stamp_of(line))
     expect run_command("--heartbeat 3s build").stdout.lines() == expected.map(line => line[..])
   })
 }

@@ -1,5 +1,6 @@
 // Tries the rule that makes a metric on a bar a measurement, whatever the metric is called.
-import ./playback { Pause, final_line, log_of, log_of_frames, text_of, with_mark }
+import ./logs { final_line, text_of, with_mark }
+import ./playback { Pause, log_of, log_of_frames }
 
 // For the frames of a bar that runs for 4 seconds.
 fn expect_short_log(frames: [Text]) {

@@ -1,6 +1,7 @@
 // Tries the spec's rules on any mix of tickers, bars, warnings and ordinary lines. That's where
 // wordings are folded and entries are held, so it's where one could be lost.
-import ./playback { Pause, left_on_terminal, live_log, play, text_of, timed_log, watched_log }
+import ./logs { tenths_of, text_of, unstamped, without_mark, without_stamps }
+import ./playback { Pause, left_on_terminal, live_log, play, timed_log, watched_log }
 import ./watch { Limits }
 
 // How a stroke makes room for its words.
@@ -110,8 +111,8 @@ test "so is whatever three strokes leave of one wording" {
 type Tenths = Int where 1 <= it <= 40
 
 test "heartbeats add, remove and reorder no other line of a mix" (mix: Mix, tenths: Tenths) {
-  log = watched_log(mix.pieces(), Limits { heartbeat: 100ms * tenths }).map(line => copy line[5..])
-  expect log.filter(line => not line.starts_with("*")) == timed_log(mix.pieces())
+  log = without_stamps(watched_log(mix.pieces(), Limits { heartbeat: 100ms * tenths }))
+  expect without_mark(log, "*") == timed_log(mix.pieces())
 }
 
 test "a mix's log is never quiet for longer than the heartbeat's time, and has none sooner" (
@@ -120,17 +121,17 @@ test "a mix's log is never quiet for longer than the heartbeat's time, and has n
 ) {
   var last = 0
   for line in watched_log(mix.pieces(), Limits { heartbeat: 100ms * tenths }, each(true, false)) {
-    stamp = line[..4].replace(".", "").to_int() else panic("a stamp is a number")
+    stamp = tenths_of(line)
     expect stamp - last <= tenths + 1
-    if line[5] == '*' { expect stamp - last >= tenths }
+    if unstamped(line).starts_with("*") { expect stamp - last >= tenths }
     last = stamp
   }
 }
 
 test "the stall limit loses nothing of a mix" (mix: Mix, tenths: Tenths) {
-  log = watched_log(mix.pieces() + [("", 5s)], Limits { stall: 100ms * tenths })
-  expect log.count(line => line[5..].starts_with("* stopping")) == 1
-  texts = log.map(line => text_of(line[5..]))
+  log = without_stamps(watched_log(mix.pieces() + [("", 5s)], Limits { stall: 100ms * tenths }))
+  expect log.count(line => line.starts_with("* stopping")) == 1
+  texts = log.map(line => text_of(line))
   for line in left_on_terminal(mix.pieces()) { expect texts.has(line) }
   for n, stroke in mix.strokes {
     if stroke.words.text.contains("w#") { expect log.any(line => "{line} ".contains("w{n} ")) }
@@ -140,8 +141,7 @@ test "the stall limit loses nothing of a mix" (mix: Mix, tenths: Tenths) {
 test "a mix isn't stopped while each stroke shows new words in time" (mix: Mix) {
   var pieces = mix.pieces()
   for n, edit piece in pieces { piece = (piece.0 + " said{n} ", min(piece.1, 400ms)) }
-  expect watched_log(pieces, Limits { stall: 401ms }).map(line => copy line[5..])
-    == timed_log(pieces)
+  expect without_stamps(watched_log(pieces, Limits { stall: 401ms })) == timed_log(pieces)
 }
 
 // With progress left out
@@ -159,7 +159,7 @@ fn SlowMix.pieces(self) -> List<(Text, Duration)> {
 fn SlowMix.logs(self, shows_progress: Bool, limits: Limits = Limits {}) -> List<List<Text>> {
   (live, rest) =
     play(@pieces(), limits: limits, shows_progress: shows_progress, interval: @interval.length)
-  [live, rest].map(log => log.lines().map(line => copy line[11..]))
+  [live, rest].map(log => log.lines().map(line => copy unstamped(line)))
 }
 
 test "leaving progress out changes no other line, but may log a finished one in its place" (

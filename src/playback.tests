@@ -1,6 +1,7 @@
 // Plays scripted output through a Condenser, for the tests of the whole log.
 import extra/tui
 import ./condenser { Condenser }
+import ./logs { unstamped, with_short_stamp, without_stamps }
 import ./screen
 import ./watch { Limits }
 
@@ -61,7 +62,12 @@ pub fn watched_log(
   shows_progress: Bool = true,
 ) -> List<Text> {
   (live, rest) = play(pieces, limits: limits, shows_progress: shows_progress)
-  (live + rest).lines().map(line => copy line[6..])
+  (live + rest).lines().map(line => with_short_stamp(line))
+}
+
+// The same with --no-progress, and no limits.
+pub fn no_progress_log(pieces: [(Text, Duration)]) -> List<Text> {
+  watched_log(pieces, Limits {}, shows_progress: false)
 }
 
 pub fn stamped_log(pieces: [(Text, Duration)], width: Size = columns) -> List<Text> {
@@ -71,7 +77,7 @@ pub fn stamped_log(pieces: [(Text, Duration)], width: Size = columns) -> List<Te
 
 // The log without its timestamps.
 pub fn timed_log(pieces: [(Text, Duration)], width: Size = columns) -> List<Text> {
-  stamped_log(pieces, width).map(line => copy line[11..])
+  without_stamps(stamped_log(pieces, width))
 }
 
 // The same, with one pause after every piece.
@@ -81,11 +87,8 @@ pub fn log_of(pieces: [Text], pause: Duration = 0s) -> List<Text> {
 
 // The part of `timed_log` that's written before the command ends.
 pub fn live_log(pieces: [(Text, Duration)]) -> List<Text> {
-  play(pieces).0.lines().map(line => copy line[11..])
+  play(pieces).0.lines().map(line => copy unstamped(line))
 }
-
-// The text of a line of `timed_log`, without its marker or its duration.
-pub fn text_of(line: Str) -> Text { copy line[min(2, line.size)..].cut_text(" (took ").0 }
 
 // The rows that another terminal emulator is left showing, apart from blank ones.
 pub fn left_on_terminal(pieces: [(Text, Duration)]) -> List<Text> {
@@ -94,18 +97,7 @@ pub fn left_on_terminal(pieces: [(Text, Duration)]) -> List<Text> {
   pane.frame(0).text().lines().filter(row => not row.is_blank()).map(row => copy row.trim_end())
 }
 
-// The line of `timed_log` for a task that took less than an hour.
-pub fn final_line(text: Str, took: Duration) -> Text {
-  seconds = took.seconds()
-  if seconds < 60 { return "= {text} (took {seconds}.{took.ms() / 100 % 10}s)" }
-  "= {text} (took {seconds / 60}m{(seconds % 60).zero_pad(2)}s)"
-}
-
 // The log of frames that each erase the cursor's row. A newline follows the last.
 pub fn log_of_frames(frames: [Text], pause: Duration) -> List<Text> {
   timed_log(frames.map(frame => (copy "\r^[K{frame}", pause)) + [("\n", 0s)])
-}
-
-pub fn with_mark(log: [Text], mark: Str) -> List<Text> {
-  log.filter(line => line.starts_with(mark))
 }

@@ -1,7 +1,6 @@
 // Tries the rules for when a figure that falls begins a new task.
-import ./playback { final_line, log_of, log_of_frames, text_of, timed_log, with_mark }
-
-fn without_progress(log: [Text]) -> List<Text> { log.filter(line => not line.starts_with("~")) }
+import ./logs { final_line, text_of, with_mark, without_progress }
+import ./playback { log_of, log_of_frames, timed_log }
 
 // A percentage that falls
 

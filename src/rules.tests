@@ -1,7 +1,7 @@
 // Tries the spec's rules on generated output.
 import ./condenser { Condenser }
-import ./playback { Message, Pause, left_on_terminal, text_of, timed_log, watched_log }
-import ./watch { Limits }
+import ./logs { stamp_of, text_of, without_stamps }
+import ./playback { Message, Pause, left_on_terminal, no_progress_log, timed_log }
 
 // Any output at all, beside another terminal emulator
 
@@ -72,7 +72,7 @@ test "with progress left out, they do however long they stay half written" (
     pieces += [(message.text[..at], pause.length * 2), ("{message.text[at..]}\r\n", 0s)]
   }
 
-  expect watched_log(pieces, Limits {}, shows_progress: false).map(line => copy line[5..])
+  expect without_stamps(no_progress_log(pieces))
     == calm.map(((message, _, _)) => copy "| {message.text}".trim())
 }
 
@@ -104,5 +104,5 @@ test "any bytes give a plain log, whose stamps never run backward" (pieces: List
   for n, piece in pieces { log += condenser.feed(piece, 70ms * n) }
   log += condenser.finish(70ms * pieces.size)
   expect log.char_list().all(char => char is '\n' | '\t' | ' '..='~' | '\u{a0}'..='\u{10ffff}')
-  expect log.lines().map(line => line[..10]).is_sorted()
+  expect log.lines().map(line => stamp_of(line)).is_sorted()
 }

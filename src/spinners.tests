@@ -1,4 +1,5 @@
 // Tries the rule for spinners on generated lines, with the spinner anywhere in them.
+import ./logs { with_mark, without_mark }
 import ./playback { Pause, timed_log }
 import ./readings
 
@@ -76,7 +77,7 @@ table Place | frame: Str {
 fn expect_two_lines_at_most(wording: Wording, spinner: Spinner, place: Place, pause: Pause) {
   frames = List.filled_by(9, turn => place.frame.replace("#", wording.frame(spinner, turn)))
   log = timed_log(frames.map(frame => (frame, pause.length)))
-  expect log.count(line => line.starts_with("=")) == 1
+  expect with_mark(log, "=").size == 1
   expect log.size <= 2
 }
 
@@ -128,6 +129,6 @@ test "a spinner gets two lines at most: one to show it, and one with its duratio
   }
 
   log = timed_log(pieces).filter(line => line != "| title")
-  expect log.count(line => line.starts_with("=")) <= 1
-  expect log.count(line => not line.starts_with("=")) <= 1
+  expect with_mark(log, "=").size <= 1
+  expect without_mark(log, "=").size <= 1
 }

@@ -1,5 +1,6 @@
 // Tries the rule that makes a wording a step: it stays for a quarter of a second, and is repainted.
-import ./playback { final_line, log_of, text_of, timed_log }
+import ./logs { final_line, text_of, with_mark, without_progress }
+import ./playback { log_of, timed_log }
 
 fn spinner(turn: Size) -> Char { Char(`|/-\`[turn % 4]) }
 
@@ -7,8 +8,6 @@ fn spinner(turn: Size) -> Char { Char(`|/-\`[turn % 4]) }
 fn spinning(text: Str, frames: Size) -> List<(Text, Duration)> {
   List.filled_by(frames, n => ("\r^[K{spinner(n)} {text}", 100ms))
 }
-
-fn without_progress(log: [Text]) -> List<Text> { log.filter(line => not line.starts_with("~")) }
 
 test "each of six short steps gets its own final line" {
   steps = ["fetch", "unpack", "configure", "compile", "link", "install"]
@@ -74,7 +73,7 @@ test "nor into one that's added below the bars that were below it" {
     "^[2Ab 0%\nc 40%\n",
   ]
 
-  expect finals(log_of(pieces, 200ms)) == ["= a 20% (took 0.4s)", "= c 40% (took 0.2s)"]
+  expect with_mark(log_of(pieces, 200ms), "=") == ["= a 20% (took 0.4s)", "= c 40% (took 0.2s)"]
 }
 
 test "a figure that stands still, starts again or has another total doesn't run on" {
@@ -88,7 +87,7 @@ test "a bar that goes back to zero keeps its final state, wherever it had got to
   (name, frame) = (each("get", "a1b2:"), each("\r^[K@", "^[A^[K@\n"))
   texts = [1, reached, 0, 100].map(n => "{name} {figure.replace("N", "{n}")}")
   log = log_of(copy texts.map(text => frame.replace("@", text)), 200ms)
-  expect finals(log).map(line => text_of(line)) == [texts[1], texts[3]]
+  expect with_mark(log, "=").map(line => text_of(line)) == [texts[1], texts[3]]
 }
 
 test "a percentage that has moved runs on through the wordings that share a figure" {
@@ -118,15 +117,13 @@ fn block(phases: [(Size, List<Text>)]) -> List<(Text, Duration)> {
   })
 }
 
-fn finals(log: [Text]) -> List<Text> { log.filter(line => line.starts_with("=")) }
-
 test "a step in a block isn't charged to the next one with the same verb" {
   pieces = block([
     (50, ["Compiling parser", "Testing lexer"]),
     (10, ["Compiling codegen", "Testing lexer"]),
   ])
 
-  expect finals(timed_log(pieces)) == [
+  expect with_mark(timed_log(pieces), "=") == [
     "= / Compiling parser (took 5.0s)",
     "= \\ Compiling codegen (took 0.9s)",
     "= \\ Testing lexer (took 5.9s)",
@@ -147,7 +144,8 @@ test "a label is the name before a colon, whatever comes after it" {
     ("Downloading", "Downloading 10%"),
   )
 
-  expect finals(timed_log(block([(5, [first]), (5, [second])]))) == ["= / {second} (took 0.9s)"]
+  expect with_mark(timed_log(block([(5, [first]), (5, [second])])), "=")
+    == ["= / {second} (took 0.9s)"]
 }
 
 test "other colons don't make a label, and nor does a bar that starts again keep its task" {
@@ -159,7 +157,7 @@ test "other colons don't make a label, and nor does a bar that starts again keep
     ("epoch: 90%", "epoch: 10%"),
   )
 
-  expect finals(timed_log(block([(5, [first]), (5, [second])])))
+  expect with_mark(timed_log(block([(5, [first]), (5, [second])])), "=")
     == ["= | {first} (took 0.5s)", "= / {second} (took 0.4s)"]
 }
 
@@ -174,7 +172,7 @@ test "two rows that go through the same step each keep their own time" {
   ]
 
   log = timed_log(block(phases.map(((count, texts)) => (count, [texts[rows.0], texts[rows.1]]))))
-  expect finals(log).filter(line => line.contains("fetch")) == [
+  expect with_mark(log, "=").filter(line => line.contains("fetch")) == [
     final_line("{spinner(before + together - 1)} fetch", 100ms * (before + together)),
     final_line("{spinner(before + together + after - 1)} fetch", 100ms * (together + after)),
   ]
@@ -182,13 +180,13 @@ test "two rows that go through the same step each keep their own time" {
 
 test "a counter that rests in a block isn't charged for the wait" {
   frames = List.filled_by(30, n => "^[2Aa: {min(n, 5)} rows\nb: {n} rows\n")
-  expect finals(log_of(frames + ["^[2A^[JDone\n"], 100ms))
+  expect with_mark(log_of(frames + ["^[2A^[JDone\n"], 100ms), "=")
     == ["= a: 5 rows (took 0.5s)", "= b: 29 rows (took 2.9s)"]
 }
 
 test "nor for the time until a warning covers it, if it then comes back" {
   frames: List<Text> = ["a: 1 rows", "a: 5 rows", "a: 5 rows", "warning: slow", "a: 5 rows"]
-  expect finals(log_of(frames.map(frame => "^[A^[K{frame}\n"), 500ms))
+  expect with_mark(log_of(frames.map(frame => "^[A^[K{frame}\n"), 500ms), "=")
     == ["= a: 5 rows (took 0.5s)"]
 }
 
@@ -271,7 +269,8 @@ test "every step has one final line, with its last state and its own duration" (
     }
   }
 
-  expect finals(timed_log(pieces)).filter(line => tags.any(tag => line.contains(tag))) == expected
+  expect with_mark(timed_log(pieces), "=").filter(line => tags.any(tag => line.contains(tag)))
+    == expected
 }
 
 test "a step is kept whole when its ticker's progress falls due in the middle of a frame" {
@@ -325,7 +324,7 @@ fn Block.frame(self, n: Size) -> Text {
 }
 
 fn Block.expect_steps_in(self, log: [Text]) {
-  expect finals(log).filter(line => @tags.any(tag => line.contains(tag))).sorted()
+  expect with_mark(log, "=").filter(line => @tags.any(tag => line.contains(tag))).sorted()
     == @finals.sorted()
 }
 

@@ -1,3 +1,4 @@
+import ./logs { without_progress }
 import ./playback { live_log, log_of, stamped_log, timed_log }
 
 test "a repainted line leaves its final state and its duration" {
@@ -188,6 +189,6 @@ test "a row of a block is one task while its count runs on" {
     "^[A^[K{if n % 2 == 0 { "|" } else { "/" }} f{n / frames}.o {n / frames + 1}/90\n"
   })
 
-  expect log_of(pieces, 100ms).filter(line => not line.starts_with("~"))
+  expect without_progress(log_of(pieces, 100ms))
     == ["| | f0.o 1/90", "= / f39.o 40/90 (took {took})"]
 }

@@ -1,10 +1,11 @@
 // Tries the rule that a number with a unit, after "=", counts as the bare number would.
-import ./playback { Pause, final_line, log_of, log_of_frames, text_of, with_mark }
+import ./logs { final_line, text_of, with_mark, without_progress }
+import ./playback { Pause, log_of, log_of_frames }
 
 // For ten frames that stay for half a second each.
 fn expect_one_task(frames: [Text]) {
   log = log_of_frames(frames, 500ms)
-  expect log.filter(line => not line.starts_with("~")) == [final_line(frames[9], 5s)]
+  expect without_progress(log) == [final_line(frames[9], 5s)]
 }
 
 test "an encode is one task while its speed moves" {

@@ -1,4 +1,5 @@
-import ./playback { Pause, log_of, log_of_frames, stamped_log, text_of, with_mark }
+import ./logs { text_of, with_mark }
+import ./playback { Pause, log_of, log_of_frames, stamped_log }
 import ./readings
 
 fn key_of(line: Str) -> Text? { readings.read(line).warning }

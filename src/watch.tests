@@ -1,4 +1,5 @@
 import ./condenser { Condenser }
+import ./logs { tenths_of, unstamped }
 import ./playback { watched_log }
 
 test "a heartbeat gives the time since the last advance, even one that has only just come" {
@@ -28,10 +29,14 @@ test "time away isn't idle time, even after an advance that hadn't been recogniz
   _ = condenser.finish(20s)
 }
 
+// The lines that unspin adds of its own.
+fn own_lines(pieces: [(Text, Duration)], limits: Limits) -> List<Text> {
+  watched_log(pieces, limits).filter(line => unstamped(line).starts_with("*"))
+}
+
 // What each heartbeat names.
 fn named(pieces: [(Text, Duration)], heartbeat: Duration) -> List<Text> {
-  log = watched_log(pieces, Limits { heartbeat })
-  log.filter(line => line[5] == '*').map(line => copy line.cut(')').1 else "")
+  own_lines(pieces, Limits { heartbeat }).map(line => copy line.cut(')').1 else "")
 }
 
 test "a task that has its final line isn't named, and nor is an ordinary line" {
@@ -84,7 +89,7 @@ test "a heartbeat names bars as they read at that moment" {
 }
 
 fn stops(pieces: [(Text, Duration)], stall: Duration) -> List<Text> {
-  watched_log(pieces, Limits { stall }).filter(line => line[5] == '*')
+  own_lines(pieces, Limits { stall })
 }
 
 // The states of something that moves without advancing.
@@ -129,7 +134,7 @@ test "a display that's stuck is stopped on time, whatever moves in it" (
   pace: Millis,
 ) {
   [line] = stops(frames_of(layout, restless, pace, 4), 1s) else panic("it's stopped once")
-  late = (line[..4].replace(".", "").to_int() else panic("it's stamped")) * 100 - (3 * pace + 1000)
+  late = tenths_of(line) * 100 - (3 * pace + 1000)
   expect -100 < late <= 100
   expect line.contains(" * stopping (idle for 1.") and line.contains("get 4%")
 }

@@ -1,5 +1,6 @@
 // Tries programs that know the terminal's width, and count on long lines wrapping.
-import ./playback { text_of, timed_log }
+import ./logs { text_of, without_progress }
+import ./playback { timed_log }
 
 test "lines above a bar that wraps aren't lost when it's erased" {
   bar = "get a-very-long-file-name.zip"
@@ -96,8 +97,8 @@ test "the tool's messages appear once and in order, and its bars are kept, howev
   log = timed_log(pieces, width)
   expect log.filter(line => text_of(line).contains("k")) == said.map(text => "| {text}")
   for bar in bars {
-    own = log.filter(line => line[2..].starts_with(bar[..3]))
+    own = log.filter(line => text_of(line).starts_with(bar[..3]))
     expect own.last().map(line => text_of(line)) == copy style.logged(bar)[0].trim_end()
-    expect own.count(line => not line.starts_with("~")) <= 2
+    expect without_progress(own).size <= 2
   }
 }
