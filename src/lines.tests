@@ -1,10 +1,6 @@
+import ./frames { paced, spinning }
 import ./logs { with_mark }
 import ./playback { log_of, no_progress_log, stamped_log, timed_log }
-
-// Frames that spin for this many tenths of a second, when they're played 100ms apart.
-fn spinning(text: Str, tenths: Size) -> List<Text> {
-  List.filled_by(tenths, n => "\r^[K{Char(`|/-\`[n % 4])} {text}")
-}
 
 test "a bar gets a line at each quarter" {
   expect log_of(List.filled_by(101, n => "\rget {n}% (eta {100 - n}s)^[K"), 200ms) == [
@@ -35,15 +31,15 @@ test "a counter is shown once in each interval" {
 }
 
 test "a spinner earns nothing, however long it spins" {
-  expect log_of(spinning("Linking", 3000), 100ms) == ["~ | Linking", "= \\ Linking (took 5m00s)"]
+  expect timed_log(spinning("Linking", 3000)) == ["~ | Linking", "= \\ Linking (took 5m00s)"]
 }
 
 test "a step that lasts is a milestone, and a file name after a large count isn't" {
   steps = spinning("1/4 fetch", 32) + spinning("2/4 skip", 4) + spinning("3/4 link", 32)
-  expect log_of(steps, 100ms).size == 3
-  expect log_of(spinning("[1/9] fetch", 32) + spinning("[2/9] link", 32), 100ms)
+  expect timed_log(steps).size == 3
+  expect timed_log(spinning("[1/9] fetch", 32) + spinning("[2/9] link", 32))
     == ["~ | [1/9] fetch", "~ | [2/9] link", "= \\ [2/9] link (took 6.4s)"]
-  expect log_of(spinning("[1/90] a.c", 32) + spinning("[2/90] b.c", 32), 100ms)
+  expect timed_log(spinning("[1/90] a.c", 32) + spinning("[2/90] b.c", 32))
     == ["~ | [1/90] a.c", "= \\ [2/90] b.c (took 6.4s)"]
 }
 
@@ -101,13 +97,13 @@ test "so does one in a block, or with a bar, or with lines printed above it" {
 test "a ticker keeps a warning, and a wording that lasts" {
   names = List.filled_by(10, n => "\r^[Kf{n}.js")
   expect log_of(names + ["\rwarning: x"] + names).has("! warning: x")
-  expect log_of(names + spinning("Linking", 30) + names, 100ms)
+  expect timed_log(paced(names, 100ms) + spinning("Linking", 30) + paced(names, 100ms))
     .any(line => line.starts_with("= / Linking"))
 }
 
 test "slow stages are each a task, however many there are" {
   stages = ["Resolving", "Fetching", "Linking", "Building", "Packing"]
-  log = log_of(stages.flat_map(stage => spinning(stage, 24)), 100ms)
+  log = timed_log(stages.flat_map(stage => spinning(stage, 24)))
   expect with_mark(log, "=") == stages.map(stage => "= \\ {stage} (took 2.4s)")
 }
 

@@ -111,16 +111,16 @@ test "they're timed from the start, and don't drift with the polls" {
 }
 
 // Prints each piece, and then pauses.
-fn paced(pieces: [Text], pause: Duration) -> List<ScriptStep> {
+fn printing(pieces: [Text], pause: Duration) -> List<ScriptStep> {
   pieces.flat_map(piece => [ScriptStep.stdout(piece.replace("^", "\u{1b}")), :sleep(pause)])
 }
 
-fn spinner(turn: Size) -> Char { "⠋⠙⠹⠸⠼".char_list()[turn % 5] }
+fn braille(turn: Size) -> Char { "⠋⠙⠹⠸⠼".char_list()[turn % 5] }
 
 // The first frame comes an instant after the start, so some of these times round down a tenth.
 test "a spinner gets heartbeats, which don't put off its progress line" {
-  frames = List.filled_by(45, n => copy "\r^[K{spinner(n)} Linking")
-  expect_log("--heartbeat 1.5s", paced(frames, 100ms) + [:stdout("\n")], 0, [
+  frames = List.filled_by(45, n => copy "\r^[K{braille(n)} Linking")
+  expect_log("--heartbeat 1.5s", printing(frames, 100ms) + [:stdout("\n")], 0, [
     "00:00:01.5 * still running (idle for 1.4s): ⠼ Linking",
     "00:00:02.1 ~ ⠋ Linking",
     "00:00:03.6 * still running (idle for 3.5s): ⠋ Linking",
@@ -131,7 +131,7 @@ test "a spinner gets heartbeats, which don't put off its progress line" {
 test "a heartbeat names three unfinished tasks, and counts the rest" {
   first: List<Text> = ["a 0%\nb 0%\nc 0%\nd 0%\ne 0%\n"]
   again = List<Text>.filled(69, "^[5A^[Ka 100%\n^[Kb 40%\n^[Kc 40%\n^[Kd 40%\n^[Ke 40%\n")
-  with_build(paced(first + again, 100ms), scene: () => {
+  with_build(printing(first + again, 100ms), scene: () => {
     var expected = run_command("build").stdout.lines().map(line => copy line)
     expected.push("00:00:05.1 * still running (idle for 5.0s): b 40%; c 40%; d 40% (+1 more)")
     expected.sort_by(line => stamp_of(line))
@@ -142,10 +142,10 @@ test "a heartbeat names three unfinished tasks, and counts the rest" {
 // One more frame comes just after the limit is reached, and is the final state.
 test "a download that's stuck is stopped, though its spinner, clock and rate move" {
   frames = List.filled_by(100, n => {
-    copy "\r^[K{spinner(n)} get {min(n * 10, 40)}% 0:00:0{n / 10} {3500 / (n + 1)}.5 kB/s"
+    copy "\r^[K{braille(n)} get {min(n * 10, 40)}% 0:00:0{n / 10} {3500 / (n + 1)}.5 kB/s"
   })
 
-  expect_log("--stall 2s", paced(frames, 100ms), 124, [
+  expect_log("--stall 2s", printing(frames, 100ms), 124, [
     "00:00:02.1 ~ ⠋ get 40% 0:00:02 166.5 kB/s",
     "00:00:02.4 * stopping (idle for 2.0s): ⠸ get 40% 0:00:02 145.5 kB/s",
     "00:00:02.4 = ⠼ get 40% 0:00:02 140.5 kB/s (took 2.4s)",
@@ -155,7 +155,7 @@ test "a download that's stuck is stopped, though its spinner, clock and rate mov
 test "dots, a counter and repeated lines each keep a command going, and it keeps its code" {
   dots = List<Text>.filled(6, ".") + ["\n"]
   counter = List.filled_by(6, n => copy "\r^[K{n + 1} rows") + ["\n"]
-  with_build(paced(dots + counter + List<Text>.filled(6, "ok\n"), 400ms), 3, () => {
+  with_build(printing(dots + counter + List<Text>.filled(6, "ok\n"), 400ms), 3, () => {
     unwatched = run_command("build")
     expect unwatched.exit_code == 3
     expect run_command("--stall 1s build") == unwatched
@@ -180,7 +180,7 @@ test "a limit may be longer than any command runs" {
 
 // Frames that each erase the row. "#" counts from 1 to `last`.
 fn counting(text: Str, last: Size, pause: Duration) -> List<ScriptStep> {
-  paced(List.filled_by(last, n => copy "\r^[K{text.replace("#", "{n + 1}")}"), pause)
+  printing(List.filled_by(last, n => copy "\r^[K{text.replace("#", "{n + 1}")}"), pause)
 }
 
 // Here too the first frame comes an instant after the start, so some durations round down a tenth.
@@ -202,7 +202,7 @@ test "an interval brings no progress line back, and the exit code is still the c
 
 test "with --no-progress, each bar of a block has its own duration, and the log is still live" {
   frames = List.filled_by(50, n => copy "^[2A^[Ka {min(n * 4 + 4, 100)}%\n^[Kb {n * 2 + 2}%\n")
-  with_build(paced([copy "a 0%\nb 0%\n"] + frames, 100ms), scene: () => {
+  with_build(printing([copy "a 0%\nb 0%\n"] + frames, 100ms), scene: () => {
     process = start_command("--no-progress build")
     expect process.wait_for_exit(4.9s) is none
     live = "00:00:00.0 | a 0%\n00:00:00.0 | b 0%\n00:00:04.5 = a 100% (took 2.4s)\n"
@@ -213,8 +213,8 @@ test "with --no-progress, each bar of a block has its own duration, and the log 
 }
 
 test "a progress line that's left out doesn't put off a heartbeat" {
-  frames = List.filled_by(40, n => copy "\r^[K{spinner(n)} Linking")
-  expect_log("--no-progress --heartbeat 1.5s", paced(frames, 100ms) + [:stdout("\n")], 0, [
+  frames = List.filled_by(40, n => copy "\r^[K{braille(n)} Linking")
+  expect_log("--no-progress --heartbeat 1.5s", printing(frames, 100ms) + [:stdout("\n")], 0, [
     "00:00:01.5 * still running (idle for 1.4s): ⠼ Linking",
     "00:00:03.0 * still running (idle for 2.9s): ⠼ Linking",
     "00:00:04.0 = ⠼ Linking (took 3.9s)",

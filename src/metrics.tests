@@ -1,4 +1,5 @@
 // Tries the rule that makes a metric on a bar a measurement, whatever the metric is called.
+import ./frames { LonePlace, Place }
 import ./logs { final_line, text_of, with_mark }
 import ./playback { Pause, log_of, log_of_frames }
 
@@ -92,15 +93,6 @@ table Notation | text: Str {
   unsigned     | "#E5"
 }
 
-table Place | frame: Str {
-  on_row    | "\r^[K@"
-  in_block  | "^[A^[K@\n"
-}
-
-fn Place.log(self, frames: [Text], pause: Duration) -> List<Text> {
-  log_of(copy frames.map(text => @frame.replace("@", text)), pause)
-}
-
 type Value = Int where 0 <= it <= 999
 
 data Run { bar: Bar, name: Name, notation: Notation, values: [Value; 12] }
@@ -115,10 +107,10 @@ fn Run.frames(self) -> List<Text> {
 
 test "a moving metric earns one warning line at most, and doesn't end its task" (
   run: Run,
-  place: Place,
+  place: LonePlace,
 ) {
   frames = run.frames()
-  log = place.log(frames, each(20ms, 400ms))
+  log = log_of(place.drawing(frames), each(20ms, 400ms))
   expect with_mark(log, "!").size <= 1
   expect with_mark(log, "=").map(line => text_of(line)) == [frames[11]]
 }
@@ -134,12 +126,12 @@ type Turn = Int where 0 <= it <= 10
 test "a warning that passes over a moving metric is logged once" (
   run: Run,
   turn: Turn,
-  place: Place,
+  place: LonePlace,
   pause: Pause,
 ) {
   var frames = run.frames()
   frames[turn] += each(" warning: loss is NaN", " timeout", " (retry 2)")
-  log = place.log(frames, pause.length)
+  log = log_of(place.drawing(frames), pause.length)
   shown = log.filter(line => text_of(line) == frames[turn])
   if pause is :long and turn >= 9 {
     // A bar that rests at 100% gets a final line there too.
@@ -176,9 +168,10 @@ table Lookalike   | text: Str {
 }
 
 test "any other number tells two warnings apart" {
-  (lookalike, place) = (each(Lookalike.all), each(Place.all))
+  (lookalike, place) = (each(Lookalike.all), each(Place.on_row, :in_block))
   texts = [1, 2, 3].map(n => lookalike.text.replace("#", "{n}"))
-  logged = place.log(texts + ["done"], each(Pause.all).length).map(line => text_of(line))
+  logged =
+    log_of(place.drawing(texts + ["done"]), each(Pause.all).length).map(line => text_of(line))
   for text in texts { expect logged.has(text) }
 }
 

@@ -58,11 +58,15 @@ fn Mix.pieces(self) -> List<(Text, Duration)> {
   pieces
 }
 
-test "every warning in a mix reaches the log" (mix: Mix) {
-  log = timed_log(mix.pieces())
-  for n, stroke in mix.strokes {
+fn Mix.expect_warnings_in(self, log: [Text]) {
+  for n, stroke in @strokes {
     if stroke.words.text.contains("w#") { expect log.any(line => "{line} ".contains("w{n} ")) }
   }
+}
+
+test "every warning in a mix reaches the log" (mix: Mix) {
+  log = timed_log(mix.pieces())
+  mix.expect_warnings_in(log)
 }
 
 test "whatever a mix leaves showing is in the log" (mix: Mix) {
@@ -133,9 +137,7 @@ test "the stall limit loses nothing of a mix" (mix: Mix, tenths: Tenths) {
   expect log.count(line => line.starts_with("* stopping")) == 1
   texts = log.map(line => text_of(line))
   for line in left_on_terminal(mix.pieces()) { expect texts.has(line) }
-  for n, stroke in mix.strokes {
-    if stroke.words.text.contains("w#") { expect log.any(line => "{line} ".contains("w{n} ")) }
-  }
+  mix.expect_warnings_in(log)
 }
 
 test "a mix isn't stopped while each stroke shows new words in time" (mix: Mix) {
@@ -190,7 +192,5 @@ test "leaving progress out changes no other line, but may log a finished one in 
 test "nor does it lose a warning, or whatever a mix leaves showing" (slow: SlowMix) {
   log = slow.logs(false).flat_map(part => part)
   for line in left_on_terminal(slow.pieces()) { expect log.any(logged => text_of(logged) == line) }
-  for n, stroke in slow.mix.strokes {
-    if stroke.words.text.contains("w#") { expect log.any(line => "{line} ".contains("w{n} ")) }
-  }
+  slow.mix.expect_warnings_in(log)
 }

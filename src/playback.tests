@@ -1,6 +1,7 @@
 // Plays scripted output through a Condenser, for the tests of the whole log.
 import extra/tui
 import ./condenser { Condenser }
+import ./frames { Place, paced }
 import ./logs { unstamped, with_short_stamp, without_stamps }
 import ./screen
 import ./watch { Limits }
@@ -82,7 +83,7 @@ pub fn timed_log(pieces: [(Text, Duration)], width: Size = columns) -> List<Text
 
 // The same, with one pause after every piece.
 pub fn log_of(pieces: [Text], pause: Duration = 0s) -> List<Text> {
-  timed_log(pieces.map(piece => (piece, pause)))
+  timed_log(paced(pieces, pause))
 }
 
 // The part of `timed_log` that's written before the command ends.
@@ -99,5 +100,5 @@ pub fn left_on_terminal(pieces: [(Text, Duration)]) -> List<Text> {
 
 // The log of frames that each erase the cursor's row. A newline follows the last.
 pub fn log_of_frames(frames: [Text], pause: Duration) -> List<Text> {
-  timed_log(frames.map(frame => (copy "\r^[K{frame}", pause)) + [("\n", 0s)])
+  timed_log(paced(Place.on_row.drawing(frames), pause) + [("\n", 0s)])
 }

@@ -1,4 +1,5 @@
 // Tries the rules for when a figure that falls begins a new task.
+import ./frames { Place }
 import ./logs { final_line, text_of, with_mark, without_progress }
 import ./playback { log_of, log_of_frames, timed_log }
 
@@ -42,16 +43,10 @@ fn Gauge.frames(self, percents: [Int]) -> List<Text> {
   })
 }
 
-table Place     | frame: Str {
-  on_row        | "\r^[K@"
-  below_lines   | "\r^[Kok\n@"
-  in_block      | "^[2A^[Ktitle\n^[K@\n"
-  last_in_block | "\r^[A^[Ktitle\n^[K@"
-}
-
-fn Place.log(self, frames: [Text], pause: Duration) -> List<Text> {
-  pieces = frames.map(text => @frame.replace("@", text))
-  without_progress(log_of(pieces, pause)).filter(line => line is not "| ok" | "| title")
+// The log of a line that's drawn in this place, without its progress or the lines around it.
+fn own_log(place: Place, frames: [Text]) -> List<Text> {
+  log = log_of(place.drawing(frames), 100ms)
+  without_progress(log).filter(line => line is not "| ok" | "| title")
 }
 
 type Offset = Int where 0 <= it <= 49
@@ -65,8 +60,8 @@ test "however it wobbles within 49 points, its line is one task" (
 ) {
   percents = offsets.map(offset => floor + offset) + [floor, floor + 1]
   frames = gauge.frames(percents)
-  log = place.log(frames, 100ms)
-  if place is :in_block | :last_in_block {
+  log = own_log(place, frames)
+  if place is :in_block | :below_title | :last_in_block {
     expect log.map(line => text_of(line)) == [frames[0], frames[frames.size - 1]]
   } else {
     expect log == [final_line(frames[frames.size - 1], 100ms * frames.size)]
@@ -83,7 +78,7 @@ test "a fall begins a new task just if it's to zero, from 100% or by 50 points" 
   if to >= from or from == 1 { return }
   frames = gauge.frames([1, 1, from, to, to + 1])
   starts_again = to == 0 or from == 100 or from - to >= 50
-  expect Place.on_row.log(frames, 100ms).map(line => text_of(line))
+  expect own_log(:on_row, frames).map(line => text_of(line))
     == if starts_again { [frames[2], frames[4]] } else { [frames[4]] }
 }
 

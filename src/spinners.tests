@@ -1,6 +1,7 @@
 // Tries the rule for spinners on generated lines, with the spinner anywhere in them.
+import ./frames { LonePlace, Place }
 import ./logs { with_mark, without_mark }
-import ./playback { Pause, timed_log }
+import ./playback { Pause, log_of, timed_log }
 import ./readings
 
 table Part   | text: Str {
@@ -69,14 +70,9 @@ test "frames that differ in a word or a figure don't" (wording: Wording) {
   expect Set.of(gists).size == gists.size
 }
 
-table Place | frame: Str {
-  on_row    | "\r^[K#"
-  in_block  | "^[A^[K#\n"
-}
-
 fn expect_two_lines_at_most(wording: Wording, spinner: Spinner, place: Place, pause: Pause) {
-  frames = List.filled_by(9, turn => place.frame.replace("#", wording.frame(spinner, turn)))
-  log = timed_log(frames.map(frame => (frame, pause.length)))
+  frames = List.filled_by(9, turn => wording.frame(spinner, turn))
+  log = log_of(place.drawing(frames), pause.length)
   expect with_mark(log, "=").size == 1
   expect log.size <= 2
 }
@@ -84,7 +80,7 @@ fn expect_two_lines_at_most(wording: Wording, spinner: Spinner, place: Place, pa
 test "a spinner earns no line, wherever it stands" (
   wording: Wording,
   spinner: Spinner,
-  place: Place,
+  place: LonePlace,
   pause: Pause,
 ) {
   expect_two_lines_at_most(wording, spinner, place, pause)
@@ -99,8 +95,7 @@ test "a count beside a spinner is one task, and isn't taken for a date" {
   layout = each("[N/90] S Compiling", "N/90 S 25 files", "worker 2 S N/90", "N of 90 S 3s")
   frames =
     List.filled_by(12, n => layout.replace("N", "{n + 1}").replace("S", `|/-\`[n % 4..n % 4 + 1]))
-  expect timed_log(frames.map(frame => (copy "\r^[K{frame}", 100ms)))
-    == ["= {frames[11]} (took 1.2s)"]
+  expect log_of(Place.on_row.drawing(frames), 100ms) == ["= {frames[11]} (took 1.2s)"]
 }
 
 test "a spinner may stand between a word and its percentage with no space" {

@@ -1,13 +1,7 @@
 // Tries the rule that makes a wording a step: it stays for a quarter of a second, and is repainted.
+import ./frames { Place, spinner, spinning }
 import ./logs { final_line, text_of, with_mark, without_progress }
 import ./playback { log_of, timed_log }
-
-fn spinner(turn: Size) -> Char { Char(`|/-\`[turn % 4]) }
-
-// Frames that spin on the cursor's row, 100ms apart.
-fn spinning(text: Str, frames: Size) -> List<(Text, Duration)> {
-  List.filled_by(frames, n => ("\r^[K{spinner(n)} {text}", 100ms))
-}
 
 test "each of six short steps gets its own final line" {
   steps = ["fetch", "unpack", "configure", "compile", "link", "install"]
@@ -84,9 +78,9 @@ test "a figure that stands still, starts again or has another total doesn't run 
 
 test "a bar that goes back to zero keeps its final state, wherever it had got to" {
   (figure, reached) = (each("N%", "N/100", "N MB/100 MB", "N% (N/100)"), each(2..=100))
-  (name, frame) = (each("get", "a1b2:"), each("\r^[K@", "^[A^[K@\n"))
+  (name, place) = (each("get", "a1b2:"), each(Place.on_row, :in_block))
   texts = [1, reached, 0, 100].map(n => "{name} {figure.replace("N", "{n}")}")
-  log = log_of(copy texts.map(text => frame.replace("@", text)), 200ms)
+  log = log_of(place.drawing(texts), 200ms)
   expect with_mark(log, "=").map(line => text_of(line)) == [texts[1], texts[3]]
 }
 

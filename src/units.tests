@@ -1,4 +1,5 @@
 // Tries the rule that a number with a unit, after "=", counts as the bare number would.
+import ./frames { LonePlace, spinner }
 import ./logs { final_line, text_of, with_mark, without_progress }
 import ./playback { Pause, log_of, log_of_frames }
 
@@ -21,7 +22,7 @@ test "and while its padded figures all move" {
 
 test "a hash is still a word" {
   frames = List.filled_by(20, n => {
-    "{Char(`|/-\`[n % 4])} fetch commit={if n < 10 { "3fa9bc" } else { "7de210" }}"
+    "{spinner(n)} fetch commit={if n < 10 { "3fa9bc" } else { "7de210" }}"
   })
 
   expect with_mark(log_of_frames(frames, 100ms), "=")
@@ -60,18 +61,13 @@ table Unit         | text: Str {
   like_an_exponent | "ev/s"
 }
 
-table Place | frame: Str {
-  on_row    | "\r^[K@"
-  in_block  | "^[A^[K@\n"
-}
-
 type Value = Int where 1 <= it <= 99
 
 test "the log is the same as with the bare number" (
   wording: Wording,
   notation: Notation,
   unit: Unit,
-  place: Place,
+  place: LonePlace,
   pause: Pause,
   values: [Value; 9],
 ) {
@@ -84,16 +80,16 @@ fn logged_with(
   unit: Str,
   wording: Wording,
   notation: Notation,
-  place: Place,
+  place: LonePlace,
   pause: Pause,
   values: [Value],
 ) -> List<Text> {
-  pieces = List.filled_by(values.size, n => {
+  texts = List.filled_by(values.size, n => {
     figure = notation.text.replace("#", "{values[n]}") + unit
-    place.frame.replace("@", wording.frame.replace("#", "{n + 1}").replace("@", figure))
+    wording.frame.replace("#", "{n + 1}").replace("@", figure)
   })
 
-  log_of(pieces, pause.length)
+  log_of(place.drawing(texts), pause.length)
 }
 
 test "a tally of none is no warning, whatever its unit, and a code in hexadecimal still is" {
@@ -120,7 +116,7 @@ test "anything else with letters in it is still a word, and begins a new task" {
     "model: #x",
     "=== #th run",
   )
-  frames = List.filled_by(10, n => "{Char(`|/-\`[n % 4])} {wording.replace("#", "{n / 5 + 4}")}")
+  frames = List.filled_by(10, n => "{spinner(n)} {wording.replace("#", "{n / 5 + 4}")}")
   expect with_mark(log_of_frames(frames, 100ms), "=")
     == [final_line(frames[4], 500ms), final_line(frames[9], 500ms)]
 }

@@ -1,3 +1,4 @@
+import ./frames { LonePlace }
 import ./logs { text_of, with_mark }
 import ./playback { Pause, log_of, log_of_frames, stamped_log }
 import ./readings
@@ -156,13 +157,12 @@ table Wording | text: Str {
 test "a warning isn't lost to one about something else" (
   wording: Wording,
   subject: Subject,
-  is_in_block: Bool,
+  place: LonePlace,
   pause: Pause,
 ) {
   texts = [subject, subject.next()].map(about => wording.text.replace("#", about.text()))
   frames = ["get 1%"] + texts + ["get 100%"]
-  pieces = frames.map(text => if is_in_block { "^[A^[K{text}\n" } else { "\r^[K{text}" })
-  logged = log_of(pieces, pause.length).map(line => text_of(line))
+  logged = log_of(place.drawing(frames), pause.length).map(line => text_of(line))
   for text in texts { expect logged.has(text) }
 }
 
