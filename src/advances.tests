@@ -36,7 +36,7 @@ test "a change in words, figures, marks or a filled bar is an advance" {
   expect_both_ways(pair, true)
 }
 
-test "a spinner, a time or a rate isn't" {
+test "a spinner, a time or a rate is no advance" {
   pair = each(
     ("a", "a"),
     ("⠋ a", "⠙ a"),
@@ -85,7 +85,7 @@ test "a count is an advance before any word but a unit of time" {
   expect advances([line.replace("#", "9"), line.replace("#", "10")]) == [not time_units.has(word)]
 }
 
-test "so is one that's written against such a word" {
+test "a count is an advance when it's written against a word that looks like units of time" {
   word = each("sms", "ssh", "mm", "hh", "s3", "sm", "s3h", "m5m", "ms3s")
   expect advances(["Sent 8{word}", "Sent 9{word}"]) == [true]
 }

@@ -137,7 +137,7 @@ test "an accent goes with its letter" {
   expect cells.text() == "  ax"
 }
 
-test "and stays with it as the row is shifted" {
+test "an accent stays with its letter as the row is shifted" {
   var cells = Cells.new()
   cells.put(0, '界', 2)
   cells.put(2, 'e', 1)

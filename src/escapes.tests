@@ -16,7 +16,7 @@ fn printed(bytes: [u8]) -> Text {
   text
 }
 
-test "moves and erasures" {
+test "cursor moves and erasures are decoded as actions" {
   expect decode("a\r\n\u{8}\t") == [:print('a'), :to_column(0), :newline, :left(1), :tab]
   expect decode("\u{1b}[A\u{1b}[0A\u{1b}[12B") == [:up(1), :up(1), :down(12)]
   expect decode("\u{1b}[2F") == [:up(2), :to_column(0)]
@@ -44,7 +44,7 @@ test "bytes that aren't UTF-8 are replaced, and their neighbors kept" {
     == "a\u{fffd}b\u{fffd}c\u{fffd}\u{fffd}"
 }
 
-test "it doesn't matter where the stream is cut" (noise: List<u8>) {
+test "a stream decodes the same wherever it's cut" (noise: List<u8>) {
   bytes = concat(["\u{1b}[12;3H⠋\u{1b}]0;é\u{7}\u{1b}[", noise, "🌑"])
   expect decode_pieces(bytes.map(byte => [byte])) == decode(bytes)
 }

@@ -12,7 +12,7 @@ test "a bar gets a line at each quarter" {
   ]
 }
 
-test "so does a bar that's never at rest" {
+test "a bar that's never at rest gets a line at each quarter" {
   log = log_of(List.filled_by(1001, n => "\rget {n / 10}%"), 20ms)
   expect log == ["~ get 10%", "~ get 25%", "~ get 50%", "~ get 75%", "= get 100% (took 20.0s)"]
 }
@@ -63,7 +63,7 @@ test "a line that stays half written is shown, and then logged whole" {
     == ["~ Linking", "= Linking (took 6.0s)", "| Done"]
 }
 
-test "with progress left out, it's logged once it's finished, even if nothing was added" {
+test "with progress left out, a half-written line is logged when it ends, even with nothing added" {
   expect no_progress_log([("checking... ", 6s), ("yes\n", 0s)]) == ["06.0 | checking... yes"]
   expect no_progress_log([("waiting", 6s), ("\nnext\n", 0s)]) == ["06.0 | waiting", "06.0 | next"]
   expect no_progress_log([("waiting", 6s)]) == ["06.0 | waiting"]
@@ -87,7 +87,7 @@ test "a line that names each file in turn becomes one task" {
   ]
 }
 
-test "so does one in a block, or with a bar, or with lines printed above it" {
+test "a ticker becomes one task in a block, with a bar, or with lines printed above it" {
   expect log_of(List.filled_by(100, n => "^[Af{n}.js\n")).size == 5
   expect log_of(List.filled_by(100, n => "\r^[Kf{n}.js {n}%")) == ["= f99.js 99% (took 0.0s)"]
   log = log_of(List.filled_by(100, n => "\r^[Kok\nf{n}.js"))

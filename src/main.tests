@@ -16,7 +16,7 @@ fn with_build(steps: List<ScriptStep>, code: Int = 0, scene: fn()) {
   })
 }
 
-test "it logs the command's output, and passes on its exit code" {
+test "unspin logs the command's output, and passes on its exit code" {
   with_build([:stdout("one\n"), :sleep(1s), :stdout("two\n")], 3, () => {
     expect run_command("build")
       == CommandResult { exit_code: 3, stdout: "00:00:00.0 | one\n00:00:01.0 | two\n" }
@@ -101,7 +101,7 @@ test "a silent command gets heartbeats" {
   ])
 }
 
-test "they're timed from the start, and don't drift with the polls" {
+test "heartbeats are timed from the start, and don't drift with the polls" {
   expect_log("--heartbeat 1.25s", [:sleep(5.5s)], 0, [
     "00:00:01.2 * still running (idle for 1.2s)",
     "00:00:02.5 * still running (idle for 2.5s)",
@@ -252,7 +252,7 @@ test "a rising count isn't stopped for a word that looks like units of time" {
   ])
 }
 
-test "a rising time is" {
+test "a command in which only a time rises is stopped" {
   text = each("waiting # s", "waiting # ms", "elapsed 1h2m#s")
   with_build(counting(text, 30, 100ms), scene: () => {
     stopped = run_command("--stall 1s build")

@@ -16,19 +16,19 @@ fn training() -> List<Text> {
 
 test "a bar with a metric called \"error\" has a short log" { expect_short_log(training()) }
 
-test "so has one with several metrics after colons" {
+test "a bar with several metrics after colons has a short log" {
   expect_short_log(List.filled_by(200, n => {
     "{n + 1}/200 - loss: 0.{8993 - 7 * n} - mean_absolute_error: 0.{6991 - 9 * n}"
   }))
 }
 
-test "so has one whose metric has an exponent" {
+test "a bar whose metric has an exponent has a short log" {
   expect_short_log(List.filled_by(200, n => {
     "train {(n + 1) / 2}% [err={(899 - n) / 100}.{((899 - n) % 100).zero_pad(2)}e-05]"
   }))
 }
 
-test "a warning on such a bar is logged once" {
+test "a warning on a bar with a moving metric is logged once" {
   var frames = training()
   frames[69] = "train 70/200 error=0.830 warning: loss is NaN"
   log = log_of_frames(frames, 20ms)
@@ -37,7 +37,7 @@ test "a warning on such a bar is logged once" {
   expect with_mark(log, "=") == ["= train 200/200 error=0.700 (took 4.0s)"]
 }
 
-test "other numbers still tell warnings apart" {
+test "codes, versions, hosts and a message's own figures tell warnings apart" {
   warnings: List<Text> = [
     "[1/9] upload failed code=403",
     "[2/9] upload failed code=500",
@@ -115,7 +115,7 @@ test "a moving metric earns one warning line at most, and doesn't end its task" 
   expect with_mark(log, "=").map(line => text_of(line)) == [frames[11]]
 }
 
-test "the task is timed from its first frame" (run: Run) {
+test "a task with a moving metric is timed from its first frame" (run: Run) {
   frames = run.frames()
   if frames[10] == frames[11] { return }  // A finished bar is timed to its last change.
   expect log_of_frames(frames, 200ms).last() == final_line(frames[11], 2.2s)
@@ -167,7 +167,7 @@ table Lookalike   | text: Str {
   marked_message  | "⚠ Warning: 4/9 drift=0.#"
 }
 
-test "any other number tells two warnings apart" {
+test "any number that only looks like a metric tells two warnings apart" {
   (lookalike, place) = (each(Lookalike.all), each(Place.on_row, :in_block))
   texts = [1, 2, 3].map(n => lookalike.text.replace("#", "{n}"))
   logged =
@@ -187,7 +187,7 @@ test "rows that differ only in a metric keep their own final lines when one of t
     == ["= lr=0.1 40% (took 0.2s)", "= lr=0.2 100% (took 0.6s)"]
 }
 
-test "and when another is added below them" {
+test "rows that differ only in a metric keep their own final lines when one is added below" {
   pieces: List<Text> = [
     "lr=0.1 10%\nlr=0.2 10%\n",
     "^[2Alr=0.1 20%\nlr=0.2 30%\n",

@@ -101,7 +101,7 @@ test "whatever a mix leaves showing is logged while the command rests" (mix: Mix
 }
 
 // A drawn mix seldom paints the same words twice running.
-test "so is whatever three strokes leave of one wording" {
+test "whatever three strokes leave of one wording is logged while the command rests" {
   strokes = List.filled_by(3, _ => Stroke {
     move: each(Move.stay, :up),
     words: each(Words.same, :more),
@@ -189,7 +189,9 @@ test "leaving progress out changes no other line, but may log a finished one in 
   }
 }
 
-test "nor does it lose a warning, or whatever a mix leaves showing" (slow: SlowMix) {
+test "leaving progress out loses no warning, and nothing that a mix leaves showing" (
+  slow: SlowMix,
+) {
   log = slow.logs(false).flat_map(part => part)
   for line in left_on_terminal(slow.pieces()) { expect log.any(logged => text_of(logged) == line) }
   slow.mix.expect_warnings_in(log)

@@ -6,7 +6,7 @@ fn likeness(before: Str, after: Str) -> Likeness? {
   )
 }
 
-test "the parts of a reading" {
+test "a reading has a line's gist, name, words and head" {
   reading = read("⠋ worker 2 [==>  ] 45% a.c 3s")
   expect reading.gist == "worker 2 == 45% a.c 3s "
   expect (reading.name, reading.words) == ("worker 2 a.c ", "worker a.c ")
@@ -34,7 +34,7 @@ test "a repainted line is like its earlier self" {
   expect likeness("queue 4/4", "queue 4/6") == :same_name
 }
 
-test "other work isn't" {
+test "a line about other work isn't like the one before it" {
   expect likeness("get a.zip 10%", "get b.zip 20%") is none
   expect likeness("get 100%", "get 0%") is none
   expect likeness("epoch 1: 40%", "epoch 2: 0%") is none

@@ -15,7 +15,7 @@ test "a line whose percentage wobbles is one task" {
 }
 
 // The last frame is first seen with its newline, a tenth of a second late.
-test "one that falls as its words change is another" {
+test "a percentage that falls as its words change begins a new task" {
   first = List.filled_by(7, n => "get a.zip {n * 10}%")
   second = List.filled_by(7, n => "get b.zip {40 + n * 10}%")
   expect log_of_frames(first + second, 100ms)
@@ -52,7 +52,7 @@ fn own_log(place: Place, frames: [Text]) -> List<Text> {
 type Offset = Int where 0 <= it <= 49
 type Floor = Int where 1 <= it <= 50
 
-test "however it wobbles within 49 points, its line is one task" (
+test "however a percentage wobbles within 49 points, its line is one task" (
   gauge: Gauge,
   place: Place,
   floor: Floor,
@@ -182,13 +182,13 @@ test "whichever count drops to 0 or 1 from half its total or more, a new task be
   expect without_progress(timed_log(pieces)) == expected
 }
 
-test "no other fall of a second count does" {
+test "a second count's fall begins a new task just if it's to 0 or 1 from half its total or more" {
   (from, to) = (each(0..=8), each(0..=8))
   frames = List.filled_by(4, n => "[{n + 1}/300] jobs {if n < 2 { from } else { to }}/8")
   expect log_of_frames(frames, 200ms).size == if from >= 4 and to <= 1 { 2 } else { 1 }
 }
 
-test "nor does a size that only seems to fall as its unit changes" {
+test "a size that only seems to fall as its unit changes begins no task" {
   frames = ["1010 KiB", "1020 KiB", "1.0 MiB", "1.1 MiB"].map(size => "[1/3] {size}/1.5 MiB")
   expect log_of_frames(frames, 200ms) == [final_line(frames[3], 800ms)]
 }

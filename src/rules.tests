@@ -61,7 +61,7 @@ test "lines that are never repainted come out unchanged, however they're cut up"
   expect timed_log(pieces) == lines.map(((message, _, _)) => copy "| {message.text}".trim())
 }
 
-test "with progress left out, they do however long they stay half written" (
+test "with progress left out, ordinary lines are unchanged however long they stay half written" (
   lines: [(Message, u8, Pause); 5],
 ) {
   // A warning that stays half written is a `!` line, with or without progress.
@@ -84,7 +84,7 @@ table Indent | output: Str {
   column     | "^[3G"
 }
 
-test "so do lines that fill blank rows, however those and the lines are indented" (
+test "lines that fill blank rows come out unchanged, however they and the rows are indented" (
   lines: [(Indent, Indent, Pause); 3],
 ) {
   blanks = lines.map(((blank, _, _)) => "{blank.output}\n").join("")

@@ -57,7 +57,9 @@ test "rows scroll away at the top, except below the region" {
   expect events_of(["a^[?1049hb"]) == ["0 a$", "0 gone", "100 b"]
 }
 
-test "any actions at all are safe" (actions: List<Action>) {
+test "any actions at all leave the screen its height, and the cursor on it" (
+  actions: List<Action>,
+) {
   var screen = Screen.new(20)
   for action in actions { screen.apply(action, 0s) }
   expect screen.rows.size == height and screen.row < height

@@ -56,7 +56,7 @@ test "frames that differ only in a spinner say the same" (wording: Wording, spin
 }
 
 // A dot or a letter there can't be told from part of the word, so this leaves out two spinners.
-test "so do those where it touches a word and a percentage" {
+test "a spinner that touches a word and a percentage doesn't change what a frame says" {
   word = each(Part.word, :letter, :foreign, :path, :label, :alarm)
   figure = each("0%", "45%", "4.5%", "100%")
   for turn in each(Spinner.line, :dots, :moon, :bars).frames.chars {
@@ -65,7 +65,7 @@ test "so do those where it touches a word and a percentage" {
   }
 }
 
-test "frames that differ in a word or a figure don't" (wording: Wording) {
+test "frames that differ in a word or a figure don't say the same" (wording: Wording) {
   gists = Part.all.map(part => gist(wording.around(part.text))) + [gist(wording.around("|"))]
   expect Set.of(gists).size == gists.size
 }
@@ -86,7 +86,7 @@ test "a spinner earns no line, wherever it stands" (
   expect_two_lines_at_most(wording, spinner, place, pause)
 }
 
-test "nor does its slash, between any two parts" {
+test "a spinner's slash earns no line, between any two parts" {
   wording = Wording { before: [each(Part.all)], after: [each(Part.all), each(Part.word, :alarm)] }
   expect_two_lines_at_most(wording, :line, :on_row, :frame)
 }

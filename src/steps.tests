@@ -34,7 +34,7 @@ test "a count that runs on is one task, while its words change" {
     == ["= - [40/40] Building f40.o (took 12.0s)"]
 }
 
-test "so is any figure that runs on, wherever it stands and however long each wording stays" {
+test "a figure that runs on is one task, wherever it stands and however long each wording stays" {
   figure = each("[N/90]", "N%", "0% N/90")
   (frames, took) = each((1, "4.0s"), (3, "12.0s"), (30, "2m00s"))
   texts = List.filled_by(40, n => "Building fN.o {figure}".replace("N", "{n + 1}"))
@@ -47,7 +47,7 @@ test "a bar that's gone doesn't run on into one that's later drawn on its row" {
   expect log_of(pieces).has("= a 9% (took 0.0s)")
 }
 
-test "nor into one that moves up to its row" {
+test "a bar that's gone doesn't run on into one that moves up to its row" {
   pieces: List<Text> = [
     "a 0%\nb 0%\n",
     "^[2Aa 9%\nb 100% error\n",
@@ -58,7 +58,7 @@ test "nor into one that moves up to its row" {
   expect log_of(pieces).has("= a 9% (took 0.0s)")
 }
 
-test "nor into one that's added below the bars that were below it" {
+test "a bar that's gone doesn't run on into one that's added below the bars that were below it" {
   message = each("", "ok\n")
   pieces: List<Text> = [
     "a 0%\nb 0%\n",
@@ -142,7 +142,7 @@ test "a label is the name before a colon, whatever comes after it" {
     == ["= / {second} (took 0.9s)"]
 }
 
-test "other colons don't make a label, and nor does a bar that starts again keep its task" {
+test "a row is a new task if it has no label or another one, or if its bar starts again" {
   (first, second) = each(
     ("step 1: fetching", "step 2: building"),
     ("get http://a", "get http://b"),
@@ -178,7 +178,7 @@ test "a counter that rests in a block isn't charged for the wait" {
     == ["= a: 5 rows (took 0.5s)", "= b: 29 rows (took 2.9s)"]
 }
 
-test "nor for the time until a warning covers it, if it then comes back" {
+test "a resting counter isn't charged for the time until a warning covers it, if it comes back" {
   frames: List<Text> = ["a: 1 rows", "a: 5 rows", "a: 5 rows", "warning: slow", "a: 5 rows"]
   expect with_mark(log_of(frames.map(frame => "^[A^[K{frame}\n"), 500ms), "=")
     == ["= a: 5 rows (took 0.5s)"]
@@ -322,7 +322,7 @@ fn Block.expect_steps_in(self, log: [Text]) {
     == @finals.sorted()
 }
 
-test "so has every step in a block" (
+test "every step in a block has one final line, with its last state and its own duration" (
   redraw: Redraw,
   pace: Pace,
   files_before: Bool,

@@ -38,7 +38,7 @@ pub fn Stopwatch.forget_before(edit self, start: Duration) {
   @absences.remove_range(0, @absences.find_where(absence => absence.at > start) else @absences.size)
 }
 
-test "it adds up the time away since any start that it hasn't forgotten" (
+test "a stopwatch adds up the time away since any start that it hasn't forgotten" (
   aways: List<u8>,
   forgotten: u8,
   later: u8,

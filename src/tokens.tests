@@ -9,7 +9,7 @@ test "paths, hashes and names stay whole" {
   expect texts("part-1%20b") == "part-1|20b"
 }
 
-test "figures" {
+test "numbers, percentages, sizes and times are each read as what they are" {
   expect meanings("1,234 1.2.3 10.0.0.1:80") == [:number(1234.0), :number(none), :number(none)]
   expect meanings("4.5% 7 % 3MB 2 KiB")
     == [:percent(4.5), :percent(7.0), :amount(3.0, 1e6), :amount(2.0, 1e3)]

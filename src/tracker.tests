@@ -15,7 +15,7 @@ test "a line that's written in pieces is still ordinary" {
   expect log_of(["chec", "king... ", "yes", "\r", "\n"], 500ms) == ["| checking... yes"]
 }
 
-test "so is one that's written on a row that was left blank for it" {
+test "a line that's written on a row that was left blank for it is ordinary" {
   expect log_of(["\n^[A", "^[2Cone\n"], 200ms) == ["|", "|   one"]
 }
 
@@ -26,7 +26,7 @@ test "a line that's reused for other work is another task" {
   ) == ["= get 100% (took 0.5s)", "= get 70% (took 1.0s)", "= unpack (took 0.5s)", "| Done"]
 }
 
-test "so is a bar that starts again before it's half way" {
+test "a bar that starts again before it's half way is another task" {
   expect log_of(["\rget 20%", "\rget 40%", "\r^[Kget 0%", "\rget 100%\n"], 200ms)
     == ["= get 40% (took 0.4s)", "= get 100% (took 0.2s)"]
 }
@@ -126,13 +126,13 @@ test "a warning that's printed once isn't taken for one that was painted over" {
   ]) == ["| get 10%", "| {first}", "| ok", "| {second}", "= get 100% (took 1.2s)"]
 }
 
-test "nor for one whose row it takes" {
+test "a message that's printed once isn't taken for one with its level whose row it takes" {
   level = each("warning", "error[E1]", "npm WARN x", "DeprecationWarning", "note", "INFO")
   expect log_of(["{level}: slow mirror\n", "^[A^[K{level}: unused x\n"], 200ms)
     == ["| {level}: slow mirror", "| {level}: unused x"]
 }
 
-test "nor for the one before that" {
+test "a warning that's printed again after another on its row is logged again" {
   texts = ["warning: slow mirror", "warning: unused x", "warning: slow mirror"]
   expect log_of(texts.map(text => "^[A^[K{text}\n"), 200ms) == texts.map(text => "| {text}")
 }
@@ -143,7 +143,7 @@ test "a line that's printed in place of a ticker in a block is ordinary" {
     == ["= f8.js (took 0.6s)", "| Done", "| next"]
 }
 
-test "so is one that's printed in place of a bar, though its figure is higher" {
+test "a line that's printed in place of a bar in a block is ordinary, though its figure is higher" {
   bar: List<Text> = ["get 10%\n", "^[Aget 30%\n", "^[A^[Kcoverage 80%\n"]
   expect log_of(bar, 200ms) == ["| get 10%", "= get 30% (took 0.4s)", "| coverage 80%"]
   expect log_of(bar + ["get 100%\n"], 200ms)
@@ -167,7 +167,7 @@ test "a folded line that finishes while it stands doesn't hold up the log" {
   expect live_log(files + rest).last() == "| next"
 }
 
-test "nor does one that's drawn again and left half written" {
+test "a folded line that's drawn again and left half written doesn't hold up the log" {
   files = List.filled_by(9, n => (copy "^[A^[Kf{n}.js\n", 100ms))
   rest: List<(Text, Duration)> = [("^[A^[Klink\n", 200ms), ("^[Alink", 200ms), (" more", 40s)]
   expect live_log(files + rest).last_items(2) == ["= f8.js (took 0.6s)", "~ link more"]

@@ -13,14 +13,14 @@ test "an encode is one task while its speed moves" {
   expect_one_task(List.filled_by(10, n => "frame={n + 1}00 speed=1.{11 + n}x"))
 }
 
-test "and while its padded figures all move" {
+test "an encode is one task while its padded figures all move" {
   expect_one_task(List.filled_by(10, n => {
     (frame, size) = ("{120 * (n + 1)}".pad_start(5), "{256 * (n + 1)}".pad_start(6))
     "frame={frame} size={size}kB bitrate= {411 + n}.4kbits/s speed=  {11 + n}x"
   }))
 }
 
-test "a hash is still a word" {
+test "a hash after an equals sign is a word, so a new one begins a new task" {
   frames = List.filled_by(20, n => {
     "{spinner(n)} fetch commit={if n < 10 { "3fa9bc" } else { "7de210" }}"
   })
@@ -63,7 +63,7 @@ table Unit         | text: Str {
 
 type Value = Int where 1 <= it <= 99
 
-test "the log is the same as with the bare number" (
+test "a number with a unit after an equals sign gives the same log as the bare number" (
   wording: Wording,
   notation: Notation,
   unit: Unit,
@@ -105,7 +105,7 @@ test "a speed may grow until it has an exponent" {
   expect_one_task(speeds.map(speed => "size=9kB speed={speed}x"))
 }
 
-test "anything else with letters in it is still a word, and begins a new task" {
+test "a figure with letters is a word that begins a new task, unless they're a unit after =" {
   wording = each(
     "commit=#fa9bc",
     "commit=#e4abc",

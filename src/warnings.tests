@@ -5,7 +5,7 @@ import ./readings
 
 fn key_of(line: Str) -> Text? { readings.read(line).warning }
 
-test "what counts as a warning" {
+test "a warning word makes a warning, unless it's part of a name or its tally is zero" {
   expect key_of(
     each(
       "WARN slow",
@@ -72,7 +72,7 @@ test "warnings that differ only in a figure are each logged" {
   expect log_of(["{first}\r{second}\r^[K"]) == ["! {first}", "= {second} (took 0.0s)"]
 }
 
-test "so are warnings that differ only in a place, a quoted symbol or a numbered label" {
+test "warnings that differ only in a place, a quoted symbol or a numbered label are each logged" {
   (first, second) = each(
     ("a.c:3:5: warning: unused x", "a.c:9:7: warning: unused x"),
     ("error: expected ';'", "error: expected ')'"),

@@ -39,20 +39,20 @@ fn named(pieces: [(Text, Duration)], heartbeat: Duration) -> List<Text> {
   own_lines(pieces, Limits { heartbeat }).map(line => copy line.cut(')').1 else "")
 }
 
-test "a task that has its final line isn't named, and nor is an ordinary line" {
+test "a heartbeat names no ordinary line, and no task that has its final line" {
   expect named([("title\na 1%\ra 2%", 0.1s), (each("\n", "\r^[K"), 1.6s)], 0.5s) == ["", "", ""]
 }
 
-test "a half-written line is named, even once it has been shown as progress" {
+test "a heartbeat names a half-written line, even once it has been shown as progress" {
   expect named([("ok\nContinue? ", 10s)], 4s) == [": Continue?", ": Continue?"]
 }
 
-test "a task is named between its erasure and its next frame" {
+test "a heartbeat names a task between its erasure and its next frame" {
   pieces: List<(Text, Duration)> = [("a 1%\ra 2%", 0.8s), ("\r^[K", 0.4s), ("a 2%", 0.3s)]
   expect named(pieces, 1s) == [": a 2%"]
 }
 
-test "a status line that's pinned to the bottom is named last" {
+test "a heartbeat names a status line that's pinned to the bottom last" {
   scrolled = "^[1;99r{"\n".repeat(120)}"
   pieces: List<(Text, Duration)> = [
     ("{scrolled}a 1%^7^[100;1Hall 1%^8", 0.1s),
@@ -63,7 +63,7 @@ test "a status line that's pinned to the bottom is named last" {
   expect named(pieces, 1.4s) == [": a 3%; all 3%"]
 }
 
-test "a ticker is named by its present wording" {
+test "a heartbeat names a ticker by its present wording" {
   frame = each("\r^[Kf#.c", "^[A^[Kf#.c\n")
   pieces = List.filled_by(19, n => (frame.replace("#", "{n}"), 100ms))
   expect named(pieces, 1.2s).map(text => text[..4]) == [": f1"]
@@ -139,7 +139,7 @@ test "a display that's stuck is stopped on time, whatever moves in it" (
   expect line.contains(" * stopping (idle for 1.") and line.contains("get 4%")
 }
 
-test "one that advances just in time never is, and its log is unchanged" (
+test "a display that advances just in time is never stopped, and its log is unchanged" (
   layout: Layout,
   restless: Restless,
   pace: Millis,
@@ -148,16 +148,16 @@ test "one that advances just in time never is, and its log is unchanged" (
   expect watched_log(frames, Limits { stall: 1ms * pace + 1us }) == watched_log(frames, Limits {})
 }
 
-test "nor is one whose wordings take turns too fast to see" {
+test "a display whose wordings take turns too fast to see isn't stopped" {
   expect stops(List.filled(1500, (copy "\r^[Kreading\r^[Kwriting", 1ms)), 5ms) == []
 }
 
-test "an advance that only looks like a line drawn again is in time too" {
+test "an advance that only looks like a line drawn again puts off the stall limit" {
   pieces: List<(Text, Duration)> = [("ok\n", 0.95s), ("^[A^[Jok\nok\n", 0.05s), ("", 0.5s)]
   expect stops(pieces, 1s) == []
 }
 
-test "a late advance doesn't call it off, or earn a second line" {
+test "a late advance doesn't call off a stop, or earn a second line" {
   expect stops([("a\n", 1.5s), ("b\n", 3s)], 1s) == ["01.0 * stopping (idle for 1.0s)"]
 }
 

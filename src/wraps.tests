@@ -13,7 +13,7 @@ test "lines above a bar that wraps aren't lost when it's erased" {
   expect timed_log(pieces, 20) == ["| ok", "| {bar} 1%", "| ok", "| ok", "= {bar} 3% (took 0.2s)"]
 }
 
-test "nor are lines that are padded to the edge in place of a newline" {
+test "lines that are padded to the edge in place of a newline aren't lost" {
   frames = List.filled_by(4, n => "\r^[2K" + "said{n}".pad_end(20) + "get {n + 1}%".pad_end(20))
   expect timed_log(frames.map(frame => (frame, 200ms)), 20)
     == ["| said0", "| said1", "| said2", "| said3", "= get 4% (took 0.8s)"]
@@ -68,7 +68,7 @@ fn Style.logged(self, line: Str) -> List<Text> {
   line.bytes.chunks(width).map(row => row.utf8_lossy())
 }
 
-test "the tool's messages appear once and in order, and its bars are kept, however long they are" (
+test "a tool's messages appear once and in order, and its bars are kept, however they wrap" (
   style: Style,
   is_at_bottom: Bool,
   lengths: [Length; 2],
