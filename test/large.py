@@ -1,16 +1,12 @@
 #!/usr/bin/env python3
 """Sends large outputs through a real terminal, and checks the whole log."""
-import os
 import re
-import subprocess
+
+from harness import entries_for
 
 
 def log_of(output, *options):
-    with open("output", "w", encoding="utf-8") as file:
-        file.write(output)
-    command = [os.environ["PROGRAM"], *options, "cat", "output"]
-    log = subprocess.run(command, stdout=subprocess.PIPE, check=True, timeout=50).stdout.decode()
-    return [re.sub(r" \(took \S+\)$", "", line[11:]) for line in log.splitlines()]
+    return [re.sub(r" \(took \S+\)$", "", entry) for entry in entries_for(output, *options)]
 
 
 def without_progress(log):

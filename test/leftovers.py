@@ -1,21 +1,9 @@
 #!/usr/bin/env python3
 """Tries commands that leave a process running, with the terminal still open."""
 import os
-import subprocess
 import time
-from concurrent.futures import ThreadPoolExecutor
 
-
-def run(script, *arguments):
-    command = [os.environ["PROGRAM"], "bash", "-c", script, "bash", *arguments]
-    done = subprocess.run(command, stdout=subprocess.PIPE, timeout=15)
-    return done.returncode, [line[11:] for line in done.stdout.decode().splitlines()]
-
-
-def try_all(check, cases):
-    with ThreadPoolExecutor(4) as pool:
-        list(pool.map(lambda case: check(*case), cases))
-
+from harness import run, try_all
 
 # It stops by itself once the terminal has closed.
 CHATTER = """
@@ -29,9 +17,10 @@ except OSError:
 """
 
 
-def ends_with_the_command(text, pause):
+def ends_with_the_command(case):
+    text, pause = case
     script = 'trap "" HUP; echo built; python3 -c "$@" & sleep 0.5; exit 3'
-    code, log = run(script, CHATTER, text, str(pause))
+    code, log = run("bash", "-c", script, "bash", CHATTER, text, str(pause), timeout=15)
     assert (code, log[0]) == (3, "| built"), (text, pause, code, log[:3])
 
 
@@ -41,12 +30,13 @@ try_all(
 )
 
 
-def goes_on_as_without_unspin(n, start, ending):
+def goes_on_as_without_unspin(case):
     """The helper prints once the command has ended, and works on after unspin has."""
+    n, (start, ending) = case
     helper = f"(while [ ! -e ended{n} ]; do sleep 0.01; done; sleep 0.05; echo late; {{}})"
     work = f"sleep 1; touch worked{n}"
     script = f"{start.format(helper.format(work))} sleep 0.1; touch ended{n}; {ending[0]}"
-    assert run(script) == (ending[1], ["| late"]), script
+    assert run("bash", "-c", script, timeout=15) == (ending[1], ["| late"]), script
 
     deadline = time.monotonic() + 15
     while not os.path.exists(f"worked{n}"):
@@ -57,4 +47,4 @@ def goes_on_as_without_unspin(n, start, ending):
 STARTS = ["{} &", "exec > >({});", "(true | {} &);"]
 ENDINGS = [("exit 0", 0), ("exit 3", 3), ("kill -KILL $$", 137), ("kill -TERM $$", -15)]
 cases = [(start, ending) for start in STARTS for ending in ENDINGS]
-try_all(goes_on_as_without_unspin, [(n, *case) for n, case in enumerate(cases)])
+try_all(goes_on_as_without_unspin, enumerate(cases))

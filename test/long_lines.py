@@ -1,8 +1,8 @@
 #!/usr/bin/env python3
 """Checks that a line's time grows with its length, and no faster, whatever it's made of."""
-import os
 import resource
-import subprocess
+
+from harness import entries_for
 
 PIECES = [
     "word ", "a.b-c/", "12 ", "1.2,3:", "3/10 ", "45% ", "1.5 MB/s ", "a.c:3:15 ", "a: ", "⠋", "==> ",
@@ -18,12 +18,8 @@ def cpu_seconds():
 
 def seconds_for(piece, count):
     line = piece * count + "end"
-    with open("output", "w", encoding="utf-8") as file:
-        file.write(line + "\n")
     before = cpu_seconds()
-    command = [os.environ["PROGRAM"], "cat", "output"]
-    log = subprocess.run(command, stdout=subprocess.PIPE, check=True, timeout=50).stdout.decode()
-    assert log.endswith(f" | {line}\n"), piece
+    assert entries_for(line + "\n")[-1] == f"| {line}", piece
     return cpu_seconds() - before
 
 

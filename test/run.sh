@@ -41,7 +41,7 @@ expect_text out '[--]'
 
 # An option after the command is the command's.
 expect_exit 0 "$PROGRAM" echo --no-progress
-test "$(cut -c 12- out)" = '| --no-progress'
+test "$(cut -d ' ' -f 2- out)" = '| --no-progress'
 
 # Input reaches the command untouched, and a question on the terminal doesn't hang.
 printf 'a\003\004\r\nb' > in

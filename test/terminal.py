@@ -1,23 +1,20 @@
 #!/usr/bin/env python3
 """Checks that no process waits for typing at its terminal, or is suspended for using it."""
 import itertools
-import os
-import subprocess
 import sys
 import time
-from concurrent.futures import ThreadPoolExecutor
+
+from harness import run, try_all
 
 
-def run(*command):
-    """Returns the exit code and the log without its stamps. A command that hangs gets 124."""
-    watched = [os.environ["PROGRAM"], "--stall", "3s", *command]
-    done = subprocess.run(watched, stdin=subprocess.DEVNULL, stdout=subprocess.PIPE, timeout=20)
-    return done.returncode, [line[11:] for line in done.stdout.decode().splitlines()]
+def run_watched(*command):
+    """A command that hangs is stopped, and gets the exit code 124."""
+    return run("--stall", "3s", *command)
 
 
 def log_of_quick_script(script):
     began = time.monotonic()
-    code, log = run("sh", "-c", script)
+    code, log = run_watched("sh", "-c", script)
     assert code == 0 and time.monotonic() - began < 1, (script, code, log)
     return log
 
@@ -110,10 +107,9 @@ WAYS = ["at once", "when ready"]
 
 
 def outcome(case):
-    return case, run(sys.executable, "-S", "-c", READERS, *case)
+    return case, run_watched(sys.executable, "-S", "-c", READERS, *case)
 
 
-with ThreadPoolExecutor(8) as pool:
-    outcomes = list(pool.map(outcome, itertools.product(PLACES, MODES, ROUTES, WAYS)))
+outcomes = try_all(outcome, itertools.product(PLACES, MODES, ROUTES, WAYS), at_once=8)
 wrong = [(case, found) for case, found in outcomes if found != (0, ["| ended"])]
 assert not wrong, (f"{len(wrong)} of {len(outcomes)} went wrong", wrong[0])
