@@ -259,3 +259,10 @@ test "a command in which only a time rises is stopped" {
     expect stopped.exit_code == 124 and stopped.stdout.starts_with("00:00:01.0 * stopping")
   })
 }
+
+test "a command is stopped while only its minutes or hours rise, and not while its iterations do" {
+  (text, code) = each(("waiting # minutes", 124), ("waiting # hours", 124), ("waiting #it", 0))
+  with_build(counting(text, 20, 100ms) + [:stdout("\n")], scene: () => {
+    expect run_command("--stall 1s build").exit_code == code
+  })
+}

@@ -117,6 +117,23 @@ test "a row of a block that takes another's place is another task" {
     == last_states.sorted()
 }
 
+test "a percentage that drops to zero beside a rising count is a new task only under a new name" {
+  figures = [("3/9", 20), ("3/9", 40), ("4/9", 0), ("4/9", 30)]
+  unnamed = figures.map(((count, percent)) => "{count} files, this one {percent}%")
+  expect log_of_frames(unnamed, 300ms) == ["= 4/9 files, this one 30% (took 1.2s)"]
+
+  named: List<Text> = ["3/9 a.zip 20%", "3/9 a.zip 40%", "4/9 b.zip 0%", "4/9 b.zip 30%"]
+  expect log_of_frames(named, 300ms)
+    == ["= 3/9 a.zip 40% (took 0.6s)", "= 4/9 b.zip 30% (took 0.6s)"]
+}
+
+test "a small fall under a new number is a wobble on the cursor's row, and a new task in a block" {
+  frames: List<Text> = ["part 1 50%", "part 1 60%", "part 2 40%", "part 2 45%"]
+  expect log_of_frames(frames, 300ms) == ["= part 2 45% (took 1.2s)"]
+  expect log_of(Place.in_block.drawing(frames), 300ms)
+    == ["| part 1 50%", "= part 1 60% (took 0.6s)", "| part 2 40%", "= part 2 45% (took 0.3s)"]
+}
+
 // A count that falls
 
 test "each of three bars with two counts has its own duration" {

@@ -127,3 +127,12 @@ test "a warning that runs into a number isn't lost as its unit" {
   frames[4] += each("timeout", "WARN", "retrying")
   expect log_of_frames(frames, each(Pause.all).length).any(line => text_of(line) == frames[4])
 }
+
+// Units that the log and idle time read differently
+
+test "a warning's minutes are a time to the log, and its hours are a number that tells two apart" {
+  expect log_of_frames([4, 3, 2].map(n => "retrying in {n} minutes"), 500ms)
+    == ["= retrying in 2 minutes (took 1.5s)"]
+  expect log_of_frames([4, 3, 2].map(n => "retrying in {n} hours"), 500ms)
+    == ["! retrying in 4 hours", "! retrying in 3 hours", "= retrying in 2 hours (took 1.5s)"]
+}

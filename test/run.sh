@@ -18,6 +18,11 @@ expect_text() {
   grep -qF -- "$2" "$1" || { echo "expected '$2' in $1, but got: $(cat "$1")"; exit 1; }
 }
 
+# Prints the last log without its stamps.
+entries() {
+  cut -d ' ' -f 2- out
+}
+
 # Both outputs are on a terminal of the size that was asked for, and it starts no pager.
 expect_exit 0 "$PROGRAM" -w 77 sh -c 'test -t 1 && test -t 2 && stty size <&1 && echo "$PAGER"'
 expect_text out '100 77'
@@ -29,10 +34,24 @@ expect_exit 1 "$PROGRAM" python3 -c 'import os; os.tcgetpgrp(1)'
 expect_text out 'Inappropriate ioctl'
 expect_exit 0 "$PROGRAM" python3 -c 'import os; os.setpgrp()'
 
-# It can open its terminal again, though not as /dev/tty.
+# It can't open /dev/tty, so a question there fails before it reads.
+expect_exit 1 timeout 20 "$PROGRAM" bash -c 'read answer < /dev/tty'
+expect_text out '/dev/tty: No such device or address'
+
+# It can open its terminal again by other names.
 expect_exit 0 timeout 20 "$PROGRAM" stty -F /dev/stdout -echo
 expect_exit 0 "$PROGRAM" sh -c 'echo again > /dev/stderr'
 expect_text out '| again'
+
+# It gets unspin's environment, with a few changes, and none of the variables that mark its copies.
+expect_exit 0 env COLUMNS=50 LINES=9 TERM=dumb GIT_PAGER=less KEPT=yes "$PROGRAM" env
+changed=$(entries | grep -E '^\| ((COLUMNS|LINES|TERM|GIT_PAGER|KEPT)=|UNSPIN_)' | sort | tr '\n' ' ')
+test "$changed" = '| GIT_PAGER=cat | KEPT=yes | TERM=xterm '
+
+# It gets unspin's other open files.
+expect_exit 0 "$PROGRAM" sh -c 'echo side >&3; echo main' 3> side
+test "$(entries)" = '| main'
+echo side | cmp - side
 
 # It may be unspin.
 expect_exit 0 "$PROGRAM" "$PROGRAM" printf '[%s]\n' -- -w
@@ -41,13 +60,13 @@ expect_text out '[--]'
 
 # An option after the command is the command's.
 expect_exit 0 "$PROGRAM" echo --no-progress
-test "$(cut -d ' ' -f 2- out)" = '| --no-progress'
+test "$(entries)" = '| --no-progress'
 
 # Input reaches the command untouched, and a question on the terminal doesn't hang.
 printf 'a\003\004\r\nb' > in
 expect_exit 0 "$PROGRAM" sh -c 'cat > copy' < in
 cmp in copy
-expect_exit 1 timeout 20 "$PROGRAM" bash -c 'read answer < /dev/tty'
+expect_exit 1 timeout 20 "$PROGRAM" bash -c 'read answer < /dev/stderr'
 expect_exit 1 timeout 20 "$PROGRAM" bash -c 'read -s -n1 answer < /dev/stderr'
 
 expect_exit 3 "$PROGRAM" sh -c 'echo oops >&2; exit 3'

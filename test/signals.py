@@ -34,6 +34,14 @@ process.terminate()
 assert next_entry(process) == "| cleaning up"
 assert process.wait(10) == 7
 
+# The same goes for each other signal that's passed on.
+for name in ["USR1", "USR2", "QUIT", "HUP"]:
+    process = start_script(f'trap "echo got it; exit 7" {name}; echo ready; sleep 5 & wait')
+    assert next_entry(process) == "| ready"
+    process.send_signal(signal.Signals[f"SIG{name}"])
+    code, log = finish(process)
+    expect((code, log[-1]), (7, "| got it"))
+
 # The command doesn't outlive a wrapper that's killed, or one whose reader has gone.
 process = start_script("echo $$; exec sleep 40")
 pid = pid_from(process)

@@ -1,5 +1,6 @@
 #!/usr/bin/env python3
 """Tries --stall and --heartbeat on real commands, with real signals and slow readers."""
+import os
 import re
 import signal
 import time
@@ -31,6 +32,16 @@ def a_command_that_ignores_the_signal_is_killed_with_its_group():
     assert 3 <= time.monotonic() - began < 5
     time.sleep(0.2)
     assert state_of(int(text_of("ignoring"))) in ("gone", "Z")
+
+
+def the_rest_of_its_group_is_spared_if_the_command_ends_in_time():
+    began = time.monotonic()
+    script = '(trap "" TERM; sleep 4; touch spared) & sleep 30'
+    expect(outcome(start("--stall", "1s", "sh", "-c", script)), (124, [STOPPING]))
+    assert time.monotonic() - began < 3
+    while not os.path.exists("spared"):
+        assert time.monotonic() - began < 10
+        time.sleep(0.05)
 
 
 def a_late_advance_does_not_call_off_the_stop():
@@ -94,6 +105,7 @@ def heartbeats_come_while_the_command_runs():
 CHECKS = [
     a_stopped_commands_last_words_are_logged,
     a_command_that_ignores_the_signal_is_killed_with_its_group,
+    the_rest_of_its_group_is_spared_if_the_command_ends_in_time,
     a_late_advance_does_not_call_off_the_stop,
     a_suspended_command_is_stopped_and_may_clean_up,
     a_command_that_has_closed_its_output_is_stopped,

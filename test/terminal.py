@@ -19,8 +19,16 @@ def log_of_quick_script(script):
     return log
 
 
-assert log_of_quick_script('timeout 10 sh -c "read x </dev/tty"; echo after')[-1] == "| after"
-assert log_of_quick_script("stty sane </dev/tty; read x </dev/tty; echo after")[-1] == "| after"
+PROMPTS = ['timeout 10 sh -c "read x <{0}"; echo after', "stty sane <{0}; read x <{0}; echo after"]
+for prompt in PROMPTS:
+    # /dev/tty can't be opened, so a prompt there fails before it reads.
+    *complaints, last = log_of_quick_script(prompt.format("/dev/tty"))
+    assert complaints and all("/dev/tty" in line for line in complaints), complaints
+    assert last == "| after"
+
+    # /dev/stderr can, and a read of it finds the end of input.
+    assert log_of_quick_script(prompt.format("/dev/stderr")) == ["| after"]
+
 assert log_of_quick_script("timeout 10 stty -echo <&1; echo $?") == ["| 0"]
 
 # What unspin types to end a read isn't echoed.
@@ -28,16 +36,24 @@ assert log_of_quick_script("stty echo -icanon min 9 <&1; sleep 0.2; echo after")
 
 # Any process, with any modes, and any way to reach the terminal
 
-# Sets the modes, and then reads to the end in several processes at once. A supervisor, as a shell
-# is, says whether each ended or was suspended.
+# Sets the modes, finds that /dev/tty can't be opened, and then reads to the end by another route, in
+# several processes at once. A supervisor, as a shell is, says whether each ended or was suspended.
 READERS = """
-import os, select, sys, termios, time
+import errno, os, select, sys, termios, time
 place, modes, route, way = sys.argv[1:]
 
 def reach():
     if route.isdigit():
         return int(route)
     return os.open(os.ttyname(1) if route == "by name" else route, os.O_RDWR)
+
+def expect_no_dev_tty():
+    try:
+        os.open("/dev/tty", os.O_RDWR)
+    except OSError as error:
+        assert error.errno == errno.ENXIO, error
+    else:
+        assert False, "/dev/tty was opened"
 
 def set_modes(terminal):
     found = termios.tcgetattr(terminal)
@@ -61,8 +77,9 @@ def read_to_end():
         os.setpgid(0, 0)
     if modes != "as given":
         set_modes(1)
+    expect_no_dev_tty()
+    terminal = reach()
     try:
-        terminal = reach()
         if way == "when ready":
             select.select([terminal], [], [])
         data = b"".join(iter(lambda: os.read(terminal, 999), b""))
@@ -102,7 +119,7 @@ MODES = [
     "as given", "lines", "lines with no EOF key", "lines with Ctrl-D to interrupt", "keys",
     "many keys", "no keys", "slow keys",
 ]
-ROUTES = ["/dev/tty", "1", "2", "/dev/stderr", "by name"]
+ROUTES = ["1", "2", "/dev/stderr", "by name"]
 WAYS = ["at once", "when ready"]
 
 
