@@ -264,6 +264,10 @@ These are known faults:
 - So is a bar that runs past 100% or its total, or seems to, as at "1020 KiB/1.0 MiB".
 - A row of tens of thousands of dots with a spinner at its end takes minutes, and holds the command
   up.
+- unspin types Ctrl-D every 50 ms to end any read. If a process changes the terminal's control
+  characters at that very instant, the key takes its new meaning. So it may be read as data, or
+  interrupt the command if it has been made the interrupt key. On a busy machine, test/terminal.py
+  sometimes fails for that reason.
 
 ## Running it
 Options go before the command:
