@@ -1,5 +1,7 @@
 // Tells a change that shows work from one that only shows time passing.
+import ./figures
 import ./tokens { Token }
+import ./units
 
 // What matters about a line's text, in deciding whether the next is an advance. A length leaves out
 // blanks, which come and go as padding, and is the greatest that the line has had.
@@ -14,7 +16,7 @@ pub fn Appearance.of(text: Str) -> Appearance {
   length = visible_length(text)
   var substance = "", untimed_length = length
   for index, token in parts {
-    if is_timing(token) or has_timing_unit(parts, index) or has_timing_unit(parts, index - 1) {
+    if is_in_timing(parts, index) {
       untimed_length -= visible_length(token.text)
     } else {
       substance.add(token.text)
@@ -44,34 +46,16 @@ fn visible_length(text: Str) -> Size {
   text.bytes.count(byte => not byte.is_space() and byte is not 0x80..=0xbf)
 }
 
-// Whether one token is a time or a rate. Besides those that the log knows, that's any like
-// "3.2batch/s". But "120it" is a count, and is all that moves on a bar with no total.
-fn is_timing(token: Token) -> Bool {
-  if token.meaning is :timing { return token.text.has('/') or not token.text.ends_with("it") }
-  token.text[0].is_digit() and is_timing_unit(token.text[token.text.skip(0, figure_characters)..])
-}
-
-const figure_characters = ascii_set("0123456789.,")
-
-// Whether this token and the next are like "120 rows/s" or "120/s". In "frame 120 fps=30" and
-// "step 120 tok/s 30", the unit names the figure after it.
-pub fn has_timing_unit(parts: [Token], index: Int) -> Bool {
-  figure = parts.get(index) else return false
-  unit = parts.get(index + 1) else return false
-  if figure.meaning is not :number(some(_)) | :amount(_, _) or unit.meaning is not :word {
-    return false
+// Whether a token is a time or a rate to idle time, or a part of one. See units.stet.
+fn is_in_timing(parts: [Token], index: Size) -> Bool {
+  token = parts[index]
+  is_whole = if token.meaning is :timing {
+    not units.counts_iterations(token.text)
+  } else {
+    figures.is_loose_timing(token)
   }
 
-  if unit.is_attached { return is_period(unit.text) }
-  is_name = unit.next_byte is some('=' | ':') or parts.get(index + 2)?.meaning is some(:number(_))
-  is_timing_unit(unit.text) and not is_name
-}
-
-fn is_timing_unit(unit: Str) -> Bool {
-  if unit.cut_last('/').1 is some(period) { return is_period(period) }
-  unit is "secs" | "mins" | "hr" | "hrs" | "hour" | "hours" | "fps" or unit.ends_with("bps")
-}
-
-fn is_period(word: Str) -> Bool {
-  word is "s" | "sec" | "second" | "min" | "minute" | "h" | "hour"
+  is_whole
+    or figures.begins_loose_timing(parts, index)
+    or figures.begins_loose_timing(parts, index - 1)
 }

@@ -1,8 +1,9 @@
 // One line of the command's output, followed through its repaints. A line that's never repainted is
 // ordinary, and any other is a task. These rules say which of its states go in the log.
 import ./entries { Entry, Kind }
+import ./figures { Progress }
 import ./journal { Journal }
-import ./readings { Likeness, Progress, Reading }
+import ./readings { Likeness, Reading }
 import ./screen { Frame, RowId }
 
 // What lasts less than this is animation, unless it's a step. A task also gets no progress lines

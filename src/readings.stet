@@ -1,22 +1,8 @@
 // Works out what a line says, and whether one line is a later state of another.
+import ./figures { Progress }
 import ./screen { Frame }
 import ./tokens { Token }
 import ./warnings
-
-// A count up to this many is of a job's steps, each of which is worth naming in the log.
-const max_steps = 20.0
-
-pub type Percent = Int where 0 <= it <= 100
-
-// `figure` is `done` as it's written, without its unit.
-pub data Progress {
-  done: F64,
-  figure: F64,
-  total: F64,
-  percent: Percent,
-  first_token: Size,
-  counts_steps: Bool,
-}
 
 // Each Text after the first is some of the line's tokens, with a space after each. The examples are
 // for "⠋ worker 2 [==>  ] 45% a.c 3s".
@@ -42,9 +28,9 @@ pub fn read(take text: Text) -> Reading {
   claim result.gist.bytes == spelled_out(tokens.split(old text))
 
   var parts = tokens.split(text)
-  counts = find_counts(parts)
+  counts = figures.find_counts(parts)
   fraction: Progress? = counts.first()
-  progress = find_percent(parts) else fraction
+  progress = figures.find_percentage(parts) else fraction
   is_at_zero = progress?.done == 0.0 and (fraction is none or fraction?.done == 0.0)
   var gist = ""
   for index, token in parts {
@@ -71,7 +57,7 @@ pub fn read(take text: Text) -> Reading {
       add_token(edit marks, token)
     } else if token.meaning is :metric {
       add_token(edit metrics, token)
-    } else if token.meaning is :number(_) and not is_in_fraction(parts, index) {
+    } else if token.meaning is :number(_) and not figures.is_in_count(parts, index) {
       add_token(edit name, token)
     }
   }
@@ -116,60 +102,10 @@ fn add_token(edit text: Text, token: Token) {
 // The 1.5 in "get: 1.5/3 MB" stays a part of its count.
 fn mark_metrics(edit parts: [Token]) {
   for index in 0..parts.size {
-    if parts[index].may_be_metric and not is_in_fraction(parts, index) {
+    if parts[index].may_be_metric and not figures.is_in_count(parts, index) {
       parts[index].meaning = :metric
     }
   }
-}
-
-fn find_percent(parts: [Token]) -> Progress? {
-  for index, token in parts {
-    if token.meaning is :percent(done) and done.to_int(0, 100) is some(percent) {
-      return Progress {
-        done,
-        figure: done,
-        total: 100.0,
-        percent,
-        first_token: index,
-        counts_steps: false,
-      }
-    }
-  }
-
-  none
-}
-
-fn find_counts(parts: [Token]) -> List<Progress> {
-  var counts = List<Progress>()
-  for index in 0..parts.size {
-    if fraction_at(parts, index) is some(count) { counts.push(count) }
-  }
-
-  counts
-}
-
-pub fn is_in_fraction(parts: [Token], index: Size) -> Bool {
-  fraction_at(parts, index) is not none or (index > 0 and fraction_at(parts, index - 1) is not none)
-}
-
-// Reads "3/10", "1.5/3 MB" or "900kB/3MB". A date such as 1/6/2027 isn't a fraction.
-fn fraction_at(parts: [Token], index: Size) -> Progress? {
-  first = parts[index]
-  second = try parts.get(index + 1)
-  if not second.follows_slash or parts.get(index + 2)?.is_attached == true { return none }
-  is_total = first.is_attached or (first.follows_slash and not second.is_attached)
-  if is_total and index > 0 and parts[index - 1].meaning is :number(_) { return none }
-
-  (figure, done, total) = match (first.meaning, second.meaning) {
-    (:number(some(a)), :number(some(b))) => (a, a, b)
-    (:number(some(a)), :amount(b, unit)) => (a, a * unit, b * unit)
-    (:amount(a, a_unit), :amount(b, b_unit)) => (a, a * a_unit, b * b_unit)
-    else => return none
-  }
-
-  if done > total { return none }
-  percent = try (done / total * 100.0).to_int(0, 100)
-  Progress { done, figure, total, percent, first_token: index, counts_steps: total <= max_steps }
 }
 
 pub fn Reading.fraction(self) -> Progress? { @counts.first() }

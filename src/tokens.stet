@@ -1,13 +1,14 @@
 // Splits a line into the parts that mean something. All the rest is decoration, which is how any
 // spinner is recognized without a list of them.
 import unicode
+import ./units
 
 pub type Meaning =
   | word
   | number(F64?)            // with no known unit. It has no value if it's like 1.2.3
   | amount(F64, unit: F64)  // such as 3.5 MB
   | percent(F64)
-  | timing  // a time or a rate
+  | timing  // a time or a rate that the log knows. See units.stet
   | metric  // such as the 0.5 of "45% loss=0.5". It takes the whole line to tell
   | mark    // a symbol of success or failure
   | bar     // the filled part of a bar
@@ -43,38 +44,8 @@ table is_quote(char: Char) -> Bool {
 // The spinners ".oOo" and "v<^>" are drawn with letters.
 fn is_spinner_letter(word: Str) -> Bool { word is "o" | "O" | "v" }
 
-table size_unit(unit: Str) -> F64? {
-  "B" or "bytes"                               => 1.0
-  "k" or "K" or "kB" or "KB" or "KiB" or "kiB" => 1e3
-  "M" or "MB" or "MiB"                         => 1e6
-  "G" or "GB" or "GiB"                         => 1e9
-  "T" or "TB" or "TiB"                         => 1e12
-  else                                         => none
-}
-
 const name_characters =
   ascii_set_where(c => c is 'a'..='z' | 'A'..='Z' | '0'..='9' | '.' | '_' | '-' | '/' | '@')
-
-const digit_characters = ascii_set("0123456789")
-
-fn is_timing_unit(unit: Str) -> Bool {
-  unit is "d" | "h" | "m" | "s" | "ms" | "it"
-    or unit is "sec" | "min" | "second" | "seconds" | "minute" | "minutes"
-}
-
-// Whether it's the rest of a time such as "1m30s" or "1h30", whose units get smaller.
-fn ends_compound_time(text: Str) -> Bool {
-  var rest = text
-  for unit in ["h", "m", "s", "ms"] {
-    after = rest.strip_prefix(unit) else continue
-    if after.is_empty() { return true }
-    if not after[0].is_digit() { continue }
-    rest = after[after.skip(0, digit_characters)..]
-    if rest.is_empty() { return unit is "h" | "m" }
-  }
-
-  false
-}
 
 fn is_alphanumeric(char: Char) -> Bool {
   if char <= '~' { char is 'a'..='z' | 'A'..='Z' | '0'..='9' } else { unicode.is_letter(char) }
@@ -221,18 +192,19 @@ fn read_figure(line: Str, start: Size) -> (Size, Meaning?) {
 
     // After a space, the unit has to be a whole word, unlike the "h" of "h5" or "h.264".
     is_timing = if unit_start == end {
-      is_timing_unit(unit) or ends_compound_time(unit)
+      units.is_timing(unit) or units.ends_compound_time(unit)
     } else {
-      is_timing_unit(unit)
+      units.is_timing(unit)
         and end_of_run(line, unit_start, "._-", char => is_alphanumeric(char)) == unit_end
     }
 
-    if size_unit(unit) is not none or is_timing {
-      for per in ["/s", "/it"] {
-        if line[unit_end..].starts_with(per) { return (unit_end + per.size, :timing) }
+    bytes = units.bytes_in(unit)
+    if bytes is not none or is_timing {
+      if units.rate_ending_size(line[unit_end..]) is some(size) {
+        return (unit_end + size, :timing)
       }
 
-      return (unit_end, if size_unit(unit) is some(size) { :amount(number, size) } else { :timing })
+      return (unit_end, if bytes is some(size) { :amount(number, size) } else { :timing })
     }
   }
 
@@ -258,7 +230,7 @@ fn end_of_unit(line: Str, start: Size) -> Size? {
   }
 
   end = end_of_word(line, unit_start)
-  unit = line[unit_start..end].trim_suffix("/s")
+  unit = units.without_rate_ending(line[unit_start..end])
   if not unit.is_empty() and unit.chars.all(char => unicode.is_letter(char)) { end } else { none }
 }
 

@@ -1,7 +1,6 @@
 // Recognizes warnings. A false alarm costs a line in the log, and a miss may lose a warning, so
 // this errs toward the first.
-import ./advances
-import ./readings
+import ./figures
 import ./tokens { Token }
 
 const alarm_words = Set<Text>.of([
@@ -95,8 +94,8 @@ fn subject_of(parts: [Token], last: Size) -> Str? {
   is_subject = index > last + 1
     and number.meaning is :number(_)
     and number.gap.trim_start() is "" | "-" | "+"
-    and not readings.is_in_fraction(parts, index)
-    and not advances.has_timing_unit(parts, index)
+    and not figures.is_in_count(parts, index)
+    and not figures.begins_loose_timing(parts, index)
   if is_subject { number.text } else { none }
 }
 
