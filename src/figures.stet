@@ -70,6 +70,15 @@ fn count_at(parts: [Token], index: Size) -> Progress? {
   Progress { done, figure, total, percent, first_token: index, counts_steps: total <= max_steps }
 }
 
+// Only figures of the same total are compared.
+pub fn rises(before: Progress?, after: Progress?) -> Bool {
+  before is some(a) and after is some(b) and a.total == b.total and a.done < b.done
+}
+
+pub fn is_level(before: Progress?, after: Progress?) -> Bool {
+  before is some(a) and after is some(b) and a.total == b.total and a.done == b.done
+}
+
 // Whether it's a loose timing in one token, such as "3.2batch/s".
 pub fn is_loose_timing(token: Token) -> Bool {
   token.text[0].is_digit()

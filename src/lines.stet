@@ -3,6 +3,7 @@
 import ./entries { Entry, Kind }
 import ./figures { Progress }
 import ./journal { Journal }
+import ./motions { Motion }
 import ./readings { Likeness, Reading }
 import ./screen { Frame, RowId }
 
@@ -29,17 +30,6 @@ data Logged { kind: Kind, at: Duration, reading: Reading }
 // if the log is missing one.
 data Fold { entry: Entry?, is_in_block: Bool }
 
-// What has moved in a task so far: whether its count has gone up, and which parts of its name have
-// changed beside its progress. The other parts tell it from other lines with the same words.
-data Motion { has_counted: Bool = false, parts: Set<Int> = Set() }
-
-fn Motion.add(edit self, before: Reading, after: Reading) {
-  if before.is_counted_on_by(after) { @has_counted = true }
-  if before.progress is not none and before.name != after.name {
-    @parts.extend(before.renamed_parts(after))
-  }
-}
-
 pub type Line {
   pub readonly row: RowId,
   pub readonly is_left: Bool,
@@ -48,9 +38,7 @@ pub type Line {
   // The cursor has come back to it, so leaving it again doesn't mean that it has ended.
   pub readonly is_revisited: Bool = false,
   pub readonly is_animated: Bool = false,  // Its present wording has been repainted.
-  has_advanced: Bool = false,              // Its percentage or count has gone up.
-  motion: Motion = Motion {},
-  has_run_on: Bool = false,  // It took over its percentage or count from another wording.
+  motion: Motion = Motion.new(),
   rewordings: Size = 0,
   fold: Fold? = none,
   pub readonly reading: Reading,
@@ -68,7 +56,7 @@ pub fn Line.new(frame: Frame, take reading: Reading) -> Line {
   claim result.started_at == frame.at
     and result.worded_at == frame.at
     and result.changed_at == frame.at
-  claim result.logged is none and not result.is_task and not result.has_advanced
+  claim result.logged is none and not result.is_task and not result.motion.has_risen
 
   Line {
     row: frame.row,
@@ -104,14 +92,16 @@ pub fn Line.resembles(self, frame: Frame, reading: Reading, likeness: Likeness) 
 
   // In a block, the first rewording may be an ordinary line with a figure in it, so it's only
   // folded.
-  is_animation = not @is_left or @has_run_on or @fold is not none
+  is_animation = not @is_left or @motion.has_run_on or @fold is not none
   is_animation and @is_replaced_by(frame, reading) and @runs_on_to(reading)
 }
 
 // Whether a fall that may be a wobble is another task after all, by how this line has moved so far.
 fn Line.is_parted_by_fall(self, frame: Frame, next: Reading) -> Bool {
   if not @reading.may_wobble_to(next) { return false }
-  if @reading.words != next.words and not @motion.has_counted and @reading.has_count_of(next) {
+  if @reading.words != next.words
+      and not @motion.has_count_risen
+      and @reading.count_is_level_with(next) {
     return true
   }
 
@@ -120,7 +110,7 @@ fn Line.is_parted_by_fall(self, frame: Frame, next: Reading) -> Bool {
 
   // Until a block is drawn again, nothing but the row tells "2 files" from "worker 2".
   if @is_left and not @is_task and not @is_revisited and frame.row == @row { return false }
-  @reading.renamed_parts(next).any(part => not @motion.parts.has(part))
+  @motion.is_new_renaming(@reading, next)
 }
 
 // Whether its percentage or count goes on in the next wording. A figure that has never moved may be
@@ -128,19 +118,21 @@ fn Line.is_parted_by_fall(self, frame: Frame, next: Reading) -> Bool {
 fn Line.runs_on_to(self, next: Reading) -> Bool {
   claim result == @figure_goes_on_in(next)
 
-  @reading.is_advanced_by(next)
-    or (@has_advanced and @reading.is_level_with(next))
-    or (@motion.has_counted and @reading.has_count_of(next) and @reading.may_wobble_to(next))
+  @reading.rises_to(next)
+    or (@motion.has_risen and @reading.is_level_with(next))
+    or (@motion.has_count_risen
+      and @reading.count_is_level_with(next)
+      and @reading.may_wobble_to(next))
 }
 
 // The rule for `runs_on_to`: both wordings have a figure of the same total, and it's higher in the
 // next. It may be level, if it has gone up before.
 spec fn Line.figure_goes_on_in(self, next: Reading) -> Bool {
-  goes_on(@reading.progress, next.progress, @has_advanced)
+  goes_on(@reading.progress, next.progress, @motion.has_risen)
     or goes_on(
-      @reading.fraction(),
-      next.fraction(),
-      @motion.has_counted and @reading.may_wobble_to(next),
+      @reading.first_count(),
+      next.first_count(),
+      @motion.has_count_risen and @reading.may_wobble_to(next),
     )
 }
 
@@ -239,23 +231,19 @@ pub fn Line.follow(edit self, earlier: Line, until: Duration, may_run_on: Bool) 
   claim if earlier.is_animated
       and until - earlier.worded_at >= 250ms
       and @reading.progress is none
-      and @reading.fraction() is none {
+      and @reading.first_count() is none {
     not result
   }
 
   is_fleeting = earlier.is_fleeting(until)
   @rewordings = min(earlier.rewordings + if is_fleeting { 1 } else { 0 }, ticker_rewordings)
-  @has_run_on = may_run_on and earlier.runs_on_to(@reading)
-  @has_advanced = @has_run_on
-  if @has_run_on {
-    @motion = earlier.motion
-    @motion.add(earlier.reading, @reading)
-  }
+  runs_on = may_run_on and earlier.runs_on_to(@reading)
+  @motion.follow(earlier.motion, earlier.reading, @reading, runs_on)
 
   // A block logs a wording as it appears and not as it ends, so there this one is counted too.
   count = if earlier.is_left { @rewordings } else { earlier.rewordings }
   is_ticker = is_fleeting and count == ticker_rewordings
-  (is_ticker or @has_run_on) and earlier.logged?.kind is not some(:final(_))
+  (is_ticker or runs_on) and earlier.logged?.kind is not some(:final(_))
 }
 
 // Whether it may be folded into the next wording, which can leave it with no entry of its own.
@@ -290,10 +278,10 @@ pub fn Line.fold_into(edit self, earlier: Line, until: Duration) {
 }
 
 // Whether its figure came from an earlier wording, and it has since been repainted like a bar.
-pub fn Line.is_running_on(self) -> Bool { @has_run_on and @is_animated }
+pub fn Line.is_running_on(self) -> Bool { @motion.has_run_on and @is_animated }
 
 pub fn Line.has_folded_step(self, until: Duration) -> Bool {
-  @fold is not none and not @has_run_on and @is_step(until)
+  @fold is not none and not @motion.has_run_on and @is_step(until)
 }
 
 // Whether it's folded in a block, but has been half written for too long to be part of a ticker.
@@ -362,7 +350,6 @@ pub fn Line.repaint(edit self, frame: Frame, take reading: Reading) -> Entry? {
     @is_animated = true
   }
 
-  if @reading.is_advanced_by(reading) { @has_advanced = true }
   if @is_left { @is_revisited = true }
   @motion.add(@reading, reading)
   is_ended_now = frame.is_left and not @is_revisited and not reading.says_finished()

@@ -1,4 +1,7 @@
 // Works out what a line says, and whether one line is a later state of another.
+//
+// A *count* is a figure with a total, such as "3/10". A line's *progress* is its first percentage,
+// or else its first count. From one frame to the next, a figure *rises*, is *level* or *falls*.
 import ./figures { Progress }
 import ./screen { Frame }
 import ./tokens { Token }
@@ -29,9 +32,9 @@ pub fn read(take text: Text) -> Reading {
 
   var parts = tokens.split(text)
   counts = figures.find_counts(parts)
-  fraction: Progress? = counts.first()
-  progress = figures.find_percentage(parts) else fraction
-  is_at_zero = progress?.done == 0.0 and (fraction is none or fraction?.done == 0.0)
+  count: Progress? = counts.first()
+  progress = figures.find_percentage(parts) else count
+  is_at_zero = progress?.done == 0.0 and (count is none or count?.done == 0.0)
   var gist = ""
   for index, token in parts {
     invariant gist.bytes == spelled_out(parts[..index])
@@ -39,7 +42,7 @@ pub fn read(take text: Text) -> Reading {
     add_token(edit gist, token)
   }
 
-  if fraction is not none or parts.any(token => token.meaning is :percent(_)) {
+  if count is not none or parts.any(token => token.meaning is :percent(_)) {
     mark_metrics(edit parts)
   }
 
@@ -108,7 +111,7 @@ fn mark_metrics(edit parts: [Token]) {
   }
 }
 
-pub fn Reading.fraction(self) -> Progress? { @counts.first() }
+pub fn Reading.first_count(self) -> Progress? { @counts.first() }
 
 // What the task is doing. After a percentage or a large count, the words only name the item in
 // hand.
@@ -144,7 +147,7 @@ pub fn Reading.is_followed_by_new_work(self, next: Reading) -> Bool {
   is_renamed = not next.name.starts_with(@name) and not drops_warning
 
   // The last epoch shows "3/3" all the while that its batches run.
-  is_under_way = @percentage() is none and @has_any_count_below(next)
+  is_under_way = @percentage() is none and @any_count_rises_to(next)
   @is_complete() and after.done == before.done and is_renamed and not is_under_way
 }
 
@@ -156,8 +159,8 @@ pub fn Reading.is_counted_again_by(self, next: Reading) -> Bool {
   })
 }
 
-pub fn Reading.has_any_count_below(self, next: Reading) -> Bool {
-  @has_counts_where(next, (before, after) => is_further(before, after))
+pub fn Reading.any_count_rises_to(self, next: Reading) -> Bool {
+  @has_counts_where(next, (before, after) => figures.rises(before, after))
 }
 
 // Whether one of its counts, and the one in that place in `next`, pass a test.
@@ -175,43 +178,28 @@ pub fn Reading.may_wobble_to(self, next: Reading) -> Bool {
   before = @percentage() else return false
   after = next.percentage() else return false
   0.0 < after.done < before.done
-    and (@words == next.words or @is_counted_on_by(next) or @has_count_of(next))
+    and (@words == next.words or @count_rises_to(next) or @count_is_level_with(next))
 }
 
 fn Reading.percentage(self) -> Progress? {
-  if @progress?.first_token == @fraction()?.first_token { none } else { @progress }
+  if @progress?.first_token == @first_count()?.first_token { none } else { @progress }
 }
 
-// The positions at which two names differ.
-pub fn Reading.renamed_parts(self, next: Reading) -> List<Int> {
-  var before = @name.words(), after = next.name.words(), positions = List<Int>(), position = 0
-  loop {
-    (old_part, new_part) = (before.next(), after.next())
-    if old_part is none and new_part is none { return positions }
-    if old_part != new_part { positions.push(position) }
-    position += 1
-  }
+// Whether its progress or its first count is higher in `next`.
+pub fn Reading.rises_to(self, next: Reading) -> Bool {
+  figures.rises(@progress, next.progress) or @count_rises_to(next)
 }
 
-// Whether `next` is further on, by its percentage or its count of the same total.
-pub fn Reading.is_advanced_by(self, next: Reading) -> Bool {
-  is_further(@progress, next.progress) or @is_counted_on_by(next)
+pub fn Reading.count_rises_to(self, next: Reading) -> Bool {
+  figures.rises(@first_count(), next.first_count())
 }
 
-pub fn Reading.is_counted_on_by(self, next: Reading) -> Bool {
-  is_further(@fraction(), next.fraction())
+pub fn Reading.is_level_with(self, next: Reading) -> Bool {
+  figures.is_level(@progress, next.progress)
 }
 
-fn is_further(before: Progress?, after: Progress?) -> Bool {
-  before is some(a) and after is some(b) and a.total == b.total and a.done < b.done
-}
-
-pub fn Reading.is_level_with(self, next: Reading) -> Bool { is_level(@progress, next.progress) }
-
-pub fn Reading.has_count_of(self, next: Reading) -> Bool { is_level(@fraction(), next.fraction()) }
-
-fn is_level(before: Progress?, after: Progress?) -> Bool {
-  before is some(a) and after is some(b) and a.total == b.total and a.done == b.done
+pub fn Reading.count_is_level_with(self, next: Reading) -> Bool {
+  figures.is_level(@first_count(), next.first_count())
 }
 
 // Whether both are warnings, and the same one.

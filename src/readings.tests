@@ -13,7 +13,7 @@ test "a reading has a line's gist, name, words and head" {
   expect (reading.head, reading.head_words) == ("worker 2 ", "worker ")
 }
 
-test "progress is a percentage, or else a fraction" {
+test "progress is a percentage, or else a count" {
   expect percent("[1/4] fetch 99.9%") == 99
   expect percent("[1/4] fetch") == 25
   expect percent("file 3 of 3") == 100

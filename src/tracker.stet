@@ -192,7 +192,7 @@ fn Tracker.take_owners(edit self, frames: [Frame], meanings: [Reading]) -> List<
 fn starts_again_below(line: Line, frames: [Frame], meanings: [Reading], index: Size) -> Bool {
   if line.is_left or line.is_revisited or frames[index].row == line.row { return false }
   last = frames.find_where(frame => frame.row == line.row) else return false
-  line.reading.has_any_count_below(meanings[last])
+  line.reading.any_count_rises_to(meanings[last])
     and line.resembles(frames[last], meanings[last], :similar)
     and meanings[last].is_counted_again_by(meanings[index])
 }

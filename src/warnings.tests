@@ -268,7 +268,7 @@ table Number | text: Str    | is_measurement: Bool {
   count      | "# files"    | false
   percent    | "#%"         | true
   size       | "# MB"       | true
-  fraction   | "#/9"        | true
+  of_total   | "#/9"        | true
   spelled    | "# of 9"     | true
   time       | "#s"         | true
   long_time  | "# hours"    | true
