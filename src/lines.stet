@@ -4,7 +4,7 @@ import ./entries { Entry, Kind }
 import ./figures { Progress }
 import ./journal { Journal }
 import ./motions { Motion }
-import ./readings { Likeness, Reading }
+import ./readings { Reading }
 import ./screen { Frame, RowId }
 
 // What lasts less than this is animation, unless it's a step. A task also gets no progress lines
@@ -38,7 +38,7 @@ pub type Line {
   // The cursor has come back to it, so leaving it again doesn't mean that it has ended.
   pub readonly is_revisited: Bool = false,
   pub readonly is_animated: Bool = false,  // Its present wording has been repainted.
-  motion: Motion = Motion.new(),
+  pub readonly motion: Motion = Motion.new(),
   rewordings: Size = 0,
   fold: Fold? = none,
   pub readonly reading: Reading,
@@ -70,34 +70,8 @@ pub fn Line.new(frame: Frame, take reading: Reading) -> Line {
   }
 }
 
-// Whether a frame, painted after this line disappeared, is this line again.
-pub fn Line.resembles(self, frame: Frame, reading: Reading, likeness: Likeness) -> Bool {
-  claim if likeness is :same_name and @reading.gist == reading.gist and reading.gist != "" {
-    result or @reading.text == "" or reading.text == ""
-  }
-
-  // A bare spinner is like any line of symbols, such as a rule that's printed in its place.
-  if @reading.gist.is_empty()
-      and frame.is_left != @is_left
-      and frame.text.size != @reading.text.size {
-    return false
-  }
-
-  if likeness is :similar and @is_parted_by_fall(frame, reading) { return false }
-  if likeness is not :reworded { return @reading.resembles(reading, likeness) }
-  if not @has_place_of(frame) { return false }
-  if @is_left and (@reading.has_same_label(reading) or @reading.gains_progress(reading)) {
-    return true
-  }
-
-  // In a block, the first rewording may be an ordinary line with a figure in it, so it's only
-  // folded.
-  is_animation = not @is_left or @motion.has_run_on or @fold is not none
-  is_animation and @is_replaced_by(frame, reading) and @runs_on_to(reading)
-}
-
 // Whether a fall that may be a wobble is another task after all, by how this line has moved so far.
-fn Line.is_parted_by_fall(self, frame: Frame, next: Reading) -> Bool {
+pub fn Line.is_parted_by_fall(self, frame: Frame, next: Reading) -> Bool {
   if not @reading.may_wobble_to(next) { return false }
   if @reading.words != next.words
       and not @motion.has_count_risen
@@ -115,7 +89,7 @@ fn Line.is_parted_by_fall(self, frame: Frame, next: Reading) -> Bool {
 
 // Whether its percentage or count goes on in the next wording. A figure that has never moved may be
 // about something else.
-fn Line.runs_on_to(self, next: Reading) -> Bool {
+pub fn Line.runs_on_to(self, next: Reading) -> Bool {
   claim result == @figure_goes_on_in(next)
 
   @reading.rises_to(next)
@@ -143,27 +117,6 @@ spec fn goes_on(from: Progress?, to: Progress?, may_be_level: Bool) -> Bool {
     and (before.done < after.done or (may_be_level and before.done == after.done))
 }
 
-// Whether both have the same words before their percentage or count.
-pub fn Line.has_head_of(self, next: Reading) -> Bool {
-  not next.head_words.is_empty() and @reading.head_words == next.head_words
-}
-
-// The cursor's line stays with the cursor, and a block moves down as lines are printed above it.
-fn Line.has_place_of(self, frame: Frame) -> Bool {
-  is_pushed_down = frame.row > @row and not frame.is_pinned
-  frame.is_left == @is_left and (frame.row == @row or is_pushed_down or not @is_left)
-}
-
-// Whether a frame could be the next wording of this line.
-pub fn Line.is_replaced_by(self, frame: Frame, reading: Reading) -> Bool {
-  @has_place_of(frame)
-    and @reading.resembles(reading, :reworded)
-    and not @is_parted_by_fall(frame, reading)
-}
-
-// Whether it's still the same task if it comes back after other lines have been shown without it.
-pub fn Line.can_resume(self) -> Bool { @reading.progress is not none and not @is_passing_warning() }
-
 // Whether the next line on its row is the same bar, starting again.
 pub fn Line.is_succeeded_by(self, next: Line) -> Bool {
   next.row == @row
@@ -171,12 +124,7 @@ pub fn Line.is_succeeded_by(self, next: Line) -> Bool {
     and @reading.is_counted_again_by(next.reading)
 }
 
-// A passing warning interrupts a task without ending it, but does end a warning that was printed.
-pub fn Line.can_outlive(self, other: Line) -> Bool {
-  not @is_passing_warning() or (other.is_left and other.is_passing_warning())
-}
-
-fn Line.is_passing_warning(self) -> Bool { not @is_task and @reading.warning is not none }
+pub fn Line.is_folded(self) -> Bool { @fold is not none }
 
 // Whether it has been neither repainted nor logged.
 pub fn Line.is_untouched(self) -> Bool { not @is_task and @logged is none }

@@ -1,4 +1,4 @@
-// Works out what a line says, and whether one line is a later state of another.
+// Works out what a line says, and how its figures compare with another's.
 //
 // A *count* is a figure with a total, such as "3/10". A line's *progress* is its first percentage,
 // or else its first count. From one frame to the next, a figure *rises*, is *level* or *falls*.
@@ -211,60 +211,4 @@ pub fn Reading.warns_as(self, other: Reading) -> Bool {
   @warning is not none
     and other.warning is not none
     and (@warning == other.warning or @gist == other.gist)
-}
-
-// How alike two lines have to be, to count as one line that was repainted.
-pub type Likeness =
-  | same_name   // only decoration and measurements differ, and no metric does
-  | remeasured  // metrics differ too. They may be all that tells two rows apart, as "lr=0.1" does
-  | similar     // plain numbers or trailing details differ too
-  | reworded    // any words differ, but the figures don't rule it out
-
-pub fn Reading.resembles(self, next: Reading, likeness: Likeness) -> Bool {
-  // Two frames that say the same thing always match, and a warning is never just another wording.
-  claim if likeness is :same_name and @gist == next.gist and @text != "" and next.text != "" {
-    result
-  }
-
-  claim if likeness is :reworded and result { @warning is none and next.warning is none }
-
-  if likeness is :reworded and (@warning is not none or next.warning is not none) { return false }
-  if @text.is_empty() or next.text.is_empty() { return @text == next.text }
-
-  // This comes first, since a spinner's slash can make two figures look like a count.
-  if likeness is :same_name and @gist == next.gist { return true }
-
-  is_measured = @progress is not none
-  if is_measured != (next.progress is not none) or @is_followed_by_new_work(next) { return false }
-  match likeness {
-    :same_name => @name == next.name and @metrics == next.metrics
-    :remeasured => @name == next.name
-    :similar if is_measured => @head_words == next.head_words
-    :similar if @words.is_empty() =>
-      next.words.is_empty() and @name.is_empty() == next.name.is_empty()
-    :similar => next.words.starts_with(@words)
-    :reworded => not @is_complete() and not next.is_at_zero
-  }
-}
-
-// Whether two wordings report on one thing, as "a1b2: Waiting" and "a1b2: Pull complete" do.
-pub fn Reading.has_same_label(self, next: Reading) -> Bool {
-  label = @label() else return false
-
-  // One wording whose figures start again is another piece of work.
-  next.label() == label and (@words != next.words or @progress is none or next.progress is none)
-}
-
-// The name before the first colon that ends a word. So "std::io" and "http://a" have none. Nor
-// does a message, such as "warning: x", since the next one is about something else.
-fn Reading.label(self) -> Text? {
-  end = try "{@text} ".find_bytes(": ")
-  label = read(@text[..end + 1])
-  is_message = label.warning is not none or warnings.is_calm_level(label.words.trim())
-  if label.name.is_empty() or is_message { none } else { label.name }
-}
-
-// Whether `next` only adds a percentage or a count, and perhaps some words at the end.
-pub fn Reading.gains_progress(self, next: Reading) -> Bool {
-  @progress is none and not @words.is_empty() and next.words.starts_with(@words)
 }

@@ -11,7 +11,8 @@ import ./entries { Entry }
 import ./holds { Repaint, Tracked }
 import ./journal { Journal }
 import ./lines { Line }
-import ./readings { Likeness, Reading }
+import ./matching { Likeness }
+import ./readings { Reading }
 import ./screen { Event, Frame, RowId }
 
 // A line that looks ended has this long to be painted again, while the log waits for it.
@@ -115,7 +116,7 @@ fn Tracker.displace(edit self, row: RowId, at: Duration) {
   tracked = @take_standing(row) else return
   for edit other in @displaced {
     if other.after >= tracked.painted_in { continue }
-    if tracked.line.can_outlive(other.tracked.line) {
+    if matching.can_outlive(tracked.line, other.tracked.line) {
       other.outlived_at = at
       if other.tracked.line.is_succeeded_by(tracked.line) { other.is_succeeded = true }
     }
@@ -193,7 +194,7 @@ fn starts_again_below(line: Line, frames: [Frame], meanings: [Reading], index: S
   if line.is_left or line.is_revisited or frames[index].row == line.row { return false }
   last = frames.find_where(frame => frame.row == line.row) else return false
   line.reading.any_count_rises_to(meanings[last])
-    and line.resembles(frames[last], meanings[last], :similar)
+    and matching.is_same_line(line, frames[last], meanings[last], :similar)
     and meanings[last].is_counted_again_by(meanings[index])
 }
 
@@ -248,7 +249,8 @@ fn Tracker.follow_replaced(edit self, edit tracked: Tracked, frame: Frame, readi
 
   index = @find_replaced(
     frame,
-    gone => frame.at - gone.at < grace and gone.tracked.line.is_replaced_by(frame, reading),
+    gone => frame.at - gone.at < grace
+      and matching.is_next_wording(gone.tracked.line, frame, reading),
   ) else return
   replaced = @displaced[index]
 
@@ -256,7 +258,7 @@ fn Tracker.follow_replaced(edit self, edit tracked: Tracked, frame: Frame, readi
   // And a bar keeps its place in its block, so one that's added below the others is a new one.
   may_run_on = replaced.outlived_at is none
     and (replaced.next_row is not some(row) or frame.row < row)
-    and not @displaced.any(gone => gone.tracked.line.has_head_of(reading))
+    and not @displaced.any(gone => matching.keeps_head(gone.tracked.line.reading, reading))
   if tracked.follow(replaced.tracked, replaced.at, may_run_on) {
     Displaced { tracked: earlier, at, .. } = @displaced.remove(index)
     tracked.fold_into(earlier, at, edit @journal, @interval)
@@ -402,9 +404,9 @@ fn Tracker.close_oldest_displaced(edit self) {
 
 fn Displaced.can_return_as(self, frame: Frame, reading: Reading, likeness: Likeness) -> Bool {
   if @outlived_at is some(outlived_at) {
-    has_ended = outlived_at - @at >= flicker and not @tracked.line.can_resume()
+    has_ended = outlived_at - @at >= flicker and not matching.can_resume(@tracked.line)
     if has_ended or @is_succeeded or likeness is :reworded { return false }
   }
 
-  @tracked.line.resembles(frame, reading, likeness)
+  matching.is_same_line(@tracked.line, frame, reading, likeness)
 }
