@@ -5,6 +5,7 @@ import ./figures { Progress }
 import ./journal { Journal }
 import ./motions { Motion }
 import ./readings { Reading }
+import ./restarts
 import ./screen { Frame, RowId }
 
 // What lasts less than this is animation, unless it's a step. A task also gets no progress lines
@@ -70,23 +71,6 @@ pub fn Line.new(frame: Frame, take reading: Reading) -> Line {
   }
 }
 
-// Whether a fall that may be a wobble is another task after all, by how this line has moved so far.
-pub fn Line.is_parted_by_fall(self, frame: Frame, next: Reading) -> Bool {
-  if not @reading.may_wobble_to(next) { return false }
-  if @reading.words != next.words
-      and not @motion.has_count_risen
-      and @reading.count_is_level_with(next) {
-    return true
-  }
-
-  // What stays on the cursor's row can't be another row of a block, or an ordinary line.
-  if not @is_left and not @is_revisited and not frame.is_left { return false }
-
-  // Until a block is drawn again, nothing but the row tells "2 files" from "worker 2".
-  if @is_left and not @is_task and not @is_revisited and frame.row == @row { return false }
-  @motion.is_new_renaming(@reading, next)
-}
-
 // Whether its percentage or count goes on in the next wording. A figure that has never moved may be
 // about something else.
 pub fn Line.runs_on_to(self, next: Reading) -> Bool {
@@ -96,7 +80,7 @@ pub fn Line.runs_on_to(self, next: Reading) -> Bool {
     or (@motion.has_risen and @reading.is_level_with(next))
     or (@motion.has_count_risen
       and @reading.count_is_level_with(next)
-      and @reading.may_wobble_to(next))
+      and restarts.may_wobble(@reading, next))
 }
 
 // The rule for `runs_on_to`: both wordings have a figure of the same total, and it's higher in the
@@ -106,7 +90,7 @@ spec fn Line.figure_goes_on_in(self, next: Reading) -> Bool {
     or goes_on(
       @reading.first_count(),
       next.first_count(),
-      @motion.has_count_risen and @reading.may_wobble_to(next),
+      @motion.has_count_risen and restarts.may_wobble(@reading, next),
     )
 }
 
@@ -117,12 +101,8 @@ spec fn goes_on(from: Progress?, to: Progress?, may_be_level: Bool) -> Bool {
     and (before.done < after.done or (may_be_level and before.done == after.done))
 }
 
-// Whether the next line on its row is the same bar, starting again.
-pub fn Line.is_succeeded_by(self, next: Line) -> Bool {
-  next.row == @row
-    and next.reading.head == @reading.head
-    and @reading.is_counted_again_by(next.reading)
-}
+// Whether the cursor has been on it all along, as it isn't on a row of a block.
+pub fn Line.has_kept_cursor(self) -> Bool { not @is_left and not @is_revisited }
 
 pub fn Line.is_folded(self) -> Bool { @fold is not none }
 
@@ -130,7 +110,7 @@ pub fn Line.is_folded(self) -> Bool { @fold is not none }
 pub fn Line.is_untouched(self) -> Bool { not @is_task and @logged is none }
 
 // Whether it's the start of an ordinary line that hasn't been ended yet.
-pub fn Line.is_half_written(self) -> Bool { not @is_task and not @is_left and not @is_revisited }
+pub fn Line.is_half_written(self) -> Bool { not @is_task and @has_kept_cursor() }
 
 // Whether it's a task that has no final line yet, or is half written.
 pub fn Line.is_unfinished(self) -> Bool { @is_open() or @is_half_written() }

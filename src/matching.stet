@@ -1,6 +1,7 @@
 // Judges whether a frame is an earlier line, painted again.
 import ./lines { Line }
 import ./readings { Reading }
+import ./restarts
 import ./screen { Frame }
 import ./warnings
 
@@ -45,7 +46,7 @@ pub fn is_next_wording(line: Line, frame: Frame, next: Reading) -> Bool {
 
 fn is_alike(line: Line, frame: Frame, next: Reading, likeness: Likeness) -> Bool {
   resembles(line.reading, next, likeness)
-    and (likeness is :same_name | :remeasured or not line.is_parted_by_fall(frame, next))
+    and (likeness is :same_name | :remeasured or not restarts.despite_wobble(line, frame, next))
 }
 
 // The cursor's line stays with the cursor, and a block moves down as lines are printed above it.
@@ -90,7 +91,7 @@ fn resembles(before: Reading, after: Reading, likeness: Likeness) -> Bool {
 
   is_measured = before.progress is not none
   if is_measured != (after.progress is not none) { return false }
-  if before.is_followed_by_new_work(after) { return false }
+  if restarts.by_figures(before, after) or is_renamed_when_complete(before, after) { return false }
   match likeness {
     :same_name => before.name == after.name and before.metrics == after.metrics
     :remeasured => before.name == after.name
@@ -100,6 +101,21 @@ fn resembles(before: Reading, after: Reading, likeness: Likeness) -> Bool {
     :similar => after.words.starts_with(before.words)
     :reworded => not before.is_complete() and not after.is_at_zero
   }
+}
+
+// Whether a bar at 100% goes on to other work, as from "100% a.zip" to "100% b.zip".
+fn is_renamed_when_complete(before: Reading, after: Reading) -> Bool {
+  if not before.is_complete() or before.progress?.done != after.progress?.done { return false }
+
+  // The last epoch shows "3/3" all the while that its batches run.
+  if before.percentage() is none and before.any_count_rises_to(after) { return false }
+  not after.name.starts_with(before.name) and not only_loses_warning(before, after)
+}
+
+fn only_loses_warning(before: Reading, after: Reading) -> Bool {
+  // A bar with a metric such as "error=0.5" still reads as a warning once a real one has gone.
+  may_be_calm = after.warning is none or not after.metrics.is_empty()
+  before.warning is not none and may_be_calm and before.name.starts_with(after.name)
 }
 
 // Whether both have the same words before their progress.

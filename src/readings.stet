@@ -113,6 +113,10 @@ fn mark_metrics(edit parts: [Token]) {
 
 pub fn Reading.first_count(self) -> Progress? { @counts.first() }
 
+pub fn Reading.percentage(self) -> Progress? {
+  if @progress?.first_token == @first_count()?.first_token { none } else { @progress }
+}
+
 // What the task is doing. After a percentage or a large count, the words only name the item in
 // hand.
 pub fn Reading.stage(self) -> Text {
@@ -130,59 +134,21 @@ pub fn Reading.says_finished(self) -> Bool {
   }
 }
 
-// Whether the figures show that `next` is about another piece of work, however alike the words are.
-pub fn Reading.is_followed_by_new_work(self, next: Reading) -> Bool {
-  before = @progress else return false
-  after = next.progress else return false
-  if @is_counted_again_by(next) { return true }
-  if after.done < before.done {
-    // A figure may also slip back a little as an estimate improves.
-    is_big_drop = next.is_at_zero or before.percent - after.percent >= 50
-    return @is_complete() or is_big_drop or (@name != next.name and not @may_wobble_to(next))
-  }
-
-  // A bar with a metric such as "error=0.5" still reads as a warning once a real one has gone.
-  may_be_calm = next.warning is none or not next.metrics.is_empty()
-  drops_warning = @warning is not none and may_be_calm and @name.starts_with(next.name)
-  is_renamed = not next.name.starts_with(@name) and not drops_warning
-
-  // The last epoch shows "3/3" all the while that its batches run.
-  is_under_way = @percentage() is none and @any_count_rises_to(next)
-  @is_complete() and after.done == before.done and is_renamed and not is_under_way
-}
-
-// Whether any of its counts drops to 0 or 1 from half its total or more.
-pub fn Reading.is_counted_again_by(self, next: Reading) -> Bool {
-  @has_counts_where(next, (before, after) => {
-    // The last part leaves out a change of unit, as from 1020 KiB to 1.0 MiB.
-    before.done * 2.0 >= before.total and after.figure <= 1.0 and after.done * 2.0 <= before.done
-  })
-}
-
 pub fn Reading.any_count_rises_to(self, next: Reading) -> Bool {
   @has_counts_where(next, (before, after) => figures.rises(before, after))
 }
 
 // Whether one of its counts, and the one in that place in `next`, pass a test.
-fn Reading.has_counts_where(self, next: Reading, wanted: fn(Progress, Progress) -> Bool) -> Bool {
+pub fn Reading.has_counts_where(
+  self,
+  next: Reading,
+  wanted: fn(Progress, Progress) -> Bool,
+) -> Bool {
   for index, before in @counts {
     if next.counts.get(index) is some(after) and wanted(before, after) { return true }
   }
 
   false
-}
-
-// Whether its percentage falls, but not to zero, while its words stay the same or its count doesn't
-// go back. A load or a hit rate does that.
-pub fn Reading.may_wobble_to(self, next: Reading) -> Bool {
-  before = @percentage() else return false
-  after = next.percentage() else return false
-  0.0 < after.done < before.done
-    and (@words == next.words or @count_rises_to(next) or @count_is_level_with(next))
-}
-
-fn Reading.percentage(self) -> Progress? {
-  if @progress?.first_token == @first_count()?.first_token { none } else { @progress }
 }
 
 // Whether its progress or its first count is higher in `next`.

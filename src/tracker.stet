@@ -13,6 +13,7 @@ import ./journal { Journal }
 import ./lines { Line }
 import ./matching { Likeness }
 import ./readings { Reading }
+import ./restarts
 import ./screen { Event, Frame, RowId }
 
 // A line that looks ended has this long to be painted again, while the log waits for it.
@@ -32,9 +33,8 @@ type Displaced {
   at: Duration,
   after: Repaint,
   outlived_at: Duration? = none,
-  // It was outlived by its own next bar, whose frames may look like it.
-  is_succeeded: Bool = false,
-  next_row: RowId? = none,  // where the lines that were below it have been drawn again
+  has_restarted: Bool = false,  // See `restarts.on_its_row`.
+  next_row: RowId? = none,      // where the lines that were below it have been drawn again
 }
   claim @tracked.line.is_logged_if_ordinary()
 
@@ -118,7 +118,7 @@ fn Tracker.displace(edit self, row: RowId, at: Duration) {
     if other.after >= tracked.painted_in { continue }
     if matching.can_outlive(tracked.line, other.tracked.line) {
       other.outlived_at = at
-      if other.tracked.line.is_succeeded_by(tracked.line) { other.is_succeeded = true }
+      if restarts.on_its_row(other.tracked.line, tracked.line) { other.has_restarted = true }
     }
 
     // Something else has taken its row, or been seen without it. So its return is an advance.
@@ -179,7 +179,7 @@ fn Tracker.take_owners(edit self, frames: [Frame], meanings: [Reading]) -> List<
         if owners[i] is not none { continue }
         index = @find_displaced(frames[i], meanings[i], likeness) else continue
         if is_own_row_only and @displaced[index].tracked.line.row != frames[i].row { continue }
-        if starts_again_below(@displaced[index].tracked.line, frames, meanings, i) { continue }
+        if is_next_bar(@displaced[index].tracked.line, frames, meanings, i) { continue }
         assign(edit owners[i], @displaced.remove(index).tracked)
       }
     }
@@ -188,14 +188,13 @@ fn Tracker.take_owners(edit self, frames: [Frame], meanings: [Reading]) -> List<
   owners
 }
 
-// Whether the cursor's line ends on its own row in this repaint, and the frame at `index` is the
-// next bar. Only its last frame may show that it got half way.
-fn starts_again_below(line: Line, frames: [Frame], meanings: [Reading], index: Size) -> Bool {
-  if line.is_left or line.is_revisited or frames[index].row == line.row { return false }
+// Whether the cursor's line ends on its own row in this repaint, and the frame at `index` is its
+// next bar.
+fn is_next_bar(line: Line, frames: [Frame], meanings: [Reading], index: Size) -> Bool {
+  if not line.has_kept_cursor() or frames[index].row == line.row { return false }
   last = frames.find_where(frame => frame.row == line.row) else return false
-  line.reading.any_count_rises_to(meanings[last])
+  restarts.on_another_row(line, meanings[last], meanings[index])
     and matching.is_same_line(line, frames[last], meanings[last], :similar)
-    and meanings[last].is_counted_again_by(meanings[index])
 }
 
 fn Tracker.notice_move(edit self, from: RowId, to: RowId) {
@@ -405,7 +404,7 @@ fn Tracker.close_oldest_displaced(edit self) {
 fn Displaced.can_return_as(self, frame: Frame, reading: Reading, likeness: Likeness) -> Bool {
   if @outlived_at is some(outlived_at) {
     has_ended = outlived_at - @at >= flicker and not matching.can_resume(@tracked.line)
-    if has_ended or @is_succeeded or likeness is :reworded { return false }
+    if has_ended or @has_restarted or likeness is :reworded { return false }
   }
 
   matching.is_same_line(@tracked.line, frame, reading, likeness)
