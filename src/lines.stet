@@ -7,6 +7,7 @@ import ./motions { Motion }
 import ./readings { Reading }
 import ./restarts
 import ./screen { Frame, RowId }
+import ./timelines { Timeline }
 
 // What lasts less than this is animation, unless it's a step. A task also gets no progress lines
 // closer together.
@@ -43,20 +44,15 @@ pub type Line {
   rewordings: Size = 0,
   fold: Fold? = none,
   pub readonly reading: Reading,
-  started_at: Duration,
-  worded_at: Duration,  // when its present wording appeared
-  staged_at: Duration,  // when its present stage began
-  changed_at: Duration,
-  pace: Duration = 0s,            // the time between its last two changes
-  replaced_at: Duration? = none,  // when it seemed to be replaced, unless it has come back since
+  pub readonly timeline: Timeline,
   logged: Logged? = none,
 }
   claim if @is_animated or @fold is not none { @is_task }
 
 pub fn Line.new(frame: Frame, take reading: Reading) -> Line {
-  claim result.started_at == frame.at
-    and result.worded_at == frame.at
-    and result.changed_at == frame.at
+  claim result.timeline.started_at == frame.at
+    and result.timeline.worded_at == frame.at
+    and result.timeline.changed_at == frame.at
   claim result.logged is none and not result.is_task and not result.motion.has_risen
 
   Line {
@@ -64,10 +60,7 @@ pub fn Line.new(frame: Frame, take reading: Reading) -> Line {
     is_left: frame.is_left,
     is_pinned: frame.is_pinned,
     reading,
-    started_at: frame.at,
-    worded_at: frame.at,
-    staged_at: frame.at,
-    changed_at: frame.at,
+    timeline: Timeline.new(frame.at),
   }
 }
 
@@ -124,16 +117,18 @@ pub fn Line.is_completed_by(self, frame: Frame) -> Bool {
 pub fn Line.may_be_ordinary(self) -> Bool { @fold?.is_in_block == true and not @is_animated }
 
 // Whether its present wording is a step, if it stays until this time.
-fn Line.is_step(self, until: Duration) -> Bool { @is_animated and until - @worded_at >= step_time }
+fn Line.is_step(self, until: Duration) -> Bool {
+  @is_animated and until - @timeline.worded_at >= step_time
+}
 
 fn Line.is_fleeting(self, until: Duration) -> Bool {
-  not @is_step(until) and until - @staged_at < glance
+  not @is_step(until) and until - @timeline.staged_at < glance
 }
 
 // Whether it was last seen at work, and not coming to an end.
 pub fn Line.is_under_way(self) -> Bool {
   @is_animated
-    and @changed_at > @staged_at
+    and @timeline.changed_at > @timeline.staged_at
     and not @reading.is_complete()
     and not @reading.says_finished()
 }
@@ -141,23 +136,23 @@ pub fn Line.is_under_way(self) -> Bool {
 // How long it may go unchanged and still be an animation.
 pub fn Line.longest_rest(self) -> Duration {
   if @may_be_ordinary() { return glance }
-  if @is_revisited and @is_under_way() { min(@pace * 2, patience) } else { 0s }
+  if @is_revisited and @is_under_way() { min(@timeline.pace * 2, patience) } else { 0s }
 }
 
 // Records that a task in a block was at work until this time, though it had stopped moving.
-pub fn Line.work_until(edit self, at: Duration) { @replaced_at = at }
+pub fn Line.work_until(edit self, at: Duration) { @timeline.work_until(at) }
 
 // Makes this new line the successor of one that disappeared at `until`. Returns whether it should
 // be folded into that one.
 pub fn Line.follow(edit self, earlier: Line, until: Duration, may_run_on: Bool) -> Bool {
   // A step isn't folded into the next wording, unless its figure runs on.
-  claim if result and earlier.is_animated and until - earlier.worded_at >= 250ms {
+  claim if result and earlier.is_animated and until - earlier.timeline.worded_at >= 250ms {
     earlier.figure_goes_on_in(@reading)
   }
 
   // So a step is never lost to a wording that has no percentage or count.
   claim if earlier.is_animated
-      and until - earlier.worded_at >= 250ms
+      and until - earlier.timeline.worded_at >= 250ms
       and @reading.progress is none
       and @reading.first_count() is none {
     not result
@@ -176,7 +171,7 @@ pub fn Line.follow(edit self, earlier: Line, until: Duration, may_run_on: Bool) 
 
 // Whether it may be folded into the next wording, which can leave it with no entry of its own.
 pub spec fn Line.may_be_folded(self, next: Reading, until: Duration) -> Bool {
-  is_step = @is_animated and until - @worded_at >= 250ms
+  is_step = @is_animated and until - @timeline.worded_at >= 250ms
   @reading.warning is none
     and @is_logged_if_ordinary()
     and (not is_step or @figure_goes_on_in(next))
@@ -195,13 +190,13 @@ pub spec fn Line.is_logged_if_ordinary(self) -> Bool {
 pub fn Line.fold_into(edit self, earlier: Line, until: Duration) {
   // The earlier line's last state can still be logged, and this one's own start isn't forgotten.
   claim if earlier.is_open() { @fold?.entry?.text == earlier.reading.text }
-  claim @worded_at == old @worded_at
+  claim @timeline.worded_at == old @timeline.worded_at
 
   entry = if earlier.is_open() { earlier.final_entry(until) } else { none }
   @fold = Fold { entry, is_in_block: earlier.is_left }
   @is_task = true
   @is_revisited = earlier.is_left or earlier.is_revisited
-  @started_at = earlier.started_at
+  @timeline.start_with(earlier.timeline)
   @logged = earlier.logged
 }
 
@@ -214,25 +209,27 @@ pub fn Line.has_folded_step(self, until: Duration) -> Bool {
 
 // Whether it's folded in a block, but has been half written for too long to be part of a ticker.
 pub fn Line.has_outstayed_fold(self, until: Duration) -> Bool {
-  @may_be_ordinary() and not @is_left and until - @worded_at >= glance
+  @may_be_ordinary() and not @is_left and until - @timeline.worded_at >= glance
 }
 
 // The entry for a finished line that would be ordinary if it were unfolded.
 pub fn Line.unfolded_entry(self) -> Entry? {
   if not (@is_left and @may_be_ordinary()) { return none }
-  Entry { at: @worded_at, kind: :ordinary, text: @reading.text }
+  Entry { at: @timeline.worded_at, kind: :ordinary, text: @reading.text }
 }
 
 // Makes the present wording a line of its own. Returns the final entry for those before it.
 pub fn Line.unfold(edit self) -> Entry? {
   // It's charged none of their time.
-  claim if old @fold is some(fold) { @started_at == old @worded_at and result == fold.entry }
+  claim if old @fold is some(fold) {
+    @timeline.started_at == old @timeline.worded_at and result == fold.entry
+  }
 
   fold = try @fold.take()
   @is_task = @is_animated
-  @started_at = @worded_at
+  @timeline.start_with_wording()
   if @logged is some(logged)
-      and (logged.at < @worded_at or logged.reading.words != @reading.words) {
+      and (logged.at < @timeline.worded_at or logged.reading.words != @reading.words) {
     @logged = none
   }
 
@@ -256,9 +253,13 @@ pub fn Line.repaint(edit self, frame: Frame, take reading: Reading) -> Entry? {
   claim if @reading.gist == old @reading.gist and @reading.warning is not none { result is none }
 
   // Its start stays, and a change is timed by its frame. Drawing a resting row again adds no time.
-  claim @started_at == old @started_at and @worded_at == old @worded_at and @replaced_at is none
-  claim if @reading.text != old @reading.text { @changed_at == frame.at }
-  claim if @reading.text == old @reading.text and old @is_left { @changed_at == old @changed_at }
+  claim @timeline.started_at == old @timeline.started_at
+    and @timeline.worded_at == old @timeline.worded_at
+    and @timeline.replaced_at is none
+  claim if @reading.text != old @reading.text { @timeline.changed_at == frame.at }
+  claim if @reading.text == old @reading.text and old @is_left {
+    @timeline.changed_at == old @timeline.changed_at
+  }
 
   // A line becomes a task when it changes, unless it's still being written.
   claim @is_task
@@ -267,7 +268,7 @@ pub fn Line.repaint(edit self, frame: Frame, take reading: Reading) -> Entry? {
 
   var rescued: Entry? = none
   if @has_unlogged_warning() and not reading.warns_as(@reading) and not frame.is_extension {
-    rescued = Entry { at: @changed_at, kind: :warning, text: @reading.text }
+    rescued = Entry { at: @timeline.changed_at, kind: :warning, text: @reading.text }
     @logged = Logged { kind: :warning, at: frame.at, reading: @reading }
   }
 
@@ -280,12 +281,10 @@ pub fn Line.repaint(edit self, frame: Frame, take reading: Reading) -> Entry? {
 
   if @is_left { @is_revisited = true }
   @motion.add(@reading, reading)
-  is_ended_now = frame.is_left and not @is_revisited and not reading.says_finished()
-  if is_changed { @pace = frame.at - @changed_at }
-  if is_changed or is_ended_now { @changed_at = frame.at }
-  if reading.stage() != @reading.stage() { @staged_at = frame.at }
+  is_ended = frame.is_left and not @is_revisited and not reading.says_finished()
+  is_new_stage = reading.stage() != @reading.stage()
+  @timeline.add_frame(frame.at, is_changed, is_ended, is_new_stage)
 
-  @replaced_at = none
   @row = frame.row
   @is_left = frame.is_left
   @is_pinned = frame.is_pinned
@@ -356,21 +355,21 @@ pub fn Line.final_entry(self, at: Duration) -> Entry {
   // cursor has left, is timed to its last change, unless it was at work until it was replaced.
   claim if result.kind is :final(took) {
     if not @is_left and not @reading.says_finished() {
-      took == at - @started_at
-    } else if @replaced_at is some(replaced_at) {
-      took == replaced_at - @started_at
+      took == at - @timeline.started_at
+    } else if @timeline.replaced_at is some(replaced_at) {
+      took == replaced_at - @timeline.started_at
     } else {
-      took == @changed_at - @started_at
+      took == @timeline.changed_at - @timeline.started_at
     }
   }
 
   if not @is_task and @reading.warning is not none {
-    return Entry { at: @changed_at, kind: :warning, text: @reading.text }
+    return Entry { at: @timeline.changed_at, kind: :warning, text: @reading.text }
   }
 
   // In a block, a finished task stays on the screen until the others are done.
-  ended_at = if @is_left or @reading.says_finished() { @replaced_at else @changed_at } else { at }
-  Entry { at, kind: :final(ended_at - @started_at), text: @reading.text }
+  may_rest = @is_left or @reading.says_finished()
+  Entry { at, kind: :final(@timeline.took(at, may_rest)), text: @reading.text }
 }
 
 // The entry that the line has earned by now, if any. `interval` is how often to show a change that
@@ -410,7 +409,7 @@ pub fn Line.due_entry(self, now: Duration, interval: Duration) -> Entry? {
     waited = now - logged.at
     is_milestone = waited >= glance and @has_reached_milestone(logged.reading, now)
     if waited < interval and not is_milestone { return none }
-  } else if now - @started_at < (if @is_task { glance } else { patience }) {
+  } else if now - @timeline.started_at < (if @is_task { glance } else { patience }) {
     return none
   }
 
@@ -424,19 +423,20 @@ pub fn Line.due_entry(self, now: Duration, interval: Duration) -> Entry? {
 // A line in a block has no newline to end it. It's done when it comes to rest at 100%, or on a new
 // wording with nothing to measure.
 fn Line.looks_finished(self, logged: Reading, now: Duration) -> Bool {
-  has_concluded =
-    @reading.progress is none and @reading.stage() != logged.stage() and @changed_at == @staged_at
+  has_concluded = @reading.progress is none
+    and @reading.stage() != logged.stage()
+    and @timeline.changed_at == @timeline.staged_at
   is_at_end = @reading.says_finished() or (@is_left and (@reading.is_complete() or has_concluded))
-  @is_task and is_at_end and now - @changed_at >= glance
+  @is_task and is_at_end and now - @timeline.changed_at >= glance
 }
 
 fn Line.has_reached_milestone(self, logged: Reading, now: Duration) -> Bool {
   if not @is_task { return false }
   if @has_unlogged_warning() { return true }
-  if @reading.stage() != logged.stage() and now - @staged_at >= glance { return true }
+  if @reading.stage() != logged.stage() and now - @timeline.staged_at >= glance { return true }
 
   // The final entry is usually just about to show 100%.
-  if @reading.is_complete() and now - @changed_at < glance { return false }
+  if @reading.is_complete() and now - @timeline.changed_at < glance { return false }
   milestones_passed(@reading) > milestones_passed(logged)
 }
 
