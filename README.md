@@ -315,7 +315,8 @@ unspin waits to see whether its line is drawn again.
 - A step isn't folded into the next wording, unless both have a figure of the same total that goes
   up, or stays level after going up.
 - When a wording is parted from those that were folded before it, it's timed from its own start, and
-  their final entry is given back. When to part it, and that this entry is logged, are only tested.
+  their last state is queued if the log is missing it, with a duration if it's a task. When to part
+  it is only tested.
 
 **Warnings**
 - When a line is painted over, its warning is still in it, or is queued, or already was. That's only

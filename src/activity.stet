@@ -81,9 +81,7 @@ fn Tracker.looks_unfinished(self, frame: Frame, waiting: [Frame]) -> Bool {
   reading = readings.read_frame(frame)
   not frame.is_left
     or Likeness.all.any(likeness => @find_displaced(frame, reading, likeness) is not none)
-    or @displaced.any(
-      gone => gone.tracked.line.row == frame.row and gone.tracked.line.may_be_ordinary()
-    )
+    or @displaced.any(gone => gone.tracked.line.row == frame.row and gone.tracked.may_be_ordinary())
 }
 
 fn Tracker.waiting_frames(self, unreported: [Event]) -> List<Frame> {

@@ -1,4 +1,6 @@
 // Keeps a line and its entries in the journal in step, as the line ends, comes back or is folded.
+part folds
+
 import ./advances { Appearance }
 import ./entries { Entry, Kind }
 import ./journal { Hold, Journal }
@@ -9,14 +11,8 @@ import ./screen { Frame }
 // Repaints are numbered, since several can arrive at the same time.
 pub type Repaint = Int
 
-// A line as it was when it disappeared.
-type Earlier { line: Line, hold: Hold?, at: Duration }
-  claim @line.is_logged_if_ordinary()
-  claim if @hold is some(hold) { stands_for(hold.entry, @line) }
-
 // `hold` is set while the line has an entry on hold in the journal: its final one, or an ordinary
-// one if it's folded. `earlier` is the line that it was folded into, which is kept in case that
-// turns out not to have been replaced. `appearance` is only kept if idle time is wanted.
+// one if it's folded. `appearance` is only kept if idle time is wanted.
 //
 // A line can't be dropped. It ends by `close`, by `yield_to`, or by being folded into another.
 pub unique type Tracked {
@@ -24,8 +20,9 @@ pub unique type Tracked {
   pub painted_in: Repaint = 0,
   pub appearance: Appearance? = none,
   hold: Hold? = none,
-  earlier: Box<Earlier>? = none,  // boxed, since most lines have none and all get moved
+  fold: Box<Fold>? = none,  // boxed, since most lines have none and all get moved
 } must finish
+  claim if @fold is not none { @line.is_task }
   claim if @hold is some(hold) { stands_for(hold.entry, @line) }
 
 // An entry that's on hold is never out of date or mere progress, and a task's is never just a
@@ -46,7 +43,14 @@ pub fn Tracked.is_open(self) -> Bool { @hold is none and @line.is_open() }
 
 // Whether it may be only the first half of this frame, and not a line of its own.
 pub fn Tracked.may_be_half_of(self, frame: Frame) -> Bool {
-  @hold is none and (@line.is_untouched() or @line.is_completed_by(frame))
+  // A wording may have been folded in when it was half painted.
+  may_be_folded_half = @is_folded() and not @line.is_animated and frame.text != @line.reading.text
+  @hold is none and (@line.is_untouched() or may_be_folded_half)
+}
+
+// How long it may go unchanged and still be an animation.
+pub fn Tracked.longest_rest(self) -> Duration {
+  if @may_be_ordinary() { lines.glance } else { @line.longest_rest() }
 }
 
 // Whether painting this frame in its place would be an advance.
@@ -84,7 +88,7 @@ pub fn Tracked.log(edit self, edit journal: Journal, take entry: Entry, at: Dura
   claim if old entry.kind is :ordinary { journal.adds_only(old journal, old entry) }
 
   kind = entry.kind
-  if kind is :final(_) { @drop_earlier(edit journal) }
+  if kind is :final(_) { @drop_fold(edit journal) }
   journal.add(entry)
   @line.mark_logged(kind, at, proof_only(journal))
 }
@@ -108,80 +112,6 @@ fn Tracked.repeat_if_due(edit self, edit journal: Journal, at: Duration) {
 // See `Line.follow`.
 pub fn Tracked.follow(edit self, earlier: Tracked, until: Duration, may_run_on: Bool) -> Bool {
   @line.follow(earlier.line, until, may_run_on)
-}
-
-// Folds a new line into one that disappeared at `until`.
-pub fn Tracked.fold_into(
-  edit self,
-  take earlier: Tracked,
-  until: Duration,
-  edit journal: Journal,
-  interval: Duration,
-) {
-  proved require @held_since() is none
-  proved require earlier.line.may_be_folded(@line.reading, until)
-
-  // A line that's printed in the place of a block's row is still taken to be ordinary.
-  claim if old earlier.line.is_left and not @line.is_animated { @line.may_be_ordinary() }
-
-  earlier.drop_earlier(edit journal)
-  if not earlier.line.is_left or earlier.is_held_as_ordinary() {
-    earlier.withdraw_hold(edit journal)
-  }
-
-  // In a block the new line may be ordinary. So it's the earlier one that shows the progress, and
-  // that keeps a place in the log in case it has ended.
-  if earlier.line.is_left {
-    earlier.log_if_due(edit journal, until, interval)
-    if earlier.is_open() { earlier.put_on_hold(edit journal, until) }
-  }
-
-  @line.fold_into(earlier.line, until)
-  (line, hold) = earlier.into_parts()
-  if replace(edit @earlier, Box.of(Earlier { line, hold, at: until })) is not none {
-    panic("a line is folded into one other at most")
-  }
-}
-
-// Leaves the earlier line folded for good.
-fn Tracked.drop_earlier(edit self, edit journal: Journal) {
-  if @take_earlier_hold() is some(hold) { journal.withdraw(hold) }
-}
-
-// Forgets the earlier line, and returns the entry that it had on hold.
-fn Tracked.take_earlier_hold(edit self) -> Hold? {
-  Earlier { hold, .. } = @earlier.take() else return none
-  hold
-}
-
-// Undoes a fold. Returns the earlier line, and when it disappeared.
-pub fn Tracked.take_earlier(edit self) -> (Tracked, Duration)? {
-  Earlier { line, hold, at } = @earlier.take() else return none
-  _ = @line.unfold()  // The earlier line will make its own final entry.
-  (Tracked { line, hold }, at)
-}
-
-// Ends the earlier line, and goes on as a line of its own.
-fn Tracked.unfold(edit self, edit journal: Journal) {
-  entry = @line.unfold()
-  if @take_earlier_hold() is some(hold) {
-    journal.confirm(hold)
-  } else if take entry is some(final) {
-    journal.add(final)
-  }
-}
-
-// Settles a fold, if the wording that has been shown until this time says how.
-pub fn Tracked.review_fold(edit self, edit journal: Journal, until: Duration) {
-  if @line.has_folded_step(until) { @unfold(edit journal) }
-  if @line.is_running_on() { @drop_earlier(edit journal) }
-}
-
-// The same for a line that's standing still. If it's on hold, confirming that settles the fold.
-pub fn Tracked.review_fold_at_rest(edit self, edit journal: Journal, until: Duration) {
-  if @hold is not none { return }
-  if @line.has_outstayed_fold(until) { @unfold(edit journal) }
-  @review_fold(edit journal, until)
 }
 
 pub fn Tracked.is_held_as_ordinary(self) -> Bool { @hold?.entry.kind is some(:ordinary) }
@@ -211,7 +141,7 @@ pub fn Tracked.confirm_hold(edit self, edit journal: Journal) {
 
   hold = @hold.take() else return
   (kind, since) = (hold.entry.kind, hold.since)
-  if kind is :ordinary { @unfold(edit journal) } else { @drop_earlier(edit journal) }
+  if kind is :ordinary { @unfold(edit journal) } else { @drop_fold(edit journal) }
   journal.confirm(hold)
   @line.mark_logged(kind, since, proof_only(journal))
 }
@@ -228,7 +158,7 @@ pub fn Tracked.close(take self, edit journal: Journal, at: Duration) {
 
   if @is_open() { @put_on_hold(edit journal, at) }
   @confirm_hold(edit journal)
-  @drop_earlier(edit journal)
+  @drop_fold(edit journal)
   @discard()
 }
 
@@ -240,19 +170,12 @@ pub fn Tracked.yield_to(take self, frame: Frame) {
 }
 
 // Whether it has nothing on hold, for itself or for an earlier line.
-pub spec fn Tracked.is_settled(self) -> Bool { @hold is none and @earlier is none }
+pub spec fn Tracked.is_settled(self) -> Bool { @hold is none and not @can_undo_fold() }
 
 fn Tracked.discard(take self) {
   proved require @is_settled()
 
-  (_, hold) = @into_parts()
-  if hold is not none { panic("the line's hold has been settled") }
-}
-
-fn Tracked.into_parts(take self) -> (Line, Hold?) {
-  proved require @earlier is none
-
-  Tracked { line, hold, earlier, .. } = take self
-  if earlier is not none { panic("the line's fold has been settled") }
-  (line, hold)
+  @discard_fold()
+  Tracked { hold, fold, .. } = take self
+  if hold is not none or fold is not none { panic("the line's hold has been settled") }
 }

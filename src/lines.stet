@@ -13,7 +13,7 @@ import ./timelines { Timeline }
 
 // What lasts less than this is animation, unless it's a step. A task also gets no progress lines
 // closer together.
-const glance = 2s
+pub const glance = 2s
 
 // How long a line that's only half written may wait for its end before it's shown anyway.
 const patience = 5s
@@ -25,10 +25,6 @@ const step_time = 250ms
 // file in turn. From then on a new wording is folded into it, until it turns out to be a step.
 const ticker_rewordings = 3
 
-// What it takes to part a wording from those that it was folded into. `entry` is their final entry,
-// if the log is missing one.
-data Fold { entry: Entry?, is_in_block: Bool }
-
 pub type Line {
   pub readonly row: RowId,
   pub readonly is_left: Bool,
@@ -39,12 +35,11 @@ pub type Line {
   pub readonly is_animated: Bool = false,  // Its present wording has been repainted.
   pub readonly motion: Motion = Motion.new(),
   rewordings: Size = 0,
-  fold: Fold? = none,
   pub readonly reading: Reading,
   pub readonly timeline: Timeline,
   logged: Logged? = none,
 }
-  claim if @is_animated or @fold is not none { @is_task }
+  claim if @is_animated { @is_task }
 
 pub fn Line.new(frame: Frame, take reading: Reading) -> Line {
   claim result.timeline.started_at == frame.at
@@ -94,8 +89,6 @@ spec fn goes_on(from: Progress?, to: Progress?, may_be_level: Bool) -> Bool {
 // Whether the cursor has been on it all along, as it isn't on a row of a block.
 pub fn Line.has_kept_cursor(self) -> Bool { not @is_left and not @is_revisited }
 
-pub fn Line.is_folded(self) -> Bool { @fold is not none }
-
 // Whether it has been neither repainted nor logged.
 pub fn Line.is_untouched(self) -> Bool { not @is_task and @logged is none }
 
@@ -105,16 +98,8 @@ pub fn Line.is_half_written(self) -> Bool { not @is_task and @has_kept_cursor() 
 // Whether it's a task that has no final line yet, or is half written.
 pub fn Line.is_unfinished(self) -> Bool { @is_open() or @is_half_written() }
 
-// Whether a frame only adds to a wording that was folded in when it was half painted.
-pub fn Line.is_completed_by(self, frame: Frame) -> Bool {
-  @fold is not none and not @is_animated and frame.text != @reading.text
-}
-
-// Whether it's folded in a block, and has been painted only once. If it stays so, it's ordinary.
-pub fn Line.may_be_ordinary(self) -> Bool { @fold?.is_in_block == true and not @is_animated }
-
 // Whether its present wording is a step, if it stays until this time.
-fn Line.is_step(self, until: Duration) -> Bool {
+pub fn Line.is_step(self, until: Duration) -> Bool {
   @is_animated and until - @timeline.worded_at >= step_time
 }
 
@@ -132,7 +117,6 @@ pub fn Line.is_under_way(self) -> Bool {
 
 // How long it may go unchanged and still be an animation.
 pub fn Line.longest_rest(self) -> Duration {
-  if @may_be_ordinary() { return glance }
   if @is_revisited and @is_under_way() { min(@timeline.pace * 2, patience) } else { 0s }
 }
 
@@ -174,54 +158,28 @@ pub spec fn Line.may_be_folded(self, next: Reading, until: Duration) -> Bool {
     and (not is_step or @figure_goes_on_in(next))
 }
 
-// Makes this new line stand for the earlier one too.
-pub fn Line.fold_into(edit self, earlier: Line, until: Duration) {
-  // The earlier line's last state can still be logged, and this one's own start isn't forgotten.
-  claim if earlier.is_open() { @fold?.entry?.text == earlier.reading.text }
+// Makes this new line stand for an earlier one too, as it's folded into that one.
+pub fn Line.stand_for(edit self, earlier: Line) {
+  // Its own start isn't forgotten.
   claim @timeline.worded_at == old @timeline.worded_at
 
-  entry = if earlier.is_open() { earlier.final_entry(until) } else { none }
-  @fold = Fold { entry, is_in_block: earlier.is_left }
   @is_task = true
   @is_revisited = earlier.is_left or earlier.is_revisited
   @timeline.start_with(earlier.timeline)
   @logged = earlier.logged
 }
 
-// Whether its figure came from an earlier wording, and it has since been repainted like a bar.
-pub fn Line.is_running_on(self) -> Bool { @motion.has_run_on and @is_animated }
+// Makes the present wording a line of its own again.
+pub fn Line.stand_alone(edit self) {
+  // It's charged none of the earlier wordings' time.
+  claim @timeline.started_at == old @timeline.worded_at
 
-pub fn Line.has_folded_step(self, until: Duration) -> Bool {
-  @fold is not none and not @motion.has_run_on and @is_step(until)
-}
-
-// Whether it's folded in a block, but has been half written for too long to be part of a ticker.
-pub fn Line.has_outstayed_fold(self, until: Duration) -> Bool {
-  @may_be_ordinary() and not @is_left and until - @timeline.worded_at >= glance
-}
-
-// The entry for a finished line that would be ordinary if it were unfolded.
-pub fn Line.unfolded_entry(self) -> Entry? {
-  if not (@is_left and @may_be_ordinary()) { return none }
-  Entry { at: @timeline.worded_at, kind: :ordinary, text: @reading.text }
-}
-
-// Makes the present wording a line of its own. Returns the final entry for those before it.
-pub fn Line.unfold(edit self) -> Entry? {
-  // It's charged none of their time.
-  claim if old @fold is some(fold) {
-    @timeline.started_at == old @timeline.worded_at and result == fold.entry
-  }
-
-  fold = try @fold.take()
   @is_task = @is_animated
   @timeline.start_with_wording()
   if @logged is some(logged)
       and (logged.at < @timeline.worded_at or logged.reading.words != @reading.words) {
     @logged = none
   }
-
-  fold.entry
 }
 
 // Returns the entry for a warning that this frame would otherwise wipe out.

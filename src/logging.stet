@@ -186,5 +186,4 @@ pub fn Line.mark_logged(edit self, kind: Kind, at: Duration, journal: ProofOnly<
   claim @ordinary_entry(at) is none
 
   @logged = Logged { kind, at, reading: @reading }
-  if kind is :final(_) { @fold = none }
 }

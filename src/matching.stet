@@ -1,4 +1,5 @@
 // Judges whether a frame is an earlier line, painted again.
+import ./holds { Tracked }
 import ./lines { Line }
 import ./readings { Reading }
 import ./restarts
@@ -15,10 +16,12 @@ pub type Likeness =
 // By a line's place and its past
 
 // Whether a frame, painted after this line disappeared, is this line again.
-pub fn is_same_line(line: Line, frame: Frame, next: Reading, likeness: Likeness) -> Bool {
-  claim if likeness is :same_name and line.reading.gist == next.gist and next.gist != "" {
-    result or line.reading.text == "" or next.text == ""
+pub fn is_same_line(tracked: Tracked, frame: Frame, next: Reading, likeness: Likeness) -> Bool {
+  claim if likeness is :same_name and tracked.line.reading.gist == next.gist and next.gist != "" {
+    result or tracked.line.reading.text == "" or next.text == ""
   }
+
+  line = tracked.line
 
   // A bare spinner is like any line of symbols, such as a rule that's printed in its place.
   if line.reading.gist.is_empty()
@@ -35,7 +38,7 @@ pub fn is_same_line(line: Line, frame: Frame, next: Reading, likeness: Likeness)
 
   // In a block, the first rewording may be an ordinary line with a figure in it, so it's only
   // folded.
-  is_animation = not line.is_left or line.motion.has_run_on or line.is_folded()
+  is_animation = not line.is_left or line.motion.has_run_on or tracked.is_folded()
   is_animation and is_alike(line, frame, next, :reworded) and line.runs_on_to(next)
 }
 

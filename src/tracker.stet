@@ -102,7 +102,7 @@ fn Tracker.extend(edit self, frame: Frame) {
 
 // Undoes a fold, so that the earlier line can be taken up again.
 fn Tracker.restore_earlier(edit self, edit tracked: Tracked) {
-  (earlier, at) = tracked.take_earlier() else return
+  (earlier, at) = tracked.undo_fold() else return
   restored = Displaced { tracked: earlier, at, after: @last_repaint }
   @displaced.insert(@displaced.partition_point(other => other.at <= at), restored)
 }
@@ -179,7 +179,7 @@ fn Tracker.take_owners(edit self, frames: [Frame], meanings: [Reading]) -> List<
         if owners[i] is not none { continue }
         index = @find_displaced(frames[i], meanings[i], likeness) else continue
         if is_own_row_only and @displaced[index].tracked.line.row != frames[i].row { continue }
-        if is_next_bar(@displaced[index].tracked.line, frames, meanings, i) { continue }
+        if is_next_bar(@displaced[index].tracked, frames, meanings, i) { continue }
         assign(edit owners[i], @displaced.remove(index).tracked)
       }
     }
@@ -190,11 +190,12 @@ fn Tracker.take_owners(edit self, frames: [Frame], meanings: [Reading]) -> List<
 
 // Whether the cursor's line ends on its own row in this repaint, and the frame at `index` is its
 // next bar.
-fn is_next_bar(line: Line, frames: [Frame], meanings: [Reading], index: Size) -> Bool {
+fn is_next_bar(tracked: Tracked, frames: [Frame], meanings: [Reading], index: Size) -> Bool {
+  line = tracked.line
   if not line.has_kept_cursor() or frames[index].row == line.row { return false }
   last = frames.find_where(frame => frame.row == line.row) else return false
   restarts.on_another_row(line, meanings[last], meanings[index])
-    and matching.is_same_line(line, frames[last], meanings[last], :similar)
+    and matching.is_same_line(tracked, frames[last], meanings[last], :similar)
 }
 
 fn Tracker.notice_move(edit self, from: RowId, to: RowId) {
@@ -244,7 +245,7 @@ fn Tracker.start_line(edit self, frame: Frame, reading: Reading) -> Tracked {
 
 // Makes a new line the successor of the one whose place it takes, if there is one.
 fn Tracker.follow_replaced(edit self, edit tracked: Tracked, frame: Frame, reading: Reading) {
-  proved require tracked.held_since() is none
+  proved require tracked.is_settled()
 
   index = @find_replaced(
     frame,
@@ -321,7 +322,7 @@ fn Tracker.repaint(edit self, take tracked: Tracked, frame: Frame, take reading:
 // Puts a line that has just been painted on its row.
 fn Tracker.place(edit self, take tracked: Tracked, at: Duration) {
   tracked.review_fold(edit @journal, at)
-  if tracked.line.unfolded_entry() is some(entry) {
+  if tracked.unfolded_entry() is some(entry) {
     if tracked.held_since() is none { tracked.hold_entry(edit @journal, entry, at) }
   } else if tracked.line.ordinary_entry(at) is some(entry) {
     @hold_lines_above(tracked.line.row, at)
@@ -365,8 +366,7 @@ pub fn Tracker.tick(edit self, now: Duration) {
   for _, edit tracked in @standing {
     // The frame that replaces a wording may not have been reported yet, so this looks back too.
     tracked.review_fold_at_rest(edit @journal, deadline)
-    if tracked.held_since() is some(since)
-        and now - since >= max(grace, tracked.line.longest_rest()) {
+    if tracked.held_since() is some(since) and now - since >= max(grace, tracked.longest_rest()) {
       tracked.confirm_hold(edit @journal)
     }
   }
@@ -407,5 +407,5 @@ fn Displaced.can_return_as(self, frame: Frame, reading: Reading, likeness: Liken
     if has_ended or @has_restarted or likeness is :reworded { return false }
   }
 
-  matching.is_same_line(@tracked.line, frame, reading, likeness)
+  matching.is_same_line(@tracked, frame, reading, likeness)
 }
