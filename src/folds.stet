@@ -29,6 +29,11 @@ pub fn Tracked.unfolded_entry(self) -> Entry? {
   Entry { at: @line.timeline.worded_at, kind: :ordinary, text: @line.reading.text }
 }
 
+// See `wordings.follow`.
+pub fn Tracked.follow(edit self, earlier: Tracked, until: Duration, may_run_on: Bool) -> Bool {
+  wordings.follow(edit @line, earlier.line, until, may_run_on)
+}
+
 // Folds a new line into one that disappeared at `until`.
 pub fn Tracked.fold_into(
   edit self,
@@ -38,7 +43,7 @@ pub fn Tracked.fold_into(
   interval: Duration,
 ) {
   proved require @is_settled()
-  proved require earlier.line.may_be_folded(@line.reading, until)
+  proved require wordings.may_be_folded(earlier.line, @line.reading, until)
 
   // A line that's printed in the place of a block's row is still taken to be ordinary.
   claim if old earlier.line.is_left and not @line.is_animated { @may_be_ordinary() }
@@ -72,7 +77,7 @@ pub fn Tracked.review_fold(edit self, edit journal: Journal, until: Duration) {
   if @line.motion.has_run_on {
     // It has been repainted like a bar, so it's no ordinary line with a figure in it.
     if @line.is_animated { @commit_fold(edit journal) }
-  } else if @line.is_step(until) {
+  } else if wordings.is_step(@line, until) {
     @unfold(edit journal)
   }
 }

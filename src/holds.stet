@@ -7,6 +7,7 @@ import ./journal { Hold, Journal }
 import ./lines { Line }
 import ./readings { Reading }
 import ./screen { Frame }
+import ./wordings
 
 // Repaints are numbered, since several can arrive at the same time.
 pub type Repaint = Int
@@ -107,11 +108,6 @@ fn Tracked.repeat_if_due(edit self, edit journal: Journal, at: Duration) {
     or journal.adds_only(old journal, Entry { at, kind: :repeat, text: @line.reading.text })
 
   if @line.repeat(at) is some(entry) { journal.add(entry) }
-}
-
-// See `Line.follow`.
-pub fn Tracked.follow(edit self, earlier: Tracked, until: Duration, may_run_on: Bool) -> Bool {
-  @line.follow(earlier.line, until, may_run_on)
 }
 
 pub fn Tracked.is_held_as_ordinary(self) -> Bool { @hold?.entry.kind is some(:ordinary) }

@@ -1,13 +1,18 @@
 // One line of the command's output, followed through its repaints. A line that's never repainted is
 // ordinary, and any other is a task.
+//
+// This file keeps a line's state, and each question about a line has a file of its own:
+// - matching.stet: is a frame this line again?
+// - restarts.stet: does a figure that falls begin a new task?
+// - wordings.stet and folds.stet: does a new wording share this line's final entry?
+// - timelines.stet: how long did it take?
+// - logging.stet: which of its states go in the log?
 part logging
 
 import ./entries { Entry, Kind }
-import ./figures { Progress }
 import ./journal { Journal }
 import ./motions { Motion }
 import ./readings { Reading }
-import ./restarts
 import ./screen { Frame, RowId }
 import ./timelines { Timeline }
 
@@ -18,24 +23,21 @@ pub const glance = 2s
 // How long a line that's only half written may wait for its end before it's shown anyway.
 const patience = 5s
 
-// A wording that stays this long, and is repainted meanwhile, is a *step*: a task of its own.
-const step_time = 250ms
-
-// A line that has replaced this many fleeting wordings is a *ticker*, such as one that names each
-// file in turn. From then on a new wording is folded into it, until it turns out to be a step.
-const ticker_rewordings = 3
-
 pub type Line {
+  pub readonly reading: Reading,
+
+  // Where it is, as in its last Frame.
   pub readonly row: RowId,
   pub readonly is_left: Bool,
   pub readonly is_pinned: Bool,
-  pub readonly is_task: Bool = false,
   // The cursor has come back to it, so leaving it again doesn't mean that it has ended.
   pub readonly is_revisited: Bool = false,
+
+  // What it has been through.
+  pub readonly is_task: Bool = false,
   pub readonly is_animated: Bool = false,  // Its present wording has been repainted.
+  pub readonly rewordings: Size = 0,       // how many fleeting wordings came before it
   pub readonly motion: Motion = Motion.new(),
-  rewordings: Size = 0,
-  pub readonly reading: Reading,
   pub readonly timeline: Timeline,
   logged: Logged? = none,
 }
@@ -56,36 +58,6 @@ pub fn Line.new(frame: Frame, take reading: Reading) -> Line {
   }
 }
 
-// Whether its percentage or count goes on in the next wording. A figure that has never moved may be
-// about something else.
-pub fn Line.runs_on_to(self, next: Reading) -> Bool {
-  claim result == @figure_goes_on_in(next)
-
-  @reading.rises_to(next)
-    or (@motion.has_risen and @reading.is_level_with(next))
-    or (@motion.has_count_risen
-      and @reading.count_is_level_with(next)
-      and restarts.may_wobble(@reading, next))
-}
-
-// The rule for `runs_on_to`: both wordings have a figure of the same total, and it's higher in the
-// next. It may be level, if it has gone up before.
-spec fn Line.figure_goes_on_in(self, next: Reading) -> Bool {
-  goes_on(@reading.progress, next.progress, @motion.has_risen)
-    or goes_on(
-      @reading.first_count(),
-      next.first_count(),
-      @motion.has_count_risen and restarts.may_wobble(@reading, next),
-    )
-}
-
-spec fn goes_on(from: Progress?, to: Progress?, may_be_level: Bool) -> Bool {
-  before = from else return false
-  after = to else return false
-  before.total == after.total
-    and (before.done < after.done or (may_be_level and before.done == after.done))
-}
-
 // Whether the cursor has been on it all along, as it isn't on a row of a block.
 pub fn Line.has_kept_cursor(self) -> Bool { not @is_left and not @is_revisited }
 
@@ -97,15 +69,6 @@ pub fn Line.is_half_written(self) -> Bool { not @is_task and @has_kept_cursor() 
 
 // Whether it's a task that has no final line yet, or is half written.
 pub fn Line.is_unfinished(self) -> Bool { @is_open() or @is_half_written() }
-
-// Whether its present wording is a step, if it stays until this time.
-pub fn Line.is_step(self, until: Duration) -> Bool {
-  @is_animated and until - @timeline.worded_at >= step_time
-}
-
-fn Line.is_fleeting(self, until: Duration) -> Bool {
-  not @is_step(until) and until - @timeline.staged_at < glance
-}
 
 // Whether it was last seen at work, and not coming to an end.
 pub fn Line.is_under_way(self) -> Bool {
@@ -123,39 +86,10 @@ pub fn Line.longest_rest(self) -> Duration {
 // Records that a task in a block was at work until this time, though it had stopped moving.
 pub fn Line.work_until(edit self, at: Duration) { @timeline.work_until(at) }
 
-// Makes this new line the successor of one that disappeared at `until`. Returns whether it should
-// be folded into that one.
-pub fn Line.follow(edit self, earlier: Line, until: Duration, may_run_on: Bool) -> Bool {
-  // A step isn't folded into the next wording, unless its figure runs on.
-  claim if result and earlier.is_animated and until - earlier.timeline.worded_at >= 250ms {
-    earlier.figure_goes_on_in(@reading)
-  }
-
-  // So a step is never lost to a wording that has no percentage or count.
-  claim if earlier.is_animated
-      and until - earlier.timeline.worded_at >= 250ms
-      and @reading.progress is none
-      and @reading.first_count() is none {
-    not result
-  }
-
-  is_fleeting = earlier.is_fleeting(until)
-  @rewordings = min(earlier.rewordings + if is_fleeting { 1 } else { 0 }, ticker_rewordings)
-  runs_on = may_run_on and earlier.runs_on_to(@reading)
+// Makes this new line the next wording after an earlier one. See `wordings.follow`.
+pub fn Line.come_after(edit self, earlier: Line, rewordings: Size, runs_on: Bool) {
+  @rewordings = rewordings
   @motion.follow(earlier.motion, earlier.reading, @reading, runs_on)
-
-  // A block logs a wording as it appears and not as it ends, so there this one is counted too.
-  count = if earlier.is_left { @rewordings } else { earlier.rewordings }
-  is_ticker = is_fleeting and count == ticker_rewordings
-  (is_ticker or runs_on) and earlier.logged?.kind is not some(:final(_))
-}
-
-// Whether it may be folded into the next wording, which can leave it with no entry of its own.
-pub spec fn Line.may_be_folded(self, next: Reading, until: Duration) -> Bool {
-  is_step = @is_animated and until - @timeline.worded_at >= 250ms
-  @reading.warning is none
-    and @is_logged_if_ordinary()
-    and (not is_step or @figure_goes_on_in(next))
 }
 
 // Makes this new line stand for an earlier one too, as it's folded into that one.

@@ -6,6 +6,8 @@ const milestone_percent = 25
 // The state of a line that was last put in the log.
 data Logged { kind: Kind, at: Duration, reading: Reading }
 
+pub fn Line.has_final_entry(self) -> Bool { @logged?.kind is some(:final(_)) }
+
 pub fn Line.has_unlogged_warning(self) -> Bool {
   @reading.warning is not none
     and (@logged is not some(logged) or not logged.reading.warns_as(@reading))

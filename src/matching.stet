@@ -5,6 +5,7 @@ import ./readings { Reading }
 import ./restarts
 import ./screen { Frame }
 import ./warnings
+import ./wordings
 
 // How alike two lines have to be, to count as one line that was repainted.
 pub type Likeness =
@@ -39,7 +40,7 @@ pub fn is_same_line(tracked: Tracked, frame: Frame, next: Reading, likeness: Lik
   // In a block, the first rewording may be an ordinary line with a figure in it, so it's only
   // folded.
   is_animation = not line.is_left or line.motion.has_run_on or tracked.is_folded()
-  is_animation and is_alike(line, frame, next, :reworded) and line.runs_on_to(next)
+  is_animation and is_alike(line, frame, next, :reworded) and wordings.runs_on(line, next)
 }
 
 // Whether a frame could be the next wording of this line.
