@@ -4,7 +4,7 @@
 // them again lower down. So a line that's erased or painted over is only *displaced*, and a frame
 // that resembles it takes it up again. Frames are matched a whole repaint at a time, so that it
 // doesn't matter in which order the rows were painted.
-part activity
+part activity, owners
 
 import ./advances { Appearance }
 import ./entries { Entry }
@@ -133,69 +133,34 @@ pub fn Tracker.resolve(edit self) {
   claim @unresolved_since() is none
 
   frames = replace(edit @unresolved, [])
-  top = frames.first() else return
-  @notice_line_above(top.row)
-  meanings = frames.map(frame => readings.read_frame(frame))
-  var owners = @take_owners(frames, meanings)
-  var is_new = List<Bool>()
-  for i, owner in owners {
-    is_new.push(owner is none)
-    if owner is some(tracked) { @notice_move(tracked.line.row, frames[i].row) }
+  top = frames.first()?.row else return
+  @notice_line_above(top)
+  var pairings = pairings_for(frames)
+  @take_owners(edit pairings)
+  for pairing in pairings {
+    if pairing.owner is some(tracked) { @notice_move(tracked.line.row, pairing.frame.row) }
   }
 
-  if is_new.find_last_where(new => new) is some(last) { @time_replaced_tasks(frames[last].row) }
-  for i in reverse 0..frames.size {
-    if is_new[i] { assign(edit owners[i], @start_line(frames[i], meanings[i])) }
-  }
-
+  @start_new_lines(edit pairings)
   @hold_displaced()
   @last_repaint += 1
-  for i, owner in take owners {
-    frame = frames[i]
+  for pairing in take pairings {
+    Pairing { frame, reading, owner, is_new } = take pairing
     var tracked = take owner else panic("every frame has been given a line")
     tracked.painted_in = @last_repaint
-    if is_new[i] { @place(tracked, frame.at) } else { @repaint(tracked, frame, meanings[i]) }
+    if is_new { @place(tracked, frame.at) } else { @repaint(tracked, frame, reading) }
   }
 }
 
-fn assign(edit owner: Tracked?, take tracked: Tracked) {
-  if replace(edit owner, tracked) is not none { panic("a frame has one line") }
-}
-
-// Takes the displaced line that each frame of a repaint continues, if there is one.
-fn Tracker.take_owners(edit self, frames: [Frame], meanings: [Reading]) -> List<Tracked?> {
-  var owners = List<Tracked?>()
-  owners.reserve(frames.size)
-  for _ in frames { owners.push(none) }
-
-  // Unless the block has grown, a line that's drawn on its own row again hasn't been pushed down.
-  keeps_rows = frames.size > 1 and not @is_fresh(frames[frames.size - 1].row)
-  for likeness in Likeness.all {
-    for is_own_row_only in [true, false] {
-      if is_own_row_only and not keeps_rows { continue }
-
-      // Bars are drawn below the ordinary lines, so the last frames have the first choice.
-      for i in reverse 0..frames.size {
-        if owners[i] is not none { continue }
-        index = @find_displaced(frames[i], meanings[i], likeness) else continue
-        if is_own_row_only and @displaced[index].tracked.line.row != frames[i].row { continue }
-        if is_next_bar(@displaced[index].tracked, frames, meanings, i) { continue }
-        assign(edit owners[i], @displaced.remove(index).tracked)
-      }
-    }
+// Gives a new line to each frame that has no owner yet.
+fn Tracker.start_new_lines(edit self, edit pairings: [Pairing]) {
+  last = pairings.find_last_where(pairing => pairing.owner is none) else return
+  @time_replaced_tasks(pairings[last].frame.row)
+  for edit pairing in reverse pairings {
+    if pairing.owner is not none { continue }
+    pairing.give_to(@start_line(pairing.frame, pairing.reading))
+    pairing.is_new = true
   }
-
-  owners
-}
-
-// Whether the cursor's line ends on its own row in this repaint, and the frame at `index` is its
-// next bar.
-fn is_next_bar(tracked: Tracked, frames: [Frame], meanings: [Reading], index: Size) -> Bool {
-  line = tracked.line
-  if not line.has_kept_cursor() or frames[index].row == line.row { return false }
-  last = frames.find_where(frame => frame.row == line.row) else return false
-  restarts.on_another_row(line, meanings[last], meanings[index])
-    and matching.is_same_line(tracked, frames[last], meanings[last], :similar)
 }
 
 fn Tracker.notice_move(edit self, from: RowId, to: RowId) {
@@ -263,42 +228,6 @@ fn Tracker.follow_replaced(edit self, edit tracked: Tracked, frame: Frame, readi
     Displaced { tracked: earlier, at, .. } = @displaced.remove(index)
     tracked.fold_into(earlier, at, edit @journal, @interval)
   }
-}
-
-fn Tracker.find_displaced(self, frame: Frame, reading: Reading, likeness: Likeness) -> Size? {
-  if likeness is :remeasured and reading.metrics.is_empty() { return none }  // This saves a search.
-  if likeness is :reworded {
-    return @find_replaced(frame, gone => gone.can_return_as(frame, reading, likeness))
-  }
-
-  @find_nearest(frame, gone => gone.can_return_as(frame, reading, likeness))
-}
-
-// A new wording in a block replaces a line from its own row, if there was one.
-fn Tracker.find_replaced(self, frame: Frame, wanted: fn(Displaced) -> Bool) -> Size? {
-  claim if result is some(index) { index < @displaced.size and wanted(@displaced[index]) }
-
-  is_tied_to_row = frame.is_left and not @is_fresh(frame.row)
-  @find_nearest(
-    frame,
-    gone => (not is_tied_to_row or gone.tracked.line.row == frame.row) and wanted(gone),
-  )
-}
-
-// Of the displaced lines that pass a test, finds the one from the frame's own row, or else the
-// lowest.
-fn Tracker.find_nearest(self, frame: Frame, wanted: fn(Displaced) -> Bool) -> Size? {
-  claim if result is some(index) { index < @displaced.size and wanted(@displaced[index]) }
-
-  var best: (Size, RowId)? = none
-  for index, displaced in reverse @displaced {
-    if not wanted(displaced) { continue }
-    row = displaced.tracked.line.row
-    if row == frame.row { return index }
-    if best is not some((_, best_row)) or row > best_row { best = (index, row) }
-  }
-
-  best?.0
 }
 
 fn Tracker.hold_displaced(edit self) {
@@ -399,13 +328,4 @@ pub fn Tracker.finish(take self, now: Duration) -> List<Entry> {
 fn Tracker.close_oldest_displaced(edit self) {
   Displaced { tracked, at, .. } = @displaced.remove(0)
   tracked.close(edit @journal, at)
-}
-
-fn Displaced.can_return_as(self, frame: Frame, reading: Reading, likeness: Likeness) -> Bool {
-  if @outlived_at is some(outlived_at) {
-    has_ended = outlived_at - @at >= flicker and not matching.can_resume(@tracked.line)
-    if has_ended or @has_restarted or likeness is :reworded { return false }
-  }
-
-  matching.is_same_line(@tracked, frame, reading, likeness)
 }
