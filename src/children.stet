@@ -12,13 +12,12 @@ pub type Ending = exited(Int) | killed(Int) | stalled
 pub type Failure =
   | not_started(system.FsError)
   | not_runnable
-  | no_leader
+  | copy_not_started  // the keeper or the leader
   | terminal_broken
   | log_lost(io.Error)
 
-// How long the command gets to clean up once it has stalled or the log is lost, and the log to be
-// read after a signal.
-pub const stop_grace = 2s
+// How long the log's reader gets, after a signal that comes when the command has ended.
+const last_read_time = 2s
 
 // The command has a session of its own, so these only reach it if they're passed on.
 pub const forwarded_signals: List<unix.SignalKind> = [:int, :term, :hup, :quit, :usr1, :usr2]
@@ -39,7 +38,7 @@ pub fn forward(signals: sockets.SignalQueue, child: exec.ChildId) {
     _ = Exec.signal(child, signal, group: true)
   }
 
-  _ = tasks.sleep(stop_grace)
+  _ = tasks.sleep(last_read_time)
 }
 
 pub fn ending_of(child: exec.Child) -> Ending {

@@ -7,9 +7,8 @@ import exec
 import io
 import sockets { Signals }
 import unix
+import ./chain
 import ./children { Ending, Failure }
-import ./keeper
-import ./leader
 import ./session
 import ./watch { Limits }
 
@@ -19,15 +18,18 @@ const own_failure_code: u8 = 125
 const not_runnable_code: u8 = 126
 const not_found_code: u8 = 127
 
+// A shell gives this for a program that SIGPIPE has killed, as under `| head`.
+const reader_gone_code: u8 = 141
+
 type Interval = Duration where it > 0s, "has to be more than 0s"
 
 // Runs a command on a terminal, and turns its spinners and progress bars into a short log.
 data Options {
-  interval: Interval = 30s,        // how often to show a task that's between milestones
-  columns: session.Columns = 120,  // how wide the command's terminal is
-  no_progress: Bool,               // leave out the ~ lines
-  heartbeat: Interval?,            // log a line whenever the log has been quiet this long
-  stall: Interval?,                // stop the command once it has been idle this long
+  interval: Interval = 30s,      // how often to show a task that's between milestones
+  columns: chain.Columns = 120,  // how wide the command's terminal is
+  no_progress: Bool,             // leave out the ~ lines
+  heartbeat: Interval?,          // log a line whenever the log has been quiet this long
+  stall: Interval?,              // stop the command once it has been idle this long
   command: cli.Setting,
   arguments: cli.Rest,
 }
@@ -47,30 +49,27 @@ fn report_failure(failure: Failure, program: Str) -> u8 {
     :not_started(cause) => io.report(not_runnable_code, "unspin: {program}: {cause}")
     :not_runnable =>
       io.report(not_runnable_code, "unspin: {program}: not a program, and has no #! line")
-    :no_leader => io.report(own_failure_code, "unspin: can't start /proc/self/exe")
+    :copy_not_started => io.report(own_failure_code, "unspin: can't start /proc/self/exe")
     :terminal_broken => io.report(own_failure_code, "unspin: can't read the command's terminal")
-    :log_lost(e) if e.reason is :closed => 141
+    :log_lost(e) if e.reason is :closed => reader_gone_code
     :log_lost(e) => io.report(own_failure_code, "unspin: the log is incomplete: {e}")
   }
 }
 
 fn run(options: Options) -> Ending {
   arguments = options.arguments.texts()
-  if leader.is_this_process() {
-    return leader.run(exec.any_program(options.command.setting(), arguments))
-  }
-
   itself = exec.any_program("/proc/self/exe", ["--", options.command.text()] + arguments)
-  if keeper.is_this_process() { return keeper.run(itself) }
-
-  limits = Limits { heartbeat: options.heartbeat, stall: options.stall }
-  session.run(
-    itself,
-    options.columns,
-    options.interval,
-    limits,
-    shows_progress: not options.no_progress,
-  )
+  match chain.own_role() {
+    none => session.run(
+      itself,
+      options.columns,
+      options.interval,
+      Limits { heartbeat: options.heartbeat, stall: options.stall },
+      shows_progress: not options.no_progress,
+    )
+    some(:keeper) => chain.run_as_keeper(itself)
+    some(:leader) => chain.run_as_leader(exec.any_program(options.command.setting(), arguments))
+  }
 }
 
 fn main() -> u8 {

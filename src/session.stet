@@ -4,15 +4,11 @@ import io
 import net
 import sockets
 import tasks
+import ./chain { Columns }
 import ./children { Ending, Failure }
 import ./condenser { Condenser }
-import ./keeper
 import ./keyboard
-import ./leader
-import ./screen
 import ./watch { Limits }
-
-pub type Columns = Int where 1 <= it <= 65_535  // A terminal keeps its size in 16 bits.
 
 const poll_interval = 100ms
 
@@ -33,9 +29,10 @@ const linger = 500ms
 // Enough to empty the terminal once that time is up, at 4 KB a read.
 const max_late_reads = 64
 
-// `command` starts the keeper, which stands in here for the user's command.
+// `itself` runs this program with the user's command. The keeper stands in here for that command,
+// since it takes its signals and ends as it does. See chain.stet.
 pub fn run(
-  command: Command,
+  itself: Command,
   columns: Columns,
   interval: Duration,
   limits: Limits,
@@ -43,63 +40,39 @@ pub fn run(
 ) -> Ending {
   sockets.receive_signals(children.forwarded_signals, signals => {
     started = Clock.monotonic()
-    child = start(command, columns)
-    terminal = Exec.stream(child, :output) else panic("the output is a terminal")
+    keeper = chain.start_keeper(itself, columns)
+    terminal = Exec.stream(keeper, :output) else panic("the output is a terminal")
     has_stalled = tasks.cancel_when(
       () => relay(
-        child,
+        keeper,
         terminal,
         started,
         Condenser.new(columns, interval, limits, shows_progress),
       ),
       () => {
         _ = tasks.race(
-          () => children.forward(signals, child.id()),
+          () => children.forward(signals, keeper.id()),
           () => keyboard.end_reads(terminal),
         )
       },
     ) catch failure {
-      _ = exec.stop(child, :term, children.stop_grace)
+      _ = exec.stop(keeper, :term, chain.cleanup_time)
       fail failure
     }
 
-    ending = children.ending_of(child)
+    ending = children.ending_of(keeper)
     if has_stalled { :stalled } else { ending }
   })
 }
 
-fn start(command: Command, columns: Columns) -> exec.Child {
-  options = exec.Start {
-    input: :inherit,
-    output: :terminal,
-    error: :inherit,  // for the keeper's and the leader's own messages
-    rows: screen.height,
-    columns,
-    terminal_modes: keyboard.initial_modes(),
-    passes_inherited_fds: true,
-    parent_death_signal: :hup,
-    settings: [
-      keeper.marker(),
-      exec.EnvVar { name: "TERM", value: "xterm" },
-      exec.unset("COLUMNS"),
-      exec.unset("LINES"),
-      // A terminal makes git and others start a pager, which would wait for a key forever.
-      exec.EnvVar { name: "PAGER", value: "cat" },
-      exec.EnvVar { name: "GIT_PAGER", value: "cat" },
-    ],
-  }
-
-  children.start(command, options) catch _ { fail Failure.no_leader }
-}
-
 // Returns whether the command was stopped for idleness.
 fn relay(
-  child: exec.Child,
+  keeper: exec.Child,
   terminal: net.ConnId,
   started: MonotonicTime,
   take condenser: Condenser,
 ) -> Bool {
-  ended = relay_until_end(child, terminal, started, edit condenser) catch failure {
+  ended = relay_until_end(keeper, terminal, started, edit condenser) catch failure {
     // The failure says that the log is cut short.
     _ = condenser.finish(Clock.monotonic() - started)
     fail failure
@@ -112,19 +85,19 @@ fn relay(
 
 // Returns how long the command ran.
 fn relay_until_end(
-  child: exec.Child,
+  keeper: exec.Child,
   terminal: net.ConnId,
   started: MonotonicTime,
   edit condenser: Condenser,
 ) -> Duration {
   var output = List<u8>(), next_poll = poll_interval, last_turn = 0s, writing = 0s
-  while not Exec.has_ended(child) {
+  while not Exec.has_ended(keeper) {
     output.clear()
     wake_at = min(next_poll, condenser.next_check() else next_poll)
     wait = max(wake_at - (Clock.monotonic() - started), 1ms)
     if read_for(wait, terminal, edit output) is :closed {
       // A command may close its output and run on.
-      _ = tasks.limit_waits(wait, () => Exec.wait_without_reaping(child))
+      _ = tasks.limit_waits(wait, () => Exec.wait_without_reaping(keeper))
     }
 
     now = Clock.monotonic() - started
@@ -134,8 +107,8 @@ fn relay_until_end(
     // Waking early for a check mustn't pass for a silence, which would end the frame under way.
     is_fed = not output.is_empty() or now >= next_poll
     var log = if is_fed { condenser.feed(output, now) } else { "" }
-    if condenser.next_check() is some(due) and now >= due and not Exec.has_ended(child) {
-      log += check_limits(child, edit condenser, now)
+    if condenser.next_check() is some(due) and now >= due and not Exec.has_ended(keeper) {
+      log += check_limits(keeper, edit condenser, now)
     }
 
     writing = time_writing(log)
@@ -148,14 +121,12 @@ fn relay_until_end(
 }
 
 // Stops the command if it has just stalled. Returns the text to add to the log.
-fn check_limits(child: exec.Child, edit condenser: Condenser, now: Duration) -> Text {
-  claim if not condenser.is_stopping or old condenser.is_stopping {
-    leader.ask_to_stop never called
-  }
+fn check_limits(keeper: exec.Child, edit condenser: Condenser, now: Duration) -> Text {
+  claim if not condenser.is_stopping or old condenser.is_stopping { chain.ask_to_stop never called }
 
   was_stopping = condenser.is_stopping
   log = condenser.check(now)
-  if condenser.is_stopping and not was_stopping { leader.ask_to_stop(child.id()) }
+  if condenser.is_stopping and not was_stopping { chain.ask_to_stop(keeper.id()) }
   log
 }
 
