@@ -1,9 +1,18 @@
 # unspin
 
-Runs a command on a pseudo-terminal, so that it prints promptly, and reduces its spinners and
-progress bars to a short, timestamped log. It's for Linux.
+unspin turns a command's spinners and progress bars into a short, timestamped log. It's for build
+logs, which otherwise stay silent for minutes or fill with thousands of frames. It runs the command
+on a pseudo-terminal, so that the command prints promptly. The log has the ordinary lines, a little
+progress, any warnings that were painted over, and each task's final state and duration. unspin runs
+on Linux.
 
-Build it with `stet release -o out/unspin`. Then put it in front of any command:
+## A first run
+Build it from this folder:
+
+    stet release -o out/unspin
+
+Then put it in front of any command. This one draws a bar for six seconds, and paints over a
+warning:
 
     out/unspin sh -c 'echo start
       for i in $(seq 100); do
@@ -13,7 +22,8 @@ Build it with `stet release -o out/unspin`. Then put it in front of any command:
       done
       printf "\ndone\n"'
 
-The log goes to standard output, and looks like this:
+The log goes to standard output. Its times, and the percentages in its `~` lines, vary a little from
+run to run.
 
     00:00:00.0 | start
     00:00:02.0 ~ fetching 34%
@@ -32,26 +42,59 @@ The stamp is the time since the command started. The mark after it says what the
 | `=` | A task's final state, and how long it took |
 | `*` | A line of unspin's own, from `--heartbeat` or `--stall` |
 
-Each bar in a block of several is its own task, and stays so when lines are printed above it. In a
-block, a task's first frame looks like an ordinary line, and is usually logged as one too.
+## Options
+Options go before the command, as in `out/unspin --heartbeat 5m --stall 30m make`.
 
-Warnings are recognized by their words: the English ones in src/warnings.stet, such as "warning",
-"failed" and "timed out".
+    -i, --interval TIME  how often to show a task that's between milestones (30s)
+    -w, --columns N      how wide the command's terminal is (120)
+    --no-progress        leave out the ~ lines
+    --heartbeat TIME     log a line whenever the log has been quiet this long
+    --stall TIME         stop the command once it has been idle this long
 
-## Half-written lines
-A line that stays half written for 5 seconds, such as a question, is shown as progress. It's logged
-again when it's finished, unless nothing was added. One with a warning word is shown as `!`.
+TIME is more than zero, and has a unit, as in 1.5s or 10m. The last three options are off unless
+they're given, and they work together.
 
-## Leaving progress out
-**`--no-progress` leaves out every `~` line.** The `!` and `=` lines still come while the command
-runs, just when they would without it. So `--interval` brings no `~` line back, but it still says
-how soon a warning that stays on show may be logged.
+Use `--no-progress` for a log that's read once the job is over. Use `--heartbeat` so that a build
+service doesn't kill a long, healthy step, and `--stall` to stop one that has hung. Their lines look
+like these:
 
-A half-written line with no warning word then isn't shown while it waits. It's logged as an ordinary
-line once it's finished, whether or not anything was added. A bar that moves unseen is still
-advancing, and `*` lines still name it.
+    00:05:02.0 * still running (idle for 5m02s): ⠼ Linking
+    00:10:31.4 * stopping (idle for 10m00s): get 40%
 
-## Steps
+## Input, signals and exit codes
+Standard input goes straight to the command. SIGINT (Ctrl-C), SIGTERM, SIGHUP, SIGQUIT, SIGUSR1 and
+SIGUSR2 are passed on to its process group. Ctrl-Z stops only unspin.
+
+The exit code is the command's, or 128 plus the signal that killed it. These codes are unspin's own:
+
+| Code | Meaning |
+|-|-|
+| 2 | An option is wrong. |
+| 124 | `--stall` stopped the command. |
+| 125 | The log couldn't be written, or the terminal couldn't be set up. |
+| 126 | The command can't be run. |
+| 127 | The command wasn't found. |
+| 141 | The log's reader has gone. |
+
+## How far to trust it
+unspin has to guess whether each thing that's drawn is a new line, or an earlier one drawn again.
+**That guess is only tested, and so is running the command.** What's proved is the bookkeeping that
+follows the guess. For example, a line that's judged to have ended has its last state queued for the
+log, and entries leave that queue once each and in order.
+
+That's all that a first run needs. The rest of this page gives [the finer rules](#the-finer-rules)
+with their limits, the [known faults](#known-faults), and [just what's proved and
+tested](#whats-proved). NOTES.md has the rules that must always hold, and a few smaller ones.
+
+## The finer rules
+A *frame* is one drawing of a line, and a *task* is a line that's drawn again as it changes. A
+line's *wording* is the words that it shows for the moment. A *count* is a figure with a total, such
+as "3/10". A *block* is several rows that are drawn again together.
+
+Each bar in a block is its own task, and stays so when lines are printed above it. In a block, a
+task's first frame looks like an ordinary line, and is usually logged as one too.
+
+### Steps
 **A wording that stays for a quarter of a second or more, and is repainted in that time (its spinner
 turns or a figure moves), is a task of its own.** It gets one final line with its last state and its
 own duration, on the cursor's row and in a block alike, however many wordings came before it and
@@ -77,7 +120,19 @@ a few lines of the log. Their time is never added to a step.
 A wording that leaves one row of a block just as another row takes it up counts as one line that
 moved.
 
-## Figures that fall
+The output can't always show where a task begins or ends:
+- Except at 100%, a plain number alone doesn't begin a new task. So "⠋ Migrating shard 1" and
+  "⠋ Migrating shard 2" are one task, and so is a counter that starts again. Only the last state is
+  kept.
+- Rows that differ only in plain numbers or marks, each begun as the last one ends, may be logged as
+  ordinary lines, with all their time given to the last.
+- When a task seems to end, the log waits up to a second to see whether it's drawn again. One that
+  comes back later than that gets a second final line. That can also happen to a step that rests in
+  a block while a line is printed below it. For such a step the log waits a second, or twice the
+  time between its frames, up to 5 seconds.
+- Lines after `clear` are taken for a repaint, so one that's like a line before it may be left out.
+
+### Figures that fall
 A line's progress is its first percentage, or else its first count. **A new task begins when that
 drops to zero, from 100%, or by 50 points,** even on a row that keeps its label and its words. But a
 percentage that drops to zero beside a count that doesn't is a smaller fall, unless it's also from
@@ -105,7 +160,7 @@ shown is 1 or less, and the size has at least halved.
 
 A countdown from "100/100" is therefore split where it leaves 100, and where it reaches 1 or 0.
 
-## Bars at 100%
+### Bars at 100%
 **A bar at 100% is a new task when any of its words or plain numbers are replaced.** So "100% a.zip"
 and "100% b.zip" each keep a final line, and so do "100% frame=900" and "100% frame=901". A bar
 that's drawn again at 100% with another "19.5batch/s" is logged twice.
@@ -113,10 +168,40 @@ that's drawn again at 100% with another "19.5batch/s" is logged twice.
 It stays one task when a metric moves, or when it only gains words, or loses a warning, at its end.
 So does "Epoch 3/3" while another of its counts goes up.
 
-## Metrics
+### Numbers with units
+**After "=", with or without spaces, a number that ends in a unit of letters, and perhaps "/s",
+counts as the bare number would.** So an encode is one task while "speed=1.11x" or
+"bitrate= 411.4kbits/s" moves. Sizes and times, such as "256kB" and "3s", keep their meaning.
+
+- "3fa9bc" has a digit among its letters, so it's still a word, and a new one is a new wording. But
+  a hash such as "commit=3fabcd" reads as a number with a unit, and doesn't begin a new task.
+- Other forms are still words: "speed 1.11x", "speed: 1.11x", "rate=9img/sec", and anything after
+  "==". So is a bare number with an exponent, as in "lr=1e-05", unless it's a measurement, as under
+  "Warnings". So "step=100 lr=8.99e-05", which has no percentage or count, is logged as several
+  tasks while it moves.
+
+### Spinners
+A spinner is any symbol but a mark such as ✔ or one in quotes, or a lone o, O or v. Its turning
+earns no line.
+
+- One that's made of other letters, as in "dqpb" or "Workingo", reads as words. It earns up to three
+  more lines, and one in each interval.
+- A bar that fills with ▇, ▒ or *, such as "[***  ]", reads as a spinner, unlike "[===  ]" or
+  "[###  ]". So its movement alone earns no line.
+
+### Warnings
+Warnings are recognized by their words, which are the English ones in src/warnings.stet, such as
+"warning", "failed" and "timed out". A message with no such word, such as "disk is nearly full" or
+"ECONNREFUSED db", may be lost when it's painted over.
+
+A long log is better than a lost warning. So a task with a warning word, such as "Resolving missing
+files: 7" or "ok: 7, failed: 0, test_7", is logged at every change of its words or a plain number.
+Measurements and tallies are the exceptions.
+
 **A warning that only changes in measurements is logged once, unless the line begins with the
-warning word and a colon.** That word may be a phrase or follow a mark, as in "timed out:" and
-"⚠ warning:", but "val_error:" and "ValueError:" don't count.
+warning word and a colon.** A line that begins with a phrase or a mark, as "timed out:" and
+"⚠ warning:" do, is logged at each change of a metric too. One that begins "val_error:" or
+"ValueError:" isn't.
 
 Percentages, sizes, counts and times are measurements on any line. A place such as "a.c:3:15" isn't
 a time. **On a line that has a percentage or a count, a metric is a measurement too.** Any
@@ -129,14 +214,16 @@ So "train 7/200 error=0.893" gets one `!` line while its metric moves, and so do
 own line, and the bar may get one more `!` line after it.
 
 - Whole numbers ("code=403"), dotted ones (10.0.0.1) and numbers anywhere else ("libfoo 1.2") still
-  tell two warnings apart, but see "Tallies". So a metric called "error" is logged at every change
-  if its line has no percentage or count, if it's a whole number, if it's spaced another way, as in
-  "error= 0.5", or if the line begins "error: ".
+  tell two warnings apart, except beside a tally. So a metric called "error" is logged at every
+  change if its line has no percentage or count, if it's a whole number, if it's spaced another way,
+  as in "error= 0.5", or if the line begins "error: ".
+- The log knows only the commonest units of time. So "retrying in 4 minutes" is logged once as it
+  counts down, and "retrying in 4 hours" at each change.
 - Whatever has a measurement's form is taken for one. Of "[3/9] failed version=1.2" and
-  "[4/9] failed version=1.3", one may be left out of the log. And "lr=0.1 40%" followed on its row
-  by "lr=0.2 60%" is one task.
+  "[4/9] failed version=1.3", one may be left out of the log. The same goes for "part 3/9 failed"
+  and "[WARN] disk at 91%" as their figures move. And "lr=0.1 40%" followed on its row by
+  "lr=0.2 60%" is one task.
 
-## Tallies
 A tally, such as "2 failed" or "errors=2", is logged each time that it changes, and not as the
 numbers around it move. **But a number that follows a tally, with one or more words and nothing else
 between them, tells two warnings apart, unless it's a measurement or the tally is zero.** That holds
@@ -146,42 +233,34 @@ So "attempt 1 failed for 10.0.0.1" and the same for 10.0.0.2 are both logged, an
 "HTTP 500 error on page 3". "2 failed, test 7", "failed=2 ok=7" and "2 failed in 7s" are logged
 once.
 
-- A moving count in that place, as in "2 errors in 40 files", may be logged at each change.
-- A number anywhere else is taken for a count. Of "job 7 step 1 failed" and the same for job 8, or
-  "1 failed on host 3 port 80" and port 81, one may be left out of the log.
+- A number that moves in that place, as in "2 errors in 40 files", may be logged at each change.
+- A number anywhere else is taken for one that only moves. Of "job 7 step 1 failed" and the same for
+  job 8, or "1 failed on host 3 port 80" and port 81, one may be left out of the log.
 
-## Units
-**After "=", with or without spaces, a number that ends in a unit of letters, and perhaps "/s",
-counts as the bare number would.** So an encode is one task while "speed=1.11x" or
-"bitrate= 411.4kbits/s" moves. Sizes and times, such as "256kB" and "3s", keep their meaning.
+### Half-written lines and --no-progress
+A line that stays half written for 5 seconds, such as a question, is shown as progress. It's logged
+again when it's finished, unless nothing was added. One with a warning word is shown as `!`.
 
-- "3fa9bc" has a digit among its letters, so it's still a word, and a new one is a new wording. But
-  a hash such as "commit=3fabcd" reads as a number with a unit, and doesn't begin a new task.
-- Other forms are still words: "speed 1.11x", "speed: 1.11x", "rate=9img/sec", and anything after
-  "==". So is a bare number with an exponent, as in "lr=1e-05", unless it's a measurement.
+With `--no-progress`, the `!` and `=` lines still come while the command runs, just when they would
+without that option. So `--interval` brings no `~` line back, but it still says how soon a warning
+that stays on show may be logged.
 
-## Quiet and hung commands
-Both of these options are off unless they're given, and they work together.
+A half-written line with no warning word then isn't shown while it waits. It's logged as an ordinary
+line once it's finished, whether or not anything was added. A bar that moves unseen is still
+advancing, and `*` lines still name it.
 
-**`--heartbeat TIME` logs a line whenever the log has been quiet that long,** so that a build
-service doesn't kill a long, healthy step:
+### Heartbeats
+A heartbeat names the tasks that have no final line yet, and any half-written line, from top to
+bottom. After three, the rest are counted, as in "(+2 more)". The quiet is measured from the stamp
+of the last line that was really written. A heartbeat may wait its turn for a few seconds, behind a
+line that the log is holding back, and is left out if that line turns out to have broken the quiet.
 
-    00:05:02.0 * still running (idle for 5m02s): ⠼ Linking
-
-It names the tasks that have no final line yet, and any half-written line, from top to bottom. After
-three, the rest are counted, as in "(+2 more)". The quiet is measured from the stamp of the last
-line that was really written. A heartbeat may wait its turn for a few seconds, behind a line that
-the log is holding back, and is left out if that line turns out to have broken the quiet.
-
-**`--stall TIME` stops the command once it has been idle that long:**
-
-    00:10:31.4 * stopping (idle for 10m00s): get 40%
-
-The command's process group gets SIGTERM, and SIGKILL 2 seconds later if the command hasn't ended.
-If it has, the rest of its group is spared. A suspended command also gets SIGCONT, so that it can
-clean up. A late advance doesn't call the stop off. What the command prints meanwhile is logged,
-heartbeats go on, and open tasks get their final lines. unspin then exits with 124, whatever the
-command's own code, or with 125 or 141 if the log can't be written.
+### The stall limit
+When the limit is reached, the command's process group gets SIGTERM, and SIGKILL 2 seconds later if
+the command hasn't ended. If it has, the rest of its group is spared. A suspended command also gets
+SIGCONT, so that it can clean up. A late advance doesn't call the stop off. What the command prints
+meanwhile is logged, heartbeats go on, and open tasks get their final lines. unspin then exits with
+124, whatever the command's own code, or with 125 or 141 if the log can't be written.
 
 **Idle time** runs from the command's last advance, or else from its start. These are advances:
 - a new ordinary line, even one that's blank or repeats the last;
@@ -204,16 +283,15 @@ The output can't always tell work from a hang:
   such step.
 - A loop that prints "retrying" isn't idle, and is never stopped. Nor is one whose spinner reads as
   words or as a filled bar, or whose row shows other words between its frames.
-- Whatever has the form of a time is taken for one, so a step in which only "time=00:01:07", "5m" or
-  "5 h/w" moves is idle. The number in "5 s3 objects", "5 sms" or "5 h.264 files" is a figure, and
-  so is a rate with no unit after it, as in "fps=30" or "speed=1.11x".
-- A bar that fills with ▇, ▒ or * reads as a spinner, and "offset 3:70" as a time. A step in which
-  only those move is idle.
+- Whatever has the form of a time is taken for one, so a step in which only "time=00:01:07", "5m",
+  "5 h/w" or "offset 3:70" moves is idle. The number in "5 s3 objects", "5 sms" or "5 h.264 files"
+  is a figure, and so is a rate with no unit after it, as in "fps=30" or "speed=1.11x".
+- A step is idle if only a bar that reads as a spinner moves in it. "Spinners" says which bars do.
 - `--stall` may miss a stuck download under curl's default meter, whose speeds have no units and
   keep changing. It does catch one under `curl -#`.
 - A row that's erased for over a second is a new line when it's drawn again.
 
-## The terminal
+### The terminal
 **No process waits for typing at the command's terminal, or is suspended for using it,** in any
 process group and with any modes. A read ends with an error, or with the end of input within 0.1
 seconds. So a password prompt fails, or reads standard input.
@@ -228,40 +306,13 @@ seconds. So a password prompt fails, or reads standard input.
 - A pager that's called by name shows only its first page. `less` then fails, and `more` tries its
   read again for ever.
 
-## Limits
-The output can't always tell one thing from another, and these are settled as follows.
-
-- Below 100%, a plain number alone doesn't begin a new task. So "⠋ Migrating shard 1" and
-  "⠋ Migrating shard 2" are one task, and so is a counter that starts again. Only the last state is
-  kept.
-- A bare exponent on a line with no percentage or count is a word. So "step=100 lr=8.99e-05" is
-  logged as several tasks while it moves.
-- When a task seems to end, the log waits up to a second to see whether it's drawn again. One that
-  comes back later than that gets a second final line. That can also happen to a step that rests in
-  a block while a line is printed below it. For such a step the log waits a second, or twice the
-  time between its frames, up to 5 seconds.
-- A message with no warning word, such as "disk is nearly full" or "ECONNREFUSED db", may be lost
-  when it's painted over. So may a warning that differs from the next only in a measurement, as
-  "part 3/9 failed" and "[WARN] disk at 91%" can.
-- Apart from measurements and tallies, a task with a warning word, such as "Resolving missing files:
-  7", is logged at every change of its words or a plain number. So is "ok: 7, failed: 0, test_7". A
-  long log is better than a lost warning.
-- A spinner is any symbol but a mark such as ✔ or one in quotes, or a lone o, O or v. One that's
-  made of other letters, as in "dqpb" or "Workingo", reads as words. It earns up to three more
-  lines, and one in each interval.
-- A bar such as "[***  ]" reads as a spinner, unlike "[===  ]" or "[###  ]". So its movement alone
-  earns no line.
-- Lines after `clear` are taken for a repaint, so one that's like a line before it may be left out.
-- Rows that differ only in plain numbers or marks, each begun as the last one ends, may be logged as
-  ordinary lines, with all their time given to the last.
-
-These are known faults:
+## Known faults
 - Ordinary lines with a percentage or a count may be logged late, out of order and as tasks, if the
   bars below them are only drawn again a moment later.
 - Text that's made bold or underlined by overstriking, as man's is, is logged as tasks, a letter at
   a time.
 - A bar with a decimal comma, as in "57,5%", may be split in two, with a false final line.
-- So is a bar that runs past 100% or its total, or seems to, as at "1020 KiB/1.0 MiB".
+- A bar that runs past 100% or its total, or seems to, as at "1020 KiB/1.0 MiB", is split too.
 - A row of tens of thousands of dots with a spinner at its end takes minutes, and holds the command
   up.
 - unspin types Ctrl-D every 50 ms to end any read. If a process changes the terminal's control
@@ -269,30 +320,10 @@ These are known faults:
   interrupt the command if it has been made the interrupt key. On a busy machine, test/terminal.py
   sometimes fails for that reason.
 
-## Running it
-Options go before the command:
-
-    -i, --interval TIME  how often to show a task that's between milestones (30s)
-    -w, --columns N      how wide the command's terminal is (120)
-    --no-progress        leave out the ~ lines
-    --heartbeat TIME     log a line whenever the log has been quiet this long
-    --stall TIME         stop the command once it has been idle this long
-
-TIME is more than zero, and has a unit, as in 1.5s or 10m.
-
-Standard input goes straight to the command. SIGINT (Ctrl-C), SIGTERM, SIGHUP, SIGQUIT, SIGUSR1 and
-SIGUSR2 are passed on to its process group. Ctrl-Z stops only unspin.
-
-The exit code is the command's, or 128 plus the signal that killed it. unspin's own are 2 for a
-wrong option, 124 if it stopped the command for idleness, 125 if the log couldn't be written or the
-terminal couldn't be set up, 126 if the command can't be run, 127 if it isn't found, and 141 if the
-log's reader has gone. NOTES.md has the finer rules.
-
 ## What's proved
 unspin reads each frame, gives it to a line that it's following, and queues that line's entries for
-the log. Most of the proofs cover only the last of those jobs. **Whether a frame is a new line or a
-repaint of an earlier one is only tested.** A wrong guess there can lose an ordinary line, a final
-state or a duration, with all the rules below still true.
+the log. Most of the proofs cover only the last of those jobs. A wrong guess about a frame's line
+can lose an ordinary line, a final state or a duration, with all the rules below still true.
 
 "What a line says" is its words and figures, without decoration such as a spinner. A wording is
 "folded" when it shares the next one's final line, as under "Steps". An entry is "on hold" while
@@ -361,15 +392,15 @@ signals and exit code.
   that's on hold can be taken back.
 
 ## What's checked at run time
-That a row has one line, that a line has one hold and one fold at most, and that no line is left
-once the command has ended. If a bug broke one of those, unspin would panic, and not lose a line
-silently.
+unspin checks as it runs that a row has one line, that a line has one hold and one fold at most, and
+that no line is left once the command has ended. If a bug broke one of those, unspin would panic,
+and not lose a line silently.
 
 ## What's only tested
-Decoding the terminal, working out what a line says, recognizing figures, metrics, units and
-warnings, deciding which line a frame belongs to, when a line has ended and whether an entry on hold
-is kept, writing the entries, and running the command. So the spec's promises are tested, and not
-proved, from end to end. These tests in src/ generate their output:
+These jobs are only tested: decoding the terminal, working out what a line says, recognizing
+figures, metrics, units and warnings, deciding which line a frame belongs to, when a line has ended
+and whether an entry on hold is kept, writing the entries, and running the command. So the spec's
+promises are tested, and not proved, from end to end. These tests in src/ generate their output:
 
 | File | What it checks |
 |-|-|
@@ -389,3 +420,5 @@ proved, from end to end. These tests in src/ generate their output:
 
 The scripts in test/ use real terminals, real signals, slow readers, leftover processes and large
 outputs. terminal.py reads the terminal and sets its modes, from any process group and by any route.
+It also checks that /dev/tty can't be opened. `stet prove --thorough` runs the proofs, and
+`stet test --thorough --scripts` runs all the tests.
